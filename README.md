@@ -1,0 +1,3 @@
+# sums
+
+Rewrites nested sums into formulas without loops. SPEC.md describes the job.

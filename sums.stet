@@ -1,0 +1,3 @@
+// Closed forms for nested sums.
+
+pub module
