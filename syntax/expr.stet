@@ -1,0 +1,82 @@
+// The trees that callers supply, and in which formulas are written.
+
+import big { Integer }
+import ../algebra/fraction { Fraction }
+import ./print
+
+// A difference is a sum with a term that's multiplied by -1, and a quotient is a product with a
+// factor that's raised to the power -1.
+pub type Expr =
+  | number(Fraction)
+  | variable(Text)
+  | add(List<Expr>)
+  | multiply(List<Expr>)
+  // The base and the exponent.
+  | power(Expr, Expr)
+  | floor(Expr)
+  // If the first is at most the second, this is the third. Otherwise it's zero.
+  | if_at_most(Expr, Expr, Expr)
+  // The counter, the low and high bounds, and the body. The counter takes each whole number from
+  // low to high, including both. Only the body sees it, and there it hides any other of its name.
+  | sum(Text, Expr, Expr, Expr)
+
+Expr is Shown {
+  fn text(self) -> Text { print.text_of(self) }
+}
+
+pub fn Expr.from_int(n: Int) -> Expr { :number(Fraction.from_int(n)) }
+
+pub fn Expr.from_integer(take n: Integer) -> Expr { :number(Fraction.from_integer(n)) }
+
+// The sum of some terms, without a node for it unless there are several.
+pub fn Expr.total(take terms: List<Expr>) -> Expr {
+  if terms.size > 1 { :add(terms) } else { terms.first() else Expr.from_int(0) }
+}
+
+// The product of some factors, without a node for it unless there are several.
+pub fn Expr.product(take factors: List<Expr>) -> Expr {
+  if factors.size > 1 { :multiply(factors) } else { factors.first() else Expr.from_int(1) }
+}
+
+pub fn Expr.negated(take self) -> Expr { :multiply([Expr.from_int(-1), self]) }
+
+pub fn Expr.reciprocal(take self) -> Expr { :power(self, Expr.from_int(-1)) }
+
+// Calls `visit` on each node directly below this one, from left to right.
+pub fn Expr.each_child(self, visit: fn(Expr)) {
+  match self {
+    :number(_) | :variable(_) => {}
+    :add(items) | :multiply(items) => for item in items { visit(item) }
+    :floor(inner) => visit(inner)
+    :power(base, exponent) => {
+      visit(base)
+      visit(exponent)
+    }
+    :if_at_most(low, high, body) | :sum(_, low, high, body) => {
+      visit(low)
+      visit(high)
+      visit(body)
+    }
+  }
+}
+
+// The names that aren't the counter of a sum around them, in alphabetical order.
+pub fn Expr.parameters(self) -> List<Text> {
+  var names = Set<Text>(), counters = List<Text>()
+  @add_parameters(edit counters, edit names)
+  names.keys().sorted()
+}
+
+fn Expr.add_parameters(self, edit counters: List<Text>, edit names: Set<Text>) {
+  match self {
+    :variable(name) => if not counters.has(name) { names.add(name) }
+    :sum(counter, low, high, body) => {
+      low.add_parameters(edit counters, edit names)
+      high.add_parameters(edit counters, edit names)
+      counters.push(counter)
+      body.add_parameters(edit counters, edit names)
+      _ = counters.pop()
+    }
+    else => @each_child(child => child.add_parameters(edit counters, edit names))
+  }
+}

@@ -1,0 +1,69 @@
+// Writes an expression as text, with only the parentheses that it needs.
+
+import ./expr { Expr }
+
+// How tightly a piece of text holds together, from loosest to tightest.
+type Binding = terms | factors | power | atom
+
+type Printed { text: Text, binding: Binding }
+
+pub fn text_of(expr: Expr) -> Text { printed(expr).text }
+
+fn printed(expr: Expr) -> Printed {
+  match expr {
+    :number(number) => {
+      is_plain = number.is_whole() and not number.is_negative()
+      Printed { text: "{number}", binding: if is_plain { :atom } else { :factors } }
+    }
+    :variable(name) => atom(name)
+    :add(terms) => printed_terms(terms)
+    :multiply(factors) => printed_factors(factors)
+    :power(base, exponent) => if is_minus_one(exponent) {
+      Printed { text: "1/{operand(base, :power)}", binding: :factors }
+    } else {
+      Printed { text: "{operand(base, :atom)}^{operand(exponent, :atom)}", binding: :power }
+    }
+    :floor(inner) => atom("floor({text_of(inner)})")
+    :if_at_most(low, high, body) => atom("if({text_of(low)} <= {text_of(high)}, {text_of(body)})")
+    :sum(counter, low, high, body) =>
+      atom("sum({counter}, {text_of(low)}, {text_of(high)}, {text_of(body)})")
+  }
+}
+
+fn printed_terms(terms: [Expr]) -> Printed {
+  [first, ..] = terms else return atom("0")
+  var text = operand(first, :factors)
+  for term in terms[1..] {
+    next = operand(term, :factors)
+    text += if next.strip_prefix("-") is some(rest) { " - {rest}" } else { " + {next}" }
+  }
+
+  Printed { text, binding: :terms }
+}
+
+fn printed_factors(factors: [Expr]) -> Printed {
+  [first, ..] = factors else return atom("1")
+  var text = operand(first, :factors)
+  for at, factor in factors[1..] {
+    if factor is :power(divisor, exponent) and is_minus_one(exponent) {
+      text += "/{operand(divisor, :power)}"
+      continue
+    }
+
+    next = operand(factor, :factors)
+    unsigned = if next.starts_with("-") { "({next})" } else { next }
+    if at == 0 and is_minus_one(first) { text = "-{unsigned}" } else { text += "*{unsigned}" }
+  }
+
+  Printed { text, binding: :factors }
+}
+
+// The text of an operand, in parentheses unless it holds together as tightly as is needed.
+fn operand(expr: Expr, needed: Binding) -> Text {
+  Printed { text, binding } = printed(expr)
+  if Int(binding) >= Int(needed) { text } else { "({text})" }
+}
+
+fn atom(take text: Text) -> Printed { Printed { text, binding: :atom } }
+
+fn is_minus_one(expr: Expr) -> Bool { expr is :number(number) and number.to_int() == -1 }
