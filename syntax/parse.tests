@@ -1,0 +1,40 @@
+test "what's printed reads back to the same text" {
+  text = each(
+    "sum(i, 1, n, sum(j, i + 1, 2*n - 1, i*j))",
+    "1/2*n^2 - 1/2*n",
+    "-n^2 + (-1)^n - 2^(-n)",
+    "a/b/c - a/(b/c)",
+    "if(i <= m, floor((n + 1)/2))",
+    "123456789012345678901234567890*row_2",
+  )
+
+  expect "{parse(text)}" == text
+}
+
+test "operators bind as they do in mathematics" {
+  expect parse("a + b*c") == parse("a + (b*c)")
+  expect parse("-2^n") == parse("-(2^n)")
+  expect parse("a^b^c") == parse("a^(b^c)")
+  expect parse("2^-n*3") == parse("(2^(-n))*3")
+  expect parse("if(a >= b, 1)") == parse(" if ( b<=a ,\n1 ) ")
+}
+
+fn refusal(text: Str) -> Text {
+  _ = parse(text) catch e { return "{e.column}: {e.message}" }
+  "accepted"
+}
+
+test "bad text is refused, with its place" {
+  expect refusal("") == "1: expected a number, a name or ("
+  expect refusal("sum(1, 1, n, 1)") == "5: expected the counter's name"
+  expect refusal("1 + log(n)") == "5: expected sum, if or floor before ("
+  expect refusal("if(a < b, 1)") == "6: expected <= or >="
+  expect parse(each("2n", "1.5", "sum(i, 1, n)", "(n", "n +", "é")) fails ParseError { .. }
+}
+
+test "text that's nested too deeply is refused" {
+  expect parse("(".repeat(499) + "n" + ")".repeat(499)) == :variable("n")
+  expect refusal(each("(", "-", "2^").repeat(100_000)).ends_with("nested more than 500 deep")
+}
+
+test "no text makes it panic" (text: Text) { _ = refusal(text) }
