@@ -2,6 +2,9 @@
 
 import big { Integer }
 
+// The whole number that each name stands for.
+pub type Values = Map<Text, Integer>
+
 pub fn whole(n: Int) -> Integer {
   claim result.value() == n
 

@@ -1,0 +1,97 @@
+// Works out an expression's value directly, running each sum term by term.
+
+import big { Integer }
+import ../algebra/fraction { Fraction }
+import ../algebra/whole { Values }
+import ./expr { Expr }
+
+// A number of this many bits fills half a gigabyte. Without a limit, a power such as 2^(10^18)
+// would end the program when its memory ran out.
+const max_power_bits = 1 << 32
+
+pub type EvaluationError =
+  | missing_value(Text)
+  | division_by_zero
+  | fractional_exponent
+  | power_too_large
+
+EvaluationError is Shown {
+  fn text(self) -> Text {
+    match self {
+      :missing_value(name) => "no value was given for {name}"
+      :division_by_zero => "a number is divided by zero"
+      :fractional_exponent => "an exponent isn't a whole number"
+      :power_too_large => "a power would need more than {max_power_bits} bits"
+    }
+  }
+}
+
+// Every parameter needs a value, even one that's only in the body of an empty sum.
+pub fn evaluate(expr: Expr, values: Values) -> Fraction fails EvaluationError {
+  require_values(expr.parameters(), values)
+  var scope = copy values
+  value_of(expr, edit scope)
+}
+
+pub fn require_values(names: [Text], values: Values) fails EvaluationError {
+  if names.first_where(name => not values.has(name)) is some(name) { fail :missing_value(name) }
+}
+
+fn value_of(expr: Expr, edit scope: Values) -> Fraction fails EvaluationError {
+  match expr {
+    :number(number) => number
+    :variable(name) => Fraction.from_integer(scope.get(name) else panic("every name has a value"))
+    :add(terms) => {
+      var total = Fraction.from_int(0)
+      for term in terms { total = total.add(value_of(term, edit scope)) }
+      total
+    }
+    :multiply(factors) => {
+      var product = Fraction.from_int(1)
+      for factor in factors { product = product.mul(value_of(factor, edit scope)) }
+      product
+    }
+    :power(base, exponent) => power(value_of(base, edit scope), value_of(exponent, edit scope))
+    :floor(inner) => Fraction.from_integer(value_of(inner, edit scope).floor())
+    :if_at_most(low, high, body) => {
+      slack = value_of(high, edit scope).sub(value_of(low, edit scope))
+      if slack.is_negative() { Fraction.from_int(0) } else { value_of(body, edit scope) }
+    }
+    :sum(counter, low, high, body) => {
+      first = value_of(low, edit scope).neg().floor().neg()
+      last = value_of(high, edit scope).floor()
+      add_up(counter, first, last, edit scope, (edit inner) => value_of(body, edit inner))
+    }
+  }
+}
+
+fn power(base: Fraction, exponent: Fraction) -> Fraction fails EvaluationError {
+  times = exponent.to_integer() else fail :fractional_exponent
+  base.power(times, max_power_bits) catch e {
+    match e {
+      :division_by_zero => fail EvaluationError.division_by_zero
+      :too_large => fail EvaluationError.power_too_large
+    }
+  }
+}
+
+fn add_up(
+  counter: Str,
+  first: Integer,
+  last: Integer,
+  edit scope: Values,
+  term: fn(edit Values) -> Fraction fails EvaluationError,
+) -> Fraction fails EvaluationError {
+  var next = first, total = Fraction.from_int(0)
+  hidden = scope.swap_remove(counter)
+  while next.compare(last) <= 0 {
+    decreases last.value() - next.value()
+
+    scope[counter] = next
+    total = total.add(term(edit scope))
+    next = next.add_int(1)
+  }
+
+  if hidden is some(value) { scope[counter] = value }
+  total
+}

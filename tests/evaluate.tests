@@ -1,0 +1,32 @@
+import sums
+
+fn value(text: Str, n: Int) -> Text { "{sums.evaluate(sums.parse(text), sums.values([("n", n)]))}" }
+
+test "a sum includes both of its bounds" {
+  expect value("sum(i, 1, n, i^2)", 4) == "30"
+  expect value("sum(i, -2, n, 2^i)", 1) == "15/4"
+  expect value("sum(i, 1, n, sum(j, 1, i, 1/i))", 5) == "5"
+}
+
+test "an empty range adds nothing, and its body isn't run" {
+  expect value("sum(i, 1, n, 1/0)", each(0, -1, -9)) == "0"
+  expect value("if(1 <= n, 1/n)", 0) == "0"
+}
+
+test "a counter takes the whole numbers between fractional bounds" {
+  expect value("sum(i, 1/2, n/2, i)", 7) == "6"
+  expect value("sum(i, n/2, -1/2, i)", -7) == "-6"
+  expect value("floor(n/2)", -7) == "-4"
+}
+
+test "a counter hides a parameter only inside its body" {
+  expect value("sum(n, 1, n, n) + 100*n", 3) == "306"
+  expect value("sum(n, 1, 0, n) + n", 3) == "3"
+}
+
+test "an expression with no value fails" {
+  expect value("1/n", 0) fails :division_by_zero
+  expect value("4^(n/2)", 1) fails :fractional_exponent
+  expect value("2^n", Int.max_value()) fails :power_too_large
+  expect value("sum(i, 1, 0, m)", 0) fails :missing_value("m")
+}
