@@ -1,7 +1,4 @@
-// Returns a*i + b*n + c.
-pub fn linear(a: Int, b: Int, c: Int) -> Linear {
-  Linear.variable("n").times(whole(b)).add(Linear.variable("i").times(whole(a))).plus(whole(c))
-}
+import ./samples { linear }
 
 test "equal expressions are ==, however they were made" (a: i8, b: i8, c: i8, d: i8) {
   expect linear(a, b, 1).add(linear(c, d, 2)) == linear(Int(a) + c, Int(b) + d, 3)

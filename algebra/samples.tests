@@ -1,0 +1,9 @@
+// Short ways for tests to write linear expressions in i and n.
+
+import ./linear { Linear }
+import ./whole { Values, whole }
+
+// Returns a*i + b*n + c.
+pub fn linear(a: Int, b: Int, c: Int) -> Linear {
+  Linear.variable("n").times(whole(b)).add(Linear.variable("i").times(whole(a))).plus(whole(c))
+}

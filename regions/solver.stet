@@ -1,0 +1,149 @@
+// Finds conditions that contradict each other, by Fourier-Motzkin elimination. It may miss a
+// contradiction, which only makes a formula longer, but never finds one that isn't there.
+
+import ../algebra/whole { Values, whole }
+import ./condition { Condition, all_hold }
+
+// Each elimination can square the number of conditions. Past this many pairs, the search forgets
+// a name's conditions instead of combining them.
+const max_pairs = 400
+
+// If this is true, no whole numbers meet all the conditions.
+pub fn is_impossible(conditions: [Condition]) -> Bool {
+  claim every values: Values {
+    if result { not all_hold(conditions, values) }
+  }
+
+  var known = List<Condition>()
+  for condition in conditions {
+    invariant every values: Values {
+      if all_hold(conditions, values) { all_hold(known, values) }
+    }
+
+    learn(edit known, condition)
+  }
+
+  // Each pass eliminates one name.
+  for _ in 0..count_bounds(known).size {
+    invariant every values: Values {
+      if all_hold(conditions, values) { all_hold(known, values) }
+    }
+
+    if has_false(known) { return true }
+    name = easiest_name(known) else break
+    known = eliminate(known, name)
+  }
+
+  has_false(known)
+}
+
+// If this is true, the conclusion holds wherever the conditions do.
+pub fn implies(conditions: [Condition], conclusion: Condition) -> Bool {
+  claim every values: Values {
+    if result and all_hold(conditions, values) { conclusion.holds(values) }
+  }
+
+  conditions.has(conclusion) or is_impossible(conditions + [conclusion.opposite()])
+}
+
+// Drops each condition that follows from the rest and from what's given.
+pub fn without_redundant(conditions: [Condition], given: [Condition]) -> List<Condition> {
+  claim every values: Values {
+    if all_hold(given, values) { all_hold(result, values) == all_hold(conditions, values) }
+  }
+
+  var kept = List<Condition>()
+  for at, condition in conditions {
+    invariant every values: Values {
+      if all_hold(given, values) {
+        (all_hold(kept, values) and all_hold(conditions[at..], values))
+          == all_hold(conditions, values)
+      }
+    }
+
+    if not implies(given + copy kept + conditions[at + 1..], condition) { kept.push(condition) }
+  }
+
+  kept
+}
+
+// Whether one of the conditions is plainly false, as -1 >= 0 is.
+fn has_false(conditions: [Condition]) -> Bool {
+  conditions.any(each => each.slack.is_constant() and each.slack.constant.compare(whole(0)) < 0)
+}
+
+// Adds a condition. Of two that differ only in their constants, it keeps the stricter.
+fn learn(edit known: List<Condition>, take new: Condition) {
+  claim every values: Values {
+    if all_hold(old known, values) and (old new).holds(values) { all_hold(known, values) }
+  }
+
+  at = known.find_where(each => each.slack.multiples == new.slack.multiples)
+    else return known.push(new)
+
+  if new.slack.constant.compare(known[at].slack.constant) < 0 { known[at] = new }
+}
+
+data BoundCounts { lower: Int = 0, upper: Int = 0 }
+
+fn count_bounds(conditions: [Condition]) -> Map<Text, BoundCounts> {
+  var counts = Map<Text, BoundCounts>()
+  for condition in conditions {
+    for multiple in condition.slack.multiples {
+      edit count = counts.get_or_insert(multiple.name, BoundCounts {})
+      if multiple.coefficient.negative { count.upper += 1 } else { count.lower += 1 }
+    }
+  }
+
+  counts
+}
+
+// The name whose elimination makes the fewest new conditions.
+fn easiest_name(conditions: [Condition]) -> Text? {
+  entries = count_bounds(conditions).entry_list()
+  entries.min_by(entry => entry.value.lower * entry.value.upper)?.key
+}
+
+// Returns what the conditions say about the other names.
+fn eliminate(conditions: [Condition], name: Str) -> List<Condition> {
+  claim every values: Values {
+    if all_hold(conditions, values) { all_hold(result, values) }
+  }
+
+  var rest = conditions.filter(each => not each.slack.mentions(name))
+  lowers = conditions.filter(each => sign_of(each, name) > 0)
+  uppers = conditions.filter(each => sign_of(each, name) < 0)
+  if lowers.size * uppers.size > max_pairs { return rest }
+
+  for lower in lowers {
+    invariant every values: Values {
+      if all_hold(conditions, values) { all_hold(rest, values) }
+    }
+
+    for upper in uppers {
+      invariant every values: Values {
+        if all_hold(conditions, values) { all_hold(rest, values) }
+      }
+
+      learn(edit rest, combine(lower, upper, name))
+    }
+  }
+
+  rest
+}
+
+fn sign_of(condition: Condition, name: Str) -> Int {
+  multiple = condition.slack.multiples.first_where(each => each.name == name) else return 0
+  multiple.coefficient.sign()
+}
+
+// Adds up a lower and an upper bound on a name, in the proportions that cancel it.
+fn combine(lower: Condition, upper: Condition, name: Str) -> Condition {
+  claim every values: Values {
+    if lower.holds(values) and upper.holds(values) { result.holds(values) }
+  }
+
+  rise = lower.slack.split(name).0.abs()
+  fall = upper.slack.split(name).0.abs()
+  Condition.not_negative(lower.slack.times(fall).add(upper.slack.times(rise)))
+}

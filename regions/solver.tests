@@ -1,0 +1,28 @@
+import ../algebra/samples { linear }
+
+// Returns a*i + b*n + c >= 0.
+fn not_negative(a: Int, b: Int, c: Int) -> Condition { Condition.not_negative(linear(a, b, c)) }
+
+test "a condition is tightened to whole numbers, and printed without minus signs" {
+  expect "{not_negative(0, 2, -1)}" == "n >= 1"
+  expect "{not_negative(0, 2, -1).opposite()}" == "n <= 0"
+  expect "{not_negative(-4, 2, -1)}" == "2*i <= n - 1"
+}
+
+test "a chain of conditions is followed" {
+  inside = [not_negative(1, 0, -1), not_negative(-1, 1, 0)]
+  expect implies(inside, not_negative(0, 1, -1))
+  expect not implies(inside, not_negative(0, 1, -2))
+  expect not is_impossible(inside) and not is_impossible([])
+  expect is_impossible(inside + [not_negative(0, -1, 0)])
+}
+
+test "no whole number lies between two neighbors" {
+  expect is_impossible([not_negative(0, 3, -1), not_negative(0, -3, 2)])
+}
+
+test "redundant conditions are dropped, but not both of a pair" {
+  (one, five) = (not_negative(0, 1, -1), not_negative(0, 1, -5))
+  expect without_redundant([five, one, five, not_negative(0, 0, 3)], []) == [five]
+  expect without_redundant([one], [five]) == []
+}
