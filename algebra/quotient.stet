@@ -1,0 +1,38 @@
+// A linear expression that's divided by a number and rounded down, such as floor((n + 1)/2).
+
+import big { Integer }
+import ./linear { Linear }
+import ./rounding
+import ./whole { Values, divide_exactly, is_one, whole }
+
+pub type Quotient { pub readonly numerator: Linear, pub readonly divisor: Integer }
+  claim @divisor.value() > 0
+
+pub spec fn Quotient.at(self, values: Values) -> Int {
+  opaque
+
+  @numerator.at(values).floor_div(@divisor.value())
+}
+
+// Cancels what the divisor and the coefficients have in common, so floor((2*n + 1)/2) becomes n.
+pub fn Quotient.new(numerator: Linear, divisor: Integer) -> Quotient {
+  claim divisor.value() > 0
+  claim every values: Values {
+    result.at(values) == numerator.at(values).floor_div(divisor.value())
+  }
+
+  common = numerator.common_factor(divisor)
+  if divisor.compare(whole(0)) <= 0 or common.is_zero() { panic("the divisor is positive") }
+  top = numerator.divided_down(common)
+  bottom = divide_exactly(divisor, common)
+  prove every values: Values {
+    top.at(values).floor_div(bottom.value()) == numerator.at(values).floor_div(divisor.value())
+  } by {
+    rounding.cancels(numerator.at(values), common.value(), top.at(values), bottom.value())
+  }
+
+  Quotient { numerator: top, divisor: bottom }
+}
+
+// Whether it's linear, with nothing to round.
+pub fn Quotient.is_exact(self) -> Bool { is_one(@divisor) }

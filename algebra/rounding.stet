@@ -1,0 +1,44 @@
+// Facts about dividing and rounding down, for proofs.
+
+pub proof fn fits_under(number: Int, top: Int, bottom: Int) {
+  require bottom > 0
+  claim (number <= top.floor_div(bottom)) == (number * bottom <= top)
+}
+
+// Rounding down twice is the same as rounding down once.
+pub proof fn cancels(top: Int, common: Int, reduced_top: Int, reduced_bottom: Int) {
+  require common > 0, reduced_bottom > 0, 0 <= top - common * reduced_top < common
+  claim reduced_top.floor_div(reduced_bottom) == top.floor_div(reduced_bottom * common)
+
+  rounded = reduced_top.floor_div(reduced_bottom)
+  prove rounded * reduced_bottom * common <= top
+  prove top < (rounded + 1) * reduced_bottom * common
+  fits_under(rounded, top, reduced_bottom * common)
+  fits_under(rounded + 1, top, reduced_bottom * common)
+}
+
+// If a/b is at most c/d, that's still so after both are rounded down.
+pub proof fn keeps_order(a: Int, b: Int, c: Int, d: Int) {
+  require b > 0, d > 0
+  claim if a * d <= c * b { a.floor_div(b) <= c.floor_div(d) }
+
+  prove a.floor_div(b) * b * d <= a * d
+
+  fits_under(a.floor_div(b), c, d)
+}
+
+// Rounding takes less than 1 from each of a/b and c/d, so it takes less than 2 from their sum.
+pub proof fn changes_a_sum_little(a: Int, b: Int, c: Int, d: Int) {
+  require b > 0, d > 0
+  claim if a * d + c * b >= 0 {
+    a.floor_div(b) + c.floor_div(d) >= -1
+  } else {
+    a.floor_div(b) + c.floor_div(d) < 0
+  }
+
+  keeps_order(-a, b, c, d)
+  keeps_order(c, d, -a - 1, b)
+  prove a.floor_div(b) * b * d <= a * d
+  prove c.floor_div(d) * d * b <= c * b
+  fits_under(-a.floor_div(b) - 1, -a, b)
+}

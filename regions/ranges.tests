@@ -1,0 +1,22 @@
+import ../algebra/samples { linear }
+
+// Each triple (a, b, c) stands for a*i + b*n + c >= 0.
+fn described(triples: [(Int, Int, Int)]) -> List<Text>? {
+  conditions = triples.map(((a, b, c)) => Condition.not_negative(linear(a, b, c)))
+  (try ranges_of("i", conditions)).map(range => {
+    first = "{range.below.numerator.neg().to_expr()} over {range.below.divisor}"
+    last = "{range.above.numerator.to_expr()} over {range.above.divisor}"
+    "{first} to {last} if {range.conditions}"
+  })
+}
+
+test "there's a range for each bound that can be the tightest" {
+  expect described([(1, 0, -1), (-1, 1, 0), (-1, 0, 5)])
+    == ["1 over 1 to n over 1 if [n <= 5, n >= 1]", "1 over 1 to 5 over 1 if [n >= 6]"]
+}
+
+test "a bound that's never tighter than another makes no range" {
+  expect described([(1, 0, 0), (-1, 1, 0), (-2, 1, 0)]) == ["0 over 1 to n over 2 if [n >= 0]"]
+}
+
+test "a counter that's unbounded has no ranges" { expect described([(1, 1, 0)]) is none }
