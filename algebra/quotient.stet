@@ -36,3 +36,10 @@ pub fn Quotient.new(numerator: Linear, divisor: Integer) -> Quotient {
 
 // Whether it's linear, with nothing to round.
 pub fn Quotient.is_exact(self) -> Bool { is_one(@divisor) }
+
+// -floor(x/d) is floor((d - 1 - x)/d).
+pub fn Quotient.neg(self) -> Quotient {
+  claim every values: Values { result.at(values) == -@at(values) }
+
+  Quotient { numerator: @numerator.neg().plus(@divisor.sub_int(1)), divisor: @divisor }
+}
