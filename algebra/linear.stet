@@ -42,10 +42,11 @@ pub fn Linear.evaluate(self, values: Values) -> Integer {
   sum
 }
 
-pub fn Linear.plus(self, offset: Integer) -> Linear {
-  claim every values: Values { result.at(values) == @at(values) + offset.value() }
+pub fn Linear.plus(take self, offset: Integer) -> Linear {
+  claim every values: Values { result.at(values) == (old self).at(values) + offset.value() }
 
-  Linear { multiples: @multiples, constant: @constant.add(offset) }
+  Linear { multiples, constant } = take self
+  Linear { multiples, constant: constant.add(offset) }
 }
 
 pub fn Linear.times(self, factor: Integer) -> Linear {
