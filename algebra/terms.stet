@@ -65,6 +65,12 @@ pub fn Terms.mul(self, other: Terms) -> Terms {
   product
 }
 
+pub fn Terms.power(self, times: Size) -> Terms {
+  var product = Terms.one()
+  for _ in 0..times { product = product.mul(self) }
+  product
+}
+
 // Writes the terms that grow fastest first, and within a degree, the positive ones.
 pub fn Terms.to_expr(self) -> Expr {
   entries = @coefficients.entry_list().sorted_by(entry => {
