@@ -43,3 +43,9 @@ pub fn Quotient.neg(self) -> Quotient {
 
   Quotient { numerator: @numerator.neg().plus(@divisor.sub_int(1)), divisor: @divisor }
 }
+
+pub fn Quotient.plus(self, offset: Integer) -> Quotient {
+  claim every values: Values { result.at(values) == @at(values) + offset.value() }
+
+  Quotient { numerator: @numerator.plus(offset.mul(@divisor)), divisor: @divisor }
+}

@@ -71,6 +71,17 @@ pub fn Terms.power(self, times: Size) -> Terms {
   product
 }
 
+// Maps each product of factors that mention a name to the terms that multiply it.
+pub fn Terms.grouped_by(self, name: Str) -> Map<Monomial, Terms> {
+  var groups = Map<Monomial, Terms>()
+  for monomial, coefficient in @coefficients {
+    (varying, fixed) = monomial.split(name)
+    groups.get_or_insert(varying, Terms.zero()).add_term(fixed, coefficient)
+  }
+
+  groups
+}
+
 // Writes the terms that grow fastest first, and within a degree, the positive ones.
 pub fn Terms.to_expr(self) -> Expr {
   entries = @coefficients.entry_list().sorted_by(entry => {
