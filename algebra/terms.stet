@@ -44,9 +44,13 @@ pub fn Terms.add_term(edit self, take monomial: Monomial, coefficient: Fraction)
   if existing.is_zero() { _ = @coefficients.swap_remove(monomial) }
 }
 
+pub fn Terms.add_all(edit self, other: Terms) {
+  for monomial, coefficient in other.coefficients { @add_term(monomial, coefficient) }
+}
+
 pub fn Terms.add(take self, other: Terms) -> Terms {
   var sum = self
-  for monomial, coefficient in other.coefficients { sum.add_term(monomial, coefficient) }
+  sum.add_all(other)
   sum
 }
 

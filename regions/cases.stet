@@ -3,11 +3,8 @@
 import ../algebra/terms { Terms }
 import ../algebra/whole { Values }
 import ./condition { Condition, all_hold }
+import ./pieces { Piece }
 import ./solver { is_impossible, without_redundant }
-
-// Has its value where all the conditions hold, and is zero elsewhere. A list of pieces stands for
-// their sum.
-pub data Piece { conditions: List<Condition>, value: Terms }
 
 pub spec fn count_holding(pieces: [Piece], values: Values) -> Int {
   pieces.count(piece => all_hold(piece.conditions, values))

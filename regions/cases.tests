@@ -1,11 +1,4 @@
-import ../algebra/affine { terms_of_linear }
-import ../algebra/samples { linear }
-
-// Has the value `value` where a*i + b*n + c >= 0.
-fn piece(a: Int, b: Int, c: Int, value: Int) -> Piece {
-  conditions: List<Condition> = [Condition.not_negative(linear(a, b, c))]
-  Piece { conditions, value: terms_of_linear(linear(0, 0, value)) }
-}
+import ./samples { piece }
 
 fn described(pieces: [Piece]) -> List<Text> {
   cases_of(pieces).map(case => "{case.value} if {case.conditions}")
