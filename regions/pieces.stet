@@ -37,11 +37,15 @@ pub fn Piecewise.mul(self, other: Piecewise) -> Piecewise {
   var product = Piecewise {}
   for left in @pieces {
     for right in other.pieces {
-      product.add_piece(left.conditions + right.conditions, left.value.mul(right.value))
+      product.add_piece(copy left.conditions + right.conditions, left.value.mul(right.value))
     }
   }
 
   product
+}
+
+pub fn Piecewise.has_condition_on(self, name: Str) -> Bool {
+  @pieces.any(piece => piece.conditions.any(condition => condition.slack.mentions(name)))
 }
 
 pub fn Piecewise.to_expr(self) -> Expr { Expr.total(@pieces.map(piece => piece.to_expr())) }

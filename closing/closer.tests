@@ -1,0 +1,32 @@
+import ../syntax/parse { parse }
+
+fn closed(text: Str) -> Text {
+  var closer = Closer { limits: Limits {} }
+  "{closer.close(parse(text)).to_expr()}"
+}
+
+test "a sum keeps the condition under which its range isn't empty" {
+  expect closed("sum(i, m, n, 1)") == "if(m <= n, n - m + 1)"
+  expect closed("sum(i, 1, 100, i)") == "5050"
+  expect closed("sum(i, n, n - 1, i)") == "0"
+}
+
+test "an inner sum's condition narrows the outer range" {
+  expect closed("sum(i, 1, n, sum(j, i + 1, n, 1))") == "if(2 <= n, 1/2*n^2 - 1/2*n)"
+  expect closed("sum(i, 0, n, if(2*i <= n, 1))") == "if(0 <= n, floor(n/2) + 1)"
+}
+
+test "a bound may mention an outer variable with the counter's name" {
+  expect closed("sum(i, 1, i, if(i >= 3, 1))") == "if(3 <= i, i - 2)"
+}
+
+test "a bound or an exponent may be a sum itself" {
+  expect closed("sum(i, 1, sum(j, 1, n, 2), 1)") == "if(1 <= n, 2*n)"
+  expect closed("2^sum(i, 1, n, 1)") == "if(1 <= n, 2^n) + if(n <= 0, 1)"
+}
+
+test "only the terms that can't be closed stay in the sum" {
+  expect closed("sum(i, 1, n, 1 + 1/i)") == "if(1 <= n, n + sum(i, 1, n, 1/i))"
+  expect closed("sum(i, 1, n, sum(j, i, m, 1/i^2))")
+    == "if(1 <= n, sum(i, 1, n, if(i <= m, m/i^2 - 1/i + 1/i^2)))"
+}
