@@ -1,32 +1,55 @@
-// Closed forms for nested sums.
+// Rewrites nested sums into piecewise formulas without loops.
+//
+//     formula = sums.close(sums.parse("sum(i, 1, n, sum(j, i, n, 1))"))
+//     Console.print("{formula}")  // 1/2*n^2 + 1/2*n  if n >= 1, and then 0  if n <= 0
+//     work = formula.evaluate(sums.values([("n", 1000)]))
 
 pub module
 
 import scan
 import ./algebra/fraction
+import ./algebra/limits as effort
+import ./algebra/linear
+import ./algebra/summation
 import ./algebra/whole
+import ./closing/formula
+import ./regions/condition
 import ./syntax/evaluate as evaluator
 import ./syntax/expr
 import ./syntax/parse as parser
 
-pub type PowerError = fraction.PowerError
+// A tree of sums, or a part of a formula.
+pub type Expr = expr.Expr
 
 // An exact fraction of any size.
 pub type Fraction = fraction.Fraction
 
-// A tree of sums, or a part of a formula.
-pub type Expr = expr.Expr
+// The whole number that each parameter stands for. It's a Map from a name to a big.Integer.
+pub type Values = whole.Values
 
-// Says what's wrong with a text, and where.
+// Cases of which exactly one applies, and a list of the sums that were left in place.
+pub type Formula = formula.Formula
+pub type Case = formula.Case
+pub type OpenSum = formula.OpenSum
+pub type Obstacle = summation.Obstacle
+
+// A linear inequality on the parameters, and its parts.
+pub type Condition = condition.Condition
+pub type Linear = linear.Linear
+pub type Multiple = linear.Multiple
+
+// How far `close` multiplies things out.
+pub type Limits = effort.Limits
+
 pub type ParseError = scan.ParseError
+pub type EvaluationError = evaluator.EvaluationError
+pub type PowerError = fraction.PowerError
 
 // Reads text such as "sum(i, 1, n, sum(j, i, m, i*2^j))".
 pub fn parse(text: Str) -> Expr fails ParseError { parser.parse(text) }
 
-// The whole number that each parameter stands for. It's a Map from a name to a big.Integer.
-pub type Values = whole.Values
-
-pub type EvaluationError = evaluator.EvaluationError
+// Returns a formula that equals the tree, for all whole numbers at which the tree has a value.
+pub fn close(tree: Expr, limits: Limits = Limits {}) -> Formula { formula.close(tree, limits) }
 
 // Makes Values from ordinary Ints, as in `values([("n", 10), ("m", 4)])`.
 pub fn values(pairs: [(Str, Int)]) -> Values {
@@ -35,7 +58,7 @@ pub fn values(pairs: [(Str, Int)]) -> Values {
   named
 }
 
-// Works out an expression directly, so its sums take a step for each of their terms.
+// Works out a tree directly, so its sums take a step for each of their terms.
 pub fn evaluate(tree: Expr, at: Values) -> Fraction fails EvaluationError {
   evaluator.evaluate(tree, at)
 }

@@ -1,6 +1,7 @@
 // Linear expressions with whole coefficients, such as 2*n - i + 1.
 
 import big { Integer }
+import ../syntax/evaluate { EvaluationError }
 import ../syntax/expr { Expr }
 import ./whole { Values, divide_down, divide_exactly, gcd, is_one, whole }
 
@@ -28,15 +29,16 @@ pub fn Linear.is_constant(self) -> Bool { @multiples.is_empty() }
 
 pub fn Linear.mentions(self, name: Str) -> Bool { @multiples.any(each => each.name == name) }
 
-// A name that has no value counts as zero.
-pub fn Linear.evaluate(self, values: Values) -> Integer {
-  claim result.value() == @at(values)
+pub fn Linear.evaluate(self, values: Values) -> Integer fails EvaluationError {
+  claim fails == @multiples.any(multiple => not values.has(multiple.name))
+  claim if succeeds { result.value() == @at(values) }
 
   var sum = @constant
   for at, multiple in @multiples {
     invariant sum.value() == @constant.value() + total(@multiples[..at], values)
 
-    if values.get(multiple.name) is some(value) { sum = sum.add(multiple.coefficient.mul(value)) }
+    value = values.get(multiple.name) else fail :missing_value(multiple.name)
+    sum = sum.add(multiple.coefficient.mul(value))
   }
 
   sum

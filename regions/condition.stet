@@ -2,6 +2,7 @@
 
 import ../algebra/linear { Linear }
 import ../algebra/whole { Values, whole }
+import ../syntax/evaluate { EvaluationError }
 import ../syntax/expr { Expr }
 
 // Says that `slack` is zero or more.
@@ -35,6 +36,12 @@ pub fn Condition.opposite(self) -> Condition {
   claim every values: Values { result.holds(values) == not @holds(values) }
 
   Condition { slack: @slack.neg().plus(whole(-1)) }
+}
+
+pub fn Condition.is_met(self, values: Values) -> Bool fails EvaluationError {
+  claim if succeeds { result == @holds(values) }
+
+  @slack.evaluate(values).compare(whole(0)) >= 0
 }
 
 // Returns `(low, high)`, such that the condition is `low <= high`.

@@ -1,0 +1,93 @@
+// The piecewise formula that callers get.
+
+import ../algebra/fraction { Fraction }
+import ../algebra/limits { Limits }
+import ../algebra/summation { Obstacle }
+import ../algebra/whole { Values }
+import ../regions/cases { cases_of }
+import ../regions/condition { Condition, all_hold }
+import ../syntax/evaluate { EvaluationError, evaluate, require_values }
+import ../syntax/expr { Expr }
+import ./closer { Closer }
+
+// The formula is `value` wherever all the conditions hold.
+pub data Case { conditions: List<Condition>, value: Expr }
+
+// A sum that was left in place, just as it appears in the value of one or more cases.
+pub data OpenSum { counter: Text, sum: Expr, obstacle: Obstacle }
+
+pub type Formula {
+  // The original tree's parameters, in alphabetical order.
+  pub readonly parameters: List<Text>,
+  pub readonly cases: List<Case>,
+  // An inner sum comes before the one that it's in.
+  pub readonly open_sums: List<OpenSum>,
+}
+  // Exactly one case applies to any input.
+  claim every values: Values { @cases.count(case => all_hold(case.conditions, values)) == 1 }
+
+Case is Shown {
+  fn text(self) -> Text {
+    if @conditions.is_empty() { return "{@value}" }
+    "{@value}  if {@conditions.map(condition => "{condition}").join(" and ")}"
+  }
+}
+
+OpenSum is Shown {
+  fn text(self) -> Text { "{@sum} is left in place, because {@obstacle}" }
+}
+
+// A line for each case.
+Formula is Shown {
+  fn text(self) -> Text { @cases.map(case => "{case}").join("\n") }
+}
+
+pub fn close(tree: Expr, limits: Limits) -> Formula {
+  var closer = Closer { limits }, open_sums = List<OpenSum>()
+  pieces = cases_of(closer.close(tree).pieces)
+  cases = pieces.map(piece => Case { conditions: piece.conditions, value: piece.value.to_expr() })
+  for case in cases { find_open_sums(case.value, closer.obstacles, edit open_sums) }
+  Formula { parameters: tree.parameters(), cases, open_sums }
+}
+
+// The list is read off the finished formula, so it can't miss a sum, or name one that canceled out.
+fn find_open_sums(expr: Expr, obstacles: Map<Expr, Obstacle>, edit found: List<OpenSum>) {
+  expr.each_child(child => find_open_sums(child, obstacles, edit found))
+  if expr is :sum(counter, _, _, _) {
+    obstacle = obstacles.get(expr) else panic("a sum is only left in place for a reason")
+    found.push_unique(OpenSum { counter, sum: expr, obstacle })
+  }
+}
+
+// Whether the formula has no loops left.
+pub fn Formula.is_closed(self) -> Bool { @open_sums.is_empty() }
+
+// Returns the one case that applies. Every parameter needs a value.
+pub fn Formula.case_for(self, values: Values) -> Case fails EvaluationError {
+  claim if succeeds { @cases.has(result) and all_hold(result.conditions, values) }
+
+  require_values(@parameters, values)
+  for at, case in @cases {
+    invariant every earlier in @cases[..at] { not all_hold(earlier.conditions, values) }
+
+    if case.applies(values) { return case }
+  }
+
+  prove false
+  panic("one case always applies")
+}
+
+// Takes no step for each term of a sum, unless that sum was left in place.
+pub fn Formula.evaluate(self, values: Values) -> Fraction fails EvaluationError {
+  evaluate(@case_for(values).value, values)
+}
+
+pub fn Case.applies(self, values: Values) -> Bool fails EvaluationError {
+  claim if succeeds { result == all_hold(@conditions, values) }
+
+  for condition in @conditions {
+    if not condition.is_met(values) { return false }
+  }
+
+  true
+}
