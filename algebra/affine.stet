@@ -48,7 +48,7 @@ pub fn floor_of(terms: Terms) -> Quotient? {
   var divisor = whole(1)
   for _, coefficient in terms.coefficients { divisor = lcm(divisor, coefficient.denominator) }
 
-  var linear = Linear { multiples: [], constant: whole(0) }, inner: Quotient? = none
+  var linear = Linear.of(whole(0)), inner: Quotient? = none
   for monomial, coefficient in terms.coefficients {
     times = coefficient.numerator.mul(divide_exactly(divisor, coefficient.denominator))
     if monomial.is_one() {
@@ -65,7 +65,7 @@ pub fn floor_of(terms: Terms) -> Quotient? {
   }
 
   quotient = inner else return Quotient(linear, divisor)
-  Quotient(linear.times(quotient.divisor).add(quotient.numerator), divisor.mul(quotient.divisor))
+  quotient.shifted_and_divided(linear, divisor)
 }
 
 fn whole_terms(number: Integer) -> Terms { Terms.constant(Fraction.from_integer(number)) }

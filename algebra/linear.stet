@@ -21,6 +21,8 @@ pub spec fn total(multiples: [Multiple], values: Values) -> Int {
 
 pub spec fn Linear.at(self, values: Values) -> Int { total(@multiples, values) + @constant.value() }
 
+pub fn Linear.of(take constant: Integer) -> Linear { Linear { multiples: [], constant } }
+
 pub fn Linear.variable(name: Str) -> Linear {
   Linear { multiples: [Multiple { name, coefficient: whole(1) }], constant: whole(0) }
 }

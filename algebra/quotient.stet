@@ -49,3 +49,8 @@ pub fn Quotient.plus(self, offset: Integer) -> Quotient {
 
   Quotient { numerator: @numerator.plus(offset.mul(@divisor)), divisor: @divisor }
 }
+
+// Returns floor((self + offset) / divisor), which needs no floor inside a floor.
+pub fn Quotient.shifted_and_divided(self, offset: Linear, divisor: Integer) -> Quotient {
+  Quotient(offset.times(@divisor).add(@numerator), divisor.mul(@divisor))
+}

@@ -3,15 +3,17 @@
 // A *running total* of some terms is a formula that grows by their value at each step of the
 // counter. Where it starts doesn't matter, since a sum is the difference of two of its values.
 
-import ./affine { terms_of_quotient }
+import big { Integer }
+import ./affine { terms_of_linear, terms_of_quotient }
 import ./fraction { Fraction }
 import ./limits { Limits }
+import ./linear { Linear }
 import ./monomial { Factor, Monomial }
 import ./power_sums { running_total }
 import ./powers { exponential }
 import ./quotient { Quotient }
 import ./terms { Terms }
-import ./whole { whole }
+import ./whole { divide_exactly, gcd, is_one, lcm, whole }
 
 // Why a sum was left in place.
 pub type Obstacle = nonlinear_bound | unsupported_term | open_inner_sum | over_limit
@@ -43,6 +45,7 @@ pub fn sum_between(
 type Summer { counter: Str, limits: Limits }
 
 // The running total of some terms when the counter has reached `last`.
+// allow(may-not-terminate): it only calls itself on terms with no floor of the counter.
 fn Summer.total(self, terms: Terms, last: Quotient) -> Terms fails Obstacle {
   var total = Terms.zero()
   for varying, fixed in terms.grouped_by(@counter) {
@@ -54,18 +57,82 @@ fn Summer.total(self, terms: Terms, last: Quotient) -> Terms fails Obstacle {
 
 // Every factor of the monomial mentions the counter.
 fn Summer.monomial_total(self, monomial: Monomial, last: Quotient) -> Terms fails Obstacle {
-  var plain = Factor { atom: :variable(@counter) }
+  var plain = Factor { atom: :variable(@counter) }, floors = List<Floor>()
   for factor in monomial.factors {
     if factor.degree < 0 { fail :unsupported_term }
     match factor.atom {
       :variable(_) => plain = factor
+      :rounded(quotient) => {
+        (slope, offset) = quotient.numerator.split(@counter)
+        floors.push(Floor { factor, slope, offset, divisor: quotient.divisor })
+      }
       :other(:sum(_, _, _, _)) => fail :open_inner_sum
-      :rounded(_) | :other(_) => fail :unsupported_term
+      :other(_) => fail :unsupported_term
       :oversized(_) => fail :over_limit
     }
   }
 
-  @power_total(plain, last)
+  match floors {
+    [] => @power_total(plain, last)
+    [floor] if is_one(floor.slope.abs()) => @total_by_parts(plain, floor, last)
+    else => @total_by_remainders(plain, floors, last)
+  }
+}
+
+// A factor whose atom is floor((slope * counter + offset) / divisor).
+type Floor { factor: Factor, slope: Integer, offset: Linear, divisor: Integer }
+
+// Sums f(i) * g(q), where q is floor((i + b)/d), with work that doesn't grow with d. If F is the
+// running total of f, the answer is F(i) * g(q), less a correction for each place where q stepped
+// up. The correction is F(d*q - b - 1) * (g(q) - g(q - 1)), which is summed over q.
+fn Summer.total_by_parts(self, plain: Factor, floor: Floor, last: Quotient) -> Terms
+    fails Obstacle {
+  // If the floor falls as the counter rises, q is its negation.
+  offset = if floor.slope.negative {
+    floor.offset.neg().plus(floor.divisor.sub_int(1))
+  } else {
+    floor.offset
+  }
+
+  sign = Terms.constant(Fraction.from_integer(floor.slope))
+
+  // The correction has no i in it, so there the counter's name stands for q.
+  step = Linear.variable(@counter)
+  before_step = Quotient(step.times(floor.divisor).add(offset.neg()).plus(whole(-1)), whole(1))
+  q = terms_of_linear(step)
+  rise = @factor_at(floor.factor, q.mul(sign))
+    .sub(@factor_at(floor.factor, q.sub(Terms.one()).mul(sign)))
+  correction = @power_total(plain, before_step).mul(rise)
+
+  last_q = last.shifted_and_divided(offset, floor.divisor)
+  at_last = @factor_at(floor.factor, terms_of_quotient(last_q).mul(sign))
+  @power_total(plain, last).mul(at_last).sub(@total(correction, last_q))
+}
+
+// Writes the counter as period * k + remainder, with a period that makes each floor linear in k,
+// and sums over k for each remainder. The counter's name stands for k.
+fn Summer.total_by_remainders(self, plain: Factor, floors: [Floor], last: Quotient) -> Terms
+    fails Obstacle {
+  var period = whole(1), total = Terms.zero()
+  for floor in floors {
+    period = lcm(period, divide_exactly(floor.divisor, gcd(floor.divisor, floor.slope)))
+  }
+
+  count = period.to_int() else fail :over_limit
+  if count > @limits.max_period { fail :over_limit }
+
+  for remainder in 0..count {
+    counter = Linear.variable(@counter).times(period).plus(whole(remainder))
+    var terms = @factor_at(plain, terms_of_linear(counter))
+    for floor in floors {
+      value = Quotient(counter.times(floor.slope).add(floor.offset), floor.divisor)
+      terms = terms.mul(@factor_at(floor.factor, terms_of_quotient(value)))
+    }
+
+    total.add_all(@total(terms, last.shifted_and_divided(Linear.of(whole(-remainder)), period)))
+  }
+
+  total
 }
 
 // The running total of counter^degree * base^counter.
@@ -80,6 +147,11 @@ fn Summer.power_total(self, factor: Factor, last: Quotient) -> Terms {
 
   scale = Fraction.of(whole(1), polynomial.denominator) else panic("a denominator isn't zero")
   total.mul(@geometric(factor.base, end).mul(Terms.constant(scale)))
+}
+
+// A factor, with something else in place of its atom.
+fn Summer.factor_at(self, factor: Factor, value: Terms) -> Terms {
+  value.power(factor.degree).mul(@geometric(factor.base, value))
 }
 
 fn Summer.geometric(self, base: Fraction, exponent: Terms) -> Terms {

@@ -32,3 +32,21 @@ test "a bound may be rounded, or use the counter's name" {
 test "a term that divides by the counter isn't summed" {
   expect from_one_to(n(), term(-1, 1)) fails :unsupported_term
 }
+
+test "a floor of the counter is summed, however large its divisor" {
+  expect from_one_to(n(), terms_of_quotient(quotient(1, 0, 0, 1_000_000)))
+    == "n*floor(n/1000000) - 500000*floor(n/1000000)^2 - 499999*floor(n/1000000)"
+}
+
+test "other floors are summed for each remainder" {
+  two_thirds = terms_of_quotient(quotient(2, 0, 0, 3))
+  expect from_one_to(quotient(0, 3, 0), two_thirds) == "3*n^2"
+  expect from_one_to(quotient(0, 0, 6), two_thirds.mul(terms_of_quotient(quotient(1, 0, 0, 2))))
+    == "25"
+}
+
+test "too many remainders are an obstacle" {
+  terms = terms_of_quotient(quotient(2, 0, 0, 5))
+  _ = sum_between(terms, "i", quotient(0, 0, 1), n(), Limits { max_period: 5 })
+  expect sum_between(terms, "i", quotient(0, 0, 1), n(), Limits { max_period: 4 }) fails :over_limit
+}
