@@ -1,0 +1,61 @@
+// Compares formulas with the model, on random trees and a grid of parameters.
+
+import random
+import sums { Expr, Formula }
+import ./model { Sampler, Tree, text_of, value_of }
+
+fn sample(seed: u64, depth: Int, is_wild: Bool) -> Tree {
+  var sampler = Sampler { rng: random.new(seed), is_wild }
+  sampler.nest(depth)
+}
+
+// Closes the tree, and checks its formula for each m and n from -reach to reach.
+fn checked(tree: Tree, reach: Int) -> Formula {
+  text = text_of(tree)
+  formula = sums.close(sums.parse(text))
+  reread = formula.cases.map(case => sums.parse("{case.value}"))
+  for m in -reach..=reach {
+    for n in -reach..=reach {
+      values = sums.values([("m", m), ("n", n)])
+      expect formula.cases.count(case => case.applies(values)) == 1
+      at = formula.cases.find_where(case => case.applies(values)) else panic("one case applies")
+      expect formula.cases[at].conditions.all(each => reads_as_true("{each}", values))
+
+      expected = value_of(tree, Map.of_pairs([("m", m), ("n", n)])) else continue
+      actual = formula.evaluate(values)
+      expect (text, m, n, actual.numerator, actual.denominator)
+        == (text, m, n, expected.top, expected.bottom)
+      expect sums.evaluate(reread[at], values) == actual
+    }
+  }
+
+  formula
+}
+
+fn reads_as_true(condition: Str, values: sums.Values) -> Bool {
+  sums.evaluate(sums.parse("if({condition}, 1)"), values).is_one()
+}
+
+test "linear bounds with polynomial or geometric terms are closed, and right" (seed: u64) {
+  set_time_limit(120s)
+  expect checked(sample(seed, 1 + Int(seed % 2), is_wild: false), 3).is_closed()
+}
+
+test "so are deeper nests" {
+  set_time_limit(120s)
+  for seed in 0..60 {
+    expect checked(sample(u64(seed), 3, is_wild: false), 2).is_closed()
+  }
+}
+
+test "any other tree keeps its value, and each sum that's left is listed" (seed: u64) {
+  set_time_limit(120s)
+  formula = checked(sample(seed, 1 + Int(seed % 2), is_wild: true), 2)
+  var rest = "{formula}"
+  for _, open in reverse formula.open_sums {
+    expect "{formula}".contains("{open.sum}")
+    rest = rest.replace("{open.sum}", "")
+  }
+
+  expect not rest.contains("sum(")
+}

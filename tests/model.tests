@@ -1,0 +1,158 @@
+// A plain model of a tree of sums, written from the spec. It calls nothing of the package's.
+
+import big { Integer }
+import random { Rng }
+
+pub type Tree =
+  | number(Int)
+  | name(Text)
+  // One of + - * / ^, and its operands.
+  | operation(Char, Tree, Tree)
+  | floor(Tree)
+  | if_at_most(Tree, Tree, Tree)
+  | sum(Text, Tree, Tree, Tree)
+
+pub fn text_of(tree: Tree) -> Text {
+  match tree {
+    :number(n) => "({n})"
+    :name(name) => name
+    :operation(sign, a, b) => "({text_of(a)} {sign} {text_of(b)})"
+    :floor(a) => "floor({text_of(a)})"
+    :if_at_most(a, b, body) => "if({text_of(a)} <= {text_of(b)}, {text_of(body)})"
+    :sum(name, a, b, body) => "sum({name}, {text_of(a)}, {text_of(b)}, {text_of(body)})"
+  }
+}
+
+// In lowest terms, with a positive bottom.
+pub data Ratio { top: Integer, bottom: Integer }
+
+fn ratio(top: Integer, bottom: Integer) -> Ratio? {
+  common = Integer.from_sign_and_magnitude(bottom.negative, top.magnitude.gcd(bottom.magnitude))
+  if bottom.is_zero() { return none }
+  Ratio {
+    top: (try top.div_rem_floor(common)).quotient,
+    bottom: (try bottom.div_rem_floor(common)).quotient,
+  }
+}
+
+fn whole(n: Int) -> Ratio {
+  Ratio { top: Integer.from_int(n), bottom: Integer.from_int(1) }
+}
+
+fn rounded(value: Ratio, direction: Round) -> Int {
+  value.top.div_rounded(value.bottom, direction)?.to_int() else panic("the samples stay small")
+}
+
+// Returns none if the tree has no value.
+pub fn value_of(tree: Tree, scope: Map<Text, Int>) -> Ratio? {
+  match tree {
+    :number(n) => whole(n)
+    :name(name) => whole(scope.get(name) else panic("the samples only use names in scope"))
+    :operation(sign, a, b) => operate(sign, try value_of(a, scope), try value_of(b, scope))
+    :floor(a) => whole(rounded(try value_of(a, scope), :floor))
+    :if_at_most(a, b, body) => {
+      gap = try operate('-', try value_of(b, scope), try value_of(a, scope))
+      if gap.top.negative { whole(0) } else { value_of(body, scope) }
+    }
+    :sum(name, a, b, body) => {
+      var total = whole(0), inner = copy scope
+      for counter in rounded(try value_of(a, scope), :ceiling)..=rounded(
+        try value_of(b, scope),
+        :floor,
+      ) {
+        inner[name] = counter
+        total = try operate('+', total, try value_of(body, inner))
+      }
+
+      total
+    }
+  }
+}
+
+fn operate(sign: Char, a: Ratio, b: Ratio) -> Ratio? {
+  match sign {
+    '+' => ratio(a.top.mul(b.bottom).add(b.top.mul(a.bottom)), a.bottom.mul(b.bottom))
+    '-' => ratio(a.top.mul(b.bottom).sub(b.top.mul(a.bottom)), a.bottom.mul(b.bottom))
+    '*' => ratio(a.top.mul(b.top), a.bottom.mul(b.bottom))
+    '/' => ratio(a.top.mul(b.bottom), a.bottom.mul(b.top))
+    else => {
+      times = rounded(b, :floor)
+      if b != whole(times) { return none }
+      (top, bottom) = (a.top.pow(times.abs()), a.bottom.pow(times.abs()))
+      if times < 0 { ratio(bottom, top) } else { ratio(top, bottom) }
+    }
+  }
+}
+
+// Makes random trees in the parameters m and n. Unless `is_wild`, their bounds are linear and their
+// terms are polynomial or geometric.
+pub data Sampler { rng: Rng, is_wild: Bool, names: List<Text> = ["m", "n"] }
+
+pub fn Sampler.nest(edit self, depth: Int) -> Tree {
+  if depth == 0 { return @term() }
+  match @rng.below(10) {
+    0 => :operation('+', @sum(depth), @nest(depth - 1))
+    1 => :operation('*', @term(), @sum(depth))
+    2 if @is_wild => :if_at_most(@bound(), @bound(), @sum(depth))
+    3 if @is_wild => :operation(@one_of(['-', '*', '/']), @sum(depth), @sum(1))
+    else => @sum(depth)
+  }
+}
+
+fn Sampler.sum(edit self, depth: Int) -> Tree {
+  low = if @rng.below(3) == 0 { @number(-1, 1) } else { @bound() }
+  high = @bound()
+
+  // Now and then a counter hides another name.
+  counter = if @rng.below(6) == 0 { @one_of(copy @names) } else { "i{@names.size}" }
+  @names.push(counter)
+  body = @nest(depth - 1)
+  _ = @names.pop()
+  :sum(counter, low, high, body)
+}
+
+fn Sampler.bound(edit self) -> Tree {
+  match @rng.below(12) {
+    0 => :operation('/', @linear(), @number(2, 3))
+    1 => :floor(:operation('/', @linear(), @number(2, 3)))
+    2 if @is_wild => :operation('*', @name(), :name("m"))
+    3 if @is_wild => :sum("k", @number(0, 1), @name(), :number(1))
+    else => @linear()
+  }
+}
+
+fn Sampler.linear(edit self) -> Tree {
+  var tree = @number(-2, 3)
+  for _ in 0..=@rng.below(2) {
+    multiple = Tree.operation('*', :number(@one_of([1, 1, 1, 1, -1, -1, 2, -2, 3])), @name())
+    tree = :operation('+', tree, multiple)
+  }
+
+  tree
+}
+
+fn Sampler.term(edit self) -> Tree {
+  match @rng.below(12) {
+    0 | 1 => :operation('^', @linear(), @number(0, 3))
+    2 | 3 => :operation(
+      '^',
+      :operation('/', :number(@one_of([-2, -1, 1, 2, 3])), @number(1, 2)),
+      @linear(),
+    )
+    4 | 5 => :operation(@one_of(['+', '*']), @term(), @term())
+    6 => :floor(:operation('/', @linear(), @number(2, 4)))
+    7 | 8 if @is_wild => :operation('/', @term(), @one_of([@name(), @linear()]))
+    9 if @is_wild => :operation('^', @one_of([@name(), @number(-1, 1)]), @bound())
+    else => @one_of([@name(), @number(1, 3)])
+  }
+}
+
+fn Sampler.name(edit self) -> Tree { :name(@one_of(copy @names)) }
+
+fn Sampler.number(edit self, low: Int, high: Int) -> Tree {
+  :number(low + @rng.below(high - low + 1))
+}
+
+fn Sampler.one_of<T: Owned + Copy>(edit self, choices: [T]) -> T {
+  choices[@rng.below(choices.size)]
+}
