@@ -10,8 +10,8 @@ import ./limits { Limits }
 import ./linear { Linear }
 import ./monomial { Factor, Monomial }
 import ./power_sums { running_total }
-import ./powers { exponential }
 import ./quotient { Quotient }
+import ./substitution { factor_at, substitute }
 import ./terms { Terms }
 import ./whole { divide_exactly, gcd, is_one, lcm, whole }
 
@@ -75,7 +75,7 @@ fn Summer.monomial_total(self, monomial: Monomial, last: Quotient) -> Terms fail
   match floors {
     [] => @power_total(plain, last)
     [floor] if is_one(floor.slope.abs()) => @total_by_parts(plain, floor, last)
-    else => @total_by_remainders(plain, floors, last)
+    else => @total_by_remainders(monomial, floors, last)
   }
 }
 
@@ -100,18 +100,18 @@ fn Summer.total_by_parts(self, plain: Factor, floor: Floor, last: Quotient) -> T
   step = Linear.variable(@counter)
   before_step = Quotient(step.times(floor.divisor).add(offset.neg()).plus(whole(-1)), whole(1))
   q = terms_of_linear(step)
-  rise = @factor_at(floor.factor, q.mul(sign))
-    .sub(@factor_at(floor.factor, q.sub(Terms.one()).mul(sign)))
+  rise = factor_at(floor.factor, q.mul(sign), @limits)
+    .sub(factor_at(floor.factor, q.sub(Terms.one()).mul(sign), @limits))
   correction = @power_total(plain, before_step).mul(rise)
 
   last_q = last.shifted_and_divided(offset, floor.divisor)
-  at_last = @factor_at(floor.factor, terms_of_quotient(last_q).mul(sign))
+  at_last = factor_at(floor.factor, terms_of_quotient(last_q).mul(sign), @limits)
   @power_total(plain, last).mul(at_last).sub(@total(correction, last_q))
 }
 
 // Writes the counter as period * k + remainder, with a period that makes each floor linear in k,
 // and sums over k for each remainder. The counter's name stands for k.
-fn Summer.total_by_remainders(self, plain: Factor, floors: [Floor], last: Quotient) -> Terms
+fn Summer.total_by_remainders(self, monomial: Monomial, floors: [Floor], last: Quotient) -> Terms
     fails Obstacle {
   var period = whole(1), total = Terms.zero()
   for floor in floors {
@@ -121,14 +121,10 @@ fn Summer.total_by_remainders(self, plain: Factor, floors: [Floor], last: Quotie
   count = period.to_int() else fail :over_limit
   if count > @limits.max_period { fail :over_limit }
 
+  term = Terms.single(monomial, Fraction.from_int(1))
   for remainder in 0..count {
     counter = Linear.variable(@counter).times(period).plus(whole(remainder))
-    var terms = @factor_at(plain, terms_of_linear(counter))
-    for floor in floors {
-      value = Quotient(counter.times(floor.slope).add(floor.offset), floor.divisor)
-      terms = terms.mul(@factor_at(floor.factor, terms_of_quotient(value)))
-    }
-
+    terms = substitute(term, @counter, counter, @limits)
     total.add_all(@total(terms, last.shifted_and_divided(Linear.of(whole(-remainder)), period)))
   }
 
@@ -146,14 +142,6 @@ fn Summer.power_total(self, factor: Factor, last: Quotient) -> Terms {
   }
 
   scale = Fraction.of(whole(1), polynomial.denominator) else panic("a denominator isn't zero")
-  total.mul(@geometric(factor.base, end).mul(Terms.constant(scale)))
-}
-
-// A factor, with something else in place of its atom.
-fn Summer.factor_at(self, factor: Factor, value: Terms) -> Terms {
-  value.power(factor.degree).mul(@geometric(factor.base, value))
-}
-
-fn Summer.geometric(self, base: Fraction, exponent: Terms) -> Terms {
-  exponential(base, exponent, @limits) else panic("a quotient is linear in whole atoms")
+  geometric = factor_at(Factor { ..factor, degree: 0 }, end, @limits)
+  total.mul(geometric.mul(Terms.constant(scale)))
 }

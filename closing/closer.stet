@@ -33,7 +33,7 @@ pub fn Closer.close(edit self, expr: Expr) -> Piecewise {
       product
     }
     :power(base, exponent) =>
-      by_cases(@close(base), @close(exponent), (b, e) => Piecewise.everywhere(raise(b, e, limits)))
+      by_cases(@close(base), @close(exponent), (b, e) => raised(b, e, limits))
     :floor(inner) => rounded_down(@close(inner))
     :if_at_most(low, high, body) => {
       closed = @close(body)
@@ -63,6 +63,16 @@ fn by_cases(
   }
 
   combined
+}
+
+fn raised(base: Terms, exponent: Terms, limits: Limits) -> Piecewise {
+  is_ratio_zero =
+    base.is_zero() and exponent.to_constant() is none and floor_of(exponent) is not none
+  if not is_ratio_zero { return Piecewise.everywhere(raise(base, exponent, limits)) }
+
+  // A ratio of 0 has no reciprocal, so it's handled by cases: 0^e is 1 where e is 0.
+  one = Piecewise.everywhere(Terms.one())
+  only_if_at_most(Terms.zero(), exponent, only_if_at_most(exponent, Terms.zero(), one))
 }
 
 fn rounded_down(piecewise: Piecewise) -> Piecewise {

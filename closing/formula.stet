@@ -6,6 +6,7 @@ import ../algebra/summation { Obstacle }
 import ../algebra/whole { Values }
 import ../regions/cases { cases_of }
 import ../regions/condition { Condition, all_hold }
+import ../regions/thin { merge_thin_cases }
 import ../syntax/evaluate { EvaluationError, evaluate, require_values }
 import ../syntax/expr { Expr }
 import ./closer { Closer }
@@ -19,6 +20,7 @@ pub data OpenSum { counter: Text, sum: Expr, obstacle: Obstacle }
 pub type Formula {
   // The original tree's parameters, in alphabetical order.
   pub readonly parameters: List<Text>,
+  // Those whose value is zero come last.
   pub readonly cases: List<Case>,
   // An inner sum comes before the one that it's in.
   pub readonly open_sums: List<OpenSum>,
@@ -44,7 +46,8 @@ Formula is Shown {
 
 pub fn close(tree: Expr, limits: Limits) -> Formula {
   var closer = Closer { limits }, open_sums = List<OpenSum>()
-  pieces = cases_of(closer.close(tree).pieces)
+  var pieces = merge_thin_cases(cases_of(closer.close(tree).pieces), limits)
+  pieces.sort_by(piece => piece.value.is_zero())
   cases = pieces.map(piece => Case { conditions: piece.conditions, value: piece.value.to_expr() })
   for case in cases { find_open_sums(case.value, closer.obstacles, edit open_sums) }
   Formula { parameters: tree.parameters(), cases, open_sums }

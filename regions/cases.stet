@@ -37,7 +37,10 @@ fn decide(take pieces: List<Piece>, known: [Condition], take settled: Terms) -> 
   }
 
   first = unsettled.first() else return :value(value)
-  condition = first.conditions[0]
+
+  // Forking on n >= 1 before n <= m gives simpler cases.
+  condition =
+    first.conditions.min_by(each => each.slack.multiples.size) else panic("it's unsettled")
   otherwise = decide(copy unsettled[1..], known + [condition.opposite()], value)
   then = decide(unsettled, known + [condition], value)
   if then == otherwise { then } else { :fork(condition, then, otherwise) }

@@ -46,6 +46,22 @@ pub fn implies(conditions: [Condition], conclusion: Condition) -> Bool {
   conditions.has(conclusion) or is_impossible(conditions + [conclusion.opposite()])
 }
 
+pub fn implies_all(conditions: [Condition], conclusions: [Condition]) -> Bool {
+  claim every values: Values {
+    if result and all_hold(conditions, values) { all_hold(conclusions, values) }
+  }
+
+  for at, conclusion in conclusions {
+    invariant every values: Values {
+      if all_hold(conditions, values) { all_hold(conclusions[..at], values) }
+    }
+
+    if not implies(conditions, conclusion) { return false }
+  }
+
+  true
+}
+
 // Drops each condition that follows from the rest and from what's given.
 pub fn without_redundant(conditions: [Condition], given: [Condition]) -> List<Condition> {
   claim every values: Values {

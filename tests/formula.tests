@@ -83,3 +83,19 @@ test "an empty range is zero even if its terms would divide by zero" {
 test "a power that's too large to work out stays a power" {
   expect cases("sum(i, 0, 10^18, (1/2)^i)") == ["2 - (1/2)^1000000000000000000"]
 }
+
+test "small sizes get no case of their own if the general formula fits them" {
+  expect cases("sum(i, 1, n, 1 + sum(j, i + 1, n, 1 + sum(k, j + 1, n, 1)))")
+    == ["1/6*n^3 + 5/6*n  if n >= 1", "0  if n <= 0"]
+  expect cases("sum(i, 0, n, 2^i) + sum(i, 1, n, 2^i)") == ["4*2^n - 3  if n >= 0", "0  if n <= -1"]
+}
+
+test "they keep their case if it doesn't fit, or would divide by zero" {
+  expect cases("sum(i, 1, n, 1) + if(n >= 2, 1)").size == 3
+  values = sums.values([("n", 1), ("m", 0)])
+  expect closed("sum(i, 1, n, 1) + sum(i, 2, n, 1/m)").evaluate(values).is_one()
+}
+
+test "a geometric term may have a ratio of zero" {
+  expect cases("sum(i, 0, n, (i + 5)*0^i)") == ["5  if n >= 0", "0  if n <= -1"]
+}

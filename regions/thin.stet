@@ -1,0 +1,110 @@
+// Merges cases that are one value wide into their neighbors. Without this, a nest with work at each
+// level has separate cases for n = 1, n = 2 and so on, although one polynomial fits them all.
+
+import ../algebra/limits { Limits }
+import ../algebra/substitution { substitute }
+import ../algebra/whole { Values, is_one, whole }
+import ./cases { count_holding }
+import ./condition { Condition, all_hold }
+import ./pieces { Piece }
+import ./solver { implies, implies_all, without_redundant }
+
+pub fn merge_thin_cases(take cases: List<Piece>, limits: Limits) -> List<Piece> {
+  claim every values: Values {
+    if count_holding(old cases, values) == 1 { count_holding(result, values) == 1 }
+  }
+
+  var wide = List<Piece>(), thin = List<Piece>()
+  for at, case in take cases {
+    invariant every values: Values {
+      count_holding(wide, values) + count_holding(thin, values)
+        == count_holding((old cases)[..at], values)
+    }
+
+    if is_thin(case.conditions) { thin.push(case) } else { wide.push(case) }
+  }
+
+  // A case that has grown may touch a thin one that it didn't before.
+  var at: Size = 0
+  while at < thin.size {
+    invariant every values: Values {
+      if count_holding(old cases, values) == 1 {
+        count_holding(wide, values) + count_holding(thin, values) == 1
+      }
+    }
+
+    decreases (thin.size, thin.size - at)
+
+    if absorb(edit wide, thin[at], limits) {
+      _ = thin.remove(at)
+      at = 0
+    } else {
+      at += 1
+    }
+  }
+
+  wide + thin
+}
+
+// Whether one of the conditions is only ever just met.
+fn is_thin(conditions: [Condition]) -> Bool {
+  conditions.any(condition => implies(conditions, Condition.not_negative(condition.slack.neg())))
+}
+
+// Widens one of the cases to cover the thin one, if there's one that can.
+fn absorb(edit cases: List<Piece>, thin: Piece, limits: Limits) -> Bool {
+  claim result or identical(cases, old cases)
+  claim every values: Values {
+    before = count_holding(old cases, values)
+      + if all_hold(thin.conditions, values) { 1 } else { 0 }
+    if result and before <= 1 { count_holding(cases, values) == before }
+  }
+
+  for edge in thin.conditions {
+    invariant identical(cases, old cases)
+
+    border = edge.opposite()
+    for at in 0..cases.size {
+      invariant identical(cases, old cases)
+
+      if not cases[at].conditions.has(border) { continue }
+      conditions = widened(cases[at].conditions, border, thin.conditions) else continue
+      if agree_at(edge, cases[at], thin, limits) {
+        cases[at].conditions = conditions
+        return true
+      }
+    }
+  }
+
+  false
+}
+
+// Moves a border out by one, if that adds all of the thin case and nothing else.
+fn widened(wide: [Condition], border: Condition, thin: [Condition]) -> List<Condition>? {
+  proved require wide.has(border)
+  claim if result is some(both) {
+    every values: Values {
+      all_hold(both, values) == (all_hold(wide, values) or all_hold(thin, values))
+    }
+  }
+
+  moved = Condition.not_negative(border.slack.plus(whole(1)))
+  others = wide.filter(condition => condition != border)
+  both = others + [moved] + thin.filter(condition => implies(wide, condition))
+  is_exact = implies_all(thin, both)
+    and implies_all(wide, both)
+    and implies_all(both + [copy border], wide)
+    and implies_all(both + [border.opposite()], thin)
+  if is_exact { without_redundant(both, []) } else { none }
+}
+
+// Whether two values are the same wherever the edge is only just met. A value that might divide by
+// zero is never taken outside its own case.
+fn agree_at(edge: Condition, a: Piece, b: Piece, limits: Limits) -> Bool {
+  if not a.value.is_total() or not b.value.is_total() { return false }
+  unit = edge.slack.multiples.first_where(multiple => is_one(multiple.coefficient.abs()))
+    else return a.value == b.value
+
+  solution = edge.slack.split(unit.name).1.times(unit.coefficient.neg())
+  substitute(a.value.sub(b.value), unit.name, solution, limits).is_zero()
+}
