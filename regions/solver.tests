@@ -26,3 +26,12 @@ test "redundant conditions are dropped, but not both of a pair" {
   expect without_redundant([five, one, five, not_negative(0, 0, 3)], []) == [five]
   expect without_redundant([one], [five]) == []
 }
+
+test "a search that grows too large gives up without claiming a contradiction" {
+  var conditions = List<Condition>()
+  for a in -6..=6 {
+    for b in -6..=6 { conditions.push(not_negative(a, b, 0)) }
+  }
+
+  expect not is_impossible(conditions)
+}

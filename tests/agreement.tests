@@ -1,7 +1,7 @@
 // Compares formulas with the model, on random trees and a grid of parameters.
 
 import random
-import sums { Expr, Formula }
+import sums { Formula, Limits }
 import ./model { Sampler, Tree, text_of, value_of }
 
 fn sample(seed: u64, depth: Int, is_wild: Bool) -> Tree {
@@ -10,9 +10,9 @@ fn sample(seed: u64, depth: Int, is_wild: Bool) -> Tree {
 }
 
 // Closes the tree, and checks its formula for each m and n from -reach to reach.
-fn checked(tree: Tree, reach: Int) -> Formula {
+fn checked(tree: Tree, reach: Int, limits: Limits = Limits {}) -> Formula {
   text = text_of(tree)
-  formula = sums.close(sums.parse(text))
+  formula = sums.close(sums.parse(text), limits)
   reread = formula.cases.map(case => sums.parse("{case.value}"))
   for m in -reach..=reach {
     for n in -reach..=reach {
@@ -58,4 +58,16 @@ test "any other tree keeps its value, and each sum that's left is listed" (seed:
   }
 
   expect not rest.contains("sum(")
+}
+
+type Tiny = u32 where it <= 3
+
+test "low limits leave sums in place, but never change a value" (
+  seed: u64,
+  max_degree: Tiny,
+  max_bits: Tiny,
+  max_period: Tiny,
+) {
+  set_time_limit(120s)
+  _ = checked(sample(seed, 2, is_wild: false), 2, Limits { max_degree, max_bits, max_period })
 }

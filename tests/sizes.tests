@@ -1,0 +1,52 @@
+// Inputs that are much larger than those that the random tests reach.
+
+import big { Integer }
+import sums { Formula }
+
+fn closed(text: Str) -> Formula { sums.close(sums.parse(text)) }
+
+fn agrees(text: Str, pairs: [(Str, Int)]) -> Bool {
+  formula = closed(text)
+  values = sums.values(pairs)
+  formula.is_closed() and formula.evaluate(values) == sums.evaluate(sums.parse(text), values)
+}
+
+test "a nest that's 30 deep counts the ways to choose 30 with repeats" {
+  var text = "1"
+  for level in reverse 1..=30 { text = "sum(i{level}, 1, i{level - 1}, {text})" }
+  formula = closed(text)
+  expect formula.cases.size == 2
+
+  // This is 59 choose 30.
+  expect formula.evaluate(sums.values([("i0", 30)])).to_int() == 59_132_290_782_430_712
+}
+
+test "high powers are summed" {
+  set_time_limit(120s)
+  expect agrees("sum(i, -3, n, i^200 + i^100*(-2/3)^i)", [("n", 20)])
+}
+
+test "a counter is split into as many remainders as the limit allows" {
+  set_time_limit(120s)
+  expect agrees("sum(i, 1, n, floor(3*i/4096))", [("n", 10_000)])
+  expect closed("sum(i, 1, n, floor(3*i/4097))").open_sums[0].obstacle == :over_limit
+  expect closed("sum(i, 1, n, floor(3*i/10^30))").open_sums[0].obstacle == :over_limit
+}
+
+test "bounds may have coefficients that don't fit in an Int" {
+  formula = closed("sum(i, 0, n, sum(j, 0, i, sum(k, 10^30*j, i, 1)))")
+  expect formula.is_closed()
+
+  // Below 10^30, only j = 0 counts. From there on, j = 1 adds 1 + 2 + 3.
+  var values = sums.Values()
+  n = Integer.from_int(10).pow(30).add_int(2)
+  values["n"] = n
+  expect formula.evaluate(values).to_integer() == n.add_int(1).mul(n.add_int(2)).shr(1).add_int(6)
+}
+
+test "long and deep expressions are closed" {
+  set_time_limit(120s)
+  expect agrees("sum(i, 1, n, {"i + ".repeat(10_000)}1)", [("n", 3)])
+  expect agrees("{"1/(1 + ".repeat(200)}n{")".repeat(200)}", [("n", 3)])
+  expect agrees("{"floor(".repeat(499)}n{"/2)".repeat(499)}", [("n", -3)])
+}
