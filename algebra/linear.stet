@@ -150,24 +150,25 @@ pub fn Linear.common_factor(self, number: Integer) -> Integer {
   common
 }
 
-// Divides by a factor of all the coefficients, and rounds down.
-pub fn Linear.divided_down(self, factor: Integer) -> Linear {
+// Divides by a factor of all the coefficients, and rounds down. It panics for any other number, so
+// it isn't a method, which the package's users could call.
+pub fn divided_down(linear: Linear, factor: Integer) -> Linear {
   proved require factor.value() > 0
   claim every values: Values {
-    0 <= @at(values) - factor.value() * result.at(values) < factor.value()
+    0 <= linear.at(values) - factor.value() * result.at(values) < factor.value()
   }
 
   var multiples = List<Multiple>()
-  for at, multiple in @multiples {
+  for at, multiple in linear.multiples {
     invariant every values: Values {
-      factor.value() * total(multiples, values) == total(@multiples[..at], values)
+      factor.value() * total(multiples, values) == total(linear.multiples[..at], values)
     }
 
     coefficient = divide_exactly(multiple.coefficient, factor)
     multiples.push(Multiple { name: multiple.name, coefficient })
   }
 
-  Linear { multiples, constant: divide_down(@constant, factor) }
+  Linear { multiples, constant: divide_down(linear.constant, factor) }
 }
 
 pub fn Linear.to_expr(self) -> Expr {

@@ -12,7 +12,7 @@ test "a name is split off" {
 
 test "dividing by a common factor rounds the constant down" {
   expect linear(6, -9, 1).common_factor(whole(0)) == whole(3)
-  expect linear(6, -9, -1).divided_down(whole(3)) == linear(2, -3, -1)
+  expect divided_down(linear(6, -9, -1), whole(3)) == linear(2, -3, -1)
 }
 
 test "it's written with its positive terms first" {

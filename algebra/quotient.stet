@@ -1,7 +1,7 @@
 // A linear expression that's divided by a number and rounded down, such as floor((n + 1)/2).
 
 import big { Integer }
-import ./linear { Linear }
+import ./linear { Linear, divided_down }
 import ./rounding
 import ./whole { Values, divide_exactly, is_one, whole }
 
@@ -23,7 +23,7 @@ pub fn Quotient.new(numerator: Linear, divisor: Integer) -> Quotient {
 
   common = numerator.common_factor(divisor)
   if divisor.compare(whole(0)) <= 0 or common.is_zero() { panic("the divisor is positive") }
-  top = numerator.divided_down(common)
+  top = divided_down(numerator, common)
   bottom = divide_exactly(divisor, common)
   prove every values: Values {
     top.at(values).floor_div(bottom.value()) == numerator.at(values).floor_div(divisor.value())

@@ -1,6 +1,6 @@
 // Linear inequalities on whole numbers.
 
-import ../algebra/linear { Linear }
+import ../algebra/linear { Linear, divided_down }
 import ../algebra/whole { Values, whole }
 import ../syntax/evaluate { EvaluationError }
 import ../syntax/expr { Expr }
@@ -29,7 +29,7 @@ pub fn Condition.not_negative(take slack: Linear) -> Condition {
 
   common = slack.common_factor(whole(0))
   if common.compare(whole(1)) <= 0 { return Condition { slack } }
-  Condition { slack: slack.divided_down(common) }
+  Condition { slack: divided_down(slack, common) }
 }
 
 pub fn Condition.opposite(self) -> Condition {

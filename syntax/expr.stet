@@ -30,12 +30,12 @@ pub fn Expr.from_integer(take n: Integer) -> Expr { :number(Fraction.from_intege
 
 // The sum of some terms, without a node for it unless there are several.
 pub fn Expr.total(take terms: List<Expr>) -> Expr {
-  if terms.size > 1 { :add(terms) } else { terms.first() else Expr.from_int(0) }
+  if terms.size > 1 { :add(terms) } else { terms.pop() else Expr.from_int(0) }
 }
 
 // The product of some factors, without a node for it unless there are several.
 pub fn Expr.product(take factors: List<Expr>) -> Expr {
-  if factors.size > 1 { :multiply(factors) } else { factors.first() else Expr.from_int(1) }
+  if factors.size > 1 { :multiply(factors) } else { factors.pop() else Expr.from_int(1) }
 }
 
 pub fn Expr.negated(take self) -> Expr { :multiply([Expr.from_int(-1), self]) }
