@@ -119,7 +119,6 @@ pub fn Linear.split(self, name: Str) -> (Integer, Linear) {
 
   var coefficient = whole(0), others = List<Multiple>()
   for at, multiple in @multiples {
-    invariant every other in others { other.name != name }
     invariant every values: Values {
       total(@multiples[..at], values)
         == coefficient.value() * value_of(name, values) + total(others, values)
@@ -141,8 +140,6 @@ pub fn Linear.common_factor(self, number: Integer) -> Integer {
 
   var common = number.abs()
   for multiple in @multiples {
-    invariant common.value() >= 0
-
     if is_one(common) { break }
     common = gcd(common, multiple.coefficient)
   }

@@ -100,14 +100,7 @@ fn shifted(coefficients: [Integer]) -> List<Integer> {
   }
 
   var done = List<Integer>()
-  for at, coefficient in coefficients {
-    invariant done.size == at
-    invariant every x: Integer {
-      value_at(done, x.value()) == value_at(coefficients[..at], x.value() - 1)
-    }
-
-    done = horner_step(done, coefficient)
-  }
+  for coefficient in coefficients { done = horner_step(done, coefficient) }
 
   done
 }
@@ -122,7 +115,6 @@ fn horner_step(coefficients: [Integer], constant: Integer) -> List<Integer> {
 
   var product = List<Integer>(), previous = whole(0)
   for at, coefficient in coefficients {
-    invariant product.size == at
     invariant every x: Integer {
       value_at(product, x.value()) * x.value() - previous.value()
         == value_at(coefficients[..at], x.value()) * (x.value() - 1)

@@ -9,12 +9,6 @@ pub proof fn fits_under(number: Int, top: Int, bottom: Int) {
 pub proof fn cancels(top: Int, common: Int, reduced_top: Int, reduced_bottom: Int) {
   require common > 0, reduced_bottom > 0, 0 <= top - common * reduced_top < common
   claim reduced_top.floor_div(reduced_bottom) == top.floor_div(reduced_bottom * common)
-
-  rounded = reduced_top.floor_div(reduced_bottom)
-  prove rounded * reduced_bottom * common <= top
-  prove top < (rounded + 1) * reduced_bottom * common
-  fits_under(rounded, top, reduced_bottom * common)
-  fits_under(rounded + 1, top, reduced_bottom * common)
 }
 
 // If a/b is at most c/d, that's still so after both are rounded down.
@@ -23,8 +17,6 @@ pub proof fn keeps_order(a: Int, b: Int, c: Int, d: Int) {
   claim if a * d <= c * b { a.floor_div(b) <= c.floor_div(d) }
 
   prove a.floor_div(b) * b * d <= a * d
-
-  fits_under(a.floor_div(b), c, d)
 }
 
 // Rounding takes less than 1 from each of a/b and c/d, so it takes less than 2 from their sum.
@@ -37,8 +29,5 @@ pub proof fn changes_a_sum_little(a: Int, b: Int, c: Int, d: Int) {
   }
 
   keeps_order(-a, b, c, d)
-  keeps_order(c, d, -a - 1, b)
   prove a.floor_div(b) * b * d <= a * d
-  prove c.floor_div(d) * d * b <= c * b
-  fits_under(-a.floor_div(b) - 1, -a, b)
 }

@@ -71,11 +71,13 @@ pub fn Formula.case_for(self, values: Values) -> Case fails EvaluationError {
 
   require_values(@parameters, values)
   for at, case in @cases {
+    // The case that applies is still to come.
     invariant every earlier in @cases[..at] { not all_hold(earlier.conditions, values) }
 
     if case.applies(values) { return case }
   }
 
+  // The claim on Formula shows that this is never reached.
   prove false
   panic("one case always applies")
 }

@@ -106,13 +106,7 @@ fn bounds_of(counter: Str, conditions: [Condition]) -> Bounds {
   }
 
   var bounds = Bounds { others: [], below: [], above: [] }
-  for at, condition in conditions {
-    invariant every values: Values {
-      bounds.allow(value_of(counter, values), values) == all_hold(conditions[..at], values)
-    }
-
-    bounds.add(counter, condition)
-  }
+  for condition in conditions { bounds.add(counter, condition) }
 
   bounds
 }

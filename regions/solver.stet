@@ -51,11 +51,7 @@ pub fn implies_all(conditions: [Condition], conclusions: [Condition]) -> Bool {
     if result and all_hold(conditions, values) { all_hold(conclusions, values) }
   }
 
-  for at, conclusion in conclusions {
-    invariant every values: Values {
-      if all_hold(conditions, values) { all_hold(conclusions[..at], values) }
-    }
-
+  for conclusion in conclusions {
     if not implies(conditions, conclusion) { return false }
   }
 
@@ -136,13 +132,7 @@ fn eliminate(conditions: [Condition], name: Str) -> List<Condition> {
       if all_hold(conditions, values) { all_hold(rest, values) }
     }
 
-    for upper in uppers {
-      invariant every values: Values {
-        if all_hold(conditions, values) { all_hold(rest, values) }
-      }
-
-      learn(edit rest, combine(lower, upper, name))
-    }
+    for upper in uppers { learn(edit rest, combine(lower, upper, name)) }
   }
 
   rest

@@ -61,12 +61,8 @@ fn absorb(edit cases: List<Piece>, thin: Piece, limits: Limits) -> Bool {
   }
 
   for edge in thin.conditions {
-    invariant identical(cases, old cases)
-
     border = edge.opposite()
     for at in 0..cases.size {
-      invariant identical(cases, old cases)
-
       if not cases[at].conditions.has(border) { continue }
       conditions = widened(cases[at].conditions, border, thin.conditions) else continue
       if agree_at(edge, cases[at], thin, limits) {
