@@ -12,3 +12,13 @@
 4. If my bounds are linear and my terms are polynomial or geometric, the formula has no loop, unless it would pass a limit that I can raise.
 5. Every sum that's still in the formula is listed, with the reason.
 6. No number is ever rounded or overflows.
+
+## Other rules
+- In a sum's body, its counter hides any outer name that's the same. In its bounds, the name still means the outer one.
+- `0^0` is 1. Dividing by zero has no value, and nor has any exponent that isn't a whole number, even in `4^(1/2)`.
+- Evaluating needs a value for every parameter of the tree, even one that canceled out. Extra values are ignored.
+- Evaluating fails with `power_too_large` if a power is sure to need more than 2^32 bits.
+- Text that's nested more than 500 deep is refused. A tree that's built in code has no such limit.
+- Cases whose value is zero come last. There may be several, and a case may have conditions that no whole numbers meet.
+- A case's conditions are always linear. So where both ends of a range are rounded, as in `sum(i, n/3, m/3, 1)`, a case may include inputs at which the range is empty, and its value there is zero.
+- A sum that's left in place keeps its counter's name, but its bounds and body are multiplied out, and any inner sums that can be closed are.
