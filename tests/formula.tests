@@ -99,3 +99,11 @@ test "they keep their case if it doesn't fit, or would divide by zero" {
 test "a geometric term may have a ratio of zero" {
   expect cases("sum(i, 0, n, (i + 5)*0^i)") == ["5  if n >= 0", "0  if n <= -1"]
 }
+
+test "a tiled loop with a guard does each piece of work once" {
+  formula = closed("sum(t, 0, (n - 1)/64, sum(i, 64*t, 64*t + 63, if(i <= n - 1, 1)))")
+  expect formula.is_closed()
+  for n in -70..=200 {
+    expect formula.evaluate(sums.values([("n", n)])).to_int() == max(n, 0)
+  }
+}

@@ -84,11 +84,12 @@ fn operate(sign: Char, a: Ratio, b: Ratio) -> Ratio? {
   }
 }
 
-// Makes random trees in the parameters m and n. Unless `is_wild`, their bounds are linear and their
-// terms are polynomial or geometric.
+// Makes random trees in the parameters m and n. Unless `is_wild`, their bounds and guards are
+// linear and their terms are polynomial or geometric.
 pub data Sampler { rng: Rng, is_wild: Bool, names: List<Text> = ["m", "n"] }
 
 pub fn Sampler.nest(edit self, depth: Int) -> Tree {
+  if @rng.below(5) == 0 { return @guarded(@nest(depth)) }
   if depth == 0 { return @term() }
   match @rng.below(10) {
     0 => :operation('+', @sum(depth), @nest(depth - 1))
@@ -97,6 +98,12 @@ pub fn Sampler.nest(edit self, depth: Int) -> Tree {
     3 if @is_wild => :operation(@one_of(['-', '*', '/']), @sum(depth), @sum(1))
     else => @sum(depth)
   }
+}
+
+// At most one side of the guard is rounded, or it wouldn't be linear.
+fn Sampler.guarded(edit self, take body: Tree) -> Tree {
+  (plain, other) = (@linear(), @bound())
+  if @rng.below(2) == 0 { :if_at_most(plain, other, body) } else { :if_at_most(other, plain, body) }
 }
 
 fn Sampler.sum(edit self, depth: Int) -> Tree {
