@@ -84,9 +84,39 @@ fn operate(sign: Char, a: Ratio, b: Ratio) -> Ratio? {
   }
 }
 
-// Makes random trees in the parameters m and n. Unless `is_wild`, their bounds and guards are
-// linear and their terms are polynomial or geometric.
-pub data Sampler { rng: Rng, is_wild: Bool, names: List<Text> = ["m", "n"] }
+// Whether the model would add up at most `budget` terms. It uses up the budget as it counts them.
+pub fn is_affordable(tree: Tree, scope: Map<Text, Int>, edit budget: Int) -> Bool {
+  match tree {
+    :operation(_, a, b) =>
+      is_affordable(a, scope, edit budget) and is_affordable(b, scope, edit budget)
+    :if_at_most(_, _, body) => is_affordable(body, scope, edit budget)
+    :sum(name, a, b, body) => {
+      (some(low), some(high)) = (value_of(a, scope), value_of(b, scope)) else return true
+      var inner = copy scope
+      for counter in rounded(low, :ceiling)..=rounded(high, :floor) {
+        inner[name] = counter
+        budget -= 1
+        if budget < 0 or not is_affordable(body, inner, edit budget) { return false }
+      }
+
+      true
+    }
+    else => true
+  }
+}
+
+// Makes random trees. Unless `is_wild`, their bounds and guards are linear and their terms are
+// polynomial or geometric.
+pub data Sampler {
+  rng: Rng,
+  is_wild: Bool,
+  // The parameters, and then the counters that are in scope.
+  names: List<Text> = ["m", "n"],
+  // If this is set, it's also used as a divisor, a coefficient and an offset, as in a tiled loop.
+  tile: Int? = none,
+  ratios: List<Int> = [-2, -1, 1, 2, 3],
+  max_ratio_divisor: Int = 2,
+}
 
 pub fn Sampler.nest(edit self, depth: Int) -> Tree {
   if @rng.below(5) == 0 { return @guarded(@nest(depth)) }
@@ -120,8 +150,8 @@ fn Sampler.sum(edit self, depth: Int) -> Tree {
 
 fn Sampler.bound(edit self) -> Tree {
   match @rng.below(12) {
-    0 => :operation('/', @linear(), @number(2, 3))
-    1 => :floor(:operation('/', @linear(), @number(2, 3)))
+    0 => :operation('/', @linear(), @or_tile(@number(2, 3)))
+    1 => :floor(:operation('/', @linear(), @or_tile(@number(2, 3))))
     2 if @is_wild => :operation('*', @name(), :name("m"))
     3 if @is_wild => :sum("k", @number(0, 1), @name(), :number(1))
     else => @linear()
@@ -130,9 +160,13 @@ fn Sampler.bound(edit self) -> Tree {
 
 fn Sampler.linear(edit self) -> Tree {
   var tree = @number(-2, 3)
+  if @tile is some(tile) {
+    tree = :operation('+', tree, :number(tile * @one_of([-1, 0, 0, 1, 2])))
+  }
+
   for _ in 0..=@rng.below(2) {
-    multiple = Tree.operation('*', :number(@one_of([1, 1, 1, 1, -1, -1, 2, -2, 3])), @name())
-    tree = :operation('+', tree, multiple)
+    coefficient = @or_tile(:number(@one_of([1, 1, 1, 1, -1, -1, 2, -2, 3])))
+    tree = :operation('+', tree, :operation('*', coefficient, @name()))
   }
 
   tree
@@ -143,15 +177,19 @@ fn Sampler.term(edit self) -> Tree {
     0 | 1 => :operation('^', @linear(), @number(0, 3))
     2 | 3 => :operation(
       '^',
-      :operation('/', :number(@one_of([-2, -1, 1, 2, 3])), @number(1, 2)),
+      :operation('/', :number(@one_of(copy @ratios)), @number(1, @max_ratio_divisor)),
       @linear(),
     )
     4 | 5 => :operation(@one_of(['+', '*']), @term(), @term())
-    6 => :floor(:operation('/', @linear(), @number(2, 4)))
+    6 => :floor(:operation('/', @linear(), @or_tile(@number(2, 4))))
     7 | 8 if @is_wild => :operation('/', @term(), @one_of([@name(), @linear()]))
     9 if @is_wild => :operation('^', @one_of([@name(), @number(-1, 1)]), @bound())
     else => @one_of([@name(), @number(1, 3)])
   }
+}
+
+fn Sampler.or_tile(edit self, take number: Tree) -> Tree {
+  if @tile is some(tile) and @rng.below(4) == 0 { :number(tile) } else { number }
 }
 
 fn Sampler.name(edit self) -> Tree { :name(@one_of(copy @names)) }
