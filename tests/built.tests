@@ -1,0 +1,91 @@
+// Trees that are built in code, in shapes and with names that no text could give.
+
+import big { Integer }
+import random { Rng }
+import sums { Expr, Fraction }
+import ./model { Sampler, Tree, text_of, value_of }
+
+// Some look like the aliases that counters are given, and some like expressions.
+const odd_names: List<Text> = ["i", "i'", "i''", "i'''", "'", "", "2", "i + 1", "floor(i/2)", "é"]
+
+fn number(top: Int, bottom: Int) -> Expr? {
+  :number(try Fraction.of(Integer.from_int(top), Integer.from_int(bottom)))
+}
+
+// Turns the model's trees into Exprs of the same value.
+type Builder { rng: Rng, unused: List<Text>, names: Map<Text, Text> = Map() }
+
+fn Builder.new(seed: u64) -> Builder {
+  var rng = random.new(seed), unused = copy odd_names
+
+  // Half of the time, every name is another one with primes after it.
+  if rng.below(2) == 0 { unused.truncate(5) }
+  rng.shuffle(edit unused)
+  Builder { rng, unused }
+}
+
+fn Builder.name(edit self, plain: Str) -> Text {
+  if not @names.has(plain) { @names[plain] = @unused.pop() else plain }
+  @names[plain]
+}
+
+fn Builder.build(edit self, tree: Tree) -> Expr {
+  expr: Expr = match tree {
+    :number(n) => Expr.from_int(n)
+    :name(name) => :variable(@name(name))
+    :operation('/', :number(top), :number(bottom)) if number(top, bottom) is some(exact) => exact
+    :operation('+', a, b) => :add([@build(a), @build(b)])
+    :operation('-', a, b) => :add([@build(a), @build(b).negated()])
+    :operation('*', a, b) => :multiply([@build(a), @build(b)])
+    :operation('/', a, b) => :multiply([@build(b).reciprocal(), @build(a)])
+    :operation(_, a, b) => :power(@build(a), @build(b))
+    :floor(a) => :floor(@build(a))
+    :if_at_most(a, b, body) => :if_at_most(@build(a), @build(b), @build(body))
+    :sum(name, a, b, body) => :sum(@name(name), @build(a), @build(b), @build(body))
+  }
+
+  match @rng.below(12) {
+    0 => :add([expr])
+    1 => :multiply([expr])
+    2 => :add([:add([]), expr, :multiply([:add([]), :multiply([])])])
+    3 => :multiply([:multiply([]), expr, :power(:add([]), :add([]))])
+    else => expr
+  }
+}
+
+test "a tree that's built in code keeps its value" (seed: u64, is_wild: Bool) {
+  set_time_limit(120s)
+  var sampler = Sampler { rng: random.new(seed), is_wild }, builder = Builder(seed)
+  tree = sampler.nest(1 + Int(seed % 2))
+  (first, second) = (builder.name("m"), builder.name("n"))
+  built = builder.build(tree)
+  formula = sums.close(built)
+  expect is_wild or formula.is_closed()
+
+  for m in -2..=2 {
+    for n in -2..=2 {
+      expected = value_of(tree, Map.of_pairs([("m", m), ("n", n)])) else continue
+      values = sums.values([(first, m), (second, n)])
+      actual = formula.evaluate(values)
+      expect (text_of(tree), m, n, actual.numerator, actual.denominator)
+        == (text_of(tree), m, n, expected.top, expected.bottom)
+      expect sums.evaluate(built, values) == actual
+    }
+  }
+}
+
+test "an empty sum of terms is 0 and an empty product is 1, wherever they stand" {
+  (zero, one) = (Expr.add([]), Expr.multiply([]))
+  expect "{sums.close(zero)} {sums.close(one)}" == "0 1"
+  expect "{sums.close(:sum("i", zero, one, one))}" == "2"
+  expect "{sums.close(:sum("i", one, zero, one))}" == "0"
+  expect "{sums.close(:sum("i", one, :variable("n"), zero))}" == "0"
+}
+
+test "a counter isn't mixed up with a parameter that has its name and a prime" {
+  (a, b, c) = each(("i'", "i''", "i'''"), ("i''", "i'''", "i'"), ("i'''", "i'", "i''"))
+  guarded = Expr.if_at_most(:variable("i"), :variable(c), :variable("i"))
+  formula = sums.close(:sum("i", :variable(a), :variable(b), guarded))
+  expect formula.evaluate(sums.values([(a, 2), (b, 9), (c, 4)])).to_int() == 9
+  expect formula.evaluate(sums.values([(a, 2), (b, 3), (c, 4)])).to_int() == 5
+}
