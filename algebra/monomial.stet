@@ -8,12 +8,14 @@ import ./quotient { Quotient }
 pub type Atom =
   | variable(Text)
   | rounded(Quotient)
+  // A polynomial in those with whole coefficients, such as n*m. It's only used as an exponent.
+  | polynomial(Expr)
   // Any other expression, such as a sum that was left in place.
   | other(Expr)
   // A power that would pass a limit if it were multiplied out.
   | oversized(Expr)
 
-// Stands for atom^degree * base^atom. The base is never 0, and is 1 unless the atom is whole.
+// Stands for atom^degree * base^atom. The base is never 0.
 pub data Factor { atom: Atom, degree: Int = 0, base: Fraction = Fraction.from_int(1) }
 
 // The factors are in order, no two have the same atom, and none is 1, so == finds like terms.
@@ -25,7 +27,7 @@ pub fn Atom.mentions(self, name: Str) -> Bool {
   match self {
     :variable(own) => own == name
     :rounded(quotient) => quotient.numerator.mentions(name)
-    :other(expr) | :oversized(expr) => expr.parameters().has(name)
+    :polynomial(expr) | :other(expr) | :oversized(expr) => expr.parameters().has(name)
   }
 }
 
@@ -36,7 +38,7 @@ pub fn Atom.to_expr(self) -> Expr {
       divisor = Expr.from_integer(quotient.divisor)
       :floor(:multiply([quotient.numerator.to_expr(), divisor.reciprocal()]))
     }
-    :other(expr) | :oversized(expr) => expr
+    :polynomial(expr) | :other(expr) | :oversized(expr) => expr
   }
 }
 
@@ -44,14 +46,23 @@ pub fn Atom.order(self) -> (Int, Text) {
   match self {
     :variable(name) => (0, name)
     :rounded(_) => (1, "{@to_expr()}")
-    :other(expr) | :oversized(expr) => (2, "{expr}")
+    :polynomial(expr) | :other(expr) | :oversized(expr) => (2, "{expr}")
   }
 }
 
-// Whether it's sure to have a value, whatever the names stand for.
-pub fn Factor.is_total(self) -> Bool { @atom.is_whole() and @degree >= 0 }
+// Whether it's polynomial or geometric in a name or a floor, so that it can be summed.
+pub fn Factor.is_plain(self) -> Bool { @atom.is_whole() and @degree >= 0 }
 
-pub fn Monomial.is_total(self) -> Bool { @factors.all(factor => factor.is_total()) }
+pub fn Monomial.is_plain(self) -> Bool { @factors.all(factor => factor.is_plain()) }
+
+// Whether it's sure to have a value, whatever the names stand for.
+pub fn Monomial.is_total(self) -> Bool {
+  @factors.all(
+    factor => factor.is_plain() or (factor.atom is :polynomial(_) and factor.degree == 0)
+  )
+}
+
+pub fn Monomial.has_exponential(self) -> Bool { @factors.any(factor => not factor.base.is_one()) }
 
 pub fn Monomial.is_one(self) -> Bool { @factors.is_empty() }
 

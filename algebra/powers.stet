@@ -1,10 +1,9 @@
 // Raises terms to a power. A power that can't be multiplied out becomes an atom.
 
 import big { Integer }
-import ../syntax/expr { Expr }
 import ./fraction { Fraction, PowerError }
 import ./limits { Limits }
-import ./monomial { Factor, Monomial }
+import ./monomial { Atom, Factor, Monomial }
 import ./terms { Terms }
 
 pub fn raise(base: Terms, exponent: Terms, limits: Limits) -> Terms {
@@ -61,29 +60,46 @@ fn scaled_degree(degree: Int, times: Integer, limits: Limits) -> Int fails Power
   scaled
 }
 
-// Returns base^exponent as a single term. Returns none if the base is zero, or if the exponent
-// isn't linear in whole atoms with whole coefficients.
+// Returns base^exponent as a single term, or none if the base is zero. Each whole multiple of a
+// name or a floor gets a factor of its own, so that 2^(i + n*m) can be summed over i.
 pub fn exponential(base: Fraction, exponent: Terms, limits: Limits) -> Terms? {
   if base.is_zero() { return none }
-  var product = Terms.one()
+  var product = Terms.one(), rest = Terms.zero()
   for monomial, coefficient in exponent.coefficients {
-    atom = monomial.whole_atom()
-    if atom is none and not monomial.is_one() { return none }
-    power = base.power(try coefficient.to_integer(), limits.max_bits) catch _ {
-      unexpanded = Expr.power(:number(base), monomial.to_expr(coefficient))
-      product = product.mul(Terms.of_atom(:oversized(unexpanded)))
-      continue
+    if linear_exponential(base, monomial, coefficient, limits) is some(power) {
+      product = product.mul(power)
+    } else {
+      rest.add_term(monomial, coefficient)
     }
-
-    if power.is_one() { continue }
-    product = product.mul(match atom {
-      some(varying) => Terms.single(
-        Monomial { factors: [Factor { atom: varying, base: power }] },
-        Fraction.from_int(1),
-      )
-      none => Terms.constant(power)
-    })
   }
 
-  product
+  if rest.is_zero() { return product }
+  is_polynomial = rest.coefficients.all((monomial, coefficient) => {
+    coefficient.is_whole() and monomial.is_plain() and not monomial.has_exponential()
+  })
+
+  expr = rest.to_expr()
+  product.mul(geometric(base, if is_polynomial { :polynomial(expr) } else { :other(expr) }))
+}
+
+// Raises the base to one term, if that's a whole number or a whole multiple of a whole atom.
+fn linear_exponential(
+  base: Fraction,
+  monomial: Monomial,
+  coefficient: Fraction,
+  limits: Limits,
+) -> Terms? {
+  atom = monomial.whole_atom()
+  if atom is none and not monomial.is_one() { return none }
+  power = base.power(try coefficient.to_integer(), limits.max_bits) catch _ {
+    return Terms.of_atom(:oversized(:power(:number(base), monomial.to_expr(coefficient))))
+  }
+
+  if atom is some(varying) { geometric(power, varying) } else { Terms.constant(power) }
+}
+
+// Returns base^atom.
+fn geometric(base: Fraction, atom: Atom) -> Terms {
+  if base.is_one() { return Terms.one() }
+  Terms.single(Monomial { factors: [Factor { atom, base }] }, Fraction.from_int(1))
 }

@@ -10,7 +10,7 @@ import ./terms { Terms }
 
 // Replaces a name with a linear expression, which may mention that name too.
 pub fn substitute(terms: Terms, name: Str, replacement: Linear, limits: Limits) -> Terms {
-  require terms.is_total()
+  require terms.is_plain()
 
   var replaced = Terms.zero()
   for varying, fixed in terms.grouped_by(name) {
@@ -32,9 +32,8 @@ pub fn substitute(terms: Terms, name: Str, replacement: Linear, limits: Limits) 
   replaced
 }
 
-// A factor with `value` in place of its atom. The value has to be linear in whole atoms.
+// A factor with `value` in place of its atom.
 pub fn factor_at(factor: Factor, value: Terms, limits: Limits) -> Terms {
-  geometric =
-    exponential(factor.base, value, limits) else panic("the value is linear in whole atoms")
+  geometric = exponential(factor.base, value, limits) else panic("a base is never zero")
   value.power(factor.degree).mul(geometric)
 }

@@ -67,7 +67,7 @@ fn Summer.monomial_total(self, monomial: Monomial, last: Quotient) -> Terms fail
         floors.push(Floor { factor, slope, offset, divisor: quotient.divisor })
       }
       :other(:sum(_, _, _, _)) => fail :open_inner_sum
-      :other(_) => fail :unsupported_term
+      :polynomial(_) | :other(_) => fail :unsupported_term
       :oversized(_) => fail :over_limit
     }
   }

@@ -25,6 +25,9 @@ pub fn Terms.of_atom(take atom: Atom) -> Terms {
 
 pub fn Terms.is_zero(self) -> Bool { @coefficients.is_empty() }
 
+// Whether it's made of polynomial and geometric terms in names and floors, and nothing else.
+pub fn Terms.is_plain(self) -> Bool { @coefficients.all((monomial, _) => monomial.is_plain()) }
+
 // Whether it's sure to have a value, whatever the names stand for.
 pub fn Terms.is_total(self) -> Bool { @coefficients.all((monomial, _) => monomial.is_total()) }
 
@@ -90,7 +93,7 @@ pub fn Terms.grouped_by(self, name: Str) -> Map<Monomial, Terms> {
 pub fn Terms.to_expr(self) -> Expr {
   entries = @coefficients.entry_list().sorted_by(entry => {
     monomial = entry.key
-    is_polynomial = monomial.factors.all(factor => factor.base.is_one())
+    is_polynomial = not monomial.has_exponential()
     atoms = monomial.factors.map(factor => (factor.atom.order(), -factor.degree, "{factor.base}"))
     (not monomial.is_total(), is_polynomial, -monomial.degree(), entry.value.is_negative(), atoms)
   })

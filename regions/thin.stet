@@ -97,7 +97,7 @@ fn widened(wide: [Condition], border: Condition, thin: [Condition]) -> List<Cond
 // Whether two values are the same wherever the edge is only just met. A value that might divide by
 // zero is never taken outside its own case.
 fn agree_at(edge: Condition, a: Piece, b: Piece, limits: Limits) -> Bool {
-  if not a.value.is_total() or not b.value.is_total() { return false }
+  if not a.value.is_plain() or not b.value.is_plain() { return false }
   unit = edge.slack.multiples.first_where(multiple => is_one(multiple.coefficient.abs()))
     else return a.value == b.value
 

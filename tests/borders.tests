@@ -9,10 +9,18 @@ import ./model { Sampler, Tree, is_affordable, text_of, value_of }
 type Point = Map<Text, Int>
 
 // Its ratios are 1 and -1, since other powers would be too large to work out this far from zero.
-fn tiled_sampler(seed: u64, take names: List<Text>) -> Sampler {
+fn tiled_sampler(seed: u64, take names: List<Text>, parameter_count: Size) -> Sampler {
   var rng = random.new(seed)
   tile = [5, 7, 12, 16, 64][rng.below(5)]
-  Sampler { rng, is_wild: false, names, tile, ratios: [-1, 1], max_ratio_divisor: 1 }
+  Sampler {
+    rng,
+    is_wild: false,
+    names,
+    parameter_count,
+    tile,
+    ratios: [-1, 1],
+    max_ratio_divisor: 1,
+  }
 }
 
 fn values_at(point: Point) -> sums.Values {
@@ -71,7 +79,7 @@ data Coverage { cases: Int = 0, checked: Int = 0 }
 // Compares a formula with the model, and counts the cases in which that was done.
 fn compare_at_borders(seed: u64, depth: Int) -> Coverage {
   names: List<Text> = ["m", "n", "p"]
-  var sampler = tiled_sampler(seed, copy names), checked = Set<Size>()
+  var sampler = tiled_sampler(seed, copy names, 3), checked = Set<Size>()
   tree = sampler.nest(depth)
   text = text_of(tree)
   formula = sums.close(sums.parse(text))
@@ -108,7 +116,7 @@ test "that comparison reaches most of the cases" {
 // they can be checked where no model could go.
 test "a sum of any length is zero if it's empty, or else its last term plus the rest" (seed: u64) {
   set_time_limit(120s)
-  var sampler = tiled_sampler(seed, ["n", "i"])
+  var sampler = tiled_sampler(seed, ["n", "i"], 1)
   body = text_of(sampler.nest(Int(seed % 2)))
   term = sums.close(sums.parse(body))
   total = sums.close(sums.parse("sum(i, first, last, {body})"))

@@ -107,3 +107,17 @@ test "a tiled loop with a guard does each piece of work once" {
     expect formula.evaluate(sums.values([("n", n)])).to_int() == max(n, 0)
   }
 }
+
+test "an exponent only has to be linear in the counter" {
+  expect cases("sum(i, 1, n, 2^(i + n*m))")[0] == "2*2^(n + m*n) - 2*2^(m*n)  if n >= 1"
+  expect closed("sum(i, 1, n, 2^(i + {each("m/2", "1/m", "m^n", "2^m", "floor(n*m/3)")}))")
+    .is_closed()
+  expect closed("sum(i, 1, n, sum(j, i/3, m/2, 2^(j + n*m)))").is_closed()
+}
+
+test "the parts of an exponent are added up before the power is worked out" {
+  far = 1_000_000_000
+  formula = closed("sum(i, a, b, 2^(i - {each("n*n", "2*n*n/m")}))")
+  values = sums.values([("a", far * far), ("b", far * far + 3), ("n", far), ("m", 2)])
+  expect formula.evaluate(values).to_int() == 15
+}

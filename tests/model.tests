@@ -112,6 +112,7 @@ pub data Sampler {
   is_wild: Bool,
   // The parameters, and then the counters that are in scope.
   names: List<Text> = ["m", "n"],
+  parameter_count: Size = 2,
   // If this is set, it's also used as a divisor, a coefficient and an offset, as in a tiled loop.
   tile: Int? = none,
   ratios: List<Int> = [-2, -1, 1, 2, 3],
@@ -178,13 +179,25 @@ fn Sampler.term(edit self) -> Tree {
     2 | 3 => :operation(
       '^',
       :operation('/', :number(@one_of(copy @ratios)), @number(1, @max_ratio_divisor)),
-      @linear(),
+      @exponent(),
     )
     4 | 5 => :operation(@one_of(['+', '*']), @term(), @term())
     6 => :floor(:operation('/', @linear(), @or_tile(@number(2, 4))))
     7 | 8 if @is_wild => :operation('/', @term(), @one_of([@name(), @linear()]))
     9 if @is_wild => :operation('^', @one_of([@name(), @number(-1, 1)]), @bound())
     else => @one_of([@name(), @number(1, 3)])
+  }
+}
+
+// Linear in the counters. The rest of it needn't be, so it may have a product of two parameters.
+fn Sampler.exponent(edit self) -> Tree {
+  (counters, a, b) = (@names[@parameter_count..], @names[0], @names[@parameter_count - 1])
+  if counters.has(a) or counters.has(b) or @rng.below(3) > 0 { return @linear() }
+  product = Tree.operation('*', :name(a), :name(b))
+  if @is_wild and @rng.below(2) == 0 {
+    :operation('+', @linear(), :operation('/', product, :number(2)))
+  } else {
+    :operation(@one_of(['+', '-']), @linear(), product)
   }
 }
 
