@@ -17,6 +17,7 @@ import ./regions/condition
 import ./syntax/evaluate as evaluator
 import ./syntax/expr
 import ./syntax/parse as parser
+import ./algebra/ratio
 
 // A tree of sums, or a part of a formula.
 pub type Expr = expr.Expr
@@ -44,6 +45,9 @@ pub type Limits = effort.Limits
 pub type ParseError = scan.ParseError
 pub type EvaluationError = evaluator.EvaluationError
 pub type PowerError = fraction.PowerError
+
+// What the claims are written in. Code can't use these.
+pub type Ratio = ratio.Ratio
 
 // Reads text such as "sum(i, 1, n, sum(j, i, m, i*2^j))".
 pub fn parse(text: Str) -> Expr fails ParseError { parser.parse(text) }

@@ -1,11 +1,15 @@
 // Exact fractions of any size.
 
-import big { Integer }
-import ./whole { divide_down, divide_exactly, gcd, is_one, whole }
+part proofs/fraction
 
-// It's kept in lowest terms, so == compares values.
+import big { Integer }
+import ./coprime { in_lowest_terms }
+import ./ratio { Ratio, exactly, over }
+import ./whole { divide_down, divide_exactly, gcd, is_gcd_right, is_one, whole }
+
 pub type Fraction { pub readonly numerator: Integer, pub readonly denominator: Integer }
   claim @denominator.value() > 0
+  claim if is_gcd_right() { in_lowest_terms(@numerator.value(), @denominator.value()) }
 
 Fraction is Equal
 
@@ -15,23 +19,48 @@ Fraction is Shown {
   }
 }
 
-// Whether this fraction is the same number as `top / bottom`.
-pub spec fn Fraction.equals(self, top: Int, bottom: Int) -> Bool {
-  @numerator.value() * bottom == top * @denominator.value()
+pub spec fn Fraction.value(self) -> Ratio {
+  opaque
+
+  claim (result == exactly(0)) == (@numerator.value() == 0) by {
+    ratio.sign_of(@numerator.value(), @denominator.value())
+  }
+
+  claim if @denominator.value() == 1 { result == exactly(@numerator.value()) } by {
+    ratio.own_parts(exactly(@numerator.value()))
+  }
+
+  over(@numerator.value(), @denominator.value())
+}
+
+// Two fractions are == exactly when they're the same number.
+pub proof fn equal_by_value(a: Fraction, b: Fraction) {
+  require is_gcd_right()
+  claim (a == b) == (a.value() == b.value())
+
+  own_parts(a)
+  own_parts(b)
+  a.numerator.equals_by_value(b.numerator)
+  a.denominator.equals_by_value(b.denominator)
 }
 
 pub fn Fraction.from_integer(take n: Integer) -> Fraction {
-  claim result.equals(n.value(), 1)
+  claim result.value() == exactly(n.value())
 
+  proof coprime.whole_number(n.value())
   Fraction { numerator: n, denominator: whole(1) }
 }
 
-pub fn Fraction.from_int(n: Int) -> Fraction { Fraction.from_integer(whole(n)) }
+pub fn Fraction.from_int(n: Int) -> Fraction {
+  claim result.value() == exactly(n)
+
+  Fraction.from_integer(whole(n))
+}
 
 // Returns `top / bottom`, or none if `bottom` is zero.
 pub fn Fraction.of(top: Integer, bottom: Integer) -> Fraction? {
   claim (result is none) == (bottom.value() == 0)
-  claim if result is some(fraction) { fraction.equals(top.value(), bottom.value()) }
+  claim if result is some(fraction) { fraction.value() == over(top.value(), bottom.value()) }
 
   if bottom.is_zero() { return none }
   if bottom.negative { reduced(top.neg(), bottom.neg()) } else { reduced(top, bottom) }
@@ -39,16 +68,37 @@ pub fn Fraction.of(top: Integer, bottom: Integer) -> Fraction? {
 
 fn reduced(take top: Integer, take bottom: Integer) -> Fraction {
   proved require bottom.value() > 0
-  claim result.equals(top.value(), bottom.value())
+  claim result.value() == over(top.value(), bottom.value())
 
+  proof coprime.whole_number(top.value())
   if is_one(bottom) { return Fraction { numerator: top, denominator: bottom } }
   common = gcd(top, bottom)
-  Fraction { numerator: divide_exactly(top, common), denominator: divide_exactly(bottom, common) }
+  (numerator, denominator) = (divide_exactly(top, common), divide_exactly(bottom, common))
+  proof ratio.cross_multiply(numerator.value(), denominator.value(), top.value(), bottom.value())
+  prove if is_gcd_right() { in_lowest_terms(numerator.value(), denominator.value()) } by {
+    coprime.after_canceling(
+      top.magnitude.value(),
+      bottom.value(),
+      numerator.magnitude.value(),
+      denominator.value(),
+    )
+    coprime.negated(numerator.magnitude.value(), denominator.value())
+  }
+
+  Fraction { numerator, denominator }
 }
 
-pub fn Fraction.is_zero(self) -> Bool { @numerator.is_zero() }
+pub fn Fraction.is_zero(self) -> Bool {
+  claim result == (@value() == exactly(0))
 
-pub fn Fraction.is_one(self) -> Bool { @is_whole() and is_one(@numerator) }
+  @numerator.is_zero()
+}
+
+pub fn Fraction.is_one(self) -> Bool {
+  claim if result { @value() == exactly(1) }
+
+  @is_whole() and is_one(@numerator)
+}
 
 pub fn Fraction.is_negative(self) -> Bool { @numerator.negative }
 
@@ -56,6 +106,9 @@ pub fn Fraction.is_whole(self) -> Bool { is_one(@denominator) }
 
 // Returns none if the fraction isn't a whole number.
 pub fn Fraction.to_integer(self) -> Integer? {
+  claim if result is some(n) { @value() == exactly(n.value()) }
+  claim if is_gcd_right() and @value().bottom == 1 { result is not none } by { own_parts(self) }
+
   if @is_whole() { @numerator } else { none }
 }
 
@@ -63,28 +116,44 @@ pub fn Fraction.to_integer(self) -> Integer? {
 pub fn Fraction.to_int(self) -> Int? { (try @to_integer()).to_int() }
 
 pub fn Fraction.neg(self) -> Fraction {
-  claim result.equals(-@numerator.value(), @denominator.value())
+  claim result.value() == @value().neg() by {
+    ratio.own_parts(exactly(-1))
+    ratio.multiply_fractions(@numerator.value(), @denominator.value(), -1, 1)
+  }
 
+  proof if is_gcd_right() { coprime.negated(@numerator.value(), @denominator.value()) }
   Fraction { numerator: @numerator.neg(), denominator: @denominator }
 }
 
 pub fn Fraction.add(self, other: Fraction) -> Fraction {
-  claim result.equals(
-    @numerator.value() * other.denominator.value() + other.numerator.value() * @denominator.value(),
-    @denominator.value() * other.denominator.value(),
-  )
+  claim result.value() == @value().plus(other.value()) by {
+    ratio.add_fractions(
+      @numerator.value(),
+      @denominator.value(),
+      other.numerator.value(),
+      other.denominator.value(),
+    )
+  }
 
   top = @numerator.mul(other.denominator).add(other.numerator.mul(@denominator))
   reduced(top, @denominator.mul(other.denominator))
 }
 
-pub fn Fraction.sub(self, other: Fraction) -> Fraction { @add(other.neg()) }
+pub fn Fraction.sub(self, other: Fraction) -> Fraction {
+  claim result.value() == @value().minus(other.value())
+
+  @add(other.neg())
+}
 
 pub fn Fraction.mul(self, other: Fraction) -> Fraction {
-  claim result.equals(
-    @numerator.value() * other.numerator.value(),
-    @denominator.value() * other.denominator.value(),
-  )
+  claim result.value() == @value().times(other.value()) by {
+    ratio.multiply_fractions(
+      @numerator.value(),
+      @denominator.value(),
+      other.numerator.value(),
+      other.denominator.value(),
+    )
+  }
 
   reduced(@numerator.mul(other.numerator), @denominator.mul(other.denominator))
 }
@@ -101,12 +170,24 @@ pub type PowerError = division_by_zero | too_large
 // Raises the fraction to a power, where 0^0 is 1. It fails with `too_large` if the answer's
 // numerator or denominator is sure to need more than `max_bits` bits.
 pub fn Fraction.power(self, exponent: Integer, max_bits: Size) -> Fraction fails PowerError {
+  claim if succeeds { result.value() == @value().power(exponent.value()) }
+  claim (fails :division_by_zero) == (@value() == exactly(0) and exponent.value() < 0)
+  claim if fails :too_large {
+    @height().power(exponent.magnitude.value()) > Int(2).power(max_bits)
+  }
+
   if exponent.is_zero() { return Fraction.from_int(1) }
   base = if exponent.negative { @reciprocal() else fail :division_by_zero } else { self }
+  proof {
+    ratio.power_of_reciprocal(@value(), exponent.magnitude.value())
+    raise_parts(base, exponent.magnitude.value())
+  }
 
   // The powers of 0, 1 and -1 never grow, so any exponent will do for those.
   growth = max(@numerator.magnitude.bit_length(), @denominator.magnitude.bit_length()) - 1
+  proof grows_by(self, growth, exponent.magnitude.value(), max_bits)
   if growth == 0 {
+    proof small_power(base, exponent.magnitude.value())
     return if exponent.magnitude.is_odd() { base } else { base.mul(base) }
   }
 
@@ -115,9 +196,19 @@ pub fn Fraction.power(self, exponent: Integer, max_bits: Size) -> Fraction fails
   Fraction { numerator: base.numerator.pow(times), denominator: base.denominator.pow(times) }
 }
 
+// The larger of the numerator and the denominator, without a sign.
+pub spec fn Fraction.height(self) -> Int { max(@numerator.magnitude.value(), @denominator.value()) }
+
 // Returns one over this fraction, or none if it's zero.
 pub fn Fraction.reciprocal(self) -> Fraction? {
+  claim (result is none) == (@value() == exactly(0))
+  claim if result is some(flipped) {
+    flipped.value() == @value().reciprocal() and flipped.height() == @height()
+  }
+
   if @is_zero() { return none }
+  proof if is_gcd_right() { coprime.flipped(@numerator.value(), @denominator.value()) }
+  proof ratio.flip_fraction(@numerator.value(), @denominator.value())
   top = if @is_negative() { @denominator.neg() } else { @denominator }
   Fraction { numerator: top, denominator: @numerator.abs() }
 }

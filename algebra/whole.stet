@@ -1,6 +1,7 @@
 // The operations on big integers that the rest of the package shares.
 
-import big { Integer }
+import big { Integer, Nat }
+import ./coprime { euclid }
 
 // The whole number that each name stands for.
 pub type Values = Map<Text, Integer>
@@ -12,14 +13,27 @@ pub fn whole(n: Int) -> Integer {
 }
 
 pub fn is_one(n: Integer) -> Bool {
-  claim if result { n.value() == 1 }
+  claim result == (n.value() == 1)
 
   n.to_int() == 1
+}
+
+// The library doesn't prove its gcd, so this is only tested. Just one thing rests on it, which is
+// that fractions are in lowest terms.
+pub spec fn is_gcd_right() -> Bool {
+  every a: Nat {
+    every b: Nat {
+      if a.gcd(b) returns common { common.value() == euclid(a.value(), b.value()).value }
+    }
+  }
 }
 
 // The greatest common divisor, which is never negative.
 pub fn gcd(a: Integer, b: Integer) -> Integer {
   claim result.value() >= 0
+  claim if is_gcd_right() {
+    result.value() == euclid(a.magnitude.value(), b.magnitude.value()).value
+  }
 
   a.magnitude.gcd(b.magnitude).to_integer()
 }
