@@ -10,6 +10,8 @@ import scan
 import ./algebra/fraction
 import ./algebra/limits as effort
 import ./algebra/linear
+import ./algebra/point
+import ./algebra/ratio
 import ./algebra/summation
 import ./algebra/whole
 import ./closing/formula
@@ -17,7 +19,6 @@ import ./regions/condition
 import ./syntax/evaluate as evaluator
 import ./syntax/expr
 import ./syntax/parse as parser
-import ./algebra/ratio
 
 // A tree of sums, or a part of a formula.
 pub type Expr = expr.Expr
@@ -47,6 +48,7 @@ pub type EvaluationError = evaluator.EvaluationError
 pub type PowerError = fraction.PowerError
 
 // What the claims are written in. Code can't use these.
+pub type Point = point.Point
 pub type Ratio = ratio.Ratio
 
 // Reads text such as "sum(i, 1, n, sum(j, i, m, i*2^j))".

@@ -3,6 +3,7 @@
 import big { Integer }
 import ../syntax/evaluate { EvaluationError }
 import ../syntax/expr { Expr }
+import ./point { Point, value_of }
 import ./whole { Values, divide_down, divide_exactly, gcd, is_one, whole }
 
 pub data Multiple { name: Text, coefficient: Integer }
@@ -10,16 +11,11 @@ pub data Multiple { name: Text, coefficient: Integer }
 // The multiples are in order of their names, and none is zero, so == compares values.
 pub data Linear { multiples: List<Multiple>, constant: Integer }
 
-// A name that has no value counts as zero, so that claims hold for any Values.
-pub spec fn value_of(name: Str, values: Values) -> Int {
-  if values.get(name) is some(value) { value.value() } else { 0 }
+pub spec fn total(multiples: [Multiple], point: Point) -> Int {
+  multiples.sum(multiple => multiple.coefficient.value() * value_of(multiple.name, point))
 }
 
-pub spec fn total(multiples: [Multiple], values: Values) -> Int {
-  multiples.sum(multiple => multiple.coefficient.value() * value_of(multiple.name, values))
-}
-
-pub spec fn Linear.at(self, values: Values) -> Int { total(@multiples, values) + @constant.value() }
+pub spec fn Linear.at(self, point: Point) -> Int { total(@multiples, point) + @constant.value() }
 
 pub fn Linear.of(take constant: Integer) -> Linear { Linear { multiples: [], constant } }
 
@@ -33,11 +29,11 @@ pub fn Linear.mentions(self, name: Str) -> Bool { @multiples.any(each => each.na
 
 pub fn Linear.evaluate(self, values: Values) -> Integer fails EvaluationError {
   claim fails == @multiples.any(multiple => not values.has(multiple.name))
-  claim if succeeds { result.value() == @at(values) }
+  claim if succeeds { result.value() == @at(:given(values)) }
 
   var sum = @constant
   for at, multiple in @multiples {
-    invariant sum.value() == @constant.value() + total(@multiples[..at], values)
+    invariant sum.value() == @constant.value() + total(@multiples[..at], :given(values))
 
     value = values.get(multiple.name) else fail :missing_value(multiple.name)
     sum = sum.add(multiple.coefficient.mul(value))
@@ -47,20 +43,20 @@ pub fn Linear.evaluate(self, values: Values) -> Integer fails EvaluationError {
 }
 
 pub fn Linear.plus(take self, offset: Integer) -> Linear {
-  claim every values: Values { result.at(values) == (old self).at(values) + offset.value() }
+  claim every point: Point { result.at(point) == (old self).at(point) + offset.value() }
 
   Linear { multiples, constant } = take self
   Linear { multiples, constant: constant.add(offset) }
 }
 
 pub fn Linear.times(self, factor: Integer) -> Linear {
-  claim every values: Values { result.at(values) == factor.value() * @at(values) }
+  claim every point: Point { result.at(point) == factor.value() * @at(point) }
 
   var multiples = List<Multiple>()
   if factor.is_zero() { return Linear { multiples, constant: factor } }
   for at, multiple in @multiples {
-    invariant every values: Values {
-      total(multiples, values) == factor.value() * total(@multiples[..at], values)
+    invariant every point: Point {
+      total(multiples, point) == factor.value() * total(@multiples[..at], point)
     }
 
     multiples.push(Multiple { name: multiple.name, coefficient: multiple.coefficient.mul(factor) })
@@ -70,21 +66,19 @@ pub fn Linear.times(self, factor: Integer) -> Linear {
 }
 
 pub fn Linear.neg(self) -> Linear {
-  claim every values: Values { result.at(values) == -@at(values) }
+  claim every point: Point { result.at(point) == -@at(point) }
 
   @times(whole(-1))
 }
 
 pub fn Linear.add(take self, other: Linear) -> Linear {
-  claim every values: Values {
-    result.at(values) == (old self).at(values) + other.at(values)
-  }
+  claim every point: Point { result.at(point) == (old self).at(point) + other.at(point) }
 
   Linear { multiples, constant } = take self
   var sum = multiples
   for at, multiple in other.multiples {
-    invariant every values: Values {
-      total(sum, values) == total(old @multiples, values) + total(other.multiples[..at], values)
+    invariant every point: Point {
+      total(sum, point) == total(old @multiples, point) + total(other.multiples[..at], point)
     }
 
     add_multiple(edit sum, multiple)
@@ -94,9 +88,9 @@ pub fn Linear.add(take self, other: Linear) -> Linear {
 }
 
 fn add_multiple(edit multiples: List<Multiple>, new: Multiple) {
-  claim every values: Values {
-    total(multiples, values)
-      == total(old multiples, values) + new.coefficient.value() * value_of(new.name, values)
+  claim every point: Point {
+    total(multiples, point)
+      == total(old multiples, point) + new.coefficient.value() * value_of(new.name, point)
   }
 
   at = multiples.find_where(each => each.name >= new.name) else multiples.size
@@ -111,17 +105,17 @@ fn add_multiple(edit multiples: List<Multiple>, new: Multiple) {
 
 // Returns the coefficient of one name, and the expression without it.
 pub fn Linear.split(self, name: Str) -> (Integer, Linear) {
-  claim every values: Values {
-    @at(values) == result.0.value() * value_of(name, values) + result.1.at(values)
+  claim every point: Point {
+    @at(point) == result.0.value() * value_of(name, point) + result.1.at(point)
   }
 
   claim not result.1.mentions(name)
 
   var coefficient = whole(0), others = List<Multiple>()
   for at, multiple in @multiples {
-    invariant every values: Values {
-      total(@multiples[..at], values)
-        == coefficient.value() * value_of(name, values) + total(others, values)
+    invariant every point: Point {
+      total(@multiples[..at], point)
+        == coefficient.value() * value_of(name, point) + total(others, point)
     }
 
     if multiple.name == name {
@@ -151,14 +145,14 @@ pub fn Linear.common_factor(self, number: Integer) -> Integer {
 // it isn't a method, which the package's users could call.
 pub fn divided_down(linear: Linear, factor: Integer) -> Linear {
   proved require factor.value() > 0
-  claim every values: Values {
-    0 <= linear.at(values) - factor.value() * result.at(values) < factor.value()
+  claim every point: Point {
+    0 <= linear.at(point) - factor.value() * result.at(point) < factor.value()
   }
 
   var multiples = List<Multiple>()
   for at, multiple in linear.multiples {
-    invariant every values: Values {
-      factor.value() * total(multiples, values) == total(linear.multiples[..at], values)
+    invariant every point: Point {
+      factor.value() * total(multiples, point) == total(linear.multiples[..at], point)
     }
 
     coefficient = divide_exactly(multiple.coefficient, factor)

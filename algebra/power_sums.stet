@@ -7,6 +7,9 @@ import ./whole { divide_exactly, lcm, whole }
 // A polynomial whose coefficients share a denominator. The highest power comes first.
 pub data Polynomial { numerators: List<Integer>, denominator: Integer }
 
+// Any whole number. An `every` over an Int would only cover 64 bits.
+pub spec data Number { value: Int }
+
 pub spec fn value_at(coefficients: [Integer], x: Int) -> Int {
   last = coefficients.last() else return 0
   value_at(coefficients[..coefficients.size - 1], x) * x + last.value()
@@ -23,7 +26,7 @@ pub spec fn adds_term(total: Polynomial, degree: Int, ratio: Fraction, x: Int) -
 // sum from a to b is its value at b, less its value at a - 1. The ratio isn't zero.
 pub fn running_total(degree: Size, ratio: Fraction) -> Polynomial {
   claim result.denominator.value() != 0
-  claim every x: Integer { adds_term(result, degree, ratio, x.value()) }
+  claim every x: Number { adds_term(result, degree, ratio, x.value) }
 
   total = solve(degree, ratio)
   if not is_running_total(total, degree, ratio) { panic("a formula for a sum of powers is wrong") }
@@ -69,8 +72,8 @@ fn lcm_up_to(last: Int) -> Integer {
 // Compares the two sides of `adds_term`, a coefficient at a time.
 fn is_running_total(total: Polynomial, degree: Size, ratio: Fraction) -> Bool {
   claim if result { total.denominator.value() != 0 }
-  claim every x: Integer {
-    if result { adds_term(total, degree, ratio, x.value()) }
+  claim every x: Number {
+    if result { adds_term(total, degree, ratio, x.value) }
   }
 
   if total.denominator.is_zero() or total.numerators.size <= degree { return false }
@@ -78,10 +81,10 @@ fn is_running_total(total: Polynomial, degree: Size, ratio: Fraction) -> Bool {
   wanted = ratio.numerator.mul(total.denominator)
   wanted_at = total.numerators.size - 1 - degree
   for at, numerator in total.numerators {
-    invariant every x: Integer {
-      ratio.numerator.value() * value_at(total.numerators[..at], x.value())
-          - ratio.denominator.value() * value_at(earlier[..at], x.value())
-        == if at <= wanted_at { 0 } else { wanted.value() * x.value().power(at - 1 - wanted_at) }
+    invariant every x: Number {
+      ratio.numerator.value() * value_at(total.numerators[..at], x.value)
+          - ratio.denominator.value() * value_at(earlier[..at], x.value)
+        == if at <= wanted_at { 0 } else { wanted.value() * x.value.power(at - 1 - wanted_at) }
     }
 
     step = ratio.numerator.mul(numerator).sub(ratio.denominator.mul(earlier[at]))
@@ -95,8 +98,8 @@ fn is_running_total(total: Polynomial, degree: Size, ratio: Fraction) -> Bool {
 // Given P(x), returns P(x - 1).
 fn shifted(coefficients: [Integer]) -> List<Integer> {
   claim result.size == coefficients.size
-  claim every x: Integer {
-    value_at(result, x.value()) == value_at(coefficients, x.value() - 1)
+  claim every x: Number {
+    value_at(result, x.value) == value_at(coefficients, x.value - 1)
   }
 
   var done = List<Integer>()
@@ -108,16 +111,15 @@ fn shifted(coefficients: [Integer]) -> List<Integer> {
 // Given P(x), returns P(x) * (x - 1) + constant.
 fn horner_step(coefficients: [Integer], constant: Integer) -> List<Integer> {
   claim result.size == coefficients.size + 1
-  claim every x: Integer {
-    value_at(result, x.value())
-      == value_at(coefficients, x.value()) * (x.value() - 1) + constant.value()
+  claim every x: Number {
+    value_at(result, x.value) == value_at(coefficients, x.value) * (x.value - 1) + constant.value()
   }
 
   var product = List<Integer>(), previous = whole(0)
   for at, coefficient in coefficients {
-    invariant every x: Integer {
-      value_at(product, x.value()) * x.value() - previous.value()
-        == value_at(coefficients[..at], x.value()) * (x.value() - 1)
+    invariant every x: Number {
+      value_at(product, x.value) * x.value - previous.value()
+        == value_at(coefficients[..at], x.value) * (x.value - 1)
     }
 
     product.push(coefficient.sub(previous))

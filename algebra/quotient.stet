@@ -3,32 +3,33 @@
 import big { Integer }
 import ./linear { Linear, divided_down }
 import ./rounding
+import ./point { Point, value_of }
 import ./whole { Values, divide_exactly, is_one, whole }
 
 pub type Quotient { pub readonly numerator: Linear, pub readonly divisor: Integer }
   claim @divisor.value() > 0
 
-pub spec fn Quotient.at(self, values: Values) -> Int {
+pub spec fn Quotient.at(self, point: Point) -> Int {
   opaque
 
-  @numerator.at(values).floor_div(@divisor.value())
+  @numerator.at(point).floor_div(@divisor.value())
 }
 
 // Cancels what the divisor and the coefficients have in common, so floor((2*n + 1)/2) becomes n.
 pub fn Quotient.new(numerator: Linear, divisor: Integer) -> Quotient {
   claim divisor.value() > 0
-  claim every values: Values {
-    result.at(values) == numerator.at(values).floor_div(divisor.value())
+  claim every point: Point {
+    result.at(point) == numerator.at(point).floor_div(divisor.value())
   }
 
   common = numerator.common_factor(divisor)
   if divisor.compare(whole(0)) <= 0 or common.is_zero() { panic("the divisor is positive") }
   top = divided_down(numerator, common)
   bottom = divide_exactly(divisor, common)
-  prove every values: Values {
-    top.at(values).floor_div(bottom.value()) == numerator.at(values).floor_div(divisor.value())
+  prove every point: Point {
+    top.at(point).floor_div(bottom.value()) == numerator.at(point).floor_div(divisor.value())
   } by {
-    rounding.cancels(numerator.at(values), common.value(), top.at(values), bottom.value())
+    rounding.cancels(numerator.at(point), common.value(), top.at(point), bottom.value())
   }
 
   Quotient { numerator: top, divisor: bottom }
@@ -39,13 +40,13 @@ pub fn Quotient.is_exact(self) -> Bool { is_one(@divisor) }
 
 // -floor(x/d) is floor((d - 1 - x)/d).
 pub fn Quotient.neg(self) -> Quotient {
-  claim every values: Values { result.at(values) == -@at(values) }
+  claim every point: Point { result.at(point) == -@at(point) }
 
   Quotient { numerator: @numerator.neg().plus(@divisor.sub_int(1)), divisor: @divisor }
 }
 
 pub fn Quotient.plus(self, offset: Integer) -> Quotient {
-  claim every values: Values { result.at(values) == @at(values) + offset.value() }
+  claim every point: Point { result.at(point) == @at(point) + offset.value() }
 
   Quotient { numerator: @numerator.plus(offset.mul(@divisor)), divisor: @divisor }
 }

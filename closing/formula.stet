@@ -3,6 +3,7 @@
 import ../algebra/fraction { Fraction }
 import ../algebra/limits { Limits }
 import ../algebra/summation { Obstacle }
+import ../algebra/point { Point, value_of }
 import ../algebra/whole { Values }
 import ../regions/cases { cases_of }
 import ../regions/condition { Condition, all_hold }
@@ -26,7 +27,7 @@ pub type Formula {
   pub readonly open_sums: List<OpenSum>,
 }
   // Exactly one case applies to any input.
-  claim every values: Values { @cases.count(case => all_hold(case.conditions, values)) == 1 }
+  claim every point: Point { @cases.count(case => all_hold(case.conditions, point)) == 1 }
 
 Case is Shown {
   fn text(self) -> Text {
@@ -67,12 +68,14 @@ pub fn Formula.is_closed(self) -> Bool { @open_sums.is_empty() }
 
 // Returns the one case that applies. Every parameter needs a value.
 pub fn Formula.case_for(self, values: Values) -> Case fails EvaluationError {
-  claim if succeeds { @cases.has(result) and all_hold(result.conditions, values) }
+  claim if succeeds {
+    @cases.has(result) and all_hold(result.conditions, :given(values))
+  }
 
   require_values(@parameters, values)
   for at, case in @cases {
     // The case that applies is still to come.
-    invariant every earlier in @cases[..at] { not all_hold(earlier.conditions, values) }
+    invariant every earlier in @cases[..at] { not all_hold(earlier.conditions, :given(values)) }
 
     if case.applies(values) { return case }
   }
@@ -88,7 +91,7 @@ pub fn Formula.evaluate(self, values: Values) -> Fraction fails EvaluationError 
 }
 
 pub fn Case.applies(self, values: Values) -> Bool fails EvaluationError {
-  claim if succeeds { result == all_hold(@conditions, values) }
+  claim if succeeds { result == all_hold(@conditions, :given(values)) }
 
   for condition in @conditions {
     if not condition.is_met(values) { return false }

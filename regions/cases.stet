@@ -1,18 +1,19 @@
 // Turns pieces that may overlap into cases that don't.
 
 import ../algebra/terms { Terms }
+import ../algebra/point { Point, value_of }
 import ../algebra/whole { Values }
 import ./condition { Condition, all_hold }
 import ./pieces { Piece }
 import ./solver { is_impossible, without_redundant }
 
-pub spec fn count_holding(pieces: [Piece], values: Values) -> Int {
-  pieces.count(piece => all_hold(piece.conditions, values))
+pub spec fn count_holding(pieces: [Piece], point: Point) -> Int {
+  pieces.count(piece => all_hold(piece.conditions, point))
 }
 
 // Returns pieces with the same sum, of which exactly one holds for any values.
 pub fn cases_of(pieces: [Piece]) -> List<Piece> {
-  claim every values: Values { count_holding(result, values) == 1 }
+  claim every point: Point { count_holding(result, point) == 1 }
 
   var cases = List<Piece>()
   list_cases(decide(copy pieces, [], Terms.zero()), [], edit cases)
@@ -48,9 +49,9 @@ fn decide(take pieces: List<Piece>, known: [Condition], take settled: Terms) -> 
 
 // Adds a case for each end of the decision, which is reached under the conditions in `path`.
 fn list_cases(decision: Decision, path: [Condition], edit cases: List<Piece>) {
-  claim every values: Values {
-    count_holding(cases, values)
-      == count_holding(old cases, values) + if all_hold(path, values) { 1 } else { 0 }
+  claim every point: Point {
+    count_holding(cases, point)
+      == count_holding(old cases, point) + if all_hold(path, point) { 1 } else { 0 }
   }
 
   match decision {

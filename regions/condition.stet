@@ -1,6 +1,7 @@
 // Linear inequalities on whole numbers.
 
 import ../algebra/linear { Linear, divided_down }
+import ../algebra/point { Point, value_of }
 import ../algebra/whole { Values, whole }
 import ../syntax/evaluate { EvaluationError }
 import ../syntax/expr { Expr }
@@ -17,15 +18,15 @@ Condition is Shown {
   }
 }
 
-pub spec fn Condition.holds(self, values: Values) -> Bool { @slack.at(values) >= 0 }
+pub spec fn Condition.holds(self, point: Point) -> Bool { @slack.at(point) >= 0 }
 
-pub spec fn all_hold(conditions: [Condition], values: Values) -> Bool {
-  every condition in conditions { condition.holds(values) }
+pub spec fn all_hold(conditions: [Condition], point: Point) -> Bool {
+  every condition in conditions { condition.holds(point) }
 }
 
 // The names stand for whole numbers, so 2*n - 1 >= 0 becomes n - 1 >= 0.
 pub fn Condition.not_negative(take slack: Linear) -> Condition {
-  claim every values: Values { result.holds(values) == ((old slack).at(values) >= 0) }
+  claim every point: Point { result.holds(point) == ((old slack).at(point) >= 0) }
 
   common = slack.common_factor(whole(0))
   if common.compare(whole(1)) <= 0 { return Condition { slack } }
@@ -33,13 +34,13 @@ pub fn Condition.not_negative(take slack: Linear) -> Condition {
 }
 
 pub fn Condition.opposite(self) -> Condition {
-  claim every values: Values { result.holds(values) == not @holds(values) }
+  claim every point: Point { result.holds(point) == not @holds(point) }
 
   Condition { slack: @slack.neg().plus(whole(-1)) }
 }
 
 pub fn Condition.is_met(self, values: Values) -> Bool fails EvaluationError {
-  claim if succeeds { result == @holds(values) }
+  claim if succeeds { result == @holds(:given(values)) }
 
   @slack.evaluate(values).compare(whole(0)) >= 0
 }

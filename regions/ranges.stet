@@ -3,9 +3,9 @@
 //
 // Bounds are compared before they're rounded, which keeps every condition linear.
 
-import ../algebra/linear { value_of }
 import ../algebra/quotient { Quotient }
 import ../algebra/rounding
+import ../algebra/point { Point, value_of }
 import ../algebra/whole { Values, whole }
 import ./condition { Condition, all_hold }
 import ./solver { is_impossible, without_redundant }
@@ -14,30 +14,30 @@ import ./solver { is_impossible, without_redundant }
 // written as a limit on the counter's negation, both ends are rounded down and share their code.
 pub data Range { conditions: List<Condition>, below: Quotient, above: Quotient }
 
-pub spec fn Range.has(self, counter: Int, values: Values) -> Bool {
+pub spec fn Range.has(self, counter: Int, point: Point) -> Bool {
   opaque
 
-  all_hold(@conditions, values) and -@below.at(values) <= counter <= @above.at(values)
+  all_hold(@conditions, point) and -@below.at(point) <= counter <= @above.at(point)
 }
 
 // A formula for a sum is right for an empty range only if it ends just before it starts.
-pub spec fn Range.never_runs_backward(self, values: Values) -> Bool {
-  if all_hold(@conditions, values) { @above.at(values) + 1 >= -@below.at(values) } else { true }
+pub spec fn Range.never_runs_backward(self, point: Point) -> Bool {
+  if all_hold(@conditions, point) { @above.at(point) + 1 >= -@below.at(point) } else { true }
 }
 
 // Returns ranges that have each number that meets the conditions exactly once, and no others.
 // Returns none if the conditions that matter don't bound the counter at both ends.
 pub fn ranges_of(counter: Str, conditions: [Condition]) -> List<Range>? {
   claim if result is some(ranges) {
-    every values: Values {
-      ranges.count(range => range.has(value_of(counter, values), values))
-        == if all_hold(conditions, values) { 1 } else { 0 }
+    every point: Point {
+      ranges.count(range => range.has(value_of(counter, point), point))
+        == if all_hold(conditions, point) { 1 } else { 0 }
     }
   }
 
   claim if result is some(ranges) {
-    every values: Values {
-      every range in ranges { range.never_runs_backward(values) }
+    every point: Point {
+      every range in ranges { range.never_runs_backward(point) }
     }
   }
 
@@ -46,30 +46,26 @@ pub fn ranges_of(counter: Str, conditions: [Condition]) -> List<Range>? {
 
   var ranges = List<Range>()
   for start in 0..bounds.below.size {
-    invariant every values: Values {
-      every range in ranges { range.never_runs_backward(values) }
+    invariant every point: Point {
+      every range in ranges { range.never_runs_backward(point) }
     }
 
-    invariant every values: Values {
-      ranges.count(range => range.has(value_of(counter, values), values))
-        == if all_hold(conditions, values) and tightest(bounds.below, values) < start {
-          1
-        } else {
-          0
-        }
+    invariant every point: Point {
+      ranges.count(range => range.has(value_of(counter, point), point))
+        == if all_hold(conditions, point) and tightest(bounds.below, point) < start { 1 } else { 0 }
     }
 
     for end in 0..bounds.above.size {
-      invariant every values: Values {
-        every range in ranges { range.never_runs_backward(values) }
+      invariant every point: Point {
+        every range in ranges { range.never_runs_backward(point) }
       }
 
-      invariant every values: Values {
-        ranges.count(range => range.has(value_of(counter, values), values))
-          == if all_hold(conditions, values)
-              and (tightest(bounds.below, values) < start
-                or (tightest(bounds.below, values) == start
-                  and tightest(bounds.above, values) < end)) {
+      invariant every point: Point {
+        ranges.count(range => range.has(value_of(counter, point), point))
+          == if all_hold(conditions, point)
+              and (tightest(bounds.below, point) < start
+                or (tightest(bounds.below, point) == start
+                  and tightest(bounds.above, point) < end)) {
                     1
                   } else {
                     0
@@ -77,11 +73,11 @@ pub fn ranges_of(counter: Str, conditions: [Condition]) -> List<Range>? {
       }
 
       range = bounds.range(start, end)
-      prove every values: Values {
-        range.has(value_of(counter, values), values)
-          == (all_hold(conditions, values)
-            and tightest(bounds.below, values) == start
-            and tightest(bounds.above, values) == end)
+      prove every point: Point {
+        range.has(value_of(counter, point), point)
+          == (all_hold(conditions, point)
+            and tightest(bounds.below, point) == start
+            and tightest(bounds.above, point) == end)
       }
 
       if not is_impossible(range.conditions) { ranges.push(range) }
@@ -94,15 +90,15 @@ pub fn ranges_of(counter: Str, conditions: [Condition]) -> List<Range>? {
 // Conditions, sorted by what they say about a counter.
 data Bounds { others: List<Condition>, below: List<Quotient>, above: List<Quotient> }
 
-spec fn Bounds.allow(self, counter: Int, values: Values) -> Bool {
-  all_hold(@others, values)
-    and (every limit in @below { -counter <= limit.at(values) })
-    and every limit in @above { counter <= limit.at(values) }
+spec fn Bounds.allow(self, counter: Int, point: Point) -> Bool {
+  all_hold(@others, point)
+    and (every limit in @below { -counter <= limit.at(point) })
+    and every limit in @above { counter <= limit.at(point) }
 }
 
 fn bounds_of(counter: Str, conditions: [Condition]) -> Bounds {
-  claim every values: Values {
-    result.allow(value_of(counter, values), values) == all_hold(conditions, values)
+  claim every point: Point {
+    result.allow(value_of(counter, point), point) == all_hold(conditions, point)
   }
 
   var bounds = Bounds { others: [], below: [], above: [] }
@@ -112,22 +108,22 @@ fn bounds_of(counter: Str, conditions: [Condition]) -> Bounds {
 }
 
 fn Bounds.add(edit self, counter: Str, condition: Condition) {
-  claim every values: Values {
-    @allow(value_of(counter, values), values)
-      == ((old self).allow(value_of(counter, values), values) and condition.holds(values))
+  claim every point: Point {
+    @allow(value_of(counter, point), point)
+      == ((old self).allow(value_of(counter, point), point) and condition.holds(point))
   }
 
   (coefficient, rest) = condition.slack.split(counter)
   if coefficient.is_zero() { return @others.push(condition) }
   is_upper = coefficient.compare(whole(0)) < 0
   limit = Quotient(rest, coefficient.abs())
-  prove every values: Values {
-    condition.holds(values)
-      == (value_of(counter, values) * (if is_upper { 1 } else { -1 }) <= limit.at(values))
+  prove every point: Point {
+    condition.holds(point)
+      == (value_of(counter, point) * (if is_upper { 1 } else { -1 }) <= limit.at(point))
   } by {
     rounding.fits_under(
-      value_of(counter, values) * (if is_upper { 1 } else { -1 }),
-      rest.at(values),
+      value_of(counter, point) * (if is_upper { 1 } else { -1 }),
+      rest.at(point),
       coefficient.abs().value(),
     )
   }
@@ -138,13 +134,13 @@ fn Bounds.add(edit self, counter: Str, condition: Condition) {
 // The range for when the bounds at these two positions are the tightest.
 fn Bounds.range(self, start: Size, end: Size) -> Range {
   proved require start < @below.size, end < @above.size
-  claim every values: Values { result.never_runs_backward(values) }
-  claim every values: Values {
+  claim every point: Point { result.never_runs_backward(point) }
+  claim every point: Point {
     every name: Text {
-      result.has(value_of(name, values), values)
-        == (@allow(value_of(name, values), values)
-          and tightest(@below, values) == start
-          and tightest(@above, values) == end)
+      result.has(value_of(name, point), point)
+        == (@allow(value_of(name, point), point)
+          and tightest(@below, point) == start
+          and tightest(@above, point) == end)
     }
   }
 
@@ -156,14 +152,14 @@ fn Bounds.range(self, start: Size, end: Size) -> Range {
 
 // The condition that `-below` is at most `above`, before they're rounded.
 pub fn in_order(below: Quotient, above: Quotient) -> Condition {
-  claim every values: Values {
-    gap = below.at(values) + above.at(values)
-    if result.holds(values) { gap >= -1 } else { gap < 0 }
+  claim every point: Point {
+    gap = below.at(point) + above.at(point)
+    if result.holds(point) { gap >= -1 } else { gap < 0 }
   } by {
     rounding.changes_a_sum_little(
-      below.numerator.at(values),
+      below.numerator.at(point),
       below.divisor.value(),
-      above.numerator.at(values),
+      above.numerator.at(point),
       above.divisor.value(),
     )
   }
@@ -176,15 +172,15 @@ pub fn in_order(below: Quotient, above: Quotient) -> Condition {
 // The conditions under which one limit is the lowest. The earliest wins a tie.
 fn when_tightest(limits: [Quotient], chosen: Size) -> List<Condition> {
   proved require chosen < limits.size
-  claim every values: Values {
-    all_hold(result, values) == (tightest(limits, values) == chosen)
+  claim every point: Point {
+    all_hold(result, point) == (tightest(limits, point) == chosen)
   }
 
   var conditions = List<Condition>()
   for at, other in limits {
-    invariant every values: Values {
-      all_hold(conditions, values)
-        == every earlier in 0..at { beats(limits, chosen, earlier, values) }
+    invariant every point: Point {
+      all_hold(conditions, point)
+        == every earlier in 0..at { beats(limits, chosen, earlier, point) }
     }
 
     if at < chosen { conditions.push(at_most(other, limits[chosen]).opposite()) }
@@ -195,48 +191,48 @@ fn when_tightest(limits: [Quotient], chosen: Size) -> List<Condition> {
 }
 
 fn at_most(a: Quotient, b: Quotient) -> Condition {
-  claim every values: Values { result.holds(values) == is_at_most(a, b, values) }
+  claim every point: Point { result.holds(point) == is_at_most(a, b, point) }
 
   Condition.not_negative(b.numerator.times(a.divisor).add(a.numerator.times(b.divisor).neg()))
 }
 
-spec fn is_at_most(a: Quotient, b: Quotient, values: Values) -> Bool {
-  claim if result { a.at(values) <= b.at(values) } else { b.at(values) <= a.at(values) } by {
+spec fn is_at_most(a: Quotient, b: Quotient, point: Point) -> Bool {
+  claim if result { a.at(point) <= b.at(point) } else { b.at(point) <= a.at(point) } by {
     rounding.keeps_order(
-      a.numerator.at(values),
+      a.numerator.at(point),
       a.divisor.value(),
-      b.numerator.at(values),
+      b.numerator.at(point),
       b.divisor.value(),
     )
     rounding.keeps_order(
-      b.numerator.at(values),
+      b.numerator.at(point),
       b.divisor.value(),
-      a.numerator.at(values),
+      a.numerator.at(point),
       a.divisor.value(),
     )
   }
 
-  a.numerator.at(values) * b.divisor.value() <= b.numerator.at(values) * a.divisor.value()
+  a.numerator.at(point) * b.divisor.value() <= b.numerator.at(point) * a.divisor.value()
 }
 
-spec fn beats(limits: [Quotient], one: Int, other: Int, values: Values) -> Bool {
+spec fn beats(limits: [Quotient], one: Int, other: Int, point: Point) -> Bool {
   if not (0 <= one < limits.size and 0 <= other < limits.size) { return false }
   if other < one {
-    not is_at_most(limits[other], limits[one], values)
+    not is_at_most(limits[other], limits[one], point)
   } else {
-    is_at_most(limits[one], limits[other], values)
+    is_at_most(limits[one], limits[other], point)
   }
 }
 
 // The position of the lowest limit.
-spec fn tightest(limits: [Quotient], values: Values) -> Int {
+spec fn tightest(limits: [Quotient], point: Point) -> Int {
   opaque
 
   claim limits.size == 0 or 0 <= result < limits.size
-  claim every other in 0..limits.size { beats(limits, result, other, values) }
+  claim every other in 0..limits.size { beats(limits, result, other, point) }
 
   if limits.size <= 1 { return 0 }
   last = limits.size - 1
-  best = tightest(limits[..last], values)
-  if is_at_most(limits[best], limits[last], values) { best } else { last }
+  best = tightest(limits[..last], point)
+  if is_at_most(limits[best], limits[last], point) { best } else { last }
 }

@@ -1,6 +1,7 @@
 // Finds conditions that contradict each other, by Fourier-Motzkin elimination. It may miss a
 // contradiction, which only makes a formula longer, but never finds one that isn't there.
 
+import ../algebra/point { Point, value_of }
 import ../algebra/whole { Values, whole }
 import ./condition { Condition, all_hold }
 
@@ -10,14 +11,14 @@ const max_pairs = 400
 
 // If this is true, no whole numbers meet all the conditions.
 pub fn is_impossible(conditions: [Condition]) -> Bool {
-  claim every values: Values {
-    if result { not all_hold(conditions, values) }
+  claim every point: Point {
+    if result { not all_hold(conditions, point) }
   }
 
   var known = List<Condition>()
   for condition in conditions {
-    invariant every values: Values {
-      if all_hold(conditions, values) { all_hold(known, values) }
+    invariant every point: Point {
+      if all_hold(conditions, point) { all_hold(known, point) }
     }
 
     learn(edit known, condition)
@@ -25,8 +26,8 @@ pub fn is_impossible(conditions: [Condition]) -> Bool {
 
   // Each pass eliminates one name.
   for _ in 0..count_bounds(known).size {
-    invariant every values: Values {
-      if all_hold(conditions, values) { all_hold(known, values) }
+    invariant every point: Point {
+      if all_hold(conditions, point) { all_hold(known, point) }
     }
 
     if has_false(known) { return true }
@@ -39,16 +40,16 @@ pub fn is_impossible(conditions: [Condition]) -> Bool {
 
 // If this is true, the conclusion holds wherever the conditions do.
 pub fn implies(conditions: [Condition], conclusion: Condition) -> Bool {
-  claim every values: Values {
-    if result and all_hold(conditions, values) { conclusion.holds(values) }
+  claim every point: Point {
+    if result and all_hold(conditions, point) { conclusion.holds(point) }
   }
 
   conditions.has(conclusion) or is_impossible(conditions + [conclusion.opposite()])
 }
 
 pub fn implies_all(conditions: [Condition], conclusions: [Condition]) -> Bool {
-  claim every values: Values {
-    if result and all_hold(conditions, values) { all_hold(conclusions, values) }
+  claim every point: Point {
+    if result and all_hold(conditions, point) { all_hold(conclusions, point) }
   }
 
   for conclusion in conclusions {
@@ -60,16 +61,15 @@ pub fn implies_all(conditions: [Condition], conclusions: [Condition]) -> Bool {
 
 // Drops each condition that follows from the rest and from what's given.
 pub fn without_redundant(conditions: [Condition], given: [Condition]) -> List<Condition> {
-  claim every values: Values {
-    if all_hold(given, values) { all_hold(result, values) == all_hold(conditions, values) }
+  claim every point: Point {
+    if all_hold(given, point) { all_hold(result, point) == all_hold(conditions, point) }
   }
 
   var kept = List<Condition>()
   for at, condition in conditions {
-    invariant every values: Values {
-      if all_hold(given, values) {
-        (all_hold(kept, values) and all_hold(conditions[at..], values))
-          == all_hold(conditions, values)
+    invariant every point: Point {
+      if all_hold(given, point) {
+        (all_hold(kept, point) and all_hold(conditions[at..], point)) == all_hold(conditions, point)
       }
     }
 
@@ -86,8 +86,8 @@ fn has_false(conditions: [Condition]) -> Bool {
 
 // Adds a condition. Of two that differ only in their constants, it keeps the stricter.
 fn learn(edit known: List<Condition>, take new: Condition) {
-  claim every values: Values {
-    if all_hold(old known, values) and (old new).holds(values) { all_hold(known, values) }
+  claim every point: Point {
+    if all_hold(old known, point) and (old new).holds(point) { all_hold(known, point) }
   }
 
   at = known.find_where(each => each.slack.multiples == new.slack.multiples)
@@ -118,8 +118,8 @@ fn easiest_name(conditions: [Condition]) -> Text? {
 
 // Returns what the conditions say about the other names.
 fn eliminate(conditions: [Condition], name: Str) -> List<Condition> {
-  claim every values: Values {
-    if all_hold(conditions, values) { all_hold(result, values) }
+  claim every point: Point {
+    if all_hold(conditions, point) { all_hold(result, point) }
   }
 
   var rest = conditions.filter(each => not each.slack.mentions(name))
@@ -128,8 +128,8 @@ fn eliminate(conditions: [Condition], name: Str) -> List<Condition> {
   if lowers.size * uppers.size > max_pairs { return rest }
 
   for lower in lowers {
-    invariant every values: Values {
-      if all_hold(conditions, values) { all_hold(rest, values) }
+    invariant every point: Point {
+      if all_hold(conditions, point) { all_hold(rest, point) }
     }
 
     for upper in uppers { learn(edit rest, combine(lower, upper, name)) }
@@ -145,8 +145,8 @@ fn sign_of(condition: Condition, name: Str) -> Int {
 
 // Adds up a lower and an upper bound on a name, in the proportions that cancel it.
 fn combine(lower: Condition, upper: Condition, name: Str) -> Condition {
-  claim every values: Values {
-    if lower.holds(values) and upper.holds(values) { result.holds(values) }
+  claim every point: Point {
+    if lower.holds(point) and upper.holds(point) { result.holds(point) }
   }
 
   rise = lower.slack.split(name).0.abs()

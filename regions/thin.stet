@@ -3,6 +3,7 @@
 
 import ../algebra/limits { Limits }
 import ../algebra/substitution { substitute }
+import ../algebra/point { Point, value_of }
 import ../algebra/whole { Values, is_one, whole }
 import ./cases { count_holding }
 import ./condition { Condition, all_hold }
@@ -10,15 +11,15 @@ import ./pieces { Piece }
 import ./solver { implies, implies_all, without_redundant }
 
 pub fn merge_thin_cases(take cases: List<Piece>, limits: Limits) -> List<Piece> {
-  claim every values: Values {
-    if count_holding(old cases, values) == 1 { count_holding(result, values) == 1 }
+  claim every point: Point {
+    if count_holding(old cases, point) == 1 { count_holding(result, point) == 1 }
   }
 
   var wide = List<Piece>(), thin = List<Piece>()
   for at, case in take cases {
-    invariant every values: Values {
-      count_holding(wide, values) + count_holding(thin, values)
-        == count_holding((old cases)[..at], values)
+    invariant every point: Point {
+      count_holding(wide, point) + count_holding(thin, point)
+        == count_holding((old cases)[..at], point)
     }
 
     if is_thin(case.conditions) { thin.push(case) } else { wide.push(case) }
@@ -27,9 +28,9 @@ pub fn merge_thin_cases(take cases: List<Piece>, limits: Limits) -> List<Piece> 
   // A case that has grown may touch a thin one that it didn't before.
   var at: Size = 0
   while at < thin.size {
-    invariant every values: Values {
-      if count_holding(old cases, values) == 1 {
-        count_holding(wide, values) + count_holding(thin, values) == 1
+    invariant every point: Point {
+      if count_holding(old cases, point) == 1 {
+        count_holding(wide, point) + count_holding(thin, point) == 1
       }
     }
 
@@ -54,10 +55,9 @@ fn is_thin(conditions: [Condition]) -> Bool {
 // Widens one of the cases to cover the thin one, if there's one that can.
 fn absorb(edit cases: List<Piece>, thin: Piece, limits: Limits) -> Bool {
   claim result or identical(cases, old cases)
-  claim every values: Values {
-    before = count_holding(old cases, values)
-      + if all_hold(thin.conditions, values) { 1 } else { 0 }
-    if result and before <= 1 { count_holding(cases, values) == before }
+  claim every point: Point {
+    before = count_holding(old cases, point) + if all_hold(thin.conditions, point) { 1 } else { 0 }
+    if result and before <= 1 { count_holding(cases, point) == before }
   }
 
   for edge in thin.conditions {
@@ -79,8 +79,8 @@ fn absorb(edit cases: List<Piece>, thin: Piece, limits: Limits) -> Bool {
 fn widened(wide: [Condition], border: Condition, thin: [Condition]) -> List<Condition>? {
   proved require wide.has(border)
   claim if result is some(both) {
-    every values: Values {
-      all_hold(both, values) == (all_hold(wide, values) or all_hold(thin, values))
+    every point: Point {
+      all_hold(both, point) == (all_hold(wide, point) or all_hold(thin, point))
     }
   }
 
