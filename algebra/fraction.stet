@@ -5,6 +5,7 @@ part proofs/fraction
 import big { Integer }
 import ./coprime { in_lowest_terms }
 import ./ratio { Ratio, exactly, over }
+import ./rounding
 import ./whole { divide_down, divide_exactly, gcd, is_gcd_right, is_one, whole }
 
 pub type Fraction { pub readonly numerator: Integer, pub readonly denominator: Integer }
@@ -100,7 +101,11 @@ pub fn Fraction.is_one(self) -> Bool {
   @is_whole() and is_one(@numerator)
 }
 
-pub fn Fraction.is_negative(self) -> Bool { @numerator.negative }
+pub fn Fraction.is_negative(self) -> Bool {
+  claim result == (@value().top < 0) by { ratio.sign_of(@numerator.value(), @denominator.value()) }
+
+  @numerator.sign() < 0
+}
 
 pub fn Fraction.is_whole(self) -> Bool { is_one(@denominator) }
 
@@ -161,6 +166,10 @@ pub fn Fraction.mul(self, other: Fraction) -> Fraction {
 // The largest whole number that isn't above this fraction.
 pub fn Fraction.floor(self) -> Integer {
   claim 0 <= @numerator.value() - result.value() * @denominator.value() < @denominator.value()
+  claim result.value() == @value().floor() by {
+    rounding.keeps_order(@numerator.value(), @denominator.value(), @value().top, @value().bottom)
+    rounding.keeps_order(@value().top, @value().bottom, @numerator.value(), @denominator.value())
+  }
 
   divide_down(@numerator, @denominator)
 }

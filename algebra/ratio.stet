@@ -1,5 +1,7 @@
 // The rational numbers that claims are about. None of this runs.
 
+part proofs/laws
+
 import ./coprime { euclid, in_lowest_terms }
 
 pub spec type Ratio { pub readonly top: Int, pub readonly bottom: Int }
@@ -78,6 +80,7 @@ pub proof fn own_parts(a: Ratio) {
 pub proof fn sign_of(a: Int, b: Int) {
   require b > 0
   claim (over(a, b) == exactly(0)) == (a == 0)
+  claim (over(a, b).top < 0) == (a < 0)
 
   own_parts(exactly(0))
   cross_multiply(a, b, 0, 1)

@@ -10,6 +10,7 @@ import ../regions/condition { Condition, all_hold }
 import ../regions/thin { merge_thin_cases }
 import ../syntax/evaluate { EvaluationError, evaluate, require_values }
 import ../syntax/expr { Expr }
+import ../syntax/meaning { meaning }
 import ./closer { Closer }
 
 // The formula is `value` wherever all the conditions hold.
@@ -87,6 +88,10 @@ pub fn Formula.case_for(self, values: Values) -> Case fails EvaluationError {
 
 // Takes no step for each term of a sum, unless that sum was left in place.
 pub fn Formula.evaluate(self, values: Values) -> Fraction fails EvaluationError {
+  claim if succeeds {
+    result.value() == meaning(@case_for(values).value, :given(values))
+  }
+
   evaluate(@case_for(values).value, values)
 }
 

@@ -2,8 +2,11 @@
 
 import big { Integer }
 import ../algebra/fraction { Fraction }
+import ../algebra/point { Point }
+import ../algebra/ratio { exactly }
 import ../algebra/whole { Values }
 import ./expr { Expr }
+import ./meaning { meaning, product_of, sum_of, total_of }
 
 // A number of this many bits fills half a gigabyte. Without a limit, a power such as 2^(10^18)
 // would end the program when its memory ran out.
@@ -28,6 +31,8 @@ EvaluationError is Shown {
 
 // Every parameter needs a value, even one that's only in the body of an empty sum.
 pub fn evaluate(expr: Expr, values: Values) -> Fraction fails EvaluationError {
+  claim if succeeds { result.value() == meaning(expr, :given(values)) }
+
   require_values(expr.parameters(), values)
   var scope = copy values
   value_of(expr, edit scope)
@@ -37,18 +42,49 @@ pub fn require_values(names: [Text], values: Values) fails EvaluationError {
   if names.first_where(name => not values.has(name)) is some(name) { fail :missing_value(name) }
 }
 
+spec fn agrees(scope: Values, at: Point) -> Bool {
+  every name: Text {
+    if scope.get(name) is some(value) { point.value_of(name, at) == value.value() }
+  }
+}
+
+spec fn are_same(a: Values, b: Values) -> Bool {
+  every name: Text { a.get(name) == b.get(name) }
+}
+
 fn value_of(expr: Expr, edit scope: Values) -> Fraction fails EvaluationError {
+  claim if succeeds { are_same(scope, old scope) }
+  claim every at: Point {
+    if succeeds and agrees(old scope, at) { result.value() == meaning(expr, at) }
+  }
+
   match expr {
     :number(number) => number
     :variable(name) => Fraction.from_integer(scope.get(name) else panic("every name has a value"))
     :add(terms) => {
       var total = Fraction.from_int(0)
-      for term in terms { total = total.add(value_of(term, edit scope)) }
+      for done, term in terms {
+        invariant are_same(scope, old scope)
+        invariant every at: Point {
+          if agrees(old scope, at) { total.value() == total_of(terms[..done], at) }
+        }
+
+        total = total.add(value_of(term, edit scope))
+      }
+
       total
     }
     :multiply(factors) => {
       var product = Fraction.from_int(1)
-      for factor in factors { product = product.mul(value_of(factor, edit scope)) }
+      for done, factor in factors {
+        invariant are_same(scope, old scope)
+        invariant every at: Point {
+          if agrees(old scope, at) { product.value() == product_of(factors[..done], at) }
+        }
+
+        product = product.mul(value_of(factor, edit scope))
+      }
+
       product
     }
     :power(base, exponent) => power(value_of(base, edit scope), value_of(exponent, edit scope))
@@ -60,12 +96,16 @@ fn value_of(expr: Expr, edit scope: Values) -> Fraction fails EvaluationError {
     :sum(counter, low, high, body) => {
       first = value_of(low, edit scope).neg().floor().neg()
       last = value_of(high, edit scope).floor()
-      add_up(counter, first, last, edit scope, (edit inner) => value_of(body, edit inner))
+      add_up(counter, first, last, body, edit scope)
     }
   }
 }
 
 fn power(base: Fraction, exponent: Fraction) -> Fraction fails EvaluationError {
+  claim if succeeds {
+    result.value() == base.value().power(exponent.value().floor())
+  }
+
   times = exponent.to_integer() else fail :fractional_exponent
   base.power(times, max_power_bits) catch e {
     match e {
@@ -75,23 +115,37 @@ fn power(base: Fraction, exponent: Fraction) -> Fraction fails EvaluationError {
   }
 }
 
-fn add_up(
-  counter: Str,
-  first: Integer,
-  last: Integer,
-  edit scope: Values,
-  term: fn(edit Values) -> Fraction fails EvaluationError,
-) -> Fraction fails EvaluationError {
+fn add_up(counter: Str, first: Integer, last: Integer, body: Expr, edit scope: Values) -> Fraction
+    fails EvaluationError {
+  claim if succeeds { are_same(scope, old scope) }
+  claim every at: Point {
+    if succeeds and agrees(old scope, at) {
+      result.value() == sum_of(body, counter, first.value(), last.value(), at)
+    }
+  }
+
   var next = first, total = Fraction.from_int(0)
   hidden = scope.swap_remove(counter)
   while next.compare(last) <= 0 {
+    invariant every name: Text { name == counter or scope.get(name) == (old scope).get(name) }
+    invariant next.value() >= first.value() and next.value() <= max(first.value(), last.value() + 1)
+    invariant every at: Point {
+      if agrees(old scope, at) {
+        total.value() == sum_of(body, counter, first.value(), next.value() - 1, at)
+      }
+    }
+
     decreases last.value() - next.value()
 
     scope[counter] = next
-    total = total.add(term(edit scope))
+    prove every at: Point {
+      if agrees(old scope, at) { agrees(scope, at.set(counter, next.value())) }
+    }
+
+    total = total.add(value_of(body, edit scope))
     next = next.add_int(1)
   }
 
-  if hidden is some(value) { scope[counter] = value }
+  if hidden is some(value) { scope[counter] = value } else { _ = scope.swap_remove(counter) }
   total
 }
