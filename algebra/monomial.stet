@@ -1,8 +1,14 @@
 // Products of powers and exponentials, such as n^2 * floor(m/2) * 3^n.
 
+part proofs/monomial
+
 import ../syntax/expr { Expr }
+import ../syntax/meaning { meaning }
 import ./fraction { Fraction }
+import ./point { Point, value_of }
 import ./quotient { Quotient }
+import ./ratio { Ratio, exactly }
+import ./totals
 
 // Something that isn't multiplied out any further. The first two are always whole numbers.
 pub type Atom =
@@ -15,11 +21,52 @@ pub type Atom =
   // A power that would pass a limit if it were multiplied out.
   | oversized(Expr)
 
-// Stands for atom^degree * base^atom. The base is never 0.
+// Stands for atom^degree * base^atom.
 pub data Factor { atom: Atom, degree: Int = 0, base: Fraction = Fraction.from_int(1) }
+  where not base.is_zero()
 
 // The factors are in order, no two have the same atom, and none is 1, so == finds like terms.
 pub data Monomial { factors: List<Factor> = [] }
+
+pub spec fn Atom.at(self, point: Point) -> Ratio {
+  opaque
+
+  claim if self is :variable(_) | :rounded(_) { result.is_whole() }
+
+  match self {
+    :variable(name) => exactly(value_of(name, point))
+    :rounded(quotient) => exactly(quotient.at(point))
+    :polynomial(expr) | :other(expr) | :oversized(expr) => meaning(expr, point)
+  }
+}
+
+// The factor's value when its atom is x.
+pub spec fn Factor.of(self, x: Ratio) -> Ratio {
+  opaque
+
+  x.power(@degree).times(@base.value().power(x.floor()))
+}
+
+pub spec fn Factor.at(self, point: Point) -> Ratio { @of(@atom.at(point)) }
+
+// Whether it neither divides by zero nor has a fractional exponent.
+pub spec fn Factor.is_defined_for(self, x: Ratio) -> Bool {
+  (@degree >= 0 or x != exactly(0)) and (@base.value() == exactly(1) or x.is_whole())
+}
+
+pub spec fn Factor.is_defined(self, point: Point) -> Bool { @is_defined_for(@atom.at(point)) }
+
+pub spec fn Monomial.at(self, point: Point) -> Ratio { product_at(@factors, point) }
+
+pub spec fn Monomial.is_defined(self, point: Point) -> Bool { all_defined(@factors, point) }
+
+pub spec fn product_at(factors: [Factor], point: Point) -> Ratio {
+  totals.product(factors, factor => factor.at(point))
+}
+
+pub spec fn all_defined(factors: [Factor], point: Point) -> Bool {
+  every factor in factors { factor.is_defined(point) }
+}
 
 pub fn Atom.is_whole(self) -> Bool { self is :variable(_) | :rounded(_) }
 
@@ -78,25 +125,113 @@ pub fn Monomial.whole_atom(self) -> Atom? {
   }
 }
 
+// Multiplies by another factor of the same atom.
+pub fn Factor.raise_by(edit self, other: Factor) {
+  claim @atom == old @atom and @degree == old @degree + other.degree
+  claim every x: Ratio {
+    if (old self).is_defined_for(x) and other.is_defined_for(x) {
+      @is_defined_for(x) and @of(x) == (old self).of(x).times(other.of(x))
+    }
+  } by {
+    exponents_add(old self, other, self, x)
+  }
+
+  @degree += other.degree
+  if not other.base.is_one() { @base = @base.mul(other.base) }
+}
+
 pub fn Monomial.mul(self, other: Monomial) -> Monomial {
-  var factors = @factors
-  for new in other.factors {
-    if edit factors.first_where(factor => factor.atom == new.atom) is some(factor) {
-      factor.degree += new.degree
-      if not new.base.is_one() { factor.base = factor.base.mul(new.base) }
-    } else {
-      factors.insert(factors.partition_point(factor => factor.atom.order() < new.atom.order()), new)
+  claim every point: Point {
+    if @is_defined(point) and other.is_defined(point) {
+      result.is_defined(point) and result.at(point) == @at(point).times(other.at(point))
     }
   }
 
-  factors.retain(factor => factor.degree != 0 or not factor.base.is_one())
+  var factors = @factors
+  for done, new in other.factors {
+    invariant every point: Point {
+      if @is_defined(point) and other.is_defined(point) {
+        all_defined(factors, point)
+          and product_at(factors, point)
+            == @at(point).times(product_at(other.factors[..done], point))
+      }
+    }
+
+    multiply_in(edit factors, new)
+    prove every point: Point {
+      @at(point).times(product_at(other.factors[..done + 1], point))
+        == @at(point).times(product_at(other.factors[..done], point)).times(new.at(point))
+    } by {
+      ratio.regroup_product(@at(point), product_at(other.factors[..done], point), new.at(point))
+    }
+  }
+
   Monomial { factors }
+}
+
+fn multiply_in(edit factors: List<Factor>, new: Factor) {
+  claim every point: Point {
+    if all_defined(old factors, point) and new.is_defined(point) {
+      all_defined(factors, point)
+        and product_at(factors, point) == product_at(old factors, point).times(new.at(point))
+    }
+  }
+
+  at = factors.find_where(factor => factor.atom == new.atom) else {
+    place = factors.partition_point(factor => factor.atom.order() < new.atom.order())
+    factors.insert(place, new)
+    prove identical(factors.without(place), old factors)
+    prove every point: Point {
+      product_at(factors, point) == product_at(old factors, point).times(new.at(point))
+    } by {
+      take_out(factors, place, point)
+    }
+
+    return
+  }
+
+  factors[at].raise_by(new)
+  prove identical(factors.without(at), (old factors).without(at))
+  prove every point: Point {
+    if all_defined(old factors, point) and new.is_defined(point) {
+      is_merged(old factors, factors, at, new, point)
+    }
+  } by {
+    merges(old factors, factors, at, new, point)
+  }
+
+  if factors[at].degree == 0 and factors[at].base.is_one() { _ = factors.remove(at) }
 }
 
 // Returns the factors that mention a name, and those that don't.
 pub fn Monomial.split(self, name: Str) -> (Monomial, Monomial) {
+  claim every point: Point {
+    result.0.at(point).times(result.1.at(point)) == @at(point)
+      and (result.0.is_defined(point) and result.1.is_defined(point)) == @is_defined(point)
+  }
+
   var inside = Monomial {}, outside = Monomial {}
-  for factor in @factors {
+  for done, factor in @factors {
+    invariant every point: Point {
+      inside.at(point).times(outside.at(point)) == product_at(@factors[..done], point)
+    }
+
+    invariant every point: Point {
+      (inside.is_defined(point) and outside.is_defined(point))
+        == all_defined(@factors[..done], point)
+    }
+
+    prove every point: Point {
+      whole = product_at(@factors[..done + 1], point)
+      whole == product_at(inside.factors + [factor], point).times(outside.at(point))
+        and whole == inside.at(point).times(product_at(outside.factors + [factor], point))
+    } by {
+      one_more(inside.factors, factor)
+      one_more(outside.factors, factor)
+      ratio.regroup_product(inside.at(point), outside.at(point), factor.at(point))
+      ratio.regroup_product(inside.at(point), factor.at(point), outside.at(point))
+    }
+
     if factor.atom.mentions(name) {
       inside.factors.push(factor)
     } else {

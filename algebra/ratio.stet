@@ -60,7 +60,15 @@ pub spec fn Ratio.power(self, n: Int) -> Ratio {
   }
 }
 
-pub spec fn Ratio.floor(self) -> Int { @top.floor_div(@bottom) }
+pub spec fn Ratio.floor(self) -> Int {
+  opaque
+
+  claim if @bottom == 1 { result == @top }
+
+  @top.floor_div(@bottom)
+}
+
+pub spec fn Ratio.is_whole(self) -> Bool { self == exactly(@floor()) }
 
 pub proof fn cross_multiply(a: Int, b: Int, c: Int, d: Int) {
   require b != 0, d != 0

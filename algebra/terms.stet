@@ -1,29 +1,81 @@
 // Sums of monomials with fractional coefficients. Everything is multiplied out into this form.
 
+part proofs/terms
+
 import ../syntax/expr { Expr }
 import ./fraction { Fraction }
 import ./monomial { Atom, Factor, Monomial }
+import ./point { Point }
+import ./ratio { Ratio, exactly }
+import ./totals
 
 // No coefficient is zero, so like terms that cancel leave nothing behind.
 pub type Terms { pub readonly coefficients: Map<Monomial, Fraction> }
 
-pub fn Terms.zero() -> Terms { Terms { coefficients: Map() } }
+pub spec fn Terms.at(self, point: Point) -> Ratio {
+  opaque
+
+  total_at(@coefficients.entry_list(), point)
+}
+
+pub spec fn Terms.is_defined(self, point: Point) -> Bool {
+  every entry in @coefficients.entry_list() { entry.key.is_defined(point) }
+}
+
+pub spec fn Terms.equals(self, value: Ratio, point: Point) -> Bool {
+  @is_defined(point) and @at(point) == value
+}
+
+pub spec fn total_at(entries: [MapEntry<Monomial, Fraction>], point: Point) -> Ratio {
+  totals.total(entries, entry => entry.value.value().times(entry.key.at(point)))
+}
+
+pub fn Terms.zero() -> Terms {
+  claim result.coefficients.is_empty()
+  claim every point: Point { result.equals(exactly(0), point) }
+
+  Terms { coefficients: Map() }
+}
 
 pub fn Terms.single(take monomial: Monomial, coefficient: Fraction) -> Terms {
+  claim every point: Point {
+    result.at(point) == coefficient.value().times((old monomial).at(point))
+  }
+
+  claim every point: Point {
+    if (old monomial).is_defined(point) { result.is_defined(point) }
+  }
+
   var terms = Terms.zero()
   terms.add_term(monomial, coefficient)
   terms
 }
 
-pub fn Terms.constant(number: Fraction) -> Terms { Terms.single(Monomial {}, number) }
+pub fn Terms.constant(number: Fraction) -> Terms {
+  claim every point: Point { result.equals(number.value(), point) }
 
-pub fn Terms.one() -> Terms { Terms.constant(Fraction.from_int(1)) }
+  Terms.single(Monomial {}, number)
+}
+
+pub fn Terms.one() -> Terms {
+  claim every point: Point { result.equals(exactly(1), point) }
+
+  Terms.constant(Fraction.from_int(1))
+}
 
 pub fn Terms.of_atom(take atom: Atom) -> Terms {
+  claim every point: Point { result.equals((old atom).at(point), point) }
+
   Terms.single(Monomial { factors: [Factor { atom, degree: 1 }] }, Fraction.from_int(1))
 }
 
-pub fn Terms.is_zero(self) -> Bool { @coefficients.is_empty() }
+pub fn Terms.is_zero(self) -> Bool {
+  claim every point: Point {
+    if result { @equals(exactly(0), point) }
+  }
+
+  @coefficients.is_empty()
+}
 
 // Whether it's made of polynomial and geometric terms in names and floors, and nothing else.
 pub fn Terms.is_plain(self) -> Bool { @coefficients.all((monomial, _) => monomial.is_plain()) }
@@ -32,11 +84,23 @@ pub fn Terms.is_plain(self) -> Bool { @coefficients.all((monomial, _) => monomia
 pub fn Terms.is_total(self) -> Bool { @coefficients.all((monomial, _) => monomial.is_total()) }
 
 pub fn Terms.to_constant(self) -> Fraction? {
+  claim every point: Point {
+    if result is some(number) { @at(point) == number.value() }
+  }
+
   if @is_zero() { return Fraction.from_int(0) }
   if @coefficients.size == 1 { try @coefficients.get(Monomial {}) } else { none }
 }
 
 pub fn Terms.add_term(edit self, take monomial: Monomial, coefficient: Fraction) {
+  claim every point: Point {
+    @at(point) == (old self).at(point).plus(coefficient.value().times((old monomial).at(point)))
+  }
+
+  claim every point: Point {
+    if (old self).is_defined(point) and (old monomial).is_defined(point) { @is_defined(point) }
+  }
+
   if coefficient.is_zero() { return }
   edit existing = @coefficients.get(monomial) else {
     @coefficients[monomial] = coefficient
@@ -44,37 +108,143 @@ pub fn Terms.add_term(edit self, take monomial: Monomial, coefficient: Fraction)
   }
 
   existing = existing.add(coefficient)
-  if existing.is_zero() { _ = @coefficients.swap_remove(monomial) }
+  is_canceled = existing.is_zero()
+  spec edited = @coefficients.entry_list()
+  spec at = map_index(edited, monomial)
+  proof grows((old @coefficients).entry_list(), edited, at, coefficient)
+  if is_canceled {
+    _ = @coefficients.swap_remove(monomial)
+    proof drops_zero(edited, @coefficients.entry_list(), at)
+  }
 }
 
 pub fn Terms.add_all(edit self, other: Terms) {
-  for monomial, coefficient in other.coefficients { @add_term(monomial, coefficient) }
+  claim every point: Point { @at(point) == (old self).at(point).plus(other.at(point)) }
+  claim every point: Point {
+    if (old self).is_defined(point) and other.is_defined(point) { @is_defined(point) }
+  }
+
+  spec entries = other.coefficients.entry_list()
+  spec var done = 0
+  for monomial, coefficient in other.coefficients {
+    invariant 0 <= done <= entries.size and identical(_rest.entry_list(), entries[done..])
+    invariant every point: Point {
+      @at(point) == (old self).at(point).plus(total_at(entries[..done], point))
+    }
+
+    invariant every point: Point {
+      if (old self).is_defined(point) and other.is_defined(point) { @is_defined(point) }
+    }
+
+    @add_term(monomial, coefficient)
+    proof next_term(old self, entries, done)
+    spec done += 1
+  }
 }
 
 pub fn Terms.add(take self, other: Terms) -> Terms {
+  claim every point: Point {
+    result.at(point) == (old self).at(point).plus(other.at(point))
+  }
+
+  claim every point: Point {
+    if (old self).is_defined(point) and other.is_defined(point) { result.is_defined(point) }
+  }
+
   var sum = self
   sum.add_all(other)
   sum
 }
 
-pub fn Terms.neg(self) -> Terms { @mul(Terms.constant(Fraction.from_int(-1))) }
+pub fn Terms.neg(self) -> Terms {
+  claim every point: Point {
+    if @is_defined(point) { result.equals(@at(point).neg(), point) }
+  }
 
-pub fn Terms.sub(take self, other: Terms) -> Terms { @add(other.neg()) }
+  @mul(Terms.constant(Fraction.from_int(-1)))
+}
+
+pub fn Terms.sub(take self, other: Terms) -> Terms {
+  claim every point: Point {
+    if (old self).is_defined(point) and other.is_defined(point) {
+      result.equals((old self).at(point).minus(other.at(point)), point)
+    }
+  }
+
+  @add(other.neg())
+}
 
 pub fn Terms.mul(self, other: Terms) -> Terms {
-  var product = Terms.zero()
-  for left, left_coefficient in @coefficients {
-    for right, right_coefficient in other.coefficients {
-      product.add_term(left.mul(right), left_coefficient.mul(right_coefficient))
+  claim every point: Point {
+    if @is_defined(point) and other.is_defined(point) {
+      result.equals(@at(point).times(other.at(point)), point)
     }
+  }
+
+  var product = Terms.zero()
+  spec entries = @coefficients.entry_list()
+  spec var done = 0
+  for monomial, coefficient in @coefficients {
+    invariant 0 <= done <= entries.size and identical(_rest.entry_list(), entries[done..])
+    invariant every point: Point {
+      if @is_defined(point) and other.is_defined(point) {
+        product.equals(total_at(entries[..done], point).times(other.at(point)), point)
+      }
+    }
+
+    product.add_multiple(monomial, coefficient, other)
+    proof next_entry(entries, done, other)
+    spec done += 1
   }
 
   product
 }
 
+// Adds `coefficient * monomial * other`.
+fn Terms.add_multiple(edit self, monomial: Monomial, coefficient: Fraction, other: Terms) {
+  claim every point: Point {
+    if (old self).is_defined(point) and monomial.is_defined(point) and other.is_defined(point) {
+      scale = coefficient.value().times(monomial.at(point))
+      @equals((old self).at(point).plus(scale.times(other.at(point))), point)
+    }
+  }
+
+  spec entries = other.coefficients.entry_list()
+  spec var done = 0
+  for right, right_coefficient in other.coefficients {
+    invariant 0 <= done <= entries.size and identical(_rest.entry_list(), entries[done..])
+    invariant every point: Point {
+      if (old self).is_defined(point) and monomial.is_defined(point) and other.is_defined(point) {
+        scale = coefficient.value().times(monomial.at(point))
+        @equals((old self).at(point).plus(scale.times(total_at(entries[..done], point))), point)
+      }
+    }
+
+    @add_term(monomial.mul(right), coefficient.mul(right_coefficient))
+    proof next_multiple(old self, monomial, coefficient, entries, done)
+    spec done += 1
+  }
+}
+
 pub fn Terms.power(self, times: Size) -> Terms {
+  claim every point: Point {
+    if @is_defined(point) { result.equals(@at(point).power(times), point) }
+  }
+
   var product = Terms.one()
-  for _ in 0..times { product = product.mul(self) }
+  for done in 0..times {
+    invariant every point: Point {
+      if @is_defined(point) { product.equals(@at(point).power(done), point) }
+    }
+
+    product = product.mul(self)
+    prove every point: Point {
+      @at(point).power(done + 1) == @at(point).power(done).times(@at(point))
+    } by {
+      ratio.powers_add(@at(point), done, 1)
+    }
+  }
+
   product
 }
 

@@ -1,0 +1,109 @@
+part of terms
+
+spec fn term_at(entry: MapEntry<Monomial, Fraction>, point: Point) -> Ratio {
+  entry.value.value().times(entry.key.at(point))
+}
+
+// One coefficient grows by `change`.
+proof fn grows(
+  was: [MapEntry<Monomial, Fraction>],
+  now: [MapEntry<Monomial, Fraction>],
+  at: Int,
+  change: Fraction,
+) {
+  require 0 <= at < was.size, now.size == was.size, identical(now, was.with_item_at(at, now[at]))
+  require now[at].key == was[at].key,
+    now[at].value.value() == was[at].value.value().plus(change.value())
+  claim every point: Point {
+    total_at(now, point) == total_at(was, point).plus(change.value().times(was[at].key.at(point)))
+  } by {
+    ratio.distribute(was[at].value.value(), change.value(), was[at].key.at(point))
+    totals.total_after_edit(
+      was,
+      now,
+      at,
+      change.value().times(was[at].key.at(point)),
+      entry => entry.value.value().times(entry.key.at(point)),
+    )
+  }
+}
+
+proof fn drops_zero(
+  was: [MapEntry<Monomial, Fraction>],
+  now: [MapEntry<Monomial, Fraction>],
+  at: Int,
+) {
+  require 0 <= at < was.size,
+    was[at].value.value() == exactly(0),
+    identical(now, was.swap_removed(at))
+  claim every point: Point { total_at(now, point) == total_at(was, point) } by {
+    totals.total_without(was, at, entry => entry.value.value().times(entry.key.at(point)))
+    totals.total_in_any_order(
+      now,
+      was.without(at),
+      entry => entry.value.value().times(entry.key.at(point)),
+    )
+  }
+}
+
+proof fn next_entry(entries: [MapEntry<Monomial, Fraction>], done: Int, other: Terms) {
+  require 0 <= done < entries.size
+  claim every point: Point {
+    total_at(entries[..done + 1], point).times(other.at(point))
+      == total_at(entries[..done], point)
+        .times(other.at(point))
+        .plus(term_at(entries[done], point).times(other.at(point)))
+  } by {
+    ratio.distribute(
+      total_at(entries[..done], point),
+      term_at(entries[done], point),
+      other.at(point),
+    )
+  }
+}
+
+proof fn next_multiple(
+  start: Terms,
+  monomial: Monomial,
+  coefficient: Fraction,
+  entries: [MapEntry<Monomial, Fraction>],
+  done: Int,
+) {
+  require 0 <= done < entries.size
+  claim every point: Point {
+    scale = coefficient.value().times(monomial.at(point))
+    new = coefficient.value()
+      .times(entries[done].value.value())
+      .times(monomial.at(point).times(entries[done].key.at(point)))
+    start.at(point).plus(scale.times(total_at(entries[..done + 1], point)))
+      == start.at(point).plus(scale.times(total_at(entries[..done], point))).plus(new)
+  } by {
+    scale = coefficient.value().times(monomial.at(point))
+    ratio.distribute(total_at(entries[..done], point), term_at(entries[done], point), scale)
+    ratio.swap_factors(
+      coefficient.value(),
+      entries[done].value.value(),
+      monomial.at(point),
+      entries[done].key.at(point),
+    )
+    ratio.regroup_sum(
+      start.at(point),
+      scale.times(total_at(entries[..done], point)),
+      scale.times(term_at(entries[done], point)),
+    )
+  }
+}
+
+proof fn next_term(start: Terms, entries: [MapEntry<Monomial, Fraction>], done: Int) {
+  require 0 <= done < entries.size
+  claim every point: Point {
+    start.at(point).plus(total_at(entries[..done + 1], point))
+      == start.at(point).plus(total_at(entries[..done], point)).plus(term_at(entries[done], point))
+  } by {
+    ratio.regroup_sum(
+      start.at(point),
+      total_at(entries[..done], point),
+      term_at(entries[done], point),
+    )
+  }
+}
