@@ -5,7 +5,6 @@ part proofs/fraction
 import big { Integer }
 import ./coprime { in_lowest_terms }
 import ./ratio { Ratio, exactly, over }
-import ./rounding
 import ./whole { divide_down, divide_exactly, gcd, is_gcd_right, is_one, whole }
 
 pub type Fraction { pub readonly numerator: Integer, pub readonly denominator: Integer }
@@ -96,9 +95,12 @@ pub fn Fraction.is_zero(self) -> Bool {
 }
 
 pub fn Fraction.is_one(self) -> Bool {
-  claim if result { @value() == exactly(1) }
+  claim result == (@value() == exactly(1)) by {
+    ratio.own_parts(exactly(1))
+    ratio.cross_multiply(@numerator.value(), @denominator.value(), 1, 1)
+  }
 
-  @is_whole() and is_one(@numerator)
+  @numerator.compare(@denominator) == 0
 }
 
 pub fn Fraction.is_negative(self) -> Bool {
@@ -167,8 +169,7 @@ pub fn Fraction.mul(self, other: Fraction) -> Fraction {
 pub fn Fraction.floor(self) -> Integer {
   claim 0 <= @numerator.value() - result.value() * @denominator.value() < @denominator.value()
   claim result.value() == @value().floor() by {
-    rounding.keeps_order(@numerator.value(), @denominator.value(), @value().top, @value().bottom)
-    rounding.keeps_order(@value().top, @value().bottom, @numerator.value(), @denominator.value())
+    ratio.floor_of_fraction(@numerator.value(), @denominator.value())
   }
 
   divide_down(@numerator, @denominator)

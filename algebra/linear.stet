@@ -3,6 +3,8 @@
 import big { Integer }
 import ../syntax/evaluate { EvaluationError }
 import ../syntax/expr { Expr }
+import ../syntax/meaning { meaning, one_more_expr, total_of }
+import ./ratio { exactly }
 import ./point { Point, value_of }
 import ./whole { Values, divide_down, divide_exactly, gcd, is_one, whole }
 
@@ -163,13 +165,44 @@ pub fn divided_down(linear: Linear, factor: Integer) -> Linear {
 }
 
 pub fn Linear.to_expr(self) -> Expr {
+  claim every point: Point { meaning(result, point) == exactly(@at(point)) }
+
   // Positive terms go first, since n - i reads better than -i + n.
-  var terms = @multiples.sorted_by(each => each.coefficient.negative).map(each => each.to_expr())
-  if not @constant.is_zero() { terms.push(Expr.from_integer(@constant)) }
+  multiples = @multiples.sorted_by(each => each.coefficient.negative)
+  var terms = List<Expr>()
+  for done, multiple in multiples {
+    invariant every point: Point {
+      total_of(terms, point) == exactly(total(multiples[..done], point))
+    }
+
+    push_whole(edit terms, multiple.to_expr())
+  }
+
+  if not @constant.is_zero() { push_whole(edit terms, Expr.from_integer(@constant)) }
   Expr.total(terms)
 }
 
+fn push_whole(edit terms: List<Expr>, take term: Expr) {
+  claim every point: Point {
+    (was, new) = (total_of(old terms, point), meaning(old term, point))
+    if was.is_whole() and new.is_whole() {
+      total_of(terms, point) == exactly(was.floor() + new.floor())
+    }
+  } by {
+    one_more_expr(old terms, old term)
+    ratio.add_wholes(total_of(old terms, point).floor(), meaning(old term, point).floor())
+  }
+
+  terms.push(term)
+}
+
 fn Multiple.to_expr(self) -> Expr {
+  claim every point: Point {
+    meaning(result, point) == exactly(@coefficient.value() * value_of(@name, point))
+  } by {
+    ratio.multiply_wholes(@coefficient.value(), value_of(@name, point))
+  }
+
   if is_one(@coefficient) { return :variable(@name) }
-  :multiply([Expr.from_integer(@coefficient), :variable(@name)])
+  Expr.from_integer(@coefficient).times(:variable(@name))
 }

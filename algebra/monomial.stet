@@ -3,7 +3,9 @@
 part proofs/monomial
 
 import ../syntax/expr { Expr }
-import ../syntax/meaning { meaning }
+import ../syntax/meaning {
+  meaning, one_more_expr, product_of, product_of_both, product_written, total_of,
+}
 import ./fraction { Fraction }
 import ./point { Point, value_of }
 import ./quotient { Quotient }
@@ -79,12 +81,11 @@ pub fn Atom.mentions(self, name: Str) -> Bool {
 }
 
 pub fn Atom.to_expr(self) -> Expr {
+  claim every point: Point { meaning(result, point) == @at(point) }
+
   match self {
     :variable(name) => :variable(name)
-    :rounded(quotient) => {
-      divisor = Expr.from_integer(quotient.divisor)
-      :floor(:multiply([quotient.numerator.to_expr(), divisor.reciprocal()]))
-    }
+    :rounded(quotient) => quotient.to_expr()
     :polynomial(expr) | :other(expr) | :oversized(expr) => expr
   }
 }
@@ -243,39 +244,148 @@ pub fn Monomial.split(self, name: Str) -> (Monomial, Monomial) {
 }
 
 pub fn Monomial.to_expr(self, coefficient: Fraction) -> Expr {
-  var parts = @factors.filter(factor => factor.degree > 0).map(power_of) + @exponentials()
-  if parts.is_empty() or not coefficient.is_one() { parts.insert(0, :number(coefficient)) }
-  for factor in @factors {
-    if factor.degree < 0 { parts.push(power_of(factor).reciprocal()) }
+  claim every point: Point {
+    if @is_defined(point) {
+      meaning(result, point) == coefficient.value().times(@at(point))
+    }
+  } by {
+    in_three_parts(@factors, point)
+    above = power_part(@factors, 1, point).times(geometric_part(@factors, point))
+    ratio.regroup_product(coefficient.value(), above, power_part(@factors, -1, point))
   }
 
-  Expr.product(parts)
+  var parts = joined(@powers(1), @exponentials())
+  if parts.is_empty() or not coefficient.is_one() { parts = joined([:number(coefficient)], parts) }
+  Expr.product(joined(parts, @powers(-1)))
+}
+
+fn joined(take a: List<Expr>, take b: List<Expr>) -> List<Expr> {
+  claim every point: Point {
+    product_of(result, point) == product_of(old a, point).times(product_of(old b, point))
+  } by {
+    product_of_both(old a, old b, point)
+  }
+
+  a + b
+}
+
+// The powers whose degrees have this sign.
+fn Monomial.powers(self, sign: Int) -> List<Expr> {
+  proved require sign == 1 or sign == -1
+  claim every point: Point {
+    if @is_defined(point) {
+      product_of(result, point) == power_part(@factors, sign, point)
+    }
+  }
+
+  var powers = List<Expr>()
+  for done, factor in @factors {
+    invariant every point: Point {
+      if @is_defined(point) {
+        product_of(powers, point) == power_part(@factors[..done], sign, point)
+      }
+    }
+
+    if factor.degree.sign() == sign { powers.push(power_of(factor)) }
+  }
+
+  powers
 }
 
 fn power_of(factor: Factor) -> Expr {
-  degree = factor.degree.abs()
-  if degree == 1 {
-    factor.atom.to_expr()
-  } else {
-    :power(factor.atom.to_expr(), Expr.from_int(degree))
+  claim every point: Point {
+    if factor.is_defined(point) {
+      meaning(result, point) == factor.atom.at(point).power(factor.degree)
+    }
+  } by {
+    if factor.degree < 0 {
+      ratio.powers_multiply(factor.atom.at(point), -factor.degree, -1)
+    }
   }
+
+  (atom, degree) = (factor.atom.to_expr(), factor.degree.abs())
+  power: Expr = if degree == 1 { atom } else { :power(atom, Expr.from_int(degree)) }
+  if factor.degree < 0 { power.reciprocal() } else { power }
 }
+
+// The terms of each base's exponent.
+type Exponents = Map<Fraction, List<Expr>>
 
 // Gathers the exponents of each base and its reciprocal. 2^(n - m) is easier to read than
 // 2^n * (1/2)^m, and can be worked out even when n and m are huge.
 fn Monomial.exponentials(self) -> List<Expr> {
-  var exponents = Map<Fraction, List<Expr>>()
-  for factor in @factors.sorted_by(each => is_shrinking(each.base)) {
-    if factor.base.is_one() { continue }
-    reciprocal = factor.base.reciprocal() else panic("a base is never zero")
-    if is_shrinking(factor.base) and edit exponents.get(reciprocal) is some(terms) {
-      terms.push(factor.atom.to_expr().negated())
-    } else {
-      exponents.get_or_insert(factor.base, []).push(factor.atom.to_expr())
+  claim every point: Point {
+    if @is_defined(point) { product_of(result, point) == geometric_part(@factors, point) }
+  }
+
+  var exponents = Exponents()
+  factors = @factors.sorted_by(each => is_shrinking(each.base))
+  for done, factor in factors {
+    invariant every point: Point {
+      if all_defined(factors, point) {
+        multiplies_to(exponents.entry_list(), geometric_part(factors[..done], point), point)
+      }
+    }
+
+    gather(edit exponents, factor)
+  }
+
+  entries = exponents.entry_list()
+  powers = entries.map(gathered_expr)
+  prove every point: Point {
+    if @is_defined(point) { product_of(powers, point) == geometric_part(@factors, point) }
+  } by {
+    totals.product_in_any_order(factors, @factors, factor => exponential_at(factor, point))
+    product_written(powers, entries, entry => gathered_at(entry, point), point)
+  }
+
+  powers
+}
+
+fn gathered_expr(entry: MapEntry<Fraction, List<Expr>>) -> Expr {
+  claim every point: Point { meaning(result, point) == gathered_at(entry, point) }
+
+  :power(:number(entry.key), Expr.total(entry.value))
+}
+
+fn gather(edit exponents: Exponents, factor: Factor) {
+  claim every point: Point {
+    was = (old exponents).entry_list()
+    if are_whole(was, point) and factor.is_defined(point) {
+      multiplies_to(
+        exponents.entry_list(),
+        all_gathered(was, point).times(exponential_at(factor, point)),
+        point,
+      )
     }
   }
 
-  exponents.map((base, terms) => Expr.power(:number(base), Expr.total(terms)))
+  if factor.base.is_one() { return }
+  reciprocal = factor.base.reciprocal() else panic("a base is never zero")
+  if is_shrinking(factor.base) and exponents.has(reciprocal) {
+    add_exponent(edit exponents, reciprocal, factor.atom.to_expr().negated())
+    proof flips(factor)
+  } else {
+    add_exponent(edit exponents, factor.base, factor.atom.to_expr())
+  }
+}
+
+fn add_exponent(edit exponents: Exponents, base: Fraction, term: Expr) {
+  claim every point: Point {
+    x = meaning(term, point)
+    was = (old exponents).entry_list()
+    if are_whole(was, point) and x.is_whole() and base.value() != exactly(0) {
+      multiplies_to(
+        exponents.entry_list(),
+        all_gathered(was, point).times(base.value().power(x.floor())),
+        point,
+      )
+    }
+  } by {
+    gathers((old exponents).entry_list(), exponents.entry_list(), base, term, point)
+  }
+
+  exponents.get_or_insert(base, []).push(term)
 }
 
 fn is_shrinking(base: Fraction) -> Bool { base.numerator.abs().compare(base.denominator) < 0 }

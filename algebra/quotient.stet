@@ -1,7 +1,10 @@
 // A linear expression that's divided by a number and rounded down, such as floor((n + 1)/2).
 
 import big { Integer }
+import ../syntax/expr { Expr }
+import ../syntax/meaning { meaning, product_of }
 import ./linear { Linear, divided_down }
+import ./ratio { exactly }
 import ./rounding
 import ./point { Point, value_of }
 import ./whole { Values, divide_exactly, is_one, whole }
@@ -54,4 +57,13 @@ pub fn Quotient.plus(self, offset: Integer) -> Quotient {
 // Returns floor((self + offset) / divisor), which needs no floor inside a floor.
 pub fn Quotient.shifted_and_divided(self, offset: Linear, divisor: Integer) -> Quotient {
   Quotient(offset.times(@divisor).add(@numerator), divisor.mul(@divisor))
+}
+
+pub fn Quotient.to_expr(self) -> Expr {
+  claim every point: Point { meaning(result, point) == exactly(@at(point)) } by {
+    ratio.divide_wholes(@numerator.at(point), @divisor.value())
+    ratio.floor_of_fraction(@numerator.at(point), @divisor.value())
+  }
+
+  :floor(@numerator.to_expr().times(Expr.from_integer(@divisor).reciprocal()))
 }

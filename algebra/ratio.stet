@@ -3,6 +3,7 @@
 part proofs/laws
 
 import ./coprime { euclid, in_lowest_terms }
+import ./rounding
 
 pub spec type Ratio { pub readonly top: Int, pub readonly bottom: Int }
   claim @bottom > 0 and in_lowest_terms(@top, @bottom)

@@ -3,6 +3,7 @@
 part proofs/terms
 
 import ../syntax/expr { Expr }
+import ../syntax/meaning { meaning, total_of, total_written }
 import ./fraction { Fraction }
 import ./monomial { Atom, Factor, Monomial }
 import ./point { Point }
@@ -27,7 +28,7 @@ pub spec fn Terms.equals(self, value: Ratio, point: Point) -> Bool {
 }
 
 pub spec fn total_at(entries: [MapEntry<Monomial, Fraction>], point: Point) -> Ratio {
-  totals.total(entries, entry => entry.value.value().times(entry.key.at(point)))
+  totals.total(entries, entry => term_at(entry, point))
 }
 
 pub fn Terms.zero() -> Terms {
@@ -261,6 +262,10 @@ pub fn Terms.grouped_by(self, name: Str) -> Map<Monomial, Terms> {
 
 // Writes the terms that grow fastest first, and within a degree, the positive ones.
 pub fn Terms.to_expr(self) -> Expr {
+  claim every point: Point {
+    if @is_defined(point) { meaning(result, point) == @at(point) }
+  }
+
   entries = @coefficients.entry_list().sorted_by(entry => {
     monomial = entry.key
     is_polynomial = not monomial.has_exponential()
@@ -268,7 +273,15 @@ pub fn Terms.to_expr(self) -> Expr {
     (not monomial.is_total(), is_polynomial, -monomial.degree(), entry.value.is_negative(), atoms)
   })
 
-  Expr.total(entries.map(entry => entry.key.to_expr(entry.value)))
+  terms = entries.map(entry => entry.key.to_expr(entry.value))
+  prove every point: Point {
+    if @is_defined(point) { total_of(terms, point) == @at(point) }
+  } by {
+    totals.total_in_any_order(entries, @coefficients.entry_list(), entry => term_at(entry, point))
+    total_written(terms, entries, entry => term_at(entry, point), point)
+  }
+
+  Expr.total(terms)
 }
 
 Terms is Shown {

@@ -87,3 +87,16 @@ pub proof fn total_in_any_order<T: Exact>(a: [T], b: [T], f: fn(T) -> Ratio) {
     total_in_any_order(a[..a.size - 1], b.without(at), f)
   }
 }
+
+pub proof fn product_in_any_order<T: Exact>(a: [T], b: [T], f: fn(T) -> Ratio) {
+  require is_permutation(a, b)
+  decreases a.size
+  claim product(a, f) == product(b, f)
+
+  permutation_size(a, b)
+  permutation_has_same_items(a, b)
+  if a.last() is some(last) and b.find_where(item => identical(item, last)) is some(at) {
+    product_without(b, at, f)
+    product_in_any_order(a[..a.size - 1], b.without(at), f)
+  }
+}

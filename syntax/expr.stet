@@ -2,6 +2,9 @@
 
 import big { Integer }
 import ../algebra/fraction { Fraction }
+import ../algebra/point { Point }
+import ../algebra/ratio { exactly }
+import ./meaning { meaning, product_of, total_of }
 import ./print
 
 // A difference is a sum with a term that's multiplied by -1, and a quotient is a product with a
@@ -24,23 +27,53 @@ Expr is Shown {
   fn text(self) -> Text { print.text_of(self) }
 }
 
-pub fn Expr.from_int(n: Int) -> Expr { :number(Fraction.from_int(n)) }
+pub fn Expr.from_int(n: Int) -> Expr {
+  claim every point: Point { meaning(result, point) == exactly(n) }
 
-pub fn Expr.from_integer(take n: Integer) -> Expr { :number(Fraction.from_integer(n)) }
+  :number(Fraction.from_int(n))
+}
+
+pub fn Expr.from_integer(take n: Integer) -> Expr {
+  claim every point: Point { meaning(result, point) == exactly((old n).value()) }
+
+  :number(Fraction.from_integer(n))
+}
 
 // The sum of some terms, without a node for it unless there are several.
 pub fn Expr.total(take terms: List<Expr>) -> Expr {
+  claim every point: Point { meaning(result, point) == total_of(old terms, point) }
+
   if terms.size > 1 { :add(terms) } else { terms.pop() else Expr.from_int(0) }
 }
 
 // The product of some factors, without a node for it unless there are several.
 pub fn Expr.product(take factors: List<Expr>) -> Expr {
+  claim every point: Point { meaning(result, point) == product_of(old factors, point) }
+
   if factors.size > 1 { :multiply(factors) } else { factors.pop() else Expr.from_int(1) }
 }
 
-pub fn Expr.negated(take self) -> Expr { :multiply([Expr.from_int(-1), self]) }
+pub fn Expr.times(take self, take other: Expr) -> Expr {
+  claim every point: Point {
+    meaning(result, point) == meaning(old self, point).times(meaning(old other, point))
+  } by {
+    unfold product_of([old self, old other], point) 3
+  }
 
-pub fn Expr.reciprocal(take self) -> Expr { :power(self, Expr.from_int(-1)) }
+  :multiply([self, other])
+}
+
+pub fn Expr.negated(take self) -> Expr {
+  claim every point: Point { meaning(result, point) == meaning(old self, point).neg() }
+
+  Expr.from_int(-1).times(self)
+}
+
+pub fn Expr.reciprocal(take self) -> Expr {
+  claim every point: Point { meaning(result, point) == meaning(old self, point).power(-1) }
+
+  :power(self, Expr.from_int(-1))
+}
 
 // Calls `visit` on each node directly below this one, from left to right.
 pub fn Expr.each_child(self, visit: fn(Expr)) {

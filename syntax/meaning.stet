@@ -2,6 +2,7 @@
 
 import ../algebra/point { Point, value_of }
 import ../algebra/ratio { Ratio, exactly }
+import ../algebra/totals { product, total }
 import ./expr { Expr }
 
 // The value, worked out term by term. Where there's none, as in 1/0 or 4^(1/2), this gives a number
@@ -46,6 +47,50 @@ pub spec fn sum_of(body: Expr, counter: Str, first: Int, last: Int, point: Point
 
   if last < first { return exactly(0) }
   sum_of(body, counter, first, last - 1, point).plus(meaning(body, point.set(counter, last)))
+}
+
+// Some terms were written out, one for each item of a list.
+pub proof fn total_written<T: Exact>(terms: [Expr], items: [T], f: fn(T) -> Ratio, point: Point) {
+  require terms.size == items.size
+  require every i in 0..items.size { meaning(terms[i], point) == f(items[i]) }
+  claim total_of(terms, point) == total(items, f)
+
+  if items.size > 0 {
+    total_written(terms[..terms.size - 1], items[..items.size - 1], f, point)
+  }
+}
+
+pub proof fn product_written<T: Exact>(
+  factors: [Expr],
+  items: [T],
+  f: fn(T) -> Ratio,
+  point: Point,
+) {
+  require factors.size == items.size
+  require every i in 0..items.size { meaning(factors[i], point) == f(items[i]) }
+  claim product_of(factors, point) == product(items, f)
+
+  if items.size > 0 {
+    product_written(factors[..factors.size - 1], items[..items.size - 1], f, point)
+  }
+}
+
+pub proof fn product_of_both(a: [Expr], b: [Expr], point: Point) {
+  claim product_of(a + b, point) == product_of(a, point).times(product_of(b, point))
+
+  product_written(a, a, each => meaning(each, point), point)
+  product_written(b, b, each => meaning(each, point), point)
+  product_written(a + b, a + b, each => meaning(each, point), point)
+  totals.product_of_join(a, b, each => meaning(each, point))
+}
+
+pub proof fn one_more_expr(exprs: [Expr], new: Expr) {
+  claim every point: Point {
+    total_of(exprs + [new], point) == total_of(exprs, point).plus(meaning(new, point))
+      and product_of(exprs + [new], point) == product_of(exprs, point).times(meaning(new, point))
+  }
+
+  prove identical((exprs + [new])[..exprs.size], exprs)
 }
 
 spec fn size_of(expr: Expr) -> Int {

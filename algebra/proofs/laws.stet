@@ -56,8 +56,11 @@ pub proof fn distribute(a: Ratio, b: Ratio, c: Ratio) {
   )
 }
 
-pub proof fn whole_arithmetic(a: Int, b: Int) {
+pub proof fn add_wholes(a: Int, b: Int) {
   claim exactly(a).plus(exactly(b)) == exactly(a + b) by { own_parts(exactly(a + b)) }
+}
+
+pub proof fn multiply_wholes(a: Int, b: Int) {
   claim exactly(a).times(exactly(b)) == exactly(a * b) by { own_parts(exactly(a * b)) }
 }
 
@@ -65,7 +68,7 @@ pub proof fn cancel(a: Ratio, b: Ratio) {
   claim b.minus(b) == exactly(0)
   claim a.plus(b).minus(b) == a and a.minus(b).plus(b) == a
 
-  whole_arithmetic(1, -1)
+  add_wholes(1, -1)
   distribute(exactly(1), exactly(-1), b)
   regroup_sum(a, b, b.neg())
   regroup_sum(a, b.neg(), b)
@@ -185,4 +188,21 @@ pub proof fn powers_multiply(a: Ratio, m: Int, n: Int) {
     regroup_product(a.power(m).power(n), a.power(m), a.power(-m))
     regroup_product(a.power(m * n), a.power(m), a.power(-m))
   }
+}
+
+pub proof fn floor_of_fraction(top: Int, bottom: Int) {
+  require bottom > 0
+  claim over(top, bottom).floor() == top.floor_div(bottom)
+
+  x = over(top, bottom)
+  rounding.keeps_order(top, bottom, x.top, x.bottom)
+  rounding.keeps_order(x.top, x.bottom, top, bottom)
+}
+
+pub proof fn divide_wholes(top: Int, bottom: Int) {
+  require bottom != 0
+  claim exactly(top).times(exactly(bottom).power(-1)) == over(top, bottom)
+
+  own_parts(exactly(top))
+  multiply_fractions(top, 1, 1, bottom)
 }

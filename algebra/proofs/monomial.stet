@@ -59,3 +59,114 @@ proof fn exponents_add(a: Factor, b: Factor, both: Factor, x: Ratio) {
     )
   }
 }
+
+spec fn power_part(factors: [Factor], sign: Int, point: Point) -> Ratio {
+  last = factors.last() else return exactly(1)
+  earlier = power_part(factors[..factors.size - 1], sign, point)
+  has_sign = if sign > 0 { last.degree > 0 } else { last.degree < 0 }
+  if has_sign { earlier.times(last.atom.at(point).power(last.degree)) } else { earlier }
+}
+
+spec fn exponential_at(factor: Factor, point: Point) -> Ratio {
+  factor.base.value().power(factor.atom.at(point).floor())
+}
+
+spec fn geometric_part(factors: [Factor], point: Point) -> Ratio {
+  totals.product(factors, factor => exponential_at(factor, point))
+}
+
+proof fn in_three_parts(factors: [Factor], point: Point) {
+  claim product_at(factors, point)
+    == power_part(factors, 1, point)
+      .times(geometric_part(factors, point))
+      .times(power_part(factors, -1, point))
+
+  if factors.last() is some(last) {
+    rest = factors[..factors.size - 1]
+    in_three_parts(rest, point)
+    (above, geometric, below) =
+      (power_part(rest, 1, point), geometric_part(rest, point), power_part(rest, -1, point))
+    (power, exponential) = (last.atom.at(point).power(last.degree), exponential_at(last, point))
+    (up, down) = if last.degree > 0 { (power, exactly(1)) } else { (exactly(1), power) }
+    prove last.at(point) == up.times(exponential).times(down)
+    ratio.swap_factors(above.times(geometric), below, up.times(exponential), down)
+    ratio.swap_factors(above, geometric, up, exponential)
+  }
+}
+
+spec fn gathered_at(entry: MapEntry<Fraction, List<Expr>>, point: Point) -> Ratio {
+  entry.key.value().power(total_of(entry.value, point).floor())
+}
+
+spec fn all_gathered(entries: [MapEntry<Fraction, List<Expr>>], point: Point) -> Ratio {
+  totals.product(entries, entry => gathered_at(entry, point))
+}
+
+spec fn are_whole(entries: [MapEntry<Fraction, List<Expr>>], point: Point) -> Bool {
+  every entry in entries { total_of(entry.value, point).is_whole() }
+}
+
+spec fn multiplies_to(
+  entries: [MapEntry<Fraction, List<Expr>>],
+  value: Ratio,
+  point: Point,
+) -> Bool {
+  are_whole(entries, point) and all_gathered(entries, point) == value
+}
+
+proof fn gathers(
+  was: [MapEntry<Fraction, List<Expr>>],
+  now: [MapEntry<Fraction, List<Expr>>],
+  base: Fraction,
+  term: Expr,
+  point: Point,
+) {
+  x = meaning(term, point)
+  found = map_index(was, base)
+  at = if found < 0 { was.size } else { found }
+
+  require are_whole(was, point), x.is_whole(), base.value() != exactly(0)
+  require at < now.size, now[at].key == base
+  require identical(now.without(at), if found < 0 { was } else { was.without(at) })
+  require now[at].value == if found < 0 { [term] } else { was[at].value + [term] }
+
+  claim multiplies_to(now, all_gathered(was, point).times(base.value().power(x.floor())), point)
+
+  totals.product_without(now, at, entry => gathered_at(entry, point))
+  prove every i in 0..now.size {
+    i == at or now[i] == now.without(at)[if i < at { i } else { i - 1 }]
+  }
+
+  if found < 0 {
+    prove total_of(now[at].value, point) == x
+  } else {
+    earlier = total_of(was[at].value, point).floor()
+    one_more_expr(was[at].value, term)
+    ratio.add_wholes(earlier, x.floor())
+    prove total_of(now[at].value, point) == exactly(earlier + x.floor())
+    ratio.powers_add(base.value(), earlier, x.floor())
+    totals.product_without(was, at, entry => gathered_at(entry, point))
+    ratio.regroup_product(
+      all_gathered(was.without(at), point),
+      gathered_at(was[at], point),
+      base.value().power(x.floor()),
+    )
+  }
+}
+
+proof fn flips(factor: Factor) {
+  claim factor.base.value().reciprocal() != exactly(0)
+  claim every point: Point {
+    x = factor.atom.at(point)
+    if x.is_whole() {
+      x.neg().is_whole()
+        and factor.base.value().reciprocal().power(x.neg().floor()) == exponential_at(factor, point)
+    }
+  } by {
+    ratio.multiply_wholes(factor.atom.at(point).floor(), -1)
+    ratio.powers_multiply(factor.base.value(), -1, -factor.atom.at(point).floor())
+  }
+
+  ratio.power_of_reciprocal(factor.base.value(), 1)
+  ratio.power_is_nonzero(factor.base.value(), -1)
+}

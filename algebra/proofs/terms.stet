@@ -23,7 +23,7 @@ proof fn grows(
       now,
       at,
       change.value().times(was[at].key.at(point)),
-      entry => entry.value.value().times(entry.key.at(point)),
+      entry => term_at(entry, point),
     )
   }
 }
@@ -37,12 +37,8 @@ proof fn drops_zero(
     was[at].value.value() == exactly(0),
     identical(now, was.swap_removed(at))
   claim every point: Point { total_at(now, point) == total_at(was, point) } by {
-    totals.total_without(was, at, entry => entry.value.value().times(entry.key.at(point)))
-    totals.total_in_any_order(
-      now,
-      was.without(at),
-      entry => entry.value.value().times(entry.key.at(point)),
-    )
+    totals.total_without(was, at, entry => term_at(entry, point))
+    totals.total_in_any_order(now, was.without(at), entry => term_at(entry, point))
   }
 }
 
