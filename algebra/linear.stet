@@ -22,6 +22,8 @@ pub spec fn Linear.at(self, point: Point) -> Int { total(@multiples, point) + @c
 pub fn Linear.of(take constant: Integer) -> Linear { Linear { multiples: [], constant } }
 
 pub fn Linear.variable(name: Str) -> Linear {
+  claim every point: Point { result.at(point) == value_of(name, point) }
+
   Linear { multiples: [Multiple { name, coefficient: whole(1) }], constant: whole(0) }
 }
 

@@ -118,6 +118,12 @@ pub fn Monomial.degree(self) -> Int { @factors.sum(factor => factor.degree) }
 
 // Returns the atom, if that's all that there is and it's a whole number.
 pub fn Monomial.whole_atom(self) -> Atom? {
+  claim every point: Point {
+    if result is some(atom) {
+      @is_defined(point) and @at(point) == atom.at(point) and atom.at(point).is_whole()
+    }
+  }
+
   [factor] = @factors else return none
   if factor.atom.is_whole() and factor.degree == 1 and factor.base.is_one() {
     factor.atom

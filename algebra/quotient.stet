@@ -49,13 +49,28 @@ pub fn Quotient.neg(self) -> Quotient {
 }
 
 pub fn Quotient.plus(self, offset: Integer) -> Quotient {
-  claim every point: Point { result.at(point) == @at(point) + offset.value() }
+  claim every point: Point { result.at(point) == @at(point) + offset.value() } by {
+    rounding.shifts(@numerator.at(point), offset.value(), @divisor.value())
+  }
 
   Quotient { numerator: @numerator.plus(offset.mul(@divisor)), divisor: @divisor }
 }
 
 // Returns floor((self + offset) / divisor), which needs no floor inside a floor.
 pub fn Quotient.shifted_and_divided(self, offset: Linear, divisor: Integer) -> Quotient {
+  claim divisor.value() > 0
+  claim every point: Point {
+    result.at(point) == (@at(point) + offset.at(point)).floor_div(divisor.value())
+  } by {
+    rounding.shifts(@numerator.at(point), offset.at(point), @divisor.value())
+    rounding.cancels(
+      @numerator.at(point) + offset.at(point) * @divisor.value(),
+      @divisor.value(),
+      @at(point) + offset.at(point),
+      divisor.value(),
+    )
+  }
+
   Quotient(offset.times(@divisor).add(@numerator), divisor.mul(@divisor))
 }
 

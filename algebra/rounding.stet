@@ -31,3 +31,8 @@ pub proof fn changes_a_sum_little(a: Int, b: Int, c: Int, d: Int) {
   keeps_order(-a, b, c, d)
   prove a.floor_div(b) * b * d <= a * d
 }
+
+pub proof fn shifts(top: Int, times: Int, bottom: Int) {
+  require bottom > 0
+  claim (top + times * bottom).floor_div(bottom) == top.floor_div(bottom) + times
+}

@@ -39,7 +39,11 @@ pub fn gcd(a: Integer, b: Integer) -> Integer {
 }
 
 // The least common multiple of two positive numbers.
-pub fn lcm(a: Integer, b: Integer) -> Integer { a.mul(divide_exactly(b, gcd(a, b))) }
+pub fn lcm(a: Integer, b: Integer) -> Integer {
+  claim if a.value() > 0 and b.value() > 0 { result.value() > 0 }
+
+  a.mul(divide_exactly(b, gcd(a, b)))
+}
 
 // Divides by a number that the caller knows to be a factor.
 pub fn divide_exactly(dividend: Integer, factor: Integer) -> Integer {

@@ -56,6 +56,18 @@ pub proof fn distribute(a: Ratio, b: Ratio, c: Ratio) {
   )
 }
 
+pub proof fn wholes_add(a: Ratio, b: Ratio) {
+  about a.plus(b)
+  claim if a.bottom == 1 and b.bottom == 1 { a.plus(b) == exactly(a.top + b.top) } by {
+    own_parts(exactly(a.top + b.top))
+  }
+}
+
+pub proof fn wholes_negate(a: Ratio) {
+  about a.neg()
+  claim if a.bottom == 1 { a.neg() == exactly(-a.top) } by { own_parts(exactly(-a.top)) }
+}
+
 pub proof fn add_wholes(a: Int, b: Int) {
   claim exactly(a).plus(exactly(b)) == exactly(a + b) by { own_parts(exactly(a + b)) }
 }
