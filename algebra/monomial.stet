@@ -112,6 +112,14 @@ pub fn Monomial.is_total(self) -> Bool {
 
 pub fn Monomial.has_exponential(self) -> Bool { @factors.any(factor => not factor.base.is_one()) }
 
+pub fn Monomial.of(take atom: Atom) -> Monomial {
+  claim every point: Point {
+    result.is_defined(point) and result.at(point) == (old atom).at(point)
+  }
+
+  Monomial { factors: [Factor { atom, degree: 1 }] }
+}
+
 pub fn Monomial.is_one(self) -> Bool { @factors.is_empty() }
 
 pub fn Monomial.degree(self) -> Int { @factors.sum(factor => factor.degree) }

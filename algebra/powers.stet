@@ -1,23 +1,47 @@
 // Raises terms to a power. A power that can't be multiplied out becomes an atom.
 
+part proofs/powers
+
 import big { Integer }
+import ../syntax/expr { Expr }
+import ../syntax/meaning { meaning }
 import ./fraction { Fraction, PowerError }
 import ./limits { Limits }
-import ./monomial { Atom, Factor, Monomial }
-import ./terms { Terms }
+import ./monomial { Atom, Factor, Monomial, all_defined, one_more, product_at, take_out }
+import ./point { Point }
+import ./ratio { Ratio, exactly }
+import ./terms { Terms, term_at, total_at }
+import ./totals
+
+pub spec fn has_power(base: Ratio, exponent: Ratio) -> Bool {
+  exponent.is_whole() and (base != exactly(0) or exponent.floor() >= 0)
+}
+
+// Whether `power` is base^exponent, if that has a value.
+pub spec fn is_power(power: Terms, base: Terms, exponent: Terms, point: Point) -> Bool {
+  (a, b) = (base.at(point), exponent.at(point))
+  has_value = base.is_defined(point) and exponent.is_defined(point) and has_power(a, b)
+  not has_value or power.equals(a.power(b.floor()), point)
+}
 
 pub fn raise(base: Terms, exponent: Terms, limits: Limits) -> Terms {
+  claim every point: Point { is_power(result, base, exponent, point) }
+
   expanded = expand(base, exponent, limits) catch e {
     match e {
-      :too_large => return Terms.of_atom(:oversized(:power(base.to_expr(), exponent.to_expr())))
+      :too_large => return Terms.of_atom(:oversized(base.to_expr().to_the(exponent.to_expr())))
       :division_by_zero => none
     }
   }
 
-  expanded else Terms.of_atom(:other(:power(base.to_expr(), exponent.to_expr())))
+  expanded else Terms.of_atom(:other(base.to_expr().to_the(exponent.to_expr())))
 }
 
 fn expand(base: Terms, exponent: Terms, limits: Limits) -> Terms? fails PowerError {
+  claim every point: Point {
+    if succeeds and result is some(power) { is_power(power, base, exponent, point) }
+  }
+
   constant =
     exponent.to_constant() else return exponential(try base.to_constant(), exponent, limits)
   times = try constant.to_integer()
@@ -27,11 +51,25 @@ fn expand(base: Terms, exponent: Terms, limits: Limits) -> Terms? fails PowerErr
 
   if base.coefficients.entry_list() is [only] {
     coefficient = only.value.power(times, limits.max_bits)
+    prove every point: Point {
+      (c, m) = (only.value.value(), only.key.at(point))
+      base.at(point) == c.times(m)
+        and if has_power(c.times(m), exactly(times.value())) {
+          c.times(m).power(times.value()) == c.power(times.value()).times(m.power(times.value()))
+        } else {
+          true
+        }
+    } by {
+      if has_power(only.value.value().times(only.key.at(point)), exactly(times.value())) {
+        ratio.bases_multiply(only.value.value(), only.key.at(point), times.value())
+      }
+    }
+
     return Terms.single(monomial_power(only.key, times, limits), coefficient)
   }
 
   if times.negative {
-    divisor = Monomial { factors: [Factor { atom: :other(base.to_expr()), degree: 1 }] }
+    divisor = Monomial.of(:other(base.to_expr()))
     return Terms.single(monomial_power(divisor, times, limits), Fraction.from_int(1))
   }
 
@@ -44,17 +82,38 @@ fn expand(base: Terms, exponent: Terms, limits: Limits) -> Terms? fails PowerErr
 }
 
 fn monomial_power(monomial: Monomial, times: Integer, limits: Limits) -> Monomial fails PowerError {
+  claim every point: Point {
+    if succeeds and can_raise(monomial, times.value(), point) {
+      result.is_defined(point) and result.at(point) == monomial.at(point).power(times.value())
+    }
+  }
+
   var factors = List<Factor>()
-  for factor in monomial.factors {
+  for done, factor in monomial.factors {
+    invariant every point: Point {
+      if can_raise(monomial, times.value(), point) {
+        all_defined(factors, point)
+          and product_at(factors, point)
+            == product_at(monomial.factors[..done], point).power(times.value())
+      }
+    }
+
     degree = scaled_degree(factor.degree, times, limits)
-    base = factor.base.power(times, limits.max_bits)
-    if degree != 0 or not base.is_one() { factors.push(Factor { atom: factor.atom, degree, base }) }
+    raised = Factor { atom: factor.atom, degree, base: factor.base.power(times, limits.max_bits) }
+    proof {
+      raises_next(monomial, done, raised, times.value())
+      one_more(factors, raised)
+    }
+
+    if degree != 0 or not raised.base.is_one() { factors.push(raised) }
   }
 
   Monomial { factors }
 }
 
 fn scaled_degree(degree: Int, times: Integer, limits: Limits) -> Int fails PowerError {
+  claim if succeeds { result == degree * times.value() }
+
   scaled = times.mul_int(degree).to_int() else fail :too_large
   if not (-Int(limits.max_degree) <= scaled <= limits.max_degree) { fail :too_large }
   scaled
@@ -63,9 +122,28 @@ fn scaled_degree(degree: Int, times: Integer, limits: Limits) -> Int fails Power
 // Returns base^exponent as a single term, or none if the base is zero. Each whole multiple of a
 // name or a floor gets a factor of its own, so that 2^(i + n*m) can be summed over i.
 pub fn exponential(base: Fraction, exponent: Terms, limits: Limits) -> Terms? {
+  claim (result is none) == (base.value() == exactly(0))
+  claim every point: Point {
+    x = exponent.at(point)
+    if result is some(power) and exponent.is_defined(point) and x.is_whole() {
+      power.equals(base.value().power(x.floor()), point)
+    }
+  }
+
   if base.is_zero() { return none }
   var product = Terms.one(), rest = Terms.zero()
+  spec entries = exponent.coefficients.entry_list()
+  spec var done = 0
   for monomial, coefficient in exponent.coefficients {
+    invariant 0 <= done <= entries.size and identical(_rest.entry_list(), entries[done..])
+    invariant every point: Point {
+      if exponent.is_defined(point) {
+        is_partly_raised(base, total_at(entries[..done], point), product, rest, point)
+      }
+    }
+
+    proof takes_next(base, entries, done, rest)
+    spec done += 1
     if linear_exponential(base, monomial, coefficient, limits) is some(power) {
       product = product.mul(power)
     } else {
@@ -73,6 +151,7 @@ pub fn exponential(base: Fraction, exponent: Terms, limits: Limits) -> Terms? {
     }
   }
 
+  proof finishes(base, exponent, rest)
   if rest.is_zero() { return product }
   is_polynomial = rest.coefficients.all((monomial, coefficient) => {
     coefficient.is_whole() and monomial.is_plain() and not monomial.has_exponential()
@@ -89,10 +168,21 @@ fn linear_exponential(
   coefficient: Fraction,
   limits: Limits,
 ) -> Terms? {
+  proved require base.value() != exactly(0)
+  claim every point: Point {
+    x = coefficient.value().times(monomial.at(point))
+    if result is some(power) {
+      x.is_whole() and power.equals(base.value().power(x.floor()), point)
+    }
+  } by {
+    ratio.multiply_wholes(coefficient.value().floor(), monomial.at(point).floor())
+    ratio.powers_multiply(base.value(), coefficient.value().floor(), monomial.at(point).floor())
+  }
+
   atom = monomial.whole_atom()
   if atom is none and not monomial.is_one() { return none }
   power = base.power(try coefficient.to_integer(), limits.max_bits) catch _ {
-    return Terms.of_atom(:oversized(:power(:number(base), monomial.to_expr(coefficient))))
+    return Terms.of_atom(:oversized(Expr.number(base).to_the(monomial.to_expr(coefficient))))
   }
 
   if atom is some(varying) { geometric(power, varying) } else { Terms.constant(power) }
@@ -100,6 +190,11 @@ fn linear_exponential(
 
 // Returns base^atom.
 fn geometric(base: Fraction, atom: Atom) -> Terms {
+  claim every point: Point {
+    x = atom.at(point)
+    if x.is_whole() { result.equals(base.value().power(x.floor()), point) }
+  }
+
   if base.is_one() { return Terms.one() }
   Terms.single(Monomial { factors: [Factor { atom, base }] }, Fraction.from_int(1))
 }

@@ -67,7 +67,7 @@ pub fn Terms.one() -> Terms {
 pub fn Terms.of_atom(take atom: Atom) -> Terms {
   claim every point: Point { result.equals((old atom).at(point), point) }
 
-  Terms.single(Monomial { factors: [Factor { atom, degree: 1 }] }, Fraction.from_int(1))
+  Terms.single(Monomial.of(atom), Fraction.from_int(1))
 }
 
 pub fn Terms.is_zero(self) -> Bool {

@@ -63,6 +63,14 @@ pub fn Expr.times(take self, take other: Expr) -> Expr {
   :multiply([self, other])
 }
 
+pub fn Expr.to_the(take self, take exponent: Expr) -> Expr {
+  claim every point: Point {
+    meaning(result, point) == meaning(old self, point).power(meaning(old exponent, point).floor())
+  }
+
+  :power(self, exponent)
+}
+
 pub fn Expr.negated(take self) -> Expr {
   claim every point: Point { meaning(result, point) == meaning(old self, point).neg() }
 

@@ -148,7 +148,7 @@ pub proof fn power_is_nonzero(a: Ratio, n: Int) {
 }
 
 pub proof fn bases_multiply(a: Ratio, b: Ratio, n: Int) {
-  require a != exactly(0), b != exactly(0)
+  require n >= 0 or (a != exactly(0) and b != exactly(0))
   decreases max(n, -n)
   claim a.times(b).power(n) == a.power(n).times(b.power(n))
 
@@ -158,7 +158,7 @@ pub proof fn bases_multiply(a: Ratio, b: Ratio, n: Int) {
     powers_add(a, n - step, step)
     powers_add(b, n - step, step)
     powers_add(a.times(b), n - step, step)
-    inverse_of_product(a, b)
+    if n < 0 { inverse_of_product(a, b) }
     swap_factors(a.power(n - step), b.power(n - step), a.power(step), b.power(step))
   }
 }
@@ -183,11 +183,12 @@ pub proof fn swap_terms(a: Ratio, b: Ratio, c: Ratio, d: Ratio) {
 }
 
 pub proof fn powers_multiply(a: Ratio, m: Int, n: Int) {
-  require a != exactly(0)
+  require a != exactly(0) or m == 0 or (m >= 0 and n >= 0)
   decreases max(n, -n)
   claim a.power(m).power(n) == a.power(m * n)
 
-  power_is_nonzero(a, m)
+  if m == 0 { return }
+  if n < 0 { power_is_nonzero(a, m) }
   if n > 0 {
     powers_multiply(a, m, n - 1)
     powers_add(a.power(m), n - 1, 1)
@@ -217,4 +218,18 @@ pub proof fn divide_wholes(top: Int, bottom: Int) {
 
   own_parts(exactly(top))
   multiply_fractions(top, 1, 1, bottom)
+}
+
+pub proof fn power_of_zero(n: Int) {
+  require n > 0
+  claim exactly(0).power(n) == exactly(0)
+
+  powers_add(exactly(0), n - 1, 1)
+}
+
+pub proof fn subtract_sums(a: Ratio, b: Ratio, c: Ratio, d: Ratio) {
+  claim a.plus(b).minus(c.plus(d)) == a.minus(c).plus(b.minus(d))
+
+  distribute(c, d, exactly(-1))
+  swap_terms(a, b, c.neg(), d.neg())
 }

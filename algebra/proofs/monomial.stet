@@ -1,6 +1,6 @@
 part of monomial
 
-proof fn take_out(factors: [Factor], at: Int, point: Point) {
+pub proof fn take_out(factors: [Factor], at: Int, point: Point) {
   require 0 <= at < factors.size
   claim product_at(factors, point)
     == product_at(factors.without(at), point).times(factors[at].at(point))
@@ -36,7 +36,7 @@ proof fn merges(was: [Factor], now: [Factor], at: Int, new: Factor, point: Point
   }
 }
 
-proof fn one_more(factors: [Factor], new: Factor) {
+pub proof fn one_more(factors: [Factor], new: Factor) {
   claim every point: Point {
     product_at(factors + [new], point) == product_at(factors, point).times(new.at(point))
   }

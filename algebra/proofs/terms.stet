@@ -1,6 +1,6 @@
 part of terms
 
-spec fn term_at(entry: MapEntry<Monomial, Fraction>, point: Point) -> Ratio {
+pub spec fn term_at(entry: MapEntry<Monomial, Fraction>, point: Point) -> Ratio {
   entry.value.value().times(entry.key.at(point))
 }
 
