@@ -4,8 +4,8 @@ import big { Integer }
 import ../syntax/evaluate { EvaluationError }
 import ../syntax/expr { Expr }
 import ../syntax/meaning { meaning, one_more_expr, total_of }
+import ./point { Point, are_alike, value_of }
 import ./ratio { exactly }
-import ./point { Point, value_of }
 import ./whole { Values, divide_down, divide_exactly, gcd, is_one, whole }
 
 pub data Multiple { name: Text, coefficient: Integer }
@@ -19,6 +19,26 @@ pub spec fn total(multiples: [Multiple], point: Point) -> Int {
 
 pub spec fn Linear.at(self, point: Point) -> Int { total(@multiples, point) + @constant.value() }
 
+// Whether its value is the same whatever the name stands for.
+pub spec fn Linear.ignores(self, name: Str) -> Bool {
+  every a: Point {
+    every b: Point {
+      if are_alike(a, b, name) { @at(a) == @at(b) }
+    }
+  }
+}
+
+proof fn same_total(multiples: [Multiple], name: Str) {
+  require every multiple in multiples { multiple.name != name }
+  claim every a: Point {
+    every b: Point {
+      if are_alike(a, b, name) { total(multiples, a) == total(multiples, b) }
+    }
+  }
+
+  if multiples.size > 0 { same_total(multiples[..multiples.size - 1], name) }
+}
+
 pub fn Linear.of(take constant: Integer) -> Linear { Linear { multiples: [], constant } }
 
 pub fn Linear.variable(name: Str) -> Linear {
@@ -29,7 +49,11 @@ pub fn Linear.variable(name: Str) -> Linear {
 
 pub fn Linear.is_constant(self) -> Bool { @multiples.is_empty() }
 
-pub fn Linear.mentions(self, name: Str) -> Bool { @multiples.any(each => each.name == name) }
+pub fn Linear.mentions(self, name: Str) -> Bool {
+  claim if not result { @ignores(name) } by { same_total(@multiples, name) }
+
+  @multiples.any(each => each.name == name)
+}
 
 pub fn Linear.evaluate(self, values: Values) -> Integer fails EvaluationError {
   claim fails == @multiples.any(multiple => not values.has(multiple.name))
@@ -113,7 +137,9 @@ pub fn Linear.split(self, name: Str) -> (Integer, Linear) {
     @at(point) == result.0.value() * value_of(name, point) + result.1.at(point)
   }
 
-  claim not result.1.mentions(name)
+  claim not result.1.mentions(name) and result.1.ignores(name) by {
+    same_total(result.1.multiples, name)
+  }
 
   var coefficient = whole(0), others = List<Multiple>()
   for at, multiple in @multiples {

@@ -4,10 +4,10 @@ part proofs/monomial
 
 import ../syntax/expr { Expr }
 import ../syntax/meaning {
-  meaning, one_more_expr, product_of, product_of_both, product_written, total_of,
+  meaning, one_more_expr, product_of, product_of_both, product_written, same_meaning, total_of,
 }
 import ./fraction { Fraction }
-import ./point { Point, value_of }
+import ./point { Point, are_alike, value_of }
 import ./quotient { Quotient }
 import ./ratio { Ratio, exactly }
 import ./totals
@@ -62,6 +62,21 @@ pub spec fn Monomial.at(self, point: Point) -> Ratio { product_at(@factors, poin
 
 pub spec fn Monomial.is_defined(self, point: Point) -> Bool { all_defined(@factors, point) }
 
+// Whether it has no variable but this one, outside of its floors and other atoms.
+pub spec fn Monomial.only_names(self, name: Str) -> Bool {
+  every factor in @factors {
+    if factor.atom is :variable(own) { own == name }
+  }
+}
+
+pub spec fn Monomial.ignores(self, name: Str) -> Bool {
+  every a: Point {
+    every b: Point {
+      if are_alike(a, b, name) { @at(a) == @at(b) and @is_defined(a) == @is_defined(b) }
+    }
+  }
+}
+
 pub spec fn product_at(factors: [Factor], point: Point) -> Ratio {
   totals.product(factors, factor => factor.at(point))
 }
@@ -73,10 +88,23 @@ pub spec fn all_defined(factors: [Factor], point: Point) -> Bool {
 pub fn Atom.is_whole(self) -> Bool { self is :variable(_) | :rounded(_) }
 
 pub fn Atom.mentions(self, name: Str) -> Bool {
+  claim if self is :variable(own) { result == (own == name) }
+  claim every a: Point {
+    every b: Point {
+      if not result and are_alike(a, b, name) { @at(a) == @at(b) }
+    }
+  } by {
+    if self is :polynomial(expr) | :other(expr) | :oversized(expr)
+        and not result
+        and are_alike(a, b, name) {
+      same_meaning(expr, name, a, b)
+    }
+  }
+
   match self {
     :variable(own) => own == name
     :rounded(quotient) => quotient.numerator.mentions(name)
-    :polynomial(expr) | :other(expr) | :oversized(expr) => expr.parameters().has(name)
+    :polynomial(expr) | :other(expr) | :oversized(expr) => expr.mentions(name)
   }
 }
 
@@ -101,7 +129,13 @@ pub fn Atom.order(self) -> (Int, Text) {
 // Whether it's polynomial or geometric in a name or a floor, so that it can be summed.
 pub fn Factor.is_plain(self) -> Bool { @atom.is_whole() and @degree >= 0 }
 
-pub fn Monomial.is_plain(self) -> Bool { @factors.all(factor => factor.is_plain()) }
+pub fn Monomial.is_plain(self) -> Bool {
+  claim every point: Point {
+    if result { @is_defined(point) }
+  }
+
+  @factors.all(factor => factor.is_plain())
+}
 
 // Whether it's sure to have a value, whatever the names stand for.
 pub fn Monomial.is_total(self) -> Bool {
@@ -220,6 +254,8 @@ fn multiply_in(edit factors: List<Factor>, new: Factor) {
 
 // Returns the factors that mention a name, and those that don't.
 pub fn Monomial.split(self, name: Str) -> (Monomial, Monomial) {
+  claim result.0.only_names(name) and result.1.ignores(name)
+
   claim every point: Point {
     result.0.at(point).times(result.1.at(point)) == @at(point)
       and (result.0.is_defined(point) and result.1.is_defined(point)) == @is_defined(point)
@@ -227,6 +263,7 @@ pub fn Monomial.split(self, name: Str) -> (Monomial, Monomial) {
 
   var inside = Monomial {}, outside = Monomial {}
   for done, factor in @factors {
+    invariant inside.only_names(name) and outside.ignores(name)
     invariant every point: Point {
       inside.at(point).times(outside.at(point)) == product_at(@factors[..done], point)
     }
@@ -250,6 +287,7 @@ pub fn Monomial.split(self, name: Str) -> (Monomial, Monomial) {
     if factor.atom.mentions(name) {
       inside.factors.push(factor)
     } else {
+      proof one_more(outside.factors, factor)
       outside.factors.push(factor)
     }
   }

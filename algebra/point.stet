@@ -14,3 +14,8 @@ pub spec fn value_of(name: Str, point: Point) -> Int {
 }
 
 pub spec fn Point.set(self, name: Str, value: Int) -> Point { :changed(self, name, value) }
+
+// Whether two points agree on every name, except perhaps one.
+pub spec fn are_alike(a: Point, b: Point, name: Str) -> Bool {
+  every other: Text { other == name or value_of(other, a) == value_of(other, b) }
+}

@@ -6,7 +6,7 @@ import ../syntax/expr { Expr }
 import ../syntax/meaning { meaning, total_of, total_written }
 import ./fraction { Fraction }
 import ./monomial { Atom, Factor, Monomial }
-import ./point { Point }
+import ./point { Point, are_alike }
 import ./ratio { Ratio, exactly }
 import ./totals
 
@@ -79,7 +79,13 @@ pub fn Terms.is_zero(self) -> Bool {
 }
 
 // Whether it's made of polynomial and geometric terms in names and floors, and nothing else.
-pub fn Terms.is_plain(self) -> Bool { @coefficients.all((monomial, _) => monomial.is_plain()) }
+pub fn Terms.is_plain(self) -> Bool {
+  claim every point: Point {
+    if result { @is_defined(point) }
+  }
+
+  @coefficients.all((monomial, _) => monomial.is_plain())
+}
 
 // Whether it's sure to have a value, whatever the names stand for.
 pub fn Terms.is_total(self) -> Bool { @coefficients.all((monomial, _) => monomial.is_total()) }
@@ -251,13 +257,99 @@ pub fn Terms.power(self, times: Size) -> Terms {
 
 // Maps each product of factors that mention a name to the terms that multiply it.
 pub fn Terms.grouped_by(self, name: Str) -> Map<Monomial, Terms> {
+  claim every group in result.entry_list() { group.key.only_names(name) }
+  claim every outer: Point {
+    every inner: Point {
+      if are_alike(outer, inner, name) {
+        total_of_groups(result.entry_list(), outer, inner) == @at(inner)
+          and if @is_defined(inner) { are_defined(result.entry_list(), outer, inner) } else { true }
+      }
+    }
+  }
+
   var groups = Map<Monomial, Terms>()
+  spec entries = @coefficients.entry_list()
+  spec var done = 0
   for monomial, coefficient in @coefficients {
+    invariant 0 <= done <= entries.size and identical(_rest.entry_list(), entries[done..])
+    invariant every group in groups.entry_list() { group.key.only_names(name) }
+    invariant every outer: Point {
+      every inner: Point {
+        if are_alike(outer, inner, name) {
+          total_of_groups(groups.entry_list(), outer, inner) == total_at(entries[..done], inner)
+            and if @is_defined(inner) {
+              are_defined(groups.entry_list(), outer, inner)
+            } else {
+              true
+            }
+        }
+      }
+    }
+
     (varying, fixed) = monomial.split(name)
-    groups.get_or_insert(varying, Terms.zero()).add_term(fixed, coefficient)
+    add_to_group(edit groups, varying, fixed, coefficient)
+    spec done += 1
   }
 
   groups
+}
+
+fn add_to_group(
+  edit groups: Map<Monomial, Terms>,
+  varying: Monomial,
+  take fixed: Monomial,
+  coefficient: Fraction,
+) {
+  spec was = (old groups).entry_list()
+  claim every group in groups.entry_list() { group.key == varying or (old groups).has(group.key) }
+  claim every outer: Point {
+    every inner: Point {
+      new = coefficient.value().times(varying.at(inner).times((old fixed).at(outer)))
+      total_of_groups(groups.entry_list(), outer, inner)
+        == total_of_groups(was, outer, inner).plus(new)
+    }
+  } by {
+    joins_group(
+      was,
+      groups.entry_list(),
+      varying,
+      coefficient.value(),
+      (old fixed).at(outer),
+      outer,
+      inner,
+    )
+  }
+
+  claim every outer: Point {
+    every inner: Point {
+      if are_defined(was, outer, inner)
+          and varying.is_defined(inner)
+          and (old fixed).is_defined(outer) {
+        are_defined(groups.entry_list(), outer, inner)
+      }
+    }
+  }
+
+  groups.get_or_insert(varying, Terms.zero()).add_term(fixed, coefficient)
+}
+
+// A group's monomial is worked out inside a sum, where the counter is set, and its terms outside.
+pub spec fn group_at(group: MapEntry<Monomial, Terms>, outer: Point, inner: Point) -> Ratio {
+  group.key.at(inner).times(group.value.at(outer))
+}
+
+pub spec fn total_of_groups(
+  groups: [MapEntry<Monomial, Terms>],
+  outer: Point,
+  inner: Point,
+) -> Ratio {
+  totals.total(groups, group => group_at(group, outer, inner))
+}
+
+pub spec fn are_defined(groups: [MapEntry<Monomial, Terms>], outer: Point, inner: Point) -> Bool {
+  every group in groups {
+    group.key.is_defined(inner) and group.value.is_defined(outer)
+  }
 }
 
 // Writes the terms that grow fastest first, and within a degree, the positive ones.

@@ -4,7 +4,7 @@ import big { Integer }
 import ../algebra/fraction { Fraction }
 import ../algebra/point { Point }
 import ../algebra/ratio { exactly }
-import ./meaning { meaning, product_of, total_of }
+import ./meaning { is_free, meaning, product_of, total_of }
 import ./print
 
 // A difference is a sum with a term that's multiplied by -1, and a quotient is a product with a
@@ -98,6 +98,28 @@ pub fn Expr.each_child(self, visit: fn(Expr)) {
       visit(high)
       visit(body)
     }
+  }
+}
+
+// Whether the name is one of the parameters.
+pub fn Expr.mentions(self, name: Str) -> Bool {
+  claim result == is_free(name, self)
+
+  match self {
+    :number(_) => false
+    :variable(own) => own == name
+    :add(items) | :multiply(items) => {
+      for item in items {
+        if item.mentions(name) { return true }
+      }
+
+      false
+    }
+    :power(base, exponent) => base.mentions(name) or exponent.mentions(name)
+    :floor(inner) => inner.mentions(name)
+    :if_at_most(low, high, body) => low.mentions(name) or high.mentions(name) or body.mentions(name)
+    :sum(counter, low, high, body) =>
+      low.mentions(name) or high.mentions(name) or (counter != name and body.mentions(name))
   }
 }
 

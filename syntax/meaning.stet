@@ -1,6 +1,6 @@
 // What an expression means, for claims. None of this runs.
 
-import ../algebra/point { Point, value_of }
+import ../algebra/point { Point, are_alike, value_of }
 import ../algebra/ratio { Ratio, exactly }
 import ../algebra/totals { product, total }
 import ./expr { Expr }
@@ -47,6 +47,63 @@ pub spec fn sum_of(body: Expr, counter: Str, first: Int, last: Int, point: Point
 
   if last < first { return exactly(0) }
   sum_of(body, counter, first, last - 1, point).plus(meaning(body, point.set(counter, last)))
+}
+
+// Whether the name appears, other than as the counter of a sum around it.
+pub spec fn is_free(name: Str, expr: Expr) -> Bool {
+  match expr {
+    :number(_) => false
+    :variable(own) => own == name
+    :add(items) | :multiply(items) => items.count(item => is_free(name, item)) > 0
+    :power(base, exponent) => is_free(name, base) or is_free(name, exponent)
+    :floor(inner) => is_free(name, inner)
+    :if_at_most(low, high, body) => is_free(name, low) or is_free(name, high) or is_free(name, body)
+    :sum(counter, low, high, body) =>
+      is_free(name, low) or is_free(name, high) or (counter != name and is_free(name, body))
+  }
+}
+
+// An expression's value only depends on the names that are free in it.
+pub proof fn same_meaning(expr: Expr, name: Str, a: Point, b: Point) {
+  require are_alike(a, b, name), not is_free(name, expr) or value_of(name, a) == value_of(name, b)
+  decreases (size_of(expr), 0)
+  claim meaning(expr, a) == meaning(expr, b)
+
+  if expr is :add(items) | :multiply(items) { same_items(items, name, a, b) }
+  if expr is :floor(inner) { same_meaning(inner, name, a, b) }
+  if expr is :power(left, right) | :if_at_most(left, right, _) | :sum(_, left, right, _) {
+    same_meaning(left, name, a, b)
+    same_meaning(right, name, a, b)
+  }
+
+  if expr is :if_at_most(_, _, body) { same_meaning(body, name, a, b) }
+  if expr is :sum(counter, low, high, body) {
+    same_sum(body, counter, -meaning(low, a).neg().floor(), meaning(high, a).floor(), name, a, b)
+  }
+}
+
+proof fn same_items(items: [Expr], name: Str, a: Point, b: Point) {
+  require are_alike(a, b, name)
+  require items.count(item => is_free(name, item)) == 0 or value_of(name, a) == value_of(name, b)
+  decreases (size_of_all(items), 0)
+  claim total_of(items, a) == total_of(items, b) and product_of(items, a) == product_of(items, b)
+
+  if items.last() is some(last) {
+    same_items(items[..items.size - 1], name, a, b)
+    same_meaning(last, name, a, b)
+  }
+}
+
+proof fn same_sum(body: Expr, counter: Str, first: Int, last: Int, name: Str, a: Point, b: Point) {
+  require are_alike(a, b, name)
+  require counter == name or not is_free(name, body) or value_of(name, a) == value_of(name, b)
+  decreases (size_of(body), max(last - first + 2, 1))
+  claim sum_of(body, counter, first, last, a) == sum_of(body, counter, first, last, b)
+
+  if last >= first {
+    same_sum(body, counter, first, last - 1, name, a, b)
+    same_meaning(body, name, a.set(counter, last), b.set(counter, last))
+  }
 }
 
 // Some terms were written out, one for each item of a list.

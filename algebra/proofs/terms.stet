@@ -103,3 +103,32 @@ proof fn next_term(start: Terms, entries: [MapEntry<Monomial, Fraction>], done: 
     )
   }
 }
+
+proof fn joins_group(
+  was: [MapEntry<Monomial, Terms>],
+  now: [MapEntry<Monomial, Terms>],
+  key: Monomial,
+  coefficient: Ratio,
+  fixed: Ratio,
+  outer: Point,
+  inner: Point,
+) {
+  found = map_index(was, key)
+  at = if found < 0 { was.size } else { found }
+  earlier = if found < 0 { exactly(0) } else { was[at].value.at(outer) }
+
+  require at < now.size, now[at].key == key
+  require identical(now.without(at), if found < 0 { was } else { was.without(at) })
+  require now[at].value.at(outer) == earlier.plus(coefficient.times(fixed))
+
+  new = coefficient.times(key.at(inner).times(fixed))
+  claim total_of_groups(now, outer, inner) == total_of_groups(was, outer, inner).plus(new)
+
+  ratio.distribute(earlier, coefficient.times(fixed), key.at(inner))
+  ratio.regroup_product(coefficient, fixed, key.at(inner))
+  if found < 0 {
+    totals.total_without(now, at, group => group_at(group, outer, inner))
+  } else {
+    totals.total_after_edit(was, now, at, new, group => group_at(group, outer, inner))
+  }
+}
