@@ -2,13 +2,11 @@
 
 import big { Integer }
 import ./fraction { Fraction }
+import ./series { Number }
 import ./whole { divide_exactly, lcm, whole }
 
 // A polynomial whose coefficients share a denominator. The highest power comes first.
 pub data Polynomial { numerators: List<Integer>, denominator: Integer }
-
-// Any whole number. An `every` over an Int would only cover 64 bits.
-pub spec data Number { value: Int }
 
 pub spec fn value_at(coefficients: [Integer], x: Int) -> Int {
   last = coefficients.last() else return 0

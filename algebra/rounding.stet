@@ -36,3 +36,23 @@ pub proof fn shifts(top: Int, times: Int, bottom: Int) {
   require bottom > 0
   claim (top + times * bottom).floor_div(bottom) == top.floor_div(bottom) + times
 }
+
+pub proof fn negates(top: Int, bottom: Int) {
+  require bottom > 0
+  claim top.floor_div(bottom) == -(bottom - 1 - top).floor_div(bottom)
+}
+
+// A quotient goes up by one at each multiple of the divisor, and nowhere else.
+pub proof fn steps_up(top: Int, bottom: Int) {
+  require bottom > 0
+
+  quotient = top.floor_div(bottom)
+  claim (top - 1).floor_div(bottom)
+    == if top == bottom * quotient { quotient - 1 } else { quotient }
+}
+
+pub proof fn has_remainder(top: Int, remainder: Int, bottom: Int) {
+  require 0 <= remainder < bottom
+  claim (top.floor_mod(bottom) == remainder)
+    == (top - remainder == bottom * (top - remainder).floor_div(bottom))
+}

@@ -3,16 +3,22 @@
 // A *running total* of some terms is a formula that grows by their value at each step of the
 // counter. Where it starts doesn't matter, since a sum is the difference of two of its values.
 
+part proofs/summation
+
 import big { Integer }
 import ./affine { terms_of_linear, terms_of_quotient }
 import ./fraction { Fraction }
 import ./limits { Limits }
 import ./linear { Linear }
-import ./monomial { Factor, Monomial }
-import ./power_sums { running_total }
+import ./monomial { Factor, Monomial, all_defined, product_at }
+import ./point { Point, are_alike, value_of }
+import ./power_sums { Polynomial, adds_term, running_total, value_at }
 import ./quotient { Quotient }
-import ./substitution { factor_at, substitute }
-import ./terms { Terms }
+import ./ratio { Ratio, exactly, over }
+import ./rounding
+import ./series { Number, all_zero, is_linear, last_term, same_terms, series, telescopes }
+import ./substitution { factor_at, is_moved, substitute }
+import ./terms { Terms, are_defined, total_of_groups }
 import ./whole { divide_exactly, gcd, is_one, lcm, whole }
 
 // Why a sum was left in place.
@@ -29,42 +35,131 @@ Obstacle is Shown {
   }
 }
 
-// Sums the terms as the counter runs from `first` to `last`. The answer is right wherever `last`
-// is at least `first - 1`. If the bounds use the counter's name, it means an outer variable.
+// The sum of the monomial as the counter runs from just after `before` up to `last`.
+pub spec fn monomial_sum(
+  monomial: Monomial,
+  counter: Str,
+  before: Int,
+  last: Int,
+  point: Point,
+) -> Ratio {
+  series(before, last, i => monomial.at(point.set(counter, i)))
+}
+
+// Sums a monomial as the counter runs from `first` to `last`. That's the sum of the range wherever
+// `last` is at least `first - 1`. If the bounds use the counter's name, it means an outer variable.
+// Every factor of the monomial mentions the counter.
 pub fn sum_between(
-  terms: Terms,
+  monomial: Monomial,
   counter: Str,
   first: Quotient,
   last: Quotient,
   limits: Limits,
 ) -> Terms fails Obstacle {
-  summer = Summer { counter, limits }
-  summer.total(terms, last).sub(summer.total(terms, first.plus(whole(-1))))
+  proved require monomial.only_names(counter)
+  claim every point: Point {
+    if succeeds {
+      result.equals(
+        monomial_sum(monomial, counter, first.at(point) - 1, last.at(point), point),
+        point,
+      )
+    }
+  }
+
+  Summer { counter, limits }.monomial_total(monomial, Ends { before: first.plus(whole(-1)), last })
 }
 
 type Summer { counter: Str, limits: Limits }
 
-// The running total of some terms when the counter has reached `last`.
+// The counter's value just before its range begins, and its last value.
+type Ends { before: Quotient, last: Quotient }
+
+fn Ends.shifted_and_divided(self, offset: Linear, divisor: Integer) -> Ends {
+  Ends {
+    before: @before.shifted_and_divided(offset, divisor),
+    last: @last.shifted_and_divided(offset, divisor),
+  }
+}
+
 // allow(may-not-terminate): it only calls itself on terms with no floor of the counter.
-fn Summer.total(self, terms: Terms, last: Quotient) -> Terms fails Obstacle {
+fn Summer.total(self, terms: Terms, ends: Ends) -> Terms fails Obstacle {
+  claim every point: Point {
+    if succeeds and terms.is_defined(point) {
+      result.equals(
+        terms_sum(terms, @counter, ends.before.at(point), ends.last.at(point), point),
+        point,
+      )
+    }
+  }
+
   var total = Terms.zero()
-  for varying, fixed in terms.grouped_by(@counter) {
-    total = total.add(@monomial_total(varying, last).mul(fixed))
+  groups = terms.grouped_by(@counter).entry_list()
+  proof all_groups(terms, groups, @counter, ends)
+  for done, group in groups {
+    invariant every point: Point {
+      if are_defined(groups, point, point) {
+        total.equals(groups_sum(groups[..done], @counter, ends, point), point)
+      }
+    }
+
+    total.add_all(@monomial_total(group.key, ends).mul(group.value))
+    proof next_group(groups[..done], groups[..done + 1], group, @counter, ends)
   }
 
   total
 }
 
-// Every factor of the monomial mentions the counter.
-fn Summer.monomial_total(self, monomial: Monomial, last: Quotient) -> Terms fails Obstacle {
+fn Summer.monomial_total(self, monomial: Monomial, ends: Ends) -> Terms fails Obstacle {
+  proved require monomial.only_names(@counter)
+  claim every point: Point {
+    if succeeds { result.equals(@wanted(monomial, ends, point), point) }
+  }
+
+  (plain, floors) = @parts_of(monomial)
+  match floors {
+    [] => {
+      powers = PowerSum(plain)
+      proof sums_powers(self, monomial, powers, ends)
+      powers.up_to(ends.last, @limits).sub(powers.up_to(ends.before, @limits))
+    }
+    [floor] if is_one(floor.slope.abs()) => {
+      powers = PowerSum(plain)
+      proof has_two_parts(self, monomial, powers, floor, ends)
+      @total_by_parts(powers, floor, ends)
+    }
+    else => @total_by_remainders(monomial, floors, ends)
+  }
+}
+
+// A factor whose atom is floor((slope * counter + offset) / divisor).
+type Floor { factor: Factor, slope: Integer, offset: Linear, divisor: Integer }
+  claim @divisor.value() > 0
+
+// Returns the monomial's factor for the counter itself, and its floors.
+fn Summer.parts_of(self, monomial: Monomial) -> (Factor, List<Floor>) fails Obstacle {
+  proved require monomial.only_names(@counter)
+  claim if succeeds { are_parts(monomial.factors, @counter, result.0, result.1) }
+  claim every point: Point {
+    if succeeds { monomial.is_defined(point) }
+  }
+
   var plain = Factor { atom: :variable(@counter) }, floors = List<Floor>()
-  for factor in monomial.factors {
+  for done, factor in monomial.factors {
+    invariant are_parts(monomial.factors[..done], @counter, plain, floors)
+    invariant every point: Point { all_defined(monomial.factors[..done], point) }
+
     if factor.degree < 0 { fail :unsupported_term }
     match factor.atom {
-      :variable(_) => plain = factor
+      :variable(_) => {
+        spec earlier = plain
+        plain.raise_by(factor)
+        proof adds_power(monomial.factors, done, @counter, earlier, plain, floors)
+      }
       :rounded(quotient) => {
         (slope, offset) = quotient.numerator.split(@counter)
-        floors.push(Floor { factor, slope, offset, divisor: quotient.divisor })
+        floor = Floor { factor, slope, offset, divisor: quotient.divisor }
+        proof adds_floor(monomial.factors, done, @counter, plain, floors, floor)
+        floors.push(floor)
       }
       :other(:sum(_, _, _, _)) => fail :open_inner_sum
       :polynomial(_) | :other(_) => fail :unsupported_term
@@ -72,76 +167,145 @@ fn Summer.monomial_total(self, monomial: Monomial, last: Quotient) -> Terms fail
     }
   }
 
-  match floors {
-    [] => @power_total(plain, last)
-    [floor] if is_one(floor.slope.abs()) => @total_by_parts(plain, floor, last)
-    else => @total_by_remainders(monomial, floors, last)
-  }
+  (plain, floors)
 }
 
-// A factor whose atom is floor((slope * counter + offset) / divisor).
-type Floor { factor: Factor, slope: Integer, offset: Linear, divisor: Integer }
-
 // Sums f(i) * g(q), where q is floor((i + b)/d), with work that doesn't grow with d. If F is the
-// running total of f, the answer is F(i) * g(q), less a correction for each place where q stepped
-// up. The correction is F(d*q - b - 1) * (g(q) - g(q - 1)), which is summed over q.
-fn Summer.total_by_parts(self, plain: Factor, floor: Floor, last: Quotient) -> Terms
-    fails Obstacle {
-  // If the floor falls as the counter rises, q is its negation.
-  offset = if floor.slope.negative {
-    floor.offset.neg().plus(floor.divisor.sub_int(1))
-  } else {
-    floor.offset
+// running total of f, the answer is the change in F(i) * g(q), less a correction for each place
+// where q stepped up. The correction is F(d*q - b - 1) * (g(q) - g(q - 1)), which is summed over q.
+fn Summer.total_by_parts(self, powers: PowerSum, floor: Floor, ends: Ends) -> Terms fails Obstacle {
+  proved require floor.offset.ignores(@counter)
+  claim every point: Point {
+    if succeeds {
+      result.equals(
+        Parts.of(powers, floor, point).sum(ends.before.at(point), ends.last.at(point)),
+        point,
+      )
+    }
   }
 
-  sign = Terms.constant(Fraction.from_integer(floor.slope))
+  offset = floor.rising_offset()
+  correction = @correction(powers, floor)
+  steps = ends.shifted_and_divided(offset, floor.divisor)
+  at_last =
+    powers.up_to(ends.last, @limits).mul(floor.at_step(terms_of_quotient(steps.last), @limits))
+  at_before =
+    powers.up_to(ends.before, @limits).mul(floor.at_step(terms_of_quotient(steps.before), @limits))
+  proof sums_by_parts(powers, floor, correction, @counter, ends)
+  at_last.sub(at_before).sub(@total(correction, steps))
+}
 
-  // The correction has no i in it, so there the counter's name stands for q.
+// The correction has no i in it, so there the counter's name stands for q.
+fn Summer.correction(self, powers: PowerSum, floor: Floor) -> Terms {
+  claim every point: Point {
+    result.equals(Parts.of(powers, floor, point).correction(value_of(@counter, point)), point)
+  }
+
   step = Linear.variable(@counter)
-  before_step = Quotient(step.times(floor.divisor).add(offset.neg()).plus(whole(-1)), whole(1))
-  q = terms_of_linear(step)
-  rise = factor_at(floor.factor, q.mul(sign), @limits)
-    .sub(factor_at(floor.factor, q.sub(Terms.one()).mul(sign), @limits))
-  correction = @power_total(plain, before_step).mul(rise)
+  before_step =
+    Quotient(step.times(floor.divisor).add(floor.rising_offset().neg()).plus(whole(-1)), whole(1))
+  rise = floor.at_step(terms_of_linear(step), @limits)
+    .sub(floor.at_step(terms_of_linear(step.plus(whole(-1))), @limits))
+  powers.up_to(before_step, @limits).mul(rise)
+}
 
-  last_q = last.shifted_and_divided(offset, floor.divisor)
-  at_last = factor_at(floor.factor, terms_of_quotient(last_q).mul(sign), @limits)
-  @power_total(plain, last).mul(at_last).sub(@total(correction, last_q))
+// The b in q. If the floor falls as the counter rises, q is its negation.
+fn Floor.rising_offset(self) -> Linear {
+  claim every point: Point { result.at(point) == @rising_offset_at(point) }
+
+  if @slope.sign() < 0 { @offset.neg().plus(@divisor.sub_int(1)) } else { @offset }
+}
+
+// Returns g(q).
+fn Floor.at_step(self, q: Terms, limits: Limits) -> Terms {
+  claim every point: Point {
+    if q.is_defined(point) and q.at(point).is_whole() {
+      result.equals(@step_at(q.at(point).floor()), point)
+    }
+  }
+
+  factor_at(@factor, if @slope.sign() < 0 { q.neg() } else { q }, limits)
 }
 
 // Writes the counter as period * k + remainder, with a period that makes each floor linear in k,
 // and sums over k for each remainder. The counter's name stands for k.
-fn Summer.total_by_remainders(self, monomial: Monomial, floors: [Floor], last: Quotient) -> Terms
+fn Summer.total_by_remainders(self, monomial: Monomial, floors: [Floor], ends: Ends) -> Terms
     fails Obstacle {
-  var period = whole(1), total = Terms.zero()
-  for floor in floors {
-    period = lcm(period, divide_exactly(floor.divisor, gcd(floor.divisor, floor.slope)))
+  claim every point: Point {
+    if succeeds { result.equals(@wanted(monomial, ends, point), point) }
   }
 
+  period = period_of(floors)
   count = period.to_int() else fail :over_limit
   if count > @limits.max_period { fail :over_limit }
 
+  var total = Terms.zero()
   term = Terms.single(monomial, Fraction.from_int(1))
+  proof all_remainders(self, monomial, count, ends)
   for remainder in 0..count {
+    invariant every point: Point {
+      total.equals(remainders_sum(monomial, @counter, count, remainder, ends, point), point)
+    }
+
     counter = Linear.variable(@counter).times(period).plus(whole(remainder))
     terms = substitute(term, @counter, counter, @limits)
-    total.add_all(@total(terms, last.shifted_and_divided(Linear.of(whole(-remainder)), period)))
+    proof next_remainder(monomial, terms, counter, @counter, count, remainder, ends)
+    total.add_all(@total(terms, ends.shifted_and_divided(Linear.of(whole(-remainder)), period)))
   }
 
   total
 }
 
-// The running total of counter^degree * base^counter.
-fn Summer.power_total(self, factor: Factor, last: Quotient) -> Terms {
-  polynomial = running_total(factor.degree, factor.base)
-  end = terms_of_quotient(last)
-  var total = Terms.zero()
-  for numerator in polynomial.numerators {
-    total = total.mul(end)
-    total.add_term(Monomial {}, Fraction.from_integer(numerator))
+fn period_of(floors: [Floor]) -> Integer {
+  claim result.value() > 0
+
+  var period = whole(1)
+  for floor in floors {
+    invariant period.value() > 0
+
+    period = lcm(period, divide_exactly(floor.divisor, gcd(floor.divisor, floor.slope)))
   }
 
-  scale = Fraction.of(whole(1), polynomial.denominator) else panic("a denominator isn't zero")
-  geometric = factor_at(Factor { ..factor, degree: 0 }, end, @limits)
+  period
+}
+
+// The running total of a factor, counter^degree * base^counter.
+type PowerSum { factor: Factor, polynomial: Polynomial }
+  claim @polynomial.denominator.value() != 0 and @factor.degree >= 0
+  claim every x: Number {
+    adds_term(@polynomial, @factor.degree, @factor.base, x.value)
+  }
+
+fn PowerSum.new(factor: Factor) -> PowerSum {
+  claim result.factor == factor
+
+  PowerSum { factor, polynomial: running_total(factor.degree, factor.base) }
+}
+
+spec fn PowerSum.at(self, x: Int) -> Ratio {
+  opaque
+
+  over(value_at(@polynomial.numerators, x), @polynomial.denominator.value())
+    .times(@factor.base.value().power(x))
+}
+
+fn PowerSum.up_to(self, last: Quotient, limits: Limits) -> Terms {
+  claim every point: Point { result.equals(@at(last.at(point)), point) } by {
+    scales(self, last.at(point))
+  }
+
+  end = terms_of_quotient(last)
+  var total = Terms.zero()
+  for done, numerator in @polynomial.numerators {
+    invariant every point: Point {
+      total.equals(exactly(value_at(@polynomial.numerators[..done], last.at(point))), point)
+    }
+
+    total = total.mul(end).add(Terms.constant(Fraction.from_integer(numerator)))
+    proof next_coefficient(@polynomial.numerators, done, last)
+  }
+
+  scale = Fraction.of(whole(1), @polynomial.denominator) else panic("a denominator isn't zero")
+  geometric = factor_at(Factor { ..@factor, degree: 0 }, end, limits)
   total.mul(geometric.mul(Terms.constant(scale)))
 }

@@ -11,8 +11,9 @@ fn quotient(a: Int, b: Int, c: Int, divisor: Int = 1) -> Quotient {
   Quotient(linear(a, b, c), whole(divisor))
 }
 
-fn from_one_to(last: Quotient, terms: Terms) -> Text {
-  "{sum_between(terms, "i", quotient(0, 0, 1), last, Limits {})}"
+fn from_one_to(last: Quotient, terms: Terms, limits: Limits = Limits {}) -> Text {
+  summer = Summer { counter: "i", limits }
+  "{summer.total(terms, Ends { before: quotient(0, 0, 0), last })}"
 }
 
 fn n() -> Quotient { quotient(0, 1, 0) }
@@ -47,6 +48,6 @@ test "other floors are summed for each remainder" {
 
 test "too many remainders are an obstacle" {
   terms = terms_of_quotient(quotient(2, 0, 0, 5))
-  _ = sum_between(terms, "i", quotient(0, 0, 1), n(), Limits { max_period: 5 })
-  expect sum_between(terms, "i", quotient(0, 0, 1), n(), Limits { max_period: 4 }) fails :over_limit
+  _ = from_one_to(n(), terms, Limits { max_period: 5 })
+  expect from_one_to(n(), terms, Limits { max_period: 4 }) fails :over_limit
 }

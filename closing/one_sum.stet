@@ -4,6 +4,7 @@ import ../algebra/affine { floor_of, terms_of_quotient }
 import ../algebra/fraction { Fraction }
 import ../algebra/limits { Limits }
 import ../algebra/linear { Linear }
+import ../algebra/monomial { Monomial }
 import ../algebra/quotient { Quotient }
 import ../algebra/summation { Obstacle, sum_between }
 import ../algebra/terms { Terms }
@@ -32,12 +33,11 @@ pub fn close_sum(
   for piece in body.pieces {
     ranges = span.ranges(piece.conditions)
     for varying, fixed in piece.value.grouped_by(counter) {
-      terms = Terms.single(varying, Fraction.from_int(1))
-      totals = ranges.map(range => range_total(range, counter, terms, fixed, limits)) catch e {
+      totals = ranges.map(range => range_total(range, counter, varying, fixed, limits)) catch e {
         obstacle = obstacle else e
         leftover.add_piece(
           piece.conditions.filter(each => not span.implies(each)),
-          terms.mul(fixed),
+          Terms.single(varying, Fraction.from_int(1)).mul(fixed),
         )
         continue
       }
@@ -57,8 +57,10 @@ pub fn close_sum(
 }
 
 // Sums `varying * fixed` over a range, where `fixed` doesn't depend on the counter.
-fn range_total(range: Range, counter: Str, varying: Terms, fixed: Terms, limits: Limits) -> Terms
+fn range_total(range: Range, counter: Str, varying: Monomial, fixed: Terms, limits: Limits) -> Terms
     fails Obstacle {
+  proved require varying.only_names(counter)
+
   first = range.below.neg()
   total = sum_between(varying, counter, first, range.above, limits).mul(fixed)
 

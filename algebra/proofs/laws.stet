@@ -138,7 +138,7 @@ pub proof fn simple_powers(a: Ratio, n: Int) {
   claim if n == 1 { a.power(n) == a } by { own_parts(a) }
 }
 
-proof fn power_of_one(n: Int) { claim Int(1).power(n) == 1 }
+pub proof fn power_of_one(n: Int) { claim Int(1).power(n) == 1 }
 
 pub proof fn power_is_nonzero(a: Ratio, n: Int) {
   require a != exactly(0)
