@@ -69,6 +69,8 @@ pub spec fn Ratio.floor(self) -> Int {
   @top.floor_div(@bottom)
 }
 
+pub spec fn Ratio.is_at_most(self, other: Ratio) -> Bool { other.minus(self).top >= 0 }
+
 pub spec fn Ratio.is_whole(self) -> Bool { self == exactly(@floor()) }
 
 pub proof fn cross_multiply(a: Int, b: Int, c: Int, d: Int) {

@@ -1,10 +1,11 @@
 // Linear inequalities on whole numbers.
 
-import ../algebra/linear { Linear, divided_down }
+import ../algebra/linear { Linear, divided_down, total }
 import ../algebra/point { Point, value_of }
 import ../algebra/whole { Values, whole }
 import ../syntax/evaluate { EvaluationError }
 import ../syntax/expr { Expr }
+import ../syntax/meaning { meaning }
 
 // Says that `slack` is zero or more.
 pub type Condition { pub readonly slack: Linear }
@@ -47,6 +48,10 @@ pub fn Condition.is_met(self, values: Values) -> Bool fails EvaluationError {
 
 // Returns `(low, high)`, such that the condition is `low <= high`.
 pub fn Condition.sides(self) -> (Expr, Expr) {
+  claim every point: Point {
+    meaning(result.0, point).is_at_most(meaning(result.1, point)) == @holds(point)
+  }
+
   Linear { multiples, constant } = @slack
   positive = Linear { multiples: multiples.filter(each => not each.coefficient.negative), constant }
   negative = Linear {
@@ -54,6 +59,7 @@ pub fn Condition.sides(self) -> (Expr, Expr) {
     constant: whole(0),
   }
 
+  prove every point: Point { positive.at(point) + negative.at(point) == @slack.at(point) }
   if not negative.is_constant() { return (negative.neg().to_expr(), positive.to_expr()) }
   (Expr.from_integer(constant.neg()), positive.plus(constant.neg()).to_expr())
 }

@@ -1,9 +1,15 @@
 // Piecewise values, kept as sums of pieces that may overlap. Adding two of those needs no new
 // cases, so they're only split into cases that don't overlap when that's needed.
 
+part proofs/pieces
+
+import ../algebra/point { Point }
+import ../algebra/ratio { Ratio, exactly }
 import ../algebra/terms { Terms }
+import ../algebra/totals
 import ../syntax/expr { Expr }
-import ./condition { Condition }
+import ../syntax/meaning { meaning, total_of, total_written }
+import ./condition { Condition, all_hold }
 import ./solver { is_impossible, without_redundant }
 
 // Has its value where all the conditions hold, and is zero elsewhere.
@@ -11,7 +17,35 @@ pub data Piece { conditions: List<Condition>, value: Terms }
 
 pub data Piecewise { pieces: List<Piece> = [] }
 
+pub spec fn Piece.at(self, point: Point) -> Ratio {
+  if all_hold(@conditions, point) { @value.at(point) } else { exactly(0) }
+}
+
+pub spec fn Piece.is_defined(self, point: Point) -> Bool {
+  not all_hold(@conditions, point) or @value.is_defined(point)
+}
+
+pub spec fn sum_at(pieces: [Piece], point: Point) -> Ratio {
+  totals.total(pieces, piece => piece.at(point))
+}
+
+pub spec fn all_defined(pieces: [Piece], point: Point) -> Bool {
+  every piece in pieces { piece.is_defined(point) }
+}
+
+pub spec fn Piecewise.at(self, point: Point) -> Ratio { sum_at(@pieces, point) }
+
+pub spec fn Piecewise.is_defined(self, point: Point) -> Bool { all_defined(@pieces, point) }
+
+pub spec fn Piecewise.equals(self, value: Ratio, point: Point) -> Bool {
+  @is_defined(point) and @at(point) == value
+}
+
 pub fn Piecewise.everywhere(take value: Terms) -> Piecewise {
+  claim every point: Point {
+    if (old value).is_defined(point) { result.equals((old value).at(point), point) }
+  }
+
   var piecewise = Piecewise {}
   piecewise.add_piece([], value)
   piecewise
@@ -19,48 +53,153 @@ pub fn Piecewise.everywhere(take value: Terms) -> Piecewise {
 
 // Leaves out a piece that makes no difference, and merges those with the same conditions.
 pub fn Piecewise.add_piece(edit self, conditions: [Condition], take value: Terms) {
+  claim every point: Point {
+    holds = all_hold(conditions, point)
+    if (old self).is_defined(point) and (not holds or (old value).is_defined(point)) {
+      @equals(
+        (old self).at(point).plus(if holds { (old value).at(point) } else { exactly(0) }),
+        point,
+      )
+    }
+  }
+
   if value.is_zero() or is_impossible(conditions) { return }
   needed = without_redundant(conditions, [])
-  at = @pieces.find_where(piece => are_same(piece.conditions, needed))
-    else return @pieces.push(Piece { conditions: needed, value })
+  at = @pieces.find_where(piece => are_same(piece.conditions, needed)) else {
+    piece = Piece { conditions: needed, value }
+    proof one_more(@pieces, piece)
+    return @pieces.push(piece)
+  }
 
   @pieces[at].value.add_all(value)
+  proof grows(old @pieces, @pieces, at, value)
   if @pieces[at].value.is_zero() { _ = @pieces.remove(at) }
 }
 
 // Adds another piecewise value, wherever some conditions hold.
 pub fn Piecewise.add_where(edit self, conditions: [Condition], take other: Piecewise) {
-  for piece in take other.pieces { @add_piece(conditions + piece.conditions, take piece.value) }
+  claim every point: Point {
+    holds = all_hold(conditions, point)
+    if (old self).is_defined(point) and (not holds or (old other).is_defined(point)) {
+      @equals(
+        (old self).at(point).plus(if holds { (old other).at(point) } else { exactly(0) }),
+        point,
+      )
+    }
+  }
+
+  spec pieces = other.pieces
+  for done, piece in take other.pieces {
+    invariant every point: Point {
+      holds = all_hold(conditions, point)
+      if (old self).is_defined(point) and (not holds or all_defined(pieces, point)) {
+        @equals(
+          (old self).at(point).plus(if holds { sum_at(pieces[..done], point) } else { exactly(0) }),
+          point,
+        )
+      }
+    }
+
+    proof next_piece(old self, pieces, done)
+    @add_piece(conditions + piece.conditions, take piece.value)
+  }
 }
 
 pub fn Piecewise.mul(self, other: Piecewise) -> Piecewise {
+  claim every point: Point {
+    if @is_defined(point) and other.is_defined(point) {
+      result.equals(@at(point).times(other.at(point)), point)
+    }
+  }
+
   var product = Piecewise {}
-  for left in @pieces {
-    for right in other.pieces {
-      product.add_piece(copy left.conditions + right.conditions, left.value.mul(right.value))
+  for row, left in @pieces {
+    invariant every point: Point {
+      if @is_defined(point) and other.is_defined(point) {
+        product.equals(sum_at(@pieces[..row], point).times(other.at(point)), point)
+      }
+    }
+
+    product.add_multiple(left, other)
+    prove every point: Point {
+      sum_at(@pieces[..row + 1], point).times(other.at(point))
+        == sum_at(@pieces[..row], point)
+          .times(other.at(point))
+          .plus(left.at(point).times(other.at(point)))
+    } by {
+      ratio.distribute(sum_at(@pieces[..row], point), left.at(point), other.at(point))
     }
   }
 
   product
 }
 
+// Adds `left * other`.
+fn Piecewise.add_multiple(edit self, left: Piece, other: Piecewise) {
+  claim every point: Point {
+    if (old self).is_defined(point) and left.is_defined(point) and other.is_defined(point) {
+      @equals((old self).at(point).plus(left.at(point).times(other.at(point))), point)
+    }
+  }
+
+  for done, right in other.pieces {
+    invariant every point: Point {
+      if (old self).is_defined(point) and left.is_defined(point) and other.is_defined(point) {
+        @equals(
+          (old self).at(point).plus(left.at(point).times(sum_at(other.pieces[..done], point))),
+          point,
+        )
+      }
+    }
+
+    proof next_multiple(old self, left, other.pieces, done)
+    @add_piece(copy left.conditions + right.conditions, left.value.mul(right.value))
+  }
+}
+
 pub fn Piecewise.has_condition_on(self, name: Str) -> Bool {
   @pieces.any(piece => piece.conditions.any(condition => condition.slack.mentions(name)))
 }
 
-pub fn Piecewise.to_expr(self) -> Expr { Expr.total(@pieces.map(piece => piece.to_expr())) }
+pub fn Piecewise.to_expr(self) -> Expr {
+  claim every point: Point {
+    if @is_defined(point) { meaning(result, point) == @at(point) }
+  }
+
+  terms = @pieces.map(piece => piece.to_expr())
+  prove every point: Point {
+    if @is_defined(point) { total_of(terms, point) == @at(point) }
+  } by {
+    total_written(terms, @pieces, piece => piece.at(point), point)
+  }
+
+  Expr.total(terms)
+}
 
 fn Piece.to_expr(self) -> Expr {
+  claim every point: Point {
+    if @is_defined(point) { meaning(result, point) == @at(point) }
+  }
+
   var expr = @value.to_expr()
-  for _, condition in reverse @conditions {
+  spec inner = expr
+  for at, condition in reverse @conditions {
+    invariant every point: Point {
+      meaning(expr, point)
+        == if all_hold(@conditions[at..], point) { meaning(inner, point) } else { exactly(0) }
+    }
+
     (low, high) = condition.sides()
-    expr = :if_at_most(low, high, expr)
+    expr = Expr.only_if(low, high, expr)
   }
 
   expr
 }
 
-// Neither list has a condition twice.
 fn are_same(a: [Condition], b: [Condition]) -> Bool {
-  a.size == b.size and a.all(condition => b.has(condition))
+  claim every point: Point {
+    if result { all_hold(a, point) == all_hold(b, point) }
+  }
+
+  a.size == b.size and a.all(condition => b.has(condition)) and b.all(condition => a.has(condition))
 }

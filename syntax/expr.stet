@@ -71,6 +71,16 @@ pub fn Expr.to_the(take self, take exponent: Expr) -> Expr {
   :power(self, exponent)
 }
 
+// The body where `low` is at most `high`, and zero elsewhere.
+pub fn Expr.only_if(take low: Expr, take high: Expr, take body: Expr) -> Expr {
+  claim every point: Point {
+    holds = meaning(old low, point).is_at_most(meaning(old high, point))
+    meaning(result, point) == if holds { meaning(old body, point) } else { exactly(0) }
+  }
+
+  :if_at_most(low, high, body)
+}
+
 pub fn Expr.negated(take self) -> Expr {
   claim every point: Point { meaning(result, point) == meaning(old self, point).neg() }
 

@@ -20,8 +20,8 @@ pub spec fn meaning(expr: Expr, point: Point) -> Ratio {
     :power(base, exponent) => meaning(base, point).power(meaning(exponent, point).floor())
     :floor(inner) => exactly(meaning(inner, point).floor())
     :if_at_most(low, high, body) => {
-      slack = meaning(high, point).minus(meaning(low, point))
-      if slack.top >= 0 { meaning(body, point) } else { exactly(0) }
+      holds = meaning(low, point).is_at_most(meaning(high, point))
+      if holds { meaning(body, point) } else { exactly(0) }
     }
     :sum(counter, low, high, body) =>
       sum_of(body, counter, -meaning(low, point).neg().floor(), meaning(high, point).floor(), point)
