@@ -36,6 +36,7 @@ pub fn Condition.not_negative(take slack: Linear) -> Condition {
 
 pub fn Condition.opposite(self) -> Condition {
   claim every point: Point { result.holds(point) == not @holds(point) }
+  claim every point: Point { result.slack.at(point) == -1 - @slack.at(point) }
 
   Condition { slack: @slack.neg().plus(whole(-1)) }
 }

@@ -2,10 +2,13 @@
 // level has separate cases for n = 1, n = 2 and so on, although one polynomial fits them all.
 
 import ../algebra/limits { Limits }
-import ../algebra/substitution { substitute }
+import ../algebra/linear { Linear }
 import ../algebra/point { Point, value_of }
+import ../algebra/ratio { Ratio, exactly }
+import ../algebra/substitution { is_moved, substitute }
+import ../algebra/terms { equal_terms }
 import ../algebra/whole { Values, is_one, whole }
-import ./cases { count_holding }
+import ./cases { all_give, count_holding }
 import ./condition { Condition, all_hold }
 import ./pieces { Piece }
 import ./solver { implies, implies_all, without_redundant }
@@ -15,11 +18,25 @@ pub fn merge_thin_cases(take cases: List<Piece>, limits: Limits) -> List<Piece> 
     if count_holding(old cases, point) == 1 { count_holding(result, point) == 1 }
   }
 
+  claim every point: Point {
+    every value: Ratio {
+      if all_give(old cases, value, point) { all_give(result, value, point) }
+    }
+  }
+
   var wide = List<Piece>(), thin = List<Piece>()
   for at, case in take cases {
     invariant every point: Point {
       count_holding(wide, point) + count_holding(thin, point)
         == count_holding((old cases)[..at], point)
+    }
+
+    invariant every point: Point {
+      every value: Ratio {
+        if all_give(old cases, value, point) {
+          all_give(wide, value, point) and all_give(thin, value, point)
+        }
+      }
     }
 
     if is_thin(case.conditions) { thin.push(case) } else { wide.push(case) }
@@ -31,6 +48,14 @@ pub fn merge_thin_cases(take cases: List<Piece>, limits: Limits) -> List<Piece> 
     invariant every point: Point {
       if count_holding(old cases, point) == 1 {
         count_holding(wide, point) + count_holding(thin, point) == 1
+      }
+    }
+
+    invariant every point: Point {
+      every value: Ratio {
+        if all_give(old cases, value, point) {
+          all_give(wide, value, point) and all_give(thin, value, point)
+        }
       }
     }
 
@@ -60,6 +85,13 @@ fn absorb(edit cases: List<Piece>, thin: Piece, limits: Limits) -> Bool {
     if result and before <= 1 { count_holding(cases, point) == before }
   }
 
+  claim every point: Point {
+    every value: Ratio {
+      is_right = not all_hold(thin.conditions, point) or thin.value.equals(value, point)
+      if is_right and all_give(old cases, value, point) { all_give(cases, value, point) }
+    }
+  }
+
   for edge in thin.conditions {
     border = edge.opposite()
     for at in 0..cases.size {
@@ -84,6 +116,10 @@ fn widened(wide: [Condition], border: Condition, thin: [Condition]) -> List<Cond
     }
   }
 
+  claim every point: Point {
+    if result is not none and all_hold(thin, point) { border.slack.at(point) >= -1 }
+  }
+
   moved = Condition.not_negative(border.slack.plus(whole(1)))
   others = wide.filter(condition => condition != border)
   both = others + [moved] + thin.filter(condition => implies(wide, condition))
@@ -97,10 +133,35 @@ fn widened(wide: [Condition], border: Condition, thin: [Condition]) -> List<Cond
 // Whether two values are the same wherever the edge is only just met. A value that might divide by
 // zero is never taken outside its own case.
 fn agree_at(edge: Condition, a: Piece, b: Piece, limits: Limits) -> Bool {
-  if not a.value.is_plain() or not b.value.is_plain() { return false }
-  unit = edge.slack.multiples.first_where(multiple => is_one(multiple.coefficient.abs()))
-    else return a.value == b.value
+  claim every point: Point {
+    if result and edge.slack.at(point) == 0 { a.value.equals(b.value.at(point), point) }
+  } by {
+    if a.value == b.value { equal_terms(a.value, b.value, point) }
+    ratio.cancel(a.value.at(point), b.value.at(point))
+  }
 
-  solution = edge.slack.split(unit.name).1.times(unit.coefficient.neg())
-  substitute(a.value.sub(b.value), unit.name, solution, limits).is_zero()
+  if not a.value.is_plain() or not b.value.is_plain() { return false }
+  (name, solution) = solved(edge.slack) else return a.value == b.value
+  difference = substitute(a.value.sub(b.value), name, solution, limits)
+  prove every point: Point {
+    if edge.slack.at(point) == 0 { is_moved(point, point, name, solution) }
+  }
+
+  difference.is_zero()
+}
+
+// Returns a name, and what it equals wherever the expression is zero.
+fn solved(linear: Linear) -> (Text, Linear)? {
+  claim every point: Point {
+    if result is some((name, solution)) and linear.at(point) == 0 {
+      value_of(name, point) == solution.at(point)
+    }
+  }
+
+  for multiple in linear.multiples {
+    (coefficient, rest) = linear.split(multiple.name)
+    if is_one(coefficient.abs()) { return (multiple.name, rest.times(coefficient.neg())) }
+  }
+
+  none
 }

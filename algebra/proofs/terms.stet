@@ -132,3 +132,16 @@ proof fn joins_group(
     totals.total_after_edit(was, now, at, new, group => group_at(group, outer, inner))
   }
 }
+
+// The order of the terms makes no difference.
+pub proof fn equal_terms(a: Terms, b: Terms, point: Point) {
+  require a == b
+  claim a.at(point) == b.at(point) and a.is_defined(point) == b.is_defined(point)
+
+  permutation_of_equal_maps(a.coefficients, b.coefficients)
+  totals.total_in_any_order(
+    a.coefficients.entry_list(),
+    b.coefficients.entry_list(),
+    entry => term_at(entry, point),
+  )
+}
