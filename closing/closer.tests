@@ -30,3 +30,8 @@ test "only the terms that can't be closed stay in the sum" {
   expect closed("sum(i, 1, n, sum(j, i, m, 1/i^2))")
     == "if(1 <= n, sum(i, 1, n, if(i <= m, m/i^2 - 1/i + 1/i^2)))"
 }
+
+test "a guard that no counter meets leaves nothing, even if it makes a bound redundant" {
+  expect closed("sum(i, 1, n, if(i <= 0, 1))") == "0"
+  expect closed("sum(i, 1, n, if(i >= n + 1, 1))") == "0"
+}

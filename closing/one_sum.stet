@@ -13,6 +13,7 @@ import ../regions/pieces { Piecewise }
 import ../regions/ranges { Range, in_order, ranges_of }
 import ../regions/solver { implies }
 import ../syntax/expr { Expr }
+import ./span { Span }
 
 // Closes the terms that it can. The others stay in one sum, which is added to `obstacles`.
 pub fn close_sum(
@@ -36,7 +37,7 @@ pub fn close_sum(
       totals = ranges.map(range => range_total(range, counter, varying, fixed, limits)) catch e {
         obstacle = obstacle else e
         leftover.add_piece(
-          piece.conditions.filter(each => not span.implies(each)),
+          span.without_implied(piece.conditions),
           Terms.single(varying, Fraction.from_int(1)).mul(fixed),
         )
         continue
@@ -83,36 +84,4 @@ fn leave(
   sum = Expr.sum(counter, low.to_expr(), high.to_expr(), body.to_expr())
   obstacles[sum] = why
   Terms.of_atom(:other(sum))
-}
-
-// A sum's own bounds, as conditions. They call the counter by an alias, since the bounds may
-// mention an outer variable of the same name, as in sum(i, 1, i, ...).
-type Span { counter: Text, alias: Text, conditions: List<Condition> }
-
-fn Span.new(counter: Str, below: Quotient, above: Quotient, body: Piecewise) -> Span {
-  var alias = "{counter}'"
-
-  // allow(may-not-terminate): the alias grows until it's longer than any name.
-  while below.numerator.mentions(alias)
-      or above.numerator.mentions(alias)
-      or body.has_condition_on(alias) {
-    alias += "'"
-  }
-
-  from = below.numerator.add(Linear.variable(alias).times(below.divisor))
-  to = above.numerator.add(Linear.variable(alias).times(above.divisor.neg()))
-  Span { counter, alias, conditions: [Condition.not_negative(from), Condition.not_negative(to)] }
-}
-
-// The ranges of the counter in which some more conditions hold.
-fn Span.ranges(self, more: [Condition]) -> List<Range> {
-  // The span has both ends, so one is only found to be redundant if no number meets the rest.
-  ranges_of(@alias, @conditions + more.map(condition => @aliased(condition))) else []
-}
-
-fn Span.implies(self, condition: Condition) -> Bool { implies(@conditions, @aliased(condition)) }
-
-fn Span.aliased(self, condition: Condition) -> Condition {
-  (coefficient, rest) = condition.slack.split(@counter)
-  Condition.not_negative(rest.add(Linear.variable(@alias).times(coefficient)))
 }

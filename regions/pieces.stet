@@ -158,6 +158,12 @@ fn Piecewise.add_multiple(edit self, left: Piece, other: Piecewise) {
 }
 
 pub fn Piecewise.has_condition_on(self, name: Str) -> Bool {
+  claim if not result {
+    every piece in @pieces {
+      every condition in piece.conditions { condition.slack.ignores(name) }
+    }
+  }
+
   @pieces.any(piece => piece.conditions.any(condition => condition.slack.mentions(name)))
 }
 

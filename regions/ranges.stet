@@ -3,9 +3,10 @@
 //
 // Bounds are compared before they're rounded, which keeps every condition linear.
 
+import ../algebra/point { Point, are_alike, value_of }
 import ../algebra/quotient { Quotient }
 import ../algebra/rounding
-import ../algebra/point { Point, value_of }
+import ../algebra/series { Number }
 import ../algebra/whole { Values, whole }
 import ./condition { Condition, all_hold }
 import ./solver { is_impossible, without_redundant }
@@ -25,66 +26,117 @@ pub spec fn Range.never_runs_backward(self, point: Point) -> Bool {
   if all_hold(@conditions, point) { @above.at(point) + 1 >= -@below.at(point) } else { true }
 }
 
+// With an end that isn't rounded, it isn't empty either.
+pub spec fn Range.is_in_order(self, point: Point) -> Bool {
+  is_exact = @below.divisor.value() == 1 or @above.divisor.value() == 1
+  @never_runs_backward(point)
+    and (not is_exact or not all_hold(@conditions, point) or @above.at(point) >= -@below.at(point))
+}
+
+pub spec fn count_having(ranges: [Range], counter: Int, point: Point) -> Int {
+  ranges.count(range => range.has(counter, point))
+}
+
 // Returns ranges that have each number that meets the conditions exactly once, and no others.
 // Returns none if the conditions that matter don't bound the counter at both ends.
 pub fn ranges_of(counter: Str, conditions: [Condition]) -> List<Range>? {
   claim if result is some(ranges) {
     every point: Point {
-      ranges.count(range => range.has(value_of(counter, point), point))
-        == if all_hold(conditions, point) { 1 } else { 0 }
+      every i: Number {
+        count_having(ranges, i.value, point)
+          == if all_hold(conditions, point.set(counter, i.value)) { 1 } else { 0 }
+      }
     }
   }
 
   claim if result is some(ranges) {
     every point: Point {
-      every range in ranges { range.never_runs_backward(point) }
+      every range in ranges { range.is_in_order(point) }
+    }
+  }
+
+  // With none, if any number meets the conditions, then so do others at any distance from it.
+  claim every point: Point {
+    every i: Number {
+      every distance: Number {
+        if result is none and all_hold(conditions, point.set(counter, i.value)) {
+          all_hold(conditions, point.set(counter, i.value + distance.value))
+            or all_hold(conditions, point.set(counter, i.value - distance.value))
+        }
+      }
     }
   }
 
   bounds = bounds_of(counter, without_redundant(conditions, []))
+  prove every point: Point {
+    every i: Number {
+      every distance: Number {
+        bounds.allow(i.value + distance.value, point)
+            == all_hold(conditions, point.set(counter, i.value + distance.value))
+          and bounds.allow(i.value - distance.value, point)
+            == all_hold(conditions, point.set(counter, i.value - distance.value))
+      }
+    }
+  } by {
+    (up, down) =
+      (Number { value: i.value + distance.value }, Number { value: i.value - distance.value })
+    prove bounds.allow(up.value, point) == all_hold(conditions, point.set(counter, up.value))
+    prove bounds.allow(down.value, point) == all_hold(conditions, point.set(counter, down.value))
+  }
+
   if bounds.below.is_empty() or bounds.above.is_empty() { return none }
+  bounds.ranges()
+}
+
+fn Bounds.ranges(self) -> List<Range> {
+  proved require not @below.is_empty(), not @above.is_empty()
+  claim every point: Point {
+    every range in result { range.is_in_order(point) }
+  }
+
+  claim every point: Point {
+    every i: Number {
+      count_having(result, i.value, point) == if @allow(i.value, point) { 1 } else { 0 }
+    }
+  }
 
   var ranges = List<Range>()
-  for start in 0..bounds.below.size {
+  for start in 0..@below.size {
     invariant every point: Point {
-      every range in ranges { range.never_runs_backward(point) }
+      every range in ranges { range.is_in_order(point) }
     }
 
     invariant every point: Point {
-      ranges.count(range => range.has(value_of(counter, point), point))
-        == if all_hold(conditions, point) and tightest(bounds.below, point) < start { 1 } else { 0 }
+      every i: Number {
+        count_having(ranges, i.value, point)
+          == if @is_done(i.value, start, 0, point) { 1 } else { 0 }
+      }
     }
 
-    for end in 0..bounds.above.size {
+    for end in 0..@above.size {
       invariant every point: Point {
-        every range in ranges { range.never_runs_backward(point) }
+        every range in ranges { range.is_in_order(point) }
       }
 
       invariant every point: Point {
-        ranges.count(range => range.has(value_of(counter, point), point))
-          == if all_hold(conditions, point)
-              and (tightest(bounds.below, point) < start
-                or (tightest(bounds.below, point) == start
-                  and tightest(bounds.above, point) < end)) {
-                    1
-                  } else {
-                    0
-                  }
+        every i: Number {
+          count_having(ranges, i.value, point)
+            == if @is_done(i.value, start, end, point) { 1 } else { 0 }
+        }
       }
 
-      range = bounds.range(start, end)
-      prove every point: Point {
-        range.has(value_of(counter, point), point)
-          == (all_hold(conditions, point)
-            and tightest(bounds.below, point) == start
-            and tightest(bounds.above, point) == end)
-      }
-
+      range = @range(start, end)
       if not is_impossible(range.conditions) { ranges.push(range) }
     }
   }
 
   ranges
+}
+
+// Whether the number is allowed, by a pair of tightest bounds that comes before this one.
+spec fn Bounds.is_done(self, counter: Int, start: Int, end: Int, point: Point) -> Bool {
+  (below, above) = (tightest(@below, point), tightest(@above, point))
+  @allow(counter, point) and (below < start or (below == start and above < end))
 }
 
 // Conditions, sorted by what they say about a counter.
@@ -98,31 +150,54 @@ spec fn Bounds.allow(self, counter: Int, point: Point) -> Bool {
 
 fn bounds_of(counter: Str, conditions: [Condition]) -> Bounds {
   claim every point: Point {
-    result.allow(value_of(counter, point), point) == all_hold(conditions, point)
+    every i: Number {
+      result.allow(i.value, point) == all_hold(conditions, point.set(counter, i.value))
+    }
   }
 
   var bounds = Bounds { others: [], below: [], above: [] }
-  for condition in conditions { bounds.add(counter, condition) }
+  for done, condition in conditions {
+    invariant every point: Point {
+      every i: Number {
+        bounds.allow(i.value, point) == all_hold(conditions[..done], point.set(counter, i.value))
+      }
+    }
+
+    bounds.add(counter, condition)
+  }
 
   bounds
 }
 
 fn Bounds.add(edit self, counter: Str, condition: Condition) {
   claim every point: Point {
-    @allow(value_of(counter, point), point)
-      == ((old self).allow(value_of(counter, point), point) and condition.holds(point))
+    every i: Number {
+      @allow(i.value, point)
+        == ((old self).allow(i.value, point) and condition.holds(point.set(counter, i.value)))
+    }
   }
 
   (coefficient, rest) = condition.slack.split(counter)
+  prove every point: Point {
+    every i: Number {
+      condition.slack.at(point.set(counter, i.value))
+        == coefficient.value() * i.value + rest.at(point)
+    }
+  } by {
+    prove are_alike(point, point.set(counter, i.value), counter)
+  }
+
   if coefficient.is_zero() { return @others.push(condition) }
   is_upper = coefficient.compare(whole(0)) < 0
   limit = Quotient(rest, coefficient.abs())
   prove every point: Point {
-    condition.holds(point)
-      == (value_of(counter, point) * (if is_upper { 1 } else { -1 }) <= limit.at(point))
+    every i: Number {
+      condition.holds(point.set(counter, i.value))
+        == ((if is_upper { i.value } else { -i.value }) <= limit.at(point))
+    }
   } by {
     rounding.fits_under(
-      value_of(counter, point) * (if is_upper { 1 } else { -1 }),
+      if is_upper { i.value } else { -i.value },
       rest.at(point),
       coefficient.abs().value(),
     )
@@ -134,11 +209,11 @@ fn Bounds.add(edit self, counter: Str, condition: Condition) {
 // The range for when the bounds at these two positions are the tightest.
 fn Bounds.range(self, start: Size, end: Size) -> Range {
   proved require start < @below.size, end < @above.size
-  claim every point: Point { result.never_runs_backward(point) }
+  claim every point: Point { result.is_in_order(point) }
   claim every point: Point {
-    every name: Text {
-      result.has(value_of(name, point), point)
-        == (@allow(value_of(name, point), point)
+    every i: Number {
+      result.has(i.value, point)
+        == (@allow(i.value, point)
           and tightest(@below, point) == start
           and tightest(@above, point) == end)
     }
@@ -162,6 +237,14 @@ pub fn in_order(below: Quotient, above: Quotient) -> Condition {
       above.numerator.at(point),
       above.divisor.value(),
     )
+  }
+
+  claim every point: Point {
+    is_exact = below.divisor.value() == 1 or above.divisor.value() == 1
+    if is_exact and result.holds(point) { below.at(point) + above.at(point) >= 0 }
+  } by {
+    rounding.fits_under(-below.at(point), above.numerator.at(point), above.divisor.value())
+    rounding.fits_under(-above.at(point), below.numerator.at(point), below.divisor.value())
   }
 
   Condition.not_negative(

@@ -1,0 +1,169 @@
+// A sum's own bounds, as conditions. They call the counter by an alias, since the bounds may
+// mention an outer variable of the same name, as in sum(i, 1, i, ...).
+
+import ../algebra/linear { Linear }
+import ../algebra/point { Point, are_alike }
+import ../algebra/quotient { Quotient }
+import ../algebra/rounding
+import ../algebra/series { Number }
+import ../regions/condition { Condition, all_hold }
+import ../regions/pieces { Piecewise }
+import ../regions/ranges { Range, count_having, ranges_of }
+import ../regions/solver { implies }
+
+// The counter runs from `-below` to `above`.
+pub type Span {
+  pub readonly counter: Text,
+  pub readonly below: Quotient,
+  pub readonly above: Quotient,
+  alias: Text,
+  conditions: List<Condition>,
+}
+  claim @alias != @counter
+  claim every point: Point {
+    every i: Number {
+      all_hold(@conditions, point.set(@alias, i.value))
+        == (-@below.at(point) <= i.value <= @above.at(point))
+    }
+  }
+
+pub spec fn Span.has(self, i: Int, point: Point) -> Bool {
+  -@below.at(point) <= i <= @above.at(point)
+}
+
+// Whether the conditions are clear of the alias.
+pub spec fn Span.admits(self, conditions: [Condition]) -> Bool {
+  every condition in conditions { condition.slack.ignores(@alias) }
+}
+
+// Whether the ranges have each number of the span that meets the conditions, once, and no others.
+pub spec fn Span.splits_into(self, ranges: [Range], conditions: [Condition], point: Point) -> Bool {
+  (every range in ranges { range.is_in_order(point) }) and every i: Number {
+    is_wanted = @has(i.value, point) and all_hold(conditions, point.set(@counter, i.value))
+    count_having(ranges, i.value, point) == if is_wanted { 1 } else { 0 }
+  }
+}
+
+pub fn Span.new(counter: Str, below: Quotient, above: Quotient, body: Piecewise) -> Span {
+  claim result.counter == counter and result.below == below and result.above == above
+  claim every piece in body.pieces { result.admits(piece.conditions) }
+
+  var alias = "{counter}'"
+
+  // allow(may-not-terminate): the alias grows until it's longer than any name.
+  while below.numerator.mentions(alias)
+      or above.numerator.mentions(alias)
+      or body.has_condition_on(alias) {
+    invariant alias.size > counter.size
+
+    alias += "'"
+  }
+
+  conditions: List<Condition> = [
+    within(alias, below, is_upper: false),
+    within(alias, above, is_upper: true),
+  ]
+  Span { counter, below, above, alias, conditions }
+}
+
+// The condition that a name is at most the limit, or else that its negation is.
+fn within(name: Str, limit: Quotient, is_upper: Bool) -> Condition {
+  proved require limit.numerator.ignores(name)
+  claim every point: Point {
+    every i: Number {
+      result.holds(point.set(name, i.value))
+        == ((if is_upper { i.value } else { -i.value }) <= limit.at(point))
+    }
+  } by {
+    prove are_alike(point, point.set(name, i.value), name)
+    rounding.fits_under(
+      if is_upper { i.value } else { -i.value },
+      limit.numerator.at(point),
+      limit.divisor.value(),
+    )
+  }
+
+  slope = if is_upper { limit.divisor.neg() } else { limit.divisor }
+  Condition.not_negative(limit.numerator.add(Linear.variable(name).times(slope)))
+}
+
+// The ranges of the counter in which some more conditions hold.
+pub fn Span.ranges(self, more: [Condition]) -> List<Range> {
+  proved require @admits(more)
+  claim every point: Point { @splits_into(result, more, point) }
+
+  var conditions = copy @conditions
+  for done, condition in more {
+    invariant every point: Point {
+      every i: Number {
+        all_hold(conditions, point.set(@alias, i.value))
+          == (@has(i.value, point) and all_hold(more[..done], point.set(@counter, i.value)))
+      }
+    }
+
+    conditions.push(@aliased(condition))
+  }
+
+  if ranges_of(@alias, conditions) is some(ranges) { return ranges }
+
+  // The span has both ends, so one is only found to be redundant if no number meets the rest.
+  prove every point: Point {
+    every i: Number { not all_hold(conditions, point.set(@alias, i.value)) }
+  } by {
+    distance = Number { value: @above.at(point) + @below.at(point) + 1 }
+    (up, down) =
+      (Number { value: i.value + distance.value }, Number { value: i.value - distance.value })
+    prove if @has(i.value, point) {
+      not all_hold(conditions, point.set(@alias, up.value))
+        and not all_hold(conditions, point.set(@alias, down.value))
+    }
+
+    prove if all_hold(conditions, point.set(@alias, i.value)) {
+      all_hold(conditions, point.set(@alias, i.value + distance.value))
+        or all_hold(conditions, point.set(@alias, i.value - distance.value))
+    }
+  }
+
+  []
+}
+
+// Drops the conditions that hold throughout the span.
+pub fn Span.without_implied(self, more: [Condition]) -> List<Condition> {
+  proved require @admits(more)
+  claim every point: Point {
+    every i: Number {
+      inner = point.set(@counter, i.value)
+      if @has(i.value, point) { all_hold(result, inner) == all_hold(more, inner) }
+    }
+  }
+
+  var kept = List<Condition>()
+  for done, condition in more {
+    invariant every point: Point {
+      every i: Number {
+        inner = point.set(@counter, i.value)
+        if @has(i.value, point) { all_hold(kept, inner) == all_hold(more[..done], inner) }
+      }
+    }
+
+    if not implies(@conditions, @aliased(condition)) { kept.push(condition) }
+  }
+
+  kept
+}
+
+fn Span.aliased(self, condition: Condition) -> Condition {
+  proved require condition.slack.ignores(@alias)
+  claim every point: Point {
+    every i: Number {
+      result.holds(point.set(@alias, i.value)) == condition.holds(point.set(@counter, i.value))
+    }
+  } by {
+    prove are_alike(point, point.set(@alias, i.value), @alias)
+    prove are_alike(point, point.set(@counter, i.value), @counter)
+    prove condition.slack.at(point) == condition.slack.at(point.set(@alias, i.value))
+  }
+
+  (coefficient, rest) = condition.slack.split(@counter)
+  Condition.not_negative(rest.add(Linear.variable(@alias).times(coefficient)))
+}
