@@ -17,11 +17,20 @@ pub type Atom =
   | variable(Text)
   | rounded(Quotient)
   // A polynomial in those with whole coefficients, such as n*m. It's only used as an exponent.
-  | polynomial(Expr)
+  | polynomial(WholeExpr)
   // Any other expression, such as a sum that was left in place.
   | other(Expr)
   // A power that would pass a limit if it were multiplied out.
   | oversized(Expr)
+
+pub type WholeExpr { pub readonly expr: Expr }
+  claim every point: Point { meaning(@expr, point).is_whole() }
+
+pub fn WholeExpr.new(take expr: Expr) -> WholeExpr {
+  proved require every point: Point { meaning(expr, point).is_whole() }
+
+  WholeExpr { expr }
+}
 
 // Stands for atom^degree * base^atom.
 pub data Factor { atom: Atom, degree: Int = 0, base: Fraction = Fraction.from_int(1) }
@@ -33,12 +42,12 @@ pub data Monomial { factors: List<Factor> = [] }
 pub spec fn Atom.at(self, point: Point) -> Ratio {
   opaque
 
-  claim if self is :variable(_) | :rounded(_) { result.is_whole() }
+  claim if self is :variable(_) | :rounded(_) | :polynomial(_) { result.is_whole() }
 
   match self {
     :variable(name) => exactly(value_of(name, point))
     :rounded(quotient) => exactly(quotient.at(point))
-    :polynomial(expr) | :other(expr) | :oversized(expr) => meaning(expr, point)
+    :polynomial(WholeExpr { expr }) | :other(expr) | :oversized(expr) => meaning(expr, point)
   }
 }
 
@@ -94,7 +103,7 @@ pub fn Atom.mentions(self, name: Str) -> Bool {
       if not result and are_alike(a, b, name) { @at(a) == @at(b) }
     }
   } by {
-    if self is :polynomial(expr) | :other(expr) | :oversized(expr)
+    if self is :polynomial(WholeExpr { expr }) | :other(expr) | :oversized(expr)
         and not result
         and are_alike(a, b, name) {
       same_meaning(expr, name, a, b)
@@ -104,7 +113,7 @@ pub fn Atom.mentions(self, name: Str) -> Bool {
   match self {
     :variable(own) => own == name
     :rounded(quotient) => quotient.numerator.mentions(name)
-    :polynomial(expr) | :other(expr) | :oversized(expr) => expr.mentions(name)
+    :polynomial(WholeExpr { expr }) | :other(expr) | :oversized(expr) => expr.mentions(name)
   }
 }
 
@@ -114,7 +123,7 @@ pub fn Atom.to_expr(self) -> Expr {
   match self {
     :variable(name) => :variable(name)
     :rounded(quotient) => quotient.to_expr()
-    :polynomial(expr) | :other(expr) | :oversized(expr) => expr
+    :polynomial(WholeExpr { expr }) | :other(expr) | :oversized(expr) => expr
   }
 }
 
@@ -122,7 +131,7 @@ pub fn Atom.order(self) -> (Int, Text) {
   match self {
     :variable(name) => (0, name)
     :rounded(_) => (1, "{@to_expr()}")
-    :polynomial(expr) | :other(expr) | :oversized(expr) => (2, "{expr}")
+    :polynomial(WholeExpr { expr }) | :other(expr) | :oversized(expr) => (2, "{expr}")
   }
 }
 
@@ -139,9 +148,24 @@ pub fn Monomial.is_plain(self) -> Bool {
 
 // Whether it's sure to have a value, whatever the names stand for.
 pub fn Monomial.is_total(self) -> Bool {
+  claim every point: Point {
+    if result { @is_defined(point) }
+  }
+
   @factors.all(
     factor => factor.is_plain() or (factor.atom is :polynomial(_) and factor.degree == 0)
   )
+}
+
+// Whether it's a product of names and floors.
+pub fn Monomial.is_whole(self) -> Bool {
+  claim every point: Point {
+    if result { @is_defined(point) and @at(point).is_whole() }
+  } by {
+    if result { whole_product(@factors, point) }
+  }
+
+  @factors.all(factor => factor.is_plain() and factor.base.is_one())
 }
 
 pub fn Monomial.has_exponential(self) -> Bool { @factors.any(factor => not factor.base.is_one()) }

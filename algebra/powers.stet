@@ -7,7 +7,7 @@ import ../syntax/expr { Expr }
 import ../syntax/meaning { meaning }
 import ./fraction { Fraction, PowerError }
 import ./limits { Limits }
-import ./monomial { Atom, Factor, Monomial, all_defined, one_more, product_at, take_out }
+import ./monomial { Atom, Factor, Monomial, WholeExpr, all_defined, one_more, product_at, take_out }
 import ./point { Point }
 import ./ratio { Ratio, exactly }
 import ./terms { Terms, term_at, total_at }
@@ -153,12 +153,10 @@ pub fn exponential(base: Fraction, exponent: Terms, limits: Limits) -> Terms? {
 
   proof finishes(base, exponent, rest)
   if rest.is_zero() { return product }
-  is_polynomial = rest.coefficients.all((monomial, coefficient) => {
-    coefficient.is_whole() and monomial.is_plain() and not monomial.has_exponential()
-  })
-
   expr = rest.to_expr()
-  product.mul(geometric(base, if is_polynomial { :polynomial(expr) } else { :other(expr) }))
+  product.mul(
+    geometric(base, if rest.is_whole() { :polynomial(WholeExpr(expr)) } else { :other(expr) })
+  )
 }
 
 // Raises the base to one term, if that's a whole number or a whole multiple of a whole atom.

@@ -91,3 +91,25 @@ pub proof fn is_linear(
   ratio.cancel(series(before, i - 1, both), both(i))
   ratio.cancel(a.plus(b.times(scale)), both(i))
 }
+
+// Terms that are zero outside of a shorter range can be summed over just that.
+pub proof fn narrows(
+  before: Int,
+  last: Int,
+  low: Int,
+  high: Int,
+  wide: fn(Int) -> Ratio,
+  f: fn(Int) -> Ratio,
+) {
+  require before <= low <= high <= last
+  require every i in before + 1..=last {
+    wide(i) == if low < i <= high { f(i) } else { exactly(0) }
+  }
+
+  decreases last - before
+  claim series(before, last, wide) == series(low, high, f)
+
+  if last > before {
+    narrows(before, last - 1, min(low, last - 1), min(high, last - 1), wide, f)
+  }
+}

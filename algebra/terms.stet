@@ -27,6 +27,14 @@ pub spec fn Terms.equals(self, value: Ratio, point: Point) -> Bool {
   @is_defined(point) and @at(point) == value
 }
 
+pub spec fn Terms.ignores(self, name: Str) -> Bool {
+  every a: Point {
+    every b: Point {
+      if are_alike(a, b, name) { @at(a) == @at(b) }
+    }
+  }
+}
+
 pub spec fn total_at(entries: [MapEntry<Monomial, Fraction>], point: Point) -> Ratio {
   totals.total(entries, entry => term_at(entry, point))
 }
@@ -88,7 +96,24 @@ pub fn Terms.is_plain(self) -> Bool {
 }
 
 // Whether it's sure to have a value, whatever the names stand for.
-pub fn Terms.is_total(self) -> Bool { @coefficients.all((monomial, _) => monomial.is_total()) }
+pub fn Terms.is_total(self) -> Bool {
+  claim every point: Point {
+    if result { @is_defined(point) }
+  }
+
+  @coefficients.all((monomial, _) => monomial.is_total())
+}
+
+// Whether it's a polynomial in names and floors, with whole coefficients.
+pub fn Terms.is_whole(self) -> Bool {
+  claim every point: Point {
+    if result { @is_defined(point) and @at(point).is_whole() }
+  } by {
+    if result { whole_total(@coefficients.entry_list(), point) }
+  }
+
+  @coefficients.all((monomial, coefficient) => coefficient.is_whole() and monomial.is_whole())
+}
 
 pub fn Terms.to_constant(self) -> Fraction? {
   claim every point: Point {
@@ -257,7 +282,10 @@ pub fn Terms.power(self, times: Size) -> Terms {
 
 // Maps each product of factors that mention a name to the terms that multiply it.
 pub fn Terms.grouped_by(self, name: Str) -> Map<Monomial, Terms> {
-  claim every group in result.entry_list() { group.key.only_names(name) }
+  claim every group in result.entry_list() {
+    group.key.only_names(name) and group.value.ignores(name)
+  }
+
   claim every outer: Point {
     every inner: Point {
       if are_alike(outer, inner, name) {
@@ -272,7 +300,10 @@ pub fn Terms.grouped_by(self, name: Str) -> Map<Monomial, Terms> {
   spec var done = 0
   for monomial, coefficient in @coefficients {
     invariant 0 <= done <= entries.size and identical(_rest.entry_list(), entries[done..])
-    invariant every group in groups.entry_list() { group.key.only_names(name) }
+    invariant every group in groups.entry_list() {
+      group.key.only_names(name) and group.value.ignores(name)
+    }
+
     invariant every outer: Point {
       every inner: Point {
         if are_alike(outer, inner, name) {
@@ -302,6 +333,12 @@ fn add_to_group(
 ) {
   spec was = (old groups).entry_list()
   claim every group in groups.entry_list() { group.key == varying or (old groups).has(group.key) }
+  claim every name: Text {
+    if (old fixed).ignores(name) and every group in was { group.value.ignores(name) } {
+      every group in groups.entry_list() { group.value.ignores(name) }
+    }
+  }
+
   claim every outer: Point {
     every inner: Point {
       new = coefficient.value().times(varying.at(inner).times((old fixed).at(outer)))

@@ -1,18 +1,25 @@
 // Closes a single sum, whose bounds and body have been rewritten already.
 
+part proofs/one_sum
+
 import ../algebra/affine { floor_of, terms_of_quotient }
 import ../algebra/fraction { Fraction }
 import ../algebra/limits { Limits }
 import ../algebra/linear { Linear }
 import ../algebra/monomial { Monomial }
+import ../algebra/point { Point, are_alike }
 import ../algebra/quotient { Quotient }
-import ../algebra/summation { Obstacle, sum_between }
-import ../algebra/terms { Terms }
-import ../regions/condition { Condition }
-import ../regions/pieces { Piecewise }
-import ../regions/ranges { Range, in_order, ranges_of }
+import ../algebra/ratio { Ratio, exactly }
+import ../algebra/series { Number, all_zero, is_linear, narrows, same_terms, series }
+import ../algebra/summation { Obstacle, monomial_sum, sum_between }
+import ../algebra/terms { Terms, are_defined, total_of_groups }
+import ../regions/condition { Condition, all_hold }
+import ../regions/pieces { Piece, Piecewise, all_defined, one_more, sum_at }
+import ../regions/ranges { Range, count_having, in_order, ranges_of }
 import ../regions/solver { implies }
 import ../syntax/expr { Expr }
+import ../syntax/meaning { meaning, sum_of }
+import ./run { Run, is_sum_of, no_pieces }
 import ./span { Span }
 
 // Closes the terms that it can. The others stay in one sum, which is added to `obstacles`.
@@ -24,52 +31,254 @@ pub fn close_sum(
   limits: Limits,
   edit obstacles: Map<Expr, Obstacle>,
 ) -> Piecewise {
-  var closed = Piecewise {}, leftover = Piecewise {}, obstacle: Obstacle? = none
+  claim every point: Point {
+    run = Run.between(counter, low.at(point), high.at(point), point)
+    if low.is_defined(point) and high.is_defined(point) and run.is_defined(body.pieces) {
+      result.equals(run.total(body.pieces), point)
+    }
+  }
+
   (some(below), some(above)) = (floor_of(low.neg()), floor_of(high))
     else return Piecewise.everywhere(
       leave(counter, low, high, body, :nonlinear_bound, edit obstacles)
     )
 
   span = Span(counter, below, above, body)
-  for piece in body.pieces {
-    ranges = span.ranges(piece.conditions)
-    for varying, fixed in piece.value.grouped_by(counter) {
-      totals = ranges.map(range => range_total(range, counter, varying, fixed, limits)) catch e {
-        obstacle = obstacle else e
-        leftover.add_piece(
-          span.without_implied(piece.conditions),
-          Terms.single(varying, Fraction.from_int(1)).mul(fixed),
-        )
-        continue
-      }
-
-      for at, total in totals { closed.add_piece(ranges[at].conditions, total) }
+  var progress = sum_pieces(span, body, limits)
+  prove every point: Point {
+    if low.is_defined(point) {
+      identical(span.run(point), Run.between(counter, low.at(point), high.at(point), point))
     }
   }
 
-  if obstacle is some(why) {
-    closed.add_piece(
-      [in_order(below, above)],
-      leave(counter, low, high, leftover, why, edit obstacles),
-    )
+  proof nothing_left(span, progress.leftover.pieces)
+  if progress.obstacle is some(why) {
+    left = leave(counter, low, high, progress.leftover, why, edit obstacles)
+    progress.closed.add_piece([in_order(below, above)], left)
   }
 
-  closed
+  take progress.closed
+}
+
+// The part of a sum that has been closed, and the part of its body that couldn't be.
+type Progress {
+  closed: Piecewise = Piecewise {},
+  leftover: Piecewise = Piecewise {},
+  obstacle: Obstacle? = none,
+}
+
+spec fn Progress.is_defined(self, run: Run) -> Bool {
+  @closed.is_defined(run.outer) and run.is_defined(@leftover.pieces)
+}
+
+spec fn Progress.at(self, run: Run) -> Ratio {
+  @closed.at(run.outer).plus(run.total(@leftover.pieces))
+}
+
+spec fn Progress.has_reason(self) -> Bool { @obstacle is not none or @leftover.pieces.is_empty() }
+
+fn sum_pieces(span: Span, body: Piecewise, limits: Limits) -> Progress {
+  proved require every piece in body.pieces { span.admits(piece.conditions) }
+  claim result.has_reason()
+  claim every point: Point {
+    run = span.run(point)
+    if run.is_defined(body.pieces) {
+      result.is_defined(run) and result.at(run) == run.total(body.pieces)
+    }
+  }
+
+  var progress = Progress {}
+  proof {
+    nothing_left(span, progress.leftover.pieces)
+    nothing_left(span, body.pieces[..0])
+  }
+
+  for done, piece in body.pieces {
+    invariant progress.has_reason()
+    invariant every point: Point {
+      run = span.run(point)
+      if run.is_defined(body.pieces) {
+        progress.is_defined(run) and progress.at(run) == run.total(body.pieces[..done])
+      }
+    }
+
+    progress.add_piece(span, piece, limits)
+    proof next_piece(span, body.pieces[..done], body.pieces[..done + 1], piece)
+  }
+
+  progress
+}
+
+fn Progress.add_piece(edit self, span: Span, piece: Piece, limits: Limits) {
+  proved require span.admits(piece.conditions), @has_reason()
+  claim @has_reason()
+  claim every point: Point {
+    run = span.run(point)
+    if (old self).is_defined(run) and is_piece_defined(run, piece) {
+      @is_defined(run) and @at(run) == (old self).at(run).plus(piece_total(run, piece))
+    }
+  }
+
+  ranges = span.ranges(piece.conditions)
+  groups = piece.value.grouped_by(span.counter).entry_list()
+  proof {
+    all_groups(span, piece, groups)
+    no_groups(span, piece.conditions, groups[..0])
+  }
+
+  for done, group in groups {
+    invariant @has_reason()
+    invariant every point: Point {
+      run = span.run(point)
+      if (old self).is_defined(run) and is_piece_defined(run, piece) {
+        @is_defined(run)
+          and @at(run)
+            == (old self).at(run).plus(groups_total(run, piece.conditions, groups[..done]))
+      }
+    }
+
+    @add_group(span, piece.conditions, ranges, group.key, group.value, limits)
+    proof next_group(old self, span, piece.conditions, groups[..done], groups[..done + 1], group)
+  }
+}
+
+// Sums `varying * fixed` over the ranges in which the conditions hold, or else leaves it over.
+fn Progress.add_group(
+  edit self,
+  span: Span,
+  conditions: [Condition],
+  ranges: [Range],
+  varying: Monomial,
+  fixed: Terms,
+  limits: Limits,
+) {
+  proved require span.admits(conditions), @has_reason()
+  proved require varying.only_names(span.counter), fixed.ignores(span.counter)
+  proved require every point: Point { span.splits_into(ranges, conditions, point) }
+  claim @has_reason()
+  claim every point: Point {
+    run = span.run(point)
+    if (old self).is_defined(run) and is_group_defined(run, conditions, varying, fixed) {
+      added = run.total_where(conditions, varying).times(fixed.at(point))
+      @is_defined(run) and @at(run) == (old self).at(run).plus(added)
+    }
+  }
+
+  proof goes_to_either(self, span, conditions, varying, fixed)
+  totals = range_totals(span, conditions, ranges, varying, fixed, limits) catch e {
+    @obstacle = @obstacle else e
+    leave_over(edit @leftover, span, conditions, varying, fixed)
+    return
+  }
+
+  @closed.add_where([], totals)
+}
+
+fn leave_over(
+  edit leftover: Piecewise,
+  span: Span,
+  conditions: [Condition],
+  varying: Monomial,
+  fixed: Terms,
+) {
+  proved require span.admits(conditions), fixed.ignores(span.counter)
+  claim every point: Point {
+    run = span.run(point)
+    if run.is_defined(old leftover.pieces) and is_group_defined(run, conditions, varying, fixed) {
+      added = run.total_where(conditions, varying).times(fixed.at(point))
+      run.is_defined(leftover.pieces)
+        and run.total(leftover.pieces) == run.total(old leftover.pieces).plus(added)
+    }
+  } by {
+    run = span.run(point)
+    if run.is_defined(old leftover.pieces) and is_group_defined(run, conditions, varying, fixed) {
+      prove every i in run.before + 1..=run.last {
+        added = run.term(conditions, varying, i).times(fixed.at(point))
+        leftover.equals((old leftover).at(run.inner(i)).plus(added), run.inner(i))
+      } by {
+        step = Number { value: i }
+        prove span.has(step.value, point)
+          and are_alike(point, point.set(span.counter, step.value), span.counter)
+      }
+
+      grows_by(run, old leftover.pieces, leftover.pieces, conditions, varying, fixed.at(point))
+    }
+  }
+
+  terms = Terms.single(varying, Fraction.from_int(1)).mul(fixed)
+  leftover.add_piece(span.without_implied(conditions), terms)
+}
+
+// Returns a piece for each range. The conditions are only for the claim.
+fn range_totals(
+  span: Span,
+  _conditions: [Condition],
+  ranges: [Range],
+  varying: Monomial,
+  fixed: Terms,
+  limits: Limits,
+) -> Piecewise fails Obstacle {
+  proved require varying.only_names(span.counter)
+  proved require every point: Point { span.splits_into(ranges, _conditions, point) }
+  claim every point: Point {
+    run = span.run(point)
+    if succeeds and is_group_defined(run, _conditions, varying, fixed) {
+      result.equals(run.total_where(_conditions, varying).times(fixed.at(point)), point)
+    }
+  }
+
+  var pieces = List<Piece>()
+  proof {
+    all_ranges(span, _conditions, ranges, varying)
+    no_ranges(span, ranges[..0], varying)
+  }
+
+  for done, range in ranges {
+    invariant every point: Point {
+      run = span.run(point)
+      if is_group_defined(run, _conditions, varying, fixed) {
+        all_defined(pieces, point)
+          and sum_at(pieces, point)
+            == ranges_total(run, ranges[..done], varying).times(fixed.at(point))
+      }
+    }
+
+    piece = Piece {
+      conditions: range.conditions,
+      value: range_total(range, span.counter, varying, fixed, limits),
+    }
+
+    proof {
+      next_range(span, _conditions, ranges, done, varying, fixed)
+      one_more(pieces, piece)
+    }
+
+    pieces.push(piece)
+  }
+
+  Piecewise { pieces }
 }
 
 // Sums `varying * fixed` over a range, where `fixed` doesn't depend on the counter.
 fn range_total(range: Range, counter: Str, varying: Monomial, fixed: Terms, limits: Limits) -> Terms
     fails Obstacle {
-  proved require varying.only_names(counter)
+  proved require varying.only_names(counter), every point: Point { range.is_in_order(point) }
+  claim every point: Point {
+    if succeeds
+        and all_hold(range.conditions, point)
+        and (is_empty(range, point) or fixed.is_defined(point)) {
+      result.equals(range_sum(range, counter, varying, point).times(fixed.at(point)), point)
+    }
+  }
 
   first = range.below.neg()
   total = sum_between(varying, counter, first, range.above, limits).mul(fixed)
 
   // When both ends are rounded, the range can be empty although its conditions hold. The total is
   // then zero, but a factor such as 1/m mustn't be worked out.
-  if fixed.is_total() or first.is_exact() or range.above.is_exact() { return total }
+  if fixed.is_total() or range.below.is_exact() or range.above.is_exact() { return total }
   (start, end) = (terms_of_quotient(first), terms_of_quotient(range.above))
-  Terms.of_atom(:other(:if_at_most(start.to_expr(), end.to_expr(), total.to_expr())))
+  Terms.of_atom(:other(Expr.only_if(start.to_expr(), end.to_expr(), total.to_expr())))
 }
 
 fn leave(
@@ -80,8 +289,28 @@ fn leave(
   why: Obstacle,
   edit obstacles: Map<Expr, Obstacle>,
 ) -> Terms {
+  claim every point: Point {
+    run = Run.between(counter, low.at(point), high.at(point), point)
+    if low.is_defined(point) and high.is_defined(point) and run.is_defined(body.pieces) {
+      result.equals(run.total(body.pieces), point)
+    }
+  } by {
+    no_pieces(Run.between(counter, low.at(point), high.at(point), point), body.pieces)
+  }
+
   if body.pieces.is_empty() { return Terms.zero() }
-  sum = Expr.sum(counter, low.to_expr(), high.to_expr(), body.to_expr())
+  (first, last, term) = (low.to_expr(), high.to_expr(), body.to_expr())
+  prove every point: Point {
+    run = Run.between(counter, low.at(point), high.at(point), point)
+    if run.is_defined(body.pieces) {
+      sum_of(term, counter, run.before + 1, high.at(point).floor(), point) == run.total(body.pieces)
+    }
+  } by {
+    run = Run.between(counter, low.at(point), high.at(point), point)
+    if run.is_defined(body.pieces) { is_sum_of(run, body.pieces, term) }
+  }
+
+  sum = Expr.summed(counter, first, last, term)
   obstacles[sum] = why
   Terms.of_atom(:other(sum))
 }

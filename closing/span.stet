@@ -10,6 +10,7 @@ import ../regions/condition { Condition, all_hold }
 import ../regions/pieces { Piecewise }
 import ../regions/ranges { Range, count_having, ranges_of }
 import ../regions/solver { implies }
+import ./run { Run }
 
 // The counter runs from `-below` to `above`.
 pub type Span {
@@ -29,6 +30,10 @@ pub type Span {
 
 pub spec fn Span.has(self, i: Int, point: Point) -> Bool {
   -@below.at(point) <= i <= @above.at(point)
+}
+
+pub spec fn Span.run(self, point: Point) -> Run {
+  Run.of(@counter, -@below.at(point), @above.at(point), point)
 }
 
 // Whether the conditions are clear of the alias.

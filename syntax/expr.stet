@@ -4,7 +4,7 @@ import big { Integer }
 import ../algebra/fraction { Fraction }
 import ../algebra/point { Point }
 import ../algebra/ratio { exactly }
-import ./meaning { is_free, meaning, product_of, total_of }
+import ./meaning { is_free, meaning, product_of, sum_of, total_of }
 import ./print
 
 // A difference is a sum with a term that's multiplied by -1, and a quotient is a product with a
@@ -79,6 +79,15 @@ pub fn Expr.only_if(take low: Expr, take high: Expr, take body: Expr) -> Expr {
   }
 
   :if_at_most(low, high, body)
+}
+
+pub fn Expr.summed(counter: Str, take low: Expr, take high: Expr, take body: Expr) -> Expr {
+  claim every point: Point {
+    (first, last) = (-meaning(old low, point).neg().floor(), meaning(old high, point).floor())
+    meaning(result, point) == sum_of(old body, counter, first, last, point)
+  }
+
+  :sum(counter, low, high, body)
 }
 
 pub fn Expr.negated(take self) -> Expr {

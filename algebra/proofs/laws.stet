@@ -233,3 +233,11 @@ pub proof fn subtract_sums(a: Ratio, b: Ratio, c: Ratio, d: Ratio) {
   distribute(c, d, exactly(-1))
   swap_terms(a, b, c.neg(), d.neg())
 }
+
+pub proof fn whole_power(a: Int, n: Int) {
+  require n >= 0
+  claim exactly(a).power(n) == exactly(a.power(n))
+
+  power_of_one(n)
+  own_parts(exactly(a.power(n)))
+}

@@ -170,3 +170,18 @@ proof fn flips(factor: Factor) {
   ratio.power_of_reciprocal(factor.base.value(), 1)
   ratio.power_is_nonzero(factor.base.value(), -1)
 }
+
+proof fn whole_product(factors: [Factor], point: Point) {
+  require every factor in factors {
+    factor.atom.at(point).is_whole() and factor.degree >= 0 and factor.base.value() == exactly(1)
+  }
+
+  claim product_at(factors, point).is_whole()
+
+  if factors.last() is some(last) {
+    rest = factors[..factors.size - 1]
+    whole_product(rest, point)
+    ratio.whole_power(last.atom.at(point).floor(), last.degree)
+    ratio.multiply_wholes(product_at(rest, point).floor(), last.at(point).floor())
+  }
+}

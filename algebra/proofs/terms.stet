@@ -145,3 +145,16 @@ pub proof fn equal_terms(a: Terms, b: Terms, point: Point) {
     entry => term_at(entry, point),
   )
 }
+
+proof fn whole_total(entries: [MapEntry<Monomial, Fraction>], point: Point) {
+  require every entry in entries {
+    entry.value.value().is_whole() and entry.key.at(point).is_whole()
+  }
+
+  claim total_at(entries, point).is_whole()
+
+  if entries.last() is some(last) {
+    whole_total(entries[..entries.size - 1], point)
+    ratio.multiply_wholes(last.value.value().floor(), last.key.at(point).floor())
+  }
+}

@@ -1,0 +1,427 @@
+part of one_sum
+
+proof fn nothing_left(span: Span, pieces: [Piece]) {
+  claim every point: Point {
+    run = span.run(point)
+    if pieces.size == 0 or run.last == run.before { run.total(pieces) == exactly(0) }
+  } by {
+    no_pieces(span.run(point), pieces)
+  }
+}
+
+// A body is summed a piece at a time.
+
+spec fn piece_total(run: Run, piece: Piece) -> Ratio {
+  series(run.before, run.last, i => piece.at(run.inner(i)))
+}
+
+spec fn is_piece_defined(run: Run, piece: Piece) -> Bool {
+  every i in run.before + 1..=run.last { piece.is_defined(run.inner(i)) }
+}
+
+proof fn next_piece(span: Span, earlier: [Piece], so_far: [Piece], new: Piece) {
+  require identical(so_far, earlier + [new])
+  claim every point: Point {
+    run = span.run(point)
+    run.total(so_far) == run.total(earlier).plus(piece_total(run, new))
+  } by {
+    one_piece(span.run(point), earlier, so_far, new)
+  }
+}
+
+proof fn one_piece(run: Run, earlier: [Piece], so_far: [Piece], new: Piece) {
+  require identical(so_far, earlier + [new])
+  claim run.total(so_far) == run.total(earlier).plus(piece_total(run, new))
+
+  one_more(earlier, new)
+  is_linear(
+    run.before,
+    run.last,
+    i => sum_at(so_far, run.inner(i)),
+    i => sum_at(earlier, run.inner(i)),
+    i => new.at(run.inner(i)),
+    exactly(1),
+  )
+}
+
+// A piece is summed a group at a time.
+
+spec fn groups_at(
+  run: Run,
+  conditions: [Condition],
+  groups: [MapEntry<Monomial, Terms>],
+  i: Int,
+) -> Ratio {
+  if all_hold(conditions, run.inner(i)) {
+    total_of_groups(groups, run.outer, run.inner(i))
+  } else {
+    exactly(0)
+  }
+}
+
+spec fn groups_total(
+  run: Run,
+  conditions: [Condition],
+  groups: [MapEntry<Monomial, Terms>],
+) -> Ratio {
+  series(run.before, run.last, i => groups_at(run, conditions, groups, i))
+}
+
+spec fn is_group_defined(
+  run: Run,
+  conditions: [Condition],
+  varying: Monomial,
+  fixed: Terms,
+) -> Bool {
+  every i in run.before + 1..=run.last {
+    inner = run.inner(i)
+    if all_hold(conditions, inner) {
+      varying.is_defined(inner) and fixed.is_defined(inner) and fixed.is_defined(run.outer)
+    }
+  }
+}
+
+proof fn no_groups(span: Span, conditions: [Condition], groups: [MapEntry<Monomial, Terms>]) {
+  require groups.size == 0
+  claim every point: Point {
+    groups_total(span.run(point), conditions, groups) == exactly(0)
+  } by {
+    no_groups_in(span.run(point), conditions, groups)
+  }
+}
+
+proof fn no_groups_in(run: Run, conditions: [Condition], groups: [MapEntry<Monomial, Terms>]) {
+  require groups.size == 0
+  claim groups_total(run, conditions, groups) == exactly(0)
+
+  all_zero(run.before, run.last, i => groups_at(run, conditions, groups, i))
+}
+
+spec fn are_groups_of(groups: [MapEntry<Monomial, Terms>], terms: Terms, counter: Str) -> Bool {
+  every outer: Point {
+    every inner: Point {
+      if are_alike(outer, inner, counter) {
+        total_of_groups(groups, outer, inner) == terms.at(inner)
+          and (not terms.is_defined(inner) or are_defined(groups, outer, inner))
+      }
+    }
+  }
+}
+
+proof fn all_groups(span: Span, piece: Piece, groups: [MapEntry<Monomial, Terms>]) {
+  require are_groups_of(groups, piece.value, span.counter)
+  claim every point: Point { are_all_groups(span.run(point), piece, groups) } by {
+    all_groups_in(span.run(point), piece, piece.conditions, groups)
+  }
+}
+
+spec fn are_all_groups(run: Run, piece: Piece, groups: [MapEntry<Monomial, Terms>]) -> Bool {
+  groups_total(run, piece.conditions, groups) == piece_total(run, piece)
+    and (not is_piece_defined(run, piece) or every group in groups {
+      is_group_defined(run, piece.conditions, group.key, group.value)
+    })
+}
+
+proof fn all_groups_in(
+  run: Run,
+  piece: Piece,
+  conditions: [Condition],
+  groups: [MapEntry<Monomial, Terms>],
+) {
+  require are_groups_of(groups, piece.value, run.counter),
+    run.before <= run.last,
+    identical(conditions, piece.conditions)
+  claim are_all_groups(run, piece, groups)
+
+  prove every i in run.before + 1..=run.last {
+    are_alike(run.outer, run.inner(i), run.counter)
+      and are_alike(run.inner(i), run.inner(i), run.counter)
+  }
+
+  same_terms(
+    run.before,
+    run.last,
+    i => groups_at(run, conditions, groups, i),
+    i => piece.at(run.inner(i)),
+  )
+}
+
+proof fn next_group(
+  start: Progress,
+  span: Span,
+  conditions: [Condition],
+  earlier: [MapEntry<Monomial, Terms>],
+  so_far: [MapEntry<Monomial, Terms>],
+  new: MapEntry<Monomial, Terms>,
+) {
+  require identical(so_far, earlier + [new])
+  claim every point: Point {
+    run = span.run(point)
+    added = run.total_where(conditions, new.key).times(new.value.at(point))
+    start.at(run).plus(groups_total(run, conditions, so_far))
+      == start.at(run).plus(groups_total(run, conditions, earlier)).plus(added)
+  } by {
+    run = span.run(point)
+    one_group(run, conditions, earlier, so_far, new.key, new.value)
+    ratio.regroup_sum(
+      start.at(run),
+      groups_total(run, conditions, earlier),
+      run.total_where(conditions, new.key).times(new.value.at(point)),
+    )
+  }
+}
+
+proof fn one_group(
+  run: Run,
+  conditions: [Condition],
+  earlier: [MapEntry<Monomial, Terms>],
+  so_far: [MapEntry<Monomial, Terms>],
+  varying: Monomial,
+  fixed: Terms,
+) {
+  require identical(so_far, earlier + [MapEntry { key: varying, value: fixed }])
+  claim groups_total(run, conditions, so_far) == groups_total(run, conditions, earlier)
+    .plus(run.total_where(conditions, varying).times(fixed.at(run.outer)))
+
+  prove identical(so_far[..earlier.size], earlier)
+
+  is_linear(
+    run.before,
+    run.last,
+    i => groups_at(run, conditions, so_far, i),
+    i => groups_at(run, conditions, earlier, i),
+    i => run.term(conditions, varying, i),
+    fixed.at(run.outer),
+  )
+}
+
+// A group is either closed or left over.
+
+proof fn goes_to_either(
+  progress: Progress,
+  span: Span,
+  conditions: [Condition],
+  varying: Monomial,
+  fixed: Terms,
+) {
+  claim every point: Point {
+    run = span.run(point)
+    (closed, left) = (progress.closed.at(point), run.total(progress.leftover.pieces))
+    added = run.total_where(conditions, varying).times(fixed.at(point))
+    closed.plus(added).plus(left) == progress.at(run).plus(added)
+      and closed.plus(left.plus(added)) == progress.at(run).plus(added)
+  } by {
+    run = span.run(point)
+    (closed, left) = (progress.closed.at(point), run.total(progress.leftover.pieces))
+    added = run.total_where(conditions, varying).times(fixed.at(point))
+    ratio.regroup_sum(closed, left, added)
+    ratio.regroup_sum(closed, added, left)
+  }
+}
+
+proof fn grows_by(
+  run: Run,
+  was: [Piece],
+  now: [Piece],
+  conditions: [Condition],
+  varying: Monomial,
+  scale: Ratio,
+) {
+  require run.before <= run.last
+  require every i in run.before + 1..=run.last {
+    sum_at(now, run.inner(i))
+      == sum_at(was, run.inner(i)).plus(run.term(conditions, varying, i).times(scale))
+  }
+
+  claim run.total(now) == run.total(was).plus(run.total_where(conditions, varying).times(scale))
+
+  is_linear(
+    run.before,
+    run.last,
+    i => sum_at(now, run.inner(i)),
+    i => sum_at(was, run.inner(i)),
+    i => run.term(conditions, varying, i),
+    scale,
+  )
+}
+
+// A group is closed a range at a time.
+
+spec fn is_empty(range: Range, point: Point) -> Bool {
+  range.above.at(point) < -range.below.at(point)
+}
+
+spec fn range_sum(range: Range, counter: Str, monomial: Monomial, point: Point) -> Ratio {
+  monomial_sum(monomial, counter, -range.below.at(point) - 1, range.above.at(point), point)
+}
+
+spec fn in_ranges(run: Run, ranges: [Range], monomial: Monomial, i: Int) -> Ratio {
+  if count_having(ranges, i, run.outer) > 0 { monomial.at(run.inner(i)) } else { exactly(0) }
+}
+
+spec fn in_range(run: Run, range: Range, monomial: Monomial, i: Int) -> Ratio {
+  if range.has(i, run.outer) { monomial.at(run.inner(i)) } else { exactly(0) }
+}
+
+spec fn ranges_total(run: Run, ranges: [Range], monomial: Monomial) -> Ratio {
+  series(run.before, run.last, i => in_ranges(run, ranges, monomial, i))
+}
+
+proof fn no_ranges(span: Span, ranges: [Range], monomial: Monomial) {
+  require ranges.size == 0
+  claim every point: Point {
+    ranges_total(span.run(point), ranges, monomial) == exactly(0)
+  } by {
+    no_ranges_in(span.run(point), ranges, monomial)
+  }
+}
+
+proof fn no_ranges_in(run: Run, ranges: [Range], monomial: Monomial) {
+  require ranges.size == 0
+  claim ranges_total(run, ranges, monomial) == exactly(0)
+
+  all_zero(run.before, run.last, i => in_ranges(run, ranges, monomial, i))
+}
+
+proof fn all_ranges(span: Span, conditions: [Condition], ranges: [Range], monomial: Monomial) {
+  require every point: Point { span.splits_into(ranges, conditions, point) }
+  claim every point: Point {
+    ranges_total(span.run(point), ranges, monomial)
+      == span.run(point).total_where(conditions, monomial)
+  } by {
+    all_ranges_in(span, span.run(point), conditions, ranges, monomial)
+  }
+}
+
+proof fn all_ranges_in(
+  span: Span,
+  run: Run,
+  conditions: [Condition],
+  ranges: [Range],
+  monomial: Monomial,
+) {
+  require identical(run, span.run(run.outer)), span.splits_into(ranges, conditions, run.outer)
+  claim ranges_total(run, ranges, monomial) == run.total_where(conditions, monomial)
+
+  prove every i in run.before + 1..=run.last {
+    in_ranges(run, ranges, monomial, i) == run.term(conditions, monomial, i)
+  } by {
+    count_at(span, conditions, ranges, Number { value: i }, run.outer)
+  }
+
+  same_terms(
+    run.before,
+    run.last,
+    i => in_ranges(run, ranges, monomial, i),
+    i => run.term(conditions, monomial, i),
+  )
+}
+
+proof fn count_at(span: Span, conditions: [Condition], ranges: [Range], i: Number, point: Point) {
+  require span.splits_into(ranges, conditions, point)
+
+  is_wanted = span.has(i.value, point) and all_hold(conditions, point.set(span.counter, i.value))
+  claim count_having(ranges, i.value, point) == if is_wanted { 1 } else { 0 }
+  claim every range in ranges {
+    if range.has(i.value, point) { is_wanted }
+  }
+}
+
+proof fn next_range(
+  span: Span,
+  conditions: [Condition],
+  ranges: [Range],
+  done: Int,
+  varying: Monomial,
+  fixed: Terms,
+) {
+  require 0 <= done < ranges.size,
+    every point: Point { span.splits_into(ranges, conditions, point) }
+
+  range = ranges[done]
+  claim every point: Point {
+    if is_group_defined(span.run(point), conditions, varying, fixed)
+        and all_hold(range.conditions, point) {
+      is_empty(range, point) or fixed.is_defined(point)
+    }
+  } by {
+    count_at(span, conditions, ranges, Number { value: range.above.at(point) }, point)
+    prove is_empty(range, point)
+      or not all_hold(range.conditions, point)
+      or range.has(range.above.at(point), point)
+  }
+
+  claim every point: Point {
+    (run, scale) = (span.run(point), fixed.at(point))
+    added = if all_hold(range.conditions, point) {
+      range_sum(range, span.counter, varying, point).times(scale)
+    } else {
+      exactly(0)
+    }
+
+    ranges_total(run, ranges[..done + 1], varying).times(scale)
+      == ranges_total(run, ranges[..done], varying).times(scale).plus(added)
+  } by {
+    run = span.run(point)
+    count_at(span, conditions, ranges, Number { value: range.above.at(point) }, point)
+    count_at(span, conditions, ranges, Number { value: -range.below.at(point) }, point)
+    prove every i in run.before + 1..=run.last {
+      count_having(ranges[..done + 1], i, point) <= 1
+    } by {
+      count_at(span, conditions, ranges, Number { value: i }, point)
+    }
+
+    one_range(run, ranges[..done], ranges[..done + 1], range, varying)
+    inside(run, range, span.counter, varying, point)
+    ratio.distribute(
+      ranges_total(run, ranges[..done], varying),
+      range_part(run, range, varying),
+      fixed.at(point),
+    )
+  }
+}
+
+spec fn range_part(run: Run, range: Range, monomial: Monomial) -> Ratio {
+  series(run.before, run.last, i => in_range(run, range, monomial, i))
+}
+
+proof fn one_range(run: Run, earlier: [Range], so_far: [Range], new: Range, monomial: Monomial) {
+  require identical(so_far, earlier + [new]), run.before <= run.last
+  require every i in run.before + 1..=run.last { count_having(so_far, i, run.outer) <= 1 }
+  claim ranges_total(run, so_far, monomial)
+    == ranges_total(run, earlier, monomial).plus(range_part(run, new, monomial))
+
+  is_linear(
+    run.before,
+    run.last,
+    i => in_ranges(run, so_far, monomial, i),
+    i => in_ranges(run, earlier, monomial, i),
+    i => in_range(run, new, monomial, i),
+    exactly(1),
+  )
+}
+
+// A range that's inside the run adds its own sum.
+proof fn inside(run: Run, range: Range, counter: Str, monomial: Monomial, point: Point) {
+  (first, last) = (-range.below.at(point), range.above.at(point))
+  holds = all_hold(range.conditions, point)
+
+  require run.counter == counter, identical(run.outer, point), range.is_in_order(point)
+  require not holds or last < first or (run.before < first and last <= run.last)
+
+  claim range_part(run, range, monomial)
+    == if holds { range_sum(range, counter, monomial, point) } else { exactly(0) }
+
+  if holds and first <= last {
+    narrows(
+      run.before,
+      run.last,
+      first - 1,
+      last,
+      i => in_range(run, range, monomial, i),
+      i => monomial.at(point.set(counter, i)),
+    )
+  } else {
+    all_zero(run.before, run.last, i => in_range(run, range, monomial, i))
+  }
+}
