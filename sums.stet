@@ -18,6 +18,7 @@ import ./closing/formula
 import ./regions/condition
 import ./syntax/evaluate as evaluator
 import ./syntax/expr
+import ./syntax/meaning { has_value, meaning }
 import ./syntax/parse as parser
 
 // A tree of sums, or a part of a formula.
@@ -55,7 +56,19 @@ pub type Ratio = ratio.Ratio
 pub fn parse(text: Str) -> Expr fails ParseError { parser.parse(text) }
 
 // Returns a formula that equals the tree, for all whole numbers at which the tree has a value.
-pub fn close(tree: Expr, limits: Limits = Limits {}) -> Formula { formula.close(tree, limits) }
+pub fn close(tree: Expr, limits: Limits = Limits {}) -> Formula {
+  // The case that applies has the value that the tree has term by term (syntax/meaning.stet).
+  claim every at: Point { result.equals(tree, at) }
+
+  // So a caller who works out both never gets two different numbers.
+  claim every at: Values {
+    if evaluate(tree, at) returns direct and result.evaluate(at) returns closed {
+      closed.value() == direct.value()
+    }
+  }
+
+  formula.close(tree, limits)
+}
 
 // Makes Values from ordinary Ints, as in `values([("n", 10), ("m", 4)])`.
 pub fn values(pairs: [(Str, Int)]) -> Values {
@@ -66,5 +79,9 @@ pub fn values(pairs: [(Str, Int)]) -> Values {
 
 // Works out a tree directly, so its sums take a step for each of their terms.
 pub fn evaluate(tree: Expr, at: Values) -> Fraction fails EvaluationError {
+  claim if succeeds {
+    has_value(tree, :given(at)) and result.value() == meaning(tree, :given(at))
+  }
+
   evaluator.evaluate(tree, at)
 }

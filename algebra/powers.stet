@@ -4,7 +4,7 @@ part proofs/powers
 
 import big { Integer }
 import ../syntax/expr { Expr }
-import ../syntax/meaning { meaning }
+import ../syntax/meaning { has_power, meaning }
 import ./fraction { Fraction, PowerError }
 import ./limits { Limits }
 import ./monomial { Atom, Factor, Monomial, WholeExpr, all_defined, one_more, product_at, take_out }
@@ -12,10 +12,6 @@ import ./point { Point }
 import ./ratio { Ratio, exactly }
 import ./terms { Terms, term_at, total_at }
 import ./totals
-
-pub spec fn has_power(base: Ratio, exponent: Ratio) -> Bool {
-  exponent.is_whole() and (base != exactly(0) or exponent.floor() >= 0)
-}
 
 // Whether `power` is base^exponent, if that has a value.
 pub spec fn is_power(power: Terms, base: Terms, exponent: Terms, point: Point) -> Bool {

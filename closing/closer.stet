@@ -3,69 +3,168 @@
 // One rule keeps a formula from failing where its sum doesn't, say by dividing by zero: a piece
 // only holds where the original tree would have worked out every atom in it.
 
+part proofs/closer
+
 import ../algebra/affine { floor_of, terms_of_quotient }
 import ../algebra/limits { Limits }
+import ../algebra/point { Point }
 import ../algebra/powers { raise }
+import ../algebra/ratio { Ratio, exactly }
+import ../algebra/rounding
 import ../algebra/summation { Obstacle }
 import ../algebra/terms { Terms }
-import ../regions/cases { cases_of }
-import ../regions/condition { Condition }
-import ../regions/pieces { Piecewise }
+import ../regions/cases { cases_of, count_holding }
+import ../regions/condition { Condition, all_hold }
+import ../regions/pieces { Piece, Piecewise }
 import ../syntax/expr { Expr }
+import ../syntax/meaning {
+  all_have_values, each_term, has_power, has_terms, has_value, meaning, product_of, sum_of,
+  total_of,
+}
 import ./one_sum { close_sum }
+import ./run { Run, is_sum_of }
 
 // `obstacles` says why each sum that has been left in place couldn't be closed.
 pub data Closer { limits: Limits, obstacles: Map<Expr, Obstacle> = Map() }
 
 pub fn Closer.close(edit self, expr: Expr) -> Piecewise {
-  limits = @limits
+  claim every point: Point { stands_for(result, expr, point) }
+
   match expr {
     :number(number) => Piecewise.everywhere(Terms.constant(number))
     :variable(name) => Piecewise.everywhere(Terms.of_atom(:variable(name)))
-    :add(terms) => {
-      var total = Piecewise {}
-      for term in terms { total.add_where([], @close(term)) }
-      total
-    }
-    :multiply(factors) => {
-      var product = Piecewise.everywhere(Terms.one())
-      for factor in factors { product = product.mul(@close(factor)) }
-      product
-    }
-    :power(base, exponent) =>
-      by_cases(@close(base), @close(exponent), (b, e) => raised(b, e, limits))
+    :add(terms) => @close_total(terms)
+    :multiply(factors) => @close_product(factors)
+    :power(base, exponent) => @by_cases(@close(base), @close(exponent), :raise)
     :floor(inner) => rounded_down(@close(inner))
     :if_at_most(low, high, body) => {
-      closed = @close(body)
-      by_cases(@close(low), @close(high), (l, h) => only_if_at_most(l, h, closed))
+      operation = Operation.only_if(@close(body))
+      @by_cases(@close(low), @close(high), operation)
     }
     :sum(counter, low, high, body) => {
       closed = @close(body)
-      lows = @close(low)
-      highs = @close(high)
-      by_cases(lows, highs, (l, h) => close_sum(counter, l, h, closed, limits, edit @obstacles))
+      proof sums_body(counter, low, high, body, closed)
+      operation = Operation.sum(counter, closed)
+      @by_cases(@close(low), @close(high), operation)
     }
   }
 }
 
-// Applies an operation that doesn't distribute over pieces, to each case of its two operands.
-fn by_cases(
+// Whether the pieces have the expression's value, if it has one.
+pub spec fn stands_for(piecewise: Piecewise, expr: Expr, point: Point) -> Bool {
+  not has_value(expr, point) or piecewise.equals(meaning(expr, point), point)
+}
+
+fn Closer.close_total(edit self, terms: [Expr]) -> Piecewise {
+  claim every point: Point {
+    if all_have_values(terms, point) { result.equals(total_of(terms, point), point) }
+  }
+
+  var total = Piecewise {}
+  for done, term in terms {
+    invariant every point: Point {
+      if all_have_values(terms[..done], point) {
+        total.equals(total_of(terms[..done], point), point)
+      }
+    }
+
+    total.add_where([], @close(term))
+  }
+
+  total
+}
+
+fn Closer.close_product(edit self, factors: [Expr]) -> Piecewise {
+  claim every point: Point {
+    if all_have_values(factors, point) { result.equals(product_of(factors, point), point) }
+  }
+
+  var product = Piecewise.everywhere(Terms.one())
+  for done, factor in factors {
+    invariant every point: Point {
+      if all_have_values(factors[..done], point) {
+        product.equals(product_of(factors[..done], point), point)
+      }
+    }
+
+    product = product.mul(@close(factor))
+  }
+
+  product
+}
+
+// What to do with a base and an exponent, or with two bounds. None of these distributes over
+// pieces.
+type Operation = raise | only_if(Piecewise) | sum(Text, Piecewise)
+
+// Applies an operation to each case of its two operands.
+fn Closer.by_cases(
+  edit self,
   first: Piecewise,
   second: Piecewise,
-  apply: fn(Terms, Terms) -> Piecewise,
+  operation: Operation,
 ) -> Piecewise {
+  spec wanted = Wanted { first, second, operation }
+  claim every point: Point {
+    if wanted.is_defined(point) { result.equals(wanted.at(point), point) }
+  }
+
   var combined = Piecewise {}
-  second_cases = cases_of(second.pieces)
-  for left in cases_of(first.pieces) {
-    for right in second_cases {
-      combined.add_where(left.conditions + right.conditions, apply(left.value, right.value))
+  (lefts, rights) = (cases_of(first.pieces), cases_of(second.pieces))
+  for row, left in lefts {
+    invariant every point: Point {
+      if wanted.is_defined(point) {
+        combined.equals(wanted.if_found(count_holding(lefts[..row], point) > 0, point), point)
+      }
+    }
+
+    for column, right in rights {
+      invariant every point: Point {
+        is_found = count_holding(lefts[..row], point) > 0
+          or (all_hold(left.conditions, point) and count_holding(rights[..column], point) > 0)
+        if wanted.is_defined(point) { combined.equals(wanted.if_found(is_found, point), point) }
+      }
+
+      proof {
+        only_one(lefts, row)
+        only_one(rights, column)
+      }
+
+      combined.add_where(
+        copy left.conditions + right.conditions,
+        @apply(operation, left.value, right.value),
+      )
     }
   }
 
   combined
 }
 
+fn Closer.apply(edit self, operation: Operation, a: Terms, b: Terms) -> Piecewise {
+  claim every point: Point {
+    (x, y) = (a.at(point), b.at(point))
+    if a.is_defined(point) and b.is_defined(point) and operation.is_defined(x, y, point) {
+      result.equals(operation.at(x, y, point), point)
+    }
+  }
+
+  match operation {
+    :raise => raised(a, b, @limits)
+    :only_if(body) => only_if_at_most(a, b, body)
+    :sum(counter, body) => close_sum(counter, a, b, body, @limits, edit @obstacles)
+  }
+}
+
 fn raised(base: Terms, exponent: Terms, limits: Limits) -> Piecewise {
+  claim every point: Point {
+    (x, y) = (base.at(point), exponent.at(point))
+    if base.is_defined(point) and exponent.is_defined(point) and has_power(x, y) {
+      result.equals(x.power(y.floor()), point)
+    }
+  } by {
+    if exponent.at(point).floor() > 0 { ratio.power_of_zero(exponent.at(point).floor()) }
+  }
+
   is_ratio_zero =
     base.is_zero() and exponent.to_constant() is none and floor_of(exponent) is not none
   if not is_ratio_zero { return Piecewise.everywhere(raise(base, exponent, limits)) }
@@ -76,23 +175,53 @@ fn raised(base: Terms, exponent: Terms, limits: Limits) -> Piecewise {
 }
 
 fn rounded_down(piecewise: Piecewise) -> Piecewise {
+  claim every point: Point {
+    if piecewise.is_defined(point) { result.equals(exactly(piecewise.at(point).floor()), point) }
+  }
+
   var rounded = Piecewise {}
-  for case in cases_of(piecewise.pieces) {
-    value = match floor_of(case.value) {
-      some(quotient) => terms_of_quotient(quotient)
-      none => Terms.of_atom(:other(:floor(case.value.to_expr())))
+  cases = cases_of(piecewise.pieces)
+  for done, case in cases {
+    invariant every point: Point {
+      wanted = if count_holding(cases[..done], point) > 0 { piecewise.at(point).floor() } else { 0 }
+      if piecewise.is_defined(point) { rounded.equals(exactly(wanted), point) }
     }
 
-    rounded.add_piece(case.conditions, value)
+    proof only_one(cases, done)
+    rounded.add_piece(case.conditions, floor_terms(case.value))
   }
 
   rounded
 }
 
+fn floor_terms(terms: Terms) -> Terms {
+  claim every point: Point {
+    if terms.is_defined(point) { result.equals(exactly(terms.at(point).floor()), point) }
+  }
+
+  match floor_of(terms) {
+    some(quotient) => terms_of_quotient(quotient)
+    none => Terms.of_atom(:other(terms.to_expr().rounded_down()))
+  }
+}
+
 fn only_if_at_most(low: Terms, high: Terms, body: Piecewise) -> Piecewise {
+  claim every point: Point {
+    holds = low.at(point).is_at_most(high.at(point))
+    if low.is_defined(point) and high.is_defined(point) and (not holds or body.is_defined(point)) {
+      result.equals(if holds { body.at(point) } else { exactly(0) }, point)
+    }
+  } by {
+    ratio.sign_of_floor(high.at(point).minus(low.at(point)))
+  }
+
   slack = floor_of(high.sub(low)) else {
-    expr = Expr.if_at_most(low.to_expr(), high.to_expr(), body.to_expr())
+    expr = Expr.only_if(low.to_expr(), high.to_expr(), body.to_expr())
     return Piecewise.everywhere(Terms.of_atom(:other(expr)))
+  }
+
+  prove every point: Point { (slack.numerator.at(point) >= 0) == (slack.at(point) >= 0) } by {
+    rounding.fits_under(0, slack.numerator.at(point), slack.divisor.value())
   }
 
   var limited = Piecewise {}

@@ -2,15 +2,15 @@
 
 import ../algebra/fraction { Fraction }
 import ../algebra/limits { Limits }
-import ../algebra/summation { Obstacle }
 import ../algebra/point { Point, value_of }
+import ../algebra/summation { Obstacle }
 import ../algebra/whole { Values }
-import ../regions/cases { cases_of }
+import ../regions/cases { all_give, cases_of }
 import ../regions/condition { Condition, all_hold }
 import ../regions/thin { merge_thin_cases }
 import ../syntax/evaluate { EvaluationError, evaluate, require_values }
 import ../syntax/expr { Expr }
-import ../syntax/meaning { meaning }
+import ../syntax/meaning { has_value, meaning }
 import ./closer { Closer }
 
 // The formula is `value` wherever all the conditions hold.
@@ -46,10 +46,23 @@ Formula is Shown {
   fn text(self) -> Text { @cases.map(case => "{case}").join("\n") }
 }
 
+// Whether each case that applies has the tree's value, if the tree has one.
+pub spec fn Formula.equals(self, tree: Expr, point: Point) -> Bool {
+  not has_value(tree, point) or every case in @cases {
+    if all_hold(case.conditions, point) { meaning(case.value, point) == meaning(tree, point) }
+  }
+}
+
 pub fn close(tree: Expr, limits: Limits) -> Formula {
+  claim every point: Point { result.equals(tree, point) }
+
   var closer = Closer { limits }, open_sums = List<OpenSum>()
   var pieces = merge_thin_cases(cases_of(closer.close(tree).pieces), limits)
   pieces.sort_by(piece => piece.value.is_zero())
+  prove every point: Point {
+    if has_value(tree, point) { all_give(pieces, meaning(tree, point), point) }
+  }
+
   cases = pieces.map(piece => Case { conditions: piece.conditions, value: piece.value.to_expr() })
   for case in cases { find_open_sums(case.value, closer.obstacles, edit open_sums) }
   Formula { parameters: tree.parameters(), cases, open_sums }

@@ -6,7 +6,9 @@ import ../algebra/point { Point }
 import ../algebra/ratio { exactly }
 import ../algebra/whole { Values }
 import ./expr { Expr }
-import ./meaning { meaning, product_of, sum_of, total_of }
+import ./meaning {
+  all_have_values, has_power, has_terms, has_value, meaning, product_of, sum_of, total_of,
+}
 
 // A number of this many bits fills half a gigabyte. Without a limit, a power such as 2^(10^18)
 // would end the program when its memory ran out.
@@ -31,7 +33,9 @@ EvaluationError is Shown {
 
 // Every parameter needs a value, even one that's only in the body of an empty sum.
 pub fn evaluate(expr: Expr, values: Values) -> Fraction fails EvaluationError {
-  claim if succeeds { result.value() == meaning(expr, :given(values)) }
+  claim if succeeds {
+    has_value(expr, :given(values)) and result.value() == meaning(expr, :given(values))
+  }
 
   require_values(expr.parameters(), values)
   var scope = copy values
@@ -55,7 +59,9 @@ spec fn are_same(a: Values, b: Values) -> Bool {
 fn value_of(expr: Expr, edit scope: Values) -> Fraction fails EvaluationError {
   claim if succeeds { are_same(scope, old scope) }
   claim every at: Point {
-    if succeeds and agrees(old scope, at) { result.value() == meaning(expr, at) }
+    if succeeds and agrees(old scope, at) {
+      has_value(expr, at) and result.value() == meaning(expr, at)
+    }
   }
 
   match expr {
@@ -66,7 +72,9 @@ fn value_of(expr: Expr, edit scope: Values) -> Fraction fails EvaluationError {
       for done, term in terms {
         invariant are_same(scope, old scope)
         invariant every at: Point {
-          if agrees(old scope, at) { total.value() == total_of(terms[..done], at) }
+          if agrees(old scope, at) {
+            all_have_values(terms[..done], at) and total.value() == total_of(terms[..done], at)
+          }
         }
 
         total = total.add(value_of(term, edit scope))
@@ -79,7 +87,10 @@ fn value_of(expr: Expr, edit scope: Values) -> Fraction fails EvaluationError {
       for done, factor in factors {
         invariant are_same(scope, old scope)
         invariant every at: Point {
-          if agrees(old scope, at) { product.value() == product_of(factors[..done], at) }
+          if agrees(old scope, at) {
+            all_have_values(factors[..done], at)
+              and product.value() == product_of(factors[..done], at)
+          }
         }
 
         product = product.mul(value_of(factor, edit scope))
@@ -102,6 +113,7 @@ fn value_of(expr: Expr, edit scope: Values) -> Fraction fails EvaluationError {
 }
 
 fn power(base: Fraction, exponent: Fraction) -> Fraction fails EvaluationError {
+  claim if succeeds { has_power(base.value(), exponent.value()) }
   claim if succeeds {
     result.value() == base.value().power(exponent.value().floor())
   }
@@ -120,7 +132,8 @@ fn add_up(counter: Str, first: Integer, last: Integer, body: Expr, edit scope: V
   claim if succeeds { are_same(scope, old scope) }
   claim every at: Point {
     if succeeds and agrees(old scope, at) {
-      result.value() == sum_of(body, counter, first.value(), last.value(), at)
+      has_terms(body, counter, first.value(), last.value(), at)
+        and result.value() == sum_of(body, counter, first.value(), last.value(), at)
     }
   }
 
@@ -131,7 +144,8 @@ fn add_up(counter: Str, first: Integer, last: Integer, body: Expr, edit scope: V
     invariant next.value() >= first.value() and next.value() <= max(first.value(), last.value() + 1)
     invariant every at: Point {
       if agrees(old scope, at) {
-        total.value() == sum_of(body, counter, first.value(), next.value() - 1, at)
+        has_terms(body, counter, first.value(), next.value() - 1, at)
+          and total.value() == sum_of(body, counter, first.value(), next.value() - 1, at)
       }
     }
 

@@ -90,6 +90,14 @@ pub fn Expr.summed(counter: Str, take low: Expr, take high: Expr, take body: Exp
   :sum(counter, low, high, body)
 }
 
+pub fn Expr.rounded_down(take self) -> Expr {
+  claim every point: Point {
+    meaning(result, point) == exactly(meaning(old self, point).floor())
+  }
+
+  :floor(self)
+}
+
 pub fn Expr.negated(take self) -> Expr {
   claim every point: Point { meaning(result, point) == meaning(old self, point).neg() }
 

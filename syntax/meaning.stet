@@ -49,6 +49,58 @@ pub spec fn sum_of(body: Expr, counter: Str, first: Int, last: Int, point: Point
   sum_of(body, counter, first, last - 1, point).plus(meaning(body, point.set(counter, last)))
 }
 
+// Whether working it out term by term never divides by zero or meets a fractional exponent.
+pub spec fn has_value(expr: Expr, point: Point) -> Bool {
+  opaque
+
+  decreases (size_of(expr), 0)
+
+  match expr {
+    :number(_) | :variable(_) => true
+    :add(items) | :multiply(items) => all_have_values(items, point)
+    :power(base, exponent) => has_value(base, point)
+      and has_value(exponent, point)
+      and has_power(meaning(base, point), meaning(exponent, point))
+    :floor(inner) => has_value(inner, point)
+    :if_at_most(low, high, body) => has_value(low, point)
+      and has_value(high, point)
+      and (not meaning(low, point).is_at_most(meaning(high, point)) or has_value(body, point))
+    :sum(counter, low, high, body) => {
+      (first, last) = (-meaning(low, point).neg().floor(), meaning(high, point).floor())
+      has_value(low, point)
+        and has_value(high, point)
+        and has_terms(body, counter, first, last, point)
+    }
+  }
+}
+
+pub spec fn has_power(base: Ratio, exponent: Ratio) -> Bool {
+  exponent.is_whole() and (base != exactly(0) or exponent.floor() >= 0)
+}
+
+pub spec fn all_have_values(items: [Expr], point: Point) -> Bool {
+  decreases (size_of_all(items), 0)
+
+  last = items.last() else return true
+  all_have_values(items[..items.size - 1], point) and has_value(last, point)
+}
+
+pub spec fn has_terms(body: Expr, counter: Str, first: Int, last: Int, point: Point) -> Bool {
+  decreases (size_of(body), max(last - first + 2, 1))
+
+  last < first
+    or (has_terms(body, counter, first, last - 1, point)
+      and has_value(body, point.set(counter, last)))
+}
+
+pub proof fn each_term(body: Expr, counter: Str, first: Int, last: Int, point: Point) {
+  require has_terms(body, counter, first, last, point)
+  decreases last - first + 1
+  claim every i in first..=last { has_value(body, point.set(counter, i)) }
+
+  if last >= first { each_term(body, counter, first, last - 1, point) }
+}
+
 // Whether the name appears, other than as the counter of a sum around it.
 pub spec fn is_free(name: Str, expr: Expr) -> Bool {
   match expr {

@@ -241,3 +241,9 @@ pub proof fn whole_power(a: Int, n: Int) {
   power_of_one(n)
   own_parts(exactly(a.power(n)))
 }
+
+pub proof fn sign_of_floor(a: Ratio) {
+  claim (a.floor() >= 0) == (a.top >= 0)
+
+  rounding.fits_under(0, a.top, a.bottom)
+}

@@ -1,0 +1,67 @@
+part of closer
+
+spec fn Operation.is_defined(self, x: Ratio, y: Ratio, point: Point) -> Bool {
+  match self {
+    :raise => has_power(x, y)
+    :only_if(body) => not x.is_at_most(y) or body.is_defined(point)
+    :sum(counter, body) => Run.between(counter, x, y, point).is_defined(body.pieces)
+  }
+}
+
+spec fn Operation.at(self, x: Ratio, y: Ratio, point: Point) -> Ratio {
+  match self {
+    :raise => x.power(y.floor())
+    :only_if(body) => if x.is_at_most(y) { body.at(point) } else { exactly(0) }
+    :sum(counter, body) => Run.between(counter, x, y, point).total(body.pieces)
+  }
+}
+
+// An operation, applied to two piecewise values.
+spec data Wanted { first: Piecewise, second: Piecewise, operation: Operation }
+
+spec fn Wanted.is_defined(self, point: Point) -> Bool {
+  @first.is_defined(point)
+    and @second.is_defined(point)
+    and @operation.is_defined(@first.at(point), @second.at(point), point)
+}
+
+spec fn Wanted.at(self, point: Point) -> Ratio {
+  @operation.at(@first.at(point), @second.at(point), point)
+}
+
+spec fn Wanted.if_found(self, is_found: Bool, point: Point) -> Ratio {
+  if is_found { @at(point) } else { exactly(0) }
+}
+
+proof fn only_one(cases: [Piece], at: Int) {
+  require 0 <= at < cases.size, every point: Point { count_holding(cases, point) == 1 }
+  claim every point: Point {
+    if all_hold(cases[at].conditions, point) {
+      count_holding(cases[..at], point) == 0 and count_holding(cases[..at + 1], point) == 1
+    } else {
+      count_holding(cases[..at + 1], point) == count_holding(cases[..at], point)
+    }
+  }
+}
+
+proof fn sums_body(counter: Str, low: Expr, high: Expr, body: Expr, closed: Piecewise) {
+  require every point: Point { stands_for(closed, body, point) }
+  claim every point: Point {
+    (first, last) = (-meaning(low, point).neg().floor(), meaning(high, point).floor())
+    run = Run.between(counter, meaning(low, point), meaning(high, point), point)
+    if has_terms(body, counter, first, last, point) {
+      run.is_defined(closed.pieces)
+        and run.total(closed.pieces) == sum_of(body, counter, first, last, point)
+    }
+  } by {
+    (first, last) = (-meaning(low, point).neg().floor(), meaning(high, point).floor())
+    if has_terms(body, counter, first, last, point) {
+      each_term(body, counter, first, last, point)
+      is_sum_of(
+        Run.between(counter, meaning(low, point), meaning(high, point), point),
+        closed.pieces,
+        body,
+      )
+    }
+  }
+}
