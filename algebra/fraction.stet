@@ -114,7 +114,7 @@ pub fn Fraction.is_whole(self) -> Bool { is_one(@denominator) }
 // Returns none if the fraction isn't a whole number.
 pub fn Fraction.to_integer(self) -> Integer? {
   claim if result is some(n) { @value() == exactly(n.value()) }
-  claim if is_gcd_right() and @value().bottom == 1 { result is not none } by { own_parts(self) }
+  claim if is_gcd_right() and @value().is_whole() { result is not none } by { own_parts(self) }
 
   if @is_whole() { @numerator } else { none }
 }

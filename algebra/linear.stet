@@ -3,7 +3,7 @@
 import big { Integer }
 import ../syntax/evaluate { EvaluationError }
 import ../syntax/expr { Expr }
-import ../syntax/meaning { meaning, one_more_expr, total_of }
+import ../syntax/meaning { all_have_values, has_value, meaning, one_more_expr, total_of }
 import ./point { Point, are_alike, value_of }
 import ./ratio { exactly }
 import ./whole { Values, divide_down, divide_exactly, gcd, is_one, whole }
@@ -193,6 +193,7 @@ pub fn divided_down(linear: Linear, factor: Integer) -> Linear {
 }
 
 pub fn Linear.to_expr(self) -> Expr {
+  claim every point: Point { has_value(result, point) }
   claim every point: Point { meaning(result, point) == exactly(@at(point)) }
 
   // Positive terms go first, since n - i reads better than -i + n.
@@ -202,6 +203,8 @@ pub fn Linear.to_expr(self) -> Expr {
     invariant every point: Point {
       total_of(terms, point) == exactly(total(multiples[..done], point))
     }
+
+    invariant every point: Point { all_have_values(terms, point) }
 
     push_whole(edit terms, multiple.to_expr())
   }
@@ -221,10 +224,13 @@ fn push_whole(edit terms: List<Expr>, take term: Expr) {
     ratio.add_wholes(total_of(old terms, point).floor(), meaning(old term, point).floor())
   }
 
+  claim terms == old terms + [old term]
+
   terms.push(term)
 }
 
 fn Multiple.to_expr(self) -> Expr {
+  claim every point: Point { has_value(result, point) }
   claim every point: Point {
     meaning(result, point) == exactly(@coefficient.value() * value_of(@name, point))
   } by {

@@ -4,7 +4,8 @@ part proofs/monomial
 
 import ../syntax/expr { Expr }
 import ../syntax/meaning {
-  meaning, one_more_expr, product_of, product_of_both, product_written, same_meaning, total_of,
+  all_have_values, has_value, meaning, one_more_expr, product_of, product_of_both, product_written,
+  same_meaning, total_of,
 }
 import ./fraction { Fraction }
 import ./point { Point, are_alike, value_of }
@@ -24,10 +25,10 @@ pub type Atom =
   | oversized(Expr)
 
 pub type WholeExpr { pub readonly expr: Expr }
-  claim every point: Point { meaning(@expr, point).is_whole() }
+  claim every point: Point { has_value(@expr, point) and meaning(@expr, point).is_whole() }
 
 pub fn WholeExpr.new(take expr: Expr) -> WholeExpr {
-  proved require every point: Point { meaning(expr, point).is_whole() }
+  proved require every point: Point { has_value(expr, point) and meaning(expr, point).is_whole() }
 
   WholeExpr { expr }
 }
@@ -51,6 +52,10 @@ pub spec fn Atom.at(self, point: Point) -> Ratio {
   }
 }
 
+pub spec fn Atom.is_defined(self, point: Point) -> Bool {
+  if self is :other(expr) | :oversized(expr) { has_value(expr, point) } else { true }
+}
+
 // The factor's value when its atom is x.
 pub spec fn Factor.of(self, x: Ratio) -> Ratio {
   opaque
@@ -65,7 +70,9 @@ pub spec fn Factor.is_defined_for(self, x: Ratio) -> Bool {
   (@degree >= 0 or x != exactly(0)) and (@base.value() == exactly(1) or x.is_whole())
 }
 
-pub spec fn Factor.is_defined(self, point: Point) -> Bool { @is_defined_for(@atom.at(point)) }
+pub spec fn Factor.is_defined(self, point: Point) -> Bool {
+  @atom.is_defined(point) and @is_defined_for(@atom.at(point))
+}
 
 pub spec fn Monomial.at(self, point: Point) -> Ratio { product_at(@factors, point) }
 
@@ -100,7 +107,9 @@ pub fn Atom.mentions(self, name: Str) -> Bool {
   claim if self is :variable(own) { result == (own == name) }
   claim every a: Point {
     every b: Point {
-      if not result and are_alike(a, b, name) { @at(a) == @at(b) }
+      if not result and are_alike(a, b, name) {
+        @at(a) == @at(b) and @is_defined(a) == @is_defined(b)
+      }
     }
   } by {
     if self is :polynomial(WholeExpr { expr }) | :other(expr) | :oversized(expr)
@@ -118,6 +127,10 @@ pub fn Atom.mentions(self, name: Str) -> Bool {
 }
 
 pub fn Atom.to_expr(self) -> Expr {
+  claim every point: Point {
+    if @is_defined(point) { has_value(result, point) }
+  }
+
   claim every point: Point { meaning(result, point) == @at(point) }
 
   match self {
@@ -172,7 +185,8 @@ pub fn Monomial.has_exponential(self) -> Bool { @factors.any(factor => not facto
 
 pub fn Monomial.of(take atom: Atom) -> Monomial {
   claim every point: Point {
-    result.is_defined(point) and result.at(point) == (old atom).at(point)
+    result.is_defined(point) == (old atom).is_defined(point)
+      and result.at(point) == (old atom).at(point)
   }
 
   Monomial { factors: [Factor { atom, degree: 1 }] }
@@ -186,7 +200,10 @@ pub fn Monomial.degree(self) -> Int { @factors.sum(factor => factor.degree) }
 pub fn Monomial.whole_atom(self) -> Atom? {
   claim every point: Point {
     if result is some(atom) {
-      @is_defined(point) and @at(point) == atom.at(point) and atom.at(point).is_whole()
+      atom.is_defined(point)
+        and @is_defined(point)
+        and @at(point) == atom.at(point)
+        and atom.at(point).is_whole()
     }
   }
 
@@ -321,6 +338,10 @@ pub fn Monomial.split(self, name: Str) -> (Monomial, Monomial) {
 
 pub fn Monomial.to_expr(self, coefficient: Fraction) -> Expr {
   claim every point: Point {
+    if @is_defined(point) { has_value(result, point) }
+  }
+
+  claim every point: Point {
     if @is_defined(point) {
       meaning(result, point) == coefficient.value().times(@at(point))
     }
@@ -330,9 +351,25 @@ pub fn Monomial.to_expr(self, coefficient: Fraction) -> Expr {
     ratio.regroup_product(coefficient.value(), above, power_part(@factors, -1, point))
   }
 
-  var parts = joined(@powers(1), @exponentials())
-  if parts.is_empty() or not coefficient.is_one() { parts = joined([:number(coefficient)], parts) }
-  Expr.product(joined(parts, @powers(-1)))
+  above = scaled(joined(@powers(1), @exponentials()), coefficient)
+  Expr.product(joined(above, @powers(-1)))
+}
+
+// Puts the coefficient in front, unless it's 1 and there's something else to write.
+fn scaled(take parts: List<Expr>, coefficient: Fraction) -> List<Expr> {
+  claim every point: Point {
+    all_have_values(result, point) == all_have_values(old parts, point)
+  }
+
+  claim every point: Point {
+    product_of(result, point) == coefficient.value().times(product_of(old parts, point))
+  }
+
+  if coefficient.is_one() and not parts.is_empty() {
+    parts
+  } else {
+    joined([:number(coefficient)], parts)
+  }
 }
 
 fn joined(take a: List<Expr>, take b: List<Expr>) -> List<Expr> {
@@ -340,6 +377,11 @@ fn joined(take a: List<Expr>, take b: List<Expr>) -> List<Expr> {
     product_of(result, point) == product_of(old a, point).times(product_of(old b, point))
   } by {
     product_of_both(old a, old b, point)
+  }
+
+  claim every point: Point {
+    all_have_values(result, point)
+      == (all_have_values(old a, point) and all_have_values(old b, point))
   }
 
   a + b
@@ -350,7 +392,8 @@ fn Monomial.powers(self, sign: Int) -> List<Expr> {
   proved require sign == 1 or sign == -1
   claim every point: Point {
     if @is_defined(point) {
-      product_of(result, point) == power_part(@factors, sign, point)
+      all_have_values(result, point)
+        and product_of(result, point) == power_part(@factors, sign, point)
     }
   }
 
@@ -358,7 +401,8 @@ fn Monomial.powers(self, sign: Int) -> List<Expr> {
   for done, factor in @factors {
     invariant every point: Point {
       if @is_defined(point) {
-        product_of(powers, point) == power_part(@factors[..done], sign, point)
+        all_have_values(powers, point)
+          and product_of(powers, point) == power_part(@factors[..done], sign, point)
       }
     }
 
@@ -370,6 +414,14 @@ fn Monomial.powers(self, sign: Int) -> List<Expr> {
 
 fn power_of(factor: Factor) -> Expr {
   claim every point: Point {
+    if factor.is_defined(point) { has_value(result, point) }
+  } by {
+    if factor.degree < 0 and factor.is_defined(point) {
+      ratio.power_is_nonzero(factor.atom.at(point), -factor.degree)
+    }
+  }
+
+  claim every point: Point {
     if factor.is_defined(point) {
       meaning(result, point) == factor.atom.at(point).power(factor.degree)
     }
@@ -380,7 +432,7 @@ fn power_of(factor: Factor) -> Expr {
   }
 
   (atom, degree) = (factor.atom.to_expr(), factor.degree.abs())
-  power: Expr = if degree == 1 { atom } else { :power(atom, Expr.from_int(degree)) }
+  power = if degree == 1 { atom } else { atom.to_the(Expr.from_int(degree)) }
   if factor.degree < 0 { power.reciprocal() } else { power }
 }
 
@@ -391,7 +443,10 @@ type Exponents = Map<Fraction, List<Expr>>
 // 2^n * (1/2)^m, and can be worked out even when n and m are huge.
 fn Monomial.exponentials(self) -> List<Expr> {
   claim every point: Point {
-    if @is_defined(point) { product_of(result, point) == geometric_part(@factors, point) }
+    if @is_defined(point) {
+      all_have_values(result, point)
+        and product_of(result, point) == geometric_part(@factors, point)
+    }
   }
 
   var exponents = Exponents()
@@ -419,15 +474,19 @@ fn Monomial.exponentials(self) -> List<Expr> {
 }
 
 fn gathered_expr(entry: MapEntry<Fraction, List<Expr>>) -> Expr {
+  claim every point: Point {
+    if is_sound(entry, point) { has_value(result, point) }
+  }
+
   claim every point: Point { meaning(result, point) == gathered_at(entry, point) }
 
-  :power(:number(entry.key), Expr.total(entry.value))
+  Expr.number(entry.key).to_the(Expr.total(entry.value))
 }
 
 fn gather(edit exponents: Exponents, factor: Factor) {
   claim every point: Point {
     was = (old exponents).entry_list()
-    if are_whole(was, point) and factor.is_defined(point) {
+    if are_sound(was, point) and factor.is_defined(point) {
       multiplies_to(
         exponents.entry_list(),
         all_gathered(was, point).times(exponential_at(factor, point)),
@@ -450,7 +509,10 @@ fn add_exponent(edit exponents: Exponents, base: Fraction, term: Expr) {
   claim every point: Point {
     x = meaning(term, point)
     was = (old exponents).entry_list()
-    if are_whole(was, point) and x.is_whole() and base.value() != exactly(0) {
+    if are_sound(was, point)
+        and has_value(term, point)
+        and x.is_whole()
+        and base.value() != exactly(0) {
       multiplies_to(
         exponents.entry_list(),
         all_gathered(was, point).times(base.value().power(x.floor())),

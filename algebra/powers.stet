@@ -186,7 +186,9 @@ fn linear_exponential(
 fn geometric(base: Fraction, atom: Atom) -> Terms {
   claim every point: Point {
     x = atom.at(point)
-    if x.is_whole() { result.equals(base.value().power(x.floor()), point) }
+    if atom.is_defined(point) and x.is_whole() {
+      result.equals(base.value().power(x.floor()), point)
+    }
   }
 
   if base.is_one() { return Terms.one() }

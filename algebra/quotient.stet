@@ -2,11 +2,11 @@
 
 import big { Integer }
 import ../syntax/expr { Expr }
-import ../syntax/meaning { meaning, product_of }
+import ../syntax/meaning { has_value, meaning, product_of }
 import ./linear { Linear, divided_down }
+import ./point { Point, value_of }
 import ./ratio { exactly }
 import ./rounding
-import ./point { Point, value_of }
 import ./whole { Values, divide_exactly, is_one, whole }
 
 pub type Quotient { pub readonly numerator: Linear, pub readonly divisor: Integer }
@@ -75,10 +75,11 @@ pub fn Quotient.shifted_and_divided(self, offset: Linear, divisor: Integer) -> Q
 }
 
 pub fn Quotient.to_expr(self) -> Expr {
+  claim every point: Point { has_value(result, point) }
   claim every point: Point { meaning(result, point) == exactly(@at(point)) } by {
     ratio.divide_wholes(@numerator.at(point), @divisor.value())
     ratio.floor_of_fraction(@numerator.at(point), @divisor.value())
   }
 
-  :floor(@numerator.to_expr().times(Expr.from_integer(@divisor).reciprocal()))
+  @numerator.to_expr().times(Expr.from_integer(@divisor).reciprocal()).rounded_down()
 }

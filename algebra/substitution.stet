@@ -3,7 +3,7 @@
 import ./affine { terms_of_linear, terms_of_quotient }
 import ./limits { Limits }
 import ./linear { Linear }
-import ./monomial { Factor, Monomial, product_at }
+import ./monomial { Atom, Factor, Monomial, product_at }
 import ./point { Point, are_alike, value_of }
 import ./powers { exponential }
 import ./quotient { Quotient }
@@ -59,25 +59,40 @@ fn substitute_in(monomial: Monomial, name: Str, replacement: Linear, limits: Lim
       }
     }
 
-    value = match factor.atom {
-      :variable(_) => terms_of_linear(replacement)
-      :rounded(quotient) => {
-        (slope, offset) = quotient.numerator.split(name)
-        terms_of_quotient(Quotient(replacement.times(slope).add(offset), quotient.divisor))
-      }
-      else => panic("the terms are plain")
-    }
-
-    prove every point: Point {
-      every moved: Point {
-        if is_moved(point, moved, name, replacement) { value.equals(factor.atom.at(moved), point) }
-      }
-    }
-
+    value = replaced_atom(factor.atom, name, replacement)
     product = product.mul(factor_at(factor, value, limits))
   }
 
   product
+}
+
+fn replaced_atom(atom: Atom, name: Str, replacement: Linear) -> Terms {
+  proved require if atom is :variable(own) { own == name }
+  claim every point: Point {
+    every moved: Point {
+      if is_moved(point, moved, name, replacement) {
+        result.equals(atom.at(moved), point) and atom.at(moved).is_whole()
+      }
+    }
+  }
+
+  match atom {
+    :variable(_) => terms_of_linear(replacement)
+    :rounded(quotient) => {
+      (slope, offset) = quotient.numerator.split(name)
+      numerator = replacement.times(slope).add(offset)
+      prove every point: Point {
+        every moved: Point {
+          if is_moved(point, moved, name, replacement) {
+            numerator.at(point) == quotient.numerator.at(moved)
+          }
+        }
+      }
+
+      terms_of_quotient(Quotient(numerator, quotient.divisor))
+    }
+    else => panic("the terms are plain")
+  }
 }
 
 // A factor with `value` in place of its atom.

@@ -3,7 +3,7 @@
 part proofs/terms
 
 import ../syntax/expr { Expr }
-import ../syntax/meaning { meaning, total_of, total_written }
+import ../syntax/meaning { all_have_values, has_value, meaning, total_of, total_written }
 import ./fraction { Fraction }
 import ./monomial { Atom, Factor, Monomial }
 import ./point { Point, are_alike }
@@ -73,7 +73,9 @@ pub fn Terms.one() -> Terms {
 }
 
 pub fn Terms.of_atom(take atom: Atom) -> Terms {
-  claim every point: Point { result.equals((old atom).at(point), point) }
+  claim every point: Point {
+    if (old atom).is_defined(point) { result.equals((old atom).at(point), point) }
+  }
 
   Terms.single(Monomial.of(atom), Fraction.from_int(1))
 }
@@ -391,6 +393,10 @@ pub spec fn are_defined(groups: [MapEntry<Monomial, Terms>], outer: Point, inner
 
 // Writes the terms that grow fastest first, and within a degree, the positive ones.
 pub fn Terms.to_expr(self) -> Expr {
+  claim every point: Point {
+    if @is_defined(point) { has_value(result, point) }
+  }
+
   claim every point: Point {
     if @is_defined(point) { meaning(result, point) == @at(point) }
   }

@@ -4,7 +4,7 @@ import ../algebra/fraction { Fraction }
 import ../algebra/limits { Limits }
 import ../algebra/point { Point, value_of }
 import ../algebra/summation { Obstacle }
-import ../algebra/whole { Values }
+import ../algebra/whole { Values, is_gcd_right }
 import ../regions/cases { all_give, cases_of }
 import ../regions/condition { Condition, all_hold }
 import ../regions/thin { merge_thin_cases }
@@ -49,7 +49,9 @@ Formula is Shown {
 // Whether each case that applies has the tree's value, if the tree has one.
 pub spec fn Formula.equals(self, tree: Expr, point: Point) -> Bool {
   not has_value(tree, point) or every case in @cases {
-    if all_hold(case.conditions, point) { meaning(case.value, point) == meaning(tree, point) }
+    if all_hold(case.conditions, point) {
+      has_value(case.value, point) and meaning(case.value, point) == meaning(tree, point)
+    }
   }
 }
 
@@ -82,6 +84,8 @@ pub fn Formula.is_closed(self) -> Bool { @open_sums.is_empty() }
 
 // Returns the one case that applies. Every parameter needs a value.
 pub fn Formula.case_for(self, values: Values) -> Case fails EvaluationError {
+  claim if fails { fails :missing_value(_) }
+
   claim if succeeds {
     @cases.has(result) and all_hold(result.conditions, :given(values))
   }
@@ -101,6 +105,12 @@ pub fn Formula.case_for(self, values: Values) -> Case fails EvaluationError {
 
 // Takes no step for each term of a sum, unless that sum was left in place.
 pub fn Formula.evaluate(self, values: Values) -> Fraction fails EvaluationError {
+  claim every tree: Expr {
+    if is_gcd_right() and @equals(tree, :given(values)) and has_value(tree, :given(values)) {
+      not (fails :division_by_zero or fails :fractional_exponent)
+    }
+  }
+
   claim if succeeds {
     result.value() == meaning(@case_for(values).value, :given(values))
   }
@@ -109,6 +119,8 @@ pub fn Formula.evaluate(self, values: Values) -> Fraction fails EvaluationError 
 }
 
 pub fn Case.applies(self, values: Values) -> Bool fails EvaluationError {
+  claim if fails { fails :missing_value(_) }
+
   claim if succeeds { result == all_hold(@conditions, :given(values)) }
 
   for condition in @conditions {

@@ -18,7 +18,7 @@ import ../regions/pieces { Piece, Piecewise, all_defined, one_more, sum_at }
 import ../regions/ranges { Range, count_having, in_order, ranges_of }
 import ../regions/solver { implies }
 import ../syntax/expr { Expr }
-import ../syntax/meaning { meaning, sum_of }
+import ../syntax/meaning { each_term, has_terms, meaning, sum_of }
 import ./run { Run, is_sum_of, no_pieces }
 import ./span { Span }
 
@@ -303,10 +303,13 @@ fn leave(
   prove every point: Point {
     run = Run.between(counter, low.at(point), high.at(point), point)
     if run.is_defined(body.pieces) {
-      sum_of(term, counter, run.before + 1, high.at(point).floor(), point) == run.total(body.pieces)
+      has_terms(term, counter, run.before + 1, high.at(point).floor(), point)
+        and sum_of(term, counter, run.before + 1, high.at(point).floor(), point)
+          == run.total(body.pieces)
     }
   } by {
     run = Run.between(counter, low.at(point), high.at(point), point)
+    each_term(term, counter, run.before + 1, high.at(point).floor(), point)
     if run.is_defined(body.pieces) { is_sum_of(run, body.pieces, term) }
   }
 

@@ -5,7 +5,7 @@ import ../algebra/point { Point, value_of }
 import ../algebra/whole { Values, whole }
 import ../syntax/evaluate { EvaluationError }
 import ../syntax/expr { Expr }
-import ../syntax/meaning { meaning }
+import ../syntax/meaning { has_value, meaning }
 
 // Says that `slack` is zero or more.
 pub type Condition { pub readonly slack: Linear }
@@ -49,6 +49,8 @@ pub fn Condition.is_met(self, values: Values) -> Bool fails EvaluationError {
 
 // Returns `(low, high)`, such that the condition is `low <= high`.
 pub fn Condition.sides(self) -> (Expr, Expr) {
+  claim every point: Point { has_value(result.0, point) and has_value(result.1, point) }
+
   claim every point: Point {
     meaning(result.0, point).is_at_most(meaning(result.1, point)) == @holds(point)
   }

@@ -8,7 +8,7 @@ import ../algebra/ratio { Ratio, exactly }
 import ../algebra/terms { Terms }
 import ../algebra/totals
 import ../syntax/expr { Expr }
-import ../syntax/meaning { meaning, total_of, total_written }
+import ../syntax/meaning { has_value, meaning, total_of, total_written }
 import ./condition { Condition, all_hold }
 import ./solver { is_impossible, without_redundant }
 
@@ -169,6 +169,10 @@ pub fn Piecewise.has_condition_on(self, name: Str) -> Bool {
 
 pub fn Piecewise.to_expr(self) -> Expr {
   claim every point: Point {
+    if @is_defined(point) { has_value(result, point) }
+  }
+
+  claim every point: Point {
     if @is_defined(point) { meaning(result, point) == @at(point) }
   }
 
@@ -184,6 +188,10 @@ pub fn Piecewise.to_expr(self) -> Expr {
 
 fn Piece.to_expr(self) -> Expr {
   claim every point: Point {
+    if @is_defined(point) { has_value(result, point) }
+  }
+
+  claim every point: Point {
     if @is_defined(point) { meaning(result, point) == @at(point) }
   }
 
@@ -193,6 +201,12 @@ fn Piece.to_expr(self) -> Expr {
     invariant every point: Point {
       meaning(expr, point)
         == if all_hold(@conditions[at..], point) { meaning(inner, point) } else { exactly(0) }
+    }
+
+    invariant every point: Point {
+      if has_value(inner, point) or not all_hold(@conditions[at..], point) {
+        has_value(expr, point)
+      }
     }
 
     (low, high) = condition.sides()

@@ -4,10 +4,11 @@ import big { Integer }
 import ../algebra/fraction { Fraction }
 import ../algebra/point { Point }
 import ../algebra/ratio { exactly }
-import ../algebra/whole { Values }
+import ../algebra/whole { Values, is_gcd_right }
 import ./expr { Expr }
 import ./meaning {
-  all_have_values, has_power, has_terms, has_value, meaning, product_of, sum_of, total_of,
+  all_have_values, each_term, has_power, has_terms, has_value, meaning, product_of, sum_of,
+  total_of,
 }
 
 // A number of this many bits fills half a gigabyte. Without a limit, a power such as 2^(10^18)
@@ -33,6 +34,10 @@ EvaluationError is Shown {
 
 // Every parameter needs a value, even one that's only in the body of an empty sum.
 pub fn evaluate(expr: Expr, values: Values) -> Fraction fails EvaluationError {
+  claim if is_gcd_right() and has_value(expr, :given(values)) {
+    not (fails :division_by_zero or fails :fractional_exponent)
+  }
+
   claim if succeeds {
     has_value(expr, :given(values)) and result.value() == meaning(expr, :given(values))
   }
@@ -57,6 +62,12 @@ spec fn are_same(a: Values, b: Values) -> Bool {
 }
 
 fn value_of(expr: Expr, edit scope: Values) -> Fraction fails EvaluationError {
+  claim every at: Point {
+    if is_gcd_right() and agrees(old scope, at) and has_value(expr, at) {
+      not (fails :division_by_zero or fails :fractional_exponent)
+    }
+  }
+
   claim if succeeds { are_same(scope, old scope) }
   claim every at: Point {
     if succeeds and agrees(old scope, at) {
@@ -113,6 +124,10 @@ fn value_of(expr: Expr, edit scope: Values) -> Fraction fails EvaluationError {
 }
 
 fn power(base: Fraction, exponent: Fraction) -> Fraction fails EvaluationError {
+  claim if is_gcd_right() and has_power(base.value(), exponent.value()) {
+    not (fails :division_by_zero or fails :fractional_exponent)
+  }
+
   claim if succeeds { has_power(base.value(), exponent.value()) }
   claim if succeeds {
     result.value() == base.value().power(exponent.value().floor())
@@ -129,6 +144,16 @@ fn power(base: Fraction, exponent: Fraction) -> Fraction fails EvaluationError {
 
 fn add_up(counter: Str, first: Integer, last: Integer, body: Expr, edit scope: Values) -> Fraction
     fails EvaluationError {
+  claim every at: Point {
+    if is_gcd_right()
+        and agrees(old scope, at)
+        and has_terms(body, counter, first.value(), last.value(), at) {
+      not (fails :division_by_zero or fails :fractional_exponent)
+    }
+  } by {
+    each_term(body, counter, first.value(), last.value(), at)
+  }
+
   claim if succeeds { are_same(scope, old scope) }
   claim every at: Point {
     if succeeds and agrees(old scope, at) {

@@ -4,7 +4,9 @@ import big { Integer }
 import ../algebra/fraction { Fraction }
 import ../algebra/point { Point }
 import ../algebra/ratio { exactly }
-import ./meaning { is_free, meaning, product_of, sum_of, total_of }
+import ./meaning {
+  all_have_values, has_power, has_terms, has_value, is_free, meaning, product_of, sum_of, total_of,
+}
 import ./print
 
 // A difference is a sum with a term that's multiplied by -1, and a quotient is a product with a
@@ -28,12 +30,14 @@ Expr is Shown {
 }
 
 pub fn Expr.from_int(n: Int) -> Expr {
+  claim every point: Point { has_value(result, point) }
   claim every point: Point { meaning(result, point) == exactly(n) }
 
   :number(Fraction.from_int(n))
 }
 
 pub fn Expr.from_integer(take n: Integer) -> Expr {
+  claim every point: Point { has_value(result, point) }
   claim every point: Point { meaning(result, point) == exactly((old n).value()) }
 
   :number(Fraction.from_integer(n))
@@ -41,6 +45,10 @@ pub fn Expr.from_integer(take n: Integer) -> Expr {
 
 // The sum of some terms, without a node for it unless there are several.
 pub fn Expr.total(take terms: List<Expr>) -> Expr {
+  claim every point: Point {
+    if all_have_values(old terms, point) { has_value(result, point) }
+  }
+
   claim every point: Point { meaning(result, point) == total_of(old terms, point) }
 
   if terms.size > 1 { :add(terms) } else { terms.pop() else Expr.from_int(0) }
@@ -48,12 +56,20 @@ pub fn Expr.total(take terms: List<Expr>) -> Expr {
 
 // The product of some factors, without a node for it unless there are several.
 pub fn Expr.product(take factors: List<Expr>) -> Expr {
+  claim every point: Point {
+    if all_have_values(old factors, point) { has_value(result, point) }
+  }
+
   claim every point: Point { meaning(result, point) == product_of(old factors, point) }
 
   if factors.size > 1 { :multiply(factors) } else { factors.pop() else Expr.from_int(1) }
 }
 
 pub fn Expr.times(take self, take other: Expr) -> Expr {
+  claim every point: Point {
+    if has_value(old self, point) and has_value(old other, point) { has_value(result, point) }
+  }
+
   claim every point: Point {
     meaning(result, point) == meaning(old self, point).times(meaning(old other, point))
   } by {
@@ -65,6 +81,14 @@ pub fn Expr.times(take self, take other: Expr) -> Expr {
 
 pub fn Expr.to_the(take self, take exponent: Expr) -> Expr {
   claim every point: Point {
+    if has_value(old self, point)
+        and has_value(old exponent, point)
+        and has_power(meaning(old self, point), meaning(old exponent, point)) {
+      has_value(result, point)
+    }
+  }
+
+  claim every point: Point {
     meaning(result, point) == meaning(old self, point).power(meaning(old exponent, point).floor())
   }
 
@@ -73,6 +97,15 @@ pub fn Expr.to_the(take self, take exponent: Expr) -> Expr {
 
 // The body where `low` is at most `high`, and zero elsewhere.
 pub fn Expr.only_if(take low: Expr, take high: Expr, take body: Expr) -> Expr {
+  claim every point: Point {
+    if has_value(old low, point)
+        and has_value(old high, point)
+        and (has_value(old body, point)
+          or not meaning(old low, point).is_at_most(meaning(old high, point))) {
+      has_value(result, point)
+    }
+  }
+
   claim every point: Point {
     holds = meaning(old low, point).is_at_most(meaning(old high, point))
     meaning(result, point) == if holds { meaning(old body, point) } else { exactly(0) }
@@ -83,6 +116,20 @@ pub fn Expr.only_if(take low: Expr, take high: Expr, take body: Expr) -> Expr {
 
 pub fn Expr.summed(counter: Str, take low: Expr, take high: Expr, take body: Expr) -> Expr {
   claim every point: Point {
+    if has_value(old low, point)
+        and has_value(old high, point)
+        and has_terms(
+          old body,
+          counter,
+          -meaning(old low, point).neg().floor(),
+          meaning(old high, point).floor(),
+          point,
+        ) {
+      has_value(result, point)
+    }
+  }
+
+  claim every point: Point {
     (first, last) = (-meaning(old low, point).neg().floor(), meaning(old high, point).floor())
     meaning(result, point) == sum_of(old body, counter, first, last, point)
   }
@@ -92,6 +139,10 @@ pub fn Expr.summed(counter: Str, take low: Expr, take high: Expr, take body: Exp
 
 pub fn Expr.rounded_down(take self) -> Expr {
   claim every point: Point {
+    if has_value(old self, point) { has_value(result, point) }
+  }
+
+  claim every point: Point {
     meaning(result, point) == exactly(meaning(old self, point).floor())
   }
 
@@ -99,15 +150,25 @@ pub fn Expr.rounded_down(take self) -> Expr {
 }
 
 pub fn Expr.negated(take self) -> Expr {
+  claim every point: Point {
+    if has_value(old self, point) { has_value(result, point) }
+  }
+
   claim every point: Point { meaning(result, point) == meaning(old self, point).neg() }
 
   Expr.from_int(-1).times(self)
 }
 
 pub fn Expr.reciprocal(take self) -> Expr {
+  claim every point: Point {
+    if has_value(old self, point) and meaning(old self, point) != exactly(0) {
+      has_value(result, point)
+    }
+  }
+
   claim every point: Point { meaning(result, point) == meaning(old self, point).power(-1) }
 
-  :power(self, Expr.from_int(-1))
+  @to_the(Expr.from_int(-1))
 }
 
 // Calls `visit` on each node directly below this one, from left to right.

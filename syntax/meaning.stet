@@ -81,6 +81,8 @@ pub spec fn has_power(base: Ratio, exponent: Ratio) -> Bool {
 pub spec fn all_have_values(items: [Expr], point: Point) -> Bool {
   decreases (size_of_all(items), 0)
 
+  claim result == every item in items { has_value(item, point) }
+
   last = items.last() else return true
   all_have_values(items[..items.size - 1], point) and has_value(last, point)
 }
@@ -94,9 +96,9 @@ pub spec fn has_terms(body: Expr, counter: Str, first: Int, last: Int, point: Po
 }
 
 pub proof fn each_term(body: Expr, counter: Str, first: Int, last: Int, point: Point) {
-  require has_terms(body, counter, first, last, point)
   decreases last - first + 1
-  claim every i in first..=last { has_value(body, point.set(counter, i)) }
+  claim has_terms(body, counter, first, last, point)
+    == every i in first..=last { has_value(body, point.set(counter, i)) }
 
   if last >= first { each_term(body, counter, first, last - 1, point) }
 }
@@ -119,7 +121,7 @@ pub spec fn is_free(name: Str, expr: Expr) -> Bool {
 pub proof fn same_meaning(expr: Expr, name: Str, a: Point, b: Point) {
   require are_alike(a, b, name), not is_free(name, expr) or value_of(name, a) == value_of(name, b)
   decreases (size_of(expr), 0)
-  claim meaning(expr, a) == meaning(expr, b)
+  claim meaning(expr, a) == meaning(expr, b) and has_value(expr, a) == has_value(expr, b)
 
   if expr is :add(items) | :multiply(items) { same_items(items, name, a, b) }
   if expr is :floor(inner) { same_meaning(inner, name, a, b) }
@@ -139,6 +141,7 @@ proof fn same_items(items: [Expr], name: Str, a: Point, b: Point) {
   require items.count(item => is_free(name, item)) == 0 or value_of(name, a) == value_of(name, b)
   decreases (size_of_all(items), 0)
   claim total_of(items, a) == total_of(items, b) and product_of(items, a) == product_of(items, b)
+  claim all_have_values(items, a) == all_have_values(items, b)
 
   if items.last() is some(last) {
     same_items(items[..items.size - 1], name, a, b)
@@ -151,6 +154,7 @@ proof fn same_sum(body: Expr, counter: Str, first: Int, last: Int, name: Str, a:
   require counter == name or not is_free(name, body) or value_of(name, a) == value_of(name, b)
   decreases (size_of(body), max(last - first + 2, 1))
   claim sum_of(body, counter, first, last, a) == sum_of(body, counter, first, last, b)
+  claim has_terms(body, counter, first, last, a) == has_terms(body, counter, first, last, b)
 
   if last >= first {
     same_sum(body, counter, first, last - 1, name, a, b)

@@ -102,8 +102,14 @@ spec fn all_gathered(entries: [MapEntry<Fraction, List<Expr>>], point: Point) ->
   totals.product(entries, entry => gathered_at(entry, point))
 }
 
-spec fn are_whole(entries: [MapEntry<Fraction, List<Expr>>], point: Point) -> Bool {
-  every entry in entries { total_of(entry.value, point).is_whole() }
+spec fn is_sound(entry: MapEntry<Fraction, List<Expr>>, point: Point) -> Bool {
+  entry.key.value() != exactly(0)
+    and all_have_values(entry.value, point)
+    and total_of(entry.value, point).is_whole()
+}
+
+spec fn are_sound(entries: [MapEntry<Fraction, List<Expr>>], point: Point) -> Bool {
+  every entry in entries { is_sound(entry, point) }
 }
 
 spec fn multiplies_to(
@@ -111,7 +117,7 @@ spec fn multiplies_to(
   value: Ratio,
   point: Point,
 ) -> Bool {
-  are_whole(entries, point) and all_gathered(entries, point) == value
+  are_sound(entries, point) and all_gathered(entries, point) == value
 }
 
 proof fn gathers(
@@ -125,7 +131,7 @@ proof fn gathers(
   found = map_index(was, base)
   at = if found < 0 { was.size } else { found }
 
-  require are_whole(was, point), x.is_whole(), base.value() != exactly(0)
+  require are_sound(was, point), has_value(term, point), x.is_whole(), base.value() != exactly(0)
   require at < now.size, now[at].key == base
   require identical(now.without(at), if found < 0 { was } else { was.without(at) })
   require now[at].value == if found < 0 { [term] } else { was[at].value + [term] }
