@@ -29,6 +29,29 @@ pub type Formula {
 }
   // Exactly one case applies to any input.
   claim every point: Point { @cases.count(case => all_hold(case.conditions, point)) == 1 }
+  // The sums that are listed are just those that are in the cases' values.
+  claim every sum: Expr {
+    is_listed(sum, @open_sums) == (@cases.count(case => has_sum(case.value, sum)) > 0)
+  }
+
+pub spec fn is_listed(sum: Expr, open_sums: [OpenSum]) -> Bool {
+  any open in open_sums {
+    open.sum == sum and sum is :sum(counter, _, _, _) and open.counter == counter
+  }
+}
+
+// Whether `sum` is a sum, and appears anywhere in the expression.
+pub spec fn has_sum(expr: Expr, sum: Expr) -> Bool {
+  match expr {
+    :number(_) | :variable(_) => false
+    :add(items) | :multiply(items) => items.count(item => has_sum(item, sum)) > 0
+    :power(base, exponent) => has_sum(base, sum) or has_sum(exponent, sum)
+    :floor(inner) => has_sum(inner, sum)
+    :if_at_most(low, high, body) => has_sum(low, sum) or has_sum(high, sum) or has_sum(body, sum)
+    :sum(_, low, high, body) =>
+      expr == sum or has_sum(low, sum) or has_sum(high, sum) or has_sum(body, sum)
+  }
+}
 
 Case is Shown {
   fn text(self) -> Text {
@@ -66,13 +89,45 @@ pub fn close(tree: Expr, limits: Limits) -> Formula {
   }
 
   cases = pieces.map(piece => Case { conditions: piece.conditions, value: piece.value.to_expr() })
-  for case in cases { find_open_sums(case.value, closer.obstacles, edit open_sums) }
+  for done, case in cases {
+    invariant every sum: Expr {
+      is_listed(sum, open_sums) == (cases[..done].count(each => has_sum(each.value, sum)) > 0)
+    }
+
+    find_open_sums(case.value, closer.obstacles, edit open_sums)
+  }
+
   Formula { parameters: tree.parameters(), cases, open_sums }
 }
 
 // The list is read off the finished formula, so it can't miss a sum, or name one that canceled out.
 fn find_open_sums(expr: Expr, obstacles: Map<Expr, Obstacle>, edit found: List<OpenSum>) {
-  expr.each_child(child => find_open_sums(child, obstacles, edit found))
+  claim every sum: Expr {
+    is_listed(sum, found) == (is_listed(sum, old found) or has_sum(expr, sum))
+  }
+
+  match expr {
+    :number(_) | :variable(_) => {}
+    :add(items) | :multiply(items) => for done, item in items {
+      invariant every sum: Expr {
+        is_listed(sum, found)
+          == (is_listed(sum, old found) or items[..done].count(each => has_sum(each, sum)) > 0)
+      }
+
+      find_open_sums(item, obstacles, edit found)
+    }
+    :floor(inner) => find_open_sums(inner, obstacles, edit found)
+    :power(base, exponent) => {
+      find_open_sums(base, obstacles, edit found)
+      find_open_sums(exponent, obstacles, edit found)
+    }
+    :if_at_most(low, high, body) | :sum(_, low, high, body) => {
+      find_open_sums(low, obstacles, edit found)
+      find_open_sums(high, obstacles, edit found)
+      find_open_sums(body, obstacles, edit found)
+    }
+  }
+
   if expr is :sum(counter, _, _, _) {
     obstacle = obstacles.get(expr) else panic("a sum is only left in place for a reason")
     found.push_unique(OpenSum { counter, sum: expr, obstacle })
@@ -80,7 +135,15 @@ fn find_open_sums(expr: Expr, obstacles: Map<Expr, Obstacle>, edit found: List<O
 }
 
 // Whether the formula has no loops left.
-pub fn Formula.is_closed(self) -> Bool { @open_sums.is_empty() }
+pub fn Formula.is_closed(self) -> Bool {
+  claim every sum: Expr {
+    if result {
+      every case in @cases { not has_sum(case.value, sum) }
+    }
+  }
+
+  @open_sums.is_empty()
+}
 
 // Returns the one case that applies. Every parameter needs a value.
 pub fn Formula.case_for(self, values: Values) -> Case fails EvaluationError {
