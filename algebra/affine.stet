@@ -83,7 +83,6 @@ pub fn floor_of(terms: Terms) -> Quotient? {
     divisor = lcm(divisor, coefficient.denominator)
   }
 
-  proof ratio.sign_of(0, divisor.value())
   var linear = Linear.of(whole(0)), inner: Quotient? = none
   spec entries = terms.coefficients.entry_list()
   spec var done = 0

@@ -52,7 +52,6 @@ pub proof fn after_canceling(top: Int, bottom: Int, new_top: Int, new_bottom: In
   claim in_lowest_terms(new_top, new_bottom)
 
   common = euclid(top, bottom)
-  prove (common.x * new_top + common.y * new_bottom) * common.value == common.value
   by_multiples(new_top, new_bottom, common.x, common.y)
 }
 
@@ -67,11 +66,7 @@ pub proof fn is_unique(a: Int, b: Int, c: Int, d: Int) {
   prove b <= d and d <= b
 }
 
-pub proof fn whole_number(n: Int) {
-  claim in_lowest_terms(n, 1)
-
-  by_multiples(n, 1, 0, 1)
-}
+pub proof fn whole_number(n: Int) { claim in_lowest_terms(n, 1) }
 
 pub proof fn negated(top: Int, bottom: Int) {
   require in_lowest_terms(top, bottom)

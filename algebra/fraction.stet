@@ -38,8 +38,6 @@ pub proof fn equal_by_value(a: Fraction, b: Fraction) {
   require is_gcd_right()
   claim (a == b) == (a.value() == b.value())
 
-  own_parts(a)
-  own_parts(b)
   a.numerator.equals_by_value(b.numerator)
   a.denominator.equals_by_value(b.denominator)
 }
@@ -47,7 +45,6 @@ pub proof fn equal_by_value(a: Fraction, b: Fraction) {
 pub fn Fraction.from_integer(take n: Integer) -> Fraction {
   claim result.value() == exactly(n.value())
 
-  proof coprime.whole_number(n.value())
   Fraction { numerator: n, denominator: whole(1) }
 }
 
@@ -70,7 +67,6 @@ fn reduced(take top: Integer, take bottom: Integer) -> Fraction {
   proved require bottom.value() > 0
   claim result.value() == over(top.value(), bottom.value())
 
-  proof coprime.whole_number(top.value())
   if is_one(bottom) { return Fraction { numerator: top, denominator: bottom } }
   common = gcd(top, bottom)
   (numerator, denominator) = (divide_exactly(top, common), divide_exactly(bottom, common))
@@ -114,7 +110,7 @@ pub fn Fraction.is_whole(self) -> Bool { is_one(@denominator) }
 // Returns none if the fraction isn't a whole number.
 pub fn Fraction.to_integer(self) -> Integer? {
   claim if result is some(n) { @value() == exactly(n.value()) }
-  claim if is_gcd_right() and @value().is_whole() { result is not none } by { own_parts(self) }
+  claim if is_gcd_right() and @value().is_whole() { result is not none }
 
   if @is_whole() { @numerator } else { none }
 }
@@ -124,7 +120,6 @@ pub fn Fraction.to_int(self) -> Int? { (try @to_integer()).to_int() }
 
 pub fn Fraction.neg(self) -> Fraction {
   claim result.value() == @value().neg() by {
-    ratio.own_parts(exactly(-1))
     ratio.multiply_fractions(@numerator.value(), @denominator.value(), -1, 1)
   }
 

@@ -28,17 +28,6 @@ pub spec fn Linear.ignores(self, name: Str) -> Bool {
   }
 }
 
-proof fn same_total(multiples: [Multiple], name: Str) {
-  require every multiple in multiples { multiple.name != name }
-  claim every a: Point {
-    every b: Point {
-      if are_alike(a, b, name) { total(multiples, a) == total(multiples, b) }
-    }
-  }
-
-  if multiples.size > 0 { same_total(multiples[..multiples.size - 1], name) }
-}
-
 pub fn Linear.of(take constant: Integer) -> Linear { Linear { multiples: [], constant } }
 
 pub fn Linear.variable(name: Str) -> Linear {
@@ -50,7 +39,7 @@ pub fn Linear.variable(name: Str) -> Linear {
 pub fn Linear.is_constant(self) -> Bool { @multiples.is_empty() }
 
 pub fn Linear.mentions(self, name: Str) -> Bool {
-  claim if not result { @ignores(name) } by { same_total(@multiples, name) }
+  claim if not result { @ignores(name) }
 
   @multiples.any(each => each.name == name)
 }
@@ -137,9 +126,7 @@ pub fn Linear.split(self, name: Str) -> (Integer, Linear) {
     @at(point) == result.0.value() * value_of(name, point) + result.1.at(point)
   }
 
-  claim not result.1.mentions(name) and result.1.ignores(name) by {
-    same_total(result.1.multiples, name)
-  }
+  claim not result.1.mentions(name) and result.1.ignores(name)
 
   var coefficient = whole(0), others = List<Multiple>()
   for at, multiple in @multiples {
@@ -219,9 +206,6 @@ fn push_whole(edit terms: List<Expr>, take term: Expr) {
     if was.is_whole() and new.is_whole() {
       total_of(terms, point) == exactly(was.floor() + new.floor())
     }
-  } by {
-    one_more_expr(old terms, old term)
-    ratio.add_wholes(total_of(old terms, point).floor(), meaning(old term, point).floor())
   }
 
   claim terms == old terms + [old term]

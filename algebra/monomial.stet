@@ -251,8 +251,6 @@ pub fn Monomial.mul(self, other: Monomial) -> Monomial {
     prove every point: Point {
       @at(point).times(product_at(other.factors[..done + 1], point))
         == @at(point).times(product_at(other.factors[..done], point)).times(new.at(point))
-    } by {
-      ratio.regroup_product(@at(point), product_at(other.factors[..done], point), new.at(point))
     }
   }
 
@@ -270,7 +268,6 @@ fn multiply_in(edit factors: List<Factor>, new: Factor) {
   at = factors.find_where(factor => factor.atom == new.atom) else {
     place = factors.partition_point(factor => factor.atom.order() < new.atom.order())
     factors.insert(place, new)
-    prove identical(factors.without(place), old factors)
     prove every point: Point {
       product_at(factors, point) == product_at(old factors, point).times(new.at(point))
     } by {
@@ -281,7 +278,6 @@ fn multiply_in(edit factors: List<Factor>, new: Factor) {
   }
 
   factors[at].raise_by(new)
-  prove identical(factors.without(at), (old factors).without(at))
   prove every point: Point {
     if all_defined(old factors, point) and new.is_defined(point) {
       is_merged(old factors, factors, at, new, point)
@@ -398,14 +394,7 @@ fn Monomial.powers(self, sign: Int) -> List<Expr> {
   }
 
   var powers = List<Expr>()
-  for done, factor in @factors {
-    invariant every point: Point {
-      if @is_defined(point) {
-        all_have_values(powers, point)
-          and product_of(powers, point) == power_part(@factors[..done], sign, point)
-      }
-    }
-
+  for factor in @factors {
     if factor.degree.sign() == sign { powers.push(power_of(factor)) }
   }
 

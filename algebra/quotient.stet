@@ -62,7 +62,6 @@ pub fn Quotient.shifted_and_divided(self, offset: Linear, divisor: Integer) -> Q
   claim every point: Point {
     result.at(point) == (@at(point) + offset.at(point)).floor_div(divisor.value())
   } by {
-    rounding.shifts(@numerator.at(point), offset.at(point), @divisor.value())
     rounding.cancels(
       @numerator.at(point) + offset.at(point) * @divisor.value(),
       @divisor.value(),

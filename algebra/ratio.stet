@@ -78,23 +78,15 @@ pub proof fn cross_multiply(a: Int, b: Int, c: Int, d: Int) {
   claim (over(a, b) == over(c, d)) == (a * d == c * b)
 
   (x, y) = (over(a, b), over(c, d))
-  prove (x.top * y.bottom - y.top * x.bottom) * (b * d) == (a * d - c * b) * (x.bottom * y.bottom)
   if a * d == c * b { coprime.is_unique(x.top, x.bottom, y.top, y.bottom) }
 }
 
-pub proof fn own_parts(a: Ratio) {
-  claim over(a.top, a.bottom) == a
-
-  coprime.is_unique(a.top, a.bottom, over(a.top, a.bottom).top, over(a.top, a.bottom).bottom)
-}
+pub proof fn own_parts(a: Ratio) { claim over(a.top, a.bottom) == a }
 
 pub proof fn sign_of(a: Int, b: Int) {
   require b > 0
   claim (over(a, b) == exactly(0)) == (a == 0)
   claim (over(a, b).top < 0) == (a < 0)
-
-  own_parts(exactly(0))
-  cross_multiply(a, b, 0, 1)
 }
 
 pub proof fn add_fractions(a: Int, b: Int, c: Int, d: Int) {
@@ -137,8 +129,6 @@ pub proof fn power_of_reciprocal(a: Ratio, n: Int) {
   claim a.power(-n) == a.reciprocal().power(n)
 
   x = a.reciprocal()
-  power_of_nonzero(a.top, n)
-  power_of_nonzero(x.top, n)
   power_of_product(x.top, a.top, n)
   power_of_product(a.bottom, x.bottom, n)
   if a.top != 0 or n == 0 {

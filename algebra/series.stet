@@ -38,10 +38,8 @@ pub proof fn telescopes(before: Int, last: Int, f: fn(Int) -> Ratio, running: fn
   if last == before { return }
   i = Number { value: if last > before { last } else { last + 1 } }
   telescopes(before, if last > before { last - 1 } else { last + 1 }, f, running)
-  last_term(before, i.value, f)
   prove running(i.value) == running(i.value - 1).plus(f(i.value))
   ratio.swap_terms(running(i.value - 1), f(i.value), running(before).neg(), exactly(0))
-  ratio.cancel(series(before, i.value - 1, f), f(i.value))
   ratio.cancel(running(i.value - 1).minus(running(before)), f(i.value))
 }
 
@@ -88,7 +86,6 @@ pub proof fn is_linear(
   (a, b) = (series(before, i - 1, f), series(before, i - 1, g))
   ratio.distribute(b, g(i), scale)
   ratio.swap_terms(a, f(i), b.times(scale), g(i).times(scale))
-  ratio.cancel(series(before, i - 1, both), both(i))
   ratio.cancel(a.plus(b.times(scale)), both(i))
 }
 

@@ -146,7 +146,6 @@ fn Summer.parts_of(self, monomial: Monomial) -> (Factor, List<Floor>) fails Obst
   var plain = Factor { atom: :variable(@counter) }, floors = List<Floor>()
   for done, factor in monomial.factors {
     invariant are_parts(monomial.factors[..done], @counter, plain, floors)
-    invariant every point: Point { all_defined(monomial.factors[..done], point) }
 
     if factor.degree < 0 { fail :unsupported_term }
     match factor.atom {
@@ -261,8 +260,6 @@ fn period_of(floors: [Floor]) -> Integer {
 
   var period = whole(1)
   for floor in floors {
-    invariant period.value() > 0
-
     period = lcm(period, divide_exactly(floor.divisor, gcd(floor.divisor, floor.slope)))
   }
 

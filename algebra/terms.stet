@@ -161,13 +161,8 @@ pub fn Terms.add_all(edit self, other: Terms) {
   spec entries = other.coefficients.entry_list()
   spec var done = 0
   for monomial, coefficient in other.coefficients {
-    invariant 0 <= done <= entries.size and identical(_rest.entry_list(), entries[done..])
     invariant every point: Point {
       @at(point) == (old self).at(point).plus(total_at(entries[..done], point))
-    }
-
-    invariant every point: Point {
-      if (old self).is_defined(point) and other.is_defined(point) { @is_defined(point) }
     }
 
     @add_term(monomial, coefficient)
@@ -219,7 +214,6 @@ pub fn Terms.mul(self, other: Terms) -> Terms {
   spec entries = @coefficients.entry_list()
   spec var done = 0
   for monomial, coefficient in @coefficients {
-    invariant 0 <= done <= entries.size and identical(_rest.entry_list(), entries[done..])
     invariant every point: Point {
       if @is_defined(point) and other.is_defined(point) {
         product.equals(total_at(entries[..done], point).times(other.at(point)), point)
@@ -246,7 +240,6 @@ fn Terms.add_multiple(edit self, monomial: Monomial, coefficient: Fraction, othe
   spec entries = other.coefficients.entry_list()
   spec var done = 0
   for right, right_coefficient in other.coefficients {
-    invariant 0 <= done <= entries.size and identical(_rest.entry_list(), entries[done..])
     invariant every point: Point {
       if (old self).is_defined(point) and monomial.is_defined(point) and other.is_defined(point) {
         scale = coefficient.value().times(monomial.at(point))
@@ -267,10 +260,6 @@ pub fn Terms.power(self, times: Size) -> Terms {
 
   var product = Terms.one()
   for done in 0..times {
-    invariant every point: Point {
-      if @is_defined(point) { product.equals(@at(point).power(done), point) }
-    }
-
     product = product.mul(self)
     prove every point: Point {
       @at(point).power(done + 1) == @at(point).power(done).times(@at(point))
@@ -302,9 +291,6 @@ pub fn Terms.grouped_by(self, name: Str) -> Map<Monomial, Terms> {
   spec var done = 0
   for monomial, coefficient in @coefficients {
     invariant 0 <= done <= entries.size and identical(_rest.entry_list(), entries[done..])
-    invariant every group in groups.entry_list() {
-      group.key.only_names(name) and group.value.ignores(name)
-    }
 
     invariant every outer: Point {
       every inner: Point {

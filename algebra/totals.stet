@@ -18,7 +18,6 @@ pub proof fn total_of_join<T: Exact>(a: [T], b: [T], f: fn(T) -> Ratio) {
   if b.size > 0 {
     rest = b[..b.size - 1]
     total_of_join(a, rest, f)
-    prove identical((a + b)[..a.size + rest.size], a + rest)
     ratio.regroup_sum(total(a, f), total(rest, f), f(b[rest.size]))
   }
 }
@@ -29,7 +28,6 @@ pub proof fn product_of_join<T: Exact>(a: [T], b: [T], f: fn(T) -> Ratio) {
   if b.size > 0 {
     rest = b[..b.size - 1]
     product_of_join(a, rest, f)
-    prove identical((a + b)[..a.size + rest.size], a + rest)
     ratio.regroup_product(product(a, f), product(rest, f), f(b[rest.size]))
   }
 }
@@ -39,10 +37,8 @@ pub proof fn total_without<T: Exact>(items: [T], at: Int, f: fn(T) -> Ratio) {
   claim total(items, f) == total(items.without(at), f).plus(f(items[at]))
 
   (before, after) = (items[..at], items[at + 1..])
-  prove identical(items, items[..at + 1] + after) and identical(items.without(at), before + after)
   total_of_join(items[..at + 1], after, f)
   total_of_join(before, after, f)
-  prove total(items[..at + 1], f) == total(before, f).plus(f(items[at]))
   ratio.swap_terms(total(before, f), f(items[at]), total(after, f), exactly(0))
 }
 
@@ -51,10 +47,8 @@ pub proof fn product_without<T: Exact>(items: [T], at: Int, f: fn(T) -> Ratio) {
   claim product(items, f) == product(items.without(at), f).times(f(items[at]))
 
   (before, after) = (items[..at], items[at + 1..])
-  prove identical(items, items[..at + 1] + after) and identical(items.without(at), before + after)
   product_of_join(items[..at + 1], after, f)
   product_of_join(before, after, f)
-  prove product(items[..at + 1], f) == product(before, f).times(f(items[at]))
   ratio.swap_factors(product(before, f), f(items[at]), product(after, f), exactly(1))
 }
 
@@ -80,8 +74,6 @@ pub proof fn total_in_any_order<T: Exact>(a: [T], b: [T], f: fn(T) -> Ratio) {
   decreases a.size
   claim total(a, f) == total(b, f)
 
-  permutation_size(a, b)
-  permutation_has_same_items(a, b)
   if a.last() is some(last) and b.find_where(item => identical(item, last)) is some(at) {
     total_without(b, at, f)
     total_in_any_order(a[..a.size - 1], b.without(at), f)
@@ -93,8 +85,6 @@ pub proof fn product_in_any_order<T: Exact>(a: [T], b: [T], f: fn(T) -> Ratio) {
   decreases a.size
   claim product(a, f) == product(b, f)
 
-  permutation_size(a, b)
-  permutation_has_same_items(a, b)
   if a.last() is some(last) and b.find_where(item => identical(item, last)) is some(at) {
     product_without(b, at, f)
     product_in_any_order(a[..a.size - 1], b.without(at), f)

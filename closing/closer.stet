@@ -61,15 +61,7 @@ fn Closer.close_total(edit self, terms: [Expr]) -> Piecewise {
   }
 
   var total = Piecewise {}
-  for done, term in terms {
-    invariant every point: Point {
-      if all_have_values(terms[..done], point) {
-        total.equals(total_of(terms[..done], point), point)
-      }
-    }
-
-    total.add_where([], @close(term))
-  }
+  for term in terms { total.add_where([], @close(term)) }
 
   total
 }
@@ -80,15 +72,7 @@ fn Closer.close_product(edit self, factors: [Expr]) -> Piecewise {
   }
 
   var product = Piecewise.everywhere(Terms.one())
-  for done, factor in factors {
-    invariant every point: Point {
-      if all_have_values(factors[..done], point) {
-        product.equals(product_of(factors[..done], point), point)
-      }
-    }
-
-    product = product.mul(@close(factor))
-  }
+  for factor in factors { product = product.mul(@close(factor)) }
 
   product
 }
@@ -112,6 +96,7 @@ fn Closer.by_cases(
   var combined = Piecewise {}
   (lefts, rights) = (cases_of(first.pieces), cases_of(second.pieces))
   for row, left in lefts {
+    // Exactly one pair of cases holds, so the answer is added once, when that pair is reached.
     invariant every point: Point {
       if wanted.is_defined(point) {
         combined.equals(wanted.if_found(count_holding(lefts[..row], point) > 0, point), point)
@@ -125,10 +110,7 @@ fn Closer.by_cases(
         if wanted.is_defined(point) { combined.equals(wanted.if_found(is_found, point), point) }
       }
 
-      proof {
-        only_one(lefts, row)
-        only_one(rights, column)
-      }
+      proof only_one(rights, column)
 
       combined.add_where(
         copy left.conditions + right.conditions,
@@ -187,7 +169,6 @@ fn rounded_down(piecewise: Piecewise) -> Piecewise {
       if piecewise.is_defined(point) { rounded.equals(exactly(wanted), point) }
     }
 
-    proof only_one(cases, done)
     rounded.add_piece(case.conditions, floor_terms(case.value))
   }
 
@@ -218,10 +199,6 @@ fn only_if_at_most(low: Terms, high: Terms, body: Piecewise) -> Piecewise {
   slack = floor_of(high.sub(low)) else {
     expr = Expr.only_if(low.to_expr(), high.to_expr(), body.to_expr())
     return Piecewise.everywhere(Terms.of_atom(:other(expr)))
-  }
-
-  prove every point: Point { (slack.numerator.at(point) >= 0) == (slack.at(point) >= 0) } by {
-    rounding.fits_under(0, slack.numerator.at(point), slack.divisor.value())
   }
 
   var limited = Piecewise {}

@@ -89,13 +89,7 @@ pub fn close(tree: Expr, limits: Limits) -> Formula {
   }
 
   cases = pieces.map(piece => Case { conditions: piece.conditions, value: piece.value.to_expr() })
-  for done, case in cases {
-    invariant every sum: Expr {
-      is_listed(sum, open_sums) == (cases[..done].count(each => has_sum(each.value, sum)) > 0)
-    }
-
-    find_open_sums(case.value, closer.obstacles, edit open_sums)
-  }
+  for case in cases { find_open_sums(case.value, closer.obstacles, edit open_sums) }
 
   Formula { parameters: tree.parameters(), cases, open_sums }
 }

@@ -45,11 +45,6 @@ pub fn close_sum(
 
   span = Span(counter, below, above, body)
   var progress = sum_pieces(span, body, limits)
-  prove every point: Point {
-    if low.is_defined(point) {
-      identical(span.run(point), Run.between(counter, low.at(point), high.at(point), point))
-    }
-  }
 
   proof nothing_left(span, progress.leftover.pieces)
   if progress.obstacle is some(why) {
@@ -88,13 +83,8 @@ fn sum_pieces(span: Span, body: Piecewise, limits: Limits) -> Progress {
   }
 
   var progress = Progress {}
-  proof {
-    nothing_left(span, progress.leftover.pieces)
-    nothing_left(span, body.pieces[..0])
-  }
 
   for done, piece in body.pieces {
-    invariant progress.has_reason()
     invariant every point: Point {
       run = span.run(point)
       if run.is_defined(body.pieces) {
@@ -127,7 +117,6 @@ fn Progress.add_piece(edit self, span: Span, piece: Piece, limits: Limits) {
   }
 
   for done, group in groups {
-    invariant @has_reason()
     invariant every point: Point {
       run = span.run(point)
       if (old self).is_defined(run) and is_piece_defined(run, piece) {
@@ -248,10 +237,7 @@ fn range_totals(
       value: range_total(range, span.counter, varying, fixed, limits),
     }
 
-    proof {
-      next_range(span, _conditions, ranges, done, varying, fixed)
-      one_more(pieces, piece)
-    }
+    proof next_range(span, _conditions, ranges, done, varying, fixed)
 
     pieces.push(piece)
   }

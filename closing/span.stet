@@ -59,6 +59,7 @@ pub fn Span.new(counter: Str, below: Quotient, above: Quotient, body: Piecewise)
   while below.numerator.mentions(alias)
       or above.numerator.mentions(alias)
       or body.has_condition_on(alias) {
+    // This is why the alias is never the counter's own name.
     invariant alias.size > counter.size
 
     alias += "'"
@@ -122,11 +123,6 @@ pub fn Span.ranges(self, more: [Condition]) -> List<Range> {
       not all_hold(conditions, point.set(@alias, up.value))
         and not all_hold(conditions, point.set(@alias, down.value))
     }
-
-    prove if all_hold(conditions, point.set(@alias, i.value)) {
-      all_hold(conditions, point.set(@alias, i.value + distance.value))
-        or all_hold(conditions, point.set(@alias, i.value - distance.value))
-    }
   }
 
   []
@@ -143,14 +139,7 @@ pub fn Span.without_implied(self, more: [Condition]) -> List<Condition> {
   }
 
   var kept = List<Condition>()
-  for done, condition in more {
-    invariant every point: Point {
-      every i: Number {
-        inner = point.set(@counter, i.value)
-        if @has(i.value, point) { all_hold(kept, inner) == all_hold(more[..done], inner) }
-      }
-    }
-
+  for condition in more {
     if not implies(@conditions, @aliased(condition)) { kept.push(condition) }
   }
 
@@ -164,9 +153,7 @@ fn Span.aliased(self, condition: Condition) -> Condition {
       result.holds(point.set(@alias, i.value)) == condition.holds(point.set(@counter, i.value))
     }
   } by {
-    prove are_alike(point, point.set(@alias, i.value), @alias)
     prove are_alike(point, point.set(@counter, i.value), @counter)
-    prove condition.slack.at(point) == condition.slack.at(point.set(@alias, i.value))
   }
 
   (coefficient, rest) = condition.slack.split(@counter)

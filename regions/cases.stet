@@ -75,7 +75,6 @@ fn decide(take pieces: List<Piece>, known: [Condition], take settled: Terms) -> 
     first.conditions.min_by(each => each.slack.multiples.size) else panic("it's unsettled")
   spec all = unsettled
   spec start = value
-  prove identical(all.without(0), all[1..])
   proof take_out(all, 0)
   otherwise = decide(copy unsettled[1..], known + [condition.opposite()], value)
   then = decide(unsettled, known + [condition], value)
@@ -159,8 +158,6 @@ proof fn goes_to_either(
   } by {
     new = pieces[done].at(point)
     ratio.regroup_sum(start.at(point), sum_at(pieces[..done], point), new)
-    ratio.regroup_sum(value.at(point), sum_at(unsettled, point), new)
-    ratio.regroup_sum(value.at(point), new, sum_at(unsettled, point))
   }
 }
 

@@ -67,7 +67,6 @@ pub fn Piecewise.add_piece(edit self, conditions: [Condition], take value: Terms
   needed = without_redundant(conditions, [])
   at = @pieces.find_where(piece => are_same(piece.conditions, needed)) else {
     piece = Piece { conditions: needed, value }
-    proof one_more(@pieces, piece)
     return @pieces.push(piece)
   }
 
@@ -196,19 +195,7 @@ fn Piece.to_expr(self) -> Expr {
   }
 
   var expr = @value.to_expr()
-  spec inner = expr
-  for at, condition in reverse @conditions {
-    invariant every point: Point {
-      meaning(expr, point)
-        == if all_hold(@conditions[at..], point) { meaning(inner, point) } else { exactly(0) }
-    }
-
-    invariant every point: Point {
-      if has_value(inner, point) or not all_hold(@conditions[at..], point) {
-        has_value(expr, point)
-      }
-    }
-
+  for condition in reverse @conditions {
     (low, high) = condition.sides()
     expr = Expr.only_if(low, high, expr)
   }

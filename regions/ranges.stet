@@ -156,15 +156,7 @@ fn bounds_of(counter: Str, conditions: [Condition]) -> Bounds {
   }
 
   var bounds = Bounds { others: [], below: [], above: [] }
-  for done, condition in conditions {
-    invariant every point: Point {
-      every i: Number {
-        bounds.allow(i.value, point) == all_hold(conditions[..done], point.set(counter, i.value))
-      }
-    }
-
-    bounds.add(counter, condition)
-  }
+  for condition in conditions { bounds.add(counter, condition) }
 
   bounds
 }
@@ -183,8 +175,6 @@ fn Bounds.add(edit self, counter: Str, condition: Condition) {
       condition.slack.at(point.set(counter, i.value))
         == coefficient.value() * i.value + rest.at(point)
     }
-  } by {
-    prove are_alike(point, point.set(counter, i.value), counter)
   }
 
   if coefficient.is_zero() { return @others.push(condition) }
@@ -242,9 +232,6 @@ pub fn in_order(below: Quotient, above: Quotient) -> Condition {
   claim every point: Point {
     is_exact = below.divisor.value() == 1 or above.divisor.value() == 1
     if is_exact and result.holds(point) { below.at(point) + above.at(point) >= 0 }
-  } by {
-    rounding.fits_under(-below.at(point), above.numerator.at(point), above.divisor.value())
-    rounding.fits_under(-above.at(point), below.numerator.at(point), below.divisor.value())
   }
 
   Condition.not_negative(

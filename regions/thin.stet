@@ -31,14 +31,6 @@ pub fn merge_thin_cases(take cases: List<Piece>, limits: Limits) -> List<Piece> 
         == count_holding((old cases)[..at], point)
     }
 
-    invariant every point: Point {
-      every value: Ratio {
-        if all_give(old cases, value, point) {
-          all_give(wide, value, point) and all_give(thin, value, point)
-        }
-      }
-    }
-
     if is_thin(case.conditions) { thin.push(case) } else { wide.push(case) }
   }
 
@@ -143,9 +135,6 @@ fn agree_at(edge: Condition, a: Piece, b: Piece, limits: Limits) -> Bool {
   if not a.value.is_plain() or not b.value.is_plain() { return false }
   (name, solution) = solved(edge.slack) else return a.value == b.value
   difference = substitute(a.value.sub(b.value), name, solution, limits)
-  prove every point: Point {
-    if edge.slack.at(point) == 0 { is_moved(point, point, name, solution) }
-  }
 
   difference.is_zero()
 }

@@ -202,8 +202,6 @@ pub proof fn one_more_expr(exprs: [Expr], new: Expr) {
     total_of(exprs + [new], point) == total_of(exprs, point).plus(meaning(new, point))
       and product_of(exprs + [new], point) == product_of(exprs, point).times(meaning(new, point))
   }
-
-  prove identical((exprs + [new])[..exprs.size], exprs)
 }
 
 spec fn size_of(expr: Expr) -> Int {

@@ -1,13 +1,5 @@
 part of fraction
 
-proof fn own_parts(a: Fraction) {
-  claim if is_gcd_right() {
-    a.value().top == a.numerator.value() and a.value().bottom == a.denominator.value()
-  } by {
-    coprime.is_unique(a.value().top, a.value().bottom, a.numerator.value(), a.denominator.value())
-  }
-}
-
 // The library's claims use a power of its own.
 proof fn same_power(a: Int, n: Int) { claim big.power(a, n) == a.power(n) }
 
@@ -19,7 +11,6 @@ proof fn raise_parts(a: Fraction, n: Int) {
   claim if is_gcd_right() { in_lowest_terms(top, bottom) }
 
   same_power(a.numerator.value(), n)
-  same_power(a.denominator.value(), n)
   ratio.raise_fraction(a.numerator.value(), a.denominator.value(), n)
   if is_gcd_right() {
     coprime.raised(a.numerator.value(), a.denominator.value(), n)
@@ -49,10 +40,7 @@ proof fn small_power(a: Fraction, n: Int) {
   claim a.value().power(n) == if n % 2 == 1 { a.value() } else { a.value().times(a.value()) }
 
   top = a.numerator.value()
-  ratio.raise_fraction(top, 1, n)
-  ratio.multiply_fractions(top, 1, top, 1)
   small_whole_power(top, n)
-  small_whole_power(1, n)
 }
 
 proof fn small_whole_power(a: Int, n: Int) {

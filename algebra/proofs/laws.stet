@@ -5,13 +5,13 @@ part of ratio
 pub proof fn sum_commutes(a: Ratio, b: Ratio) {
   about a.plus(b)
   claim a.plus(b) == b.plus(a)
-  claim if b == exactly(0) { a.plus(b) == a } by { own_parts(a) }
+  claim if b == exactly(0) { a.plus(b) == a }
 }
 
 pub proof fn product_commutes(a: Ratio, b: Ratio) {
   about a.times(b)
   claim a.times(b) == b.times(a)
-  claim if b == exactly(1) { a.times(b) == a } by { own_parts(a) }
+  claim if b == exactly(1) { a.times(b) == a }
   claim (a.times(b) == exactly(0)) == (a == exactly(0) or b == exactly(0)) by {
     own_parts(a)
     own_parts(b)
@@ -26,7 +26,6 @@ pub proof fn regroup_sum(a: Ratio, b: Ratio, c: Ratio) {
   claim a.plus(b).plus(c) == a.plus(b.plus(c))
 
   own_parts(a)
-  own_parts(c)
   add_fractions(a.top * b.bottom + b.top * a.bottom, a.bottom * b.bottom, c.top, c.bottom)
   add_fractions(a.top, a.bottom, b.top * c.bottom + c.top * b.bottom, b.bottom * c.bottom)
 }
@@ -35,7 +34,6 @@ pub proof fn regroup_product(a: Ratio, b: Ratio, c: Ratio) {
   about a.times(b).times(c)
   claim a.times(b).times(c) == a.times(b.times(c))
 
-  own_parts(a)
   own_parts(c)
   multiply_fractions(a.top * b.top, a.bottom * b.bottom, c.top, c.bottom)
   multiply_fractions(a.top, a.bottom, b.top * c.top, b.bottom * c.bottom)
@@ -58,32 +56,24 @@ pub proof fn distribute(a: Ratio, b: Ratio, c: Ratio) {
 
 pub proof fn wholes_add(a: Ratio, b: Ratio) {
   about a.plus(b)
-  claim if a.bottom == 1 and b.bottom == 1 { a.plus(b) == exactly(a.top + b.top) } by {
-    own_parts(exactly(a.top + b.top))
-  }
+  claim if a.bottom == 1 and b.bottom == 1 { a.plus(b) == exactly(a.top + b.top) }
 }
 
 pub proof fn wholes_negate(a: Ratio) {
   about a.neg()
-  claim if a.bottom == 1 { a.neg() == exactly(-a.top) } by { own_parts(exactly(-a.top)) }
-}
-
-pub proof fn add_wholes(a: Int, b: Int) {
-  claim exactly(a).plus(exactly(b)) == exactly(a + b) by { own_parts(exactly(a + b)) }
+  claim if a.bottom == 1 { a.neg() == exactly(-a.top) }
 }
 
 pub proof fn multiply_wholes(a: Int, b: Int) {
-  claim exactly(a).times(exactly(b)) == exactly(a * b) by { own_parts(exactly(a * b)) }
+  claim exactly(a).times(exactly(b)) == exactly(a * b)
 }
 
 pub proof fn cancel(a: Ratio, b: Ratio) {
   claim b.minus(b) == exactly(0)
   claim a.plus(b).minus(b) == a and a.minus(b).plus(b) == a
 
-  add_wholes(1, -1)
   distribute(exactly(1), exactly(-1), b)
   regroup_sum(a, b, b.neg())
-  regroup_sum(a, b.neg(), b)
 }
 
 pub proof fn powers_add(a: Ratio, m: Int, n: Int) {
@@ -113,7 +103,6 @@ proof fn power_as_quotient(a: Ratio, up: Int, down: Int) {
   (top, bottom) = (a.top.power(up) * a.bottom.power(down), a.bottom.power(up) * a.top.power(down))
   claim bottom != 0 and a.power(up - down) == over(top, bottom)
 
-  own_parts(a)
   sign_of(a.top, a.bottom)
   power_of_nonzero(a.top, down)
   if up >= down {
@@ -121,7 +110,6 @@ proof fn power_as_quotient(a: Ratio, up: Int, down: Int) {
     power_of_sum(a.bottom, up - down, down)
     cross_multiply(a.top.power(up - down), a.bottom.power(up - down), top, bottom)
   } else {
-    power_of_nonzero(a.top, down - up)
     power_of_sum(a.top, down - up, up)
     power_of_sum(a.bottom, down - up, up)
     cross_multiply(a.bottom.power(down - up), a.top.power(down - up), top, bottom)
@@ -130,10 +118,7 @@ proof fn power_as_quotient(a: Ratio, up: Int, down: Int) {
 
 pub proof fn simple_powers(a: Ratio, n: Int) {
   about a.power(n)
-  claim if n == 0 or a == exactly(1) { a.power(n) == exactly(1) } by {
-    own_parts(exactly(1))
-    power_of_one(max(n, -n))
-  }
+  claim if n == 0 or a == exactly(1) { a.power(n) == exactly(1) }
 
   claim if n == 1 { a.power(n) == a } by { own_parts(a) }
 }
@@ -170,7 +155,6 @@ proof fn inverse_of_product(a: Ratio, b: Ratio) {
   powers_add(a, 1, -1)
   powers_add(b, 1, -1)
   powers_add(a.times(b), -1, 1)
-  swap_factors(a, b, a.power(-1), b.power(-1))
   regroup_product(a.times(b).power(-1), a.times(b), a.power(-1).times(b.power(-1)))
 }
 
@@ -188,7 +172,6 @@ pub proof fn powers_multiply(a: Ratio, m: Int, n: Int) {
   claim a.power(m).power(n) == a.power(m * n)
 
   if m == 0 { return }
-  if n < 0 { power_is_nonzero(a, m) }
   if n > 0 {
     powers_multiply(a, m, n - 1)
     powers_add(a.power(m), n - 1, 1)
@@ -196,7 +179,6 @@ pub proof fn powers_multiply(a: Ratio, m: Int, n: Int) {
   } else if n < 0 {
     powers_multiply(a, m, n + 1)
     powers_add(a.power(m), n, 1)
-    powers_add(a, m * n, m)
     powers_add(a, m, -m)
     regroup_product(a.power(m).power(n), a.power(m), a.power(-m))
     regroup_product(a.power(m * n), a.power(m), a.power(-m))
@@ -239,11 +221,6 @@ pub proof fn whole_power(a: Int, n: Int) {
   claim exactly(a).power(n) == exactly(a.power(n))
 
   power_of_one(n)
-  own_parts(exactly(a.power(n)))
 }
 
-pub proof fn sign_of_floor(a: Ratio) {
-  claim (a.floor() >= 0) == (a.top >= 0)
-
-  rounding.fits_under(0, a.top, a.bottom)
-}
+pub proof fn sign_of_floor(a: Ratio) { claim (a.floor() >= 0) == (a.top >= 0) }

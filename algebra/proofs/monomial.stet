@@ -40,8 +40,6 @@ pub proof fn one_more(factors: [Factor], new: Factor) {
   claim every point: Point {
     product_at(factors + [new], point) == product_at(factors, point).times(new.at(point))
   }
-
-  prove identical((factors + [new])[..factors.size], factors)
 }
 
 proof fn exponents_add(a: Factor, b: Factor, both: Factor, x: Ratio) {
@@ -148,7 +146,6 @@ proof fn gathers(
   } else {
     earlier = total_of(was[at].value, point).floor()
     one_more_expr(was[at].value, term)
-    ratio.add_wholes(earlier, x.floor())
     prove total_of(now[at].value, point) == exactly(earlier + x.floor())
     ratio.powers_add(base.value(), earlier, x.floor())
     totals.product_without(was, at, entry => gathered_at(entry, point))
@@ -169,12 +166,10 @@ proof fn flips(factor: Factor) {
         and factor.base.value().reciprocal().power(x.neg().floor()) == exponential_at(factor, point)
     }
   } by {
-    ratio.multiply_wholes(factor.atom.at(point).floor(), -1)
     ratio.powers_multiply(factor.base.value(), -1, -factor.atom.at(point).floor())
   }
 
   ratio.power_of_reciprocal(factor.base.value(), 1)
-  ratio.power_is_nonzero(factor.base.value(), -1)
 }
 
 proof fn whole_product(factors: [Factor], point: Point) {

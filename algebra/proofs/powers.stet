@@ -21,10 +21,7 @@ proof fn raises_next(monomial: Monomial, done: Int, raised: Factor, times: Int) 
   } by {
     if can_raise(monomial, times, point) {
       (earlier, later) = (monomial.factors[..done + 1], monomial.factors[done + 1..])
-      prove identical(earlier + later, monomial.factors)
       totals.product_of_join(earlier, later, each => each.at(point))
-      prove product_at(earlier, point)
-        == product_at(monomial.factors[..done], point).times(factor.at(point))
       ratio.bases_multiply(product_at(monomial.factors[..done], point), factor.at(point), times)
       raises_factor(factor, raised, times, factor.atom.at(point))
     }
@@ -42,7 +39,6 @@ proof fn raises_factor(factor: Factor, raised: Factor, times: Int, x: Ratio) {
   ratio.bases_multiply(x.power(factor.degree), base.power(x.floor()), times)
   ratio.powers_multiply(x, factor.degree, times)
   ratio.powers_multiply(base, x.floor(), times)
-  ratio.powers_multiply(base, times, x.floor())
 }
 
 // The exponent is `rest` plus a whole number, and `product` is the base to the power of that.

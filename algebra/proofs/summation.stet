@@ -92,7 +92,6 @@ proof fn one_group(
   claim groups_sum(so_far, counter, ends, point)
     == groups_sum(earlier, counter, ends, point).plus(total.times(fixed.at(point)))
 
-  prove identical(so_far[..earlier.size], earlier)
   is_linear(
     ends.before.at(point),
     ends.last.at(point),
@@ -191,7 +190,6 @@ proof fn scales(powers: PowerSum, x: Int) {
 
   ratio.own_parts(exactly(top))
   ratio.multiply_fractions(top, 1, 1, bottom)
-  ratio.regroup_product(exactly(top), over(1, bottom), geometric)
 }
 
 proof fn grows_by_its_term(powers: PowerSum, i: Number) {
@@ -203,7 +201,6 @@ proof fn grows_by_its_term(powers: PowerSum, i: Number) {
   (now, was) =
     (value_at(powers.polynomial.numerators, x), value_at(powers.polynomial.numerators, x - 1))
   power = x.power(powers.factor.degree)
-  prove adds_term(powers.polynomial, powers.factor.degree, powers.factor.base, i.value)
   clears_fractions(a, b, d, now, was, power)
   ratio.own_parts(exactly(x))
   ratio.raise_fraction(x, 1, powers.factor.degree)
@@ -219,9 +216,7 @@ proof fn clears_fractions(a: Int, b: Int, d: Int, now: Int, was: Int, power: Int
   claim over(now, d).times(over(a, b)) == over(was, d).plus(over(power, 1).times(over(a, b)))
 
   ratio.multiply_fractions(now, d, a, b)
-  ratio.multiply_fractions(power, 1, a, b)
   ratio.add_fractions(was, d, power * a, b)
-  ratio.cross_multiply(now * a, d * b, was * b + power * a * d, d * b)
 }
 
 proof fn sums_powers(summer: Summer, monomial: Monomial, powers: PowerSum, ends: Ends) {
@@ -343,10 +338,8 @@ proof fn product_rule(was: Ratio, f: Ratio, g: Ratio, earlier: Ratio, rest: Rati
   ratio.cancel(g, earlier)
   ratio.distribute(g.minus(earlier), earlier, was)
   ratio.distribute(was, f, g)
-  ratio.swap_terms(was.times(earlier), extra, f.times(g), exactly(0))
   ratio.subtract_sums(was.times(earlier).plus(f.times(g)), extra, rest, extra)
   ratio.cancel(extra, extra)
-  ratio.swap_terms(was.times(earlier), f.times(g), rest.neg(), exactly(0))
 }
 
 proof fn by_parts(parts: Parts, before: Int, last: Int) {
@@ -465,8 +458,6 @@ proof fn all_remainders(summer: Summer, monomial: Monomial, period: Int, ends: E
   counter = summer.counter
   claim every point: Point {
     remainders_sum(monomial, counter, period, 0, ends, point) == exactly(0)
-  } by {
-    at_the_limits(monomial, counter, period, 0, ends, point)
   }
 
   claim every point: Point {
@@ -593,13 +584,7 @@ proof fn one_remainder(
   }
 
   prove if_below(monomial, counter, period, remainder + 1, x, point) == term.plus(new)
-  last_term(before, x, i => if_below(monomial, counter, period, next, i, point))
   last_term(before, x, i => if_below(monomial, counter, period, remainder, i, point))
   earlier = series(before, x - 1, i => if_below(monomial, counter, period, remainder, i, point))
-  ratio.swap_terms(earlier, term, known, new)
   ratio.cancel(earlier.plus(known), term.plus(new))
-  ratio.cancel(
-    series(before, x - 1, i => if_below(monomial, counter, period, next, i, point)),
-    term.plus(new),
-  )
 }

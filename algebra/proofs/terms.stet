@@ -95,12 +95,6 @@ proof fn next_term(start: Terms, entries: [MapEntry<Monomial, Fraction>], done: 
   claim every point: Point {
     start.at(point).plus(total_at(entries[..done + 1], point))
       == start.at(point).plus(total_at(entries[..done], point)).plus(term_at(entries[done], point))
-  } by {
-    ratio.regroup_sum(
-      start.at(point),
-      total_at(entries[..done], point),
-      term_at(entries[done], point),
-    )
   }
 }
 
@@ -125,10 +119,7 @@ proof fn joins_group(
   claim total_of_groups(now, outer, inner) == total_of_groups(was, outer, inner).plus(new)
 
   ratio.distribute(earlier, coefficient.times(fixed), key.at(inner))
-  ratio.regroup_product(coefficient, fixed, key.at(inner))
-  if found < 0 {
-    totals.total_without(now, at, group => group_at(group, outer, inner))
-  } else {
+  if found >= 0 {
     totals.total_after_edit(was, now, at, new, group => group_at(group, outer, inner))
   }
 }

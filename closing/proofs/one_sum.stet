@@ -33,7 +33,6 @@ proof fn one_piece(run: Run, earlier: [Piece], so_far: [Piece], new: Piece) {
   require identical(so_far, earlier + [new])
   claim run.total(so_far) == run.total(earlier).plus(piece_total(run, new))
 
-  one_more(earlier, new)
   is_linear(
     run.before,
     run.last,
@@ -133,11 +132,6 @@ proof fn all_groups_in(
     identical(conditions, piece.conditions)
   claim are_all_groups(run, piece, groups)
 
-  prove every i in run.before + 1..=run.last {
-    are_alike(run.outer, run.inner(i), run.counter)
-      and are_alike(run.inner(i), run.inner(i), run.counter)
-  }
-
   same_terms(
     run.before,
     run.last,
@@ -163,11 +157,6 @@ proof fn next_group(
   } by {
     run = span.run(point)
     one_group(run, conditions, earlier, so_far, new.key, new.value)
-    ratio.regroup_sum(
-      start.at(run),
-      groups_total(run, conditions, earlier),
-      run.total_where(conditions, new.key).times(new.value.at(point)),
-    )
   }
 }
 
@@ -182,8 +171,6 @@ proof fn one_group(
   require identical(so_far, earlier + [MapEntry { key: varying, value: fixed }])
   claim groups_total(run, conditions, so_far) == groups_total(run, conditions, earlier)
     .plus(run.total_where(conditions, varying).times(fixed.at(run.outer)))
-
-  prove identical(so_far[..earlier.size], earlier)
 
   is_linear(
     run.before,
@@ -210,12 +197,6 @@ proof fn goes_to_either(
     added = run.total_where(conditions, varying).times(fixed.at(point))
     closed.plus(added).plus(left) == progress.at(run).plus(added)
       and closed.plus(left.plus(added)) == progress.at(run).plus(added)
-  } by {
-    run = span.run(point)
-    (closed, left) = (progress.closed.at(point), run.total(progress.leftover.pieces))
-    added = run.total_where(conditions, varying).times(fixed.at(point))
-    ratio.regroup_sum(closed, left, added)
-    ratio.regroup_sum(closed, added, left)
   }
 }
 
@@ -303,12 +284,6 @@ proof fn all_ranges_in(
   require identical(run, span.run(run.outer)), span.splits_into(ranges, conditions, run.outer)
   claim ranges_total(run, ranges, monomial) == run.total_where(conditions, monomial)
 
-  prove every i in run.before + 1..=run.last {
-    in_ranges(run, ranges, monomial, i) == run.term(conditions, monomial, i)
-  } by {
-    count_at(span, conditions, ranges, Number { value: i }, run.outer)
-  }
-
   same_terms(
     run.before,
     run.last,
@@ -346,9 +321,6 @@ proof fn next_range(
     }
   } by {
     count_at(span, conditions, ranges, Number { value: range.above.at(point) }, point)
-    prove is_empty(range, point)
-      or not all_hold(range.conditions, point)
-      or range.has(range.above.at(point), point)
   }
 
   claim every point: Point {
@@ -363,7 +335,6 @@ proof fn next_range(
       == ranges_total(run, ranges[..done], varying).times(scale).plus(added)
   } by {
     run = span.run(point)
-    count_at(span, conditions, ranges, Number { value: range.above.at(point) }, point)
     count_at(span, conditions, ranges, Number { value: -range.below.at(point) }, point)
     prove every i in run.before + 1..=run.last {
       count_having(ranges[..done + 1], i, point) <= 1

@@ -4,8 +4,6 @@ pub proof fn one_more(pieces: [Piece], new: Piece) {
   claim every point: Point {
     sum_at(pieces + [new], point) == sum_at(pieces, point).plus(new.at(point))
   }
-
-  prove identical((pieces + [new])[..pieces.size], pieces)
 }
 
 pub proof fn take_out(pieces: [Piece], at: Int) {
@@ -45,8 +43,6 @@ pub proof fn next_piece(start: Piecewise, pieces: [Piece], done: Int) {
   claim every point: Point {
     start.at(point).plus(sum_at(pieces[..done + 1], point))
       == start.at(point).plus(sum_at(pieces[..done], point)).plus(pieces[done].at(point))
-  } by {
-    ratio.regroup_sum(start.at(point), sum_at(pieces[..done], point), pieces[done].at(point))
   }
 }
 
@@ -61,6 +57,5 @@ proof fn next_multiple(start: Piecewise, left: Piece, pieces: [Piece], done: Int
   } by {
     (scale, earlier, new) = (left.at(point), sum_at(pieces[..done], point), pieces[done].at(point))
     ratio.distribute(earlier, new, scale)
-    ratio.regroup_sum(start.at(point), scale.times(earlier), scale.times(new))
   }
 }
