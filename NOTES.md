@@ -4,6 +4,11 @@
 - **May a geometric term's ratio be a parameter?** The spec asks for "fractional coefficients", and the closed form of `sum(i, 0, n, r^i)` divides by `r - 1`. So a ratio has to be a number, and a sum like this one is left in place and identified.
 - **Are negative parameters "whole numbers"?** They're taken to be, so a formula covers them too.
 - **What if the sum itself has no value,** as when a term divides by zero? The spec doesn't say. There the formula may fail, or may give a number, since `i/i` cancels to 1.
+- **May a formula's powers be too large to work out where the sum's aren't?** Rule 1 says no, but today they can be. `sum(i, 2*m, n, 2^(i - 2*m))` becomes `2*2^n*(1/4)^m - 1`, which is right. At m = 10^12 and n = 2*m + 3, evaluating that fails with `power_too_large`, although the sum is 15. Exponents are only added up first for one base and its reciprocal.
+- **How far does "polynomial or geometric" go, in rule 4?** It's taken to mean the forms in README.md. These are left in place and identified, although a person could close them:
+  - A guard that isn't linear, even if it has no counter, as in `sum(i, 1, n, if(n*m >= 1, i))`.
+  - A ratio that only shows after factoring, as in `1/(m*2^i + 2^i)`, and a ratio of zero whose exponent isn't linear, as in `0^(i + n*m)`.
+  - A sum around a range that depends on its counter and is rounded at both ends, if a factor may have no value, as in `sum(i, 1, n, sum(j, i/3, m/2, 1/k))`.
 
 ## Rules that must always hold
 1. Whatever whole numbers I choose for the parameters, if my sum has a value, the formula gives exactly that value.

@@ -37,7 +37,7 @@ Use whole numbers, names, `+ - * / ^`, parentheses and these:
 
 A name that isn't a counter is a parameter, and stands for any whole number, even a negative one. To skip the text, build an `Expr` yourself, as in `sums.Expr.sum("i", sums.Expr.from_int(1), :variable("n"), :variable("i"))`.
 
-A sum is closed if its bounds are linear, like `2*i - n + 1`, `n/64` or `floor(n/64)`, and its terms are sums and products of polynomials, floors of linear expressions, and geometric terms whose ratio is a number, like `(2/3)^(n - i)`. Where a counter has a coefficient, the formula may have floors in it.
+A sum is closed if its bounds are linear, like `2*i - n + 1`, `n/64` or `floor(n/64)`, and its terms are sums and products of polynomials, floors of linear expressions, and geometric terms whose ratio is a number, like `(2/3)^(n - i)` or `2^(i + n*m)`. It may have guards that compare two linear expressions, or one with whole coefficients and a floor. Where a counter has a coefficient, the formula may have floors in it.
 
 ## Using the formula
 | Name | What it is |
@@ -62,14 +62,29 @@ A sum that can't be closed stays in the formula, where `evaluate` runs it term b
 An ordinary nest closes in milliseconds. A triangular nest that's 100 deep takes about a second, and so does `(i + 1)^300`, while `(i + 1)^1000` takes a minute and a half. Loops with unrelated bounds double the number of cases with each loop, so 14 of them side by side make 16,384 cases, in about 6 seconds. Close those separately, and add up their values. The limits don't bound the time, so don't close text from strangers without a time limit of your own.
 
 ## What's proved, and what's tested
-**Proved:**
-- Exactly one case of a formula applies, for any values. A case that `case_for` returns is that one.
-- When several conditions bound a counter, the ranges that it's split into have each number that meets them exactly once, and no other. Under its own conditions, none of those ranges has a negative length. That a bounded counter does get split, into ranges that no longer mention it, is only tested.
-- A condition is only found to be redundant or impossible if it really is, for all whole numbers.
-- Adding and multiplying fractions is exact. Where a common factor is canceled, here or in a condition, that it leaves no remainder is checked on every call.
+The proofs cover every call that returns. That a call does return, without a panic, is only tested.
 
-**Checked on every call:** each formula for a sum of `i^k` or `i^k * r^i` grows by exactly its term at each step. The check itself is proved.
+**Proved,** for any tree, any limits and any whole numbers:
+- **The formula equals the sum.** Wherever the tree has a value, the case that applies has exactly that value, with any sums that were left in place. An empty range adds zero. The claims are on `close` in sums.stet, and syntax/meaning.stet says what a tree's value is, term by term.
+- Where the tree has a value, the case that applies doesn't divide by zero or have a fractional exponent.
+- If `sums.evaluate` or `formula.evaluate` gives a number, it's the exact value of the tree, or of the case that applies. So the two never give different numbers.
+- Exactly one case of a formula applies. A case that `case_for` returns is that one.
+- `open_sums` has each sum that's in the formula, with its counter, and no others. So a formula that `is_closed` has no loop.
+- A fraction's sum, difference, product, floor, reciprocal and power are exact. A power is only refused as too large if it would pass the limit.
 
-**Only tested,** mostly by comparing the formulas for random trees with a separate term-by-term model, on a grid of parameters:
-- The whole formula equals the sum, and an empty range adds zero to it. That covers multiplying terms out, summing floors, putting the right value in each case, and evaluating, parsing and printing.
-- Linear bounds with polynomial or geometric terms leave no loop, and each sum that's left is listed.
+**Proved if the standard library's `gcd` is right,** which is only tested:
+- Fractions are in lowest terms, so `==` compares their values.
+- Where the tree has a value, evaluating it or its formula never fails with `division_by_zero` or `fractional_exponent`. It can still fail with `missing_value` or `power_too_large`, and NOTES.md has a case in which only the formula's powers are too large.
+
+**Checked on every call,** with a panic if it's false:
+- Each formula for a sum of `i^k` or `i^k * r^i` grows by exactly its term at each step. The check itself is proved.
+- Canceling a common factor leaves no remainder.
+- A geometric term's ratio isn't zero once it's multiplied out, and each sum that's left in place has an obstacle.
+
+**Only tested:**
+- Linear bounds and guards with polynomial or geometric terms leave no loop. The proofs would allow any sum to be left in place.
+- A sum that's left in place has the right obstacle.
+- `formula.parameters` are the tree's, and the formula needs a value for no other name.
+- Parsing, and printing a tree or a formula as text.
+
+The tests compare the formulas for random trees with a separate term-by-term model. They do that on a grid around zero, on both sides of the borders of tiled loops' cases, and for trees that only code can build. Sums that are too long for the model are checked to grow by their last term.
