@@ -37,7 +37,7 @@ Use whole numbers, names, `+ - * / ^`, parentheses and these:
 
 A name that isn't a counter is a parameter, and stands for any whole number, even a negative one. To skip the text, build an `Expr` yourself, as in `sums.Expr.sum("i", sums.Expr.from_int(1), :variable("n"), :variable("i"))`.
 
-A sum is closed if its bounds are linear, like `2*i - n + 1`, `n/64` or `floor(n/64)`, and its terms are sums and products of polynomials, floors of linear expressions, and geometric terms whose ratio is a number, like `(2/3)^(n - i)` or `2^(i + n*m)`. It may have guards that compare two linear expressions, or one with whole coefficients and a floor. Where a counter has a coefficient, the formula may have floors in it.
+A sum is closed if its bounds are linear, like `2*i - n + 1`, `n/64` or `floor(n/64)`, and its terms are sums and products of polynomials, floors of linear expressions, and geometric terms whose ratio is a number, like `(2/3)^(n - i)` or `2^(i + n*m)`. It may have linear guards, like `if(i <= n - 1, …)` or `if(2*i >= floor(n/3), …)`. Where a counter has a coefficient, the formula may have floors in it.
 
 ## Using the formula
 | Name | What it is |

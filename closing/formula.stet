@@ -30,13 +30,18 @@ pub type Formula {
   // Exactly one case applies to any input.
   claim every point: Point { @cases.count(case => all_hold(case.conditions, point)) == 1 }
   // The sums that are listed are just those that are in the cases' values.
+  claim are_sums(@open_sums)
   claim every sum: Expr {
     is_listed(sum, @open_sums) == (@cases.count(case => has_sum(case.value, sum)) > 0)
   }
 
 pub spec fn is_listed(sum: Expr, open_sums: [OpenSum]) -> Bool {
-  any open in open_sums {
-    open.sum == sum and sum is :sum(counter, _, _, _) and open.counter == counter
+  any open in open_sums { open.sum == sum }
+}
+
+pub spec fn are_sums(open_sums: [OpenSum]) -> Bool {
+  every open in open_sums {
+    open.sum is :sum(counter, _, _, _) and open.counter == counter
   }
 }
 
@@ -96,6 +101,8 @@ pub fn close(tree: Expr, limits: Limits) -> Formula {
 
 // The list is read off the finished formula, so it can't miss a sum, or name one that canceled out.
 fn find_open_sums(expr: Expr, obstacles: Map<Expr, Obstacle>, edit found: List<OpenSum>) {
+  claim if are_sums(old found) { are_sums(found) }
+
   claim every sum: Expr {
     is_listed(sum, found) == (is_listed(sum, old found) or has_sum(expr, sum))
   }
