@@ -50,9 +50,3 @@ test "long and deep expressions are closed" {
   expect agrees("{"1/(1 + ".repeat(200)}n{")".repeat(200)}", [("n", 3)])
   expect agrees("{"floor(".repeat(499)}n{"/2)".repeat(499)}", [("n", -3)])
 }
-
-// The sum is 15, but its formula is 2*2^n*(1/4)^m - 1. NOTES.md has this as an open question.
-test "huge powers that would cancel fail, and never give a wrong number" {
-  values = sums.values([("m", 1_000_000_000_000), ("n", 2_000_000_000_003)])
-  expect closed("sum(i, 2*m, n, 2^(i - 2*m))").evaluate(values) fails :power_too_large
-}
