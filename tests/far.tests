@@ -1,6 +1,8 @@
 // Short sums of small terms, at parameters so large that a power of one can't be worked out.
 
+import random { Rng }
 import sums
+import ./model { Sampler, Tree, text_of, value_of }
 
 const far = 1_000_000_000_000
 
@@ -17,4 +19,76 @@ test "huge powers cancel within a term" {
 test "an empty range adds zero, even if its terms would be huge" {
   expect value("sum(i, m/3, n/3, 2^i)", far, far) == 0
   expect value("sum(i, 1, n, 1) + sum(i, 2, n, 2^m)", far, 1) == 1
+}
+
+// A multiple of `far`, which is written either as a number or as a parameter.
+fn distance(steps: Int, edit rng: Rng) -> Tree {
+  unit: Tree = if rng.below(4) == 0 { :number(far) } else { :name("far") }
+  :operation('*', :number(steps), unit)
+}
+
+// The same terms, with each name moved by its distance. Each counter gets a distance of its own.
+fn moved(tree: Tree, distances: Map<Text, Tree>, edit rng: Rng) -> Tree {
+  match tree {
+    :number(_) => tree
+    :name(name) => :operation('-', tree, distances[name])
+    :operation(sign, a, b) =>
+      :operation(sign, moved(a, distances, edit rng), moved(b, distances, edit rng))
+    :floor(a) => :floor(moved(a, distances, edit rng))
+    :if_at_most(a, b, body) => :if_at_most(
+      moved(a, distances, edit rng),
+      moved(b, distances, edit rng),
+      moved(body, distances, edit rng),
+    )
+    :sum(counter, a, b, body) => {
+      var inner = copy distances
+      steps = rng.below(7) - 3
+      inner[counter] = distance(steps, edit rng)
+      low = Tree.operation('+', moved(a, distances, edit rng), inner[counter])
+      high = Tree.operation('+', moved(b, distances, edit rng), inner[counter])
+      :sum(counter, low, high, moved(body, inner, edit rng))
+    }
+  }
+}
+
+// Checks the text's formula against the model's value for a tree, wherever that has one. The text's
+// m and n are larger than the tree's, by the offsets.
+fn expect_same(text: Str, tree: Tree, m_offset: Int = 0, n_offset: Int = 0) {
+  formula = sums.close(sums.parse(text))
+  for m in -2..=2 {
+    for n in -2..=2 {
+      expected = value_of(tree, Map.of_pairs([("m", m), ("n", n)])) else continue
+      values = sums.values([("m", m + m_offset), ("n", n + n_offset), ("far", far)])
+      actual = formula.evaluate(values)
+      expect (text, m, n, actual.numerator, actual.denominator)
+        == (text, m, n, expected.top, expected.bottom)
+    }
+  }
+}
+
+test "a sum keeps its value when its ranges are moved far away" (seed: u64, is_wild: Bool) {
+  set_time_limit(120s)
+  var sampler = Sampler { rng: random.new(seed), is_wild, ratios: [-6, -2, 2, 3, 4, 12] }
+  tree = sampler.nest(1 + Int(seed % 2))
+  (m_steps, n_steps) = (sampler.rng.below(7) - 3, sampler.rng.below(7) - 3)
+  var distances = Map<Text, Tree>()
+  distances["m"] = distance(m_steps, edit sampler.rng)
+  distances["n"] = distance(n_steps, edit sampler.rng)
+  expect_same(text_of(moved(tree, distances, edit sampler.rng)), tree, m_steps * far, n_steps * far)
+}
+
+test "terms that are never reached may be of any size" (seed: u64) {
+  set_time_limit(120s)
+  var sampler = Sampler { rng: random.new(seed), is_wild: false, names: ["m", "n", "i"] }
+  low = Tree.operation('/', :name("m"), :number(1 + sampler.rng.below(3)))
+  high = Tree.operation('/', :name("n"), :number(1 + sampler.rng.below(3)))
+  wider = Tree.sum("i", :operation('-', low, :number(1)), high, sampler.nest(0))
+  huge = Tree.operation('*', sampler.nest(0), :operation('^', :number(6), :name("far")))
+
+  // With this in place of the huge terms, the model only has a value where none is reached.
+  no_value = Tree.operation('/', :number(1), :number(0))
+  expect_same(
+    text_of(:operation('+', wider, :sum("i", low, high, huge))),
+    :operation('+', wider, :sum("i", low, high, no_value)),
+  )
 }
