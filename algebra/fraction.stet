@@ -137,6 +137,7 @@ pub fn Fraction.add(self, other: Fraction) -> Fraction {
     )
   }
 
+  if @is_zero() { return other }  // Reducing a large fraction again would be slow.
   top = @numerator.mul(other.denominator).add(other.numerator.mul(@denominator))
   reduced(top, @denominator.mul(other.denominator))
 }
@@ -157,6 +158,7 @@ pub fn Fraction.mul(self, other: Fraction) -> Fraction {
     )
   }
 
+  if @is_one() { return other }  // Reducing a large fraction again would be slow.
   reduced(@numerator.mul(other.numerator), @denominator.mul(other.denominator))
 }
 

@@ -1,6 +1,7 @@
 // Works out an expression's value directly, running each sum term by term.
 
 import big { Integer }
+import ../algebra/factored { Factored, FactoredSum }
 import ../algebra/fraction { Fraction }
 import ../algebra/point { Point }
 import ../algebra/ratio { exactly }
@@ -75,11 +76,29 @@ fn value_of(expr: Expr, edit scope: Values) -> Fraction fails EvaluationError {
     }
   }
 
+  factored_value(expr, edit scope).worked_out(max_power_bits) else fail :power_too_large
+}
+
+fn factored_value(expr: Expr, edit scope: Values) -> Factored fails EvaluationError {
+  claim every at: Point {
+    if is_gcd_right() and agrees(old scope, at) and has_value(expr, at) {
+      not (fails :division_by_zero or fails :fractional_exponent)
+    }
+  }
+
+  claim if succeeds { are_same(scope, old scope) }
+  claim every at: Point {
+    if succeeds and agrees(old scope, at) {
+      has_value(expr, at) and result.value() == meaning(expr, at)
+    }
+  }
+
   match expr {
-    :number(number) => number
-    :variable(name) => Fraction.from_integer(scope.get(name) else panic("every name has a value"))
+    :number(number) => Factored.of(number)
+    :variable(name) =>
+      Factored.of(Fraction.from_integer(scope.get(name) else panic("every name has a value")))
     :add(terms) => {
-      var total = Fraction.from_int(0)
+      var total = FactoredSum()
       for done, term in terms {
         invariant are_same(scope, old scope)
         invariant every at: Point {
@@ -88,13 +107,13 @@ fn value_of(expr: Expr, edit scope: Values) -> Fraction fails EvaluationError {
           }
         }
 
-        total = total.add(value_of(term, edit scope))
+        total.add(factored_value(term, edit scope))
       }
 
-      total
+      Factored.of(total.worked_out(max_power_bits) else fail :power_too_large)
     }
     :multiply(factors) => {
-      var product = Fraction.from_int(1)
+      var product = Factored.of(Fraction.from_int(1))
       for done, factor in factors {
         invariant are_same(scope, old scope)
         invariant every at: Point {
@@ -104,26 +123,28 @@ fn value_of(expr: Expr, edit scope: Values) -> Fraction fails EvaluationError {
           }
         }
 
-        product = product.mul(value_of(factor, edit scope))
+        product.multiply(factored_value(factor, edit scope))
       }
 
       product
     }
-    :power(base, exponent) => power(value_of(base, edit scope), value_of(exponent, edit scope))
-    :floor(inner) => Fraction.from_integer(value_of(inner, edit scope).floor())
+    :power(base, exponent) =>
+      power(factored_value(base, edit scope), value_of(exponent, edit scope))
+    :floor(inner) => Factored.of(Fraction.from_integer(value_of(inner, edit scope).floor()))
     :if_at_most(low, high, body) => {
       slack = value_of(high, edit scope).sub(value_of(low, edit scope))
-      if slack.is_negative() { Fraction.from_int(0) } else { value_of(body, edit scope) }
+      if slack.is_negative() { return Factored.of(Fraction.from_int(0)) }
+      factored_value(body, edit scope)
     }
     :sum(counter, low, high, body) => {
       first = value_of(low, edit scope).neg().floor().neg()
       last = value_of(high, edit scope).floor()
-      add_up(counter, first, last, body, edit scope)
+      Factored.of(add_up(counter, first, last, body, edit scope))
     }
   }
 }
 
-fn power(base: Fraction, exponent: Fraction) -> Fraction fails EvaluationError {
+fn power(base: Factored, exponent: Fraction) -> Factored fails EvaluationError {
   claim if is_gcd_right() and has_power(base.value(), exponent.value()) {
     not (fails :division_by_zero or fails :fractional_exponent)
   }
@@ -134,12 +155,7 @@ fn power(base: Fraction, exponent: Fraction) -> Fraction fails EvaluationError {
   }
 
   times = exponent.to_integer() else fail :fractional_exponent
-  base.power(times, max_power_bits) catch e {
-    match e {
-      :division_by_zero => fail EvaluationError.division_by_zero
-      :too_large => fail EvaluationError.power_too_large
-    }
-  }
+  base.raised(times) else fail :division_by_zero
 }
 
 fn add_up(counter: Str, first: Integer, last: Integer, body: Expr, edit scope: Values) -> Fraction

@@ -30,3 +30,17 @@ test "an expression with no value fails" {
   expect value("2^n", Int.max_value()) fails :power_too_large
   expect value("sum(i, 1, 0, m)", 0) fails :missing_value("m")
 }
+
+test "zero times a huge power is zero, and still can't be divided by" {
+  far = 1_000_000_000_000
+  expect value(each("0*2^n", "(2^n*0)^n", "4^n - 2^(2*n)"), far) == "0"
+  expect value("(0*2^n)^0", far) == "1"
+  expect value(each("1/(0*2^n)", "1/(2^n - 2^n)", "0*2^n/0"), far) fails :division_by_zero
+}
+
+test "huge powers that don't cancel still fail" {
+  expect value(
+    each("6^n/2^n", "3^n - 2^n", "2^(n + 1) - 2^n"),
+    1_000_000_000_000,
+  ) fails :power_too_large
+}
