@@ -1,6 +1,8 @@
 // Checks the reason that's given for a sum that a limit keeps open.
 
+import random
 import sums { Limits, Obstacle }
+import ./model { Sampler, text_of }
 
 fn obstacles(text: Str, limits: Limits = Limits {}) -> List<Obstacle> {
   sums.close(sums.parse(text), limits).open_sums.map(open => open.obstacle)
@@ -26,4 +28,30 @@ test "a limit is named wherever in the sum it's passed" {
 test "that goes for the default limits too" {
   text = each("sum(i, 1, 2^1000001, i)", "sum(i, 1, n, sum(j, i/3, m/2, 2^(j - 2000000)))")
   expect obstacles(text) == [:over_limit]
+}
+
+fn sample(seed: u64, is_wild: Bool) -> Text {
+  var sampler = Sampler { rng: random.new(seed), is_wild }
+  text_of(sampler.nest(1 + Int(seed % 2)))
+}
+
+type Tiny = u32 where it <= 3
+
+test "linear bounds and polynomial or geometric terms are never blamed" (
+  seed: u64,
+  max_degree: Tiny,
+  max_bits: Tiny,
+  max_period: Tiny,
+) {
+  set_time_limit(120s)
+  tree = sums.parse(sample(seed, is_wild: false))
+  for open in sums.close(tree, Limits { max_degree, max_bits, max_period }).open_sums {
+    has_inner_sum = "{open.sum}".count("sum(") > 1
+    expect open.obstacle == :over_limit or (open.obstacle == :open_inner_sum and has_inner_sum)
+  }
+}
+
+test "a limit isn't blamed if it's nowhere near" (seed: u64) {
+  set_time_limit(120s)
+  expect not obstacles(sample(seed, is_wild: true)).has(:over_limit)
 }
