@@ -21,7 +21,7 @@ pub type Atom =
   | polynomial(WholeExpr)
   // Any other expression, such as a sum that was left in place.
   | other(Expr)
-  // A power that would pass a limit if it were multiplied out.
+  // A power or a sum that a limit kept as it is, or an expression that has one in it.
   | oversized(Expr)
 
 pub type WholeExpr { pub readonly expr: Expr }
@@ -99,6 +99,16 @@ pub spec fn product_at(factors: [Factor], point: Point) -> Ratio {
 
 pub spec fn all_defined(factors: [Factor], point: Point) -> Bool {
   every factor in factors { factor.is_defined(point) }
+}
+
+// `is_oversized` says that higher limits might have let the expression be multiplied out.
+pub fn Atom.of_expr(take expr: Expr, is_oversized: Bool) -> Atom {
+  claim every point: Point {
+    result.is_defined(point) == has_value(old expr, point)
+      and result.at(point) == meaning(old expr, point)
+  }
+
+  if is_oversized { :oversized(expr) } else { :other(expr) }
 }
 
 pub fn Atom.is_whole(self) -> Bool { self is :variable(_) | :rounded(_) }
@@ -182,6 +192,8 @@ pub fn Monomial.is_whole(self) -> Bool {
 }
 
 pub fn Monomial.has_exponential(self) -> Bool { @factors.any(factor => not factor.base.is_one()) }
+
+pub fn Monomial.has_oversized(self) -> Bool { @factors.any(factor => factor.atom is :oversized(_)) }
 
 pub fn Monomial.of(take atom: Atom) -> Monomial {
   claim every point: Point {

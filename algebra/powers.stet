@@ -30,7 +30,9 @@ pub fn raise(base: Terms, exponent: Terms, limits: Limits) -> Terms {
     }
   }
 
-  expanded else Terms.of_atom(:other(base.to_expr().to_the(exponent.to_expr())))
+  if expanded is some(power) { return power }
+  expr = base.to_expr().to_the(exponent.to_expr())
+  Terms.of_atom(Atom.of_expr(expr, base.has_oversized() or exponent.has_oversized()))
 }
 
 fn expand(base: Terms, exponent: Terms, limits: Limits) -> Terms? fails PowerError {
@@ -65,7 +67,7 @@ fn expand(base: Terms, exponent: Terms, limits: Limits) -> Terms? fails PowerErr
   }
 
   if times.negative {
-    divisor = Monomial.of(:other(base.to_expr()))
+    divisor = Monomial.of(Atom.of_expr(base.to_expr(), base.has_oversized()))
     return Terms.single(monomial_power(divisor, times, limits), Fraction.from_int(1))
   }
 
@@ -150,9 +152,13 @@ pub fn exponential(base: Fraction, exponent: Terms, limits: Limits) -> Terms? {
   proof finishes(base, exponent, rest)
   if rest.is_zero() { return product }
   expr = rest.to_expr()
-  product.mul(
-    geometric(base, if rest.is_whole() { :polynomial(WholeExpr(expr)) } else { :other(expr) })
-  )
+  atom: Atom = if rest.is_whole() {
+    :polynomial(WholeExpr(expr))
+  } else {
+    Atom.of_expr(expr, rest.has_oversized())
+  }
+
+  product.mul(geometric(base, atom))
 }
 
 // Raises the base to one term, if that's a whole number or a whole multiple of a whole atom.

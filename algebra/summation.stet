@@ -147,7 +147,14 @@ fn Summer.parts_of(self, monomial: Monomial) -> (Factor, List<Floor>) fails Obst
   for done, factor in monomial.factors {
     invariant are_parts(monomial.factors[..done], @counter, plain, floors)
 
-    if factor.degree < 0 { fail :unsupported_term }
+    if factor.degree < 0 {
+      fail if factor.atom is :oversized(_) {
+        Obstacle.over_limit
+      } else {
+        Obstacle.unsupported_term
+      }
+    }
+
     match factor.atom {
       :variable(_) => {
         spec earlier = plain
@@ -160,7 +167,7 @@ fn Summer.parts_of(self, monomial: Monomial) -> (Factor, List<Floor>) fails Obst
         proof adds_floor(monomial.factors, done, @counter, plain, floors, floor)
         floors.push(floor)
       }
-      :other(:sum(_, _, _, _)) => fail :open_inner_sum
+      :other(:sum(_, _, _, _)) | :oversized(:sum(_, _, _, _)) => fail :open_inner_sum
       :polynomial(_) | :other(_) => fail :unsupported_term
       :oversized(_) => fail :over_limit
     }

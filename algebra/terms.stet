@@ -117,6 +117,11 @@ pub fn Terms.is_whole(self) -> Bool {
   @coefficients.all((monomial, coefficient) => coefficient.is_whole() and monomial.is_whole())
 }
 
+// Whether a limit kept any part of it from being multiplied out.
+pub fn Terms.has_oversized(self) -> Bool {
+  @coefficients.any((monomial, _) => monomial.has_oversized())
+}
+
 pub fn Terms.to_constant(self) -> Fraction? {
   claim every point: Point {
     if result is some(number) { @at(point) == number.value() }

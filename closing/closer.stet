@@ -7,6 +7,7 @@ part proofs/closer
 
 import ../algebra/affine { floor_of, terms_of_quotient }
 import ../algebra/limits { Limits }
+import ../algebra/monomial { Atom }
 import ../algebra/point { Point }
 import ../algebra/powers { raise }
 import ../algebra/ratio { Ratio, exactly }
@@ -182,7 +183,7 @@ fn floor_terms(terms: Terms) -> Terms {
 
   match floor_of(terms) {
     some(quotient) => terms_of_quotient(quotient)
-    none => Terms.of_atom(:other(terms.to_expr().rounded_down()))
+    none => Terms.of_atom(Atom.of_expr(terms.to_expr().rounded_down(), terms.has_oversized()))
   }
 }
 
@@ -198,7 +199,8 @@ fn only_if_at_most(low: Terms, high: Terms, body: Piecewise) -> Piecewise {
 
   slack = floor_of(high.sub(low)) else {
     expr = Expr.only_if(low.to_expr(), high.to_expr(), body.to_expr())
-    return Piecewise.everywhere(Terms.of_atom(:other(expr)))
+    atom = Atom.of_expr(expr, low.has_oversized() or high.has_oversized())
+    return Piecewise.everywhere(Terms.of_atom(atom))
   }
 
   var limited = Piecewise {}

@@ -6,7 +6,7 @@ import ../algebra/affine { floor_of, terms_of_quotient }
 import ../algebra/fraction { Fraction }
 import ../algebra/limits { Limits }
 import ../algebra/linear { Linear }
-import ../algebra/monomial { Monomial }
+import ../algebra/monomial { Atom, Monomial }
 import ../algebra/point { Point, are_alike }
 import ../algebra/quotient { Quotient }
 import ../algebra/ratio { Ratio, exactly }
@@ -38,10 +38,15 @@ pub fn close_sum(
     }
   }
 
-  (some(below), some(above)) = (floor_of(low.neg()), floor_of(high))
-    else return Piecewise.everywhere(
-      leave(counter, low, high, body, :nonlinear_bound, edit obstacles)
-    )
+  (some(below), some(above)) = (floor_of(low.neg()), floor_of(high)) else {
+    why: Obstacle = if low.has_oversized() or high.has_oversized() {
+      :over_limit
+    } else {
+      :nonlinear_bound
+    }
+
+    return Piecewise.everywhere(leave(counter, low, high, body, why, edit obstacles))
+  }
 
   span = Span(counter, below, above, body)
   var progress = sum_pieces(span, body, limits)
@@ -155,7 +160,8 @@ fn Progress.add_group(
 
   proof goes_to_either(self, span, conditions, varying, fixed)
   totals = range_totals(span, conditions, ranges, varying, fixed, limits) catch e {
-    @obstacle = @obstacle else e
+    // Raising a limit won't close the sum if another of its terms has an obstacle of its own.
+    if @obstacle is none | some(:over_limit) { @obstacle = e }
     leave_over(edit @leftover, span, conditions, varying, fixed)
     return
   }
@@ -264,7 +270,8 @@ fn range_total(range: Range, counter: Str, varying: Monomial, fixed: Terms, limi
   // then zero, but a factor such as 1/m mustn't be worked out.
   if fixed.is_total() or range.below.is_exact() or range.above.is_exact() { return total }
   (start, end) = (terms_of_quotient(first), terms_of_quotient(range.above))
-  Terms.of_atom(:other(Expr.only_if(start.to_expr(), end.to_expr(), total.to_expr())))
+  guarded = Expr.only_if(start.to_expr(), end.to_expr(), total.to_expr())
+  Terms.of_atom(Atom.of_expr(guarded, fixed.has_oversized()))
 }
 
 fn leave(
@@ -301,5 +308,7 @@ fn leave(
 
   sum = Expr.summed(counter, first, last, term)
   obstacles[sum] = why
-  Terms.of_atom(:other(sum))
+  is_oversized = why == :over_limit
+    or (why == :open_inner_sum and body.pieces.any(piece => piece.value.has_oversized()))
+  Terms.of_atom(Atom.of_expr(sum, is_oversized))
 }

@@ -30,6 +30,17 @@ test "that goes for the default limits too" {
   expect obstacles(text) == [:over_limit]
 }
 
+test "a sum in a bound passes its limit on" {
+  text = "sum(i, 1, sum(j, 1, 3, sum(k, 1, j, floor(2*k/9))), i)"
+  expect obstacles(text).is_empty()
+  expect obstacles(text, Limits { max_period: 8 }) == [:over_limit, :open_inner_sum, :over_limit]
+}
+
+test "a term that no limit would close is named first, wherever it stands" {
+  expect obstacles("sum(i, 1, n, {each("i^1001 + 1/i", "1/i + i^1001")})") == [:unsupported_term]
+  expect obstacles("sum(i, 1, n, i^1001 + 1/i) - sum(i, 1, n, 1/i + i^1001)").is_empty()
+}
+
 fn sample(seed: u64, is_wild: Bool) -> Text {
   var sampler = Sampler { rng: random.new(seed), is_wild }
   text_of(sampler.nest(1 + Int(seed % 2)))
