@@ -58,7 +58,6 @@ pub fn Factored.multiply(edit self, other: Factored) {
   claim @value() == (old self).value().times(other.value())
 
   proof ratio.regroup_product(@value(), other.coefficient.value(), product_of(other.powers))
-  proof in_parts(other)
   @scale(other.coefficient)
   @multiply_by_powers(other.powers, whole(1))
 }
@@ -71,7 +70,6 @@ pub fn Factored.raised(self, exponent: Integer) -> Factored? {
   proof raises_parts(self, exponent.value())
   if @coefficient.is_zero() {
     if exponent.sign() < 0 { return none }
-    proof if exponent.value() > 0 { ratio.power_of_zero(exponent.value()) }
     return Factored.of(Fraction.from_int(if exponent.is_zero() { 1 } else { 0 }))
   }
 
@@ -203,8 +201,6 @@ pub fn FactoredSum.add(edit self, take new: Factored) {
   claim @value() == (old self).value().plus((old new).value())
 
   for at in 0..@terms.size {
-    invariant identical(@terms, old @terms)
-
     @terms[at] = combined(@terms[at], new) else continue
     proof totals.total_after_edit(old @terms, @terms, at, new.value(), term => term.value())
     return

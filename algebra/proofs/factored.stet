@@ -21,16 +21,10 @@ proof fn raises_parts(number: Factored, n: Int) {
   if coefficient != exactly(0) { ratio.bases_multiply(coefficient, powers, n) }
 }
 
-proof fn in_parts(number: Factored) {
-  claim number.value() == number.coefficient.value().times(product_of(number.powers))
-}
-
 proof fn takes_next(start: Ratio, powers: [Power], done: Int) {
   require 0 <= done < powers.size
   claim start.times(product_of(powers[..done + 1]))
     == start.times(product_of(powers[..done])).times(powers[done].value())
-
-  ratio.regroup_product(start, product_of(powers[..done]), powers[done].value())
 }
 
 proof fn raises_next(start: Ratio, powers: [Power], done: Int, n: Int) {
@@ -44,7 +38,6 @@ proof fn raises_next(start: Ratio, powers: [Power], done: Int, n: Int) {
   ratio.power_is_nonzero(base, exponent)
   ratio.bases_multiply(product_of(powers[..done]), base.power(exponent), n)
   ratio.powers_multiply(base, exponent, n)
-  ratio.regroup_product(start, product_of(powers[..done]).power(n), base.power(exponent * n))
 }
 
 proof fn splits(power: Power, factor: Ratio, count: Int) {
