@@ -37,7 +37,7 @@ Use whole numbers, names, `+ - * / ^`, parentheses and these:
 
 A name that isn't a counter is a parameter, and stands for any whole number, even a negative one. To skip the text, build an `Expr` yourself, as in `sums.Expr.sum("i", sums.Expr.from_int(1), :variable("n"), :variable("i"))`.
 
-A sum is closed if its bounds are linear, like `2*i - n + 1`, `n/64` or `floor(n/64)`, and its terms are sums and products of polynomials, floors of linear expressions, and geometric terms whose ratio is a number, like `(2/3)^(n - i)` or `2^(i + n*m)`. It may have linear guards, like `if(i <= n - 1, …)` or `if(2*i >= floor(n/3), …)`. Where a counter has a coefficient, the formula may have floors in it.
+A sum is closed if its bounds are linear, like `2*i - n + 1`, `n/64` or `floor(n/64)`, and its terms are sums and products of polynomials, floors of linear expressions, and geometric terms whose ratio is a number, like `(2/3)^(n - i)` or `2^(i + n*m)`. It may have linear guards, like `if(i <= n - 1, …)` or `if(2*i >= floor(n/3), …)`. A bound or a guard may have one floor, but not two, or a multiple such as `4*floor(n/4)`. Where a counter has a coefficient, the formula may have floors in it.
 
 ## Using the formula
 | Name | What it is |
@@ -58,8 +58,10 @@ A sum that can't be closed stays in the formula, where `evaluate` runs it term b
 | `open_inner_sum` | The outer sum of `sum(i, 1, n, sum(j, 1, i, 1/j))` |
 | `over_limit` | `sum(i, 1, n, i^1001)`, which `sums.close(tree, sums.Limits { max_degree: 2000 })` closes. algebra/limits.stet describes the three limits. |
 
+`over_limit` means that higher limits are worth trying. They may close the sum, or show that it has another obstacle.
+
 ## Speed
-An ordinary nest closes in milliseconds. A triangular nest that's 100 deep takes about a second, and so does `(i + 1)^300`, while `(i + 1)^1000` takes a minute and a half. Loops with unrelated bounds double the number of cases with each loop, so 14 of them side by side make 16,384 cases, in about 6 seconds. Close those separately, and add up their values. The limits don't bound the time, so don't close text from strangers without a time limit of your own.
+An ordinary nest closes in milliseconds. A triangular nest that's 100 deep takes about a second, and so does `(i + 1)^300`, while `(i + 1)^1000` takes a minute and a half. Loops with unrelated bounds double the number of cases with each loop, so 14 of them side by side make 16,384 cases, in about 6 seconds. Loops that only differ in where they start add a case each, and 1,000 of them take a minute. Close either kind separately, and add up their values. A floor of several counters is split into remainders for each one, so `floor((3*j + 5*i)/1024)` takes half a minute. The limits don't bound the time, so don't close text from strangers without a time limit of your own.
 
 ## What's proved, and what's tested
 The proofs cover every call that returns. That a call does return, without a panic, is only tested.
@@ -74,7 +76,7 @@ The proofs cover every call that returns. That a call does return, without a pan
 
 **Proved if the standard library's `gcd` is right,** which is only tested:
 - Fractions are in lowest terms, so `==` compares their values.
-- Where the tree has a value, evaluating it or its formula never fails with `division_by_zero` or `fractional_exponent`. It can still fail with `missing_value` or `power_too_large`, and NOTES.md has a case in which only the formula's powers are too large.
+- Where the tree has a value, evaluating it or its formula never fails with `division_by_zero` or `fractional_exponent`. It can still fail with `missing_value` or `power_too_large`.
 
 **Checked on every call,** with a panic if it's false:
 - Each formula for a sum of `i^k` or `i^k * r^i` grows by exactly its term at each step. The check itself is proved.
@@ -84,7 +86,8 @@ The proofs cover every call that returns. That a call does return, without a pan
 **Only tested:**
 - Linear bounds and guards with polynomial or geometric terms leave no loop. The proofs would allow any sum to be left in place.
 - A sum that's left in place has the right obstacle.
+- A formula can be worked out wherever its sum's terms are small, however large the parameters are. The proofs would allow evaluating to fail with `power_too_large` at any time.
 - `formula.parameters` are the tree's, and the formula needs a value for no other name.
 - Parsing, and printing a tree or a formula as text.
 
-The tests compare the formulas for random trees with a separate term-by-term model. They do that on a grid around zero, on both sides of the borders of tiled loops' cases, and for trees that only code can build. Sums that are too long for the model are checked to grow by their last term.
+The tests compare the formulas for random trees with a separate term-by-term model. They do that on a grid around zero, on both sides of the borders of tiled loops' cases, with the ranges moved 10^12 away, and for trees that only code can build. Sums that are too long for the model are checked to grow by their last term.
