@@ -1,6 +1,8 @@
 // An expression is fixed if it has no counter and no sum in it. One never keeps a sum open.
 
+import random { Rng }
 import sums
+import ./model { Sampler, Tree, text_of, value_of }
 
 // The value of a formula that has to be closed.
 fn closed_value(text: Str, pairs: [(Str, Int)]) -> Text {
@@ -32,4 +34,76 @@ test "a rate may be zero if every inner range is empty" {
   text = "sum(i, 1, n, sum(j, i/3, m/2, 1/k))"
   expect closed_value(text, [("n", 7), ("m", 5), ("k", 2)]) == "9/2"
   expect closed_value(text, [("n", 5), ("m", 1), ("k", 0)]) == "0"
+}
+
+// Puts fixed expressions into trees. They're in k and p, which the trees never use as counters.
+type Fixer { rng: Rng }
+
+// It may be zero, or have no value.
+fn Fixer.fixed(edit self, depth: Int) -> Tree {
+  if depth == 0 {
+    return :name(if @rng.below(2) == 0 { "k" } else { "p" })
+  }
+
+  (a, b) = (@fixed(@rng.below(depth)), @fixed(@rng.below(depth)))
+  match @rng.below(8) {
+    0 => :operation('-', a, :number(1))
+    1 => :floor(:operation('/', a, b))
+    2 => :if_at_most(a, b, @fixed(depth - 1))
+    3 => :operation('^', :number(@rng.below(3)), a)
+    else => :operation(['+', '*', '/', '^'][@rng.below(4)], a, b)
+  }
+}
+
+fn Fixer.scaled(edit self, take term: Tree) -> Tree {
+  :operation(if @rng.below(3) == 0 { '*' } else { '/' }, term, @fixed(@rng.below(3)))
+}
+
+// Changes some of the terms, at any depth. Half of the ranges get rounded at both ends, since it
+// takes more than a linear condition to tell whether those are empty.
+fn Fixer.changed(edit self, tree: Tree) -> Tree {
+  inner: Tree = match tree {
+    :operation(sign, a, b) if sign is '+' | '*' => :operation(sign, @changed(a), @changed(b))
+    :if_at_most(a, b, body) => :if_at_most(a, b, @changed(body))
+    :sum(counter, a, b, body) if @rng.below(2) == 0 =>
+      :sum(counter, :operation('/', a, :number(3)), :operation('/', b, :number(2)), @changed(body))
+    :sum(counter, a, b, body) => :sum(counter, a, b, @changed(body))
+    else => tree
+  }
+
+  if @rng.below(3) == 0 { @scaled(inner) } else { inner }
+}
+
+// Checks that the tree is closed, and compares its formula with the model at some random points.
+fn expect_closed_and_right(tree: Tree, edit rng: Rng) {
+  text = text_of(tree)
+  formula = sums.close(sums.parse(text))
+  expect (text, formula.is_closed()) == (text, true)
+  for _ in 0..40 {
+    (m, n, k, p) = (rng.below(9) - 4, rng.below(9) - 4, rng.below(4) - 1, rng.below(4) - 1)
+    values = sums.values([("m", m), ("n", n), ("k", k), ("p", p)])
+    expect formula.cases.count(case => case.applies(values)) == 1
+
+    expected = value_of(tree, Map.of_pairs([("m", m), ("n", n), ("k", k), ("p", p)])) else continue
+    actual = formula.evaluate(values)
+    expect (text, [m, n, k, p], actual.numerator, actual.denominator)
+      == (text, [m, n, k, p], expected.top, expected.bottom)
+  }
+}
+
+fn check_changed_nest(seed: u64, depth: Int) {
+  var sampler = Sampler { rng: random.new(seed), is_wild: false }
+  tree = sampler.nest(depth)
+  var fixer = Fixer { rng: sampler.rng }
+  expect_closed_and_right(fixer.changed(tree), edit fixer.rng)
+}
+
+test "a nest stays closed and right when its terms get fixed factors and divisors" (seed: u64) {
+  set_time_limit(120s)
+  check_changed_nest(seed, 2)
+}
+
+test "so does a deeper one" {
+  set_time_limit(120s)
+  for seed in 0..30 { check_changed_nest(u64(seed), 3) }
 }
