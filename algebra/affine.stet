@@ -3,7 +3,7 @@
 import big { Integer }
 import ./fraction { Fraction }
 import ./linear { Linear, Multiple, total }
-import ./monomial { Monomial }
+import ./monomial { Atom, Monomial }
 import ./point { Point, value_of }
 import ./quotient { Quotient }
 import ./ratio { Ratio, exactly, over }
@@ -130,6 +130,17 @@ pub fn floor_of(terms: Terms) -> Quotient? {
 
   quotient = inner else return Quotient(linear, divisor)
   quotient.shifted_and_divided(linear, divisor)
+}
+
+pub fn floor_terms(terms: Terms) -> Terms {
+  claim every point: Point {
+    if terms.is_defined(point) { result.equals(exactly(terms.at(point).floor()), point) }
+  }
+
+  match floor_of(terms) {
+    some(quotient) => terms_of_quotient(quotient)
+    none => Terms.of_atom(Atom.of_expr(terms.to_expr().rounded_down(), terms.has_oversized()))
+  }
 }
 
 fn whole_terms(number: Integer) -> Terms {

@@ -11,6 +11,7 @@ import ./fraction { Fraction }
 import ./point { Point, are_alike, value_of }
 import ./quotient { Quotient }
 import ./ratio { Ratio, exactly }
+import ./tally { WrittenTally }
 import ./totals
 
 // Something that isn't multiplied out any further. The first two are always whole numbers.
@@ -23,6 +24,8 @@ pub type Atom =
   | other(Expr)
   // A power or a sum that a limit kept as it is, or an expression that has one in it.
   | oversized(Expr)
+  // An inner sum whose rate is only worked out if the sum has any steps.
+  | tally(WrittenTally)
 
 pub type WholeExpr { pub readonly expr: Expr }
   claim every point: Point { has_value(@expr, point) and meaning(@expr, point).is_whole() }
@@ -49,11 +52,16 @@ pub spec fn Atom.at(self, point: Point) -> Ratio {
     :variable(name) => exactly(value_of(name, point))
     :rounded(quotient) => exactly(quotient.at(point))
     :polynomial(WholeExpr { expr }) | :other(expr) | :oversized(expr) => meaning(expr, point)
+    :tally(tally) => tally.reading(point).value()
   }
 }
 
 pub spec fn Atom.is_defined(self, point: Point) -> Bool {
-  if self is :other(expr) | :oversized(expr) { has_value(expr, point) } else { true }
+  match self {
+    :other(expr) | :oversized(expr) => has_value(expr, point)
+    :tally(tally) => tally.reading(point).is_sound()
+    else => true
+  }
 }
 
 // The factor's value when its atom is x.
@@ -113,6 +121,10 @@ pub fn Atom.of_expr(take expr: Expr, is_oversized: Bool) -> Atom {
 
 pub fn Atom.is_whole(self) -> Bool { self is :variable(_) | :rounded(_) }
 
+fn Atom.is_oversized(self) -> Bool {
+  self is :oversized(_) or (self is :tally(tally) and tally.is_oversized)
+}
+
 pub fn Atom.mentions(self, name: Str) -> Bool {
   claim if self is :variable(own) { result == (own == name) }
   claim every a: Point {
@@ -133,6 +145,7 @@ pub fn Atom.mentions(self, name: Str) -> Bool {
     :variable(own) => own == name
     :rounded(quotient) => quotient.numerator.mentions(name)
     :polynomial(WholeExpr { expr }) | :other(expr) | :oversized(expr) => expr.mentions(name)
+    :tally(tally) => tally.mentions(name)
   }
 }
 
@@ -141,12 +154,15 @@ pub fn Atom.to_expr(self) -> Expr {
     if @is_defined(point) { has_value(result, point) }
   }
 
-  claim every point: Point { meaning(result, point) == @at(point) }
+  claim every point: Point {
+    if self is not :tally(_) or @is_defined(point) { meaning(result, point) == @at(point) }
+  }
 
   match self {
     :variable(name) => :variable(name)
     :rounded(quotient) => quotient.to_expr()
     :polynomial(WholeExpr { expr }) | :other(expr) | :oversized(expr) => expr
+    :tally(tally) => tally.expr
   }
 }
 
@@ -155,6 +171,7 @@ pub fn Atom.order(self) -> (Int, Text) {
     :variable(name) => (0, name)
     :rounded(_) => (1, "{@to_expr()}")
     :polynomial(WholeExpr { expr }) | :other(expr) | :oversized(expr) => (2, "{expr}")
+    :tally(tally) => (3, "{tally.expr}")
   }
 }
 
@@ -170,14 +187,14 @@ pub fn Monomial.is_plain(self) -> Bool {
 }
 
 // Whether it's sure to have a value, whatever the names stand for.
+pub fn Factor.is_total(self) -> Bool { @is_plain() or (@atom is :polynomial(_) and @degree == 0) }
+
 pub fn Monomial.is_total(self) -> Bool {
   claim every point: Point {
     if result { @is_defined(point) }
   }
 
-  @factors.all(
-    factor => factor.is_plain() or (factor.atom is :polynomial(_) and factor.degree == 0)
-  )
+  @factors.all(factor => factor.is_total())
 }
 
 // Whether it's a product of names and floors.
@@ -193,7 +210,9 @@ pub fn Monomial.is_whole(self) -> Bool {
 
 pub fn Monomial.has_exponential(self) -> Bool { @factors.any(factor => not factor.base.is_one()) }
 
-pub fn Monomial.has_oversized(self) -> Bool { @factors.any(factor => factor.atom is :oversized(_)) }
+pub fn Monomial.has_oversized(self) -> Bool { @factors.any(factor => factor.atom.is_oversized()) }
+
+pub fn Monomial.has_tally(self) -> Bool { @factors.any(factor => factor.atom is :tally(_)) }
 
 pub fn Monomial.of(take atom: Atom) -> Monomial {
   claim every point: Point {
@@ -249,7 +268,7 @@ pub fn Monomial.mul(self, other: Monomial) -> Monomial {
     }
   }
 
-  var factors = @factors
+  var factors = copy @factors
   for done, new in other.factors {
     invariant every point: Point {
       if @is_defined(point) and other.is_defined(point) {

@@ -168,7 +168,7 @@ fn Summer.parts_of(self, monomial: Monomial) -> (Factor, List<Floor>) fails Obst
         floors.push(floor)
       }
       :other(:sum(_, _, _, _)) | :oversized(:sum(_, _, _, _)) => fail :open_inner_sum
-      :polynomial(_) | :other(_) => fail :unsupported_term
+      :polynomial(_) | :other(_) | :tally(_) => fail :unsupported_term
       :oversized(_) => fail :over_limit
     }
   }

@@ -80,6 +80,14 @@ pub fn Terms.of_atom(take atom: Atom) -> Terms {
   Terms.single(Monomial.of(atom), Fraction.from_int(1))
 }
 
+pub fn Terms.of_monomial(take monomial: Monomial) -> Terms {
+  claim every point: Point {
+    if (old monomial).is_defined(point) { result.equals((old monomial).at(point), point) }
+  }
+
+  Terms.single(monomial, Fraction.from_int(1))
+}
+
 pub fn Terms.is_zero(self) -> Bool {
   claim every point: Point {
     if result { @equals(exactly(0), point) }

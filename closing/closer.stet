@@ -5,7 +5,7 @@
 
 part proofs/closer
 
-import ../algebra/affine { floor_of, terms_of_quotient }
+import ../algebra/affine { floor_of, floor_terms }
 import ../algebra/limits { Limits }
 import ../algebra/monomial { Atom }
 import ../algebra/point { Point }
@@ -174,17 +174,6 @@ fn rounded_down(piecewise: Piecewise) -> Piecewise {
   }
 
   rounded
-}
-
-fn floor_terms(terms: Terms) -> Terms {
-  claim every point: Point {
-    if terms.is_defined(point) { result.equals(exactly(terms.at(point).floor()), point) }
-  }
-
-  match floor_of(terms) {
-    some(quotient) => terms_of_quotient(quotient)
-    none => Terms.of_atom(Atom.of_expr(terms.to_expr().rounded_down(), terms.has_oversized()))
-  }
 }
 
 fn only_if_at_most(low: Terms, high: Terms, body: Piecewise) -> Piecewise {
