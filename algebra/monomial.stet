@@ -189,6 +189,9 @@ pub fn Monomial.is_plain(self) -> Bool {
 // Whether it's sure to have a value, whatever the names stand for.
 pub fn Factor.is_total(self) -> Bool { @is_plain() or (@atom is :polynomial(_) and @degree == 0) }
 
+// Whether it's a tally or a power of one, which can be summed too.
+pub fn Factor.is_tally(self) -> Bool { @atom is :tally(_) and @degree > 0 and @base.is_one() }
+
 pub fn Monomial.is_total(self) -> Bool {
   claim every point: Point {
     if result { @is_defined(point) }
@@ -212,7 +215,7 @@ pub fn Monomial.has_exponential(self) -> Bool { @factors.any(factor => not facto
 
 pub fn Monomial.has_oversized(self) -> Bool { @factors.any(factor => factor.atom.is_oversized()) }
 
-pub fn Monomial.has_tally(self) -> Bool { @factors.any(factor => factor.atom is :tally(_)) }
+pub fn Monomial.has_tally(self) -> Bool { @factors.any(factor => factor.is_tally()) }
 
 pub fn Monomial.of(take atom: Atom) -> Monomial {
   claim every point: Point {
@@ -322,16 +325,30 @@ fn multiply_in(edit factors: List<Factor>, new: Factor) {
 
 // Returns the factors that mention a name, and those that don't.
 pub fn Monomial.split(self, name: Str) -> (Monomial, Monomial) {
-  claim result.0.only_names(name) and result.1.ignores(name)
-
-  claim every point: Point {
-    result.0.at(point).times(result.1.at(point)) == @at(point)
-      and (result.0.is_defined(point) and result.1.is_defined(point)) == @is_defined(point)
+  claim result.0.only_names(name) and result.1.ignores(name) by {
+    all_ignore(result.1.factors, name)
   }
+
+  claim every point: Point { @is_product_of(result.0, result.1, point) }
+
+  @partition(factor => factor.atom.mentions(name))
+}
+
+pub spec fn Monomial.is_product_of(self, a: Monomial, b: Monomial, point: Point) -> Bool {
+  a.at(point).times(b.at(point)) == @at(point)
+    and (a.is_defined(point) and b.is_defined(point)) == @is_defined(point)
+}
+
+// Returns the factors that pass a test, and those that don't.
+pub fn Monomial.partition(self, passes: pure fn(Factor) -> Bool) -> (Monomial, Monomial) {
+  claim every factor in result.0.factors { passes(factor) }
+  claim every factor in result.1.factors { not passes(factor) }
+  claim every point: Point { @is_product_of(result.0, result.1, point) }
 
   var inside = Monomial {}, outside = Monomial {}
   for done, factor in @factors {
-    invariant inside.only_names(name) and outside.ignores(name)
+    invariant every each in inside.factors { passes(each) }
+    invariant every each in outside.factors { not passes(each) }
     invariant every point: Point {
       inside.at(point).times(outside.at(point)) == product_at(@factors[..done], point)
     }
@@ -352,7 +369,7 @@ pub fn Monomial.split(self, name: Str) -> (Monomial, Monomial) {
       ratio.regroup_product(inside.at(point), factor.at(point), outside.at(point))
     }
 
-    if factor.atom.mentions(name) {
+    if passes(factor) {
       inside.factors.push(factor)
     } else {
       proof one_more(outside.factors, factor)

@@ -69,6 +69,27 @@ pub fn sum_between(
   Summer { counter, limits }.monomial_total(monomial, Ends { before: first.plus(whole(-1)), last })
 }
 
+pub spec fn terms_sum(terms: Terms, counter: Str, before: Int, last: Int, point: Point) -> Ratio {
+  series(before, last, i => terms.at(point.set(counter, i)))
+}
+
+// The same, for any terms.
+pub fn sum_terms_between(
+  terms: Terms,
+  counter: Str,
+  first: Quotient,
+  last: Quotient,
+  limits: Limits,
+) -> Terms fails Obstacle {
+  claim every point: Point {
+    if succeeds and terms.is_defined(point) {
+      result.equals(terms_sum(terms, counter, first.at(point) - 1, last.at(point), point), point)
+    }
+  }
+
+  Summer { counter, limits }.total(terms, Ends { before: first.plus(whole(-1)), last })
+}
+
 type Summer { counter: Str, limits: Limits }
 
 // The counter's value just before its range begins, and its last value.

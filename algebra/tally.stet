@@ -5,6 +5,8 @@
 // So a tally counts the steps, as well as the amount that the rate multiplies. An outer sum adds up
 // both, and the formula ends up with if(1 <= steps, amount*rate).
 
+part proofs/tally
+
 import ../syntax/expr { Expr }
 import ../syntax/meaning { all_have_values, has_value, meaning, product_of, same_meaning, total_of }
 import ./affine { floor_terms }
@@ -13,18 +15,23 @@ import ./limits { Limits }
 import ./monomial { Atom, Factor, Monomial, product_at }
 import ./point { Point, are_alike }
 import ./powers { raise }
+import ./quotient { Quotient }
 import ./ratio { Ratio, exactly }
-import ./terms { Terms }
+import ./series { last_term, series }
+import ./summation { Obstacle, monomial_sum, sum_terms_between, terms_sum }
+import ./terms { Terms, equal_terms, term_at, total_at }
+import ./totals
 
 // What a tally's parts come to at some point.
 pub spec data Reading { steps: Ratio, amount: Ratio, rate: Ratio, has_rate: Bool }
 
 pub spec fn Reading.value(self) -> Ratio { @amount.times(@rate) }
 
+pub spec fn Reading.is_empty(self) -> Bool { @steps == exactly(0) and @amount == exactly(0) }
+
 // Either nothing was added, or the rate has a value and the steps show that it's needed.
 pub spec fn Reading.is_sound(self) -> Bool {
-  (@steps == exactly(0) and @amount == exactly(0))
-    or (@has_rate and @steps.is_whole() and @steps.floor() >= 1)
+  @is_empty() or (@has_rate and @steps.is_whole() and @steps.floor() >= 1)
 }
 
 pub spec fn Reading.equals(self, value: Ratio) -> Bool { @is_sound() and @value() == value }
@@ -73,7 +80,7 @@ fn Tally.of_factor(factor: Factor) -> Tally {
     if factor.is_defined(point) { result.reading(point).equals(factor.at(point)) }
   }
 
-  if factor.atom is :tally(written) and factor.degree > 0 and factor.base.is_one() {
+  if factor.is_tally() and factor.atom is :tally(written) {
     return written.read().power(factor.degree)
   }
 
@@ -85,7 +92,11 @@ fn Tally.of_factor(factor: Factor) -> Tally {
   }
 }
 
-pub fn Tally.mul(self, other: Tally) -> Tally {
+fn Tally.mul(self, other: Tally) -> Tally {
+  claim every point: Point {
+    if @reading(point).is_empty() { result.reading(point).is_empty() }
+  }
+
   claim every point: Point {
     (a, b) = (@reading(point), other.reading(point))
     if a.is_sound() and b.is_sound() { result.reading(point).equals(a.value().times(b.value())) }
@@ -132,6 +143,83 @@ fn Tally.power(self, times: Int) -> Tally {
   Tally { steps: @steps, amount: @amount.power(times), rate }
 }
 
+// Multiplies by a divisor such as 1/i, if the amount cancels it.
+pub fn Tally.canceling(self, divisor: Monomial) -> Tally? {
+  claim every point: Point {
+    if result is some(product) and @reading(point).is_sound() and divisor.is_defined(point) {
+      product.reading(point).equals(@reading(point).value().times(divisor.at(point)))
+    }
+  } by {
+    ratio.swap_factors(@amount.at(point), divisor.at(point), @rate.at(point), exactly(1))
+  }
+
+  amount = @amount.mul(Terms.of_monomial(divisor))
+  if amount.is_total() { Tally { steps: @steps, amount, rate: @rate } } else { none }
+}
+
+// Sums a monomial as the counter runs from `first` to `last`.
+pub fn Tally.between(
+  monomial: Monomial,
+  counter: Str,
+  first: Quotient,
+  last: Quotient,
+  limits: Limits,
+) -> Tally fails Obstacle {
+  claim every point: Point {
+    (before, end) = (first.at(point) - 1, last.at(point))
+    if succeeds and before <= end and has_each_term(monomial, counter, before, end, point) {
+      result.reading(point).equals(monomial_sum(monomial, counter, before, end, point))
+        and (before < end or result.reading(point).is_empty())
+    }
+  }
+
+  term = Tally.of(monomial, Fraction.from_int(1))
+  (varying, rate) = term.rate.split(counter)
+  if varying.has_oversized() { fail :over_limit }
+  if not varying.is_one() { fail :unsupported_term }
+
+  proof sums_everywhere(Tally { ..term, rate }, monomial, counter, first, last)
+  Tally {
+    steps: sum_terms_between(term.steps, counter, first, last, limits),
+    amount: sum_terms_between(term.amount, counter, first, last, limits),
+    rate,
+  }
+}
+
+pub spec fn has_each_term(
+  monomial: Monomial,
+  counter: Str,
+  before: Int,
+  last: Int,
+  point: Point,
+) -> Bool {
+  every i in before + 1..=last { monomial.is_defined(point.set(counter, i)) }
+}
+
+// Multiplies by terms that only have to have a value where the tally has steps.
+pub fn Tally.times(self, terms: Terms) -> Terms {
+  claim every point: Point {
+    if @reading(point).is_empty() or (@reading(point).is_sound() and terms.is_defined(point)) {
+      result.equals(@reading(point).value().times(terms.at(point)), point)
+    }
+  }
+
+  var products = Tallies {}
+  entries = terms.coefficients.entry_list()
+  for done, entry in entries {
+    invariant every point: Point {
+      if @reading(point).is_empty() or (@reading(point).is_sound() and terms.is_defined(point)) {
+        products.equals(@reading(point).value().times(total_at(entries[..done], point)), point)
+      }
+    }
+
+    products.add(@mul(Tally.of(entry.key, entry.value)))
+    proof next_product(self, entries, done)
+  }
+
+  products.to_terms()
+}
+
 pub fn Tally.to_terms(self) -> Terms {
   claim every point: Point {
     if @reading(point).is_sound() { result.equals(@reading(point).value(), point) }
@@ -151,6 +239,63 @@ pub fn Tally.to_terms(self) -> Terms {
 
 fn Tally.always_has_steps(self) -> Bool {
   @steps.to_constant() is some(count) and not count.is_zero()
+}
+
+// A sum of tallies, with one for each rate.
+pub data Tallies { tallies: List<Tally> = [] }
+
+pub spec fn Tallies.at(self, point: Point) -> Ratio { total_value(@tallies, point) }
+
+pub spec fn Tallies.is_defined(self, point: Point) -> Bool {
+  every tally in @tallies { tally.reading(point).is_sound() }
+}
+
+pub spec fn Tallies.equals(self, value: Ratio, point: Point) -> Bool {
+  @is_defined(point) and @at(point) == value
+}
+
+pub fn Tallies.add(edit self, new: Tally) {
+  claim every point: Point {
+    if (old self).is_defined(point) and new.reading(point).is_sound() {
+      @equals((old self).at(point).plus(new.reading(point).value()), point)
+    }
+  }
+
+  at = @tallies.find_where(tally => tally.rate == new.rate) else return @tallies.push(new)
+  @tallies[at] = @tallies[at].add(new)
+  proof grows(old @tallies, @tallies, at, new)
+}
+
+fn Tally.add(self, other: Tally) -> Tally {
+  proved require @rate == other.rate
+  claim every point: Point {
+    (a, b) = (@reading(point), other.reading(point))
+    if a.is_sound() and b.is_sound() { result.reading(point).equals(a.value().plus(b.value())) }
+  } by {
+    if @steps == other.steps { equal_terms(@steps, other.steps, point) }
+    ratio.distribute(@amount.at(point), other.amount.at(point), @rate.at(point))
+  }
+
+  // All that matters is whether there are any steps, so the same ones aren't counted twice.
+  steps = if @steps == other.steps { copy @steps } else { @steps.add(other.steps) }
+  Tally { steps, amount: @amount.add(other.amount), rate: @rate }
+}
+
+pub fn Tallies.to_terms(self) -> Terms {
+  claim every point: Point {
+    if @is_defined(point) { result.equals(@at(point), point) }
+  }
+
+  var total = Terms.zero()
+  for done, tally in @tallies {
+    invariant every point: Point {
+      if @is_defined(point) { total.equals(total_value(@tallies[..done], point), point) }
+    }
+
+    total.add_all(tally.to_terms())
+  }
+
+  total
 }
 
 // A tally in the form that an atom can hold. An atom is part of a Map's key, so it can't have

@@ -22,11 +22,17 @@ import ../syntax/meaning {
   all_have_values, each_term, has_power, has_terms, has_value, meaning, product_of, sum_of,
   total_of,
 }
+import ./counters { Counters }
+import ./merging { with_tallies_merged }
 import ./one_sum { close_sum }
 import ./run { Run, is_sum_of }
 
 // `obstacles` says why each sum that has been left in place couldn't be closed.
-pub data Closer { limits: Limits, obstacles: Map<Expr, Obstacle> = Map() }
+pub data Closer {
+  limits: Limits,
+  obstacles: Map<Expr, Obstacle> = Map(),
+  counters: Counters = Counters {},
+}
 
 pub fn Closer.close(edit self, expr: Expr) -> Piecewise {
   claim every point: Point { stands_for(result, expr, point) }
@@ -43,7 +49,9 @@ pub fn Closer.close(edit self, expr: Expr) -> Piecewise {
       @by_cases(@close(low), @close(high), operation)
     }
     :sum(counter, low, high, body) => {
-      closed = @close(body)
+      @counters.names.push(counter)
+      closed = with_tallies_merged(@close(body), @counters)
+      _ = @counters.names.pop()
       proof sums_body(counter, low, high, body, closed)
       operation = Operation.sum(counter, closed)
       @by_cases(@close(low), @close(high), operation)
@@ -134,7 +142,10 @@ fn Closer.apply(edit self, operation: Operation, a: Terms, b: Terms) -> Piecewis
   match operation {
     :raise => raised(a, b, @limits)
     :only_if(body) => only_if_at_most(a, b, body)
-    :sum(counter, body) => close_sum(counter, a, b, body, @limits, edit @obstacles)
+    :sum(counter, body) => with_tallies_merged(
+      close_sum(counter, a, b, body, @counters, @limits, edit @obstacles),
+      @counters,
+    )
   }
 }
 

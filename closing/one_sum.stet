@@ -12,6 +12,7 @@ import ../algebra/quotient { Quotient }
 import ../algebra/ratio { Ratio, exactly }
 import ../algebra/series { Number, all_zero, is_linear, narrows, same_terms, series }
 import ../algebra/summation { Obstacle, monomial_sum, sum_between }
+import ../algebra/tally { Tally, has_each_term }
 import ../algebra/terms { Terms, are_defined, total_of_groups }
 import ../regions/condition { Condition, all_hold }
 import ../regions/pieces { Piece, Piecewise, all_defined, one_more, sum_at }
@@ -19,6 +20,7 @@ import ../regions/ranges { Range, count_having, in_order, ranges_of }
 import ../regions/solver { implies }
 import ../syntax/expr { Expr }
 import ../syntax/meaning { each_term, has_terms, meaning, sum_of }
+import ./counters { Counters }
 import ./run { Run, is_sum_of, no_pieces }
 import ./span { Span }
 
@@ -28,6 +30,7 @@ pub fn close_sum(
   low: Terms,
   high: Terms,
   body: Piecewise,
+  outer: Counters,
   limits: Limits,
   edit obstacles: Map<Expr, Obstacle>,
 ) -> Piecewise {
@@ -48,7 +51,7 @@ pub fn close_sum(
     return Piecewise.everywhere(leave(counter, low, high, body, why, edit obstacles))
   }
 
-  span = Span(counter, below, above, body)
+  span = Span(counter, below, above, body, outer)
   var progress = sum_pieces(span, body, limits)
 
   proof nothing_left(span, progress.leftover.pieces)
@@ -240,7 +243,7 @@ fn range_totals(
 
     piece = Piece {
       conditions: range.conditions,
-      value: range_total(range, span.counter, varying, fixed, limits),
+      value: range_total(range, span, varying, fixed, limits),
     }
 
     proof next_range(span, _conditions, ranges, done, varying, fixed)
@@ -252,26 +255,52 @@ fn range_totals(
 }
 
 // Sums `varying * fixed` over a range, where `fixed` doesn't depend on the counter.
-fn range_total(range: Range, counter: Str, varying: Monomial, fixed: Terms, limits: Limits) -> Terms
+fn range_total(range: Range, span: Span, varying: Monomial, fixed: Terms, limits: Limits) -> Terms
     fails Obstacle {
-  proved require varying.only_names(counter), every point: Point { range.is_in_order(point) }
+  proved require varying.only_names(span.counter), every point: Point { range.is_in_order(point) }
   claim every point: Point {
-    if succeeds
-        and all_hold(range.conditions, point)
-        and (is_empty(range, point) or fixed.is_defined(point)) {
-      result.equals(range_sum(range, counter, varying, point).times(fixed.at(point)), point)
+    if succeeds {
+      is_range_total(result, range, span.counter, varying, fixed, point)
     }
   }
 
+  if varying.has_tally() {
+    return tallied_total(range, span.counter, varying, fixed, limits)
+  }
+
   first = range.below.neg()
-  total = sum_between(varying, counter, first, range.above, limits).mul(fixed)
+  total = sum_between(varying, span.counter, first, range.above, limits).mul(fixed)
 
   // When both ends are rounded, the range can be empty although its conditions hold. The total is
   // then zero, but a factor such as 1/m mustn't be worked out.
-  if fixed.is_total() or range.below.is_exact() or range.above.is_exact() { return total }
+  if fixed.is_total() or range.has_exact_end() { return total }
   (start, end) = (terms_of_quotient(first), terms_of_quotient(range.above))
   guarded = Expr.only_if(start.to_expr(), end.to_expr(), total.to_expr())
+
+  // An outer sum couldn't add up that guard.
+  if span.outer.are_in(guarded) {
+    return tallied_total(range, span.counter, varying, fixed, limits)
+  }
+
   Terms.of_atom(Atom.of_expr(guarded, fixed.has_oversized()))
+}
+
+fn tallied_total(
+  range: Range,
+  counter: Str,
+  varying: Monomial,
+  fixed: Terms,
+  limits: Limits,
+) -> Terms fails Obstacle {
+  proved require every point: Point { range.is_in_order(point) }
+  claim every point: Point {
+    if succeeds {
+      is_range_total(result, range, counter, varying, fixed, point)
+    }
+  }
+
+  tally = Tally.between(varying, counter, range.below.neg(), range.above, limits)
+  if range.has_exact_end() { tally.to_terms().mul(fixed) } else { tally.times(fixed) }
 }
 
 fn leave(

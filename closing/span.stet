@@ -10,6 +10,7 @@ import ../regions/condition { Condition, all_hold }
 import ../regions/pieces { Piecewise }
 import ../regions/ranges { Range, count_having, ranges_of }
 import ../regions/solver { implies }
+import ./counters { Counters }
 import ./run { Run }
 
 // The counter runs from `-below` to `above`.
@@ -17,6 +18,7 @@ pub type Span {
   pub readonly counter: Text,
   pub readonly below: Quotient,
   pub readonly above: Quotient,
+  pub readonly outer: Counters,
   alias: Text,
   conditions: List<Condition>,
 }
@@ -49,7 +51,13 @@ pub spec fn Span.splits_into(self, ranges: [Range], conditions: [Condition], poi
   }
 }
 
-pub fn Span.new(counter: Str, below: Quotient, above: Quotient, body: Piecewise) -> Span {
+pub fn Span.new(
+  counter: Str,
+  below: Quotient,
+  above: Quotient,
+  body: Piecewise,
+  outer: Counters,
+) -> Span {
   claim result.counter == counter and result.below == below and result.above == above
   claim every piece in body.pieces { result.admits(piece.conditions) }
 
@@ -69,7 +77,7 @@ pub fn Span.new(counter: Str, below: Quotient, above: Quotient, body: Piecewise)
     within(alias, below, is_upper: false),
     within(alias, above, is_upper: true),
   ]
-  Span { counter, below, above, alias, conditions }
+  Span { counter, below, above, outer, alias, conditions }
 }
 
 // The condition that a name is at most the limit, or else that its negation is.

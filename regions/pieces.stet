@@ -3,6 +3,7 @@
 
 part proofs/pieces
 
+import ../algebra/monomial { Factor }
 import ../algebra/point { Point }
 import ../algebra/ratio { Ratio, exactly }
 import ../algebra/terms { Terms }
@@ -164,6 +165,10 @@ pub fn Piecewise.has_condition_on(self, name: Str) -> Bool {
   }
 
   @pieces.any(piece => piece.conditions.any(condition => condition.slack.mentions(name)))
+}
+
+pub fn Piecewise.has_factor(self, passes: fn(Factor) -> Bool) -> Bool {
+  @pieces.any(piece => piece.value.coefficients.any((monomial, _) => monomial.factors.any(passes)))
 }
 
 pub fn Piecewise.to_expr(self) -> Expr {

@@ -33,6 +33,8 @@ pub spec fn Range.is_in_order(self, point: Point) -> Bool {
     and (not is_exact or not all_hold(@conditions, point) or @above.at(point) >= -@below.at(point))
 }
 
+pub fn Range.has_exact_end(self) -> Bool { @below.is_exact() or @above.is_exact() }
+
 pub spec fn count_having(ranges: [Range], counter: Int, point: Point) -> Int {
   ranges.count(range => range.has(counter, point))
 }

@@ -11,6 +11,22 @@ fn closed_value(text: Str, pairs: [(Str, Int)]) -> Text {
   "{formula.evaluate(sums.values(pairs))}"
 }
 
+// Checks that the text is closed, and that its formula has each value that it has on a small grid.
+fn expect_agrees(text: Str) {
+  tree = sums.parse(text)
+  formula = sums.close(tree)
+  expect (text, formula.is_closed()) == (text, true)
+  for (m, n) in [(1, 0), (1, 5), (2, 2), (9, 7)] {
+    for k in 0..=3 {
+      for p in 0..=3 {
+        values = sums.values([("m", m), ("n", n), ("k", k), ("p", p)])
+        expected = sums.evaluate(tree, values) catch :division_by_zero { continue }
+        expect (text, [m, n, k, p], formula.evaluate(values)) == (text, [m, n, k, p], expected)
+      }
+    }
+  }
+}
+
 test "a tiled nest may have a rate" {
   text = "sum(i, 0, n - 1, sum(b, floor(i/8), floor((n - 1)/8), 64/k))"
   expect closed_value(text, [("n", 100), ("k", 2)]) == "23168"
@@ -34,6 +50,28 @@ test "a rate may be zero if every inner range is empty" {
   text = "sum(i, 1, n, sum(j, i/3, m/2, 1/k))"
   expect closed_value(text, [("n", 7), ("m", 5), ("k", 2)]) == "9/2"
   expect closed_value(text, [("n", 5), ("m", 1), ("k", 0)]) == "0"
+}
+
+test "inner sums with rates may be multiplied, raised and averaged" {
+  body = each(
+    "sum(j, i/3, m/2, 1/k)*sum(j, i/2, m/3, j/p)",
+    "(sum(j, i/3, m/2, 1/k) + i/p)^3",
+    "sum(j, p/3, m/2, i/k)/i",
+    "i*sum(l, 1, n, sum(j, l/3, m/2, 1/k)/i)",
+    "sum(k, k/3, (m + i)/2, k/p)/k",
+  )
+
+  expect_agrees("sum(i, 1, n, {body})")
+}
+
+test "a fixed factor may be too large to multiply out" {
+  expect_agrees("sum(i, 1, n, sum(j, i/3, m/2, k^1001))")
+  expect sums.close(sums.parse("sum(i, 1, n, sum(j, i/3, m/2, 2^(j - 2000000)))")).is_closed()
+}
+
+test "a rate that's never reached may be too large to work out" {
+  text = "sum(i, 1, n, sum(j, i/3, m/2, 1/(2^k - 1)))"
+  expect closed_value(text, [("n", 5), ("m", 1), ("k", 1_000_000_000_000)]) == "0"
 }
 
 // Puts fixed expressions into trees. They're in k and p, which the trees never use as counters.

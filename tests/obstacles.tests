@@ -18,7 +18,7 @@ test "a limit is named wherever in the sum it's passed" {
     "sum(i, 1, n, 1/2^(20*i))",
     "sum(i, 1, n, (-1)^(2^20*i))",
     "sum(i, 1, n, 1/(2^20*2^i + 2^i))",
-    "sum(i, 1, n, sum(j, i/3, m/2, k^9))",
+    "sum(i, 1, n, sum(j, i/3, m/2, i^9/k))",
   )
 
   expect obstacles(text).is_empty()
@@ -26,7 +26,7 @@ test "a limit is named wherever in the sum it's passed" {
 }
 
 test "that goes for the default limits too" {
-  text = each("sum(i, 1, 2^1000001, i)", "sum(i, 1, n, sum(j, i/3, m/2, 2^(j - 2000000)))")
+  text = each("sum(i, 1, 2^1000001, i)", "sum(i, 1, n, sum(j, 3*i/4097, m/2, 1/k))")
   expect obstacles(text) == [:over_limit]
 }
 

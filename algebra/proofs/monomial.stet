@@ -42,6 +42,20 @@ pub proof fn one_more(factors: [Factor], new: Factor) {
   }
 }
 
+proof fn all_ignore(factors: [Factor], name: Str) {
+  require every factor in factors { not factor.atom.mentions(name) }
+  claim every a: Point {
+    every b: Point {
+      if are_alike(a, b, name) {
+        product_at(factors, a) == product_at(factors, b)
+          and all_defined(factors, a) == all_defined(factors, b)
+      }
+    }
+  }
+
+  if factors.size > 0 { all_ignore(factors[..factors.size - 1], name) }
+}
+
 proof fn exponents_add(a: Factor, b: Factor, both: Factor, x: Ratio) {
   require both.degree == a.degree + b.degree,
     both.base.value() == a.base.value().times(b.base.value())

@@ -4,10 +4,6 @@ spec fn Summer.wanted(self, monomial: Monomial, ends: Ends, point: Point) -> Rat
   monomial_sum(monomial, @counter, ends.before.at(point), ends.last.at(point), point)
 }
 
-spec fn terms_sum(terms: Terms, counter: Str, before: Int, last: Int, point: Point) -> Ratio {
-  series(before, last, i => terms.at(point.set(counter, i)))
-}
-
 // Terms are summed a group at a time.
 
 spec fn groups_sum(

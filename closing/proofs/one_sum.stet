@@ -236,6 +236,33 @@ spec fn range_sum(range: Range, counter: Str, monomial: Monomial, point: Point) 
   monomial_sum(monomial, counter, -range.below.at(point) - 1, range.above.at(point), point)
 }
 
+// Whether the group has a value at each step of the range.
+spec fn is_range_defined(
+  range: Range,
+  counter: Str,
+  varying: Monomial,
+  fixed: Terms,
+  point: Point,
+) -> Bool {
+  (is_empty(range, point) or fixed.is_defined(point))
+    and has_each_term(varying, counter, -range.below.at(point) - 1, range.above.at(point), point)
+}
+
+spec fn is_range_total(
+  total: Terms,
+  range: Range,
+  counter: Str,
+  varying: Monomial,
+  fixed: Terms,
+  point: Point,
+) -> Bool {
+  if all_hold(range.conditions, point) and is_range_defined(range, counter, varying, fixed, point) {
+    total.equals(range_sum(range, counter, varying, point).times(fixed.at(point)), point)
+  } else {
+    true
+  }
+}
+
 spec fn in_ranges(run: Run, ranges: [Range], monomial: Monomial, i: Int) -> Ratio {
   if count_having(ranges, i, run.outer) > 0 { monomial.at(run.inner(i)) } else { exactly(0) }
 }
@@ -317,10 +344,17 @@ proof fn next_range(
   claim every point: Point {
     if is_group_defined(span.run(point), conditions, varying, fixed)
         and all_hold(range.conditions, point) {
-      is_empty(range, point) or fixed.is_defined(point)
+      is_range_defined(range, span.counter, varying, fixed, point)
     }
   } by {
     count_at(span, conditions, ranges, Number { value: range.above.at(point) }, point)
+    prove every i in -range.below.at(point)..=range.above.at(point) {
+      if all_hold(range.conditions, point) {
+        span.has(i, point) and all_hold(conditions, point.set(span.counter, i))
+      }
+    } by {
+      count_at(span, conditions, ranges, Number { value: i }, point)
+    }
   }
 
   claim every point: Point {

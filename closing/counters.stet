@@ -1,0 +1,13 @@
+// The counters of the sums around the part of a tree that's being closed.
+
+import ../algebra/monomial { Factor }
+import ../syntax/expr { Expr }
+
+pub data Counters { names: List<Text> = [] }
+
+pub fn Counters.are_in(self, expr: Expr) -> Bool { @names.any(name => expr.mentions(name)) }
+
+// Whether the factor would keep one of the sums open, as 1/i would.
+pub fn Counters.are_stuck_in(self, factor: Factor) -> Bool {
+  not factor.is_total() and not factor.is_tally() and @names.any(name => factor.atom.mentions(name))
+}
