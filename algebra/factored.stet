@@ -200,17 +200,28 @@ pub fn FactoredSum.new() -> FactoredSum {
 pub fn FactoredSum.add(edit self, take new: Factored) {
   claim @value() == (old self).value().plus((old new).value())
 
+  if new.coefficient.is_zero() { return }
   for at in 0..@terms.size {
     @terms[at] = combined(@terms[at], new) else continue
     proof totals.total_after_edit(old @terms, @terms, at, new.value(), term => term.value())
+    proof totals.total_without(@terms, at, term => term.value())
+    if @terms[at].coefficient.is_zero() { _ = @terms.remove(at) }
     return
   }
 
   @terms.push(new)
 }
 
+// If the terms all combined into one, its powers are kept, so that they can still cancel.
+pub fn FactoredSum.to_factored(take self, max_bits: Size) -> Factored? {
+  claim if result is some(total) { total.value() == (old self).value() }
+
+  if @terms is [only] { return only }
+  Factored.of(try @worked_out(max_bits))
+}
+
 // Returns none if a power that hasn't canceled is sure to need more than `max_bits` bits.
-pub fn FactoredSum.worked_out(take self, max_bits: Size) -> Fraction? {
+fn FactoredSum.worked_out(take self, max_bits: Size) -> Fraction? {
   claim if result is some(number) { number.value() == (old self).value() }
 
   var total = Fraction.from_int(0)

@@ -110,7 +110,7 @@ fn factored_value(expr: Expr, edit scope: Values) -> Factored fails EvaluationEr
         total.add(factored_value(term, edit scope))
       }
 
-      Factored.of(total.worked_out(max_power_bits) else fail :power_too_large)
+      total.to_factored(max_power_bits) else fail :power_too_large
     }
     :multiply(factors) => {
       var product = Factored.of(Fraction.from_int(1))

@@ -21,6 +21,12 @@ test "an empty range adds zero, even if its terms would be huge" {
   expect value("sum(i, 1, n, 1) + sum(i, 2, n, 2^m)", far, 1) == 1
 }
 
+test "huge powers cancel between an inner sum with a rate and a loop that's left around it" {
+  tree = sums.parse("sum(i, m, m + 3, 2^(i - m)/i*sum(j, i/3, (m + 20)/3, (1 + p)/k))")
+  values = sums.values([("m", far), ("k", 2), ("p", each(0, 1))])
+  expect sums.close(tree).evaluate(values) == sums.evaluate(tree, values)
+}
+
 // A multiple of `far`, which is written either as a number or as a parameter.
 fn distance(steps: Int, edit rng: Rng) -> Tree {
   unit: Tree = if rng.below(4) == 0 { :number(far) } else { :name("far") }
