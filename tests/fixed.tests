@@ -145,3 +145,9 @@ test "so does a deeper one" {
   set_time_limit(120s)
   for seed in 0..30 { check_changed_nest(u64(seed), 3) }
 }
+
+test "a divisor may be a product" {
+  text = "sum(l, 0, h, n/((p - 1)*2^l))"
+  expect closed_value(text, [("n", 8), ("p", 3), ("h", 3)]) == "15/2"
+  expect closed_value(text, [("n", 8), ("p", 1), ("h", -1)]) == "0"
+}
