@@ -151,3 +151,36 @@ test "a divisor may be a product" {
   expect closed_value(text, [("n", 8), ("p", 3), ("h", 3)]) == "15/2"
   expect closed_value(text, [("n", 8), ("p", 1), ("h", -1)]) == "0"
 }
+
+// A product of fixed and geometric factors, in any order and grouping.
+fn Fixer.divisor(edit self, depth: Int) -> Tree {
+  if depth == 0 {
+    if @rng.below(2) == 0 {
+      return :operation('+', @fixed(@rng.below(2)), :number(@rng.below(3)))
+    }
+
+    exponent = Tree.operation('+', :name(if @rng.below(2) == 0 { "i" } else { "j" }), :name("k"))
+    return :operation('^', :number([-2, 2, 3][@rng.below(3)]), exponent)
+  }
+
+  first = @divisor(depth - 1)
+  match @rng.below(6) {
+    0 => :operation('^', first, :number([-2, -1, 2][@rng.below(3)]))
+    1 => :operation('/', @divisor(@rng.below(depth)), first)
+    2 | 3 => :operation('*', @divisor(@rng.below(depth)), first)
+    else => :operation('*', first, @divisor(@rng.below(depth)))
+  }
+}
+
+test "dividing by any product of fixed and geometric factors is closed, and right" (seed: u64) {
+  set_time_limit(120s)
+  var fixer = Fixer { rng: random.new(seed) }
+  term = Tree.operation('/', :name("j"), fixer.divisor(1 + Int(seed % 3)))
+  inner = Tree.sum(
+    "j",
+    :operation('/', :name("i"), :number(2)),
+    :operation('/', :name("m"), :number(2)),
+    term,
+  )
+  expect_closed_and_right(:sum("i", :number(-1), :name("n"), inner), edit fixer.rng)
+}
