@@ -35,6 +35,37 @@ pub fn raise(base: Terms, exponent: Terms, limits: Limits) -> Terms {
   Terms.of_atom(Atom.of_expr(expr, base.has_oversized() or exponent.has_oversized()))
 }
 
+// A divisor with several terms becomes one atom, which would hide the ratio in 1/(p*2^i - 2^i). So
+// if all of its terms have the same factors in one of the counters, those are taken out first.
+pub fn raise_divisor(base: Terms, exponent: Terms, counters: [Text], limits: Limits) -> Terms {
+  claim every point: Point { is_power(result, base, exponent, point) }
+
+  var common = Terms.one(), rest = copy base
+  for counter in counters {
+    invariant every point: Point {
+      if base.is_defined(point) {
+        common.is_defined(point)
+          and rest.is_defined(point)
+          and common.at(point).times(rest.at(point)) == base.at(point)
+      }
+    }
+
+    [only] = rest.grouped_by(counter).entry_list() else continue
+    prove every point: Point {
+      common.at(point).times(only.key.at(point)).times(only.value.at(point))
+        == common.at(point).times(rest.at(point))
+    } by {
+      prove only.key.at(point).times(only.value.at(point)) == rest.at(point)
+    }
+
+    common = common.mul(Terms.of_monomial(only.key))
+    rest = only.value
+  }
+
+  proof raises_both(common, rest, exponent)
+  raise(common, exponent, limits).mul(raise(rest, exponent, limits))
+}
+
 fn expand(base: Terms, exponent: Terms, limits: Limits) -> Terms? fails PowerError {
   claim every point: Point {
     if succeeds and result is some(power) { is_power(power, base, exponent, point) }

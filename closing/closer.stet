@@ -9,7 +9,7 @@ import ../algebra/affine { floor_of, floor_terms }
 import ../algebra/limits { Limits }
 import ../algebra/monomial { Atom }
 import ../algebra/point { Point }
-import ../algebra/powers { raise }
+import ../algebra/powers { raise, raise_divisor }
 import ../algebra/ratio { Ratio, exactly }
 import ../algebra/rounding
 import ../algebra/summation { Obstacle }
@@ -140,7 +140,7 @@ fn Closer.apply(edit self, operation: Operation, a: Terms, b: Terms) -> Piecewis
   }
 
   match operation {
-    :raise => raised(a, b, @limits)
+    :raise => raised(a, b, @counters, @limits)
     :only_if(body) => only_if_at_most(a, b, body)
     :sum(counter, body) => with_tallies_merged(
       close_sum(counter, a, b, body, @counters, @limits, edit @obstacles),
@@ -149,7 +149,7 @@ fn Closer.apply(edit self, operation: Operation, a: Terms, b: Terms) -> Piecewis
   }
 }
 
-fn raised(base: Terms, exponent: Terms, limits: Limits) -> Piecewise {
+fn raised(base: Terms, exponent: Terms, counters: Counters, limits: Limits) -> Piecewise {
   claim every point: Point {
     (x, y) = (base.at(point), exponent.at(point))
     if base.is_defined(point) and exponent.is_defined(point) and has_power(x, y) {
@@ -157,6 +157,10 @@ fn raised(base: Terms, exponent: Terms, limits: Limits) -> Piecewise {
     }
   } by {
     if exponent.at(point).floor() > 0 { ratio.power_of_zero(exponent.at(point).floor()) }
+  }
+
+  if base.coefficients.size > 1 and exponent.to_constant() is some(times) and times.is_negative() {
+    return Piecewise.everywhere(raise_divisor(base, exponent, counters.names, limits))
   }
 
   is_ratio_zero =

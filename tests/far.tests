@@ -14,6 +14,7 @@ test "huge powers cancel within a term" {
   expect value("sum(i, 2*m, n, 2^(i - 2*m))", far, 2 * far + 3) == 15
   expect value("sum(i, m/2, n/2, 2^(2*i - m))", far, far + 3) == 5
   expect value("sum(i, 10^12, n, 2^(i - 10^12))", 0, far + 3) == 15
+  expect value("sum(i, m, n, 24/((n - m)*2^(i - m)))", far, far + 3) == 15
 }
 
 test "an empty range adds zero, even if its terms would be huge" {

@@ -152,6 +152,12 @@ test "a divisor may be a product" {
   expect closed_value(text, [("n", 8), ("p", 1), ("h", -1)]) == "0"
 }
 
+test "a product's factors may cancel, or be too large to multiply out" {
+  expect_agrees(
+    "sum(i, 1, n, {each("i^2/((p - 1)*i)", "1/((k^1001 + 1)*2^i)", "1/if(p >= 2, (p - 1)*2^i)")})"
+  )
+}
+
 // A product of fixed and geometric factors, in any order and grouping.
 fn Fixer.divisor(edit self, depth: Int) -> Tree {
   if depth == 0 {

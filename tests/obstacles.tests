@@ -17,7 +17,7 @@ test "a limit is named wherever in the sum it's passed" {
     "sum(i, 1, n, (1/1024)^i)",
     "sum(i, 1, n, 1/2^(20*i))",
     "sum(i, 1, n, (-1)^(2^20*i))",
-    "sum(i, 1, n, 1/(2^20*2^i + 2^i))",
+    "sum(i, 1, n, 1/(2^20*2^i - 1048576*2^i + 3^i))",
     "sum(i, 1, n, sum(j, i/3, m/2, i^9/k))",
   )
 

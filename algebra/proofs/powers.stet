@@ -97,3 +97,16 @@ proof fn finishes(base: Fraction, exponent: Terms, rest: Terms) {
     ratio.powers_add(base.value(), x.minus(left).floor(), left.floor())
   }
 }
+
+proof fn raises_both(a: Terms, b: Terms, exponent: Terms) {
+  claim every point: Point {
+    (x, y, times) = (a.at(point), b.at(point), exponent.at(point).floor())
+    if has_power(x.times(y), exponent.at(point)) {
+      x.times(y).power(times) == x.power(times).times(y.power(times))
+    }
+  } by {
+    if has_power(a.at(point).times(b.at(point)), exponent.at(point)) {
+      ratio.bases_multiply(a.at(point), b.at(point), exponent.at(point).floor())
+    }
+  }
+}
