@@ -190,3 +190,21 @@ test "dividing by any product of fixed and geometric factors is closed, and righ
   )
   expect_closed_and_right(:sum("i", :number(-1), :name("n"), inner), edit fixer.rng)
 }
+
+test "a guard on the parameters needn't be linear" {
+  text = "sum(i, 1, n, if(n*m >= 4096, i))"
+  expect closed_value(text, [("n", 64), ("m", 64)]) == "2080"
+  expect closed_value(text, [("n", 64), ("m", 63)]) == "0"
+}
+
+test "a rate may be zero where its guard is false" {
+  text = "sum(i, 1, n, if(k*p >= 1, i/k))"
+  expect closed_value(text, [("n", 4), ("k", 3), ("p", 1)]) == "10/3"
+  expect closed_value(text, [("n", 4), ("k", 0), ("p", 1)]) == "0"
+}
+
+test "a guard on a counter still has to be linear" {
+  formula = sums.close(sums.parse("sum(i, 1, n, if(i*m >= 4, i))"))
+  expect formula.open_sums.map(open => (open.counter, open.obstacle)) == [("i", :unsupported_term)]
+  expect formula.evaluate(sums.values([("n", 3), ("m", 2)])).to_int() == 5
+}
