@@ -97,6 +97,10 @@ fn Fixer.scaled(edit self, take term: Tree) -> Tree {
   :operation(if @rng.below(3) == 0 { '*' } else { '/' }, term, @fixed(@rng.below(3)))
 }
 
+fn Fixer.guarded(edit self, take term: Tree) -> Tree {
+  :if_at_most(@fixed(@rng.below(3)), @fixed(1), term)
+}
+
 // Changes some of the terms, at any depth. Half of the ranges get rounded at both ends, since it
 // takes more than a linear condition to tell whether those are empty.
 fn Fixer.changed(edit self, tree: Tree) -> Tree {
@@ -109,7 +113,8 @@ fn Fixer.changed(edit self, tree: Tree) -> Tree {
     else => tree
   }
 
-  if @rng.below(3) == 0 { @scaled(inner) } else { inner }
+  term = if @rng.below(3) == 0 { @scaled(inner) } else { inner }
+  if @rng.below(4) == 0 { @guarded(term) } else { term }
 }
 
 // Checks that the tree is closed, and compares its formula with the model at some random points.
@@ -136,7 +141,9 @@ fn check_changed_nest(seed: u64, depth: Int) {
   expect_closed_and_right(fixer.changed(tree), edit fixer.rng)
 }
 
-test "a nest stays closed and right when its terms get fixed factors and divisors" (seed: u64) {
+test "a nest stays closed and right when its terms get fixed factors, divisors and guards" (
+  seed: u64,
+) {
   set_time_limit(120s)
   check_changed_nest(seed, 2)
 }
