@@ -380,6 +380,19 @@ pub fn Monomial.partition(self, passes: pure fn(Factor) -> Bool) -> (Monomial, M
   (inside, outside)
 }
 
+// One atom, which is the monomial where `low` is at most `high`, and zero elsewhere.
+pub fn Monomial.only_if(self, low: Expr, high: Expr) -> Monomial {
+  claim every point: Point {
+    holds = meaning(low, point).is_at_most(meaning(high, point))
+    if has_value(low, point) and has_value(high, point) and (not holds or @is_defined(point)) {
+      result.is_defined(point) and result.at(point) == if holds { @at(point) } else { exactly(0) }
+    }
+  }
+
+  expr = Expr.only_if(low, high, @to_expr(Fraction.from_int(1)))
+  Monomial.of(Atom.of_expr(expr, @has_oversized()))
+}
+
 pub fn Monomial.to_expr(self, coefficient: Fraction) -> Expr {
   claim every point: Point {
     if @is_defined(point) { has_value(result, point) }

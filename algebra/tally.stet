@@ -29,9 +29,11 @@ pub spec fn Reading.value(self) -> Ratio { @amount.times(@rate) }
 
 pub spec fn Reading.is_empty(self) -> Bool { @steps == exactly(0) and @amount == exactly(0) }
 
-// Either nothing was added, or the rate has a value and the steps show that it's needed.
+// Either nothing was added, or the rate has a value and the steps show that it's needed. A guard
+// that's false makes the rate zero, and then the rest doesn't matter.
 pub spec fn Reading.is_sound(self) -> Bool {
-  @is_empty() or (@has_rate and @steps.is_whole() and @steps.floor() >= 1)
+  @is_empty()
+    or (@has_rate and (@rate == exactly(0) or (@steps.is_whole() and @steps.floor() >= 1)))
 }
 
 pub spec fn Reading.equals(self, value: Ratio) -> Bool { @is_sound() and @value() == value }
@@ -141,6 +143,18 @@ fn Tally.power(self, times: Int) -> Tally {
   }
 
   Tally { steps: @steps, amount: @amount.power(times), rate }
+}
+
+// The tally where `low` is at most `high`, and zero elsewhere.
+pub fn Tally.only_if(take self, low: Expr, high: Expr) -> Tally {
+  claim every point: Point {
+    (was, holds) = ((old self).reading(point), meaning(low, point).is_at_most(meaning(high, point)))
+    if has_value(low, point) and has_value(high, point) and (not holds or was.is_sound()) {
+      result.reading(point).equals(if holds { was.value() } else { exactly(0) })
+    }
+  }
+
+  Tally { ..self, rate: @rate.only_if(low, high) }
 }
 
 // Multiplies by a divisor such as 1/i, if the amount cancels it.

@@ -26,6 +26,7 @@ import ./counters { Counters }
 import ./merging { with_tallies_merged }
 import ./one_sum { close_sum }
 import ./run { Run, is_sum_of }
+import ./threshold { Threshold }
 
 // `obstacles` says why each sum that has been left in place couldn't be closed.
 pub data Closer {
@@ -141,7 +142,7 @@ fn Closer.apply(edit self, operation: Operation, a: Terms, b: Terms) -> Piecewis
 
   match operation {
     :raise => raised(a, b, @counters, @limits)
-    :only_if(body) => only_if_at_most(a, b, body)
+    :only_if(body) => only_if_at_most(a, b, body, @counters)
     :sum(counter, body) => with_tallies_merged(
       close_sum(counter, a, b, body, @counters, @limits, edit @obstacles),
       @counters,
@@ -169,7 +170,12 @@ fn raised(base: Terms, exponent: Terms, counters: Counters, limits: Limits) -> P
 
   // A ratio of 0 has no reciprocal, so it's handled by cases: 0^e is 1 where e is 0.
   one = Piecewise.everywhere(Terms.one())
-  only_if_at_most(Terms.zero(), exponent, only_if_at_most(exponent, Terms.zero(), one))
+  only_if_at_most(
+    Terms.zero(),
+    exponent,
+    only_if_at_most(exponent, Terms.zero(), one, counters),
+    counters,
+  )
 }
 
 fn rounded_down(piecewise: Piecewise) -> Piecewise {
@@ -191,7 +197,7 @@ fn rounded_down(piecewise: Piecewise) -> Piecewise {
   rounded
 }
 
-fn only_if_at_most(low: Terms, high: Terms, body: Piecewise) -> Piecewise {
+fn only_if_at_most(low: Terms, high: Terms, body: Piecewise, counters: Counters) -> Piecewise {
   claim every point: Point {
     holds = low.at(point).is_at_most(high.at(point))
     if low.is_defined(point) and high.is_defined(point) and (not holds or body.is_defined(point)) {
@@ -202,7 +208,12 @@ fn only_if_at_most(low: Terms, high: Terms, body: Piecewise) -> Piecewise {
   }
 
   slack = floor_of(high.sub(low)) else {
-    expr = Expr.only_if(low.to_expr(), high.to_expr(), body.to_expr())
+    (left, right) = (low.to_expr(), high.to_expr())
+    if not counters.are_in(left) and not counters.are_in(right) and counters.are_in_pieces(body) {
+      return Threshold { low: left, high: right }.around(body)
+    }
+
+    expr = Expr.only_if(left, right, body.to_expr())
     atom = Atom.of_expr(expr, low.has_oversized() or high.has_oversized())
     return Piecewise.everywhere(Terms.of_atom(atom))
   }

@@ -1,11 +1,19 @@
 // The counters of the sums around the part of a tree that's being closed.
 
 import ../algebra/monomial { Factor }
+import ../regions/pieces { Piecewise }
 import ../syntax/expr { Expr }
 
 pub data Counters { names: List<Text> = [] }
 
 pub fn Counters.are_in(self, expr: Expr) -> Bool { @names.any(name => expr.mentions(name)) }
+
+pub fn Counters.are_in_pieces(self, piecewise: Piecewise) -> Bool {
+  @names.any(
+    name => piecewise.has_condition_on(name)
+      or piecewise.has_factor(factor => factor.atom.mentions(name))
+  )
+}
 
 // Whether the factor would keep one of the sums open, as 1/i would.
 pub fn Counters.are_stuck_in(self, factor: Factor) -> Bool {

@@ -215,3 +215,27 @@ test "a guard on a counter still has to be linear" {
   expect formula.open_sums.map(open => (open.counter, open.obstacle)) == [("i", :unsupported_term)]
   expect formula.evaluate(sums.values([("n", 3), ("m", 2)])).to_int() == 5
 }
+
+test "a guard's sides needn't have a value where it's never reached" {
+  body = each(
+    "if(k*p >= 1, if(n/k >= 2, i))",
+    "sum(j, i/3, m/2, if(n/k >= 2, i + j/p))",
+    "if(k*p >= 1, sum(j, i/3, m/2, 1/k + if(n/p >= 2, j)))",
+    "if(i >= 6, if(floor(n/2) <= floor(m/3)/k, i))",
+  )
+
+  expect_agrees("sum(i, 1, n, {body})")
+}
+
+test "terms behind a guard that's false may be too large to work out" {
+  body = each("i*2^m", "i/(2^m - 1)", "sum(j, i/3, m/2, 2^j/p)")
+  pairs = [("n", 5), ("m", 1_000_000_000_000), ("k", 0), ("p", 1)]
+  expect closed_value("sum(i, 1, n, 1 + if(k*p >= 1, {body}))", pairs) == "5"
+}
+
+test "thresholds on separate terms add no cases" {
+  terms = List.filled_by(100, at => "if(n*m >= {at}, i)")
+  formula = sums.close(sums.parse("sum(i, 1, n, {terms.join(" + ")})"))
+  expect formula.is_closed() and formula.cases.size == 2
+  expect formula.evaluate(sums.values([("n", 4), ("m", 10)])).to_int() == 41 * 10
+}
