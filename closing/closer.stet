@@ -3,20 +3,21 @@
 // One rule keeps a formula from failing where its sum doesn't, say by dividing by zero: a piece
 // only holds where the original tree would have worked out every atom in it.
 
-part proofs/closer
+part both_ways, proofs/closer
 
 import ../algebra/affine { floor_of, floor_terms }
+import ../algebra/fraction { Fraction }
 import ../algebra/limits { Limits }
-import ../algebra/monomial { Atom }
+import ../algebra/monomial { Atom, Factor, Monomial }
 import ../algebra/point { Point }
 import ../algebra/powers { raise, raise_divisor }
 import ../algebra/ratio { Ratio, exactly }
 import ../algebra/rounding
 import ../algebra/summation { Obstacle }
-import ../algebra/terms { Terms }
+import ../algebra/terms { Terms, total_at }
 import ../regions/cases { cases_of, count_holding }
 import ../regions/condition { Condition, all_hold }
-import ../regions/pieces { Piece, Piecewise }
+import ../regions/pieces { Piece, Piecewise, sum_at }
 import ../syntax/expr { Expr }
 import ../syntax/meaning {
   all_have_values, each_term, has_power, has_terms, has_value, meaning, product_of, sum_of,
@@ -51,7 +52,7 @@ pub fn Closer.close(edit self, expr: Expr) -> Piecewise {
     }
     :sum(counter, low, high, body) => {
       @counters.names.push(counter)
-      closed = with_tallies_merged(@close(body), @counters)
+      closed = @unstuck(@close(body))
       _ = @counters.names.pop()
       proof sums_body(counter, low, high, body, closed)
       operation = Operation.sum(counter, closed)
@@ -133,11 +134,10 @@ fn Closer.by_cases(
 }
 
 fn Closer.apply(edit self, operation: Operation, a: Terms, b: Terms) -> Piecewise {
-  claim every point: Point {
-    (x, y) = (a.at(point), b.at(point))
-    if a.is_defined(point) and b.is_defined(point) and operation.is_defined(x, y, point) {
-      result.equals(operation.at(x, y, point), point)
-    }
+  claim every point: Point { operation.gives(result, a, b, point) }
+
+  if operation is not :raise and @apply_both_ways(operation, a, b) is some(applied) {
+    return applied
   }
 
   match operation {
@@ -209,8 +209,8 @@ fn only_if_at_most(low: Terms, high: Terms, body: Piecewise, counters: Counters)
 
   slack = floor_of(high.sub(low)) else {
     (left, right) = (low.to_expr(), high.to_expr())
-    if not counters.are_in(left) and not counters.are_in(right) and counters.are_in_pieces(body) {
-      return Threshold { low: left, high: right }.around(body)
+    if Threshold.of(left, right, counters) is some(threshold) and counters.are_in_pieces(body) {
+      return threshold.around(body)
     }
 
     expr = Expr.only_if(left, right, body.to_expr())

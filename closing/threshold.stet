@@ -10,7 +10,8 @@ import ../algebra/tally { Tally }
 import ../algebra/terms { Terms, total_at }
 import ../regions/pieces { Piecewise, sum_at }
 import ../syntax/expr { Expr }
-import ../syntax/meaning { has_value, meaning }
+import ../syntax/meaning { all_have_values, has_value, meaning, product_of, total_of }
+import ./counters { Counters }
 
 // It's met where `low` is at most `high`.
 pub data Threshold { low: Expr, high: Expr }
@@ -25,6 +26,11 @@ pub spec fn Threshold.is_met(self, point: Point) -> Bool {
 
 pub spec fn Threshold.applied(self, value: Ratio, point: Point) -> Ratio {
   if @is_met(point) { value } else { exactly(0) }
+}
+
+// Returns none if either side has a counter in it.
+pub fn Threshold.of(low: Expr, high: Expr, counters: Counters) -> Threshold? {
+  if counters.are_in(low) or counters.are_in(high) { none } else { Threshold { low, high } }
 }
 
 // The body where the threshold is met, and zero elsewhere.
@@ -89,4 +95,100 @@ fn Threshold.around_term(self, monomial: Monomial, coefficient: Fraction) -> Ter
   if summable.is_total() { return Terms.single(summable, coefficient).mul(guard) }
   tally = Tally.of(summable, coefficient).only_if(@low, @high).to_terms()
   if rest.is_one() { tally } else { tally.mul(guard) }
+}
+
+// One value where the threshold is met, and another where it isn't.
+pub fn Threshold.choose(self, then: Piecewise, otherwise: Piecewise) -> Piecewise {
+  claim every point: Point {
+    chosen = if @is_met(point) { then } else { otherwise }
+    if @is_defined(point) and chosen.is_defined(point) { result.equals(chosen.at(point), point) }
+  }
+
+  var both = @around(then)
+  both.add_where([], @opposite().around(otherwise))
+  both
+}
+
+// The sides needn't be whole numbers, and a guard can't say "less than".
+fn Threshold.opposite(self) -> Threshold {
+  claim every point: Point {
+    if @is_defined(point) {
+      result.is_defined(point) and result.is_met(point) == not @is_met(point)
+    }
+  }
+
+  Threshold { low: Expr.only_if(@low, @high, Expr.from_int(1)), high: Expr.from_int(0) }
+}
+
+// Returns a threshold that's tested whenever the expression is worked out.
+pub fn Threshold.first_in(expr: Expr, counters: Counters) -> Threshold? {
+  claim every point: Point {
+    if result is some(threshold) and has_value(expr, point) { threshold.is_defined(point) }
+  }
+
+  match expr {
+    :number(_) | :variable(_) | :sum(_, _, _, _) => none
+    :add(items) | :multiply(items) => {
+      for item in items {
+        if Threshold.first_in(item, counters) is some(threshold) { return threshold }
+      }
+
+      none
+    }
+    :power(base, exponent) =>
+      Threshold.first_in(base, counters) else Threshold.first_in(exponent, counters)
+    :floor(inner) => Threshold.first_in(inner, counters)
+    :if_at_most(low, high, _) => Threshold.of(low, high, counters)
+  }
+}
+
+// What the expression comes to where the threshold is met, or else where it isn't.
+pub fn Threshold.settled_in(self, expr: Expr, is_met: Bool) -> Expr {
+  claim every point: Point {
+    if @is_met(point) == is_met and has_value(expr, point) {
+      has_value(result, point) and meaning(result, point) == meaning(expr, point)
+    }
+  }
+
+  match expr {
+    // In a sum's body, the same names might mean something else.
+    :number(_) | :variable(_) | :sum(_, _, _, _) => expr
+    :add(terms) => :add(@settled_in_all(terms, is_met))
+    :multiply(factors) => :multiply(@settled_in_all(factors, is_met))
+    :power(base, exponent) => :power(@settled_in(base, is_met), @settled_in(exponent, is_met))
+    :floor(inner) => :floor(@settled_in(inner, is_met))
+    :if_at_most(low, high, body) if low == @low and high == @high => if is_met {
+      @settled_in(body, is_met)
+    } else {
+      Expr.from_int(0)
+    }
+    :if_at_most(low, high, body) => :if_at_most(low, high, @settled_in(body, is_met))
+  }
+}
+
+fn Threshold.settled_in_all(self, items: [Expr], is_met: Bool) -> List<Expr> {
+  claim every point: Point {
+    if @is_met(point) == is_met and all_have_values(items, point) {
+      come_to_same(result, items, point)
+    }
+  }
+
+  var settled = List<Expr>()
+  for done, item in items {
+    invariant every point: Point {
+      if @is_met(point) == is_met and all_have_values(items, point) {
+        come_to_same(settled, items[..done], point)
+      }
+    }
+
+    settled.push(@settled_in(item, is_met))
+  }
+
+  settled
+}
+
+spec fn come_to_same(a: [Expr], b: [Expr], point: Point) -> Bool {
+  all_have_values(a, point)
+    and total_of(a, point) == total_of(b, point)
+    and product_of(a, point) == product_of(b, point)
 }

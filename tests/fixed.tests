@@ -97,8 +97,8 @@ fn Fixer.scaled(edit self, take term: Tree) -> Tree {
   :operation(if @rng.below(3) == 0 { '*' } else { '/' }, term, @fixed(@rng.below(3)))
 }
 
-fn Fixer.guarded(edit self, take term: Tree) -> Tree {
-  :if_at_most(@fixed(@rng.below(3)), @fixed(1), term)
+fn Fixer.now_and_then_guarded(edit self, take term: Tree) -> Tree {
+  if @rng.below(4) == 0 { :if_at_most(@fixed(@rng.below(3)), @fixed(1), term) } else { term }
 }
 
 // Changes some of the terms, at any depth. Half of the ranges get rounded at both ends, since it
@@ -106,15 +106,16 @@ fn Fixer.guarded(edit self, take term: Tree) -> Tree {
 fn Fixer.changed(edit self, tree: Tree) -> Tree {
   inner: Tree = match tree {
     :operation(sign, a, b) if sign is '+' | '*' => :operation(sign, @changed(a), @changed(b))
-    :if_at_most(a, b, body) => :if_at_most(a, b, @changed(body))
+    :operation('^', a, b) => :operation('^', a, @now_and_then_guarded(b))
+    :floor(a) => :floor(@now_and_then_guarded(a))
+    :if_at_most(a, b, body) => :if_at_most(a, @now_and_then_guarded(b), @changed(body))
     :sum(counter, a, b, body) if @rng.below(2) == 0 =>
       :sum(counter, :operation('/', a, :number(3)), :operation('/', b, :number(2)), @changed(body))
-    :sum(counter, a, b, body) => :sum(counter, a, b, @changed(body))
+    :sum(counter, a, b, body) => :sum(counter, a, @now_and_then_guarded(b), @changed(body))
     else => tree
   }
 
-  term = if @rng.below(3) == 0 { @scaled(inner) } else { inner }
-  if @rng.below(4) == 0 { @guarded(term) } else { term }
+  @now_and_then_guarded(if @rng.below(3) == 0 { @scaled(inner) } else { inner })
 }
 
 // Checks that the tree is closed, and compares its formula with the model at some random points.
@@ -238,4 +239,22 @@ test "thresholds on separate terms add no cases" {
   formula = sums.close(sums.parse("sum(i, 1, n, {terms.join(" + ")})"))
   expect formula.is_closed() and formula.cases.size == 2
   expect formula.evaluate(sums.values([("n", 4), ("m", 10)])).to_int() == 41 * 10
+}
+
+test "a threshold may be in an exponent, a floor, a divisor, a bound or another guard" {
+  body = each(
+    "2^if(k*p >= 2, i)",
+    "(1 + if(k*p >= 2, 1))^i",
+    "floor((i + if(n/k >= 2, 1))/2)",
+    "n/if(k*p >= 2, (p - 1)*2^i)",
+    "sum(j, 1, if(k*p >= 2, i), j)",
+    "if(i <= if(k*p >= 2, m), sum(j, i/3, m/2, 1/k))",
+  )
+
+  expect_agrees("sum(i, 1, n, {body})")
+}
+
+test "a threshold doesn't stop a counter from canceling" {
+  body = each("sum(j, 1, i, if(k*p >= 2, j/i/k))", "i*if(k*p >= 2, sum(j, i/3, m/2, 1/k)/i)")
+  expect_agrees("sum(i, 1, n, {body})")
 }

@@ -66,3 +66,11 @@ test "a limit isn't blamed if it's nowhere near" (seed: u64) {
   set_time_limit(120s)
   expect not obstacles(sample(seed, is_wild: true)).has(:over_limit)
 }
+
+test "a threshold isn't blamed for what's behind it" {
+  expect obstacles("sum(i, 1, n, if(n*m >= 4, i^1001))") == [:over_limit]
+  expect obstacles("sum(i, 1, if(n*m >= 4, 2^1000001), i)") == [:over_limit]
+
+  formula = sums.close(sums.parse("sum(i, 1, n, if(n*m >= 4, i*sum(j, 1, m, 1/j)))"))
+  expect formula.open_sums.map(open => open.counter) == ["j"]
+}

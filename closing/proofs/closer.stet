@@ -16,6 +16,13 @@ spec fn Operation.at(self, x: Ratio, y: Ratio, point: Point) -> Ratio {
   }
 }
 
+// Whether the pieces have the operation's value, if it has one.
+spec fn Operation.gives(self, applied: Piecewise, a: Terms, b: Terms, point: Point) -> Bool {
+  (x, y) = (a.at(point), b.at(point))
+  is_defined = a.is_defined(point) and b.is_defined(point) and @is_defined(x, y, point)
+  not is_defined or applied.equals(@at(x, y, point), point)
+}
+
 // An operation, applied to two piecewise values.
 spec data Wanted { first: Piecewise, second: Piecewise, operation: Operation }
 

@@ -1,0 +1,106 @@
+// A threshold can't become a factor if it's inside a floor, a power or a bound, as it is in
+// 2^if(n*m >= 4, i). Such a part is closed both ways, with the threshold met and with it missed.
+
+part of closer
+
+// A sum's body, with nothing stuck in it that doesn't have to be.
+fn Closer.unstuck(edit self, take body: Piecewise) -> Piecewise {
+  claim every point: Point {
+    if (old body).is_defined(point) { result.equals((old body).at(point), point) }
+  }
+
+  if not body.has_factor(factor => @is_stuck_on_threshold(factor)) {
+    return with_tallies_merged(body, @counters)
+  }
+
+  var freed = Piecewise {}
+  for done, piece in body.pieces {
+    invariant every point: Point {
+      if body.is_defined(point) { freed.equals(sum_at(body.pieces[..done], point), point) }
+    }
+
+    freed.add_where(piece.conditions, @unstuck_terms(piece.value))
+  }
+
+  with_tallies_merged(freed, @counters)
+}
+
+fn Closer.unstuck_terms(edit self, terms: Terms) -> Piecewise {
+  claim every point: Point {
+    if terms.is_defined(point) { result.equals(terms.at(point), point) }
+  }
+
+  var freed = Piecewise {}
+  entries = terms.coefficients.entry_list()
+  for done, entry in entries {
+    invariant every point: Point {
+      if terms.is_defined(point) { freed.equals(total_at(entries[..done], point), point) }
+    }
+
+    freed.add_where([], @unstuck_term(entry.key, entry.value))
+  }
+
+  freed
+}
+
+// allow(may-not-terminate): each way has one threshold fewer.
+fn Closer.unstuck_term(edit self, monomial: Monomial, coefficient: Fraction) -> Piecewise {
+  claim every point: Point {
+    if monomial.is_defined(point) {
+      result.equals(coefficient.value().times(monomial.at(point)), point)
+    }
+  }
+
+  (stuck, rest) = monomial.partition(factor => @is_stuck_on_threshold(factor))
+  expr = stuck.to_expr(coefficient)
+  threshold =
+    @threshold_in(expr) else return Piecewise.everywhere(Terms.single(monomial, coefficient))
+  prove every point: Point {
+    coefficient.value().times(stuck.at(point)).times(rest.at(point))
+      == coefficient.value().times(monomial.at(point))
+  }
+
+  scale = Piecewise.everywhere(Terms.of_monomial(rest))
+  then = @unstuck(@close(threshold.settled_in(expr, true)).mul(scale))
+  otherwise = @unstuck(@close(threshold.settled_in(expr, false)).mul(scale))
+  threshold.choose(then, otherwise)
+}
+
+// Applies a guard or a sum both ways, if there's a threshold in its sides or its bounds.
+fn Closer.apply_both_ways(edit self, operation: Operation, a: Terms, b: Terms) -> Piecewise? {
+  claim every point: Point {
+    if result is some(applied) { operation.gives(applied, a, b, point) }
+  }
+
+  if a.is_total() and b.is_total() { return none }
+  (low, high) = (a.to_expr(), b.to_expr())
+
+  // A guard with no counter in it is a threshold as it stands.
+  if operation is :only_if(_) and Threshold.of(low, high, @counters) is not none { return none }
+  threshold = try (@threshold_in(low) else @threshold_in(high))
+  then = @apply_to(operation, threshold.settled_in(low, true), threshold.settled_in(high, true))
+  otherwise =
+    @apply_to(operation, threshold.settled_in(low, false), threshold.settled_in(high, false))
+  threshold.choose(then, otherwise)
+}
+
+fn Closer.apply_to(edit self, operation: Operation, a: Expr, b: Expr) -> Piecewise {
+  claim every point: Point {
+    (x, y) = (meaning(a, point), meaning(b, point))
+    if has_value(a, point) and has_value(b, point) and operation.is_defined(x, y, point) {
+      result.equals(operation.at(x, y, point), point)
+    }
+  }
+
+  @by_cases(@close(a), @close(b), operation)
+}
+
+fn Closer.is_stuck_on_threshold(self, factor: Factor) -> Bool {
+  @counters.are_stuck_in(factor) and @threshold_in(factor.atom.to_expr()) is not none
+}
+
+// An inner sum that's open and has a counter in it is stuck either way. Closing it again would
+// double the work at each level of the nest.
+fn Closer.threshold_in(self, expr: Expr) -> Threshold? {
+  if @counters.are_in_a_sum(expr) { none } else { Threshold.first_in(expr, @counters) }
+}
