@@ -3,6 +3,7 @@
 import big { Integer }
 import random { Rng }
 import sums { Expr, Fraction }
+import ./fixer { Fixer, changed_nest }
 import ./model { Sampler, Tree, text_of, value_of }
 
 // Some look like the aliases that counters are given, and some like expressions.
@@ -72,6 +73,14 @@ test "a tree that's built in code keeps its value" (seed: u64, is_wild: Bool) {
       expect sums.evaluate(built, values) == actual
     }
   }
+}
+
+test "fixed factors, divisors and guards don't keep such a tree open" (seed: u64) {
+  set_time_limit(120s)
+  var fixer = Fixer { rng: random.new(seed) }, builder = Builder(seed)
+  divided = Tree.sum("i", :number(0), :name("j"), :operation('/', :name("n"), fixer.divisor(2)))
+  expect sums.close(builder.build(divided)).is_closed()
+  expect sums.close(builder.build(changed_nest(seed, 2))).is_closed()
 }
 
 test "an empty sum of terms is 0 and an empty product is 1, wherever they stand" {

@@ -1,8 +1,9 @@
 // An expression is fixed if it has no counter and no sum in it. One never keeps a sum open.
 
-import random { Rng }
-import sums
-import ./model { Sampler, Tree, text_of, value_of }
+import random
+import sums { Limits }
+import ./fixer { Fixer, changed_nest }
+import ./model { Tree, text_of, value_of }
 
 // The value of a formula that has to be closed.
 fn closed_value(text: Str, pairs: [(Str, Int)]) -> Text {
@@ -74,55 +75,11 @@ test "a rate that's never reached may be too large to work out" {
   expect closed_value(text, [("n", 5), ("m", 1), ("k", 1_000_000_000_000)]) == "0"
 }
 
-// Puts fixed expressions into trees. They're in k and p, which the trees never use as counters.
-type Fixer { rng: Rng }
-
-// It may be zero, or have no value.
-fn Fixer.fixed(edit self, depth: Int) -> Tree {
-  if depth == 0 {
-    return :name(if @rng.below(2) == 0 { "k" } else { "p" })
-  }
-
-  (a, b) = (@fixed(@rng.below(depth)), @fixed(@rng.below(depth)))
-  match @rng.below(8) {
-    0 => :operation('-', a, :number(1))
-    1 => :floor(:operation('/', a, b))
-    2 => :if_at_most(a, b, @fixed(depth - 1))
-    3 => :operation('^', :number(@rng.below(3)), a)
-    else => :operation(['+', '*', '/', '^'][@rng.below(4)], a, b)
-  }
-}
-
-fn Fixer.scaled(edit self, take term: Tree) -> Tree {
-  :operation(if @rng.below(3) == 0 { '*' } else { '/' }, term, @fixed(@rng.below(3)))
-}
-
-fn Fixer.now_and_then_guarded(edit self, take term: Tree) -> Tree {
-  if @rng.below(4) == 0 { :if_at_most(@fixed(@rng.below(3)), @fixed(1), term) } else { term }
-}
-
-// Changes some of the terms, at any depth. Half of the ranges get rounded at both ends, since it
-// takes more than a linear condition to tell whether those are empty.
-fn Fixer.changed(edit self, tree: Tree) -> Tree {
-  inner: Tree = match tree {
-    :operation(sign, a, b) if sign is '+' | '*' => :operation(sign, @changed(a), @changed(b))
-    :operation('^', a, b) => :operation('^', a, @now_and_then_guarded(b))
-    :floor(a) => :floor(@now_and_then_guarded(a))
-    :if_at_most(a, b, body) => :if_at_most(a, @now_and_then_guarded(b), @changed(body))
-    :sum(counter, a, b, body) if @rng.below(2) == 0 =>
-      :sum(counter, :operation('/', a, :number(3)), :operation('/', b, :number(2)), @changed(body))
-    :sum(counter, a, b, body) => :sum(counter, a, @now_and_then_guarded(b), @changed(body))
-    else => tree
-  }
-
-  @now_and_then_guarded(if @rng.below(3) == 0 { @scaled(inner) } else { inner })
-}
-
-// Checks that the tree is closed, and compares its formula with the model at some random points.
-fn expect_closed_and_right(tree: Tree, edit rng: Rng) {
+// Closes the tree, and compares its formula with the model at some random points.
+fn checked(tree: Tree, seed: u64, limits: Limits = Limits {}) -> sums.Formula {
   text = text_of(tree)
-  formula = sums.close(sums.parse(text))
-  expect (text, formula.is_closed()) == (text, true)
+  formula = sums.close(sums.parse(text), limits)
+  var rng = random.new(seed)
   for _ in 0..40 {
     (m, n, k, p) = (rng.below(9) - 4, rng.below(9) - 4, rng.below(4) - 1, rng.below(4) - 1)
     values = sums.values([("m", m), ("n", n), ("k", k), ("p", p)])
@@ -133,25 +90,43 @@ fn expect_closed_and_right(tree: Tree, edit rng: Rng) {
     expect (text, [m, n, k, p], actual.numerator, actual.denominator)
       == (text, [m, n, k, p], expected.top, expected.bottom)
   }
-}
 
-fn check_changed_nest(seed: u64, depth: Int) {
-  var sampler = Sampler { rng: random.new(seed), is_wild: false }
-  tree = sampler.nest(depth)
-  var fixer = Fixer { rng: sampler.rng }
-  expect_closed_and_right(fixer.changed(tree), edit fixer.rng)
+  formula
 }
 
 test "a nest stays closed and right when its terms get fixed factors, divisors and guards" (
   seed: u64,
 ) {
   set_time_limit(120s)
-  check_changed_nest(seed, 2)
+  expect checked(changed_nest(seed, 2), seed).is_closed()
 }
 
 test "so does a deeper one" {
   set_time_limit(120s)
-  for seed in 0..30 { check_changed_nest(u64(seed), 3) }
+  for seed in 0..30 {
+    expect checked(changed_nest(u64(seed), 3), u64(seed)).is_closed()
+  }
+}
+
+test "any other tree keeps its value when it gets them" (seed: u64) {
+  set_time_limit(120s)
+  _ = checked(changed_nest(seed, 1 + Int(seed % 2), is_wild: true), seed)
+}
+
+type Tiny = u32 where it <= 3
+
+test "under low limits, only a limit is blamed, and the value is kept" (
+  seed: u64,
+  max_degree: Tiny,
+  max_bits: Tiny,
+  max_period: Tiny,
+) {
+  set_time_limit(120s)
+  formula = checked(changed_nest(seed, 2), seed, Limits { max_degree, max_bits, max_period })
+  for open in formula.open_sums {
+    has_inner_sum = "{open.sum}".count("sum(") > 1
+    expect open.obstacle == :over_limit or (open.obstacle == :open_inner_sum and has_inner_sum)
+  }
 }
 
 test "a divisor may be a product" {
@@ -166,26 +141,6 @@ test "a product's factors may cancel, or be too large to multiply out" {
   )
 }
 
-// A product of fixed and geometric factors, in any order and grouping.
-fn Fixer.divisor(edit self, depth: Int) -> Tree {
-  if depth == 0 {
-    if @rng.below(2) == 0 {
-      return :operation('+', @fixed(@rng.below(2)), :number(@rng.below(3)))
-    }
-
-    exponent = Tree.operation('+', :name(if @rng.below(2) == 0 { "i" } else { "j" }), :name("k"))
-    return :operation('^', :number([-2, 2, 3][@rng.below(3)]), exponent)
-  }
-
-  first = @divisor(depth - 1)
-  match @rng.below(6) {
-    0 => :operation('^', first, :number([-2, -1, 2][@rng.below(3)]))
-    1 => :operation('/', @divisor(@rng.below(depth)), first)
-    2 | 3 => :operation('*', @divisor(@rng.below(depth)), first)
-    else => :operation('*', first, @divisor(@rng.below(depth)))
-  }
-}
-
 test "dividing by any product of fixed and geometric factors is closed, and right" (seed: u64) {
   set_time_limit(120s)
   var fixer = Fixer { rng: random.new(seed) }
@@ -196,7 +151,7 @@ test "dividing by any product of fixed and geometric factors is closed, and righ
     :operation('/', :name("m"), :number(2)),
     term,
   )
-  expect_closed_and_right(:sum("i", :number(-1), :name("n"), inner), edit fixer.rng)
+  expect checked(:sum("i", :number(-1), :name("n"), inner), seed).is_closed()
 }
 
 test "a guard on the parameters needn't be linear" {
