@@ -209,8 +209,9 @@ fn only_if_at_most(low: Terms, high: Terms, body: Piecewise, counters: Counters)
 
   slack = floor_of(high.sub(low)) else {
     (left, right) = (low.to_expr(), high.to_expr())
-    if Threshold.of(left, right, counters) is some(threshold) and counters.are_in_pieces(body) {
-      return threshold.around(body)
+    if Threshold.of(left, right, counters) is some(threshold) {
+      // Any other body is no obstacle to a sum, and is shorter as one atom.
+      if counters.are_in_pieces(body) or body.pieces.is_empty() { return threshold.around(body) }
     }
 
     expr = Expr.only_if(left, right, body.to_expr())

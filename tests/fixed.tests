@@ -213,3 +213,7 @@ test "a threshold doesn't stop a counter from canceling" {
   body = each("sum(j, 1, i, if(k*p >= 2, j/i/k))", "i*if(k*p >= 2, sum(j, i/3, m/2, 1/k)/i)")
   expect_agrees("sum(i, 1, n, {body})")
 }
+
+test "a threshold around zero is zero, and takes the rest of its term with it" {
+  expect_agrees("sum(i, 1, n, i + if(k*p >= 2, sum(j, i, i - 1, 1))/i)")
+}
