@@ -121,7 +121,7 @@ pub fn Atom.of_expr(take expr: Expr, is_oversized: Bool) -> Atom {
 
 pub fn Atom.is_whole(self) -> Bool { self is :variable(_) | :rounded(_) }
 
-fn Atom.is_oversized(self) -> Bool {
+pub fn Atom.is_oversized(self) -> Bool {
   self is :oversized(_) or (self is :tally(tally) and tally.is_oversized)
 }
 
@@ -191,6 +191,11 @@ pub fn Factor.is_total(self) -> Bool { @is_plain() or (@atom is :polynomial(_) a
 
 // Whether it's a tally or a power of one, which can be summed too.
 pub fn Factor.is_tally(self) -> Bool { @atom is :tally(_) and @degree > 0 and @base.is_one() }
+
+// Whether it would keep a sum over the counter open, as 1/i would.
+pub fn Factor.is_stuck_on(self, counter: Str) -> Bool {
+  not @is_total() and not @is_tally() and @atom.mentions(counter)
+}
 
 pub fn Monomial.is_total(self) -> Bool {
   claim every point: Point {

@@ -51,19 +51,22 @@ fn Closer.unstuck_term(edit self, monomial: Monomial, coefficient: Fraction) -> 
     }
   }
 
+  unchanged = Piecewise.everywhere(Terms.single(monomial, coefficient))
   (stuck, rest) = monomial.partition(factor => @is_stuck_on_threshold(factor))
   expr = stuck.to_expr(coefficient)
-  threshold =
-    @threshold_in(expr) else return Piecewise.everywhere(Terms.single(monomial, coefficient))
+  threshold = Threshold.first_in(expr, @counters) else return unchanged
   prove every point: Point {
     coefficient.value().times(stuck.at(point)).times(rest.at(point))
       == coefficient.value().times(monomial.at(point))
   }
 
   scale = Piecewise.everywhere(Terms.of_monomial(rest))
-  then = @unstuck(@close(threshold.settled_in(expr, true)).mul(scale))
-  otherwise = @unstuck(@close(threshold.settled_in(expr, false)).mul(scale))
-  threshold.choose(then, otherwise)
+  then = @unstuck(@close_again(threshold.settled_in(expr, true)).mul(scale))
+  otherwise = @close_again(threshold.settled_in(expr, false)).mul(scale)
+
+  // A term that stays in its loop anyway isn't doubled.
+  if not otherwise.pieces.is_empty() and not @is_freed(expr, then) { return unchanged }
+  threshold.choose(then, @unstuck(otherwise))
 }
 
 // Applies a guard or a sum both ways, if there's a threshold in its sides or its bounds.
@@ -77,7 +80,7 @@ fn Closer.apply_both_ways(edit self, operation: Operation, a: Terms, b: Terms) -
 
   // A guard with no counter in it is a threshold as it stands.
   if operation is :only_if(_) and Threshold.of(low, high, @counters) is not none { return none }
-  threshold = try (@threshold_in(low) else @threshold_in(high))
+  threshold = try (Threshold.first_in(low, @counters) else Threshold.first_in(high, @counters))
   then = @apply_to(operation, threshold.settled_in(low, true), threshold.settled_in(high, true))
   otherwise =
     @apply_to(operation, threshold.settled_in(low, false), threshold.settled_in(high, false))
@@ -92,15 +95,31 @@ fn Closer.apply_to(edit self, operation: Operation, a: Expr, b: Expr) -> Piecewi
     }
   }
 
-  @by_cases(@close(a), @close(b), operation)
+  @by_cases(@close_again(a), @close_again(b), operation)
 }
 
 fn Closer.is_stuck_on_threshold(self, factor: Factor) -> Bool {
-  @counters.are_stuck_in(factor) and @threshold_in(factor.atom.to_expr()) is not none
+  @counters.are_stuck_in(factor)
+    and Threshold.first_in(factor.atom.to_expr(), @counters) is not none
 }
 
-// An inner sum that's open and has a counter in it is stuck either way. Closing it again would
-// double the work at each level of the nest.
-fn Closer.threshold_in(self, expr: Expr) -> Threshold? {
-  if @counters.are_in_a_sum(expr) { none } else { Threshold.first_in(expr, @counters) }
+// Any sum in it was left in place already. Trying that again would double the work at each level.
+fn Closer.close_again(edit self, expr: Expr) -> Piecewise {
+  claim every point: Point { stands_for(result, expr, point) }
+
+  was_keeping = replace(edit @keeps_sums, true)
+  closed = @close(expr)
+  @keeps_sums = was_keeping
+  closed
+}
+
+// Whether one of the counters in a stuck expression is free in what it became, or would be with
+// higher limits.
+fn Closer.is_freed(self, stuck: Expr, became: Piecewise) -> Bool {
+  @counters.names.any(
+    name => stuck.mentions(name)
+      and not became.has_factor(
+        factor => factor.is_stuck_on(name) and not factor.atom.is_oversized()
+      )
+  )
 }

@@ -34,6 +34,8 @@ pub data Closer {
   limits: Limits,
   obstacles: Map<Expr, Obstacle> = Map(),
   counters: Counters = Counters {},
+  // This is set while a part of a formula is being closed again.
+  keeps_sums: Bool = false,
 }
 
 pub fn Closer.close(edit self, expr: Expr) -> Piecewise {
@@ -49,6 +51,10 @@ pub fn Closer.close(edit self, expr: Expr) -> Piecewise {
     :if_at_most(low, high, body) => {
       operation = Operation.only_if(@close(body))
       @by_cases(@close(low), @close(high), operation)
+    }
+    :sum(_, _, _, _) if @keeps_sums => {
+      atom = Atom.of_expr(expr, @obstacles.get(expr) is some(:over_limit))
+      Piecewise.everywhere(Terms.of_atom(atom))
     }
     :sum(counter, low, high, body) => {
       @counters.names.push(counter)

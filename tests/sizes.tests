@@ -50,3 +50,14 @@ test "long and deep expressions are closed" {
   expect agrees("{"1/(1 + ".repeat(200)}n{")".repeat(200)}", [("n", 3)])
   expect agrees("{"floor(".repeat(499)}n{"/2)".repeat(499)}", [("n", -3)])
 }
+
+test "thresholds don't multiply the work on a sum that stays open anyway" {
+  var nest = "1", divisor = "i"
+  for level in 0..30 {
+    nest = "sum(i{level}, 1, n, if(n*m >= {level}, {nest}/i{level}))"
+    divisor += " + if(n*m >= {level}, 1)"
+  }
+
+  expect closed(nest).open_sums.size == 30
+  expect "{closed("sum(i, 1, n, 1/({divisor}))")}".count("if(") == 30
+}
