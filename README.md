@@ -37,7 +37,14 @@ Use whole numbers, names, `+ - * / ^`, parentheses and these:
 
 A name that isn't a counter is a parameter, and stands for any whole number, even a negative one. To skip the text, build an `Expr` yourself, as in `sums.Expr.sum("i", sums.Expr.from_int(1), :variable("n"), :variable("i"))`.
 
-A sum is closed if its bounds are linear, like `2*i - n + 1`, `n/64` or `floor(n/64)`, and its terms are sums and products of polynomials, floors of linear expressions, and geometric terms whose ratio is a number, like `(2/3)^(n - i)` or `2^(i + n*m)`. It may have linear guards, like `if(i <= n - 1, …)` or `if(2*i >= floor(n/3), …)`. A bound or a guard may have one floor, but not two, or a multiple such as `4*floor(n/4)`. Where a counter has a coefficient, the formula may have floors in it.
+A sum is closed if its bounds are linear, like `2*i - n + 1`, `n/64` or `floor(n/64)`, and its terms are sums and products of polynomials, floors of linear expressions, and geometric terms whose ratio is a number, like `(2/3)^(n - i)` or `2^(i + n*m)`. It may have linear guards, like `if(i <= n - 1, …)` or `if(2*i >= floor(n/3), …)`. A bound, or a guard on a counter, may have one floor, but not two, or a multiple such as `4*floor(n/4)`. Where a counter has a coefficient, the formula may have floors in it.
+
+An expression is *fixed* if it has no counter and no sum in it, like `p - 1`, `floor(m/k)` or `k^m`. These never keep a sum open:
+- Multiplying or dividing any term or inner sum by a fixed expression, as in `64/k`.
+- Dividing by a product of fixed and geometric factors, as in `n/((p - 1)*2^i)`.
+- A guard whose sides are both fixed, as in `if(n*m >= 4096, i)`. If it isn't linear, it stays in the case's value as an `if`.
+
+A divisor may be zero in a term that's never reached. So where no linear condition can say whether a nest is empty, a case's value has an `if` that tests it, such as `if(1 <= steps, work/k)`.
 
 ## Using the formula
 | Name | What it is |
@@ -61,7 +68,7 @@ A sum that can't be closed stays in the formula, where `evaluate` runs it term b
 `over_limit` means that higher limits are worth trying. They may close the sum, or show that it has another obstacle.
 
 ## Speed
-An ordinary nest closes in milliseconds. A triangular nest that's 100 deep takes about a second, and so does `(i + 1)^300`, while `(i + 1)^1000` takes a minute and a half. Loops with unrelated bounds double the number of cases with each loop, so 14 of them side by side make 16,384 cases, in about 6 seconds. Loops that only differ in where they start add a case each, and 1,000 of them take a minute. Close either kind separately, and add up their values. A floor of several counters is split into remainders for each one, so `floor((3*j + 5*i)/1024)` takes half a minute. The limits don't bound the time, so don't close text from strangers without a time limit of your own.
+An ordinary nest closes in milliseconds. A triangular nest that's 100 deep takes about a second, and so does `(i + 1)^300`, while `(i + 1)^1000` takes a minute and a half. Loops with unrelated bounds double the number of cases with each loop, so 14 of them side by side make 16,384 cases, in about 6 seconds. Loops that only differ in where they start add a case each, and 1,000 of them take a minute. Close either kind separately, and add up their values. A floor of several counters is split into remainders for each one, so `floor((3*j + 5*i)/1024)` takes half a minute. In a tiled nest, the terms with each different divisor are summed separately, and their steps are counted too, so `1/k` about doubles the formula's length. Fixed guards that aren't linear add no cases, but each one inside a bound, a floor or an exponent doubles the work on that part. The limits don't bound the time, so don't close text from strangers without a time limit of your own.
 
 ## What's proved, and what's tested
 The proofs cover every call that returns. That a call does return, without a panic, is only tested.
@@ -84,10 +91,10 @@ The proofs cover every call that returns. That a call does return, without a pan
 - A geometric term's ratio isn't zero once it's multiplied out, and each sum that's left in place has an obstacle.
 
 **Only tested:**
-- Linear bounds and guards with polynomial or geometric terms leave no loop. The proofs would allow any sum to be left in place.
+- Linear bounds and guards with polynomial or geometric terms leave no loop. Nor do fixed factors, divisors and guards. The proofs would allow any sum to be left in place.
 - A sum that's left in place has the right obstacle.
 - A formula can be worked out wherever its sum's terms are small, however large the parameters are. The proofs would allow evaluating to fail with `power_too_large` at any time.
 - `formula.parameters` are the tree's, and the formula needs a value for no other name.
 - Parsing, and printing a tree or a formula as text.
 
-The tests compare the formulas for random trees with a separate term-by-term model. They do that on a grid around zero, on both sides of the borders of tiled loops' cases, with the ranges moved 10^12 away, and for trees that only code can build. Sums that are too long for the model are checked to grow by their last term.
+The tests compare the formulas for random trees with a separate term-by-term model. They do that on a grid around zero, on both sides of the borders of tiled loops' cases, with the ranges moved 10^12 away, with fixed factors, divisors and guards put in, and for trees that only code can build. Sums that are too long for the model are checked to grow by their last term.
