@@ -352,8 +352,6 @@ pub fn Monomial.partition(self, passes: pure fn(Factor) -> Bool) -> (Monomial, M
 
   var inside = Monomial {}, outside = Monomial {}
   for done, factor in @factors {
-    invariant every each in inside.factors { passes(each) }
-    invariant every each in outside.factors { not passes(each) }
     invariant every point: Point {
       inside.at(point).times(outside.at(point)) == product_at(@factors[..done], point)
     }
@@ -374,12 +372,7 @@ pub fn Monomial.partition(self, passes: pure fn(Factor) -> Bool) -> (Monomial, M
       ratio.regroup_product(inside.at(point), factor.at(point), outside.at(point))
     }
 
-    if passes(factor) {
-      inside.factors.push(factor)
-    } else {
-      proof one_more(outside.factors, factor)
-      outside.factors.push(factor)
-    }
+    if passes(factor) { inside.factors.push(factor) } else { outside.factors.push(factor) }
   }
 
   (inside, outside)

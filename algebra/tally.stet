@@ -344,6 +344,7 @@ pub fn WrittenTally.mentions(self, name: Str) -> Bool {
       if not result and are_alike(a, b, name) { @reading(a) == @reading(b) }
     }
   } by {
+    // None of the three parts depends on the name.
     if not result and are_alike(a, b, name) {
       same_meaning(@steps, name, a, b)
       same_meaning(@amount, name, a, b)

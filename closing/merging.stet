@@ -69,9 +69,6 @@ fn add_term(
         and others.at(point).plus(tallies.at(point))
           == was.plus(coefficient.value().times(monomial.at(point)))
     }
-  } by {
-    new = coefficient.value().times(monomial.at(point))
-    ratio.swap_terms((old others).at(point), new, (old tallies).at(point), exactly(0))
   }
 
   if not monomial.has_tally() { return others.add_term(monomial, coefficient) }
@@ -126,13 +123,6 @@ fn cancel_or_keep(edit tally: Tally, edit stuck: Monomial, divisor: Monomial) {
     if multiply_to(old tally, old stuck, was, point) and divisor.is_defined(point) {
       multiply_to(tally, stuck, was.times(divisor.at(point)), point)
     }
-  } by {
-    ratio.swap_factors(
-      (old tally).reading(point).value(),
-      divisor.at(point),
-      (old stuck).at(point),
-      exactly(1),
-    )
   }
 
   if tally.canceling(divisor) is some(product) {

@@ -246,7 +246,10 @@ fn range_totals(
       value: range_total(range, span, varying, fixed, limits),
     }
 
-    proof next_range(span, _conditions, ranges, done, varying, fixed)
+    proof {
+      range_is_defined(span, _conditions, ranges, done, varying, fixed)
+      next_range(span, _conditions, ranges, done, varying, fixed)
+    }
 
     pieces.push(piece)
   }

@@ -1,6 +1,6 @@
 // A *threshold* is a guard that has no counter in it and isn't linear, such as n*m >= 4096. It
-// can't be a case's condition, so it becomes a factor: if(n*m >= 4096, i/k) is i*if(n*m >= 4096,
-// 1/k).
+// can't be a case's condition, so it becomes a factor. For example, if(n*m >= 4096, i/k) becomes
+// i*if(n*m >= 4096, 1/k).
 
 import ../algebra/fraction { Fraction }
 import ../algebra/monomial { Atom, Monomial }
@@ -174,15 +174,7 @@ fn Threshold.settled_in_all(self, items: [Expr], is_met: Bool) -> List<Expr> {
   }
 
   var settled = List<Expr>()
-  for done, item in items {
-    invariant every point: Point {
-      if @is_met(point) == is_met and all_have_values(items, point) {
-        come_to_same(settled, items[..done], point)
-      }
-    }
-
-    settled.push(@settled_in(item, is_met))
-  }
+  for item in items { settled.push(@settled_in(item, is_met)) }
 
   settled
 }

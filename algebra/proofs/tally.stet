@@ -54,9 +54,6 @@ proof fn sums_up_to(
   if last == before { return }
   inner = point.set(counter, last)
   sums_up_to(term, monomial, counter, before, last - 1, point)
-  last_term(before, last, i => term.steps.at(point.set(counter, i)))
-  last_term(before, last, i => term.amount.at(point.set(counter, i)))
-  last_term(before, last, i => monomial.at(point.set(counter, i)))
   prove are_alike(point, inner, counter)
   prove term.reading(inner).equals(monomial.at(inner))
   earlier = term.summed(counter, before, last - 1, point)

@@ -329,7 +329,7 @@ proof fn count_at(span: Span, conditions: [Condition], ranges: [Range], i: Numbe
   }
 }
 
-proof fn next_range(
+proof fn range_is_defined(
   span: Span,
   conditions: [Condition],
   ranges: [Range],
@@ -356,7 +356,20 @@ proof fn next_range(
       count_at(span, conditions, ranges, Number { value: i }, point)
     }
   }
+}
 
+proof fn next_range(
+  span: Span,
+  conditions: [Condition],
+  ranges: [Range],
+  done: Int,
+  varying: Monomial,
+  fixed: Terms,
+) {
+  require 0 <= done < ranges.size,
+    every point: Point { span.splits_into(ranges, conditions, point) }
+
+  range = ranges[done]
   claim every point: Point {
     (run, scale) = (span.run(point), fixed.at(point))
     added = if all_hold(range.conditions, point) {
@@ -370,6 +383,7 @@ proof fn next_range(
   } by {
     run = span.run(point)
     count_at(span, conditions, ranges, Number { value: -range.below.at(point) }, point)
+    count_at(span, conditions, ranges, Number { value: range.above.at(point) }, point)
     prove every i in run.before + 1..=run.last {
       count_having(ranges[..done + 1], i, point) <= 1
     } by {
