@@ -2,6 +2,7 @@
 
 ## Open questions about the spec
 - **Does rule 7 cover terms that only close by canceling a divisor such as `i + 1`?** It's taken not to, since that factor only shows once the divisor is factored. So `1/(k*(i + 1)) - 1/k/(i + 1)` is left in place and identified, although it's zero.
+- **Does it cover a sum that can't be closed, but is never reached?** It's taken not to. `if(m <= 0, sum(i, 1, m, 1/i))` is 0, but with a nonlinear guard between the `if` and the sum, that sum is still listed. It never runs.
 
 ## Rules that must always hold
 1. Whatever whole numbers I choose for the parameters, if my sum has a value, the formula gives exactly that value. That includes a rate of zero in a term that's never reached, because its range is empty or its guard is false.

@@ -2,6 +2,7 @@
 
 import random { Rng }
 import sums
+import ./fixer { changed_nest }
 import ./model { Sampler, Tree, text_of, value_of }
 
 const far = 1_000_000_000_000
@@ -64,8 +65,10 @@ fn expect_same(text: Str, tree: Tree, m_offset: Int = 0, n_offset: Int = 0) {
   formula = sums.close(sums.parse(text))
   for m in -2..=2 {
     for n in -2..=2 {
-      expected = value_of(tree, Map.of_pairs([("m", m), ("n", n)])) else continue
-      values = sums.values([("m", m + m_offset), ("n", n + n_offset), ("far", far)])
+      expected =
+        value_of(tree, Map.of_pairs([("m", m), ("n", n), ("k", 2), ("p", 1)])) else continue
+      values =
+        sums.values([("m", m + m_offset), ("n", n + n_offset), ("k", 2), ("p", 1), ("far", far)])
       actual = formula.evaluate(values)
       expect (text, m, n, actual.numerator, actual.denominator)
         == (text, m, n, expected.top, expected.bottom)
@@ -73,15 +76,25 @@ fn expect_same(text: Str, tree: Tree, m_offset: Int = 0, n_offset: Int = 0) {
   }
 }
 
+fn expect_same_far_away(tree: Tree, edit rng: Rng) {
+  (m_steps, n_steps) = (rng.below(7) - 3, rng.below(7) - 3)
+  var distances = Map<Text, Tree>()
+  distances["m"] = distance(m_steps, edit rng)
+  distances["n"] = distance(n_steps, edit rng)
+  for name in ["k", "p"] { distances[name] = :number(0) }
+  expect_same(text_of(moved(tree, distances, edit rng)), tree, m_steps * far, n_steps * far)
+}
+
 test "a sum keeps its value when its ranges are moved far away" (seed: u64, is_wild: Bool) {
   set_time_limit(120s)
   var sampler = Sampler { rng: random.new(seed), is_wild, ratios: [-6, -2, 2, 3, 4, 12] }
-  tree = sampler.nest(1 + Int(seed % 2))
-  (m_steps, n_steps) = (sampler.rng.below(7) - 3, sampler.rng.below(7) - 3)
-  var distances = Map<Text, Tree>()
-  distances["m"] = distance(m_steps, edit sampler.rng)
-  distances["n"] = distance(n_steps, edit sampler.rng)
-  expect_same(text_of(moved(tree, distances, edit sampler.rng)), tree, m_steps * far, n_steps * far)
+  expect_same_far_away(sampler.nest(1 + Int(seed % 2)), edit sampler.rng)
+}
+
+test "so does one with fixed factors, divisors and guards" (seed: u64, is_wild: Bool) {
+  set_time_limit(120s)
+  var rng = random.new(seed)
+  expect_same_far_away(changed_nest(seed, 2, is_wild), edit rng)
 }
 
 test "terms that are never reached may be of any size" (seed: u64) {
