@@ -1,26 +1,33 @@
 # Notes
 
 ## Open questions about the spec
-- **Does rule 7 cover terms that only close by canceling a divisor such as `i + 1`?** It's taken not to, since that factor only shows once the divisor is factored. So `1/(k*(i + 1)) - 1/k/(i + 1)` is left in place and identified, although it's zero.
-- **Does it cover a sum that can't be closed, but is never reached?** It's taken not to. `if(m <= 0, sum(i, 1, m, 1/i))` is 0, but with a nonlinear guard between the `if` and the sum, that sum is still listed. It never runs.
+- **Is an exponent that's always whole, but is written with fractions, one that "can be fractional"?** It's taken to be if it still has a fractional coefficient once it's multiplied out and the steps are put in. So `sum(i, 0, n, 2, 2^(i/2))` is closed, but `2^((i + floor(i/2) + ceil(i/2))/2)` may stay in place, listed.
+- **What's the formula for a sum whose step is 0 or 1/2?** Its step is a number, so it has no loop, and the sum has no value. It's taken to be `1/0`, which fails wherever it's reached.
 
 ## Rules that must always hold
 1. Whatever whole numbers I choose for the parameters, if my sum has a value, the formula gives exactly that value. That includes a rate of zero in a term that's never reached, because its range is empty or its guard is false.
 2. A range that's empty adds nothing, and never a negative amount.
 3. Exactly one case applies to any input.
-4. If my bounds are linear and my terms are polynomial or geometric, the formula has no loop, unless it would pass a limit that I can raise.
+4. If my bounds and tests are index expressions, my steps are numbers and my terms are polynomial or geometric, the formula has no loop, unless it would pass a limit that I can raise.
+   - An *index expression* is made of numbers, names, `+`, `-`, multiplying or dividing by a number, `floor`, `ceil`, `min`, `max`, and `mod` by a number, nested in any way.
+   - Terms may be polynomial or geometric in index expressions, and may be chosen by an `if`.
 5. Every sum that's still in the formula is listed, with the reason.
 6. No number is ever rounded or overflows.
-7. A fixed factor, divisor or guard never keeps a loop in my formula. An expression is *fixed* if it has no counter and no sum in it. This goes for trees that are built in code too, and a limit may still keep a sum open, as `over_limit`.
+7. A fixed factor, divisor or comparison never keeps a loop in my formula. An expression is *fixed* if it has no counter and no sum in it. This goes for trees that are built in code too, and a limit may still keep a sum open, as `over_limit`.
    - A nest that's closed stays closed when any terms of its bodies, inner sums included, are multiplied or divided by fixed expressions.
    - Dividing by a product is closed whenever dividing by each of its factors in turn is, in any order or grouping.
-   - A guard whose two sides are fixed never keeps a sum open. If it isn't linear, it stays in the case's value as an `if`.
+   - A comparison whose two sides are fixed never keeps a sum open, also when it's joined to other tests. If it isn't linear, it stays in the case's value as an `if`.
 
 ## Other rules
 - Negative parameters are whole numbers.
 - Where the sum itself has no value, the formula may fail or give a number.
 - These may stay in place, identified: a ratio that's a parameter (`r^i`), a ratio that only shows once a sum is factored (`1/(m*2^i + 2^i)`), and `0^(i + n*m)`.
-- A bound, or a guard on a counter, with two floors or a multiple of one isn't linear. So the remainder loop `sum(i, 4*floor(n/4), n - 1, 1)` is left in place.
+- So may a sum with a name in its step (`nonlinear_bound`), with `mod(i, p)`, or with an exponent that can be fractional.
+- Terms that only close by canceling a divisor such as `i + 1` are left in place and identified, even `1/(k*(i + 1)) - 1/k/(i + 1)`, which is zero.
+- A sum that can't be closed may be listed although it's never reached, if a nonlinear guard stands between it and the condition that rules it out. It never runs.
+- A nest with steps, `min` or `max` is about as quick to close, and as short, as its rewriting into unit steps and nested guards.
+- A step doesn't see its own sum's counter. If it's zero or fractional, evaluating the tree fails with `invalid_step`, even where the range would be empty.
+- No word is reserved. `min`, `mod`, `and`, `or` and the rest are names wherever a name can stand.
 - A sum that's inside a bound, a floor, an exponent or a divisor isn't a term of the nest. A fixed factor there may make a bound nonlinear or a ratio a parameter, as in `2^sum(j, 1, i, k)`.
 - In a sum's body, its counter hides any outer name that's the same. In its bounds, the name still means the outer one.
 - `0^0` is 1. Dividing by zero has no value, and nor has any exponent that isn't a whole number, even in `4^(1/2)`.
@@ -29,5 +36,5 @@
 - If one term of a sum is over a limit and another has a different obstacle, the sum is listed with the second.
 - Text that's nested more than 500 deep is refused. A tree that's built in code is only limited by the stack, and panics if that runs out.
 - Cases whose value is zero come last. There may be several, and a case may have conditions that no whole numbers meet.
-- A case's conditions are always linear. So where both ends of a range are rounded, as in `sum(i, n/3, m/3, 1)`, a case may include inputs at which the range is empty, and its value there is zero.
+- A case's conditions are always linear, and what they can't express stays in its value, as an `if`. So where both ends of a range are rounded, as in `sum(i, n/3, m/3, 1)`, a case may include inputs at which the range is empty, and its value there is zero.
 - A sum that's left in place keeps its counter's name, but its bounds and body are multiplied out, and any inner sums that can be closed are.
