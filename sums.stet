@@ -15,7 +15,7 @@ import ./algebra/ratio
 import ./algebra/summation
 import ./algebra/whole
 import ./closing/formula
-import ./regions/condition
+import ./regions/inequality
 import ./syntax/evaluate as evaluator
 import ./syntax/expr
 import ./syntax/meaning { has_value, meaning }
@@ -37,7 +37,7 @@ pub type OpenSum = formula.OpenSum
 pub type Obstacle = summation.Obstacle
 
 // A linear inequality on the parameters, and its parts.
-pub type Condition = condition.Condition
+pub type Condition = inequality.Inequality
 pub type Linear = linear.Linear
 pub type Multiple = linear.Multiple
 

@@ -1,8 +1,8 @@
 import ../syntax/evaluate { evaluate }
-import ./samples { linear }
+import ./samples { index }
 
 fn quotient(a: Int, b: Int, c: Int, divisor: Int) -> Quotient {
-  Quotient(linear(a, b, c), whole(divisor))
+  Quotient(index(a, b, c), whole(divisor))
 }
 
 test "whole parts move out of a floor" {
@@ -35,8 +35,13 @@ test "a floor of a floor is one floor" {
 
 test "other terms aren't a single quotient" {
   half = terms_of_quotient(quotient(0, 1, 0, 2))
-  n = terms_of_linear(linear(0, 1, 0))
+  n = terms_of_index(index(0, 1, 0))
   expect floor_of(n.mul(n)) is none
-  expect floor_of(half.add(half)) is none
-  expect floor_of(half.add(terms_of_quotient(quotient(1, 0, 0, 2)))) is none
+  expect floor_of(half.mul(n)) is none
+}
+
+test "a quotient may have floors inside it" {
+  (half, other) = (terms_of_quotient(quotient(0, 1, 0, 2)), terms_of_quotient(quotient(1, 0, 0, 2)))
+  terms = half.add(each(copy half, copy other, other.neg()))
+  expect floor_of(terms) is some(nested) and terms_of_quotient(nested) == terms
 }

@@ -183,24 +183,32 @@ pub fn Linear.to_expr(self) -> Expr {
   claim every point: Point { has_value(result, point) }
   claim every point: Point { meaning(result, point) == exactly(@at(point)) }
 
-  // Positive terms go first, since n - i reads better than -i + n.
-  multiples = @multiples.sorted_by(each => each.coefficient.negative)
-  var terms = List<Expr>()
-  for done, multiple in multiples {
-    invariant every point: Point {
-      total_of(terms, point) == exactly(total(multiples[..done], point))
-    }
-
-    invariant every point: Point { all_have_values(terms, point) }
-
-    push_whole(edit terms, multiple.to_expr())
-  }
-
+  var terms = written(@multiples)
   if not @constant.is_zero() { push_whole(edit terms, Expr.from_integer(@constant)) }
   Expr.total(terms)
 }
 
-fn push_whole(edit terms: List<Expr>, take term: Expr) {
+// Positive terms go first, since n - i reads better than -i + n.
+pub fn written(multiples: [Multiple]) -> List<Expr> {
+  claim every point: Point { all_have_values(result, point) }
+  claim every point: Point { total_of(result, point) == exactly(total(multiples, point)) }
+
+  sorted = multiples.sorted_by(each => each.coefficient.negative)
+  var terms = List<Expr>()
+  for done, multiple in sorted {
+    invariant every point: Point {
+      total_of(terms, point) == exactly(total(sorted[..done], point))
+    }
+
+    invariant every point: Point { all_have_values(terms, point) }
+
+    push_whole(edit terms, multiple_of(:variable(multiple.name), multiple.coefficient))
+  }
+
+  terms
+}
+
+pub fn push_whole(edit terms: List<Expr>, take term: Expr) {
   claim every point: Point {
     (was, new) = (total_of(old terms, point), meaning(old term, point))
     if was.is_whole() and new.is_whole() {
@@ -213,14 +221,16 @@ fn push_whole(edit terms: List<Expr>, take term: Expr) {
   terms.push(term)
 }
 
-fn Multiple.to_expr(self) -> Expr {
-  claim every point: Point { has_value(result, point) }
+pub fn multiple_of(take unit: Expr, coefficient: Integer) -> Expr {
   claim every point: Point {
-    meaning(result, point) == exactly(@coefficient.value() * value_of(@name, point))
+    x = meaning(old unit, point)
+    if has_value(old unit, point) and x.is_whole() {
+      has_value(result, point)
+        and meaning(result, point) == exactly(coefficient.value() * x.floor())
+    }
   } by {
-    ratio.multiply_wholes(@coefficient.value(), value_of(@name, point))
+    ratio.multiply_wholes(coefficient.value(), meaning(old unit, point).floor())
   }
 
-  if is_one(@coefficient) { return :variable(@name) }
-  Expr.from_integer(@coefficient).times(:variable(@name))
+  if is_one(coefficient) { unit } else { Expr.from_integer(coefficient).times(unit) }
 }

@@ -1,8 +1,8 @@
-import ./affine { terms_of_linear }
-import ./samples { linear }
+import ./affine { terms_of_index }
+import ./samples { index }
 
 // Returns a*n + b.
-fn line(a: Int, b: Int) -> Terms { terms_of_linear(linear(0, a, b)) }
+fn line(a: Int, b: Int) -> Terms { terms_of_index(index(0, a, b)) }
 
 fn raised(base: Terms, exponent: Terms) -> Terms { raise(base, exponent, Limits {}) }
 

@@ -1,15 +1,15 @@
-// A linear expression that's divided by a number and rounded down, such as floor((n + 1)/2).
+// An Index that's divided by a number and rounded down, such as floor((n + 1)/2).
 
 import big { Integer }
 import ../syntax/expr { Expr }
 import ../syntax/meaning { has_value, meaning, product_of }
-import ./linear { Linear, divided_down }
+import ./index { Index }
 import ./point { Point, value_of }
 import ./ratio { exactly }
 import ./rounding
 import ./whole { Values, divide_exactly, is_one, whole }
 
-pub type Quotient { pub readonly numerator: Linear, pub readonly divisor: Integer }
+pub type Quotient { pub readonly numerator: Index, pub readonly divisor: Integer }
   claim @divisor.value() > 0
 
 pub spec fn Quotient.at(self, point: Point) -> Int {
@@ -19,7 +19,9 @@ pub spec fn Quotient.at(self, point: Point) -> Int {
 }
 
 // Cancels what the divisor and the coefficients have in common, so floor((2*n + 1)/2) becomes n.
-pub fn Quotient.new(numerator: Linear, divisor: Integer) -> Quotient {
+// It also takes in a floor whose coefficient is 1 or -1, so floor(floor(n/2)/3) becomes floor(n/6).
+// allow(may-not-terminate): each floor that's taken in leaves one fewer.
+pub fn Quotient.new(numerator: Index, divisor: Integer) -> Quotient {
   claim divisor.value() > 0
   claim every point: Point {
     result.at(point) == numerator.at(point).floor_div(divisor.value())
@@ -27,7 +29,7 @@ pub fn Quotient.new(numerator: Linear, divisor: Integer) -> Quotient {
 
   common = numerator.common_factor(divisor)
   if divisor.compare(whole(0)) <= 0 or common.is_zero() { panic("the divisor is positive") }
-  top = divided_down(numerator, common)
+  top = numerator.divided_down(common)
   bottom = divide_exactly(divisor, common)
   prove every point: Point {
     top.at(point).floor_div(bottom.value()) == numerator.at(point).floor_div(divisor.value())
@@ -35,10 +37,11 @@ pub fn Quotient.new(numerator: Linear, divisor: Integer) -> Quotient {
     rounding.cancels(numerator.at(point), common.value(), top.at(point), bottom.value())
   }
 
-  Quotient { numerator: top, divisor: bottom }
+  (floor, rest) = top.split_floor() else return Quotient { numerator: top, divisor: bottom }
+  floor.shifted_and_divided(rest, bottom)
 }
 
-// Whether it's linear, with nothing to round.
+// Whether it's just its numerator, with nothing to round.
 pub fn Quotient.is_exact(self) -> Bool { is_one(@divisor) }
 
 // -floor(x/d) is floor((d - 1 - x)/d).
@@ -57,7 +60,7 @@ pub fn Quotient.plus(self, offset: Integer) -> Quotient {
 }
 
 // Returns floor((self + offset) / divisor), which needs no floor inside a floor.
-pub fn Quotient.shifted_and_divided(self, offset: Linear, divisor: Integer) -> Quotient {
+pub fn Quotient.shifted_and_divided(self, offset: Index, divisor: Integer) -> Quotient {
   claim divisor.value() > 0
   claim every point: Point {
     result.at(point) == (@at(point) + offset.at(point)).floor_div(divisor.value())
@@ -71,6 +74,28 @@ pub fn Quotient.shifted_and_divided(self, offset: Linear, divisor: Integer) -> Q
   }
 
   Quotient(offset.times(@divisor).add(@numerator), divisor.mul(@divisor))
+}
+
+// Moves all that it can out of the floor, so that floors that differ by a linear amount become
+// like terms. For example, floor((3*n - 1)/2) becomes n + floor((n + 1)/2) - 1.
+// allow(may-not-terminate): it only calls itself when a floor has been taken in.
+pub fn Quotient.to_index(self) -> Index {
+  claim every point: Point { result.at(point) == @at(point) }
+
+  if @is_exact() { return @numerator }
+  is_flipped = @numerator.starts_with_minus()
+  numerator = if is_flipped { @neg().numerator } else { @numerator }
+  outside = numerator.whole_part(@divisor)
+  inside = Quotient(numerator.add(outside.times(@divisor.neg())), @divisor)
+  prove every point: Point {
+    outside.at(point) + inside.at(point) == numerator.at(point).floor_div(@divisor.value())
+  } by {
+    rounding.shifts(numerator.at(point), -outside.at(point), @divisor.value())
+  }
+
+  floor = if inside.divisor == @divisor { Index.of_floor(inside) } else { inside.to_index() }
+  index = outside.add(floor)
+  if is_flipped { index.neg() } else { index }
 }
 
 pub fn Quotient.to_expr(self) -> Expr {

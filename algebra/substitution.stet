@@ -1,8 +1,8 @@
 // Puts something else in place of a variable.
 
-import ./affine { terms_of_linear, terms_of_quotient }
+import ./affine { index_of, terms_of_index }
+import ./index { Index, floors_at }
 import ./limits { Limits }
-import ./linear { Linear }
 import ./monomial { Atom, Factor, Monomial, product_at }
 import ./point { Point, are_alike, value_of }
 import ./powers { exponential }
@@ -10,8 +10,8 @@ import ./quotient { Quotient }
 import ./ratio { exactly }
 import ./terms { Terms, total_of_groups }
 
-// Replaces a name with a linear expression, which may mention that name too.
-pub fn substitute(terms: Terms, name: Str, replacement: Linear, limits: Limits) -> Terms {
+// Replaces a name with an Index, which may mention that name too.
+pub fn substitute(terms: Terms, name: Str, replacement: Index, limits: Limits) -> Terms {
   require terms.is_plain()
   claim every point: Point {
     every moved: Point {
@@ -37,12 +37,11 @@ pub fn substitute(terms: Terms, name: Str, replacement: Linear, limits: Limits) 
 }
 
 // Whether `moved` is the point with the name set to the replacement's value.
-pub spec fn is_moved(point: Point, moved: Point, name: Str, replacement: Linear) -> Bool {
+pub spec fn is_moved(point: Point, moved: Point, name: Str, replacement: Index) -> Bool {
   are_alike(point, moved, name) and value_of(name, moved) == replacement.at(point)
 }
 
-fn substitute_in(monomial: Monomial, name: Str, replacement: Linear, limits: Limits) -> Terms {
-  proved require monomial.only_names(name)
+fn substitute_in(monomial: Monomial, name: Str, replacement: Index, limits: Limits) -> Terms {
   claim every point: Point {
     every moved: Point {
       if is_moved(point, moved, name, replacement) { result.equals(monomial.at(moved), point) }
@@ -66,8 +65,7 @@ fn substitute_in(monomial: Monomial, name: Str, replacement: Linear, limits: Lim
   product
 }
 
-fn replaced_atom(atom: Atom, name: Str, replacement: Linear) -> Terms {
-  proved require if atom is :variable(own) { own == name }
+fn replaced_atom(atom: Atom, name: Str, replacement: Index) -> Terms {
   claim every point: Point {
     every moved: Point {
       if is_moved(point, moved, name, replacement) {
@@ -76,23 +74,34 @@ fn replaced_atom(atom: Atom, name: Str, replacement: Linear) -> Terms {
     }
   }
 
-  match atom {
-    :variable(_) => terms_of_linear(replacement)
-    :rounded(quotient) => {
-      (slope, offset) = quotient.numerator.split(name)
-      numerator = replacement.times(slope).add(offset)
-      prove every point: Point {
-        every moved: Point {
-          if is_moved(point, moved, name, replacement) {
-            numerator.at(point) == quotient.numerator.at(moved)
-          }
+  index = index_of(atom) else panic("the terms are plain")
+  terms_of_index(substitute_in_index(index, name, replacement))
+}
+
+pub fn substitute_in_index(index: Index, name: Str, replacement: Index) -> Index {
+  claim every point: Point {
+    every moved: Point {
+      if is_moved(point, moved, name, replacement) { result.at(point) == index.at(moved) }
+    }
+  }
+
+  (slope, offset) = index.linear.split(name)
+  var replaced = Index { linear: offset }.add(replacement.times(slope))
+  for done, floor in index.floors {
+    invariant every point: Point {
+      every moved: Point {
+        if is_moved(point, moved, name, replacement) {
+          replaced.at(point) == index.linear.at(moved) + floors_at(index.floors[..done], moved)
         }
       }
-
-      terms_of_quotient(Quotient(numerator, quotient.divisor))
     }
-    else => panic("the terms are plain")
+
+    numerator = substitute_in_index(floor.quotient.numerator, name, replacement)
+    value = Quotient(numerator, floor.quotient.divisor).to_index()
+    replaced = replaced.add(value.times(floor.coefficient))
   }
+
+  replaced
 }
 
 // A factor with `value` in place of its atom.

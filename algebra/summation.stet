@@ -6,10 +6,10 @@
 part proofs/summation
 
 import big { Integer }
-import ./affine { terms_of_linear, terms_of_quotient }
+import ./affine { index_of, terms_of_index, terms_of_quotient }
 import ./fraction { Fraction }
+import ./index { Index, period_of }
 import ./limits { Limits }
-import ./linear { Linear }
 import ./monomial { Factor, Monomial, all_defined, product_at }
 import ./point { Point, are_alike, value_of }
 import ./power_sums { Polynomial, adds_term, running_total, value_at }
@@ -19,7 +19,7 @@ import ./rounding
 import ./series { Number, all_zero, is_linear, last_term, same_terms, series, telescopes }
 import ./substitution { factor_at, is_moved, substitute }
 import ./terms { Terms, are_defined, total_of_groups }
-import ./whole { divide_exactly, gcd, is_one, lcm, whole }
+import ./whole { is_one, whole }
 
 // Why a sum was left in place.
 pub type Obstacle = nonlinear_bound | unsupported_term | open_inner_sum | over_limit
@@ -95,7 +95,7 @@ type Summer { counter: Str, limits: Limits }
 // The counter's value just before its range begins, and its last value.
 type Ends { before: Quotient, last: Quotient }
 
-fn Ends.shifted_and_divided(self, offset: Linear, divisor: Integer) -> Ends {
+fn Ends.shifted_and_divided(self, offset: Index, divisor: Integer) -> Ends {
   Ends {
     before: @before.shifted_and_divided(offset, divisor),
     last: @last.shifted_and_divided(offset, divisor),
@@ -143,17 +143,18 @@ fn Summer.monomial_total(self, monomial: Monomial, ends: Ends) -> Terms fails Ob
       proof sums_powers(self, monomial, powers, ends)
       powers.up_to(ends.last, @limits).sub(powers.up_to(ends.before, @limits))
     }
-    [floor] if is_one(floor.slope.abs()) => {
+    [floor] if is_one(floor.slope.abs()) and not floor.offset.mentions(@counter) => {
       powers = PowerSum(plain)
       proof has_two_parts(self, monomial, powers, floor, ends)
       @total_by_parts(powers, floor, ends)
     }
-    else => @total_by_remainders(monomial, floors, ends)
+    else => @total_by_remainders(monomial, ends)
   }
 }
 
-// A factor whose atom is floor((slope * counter + offset) / divisor).
-type Floor { factor: Factor, slope: Integer, offset: Linear, divisor: Integer }
+// A factor whose atom is floor((slope * counter + offset) / divisor). The offset only has the
+// counter inside floors of its own.
+type Floor { factor: Factor, slope: Integer, offset: Index, divisor: Integer }
   claim @divisor.value() > 0
 
 // Returns the monomial's factor for the counter itself, and its floors.
@@ -228,16 +229,16 @@ fn Summer.correction(self, powers: PowerSum, floor: Floor) -> Terms {
     result.equals(Parts.of(powers, floor, point).correction(value_of(@counter, point)), point)
   }
 
-  step = Linear.variable(@counter)
+  step = Index.variable(@counter)
   before_step =
     Quotient(step.times(floor.divisor).add(floor.rising_offset().neg()).plus(whole(-1)), whole(1))
-  rise = floor.at_step(terms_of_linear(step), @limits)
-    .sub(floor.at_step(terms_of_linear(step.plus(whole(-1))), @limits))
+  rise = floor.at_step(terms_of_index(step), @limits)
+    .sub(floor.at_step(terms_of_index(step.plus(whole(-1))), @limits))
   powers.up_to(before_step, @limits).mul(rise)
 }
 
 // The b in q. If the floor falls as the counter rises, q is its negation.
-fn Floor.rising_offset(self) -> Linear {
+fn Floor.rising_offset(self) -> Index {
   claim every point: Point { result.at(point) == @rising_offset_at(point) }
 
   if @slope.sign() < 0 { @offset.neg().plus(@divisor.sub_int(1)) } else { @offset }
@@ -256,13 +257,12 @@ fn Floor.at_step(self, q: Terms, limits: Limits) -> Terms {
 
 // Writes the counter as period * k + remainder, with a period that makes each floor linear in k,
 // and sums over k for each remainder. The counter's name stands for k.
-fn Summer.total_by_remainders(self, monomial: Monomial, floors: [Floor], ends: Ends) -> Terms
-    fails Obstacle {
+fn Summer.total_by_remainders(self, monomial: Monomial, ends: Ends) -> Terms fails Obstacle {
   claim every point: Point {
     if succeeds { result.equals(@wanted(monomial, ends, point), point) }
   }
 
-  period = period_of(floors)
+  period = period_of(monomial.factors.filter_map(factor => index_of(factor.atom)), @counter)
   count = period.to_int() else fail :over_limit
   if count > @limits.max_period { fail :over_limit }
 
@@ -274,24 +274,13 @@ fn Summer.total_by_remainders(self, monomial: Monomial, floors: [Floor], ends: E
       total.equals(remainders_sum(monomial, @counter, count, remainder, ends, point), point)
     }
 
-    counter = Linear.variable(@counter).times(period).plus(whole(remainder))
+    counter = Index.variable(@counter).times(period).plus(whole(remainder))
     terms = substitute(term, @counter, counter, @limits)
     proof next_remainder(monomial, terms, counter, @counter, count, remainder, ends)
-    total.add_all(@total(terms, ends.shifted_and_divided(Linear.of(whole(-remainder)), period)))
+    total.add_all(@total(terms, ends.shifted_and_divided(Index.of(whole(-remainder)), period)))
   }
 
   total
-}
-
-fn period_of(floors: [Floor]) -> Integer {
-  claim result.value() > 0
-
-  var period = whole(1)
-  for floor in floors {
-    period = lcm(period, divide_exactly(floor.divisor, gcd(floor.divisor, floor.slope)))
-  }
-
-  period
 }
 
 // The running total of a factor, counter^degree * base^counter.

@@ -1,4 +1,4 @@
-import ./samples { linear }
+import ./samples { index }
 
 // Returns i^degree * base^i.
 fn term(degree: Int, base: Int) -> Terms {
@@ -8,7 +8,7 @@ fn term(degree: Int, base: Int) -> Terms {
 
 // Returns floor((a*i + b*n + c)/divisor).
 fn quotient(a: Int, b: Int, c: Int, divisor: Int = 1) -> Quotient {
-  Quotient(linear(a, b, c), whole(divisor))
+  Quotient(index(a, b, c), whole(divisor))
 }
 
 fn from_one_to(last: Quotient, terms: Terms, limits: Limits = Limits {}) -> Text {

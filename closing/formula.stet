@@ -6,7 +6,9 @@ import ../algebra/point { Point, value_of }
 import ../algebra/summation { Obstacle }
 import ../algebra/whole { Values, is_gcd_right }
 import ../regions/cases { all_give, cases_of }
-import ../regions/condition { Condition, all_hold }
+import ../regions/condition
+import ../regions/inequality { Inequality, all_hold, inequality_of }
+import ../regions/pieces { Piece }
 import ../regions/thin { merge_thin_cases }
 import ../syntax/evaluate { EvaluationError, evaluate, require_values }
 import ../syntax/expr { Expr }
@@ -14,7 +16,7 @@ import ../syntax/meaning { has_value, meaning }
 import ./closer { Closer }
 
 // The formula is `value` wherever all the conditions hold.
-pub data Case { conditions: List<Condition>, value: Expr }
+pub data Case { conditions: List<Inequality>, value: Expr }
 
 // A sum that was left in place, just as it appears in the value of one or more cases.
 pub data OpenSum { counter: Text, sum: Expr, obstacle: Obstacle }
@@ -87,16 +89,31 @@ pub fn close(tree: Expr, limits: Limits) -> Formula {
   claim every point: Point { result.equals(tree, point) }
 
   var closer = Closer { limits }, open_sums = List<OpenSum>()
-  var pieces = merge_thin_cases(cases_of(closer.close(tree).pieces), limits)
+  var pieces =
+    merge_thin_cases(cases_of(closer.close(tree).with_linear_conditions().pieces), limits)
   pieces.sort_by(piece => piece.value.is_zero())
   prove every point: Point {
     if has_value(tree, point) { all_give(pieces, meaning(tree, point), point) }
   }
 
-  cases = pieces.map(piece => Case { conditions: piece.conditions, value: piece.value.to_expr() })
+  cases = pieces.map(case_of)
   for case in cases { find_open_sums(case.value, closer.obstacles, edit open_sums) }
 
   Formula { parameters: tree.parameters(), cases, open_sums }
+}
+
+fn case_of(piece: Piece) -> Case {
+  claim every point: Point {
+    all_hold(result.conditions, point) == condition.all_hold(piece.conditions, point)
+  }
+
+  claim every point: Point {
+    if piece.value.is_defined(point) {
+      has_value(result.value, point) and meaning(result.value, point) == piece.value.at(point)
+    }
+  }
+
+  Case { conditions: piece.conditions.map(inequality_of), value: piece.value.to_expr() }
 }
 
 // The list is read off the finished formula, so it can't miss a sum, or name one that canceled out.
@@ -187,8 +204,8 @@ pub fn Case.applies(self, values: Values) -> Bool fails EvaluationError {
 
   claim if succeeds { result == all_hold(@conditions, :given(values)) }
 
-  for condition in @conditions {
-    if not condition.is_met(values) { return false }
+  for each in @conditions {
+    if not each.is_met(values) { return false }
   }
 
   true

@@ -5,7 +5,6 @@ part proofs/one_sum
 import ../algebra/affine { floor_of, terms_of_quotient }
 import ../algebra/fraction { Fraction }
 import ../algebra/limits { Limits }
-import ../algebra/linear { Linear }
 import ../algebra/monomial { Atom, Monomial }
 import ../algebra/point { Point, are_alike }
 import ../algebra/quotient { Quotient }
@@ -117,7 +116,8 @@ fn Progress.add_piece(edit self, span: Span, piece: Piece, limits: Limits) {
     }
   }
 
-  ranges = span.ranges(piece.conditions)
+  is_rounded = piece.conditions.any(condition => condition.slack.rounds(span.counter))
+  ranges: List<Range>? = if is_rounded { none } else { span.ranges(piece.conditions) }
   groups = piece.value.grouped_by(span.counter).entry_list()
   proof {
     all_groups(span, piece, groups)
@@ -144,14 +144,17 @@ fn Progress.add_group(
   edit self,
   span: Span,
   conditions: [Condition],
-  ranges: [Range],
+  ranges: List<Range>?,
   varying: Monomial,
   fixed: Terms,
   limits: Limits,
 ) {
   proved require span.admits(conditions), @has_reason()
   proved require varying.only_names(span.counter), fixed.ignores(span.counter)
-  proved require every point: Point { span.splits_into(ranges, conditions, point) }
+  proved require every point: Point {
+    if ranges is some(all) { span.splits_into(all, conditions, point) }
+  }
+
   claim @has_reason()
   claim every point: Point {
     run = span.run(point)
@@ -162,7 +165,16 @@ fn Progress.add_group(
   }
 
   proof goes_to_either(self, span, conditions, varying, fixed)
-  totals = range_totals(span, conditions, ranges, varying, fixed, limits) catch e {
+  totals = {
+    range_totals(
+      span,
+      conditions,
+      ranges else fail Obstacle.unsupported_term,
+      varying,
+      fixed,
+      limits,
+    )
+  } catch e {
     // Raising a limit won't close the sum if another of its terms has an obstacle of its own.
     if @obstacle is none | some(:over_limit) { @obstacle = e }
     leave_over(edit @leftover, span, conditions, varying, fixed)

@@ -1,11 +1,12 @@
 // A sum's own bounds, as conditions. They call the counter by an alias, since the bounds may
 // mention an outer variable of the same name, as in sum(i, 1, i, ...).
 
-import ../algebra/linear { Linear }
+import ../algebra/index { Index }
 import ../algebra/point { Point, are_alike }
 import ../algebra/quotient { Quotient }
 import ../algebra/rounding
 import ../algebra/series { Number }
+import ../algebra/substitution { substitute_in_index }
 import ../regions/condition { Condition, all_hold }
 import ../regions/pieces { Piecewise }
 import ../regions/ranges { Range, count_having, ranges_of }
@@ -98,7 +99,7 @@ fn within(name: Str, limit: Quotient, is_upper: Bool) -> Condition {
   }
 
   slope = if is_upper { limit.divisor.neg() } else { limit.divisor }
-  Condition.not_negative(limit.numerator.add(Linear.variable(name).times(slope)))
+  Condition.not_negative(limit.numerator.add(Index.variable(name).times(slope)))
 }
 
 // The ranges of the counter in which some more conditions hold.
@@ -164,6 +165,5 @@ fn Span.aliased(self, condition: Condition) -> Condition {
     prove are_alike(point, point.set(@counter, i.value), @counter)
   }
 
-  (coefficient, rest) = condition.slack.split(@counter)
-  Condition.not_negative(rest.add(Linear.variable(@alias).times(coefficient)))
+  Condition.tightened(substitute_in_index(condition.slack, @counter, Index.variable(@alias)))
 }

@@ -71,8 +71,9 @@ fn decide(take pieces: List<Piece>, known: [Condition], take settled: Terms) -> 
   first = unsettled.first() else return :value(value)
 
   // Forking on n >= 1 before n <= m gives simpler cases.
-  condition =
-    first.conditions.min_by(each => each.slack.multiples.size) else panic("it's unsettled")
+  condition = first.conditions.min_by(
+    each => (each.slack.floors.size, each.slack.linear.multiples.size)
+  ) else panic("it's unsettled")
   spec all = unsettled
   spec start = value
   proof take_out(all, 0)

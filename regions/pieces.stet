@@ -3,7 +3,7 @@
 
 part proofs/pieces
 
-import ../algebra/monomial { Factor }
+import ../algebra/monomial { Atom, Factor }
 import ../algebra/point { Point }
 import ../algebra/ratio { Ratio, exactly }
 import ../algebra/terms { Terms }
@@ -154,6 +154,40 @@ fn Piecewise.add_multiple(edit self, left: Piece, other: Piecewise) {
 
     proof next_multiple(old self, left, other.pieces, done)
     @add_piece(copy left.conditions + right.conditions, left.value.mul(right.value))
+  }
+}
+
+// Each condition that has a floor moves into its piece's value, as a guard.
+pub fn Piecewise.with_linear_conditions(take self) -> Piecewise {
+  claim every point: Point {
+    if (old self).is_defined(point) { result.equals((old self).at(point), point) }
+  }
+
+  if @pieces.all(piece => piece.conditions.all(each => each.is_linear())) { return self }
+  var moved = Piecewise {}
+  for done, piece in @pieces {
+    invariant every point: Point {
+      if @is_defined(point) { moved.equals(sum_at(@pieces[..done], point), point) }
+    }
+
+    linear = piece.with_linear_conditions()
+    moved.add_piece(linear.conditions, linear.value)
+  }
+
+  moved
+}
+
+fn Piece.with_linear_conditions(self) -> Piece {
+  claim every point: Point {
+    if @is_defined(point) { result.is_defined(point) and result.at(point) == @at(point) }
+  }
+
+  rounded = @conditions.filter(each => not each.is_linear())
+  if rounded.is_empty() { return self }
+  guarded = Piece { conditions: rounded, value: @value }.to_expr()
+  Piece {
+    conditions: @conditions.filter(each => each.is_linear()),
+    value: Terms.of_atom(Atom.of_expr(guarded, @value.has_oversized())),
   }
 }
 

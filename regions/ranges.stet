@@ -1,7 +1,7 @@
 // Works out where a counter starts and ends when several conditions bound it. Which bound is the
 // tightest depends on the other names, so there's a range for each choice, with its own conditions.
 //
-// Bounds are compared before they're rounded, which keeps every condition linear.
+// Bounds are compared before they're rounded, which adds no floor to any condition.
 
 import ../algebra/point { Point, are_alike, value_of }
 import ../algebra/quotient { Quotient }
@@ -40,7 +40,8 @@ pub spec fn count_having(ranges: [Range], counter: Int, point: Point) -> Int {
 }
 
 // Returns ranges that have each number that meets the conditions exactly once, and no others.
-// Returns none if the conditions that matter don't bound the counter at both ends.
+// Returns none if the conditions that matter don't bound the counter at both ends. None of them
+// may have the counter inside a floor.
 pub fn ranges_of(counter: Str, conditions: [Condition]) -> List<Range>? {
   claim if result is some(ranges) {
     every point: Point {
@@ -172,6 +173,7 @@ fn Bounds.add(edit self, counter: Str, condition: Condition) {
   }
 
   (coefficient, rest) = condition.slack.split(counter)
+  if rest.mentions(counter) { panic("the counter isn't inside a floor") }
   prove every point: Point {
     every i: Number {
       condition.slack.at(point.set(counter, i.value))

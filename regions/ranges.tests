@@ -1,8 +1,8 @@
-import ../algebra/samples { linear }
+import ../algebra/samples { index }
 
 // Each triple (a, b, c) stands for a*i + b*n + c >= 0.
 fn described(triples: [(Int, Int, Int)]) -> List<Text>? {
-  conditions = triples.map(((a, b, c)) => Condition.not_negative(linear(a, b, c)))
+  conditions = triples.map(((a, b, c)) => Condition.not_negative(index(a, b, c)))
   (try ranges_of("i", conditions)).map(range => {
     first = "{range.below.numerator.neg().to_expr()} over {range.below.divisor}"
     last = "{range.above.numerator.to_expr()} over {range.above.divisor}"

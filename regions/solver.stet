@@ -1,9 +1,12 @@
 // Finds conditions that contradict each other, by Fourier-Motzkin elimination. It may miss a
 // contradiction, which only makes a formula longer, but never finds one that isn't there.
+//
+// A floor is treated as one more name, which lies within 1 of what it rounds.
 
+import ../algebra/index { Index }
 import ../algebra/point { Point, value_of }
 import ../algebra/whole { Values, whole }
-import ./condition { Condition, all_hold }
+import ./condition { Condition, all_hold, when_floor_is }
 
 // Each elimination can square the number of conditions. Past this many pairs, the search forgets
 // a name's conditions instead of combining them.
@@ -15,13 +18,14 @@ pub fn is_impossible(conditions: [Condition]) -> Bool {
     if result { not all_hold(conditions, point) }
   }
 
-  var known = List<Condition>()
+  var known = List<Condition>(), seen = List<Text>()
   for condition in conditions {
     invariant every point: Point {
       if all_hold(conditions, point) { all_hold(known, point) }
     }
 
     learn(edit known, condition)
+    learn_floors(edit known, condition.slack, edit seen)
   }
 
   // Each pass eliminates one name.
@@ -81,7 +85,9 @@ pub fn without_redundant(conditions: [Condition], given: [Condition]) -> List<Co
 
 // Whether one of the conditions is plainly false, as -1 >= 0 is.
 fn has_false(conditions: [Condition]) -> Bool {
-  conditions.any(each => each.slack.is_constant() and each.slack.constant.compare(whole(0)) < 0)
+  conditions.any(
+    each => each.slack.is_constant() and each.slack.linear.constant.compare(whole(0)) < 0
+  )
 }
 
 // Adds a condition. Of two that differ only in their constants, it keeps the stricter.
@@ -90,10 +96,30 @@ fn learn(edit known: List<Condition>, take new: Condition) {
     if all_hold(old known, point) and (old new).holds(point) { all_hold(known, point) }
   }
 
-  at = known.find_where(each => each.slack.multiples == new.slack.multiples)
-    else return known.push(new)
+  at = known.find_where(
+    each => each.slack.linear.multiples == new.slack.linear.multiples
+      and each.slack.floors == new.slack.floors
+  ) else return known.push(new)
 
-  if new.slack.constant.compare(known[at].slack.constant) < 0 { known[at] = new }
+  if new.slack.linear.constant.compare(known[at].slack.linear.constant) < 0 { known[at] = new }
+}
+
+// Adds the bounds on each floor that hasn't been seen yet.
+fn learn_floors(edit known: List<Condition>, index: Index, edit seen: List<Text>) {
+  claim every point: Point {
+    if all_hold(old known, point) { all_hold(known, point) }
+  }
+
+  for floor in index.floors {
+    invariant every point: Point {
+      if all_hold(old known, point) { all_hold(known, point) }
+    }
+
+    if seen.has(floor.name) { continue }
+    seen.push(floor.name)
+    known += when_floor_is(floor.quotient, floor.unit())
+    learn_floors(edit known, floor.quotient.numerator, edit seen)
+  }
 }
 
 data BoundCounts { lower: Int = 0, upper: Int = 0 }
@@ -101,10 +127,10 @@ data BoundCounts { lower: Int = 0, upper: Int = 0 }
 fn count_bounds(conditions: [Condition]) -> Map<Text, BoundCounts> {
   var counts = Map<Text, BoundCounts>()
   for condition in conditions {
-    for multiple in condition.slack.multiples {
-      edit count = counts.get_or_insert(multiple.name, BoundCounts {})
-      if multiple.coefficient.negative { count.upper += 1 } else { count.lower += 1 }
-    }
+    condition.slack.each_multiple((name, coefficient) => {
+      edit count = counts.get_or_insert(name, BoundCounts {})
+      if coefficient.negative { count.upper += 1 } else { count.lower += 1 }
+    })
   }
 
   counts
@@ -122,7 +148,7 @@ fn eliminate(conditions: [Condition], name: Str) -> List<Condition> {
     if all_hold(conditions, point) { all_hold(result, point) }
   }
 
-  var rest = conditions.filter(each => not each.slack.mentions(name))
+  var rest = conditions.filter(each => sign_of(each, name) == 0)
   lowers = conditions.filter(each => sign_of(each, name) > 0)
   uppers = conditions.filter(each => sign_of(each, name) < 0)
   if lowers.size * uppers.size > max_pairs { return rest }
@@ -139,8 +165,7 @@ fn eliminate(conditions: [Condition], name: Str) -> List<Condition> {
 }
 
 fn sign_of(condition: Condition, name: Str) -> Int {
-  multiple = condition.slack.multiples.first_where(each => each.name == name) else return 0
-  multiple.coefficient.sign()
+  condition.slack.coefficient_of(name)?.sign() else 0
 }
 
 // Adds up a lower and an upper bound on a name, in the proportions that cancel it.
@@ -149,7 +174,7 @@ fn combine(lower: Condition, upper: Condition, name: Str) -> Condition {
     if lower.holds(point) and upper.holds(point) { result.holds(point) }
   }
 
-  rise = lower.slack.split(name).0.abs()
-  fall = upper.slack.split(name).0.abs()
-  Condition.not_negative(lower.slack.times(fall).add(upper.slack.times(rise)))
+  rise = (lower.slack.coefficient_of(name) else panic("it bounds the name")).abs()
+  fall = (upper.slack.coefficient_of(name) else panic("it bounds the name")).abs()
+  Condition.tightened(lower.slack.times(fall).add(upper.slack.times(rise)))
 }

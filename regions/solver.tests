@@ -1,7 +1,8 @@
-import ../algebra/samples { linear }
+import ../algebra/quotient { Quotient }
+import ../algebra/samples { index }
 
 // Returns a*i + b*n + c >= 0.
-fn not_negative(a: Int, b: Int, c: Int) -> Condition { Condition.not_negative(linear(a, b, c)) }
+fn not_negative(a: Int, b: Int, c: Int) -> Condition { Condition.not_negative(index(a, b, c)) }
 
 test "a condition is tightened to whole numbers, and printed without minus signs" {
   expect "{not_negative(0, 2, -1)}" == "n >= 1"
@@ -34,4 +35,11 @@ test "a search that grows too large gives up without claiming a contradiction" {
   }
 
   expect not is_impossible(conditions)
+}
+
+test "a floor is within 1 of what it rounds" {
+  remainder = index(0, 1, 0).add(Quotient(index(0, 1, 0), whole(4)).to_index().times(whole(-4)))
+  expect implies([], Condition.not_negative(remainder))
+  expect is_impossible([Condition.not_negative(remainder.plus(whole(-4)))])
+  expect not is_impossible([Condition.not_negative(remainder.plus(whole(-3)))])
 }

@@ -1,8 +1,8 @@
 // Merges cases that are one value wide into their neighbors. Without this, a nest with work at each
 // level has separate cases for n = 1, n = 2 and so on, although one polynomial fits them all.
 
+import ../algebra/index { Index }
 import ../algebra/limits { Limits }
-import ../algebra/linear { Linear }
 import ../algebra/point { Point, value_of }
 import ../algebra/ratio { Ratio, exactly }
 import ../algebra/substitution { is_moved, substitute }
@@ -140,15 +140,15 @@ fn agree_at(edge: Condition, a: Piece, b: Piece, limits: Limits) -> Bool {
 }
 
 // Returns a name, and what it equals wherever the expression is zero.
-fn solved(linear: Linear) -> (Text, Linear)? {
+fn solved(index: Index) -> (Text, Index)? {
   claim every point: Point {
-    if result is some((name, solution)) and linear.at(point) == 0 {
+    if result is some((name, solution)) and index.at(point) == 0 {
       value_of(name, point) == solution.at(point)
     }
   }
 
-  for multiple in linear.multiples {
-    (coefficient, rest) = linear.split(multiple.name)
+  for multiple in index.linear.multiples {
+    (coefficient, rest) = index.split(multiple.name)
     if is_one(coefficient.abs()) { return (multiple.name, rest.times(coefficient.neg())) }
   }
 

@@ -101,7 +101,7 @@ proof fn one_group(
 // A monomial is a power of the counter, times its floors.
 
 spec fn Floor.is_of(self, counter: Str) -> Bool {
-  @offset.ignores(counter) and every point: Point {
+  every point: Point {
     top = @slope.value() * value_of(counter, point) + @offset.at(point)
     @factor.atom.at(point) == exactly(top.floor_div(@divisor.value()))
   }
@@ -285,6 +285,7 @@ proof fn has_two_parts(
 ) {
   require are_parts(monomial.factors, summer.counter, powers.factor, [floor])
   require floor.slope.value() == 1 or floor.slope.value() == -1
+  require floor.offset.ignores(summer.counter)
   claim every point: Point {
     summer.wanted(monomial, ends, point)
       == Parts.of(powers, floor, point).sum(ends.before.at(point), ends.last.at(point))
@@ -303,6 +304,7 @@ proof fn has_two_parts(
 
 proof fn floor_at(powers: PowerSum, floor: Floor, counter: Str, i: Int, point: Point) {
   require floor.is_of(counter), floor.slope.value() == 1 or floor.slope.value() == -1
+  require floor.offset.ignores(counter)
   claim floor.factor.at(point.set(counter, i))
     == floor.step_at(Parts.of(powers, floor, point).step(i))
 
@@ -467,7 +469,7 @@ proof fn all_remainders(summer: Summer, monomial: Monomial, period: Int, ends: E
 proof fn next_remainder(
   monomial: Monomial,
   terms: Terms,
-  replacement: Linear,
+  replacement: Index,
   counter: Str,
   period: Int,
   remainder: Int,

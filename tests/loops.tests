@@ -1,0 +1,46 @@
+// Loops as they're written in code, with steps, min, max, remainders and tests.
+
+import sums
+
+// The value of a formula that has to be closed.
+fn closed_value(text: Str, pairs: [(Str, Int)]) -> Text {
+  formula = sums.close(sums.parse(text))
+  expect (text, formula.is_closed()) == (text, true)
+  "{formula.evaluate(sums.values(pairs))}"
+}
+
+// Closes the text, and checks that its formula has each value that it has on a small grid.
+fn checked(text: Str) -> sums.Formula {
+  tree = sums.parse(text)
+  formula = sums.close(tree)
+  for m in [-5, -1, 0, 2, 9] {
+    for n in -3..=14 {
+      for k in -1..=2 {
+        values = sums.values([("m", m), ("n", n), ("k", k)])
+        expected = sums.evaluate(tree, values) catch :division_by_zero { continue }
+        expect (text, [m, n, k], formula.evaluate(values)) == (text, [m, n, k], expected)
+      }
+    }
+  }
+
+  formula
+}
+
+test "a remainder loop is closed" {
+  text = "sum(i, 4*floor(n/4), n - 1, 1/k)"
+  expect closed_value(text, [("n", each(7, -1)), ("k", 1)]) == "3"
+  expect closed_value(text, [("n", 8), ("k", 0)]) == "0"
+}
+
+test "what a linear condition can't say stays in the value" {
+  expect "{checked("sum(i, 4*floor(n/4), n - 1, 1)")}"
+    == "if(4*floor(n/4) <= n - 1, n - 4*floor(n/4))"
+  expect "{checked("sum(i, 4*floor(n/4), n, 1)")}" == "n - 4*floor(n/4) + 1"
+  expect "{checked("sum(i, 1, 4*floor(n/4), 1)")}" == "4*floor(n/4)  if n >= 4\n0  if n <= 3"
+}
+
+test "floors may nest in a term" {
+  term =
+    each("floor(2*floor(i/3)/5)", "i*floor((i + 2*floor(m/3))/4)", "2^floor((i - 2*floor(i/4))/3)")
+  expect checked("sum(i, m, n, {term})").is_closed()
+}
