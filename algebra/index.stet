@@ -107,6 +107,19 @@ pub fn Index.rounds(self, name: Str) -> Bool {
   false
 }
 
+// The floors, at any depth, that have the name in them but not in a floor of their own.
+pub fn Index.innermost_floors(self, name: Str) -> List<Quotient> {
+  var found = List<Quotient>()
+  for floor in @floors {
+    inside = floor.quotient.numerator
+    deeper = inside.innermost_floors(name)
+    if deeper.is_empty() and inside.linear.mentions(name) { found.push(floor.quotient) }
+    found += deeper
+  }
+
+  found
+}
+
 // Calls `visit` with the name and the coefficient of each name and each floor.
 pub fn Index.each_multiple(self, visit: fn(Str, Integer)) {
   for multiple in @linear.multiples { visit(multiple.name, multiple.coefficient) }

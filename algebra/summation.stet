@@ -102,6 +102,15 @@ fn Ends.shifted_and_divided(self, offset: Index, divisor: Integer) -> Ends {
   }
 }
 
+// Ends that are rounded don't count, since putting one into a term would nest its floors.
+fn Ends.has_one_step(self) -> Bool {
+  claim every point: Point {
+    if result { @last.at(point) == @before.at(point) + 1 }
+  }
+
+  @last.is_exact() and @before.plus(whole(1)) == @last
+}
+
 // allow(may-not-terminate): it only calls itself on terms with no floor of the counter.
 fn Summer.total(self, terms: Terms, ends: Ends) -> Terms fails Obstacle {
   claim every point: Point {
@@ -137,6 +146,7 @@ fn Summer.monomial_total(self, monomial: Monomial, ends: Ends) -> Terms fails Ob
   }
 
   (plain, floors) = @parts_of(monomial)
+  if ends.has_one_step() { return @last_term_of(monomial, ends) }
   match floors {
     [] => {
       powers = PowerSum(plain)
@@ -150,6 +160,17 @@ fn Summer.monomial_total(self, monomial: Monomial, ends: Ends) -> Terms fails Ob
     }
     else => @total_by_remainders(monomial, ends)
   }
+}
+
+// The sum of a range that has just one step.
+fn Summer.last_term_of(self, monomial: Monomial, ends: Ends) -> Terms {
+  proved require every point: Point { ends.last.at(point) == ends.before.at(point) + 1 }
+  claim every point: Point { result.equals(@wanted(monomial, ends, point), point) } by {
+    prove is_moved(point, point.set(@counter, ends.last.at(point)), @counter, ends.last.to_index())
+    last_term(ends.before.at(point), ends.last.at(point), i => monomial.at(point.set(@counter, i)))
+  }
+
+  substitute(Terms.of_monomial(monomial), @counter, ends.last.to_index(), @limits)
 }
 
 // A factor whose atom is floor((slope * counter + offset) / divisor). The offset only has the

@@ -125,6 +125,10 @@ pub fn Terms.is_whole(self) -> Bool {
   @coefficients.all((monomial, coefficient) => coefficient.is_whole() and monomial.is_whole())
 }
 
+pub fn Terms.mentions(self, name: Str) -> Bool {
+  @coefficients.any((monomial, _) => monomial.factors.any(factor => factor.atom.mentions(name)))
+}
+
 // Whether a limit kept any part of it from being multiplied out.
 pub fn Terms.has_oversized(self) -> Bool {
   @coefficients.any((monomial, _) => monomial.has_oversized())

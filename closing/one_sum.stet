@@ -20,8 +20,10 @@ import ../regions/solver { implies }
 import ../syntax/expr { Expr }
 import ../syntax/meaning { each_term, has_terms, meaning, sum_of }
 import ./counters { Counters }
+import ./merging { with_tallies_merged }
 import ./run { Run, is_sum_of, no_pieces }
 import ./span { Span }
+import ./tiles { Tiling, needs_tiles }
 
 // Closes the terms that it can. The others stay in one sum, which is added to `obstacles`.
 pub fn close_sum(
@@ -116,8 +118,14 @@ fn Progress.add_piece(edit self, span: Span, piece: Piece, limits: Limits) {
     }
   }
 
-  is_rounded = piece.conditions.any(condition => condition.slack.rounds(span.counter))
-  ranges: List<Range>? = if is_rounded { none } else { span.ranges(piece.conditions) }
+  is_tiled = needs_tiles(piece.conditions, span.counter)
+  if is_tiled {
+    // If this fails, the groups are tried one by one, and those that fail again give the reason.
+    total: Piecewise? = tiled_total(span, piece, limits) catch _ { none }
+    if total is some(closed) { return @closed.add_where([], closed) }
+  }
+
+  ranges: List<Range>? = if is_tiled { none } else { span.ranges(piece.conditions) }
   groups = piece.value.grouped_by(span.counter).entry_list()
   proof {
     all_groups(span, piece, groups)
@@ -140,6 +148,7 @@ fn Progress.add_piece(edit self, span: Span, piece: Piece, limits: Limits) {
 }
 
 // Sums `varying * fixed` over the ranges in which the conditions hold, or else leaves it over.
+// There are no ranges if the conditions need tiles.
 fn Progress.add_group(
   edit self,
   span: Span,
@@ -166,14 +175,10 @@ fn Progress.add_group(
 
   proof goes_to_either(self, span, conditions, varying, fixed)
   totals = {
-    range_totals(
-      span,
-      conditions,
-      ranges else fail Obstacle.unsupported_term,
-      varying,
-      fixed,
-      limits,
-    )
+    match ranges {
+      some(all) => range_totals(span, conditions, all, varying, fixed, limits)
+      none => tiled_group_total(span, conditions, varying, fixed, limits)
+    }
   } catch e {
     // Raising a limit won't close the sum if another of its terms has an obstacle of its own.
     if @obstacle is none | some(:over_limit) { @obstacle = e }
@@ -217,6 +222,84 @@ fn leave_over(
 
   terms = Terms.single(varying, Fraction.from_int(1)).mul(fixed)
   leftover.add_piece(span.without_implied(conditions), terms)
+}
+
+// Sums a piece over one tile, and then sums that over the tiles.
+// allow(may-not-terminate): the conditions of both sums have fewer floors than the piece's.
+fn tiled_total(span: Span, piece: Piece, limits: Limits) -> Piecewise fails Obstacle {
+  claim every point: Point {
+    run = span.run(point)
+    if succeeds and is_piece_defined(run, piece) { result.equals(piece_total(run, piece), point) }
+  }
+
+  tile = span.unused_name(piece)
+  tiling = Tiling(piece, span.counter, tile, limits)
+  outer = Counters { names: span.outer.names + [copy tile] }
+  steps = Span(span.counter, span.below, span.above, tiling.body, outer)
+  one_tile = with_tallies_merged(whole_total(steps, tiling.body, limits), outer)
+  (below, above) = (span.highest(tiling.floor.neg()), span.highest(tiling.floor))
+  whole_total(Span(tile, below, above, one_tile, span.outer), one_tile, limits)
+}
+
+fn tiled_group_total(
+  span: Span,
+  conditions: [Condition],
+  varying: Monomial,
+  fixed: Terms,
+  limits: Limits,
+) -> Piecewise fails Obstacle {
+  proved require span.admits(conditions), fixed.ignores(span.counter)
+  claim every point: Point {
+    run = span.run(point)
+    if succeeds and is_group_defined(run, conditions, varying, fixed) {
+      result.equals(run.total_where(conditions, varying).times(fixed.at(point)), point)
+    }
+  }
+
+  var group = Piecewise {}
+  proof nothing_left(span, group.pieces)
+  leave_over(edit group, span, conditions, varying, fixed)
+  whole_total(Span(span.counter, span.below, span.above, group, span.outer), group, limits)
+}
+
+// Sums all of the body, or else fails. A sum over tiles is never left in place, since the caller
+// didn't write it.
+fn whole_total(span: Span, body: Piecewise, limits: Limits) -> Piecewise fails Obstacle {
+  proved require every piece in body.pieces { span.admits(piece.conditions) }
+  claim every point: Point {
+    run = span.run(point)
+    if succeeds and run.is_defined(body.pieces) { result.equals(run.total(body.pieces), point) }
+  }
+
+  var total = Piecewise {}
+  proof nothing_left(span, body.pieces[..0])
+  for done, piece in body.pieces {
+    invariant every point: Point {
+      run = span.run(point)
+      if run.is_defined(body.pieces) { total.equals(run.total(body.pieces[..done]), point) }
+    }
+
+    total.add_where([], whole_piece_total(span, piece, limits))
+    proof next_piece(span, body.pieces[..done], body.pieces[..done + 1], piece)
+  }
+
+  total
+}
+
+fn whole_piece_total(span: Span, piece: Piece, limits: Limits) -> Piecewise fails Obstacle {
+  proved require span.admits(piece.conditions)
+  claim every point: Point {
+    run = span.run(point)
+    if succeeds and is_piece_defined(run, piece) { result.equals(piece_total(run, piece), point) }
+  }
+
+  if needs_tiles(piece.conditions, span.counter) { return tiled_total(span, piece, limits) }
+  var progress = Progress {}
+  proof nothing_left(span, progress.leftover.pieces)
+  progress.add_piece(span, piece, limits)
+  if progress.obstacle is some(why) { fail why }
+  proof nothing_left(span, progress.leftover.pieces)
+  take progress.closed
 }
 
 // Returns a piece for each range. The conditions are only for the claim.

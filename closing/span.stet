@@ -8,7 +8,7 @@ import ../algebra/rounding
 import ../algebra/series { Number }
 import ../algebra/substitution { substitute_in_index }
 import ../regions/condition { Condition, all_hold }
-import ../regions/pieces { Piecewise }
+import ../regions/pieces { Piece, Piecewise }
 import ../regions/ranges { Range, count_having, ranges_of }
 import ../regions/solver { implies }
 import ./counters { Counters }
@@ -135,6 +135,39 @@ pub fn Span.ranges(self, more: [Condition]) -> List<Range> {
   }
 
   []
+}
+
+// A limit that a floor doesn't pass anywhere in the span. The span's end goes into it before it's
+// rounded, so that this adds no floor to any condition.
+pub fn Span.highest(self, floor: Quotient) -> Quotient {
+  claim every point: Point {
+    every i: Number {
+      if @has(i.value, point) { floor.at(point.set(@counter, i.value)) <= result.at(point) }
+    }
+  }
+
+  (slope, offset) = floor.numerator.split(@counter)
+  if offset.mentions(@counter) { panic("the floor is an innermost one") }
+  end = if slope.sign() < 0 { @below } else { @above }
+  top = end.numerator.times(slope.abs()).add(offset.times(end.divisor))
+  Quotient(top, floor.divisor.mul(end.divisor))
+}
+
+// A name for the piece's tiles.
+pub fn Span.unused_name(self, piece: Piece) -> Text {
+  claim result != @counter and piece.ignores(result)
+  claim @below.numerator.ignores(result) and @above.numerator.ignores(result)
+
+  var name = "{@counter}#"
+
+  // allow(may-not-terminate): it grows until it's longer than any other name.
+  while @below.numerator.mentions(name) or @above.numerator.mentions(name) or piece.mentions(name) {
+    invariant name.size > @counter.size
+
+    name += "#"
+  }
+
+  name
 }
 
 // Drops the conditions that hold throughout the span.

@@ -4,7 +4,7 @@
 part proofs/pieces
 
 import ../algebra/monomial { Atom, Factor }
-import ../algebra/point { Point }
+import ../algebra/point { Point, are_alike }
 import ../algebra/ratio { Ratio, exactly }
 import ../algebra/terms { Terms }
 import ../algebra/totals
@@ -24,6 +24,14 @@ pub spec fn Piece.at(self, point: Point) -> Ratio {
 
 pub spec fn Piece.is_defined(self, point: Point) -> Bool {
   not all_hold(@conditions, point) or @value.is_defined(point)
+}
+
+pub spec fn Piece.ignores(self, name: Str) -> Bool {
+  every a: Point {
+    every b: Point {
+      if are_alike(a, b, name) { @at(a) == @at(b) and @is_defined(a) == @is_defined(b) }
+    }
+  }
 }
 
 pub spec fn sum_at(pieces: [Piece], point: Point) -> Ratio {
@@ -189,6 +197,12 @@ fn Piece.with_linear_conditions(self) -> Piece {
     conditions: @conditions.filter(each => each.is_linear()),
     value: Terms.of_atom(Atom.of_expr(guarded, @value.has_oversized())),
   }
+}
+
+pub fn Piece.mentions(self, name: Str) -> Bool {
+  claim if not result { @ignores(name) }
+
+  @conditions.any(condition => condition.slack.mentions(name)) or @value.mentions(name)
 }
 
 pub fn Piecewise.has_condition_on(self, name: Str) -> Bool {

@@ -3,6 +3,7 @@
 //
 // Bounds are compared before they're rounded, which adds no floor to any condition.
 
+import ../algebra/index { Index }
 import ../algebra/point { Point, are_alike, value_of }
 import ../algebra/quotient { Quotient }
 import ../algebra/rounding
@@ -88,7 +89,29 @@ pub fn ranges_of(counter: Str, conditions: [Condition]) -> List<Range>? {
   }
 
   if bounds.below.is_empty() or bounds.above.is_empty() { return none }
-  bounds.ranges()
+  bounds.with_equation_first().ranges()
+}
+
+// Two bounds that meet, as those of i == 2*k do, go first so that they win every tie. Otherwise
+// there would be another range for when i is just at one of its other bounds.
+fn Bounds.with_equation_first(take self) -> Bounds {
+  claim result.below.size == old @below.size and result.above.size == old @above.size
+  claim every point: Point {
+    every i: Number {
+      result.allow(i.value, point) == (old self).allow(i.value, point)
+    }
+  }
+
+  zero = Index.of(whole(0))
+  for start in 0..@below.size {
+    end = @above.find_where(above => in_order(@below[start], above).slack == zero) else continue
+    var bounds = self
+    bounds.below.swap(0, start)
+    bounds.above.swap(0, end)
+    return bounds
+  }
+
+  self
 }
 
 fn Bounds.ranges(self) -> List<Range> {

@@ -44,3 +44,32 @@ test "floors may nest in a term" {
     each("floor(2*floor(i/3)/5)", "i*floor((i + 2*floor(m/3))/4)", "2^floor((i - 2*floor(i/4))/3)")
   expect checked("sum(i, m, n, {term})").is_closed()
 }
+
+test "a counter may be inside the floors of a guard or an inner bound" {
+  body = each(
+    "sum(j, 4*floor(i/4), i - 1, j/k)",
+    "sum(j, 12*floor(i/12), i - 1, j/k)",
+    "if(i - 11*floor(i/11) >= 3, 2^i)",
+    "if(floor(i/2) + floor((m - i)/3) <= 1, i)",
+    "if(2*floor((3*floor(i/2) + m)/25) >= k, 1/k)",
+    "sum(i, 9*floor(i/9), i, if(i <= 10*floor(i/10) + 2, i))",
+  )
+
+  expect checked("sum(i, m, n, {body})").is_closed()
+}
+
+test "a tile may be far wider than the limit on remainders" {
+  text = "sum(i, 0, n - 1, if(i - 10^9*floor(i/10^9) >= 2, 1))"
+  expect closed_value(text, [("n", 3_000_000_005)]) == "2999999997"
+}
+
+test "a term that stays in its loop doesn't bring a loop over tiles with it" {
+  formula = checked("sum(i, 1, n, if(i <= 2*floor(i/2), 1 + 1/i))")
+  expect formula.open_sums.map(open => ("{open.sum}", open.obstacle))
+    == [("sum(i, 1, n, if(i <= 2*floor(i/2), 1/i))", :unsupported_term)]
+}
+
+test "a range of one step is just its term" {
+  expect "{checked("sum(i, 0, n - 1, if(i <= 2*floor(i/2), 1))").cases[0]}"
+    == "floor((n + 1)/2)  if n >= 1"
+}
