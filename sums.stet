@@ -16,6 +16,7 @@ import ./algebra/summation
 import ./algebra/whole
 import ./closing/formula
 import ./regions/inequality
+import ./syntax/comparison
 import ./syntax/evaluate as evaluator
 import ./syntax/expr
 import ./syntax/meaning { has_value, meaning }
@@ -23,6 +24,10 @@ import ./syntax/parse as parser
 
 // A tree of sums, or a part of a formula.
 pub type Expr = expr.Expr
+
+// What an `if` tests.
+pub type Test = expr.Test
+pub type Comparison = comparison.Comparison
 
 // An exact fraction of any size.
 pub type Fraction = fraction.Fraction

@@ -2,10 +2,10 @@
 
 part proofs/monomial
 
-import ../syntax/expr { Expr }
+import ../syntax/expr { Expr, Test }
 import ../syntax/meaning {
-  all_have_values, has_value, meaning, one_more_expr, product_of, product_of_both, product_written,
-  same_meaning, total_of,
+  all_have_values, has_answer, has_value, is_true, meaning, one_more_expr, product_of,
+  product_of_both, product_written, same_meaning, total_of,
 }
 import ./fraction { Fraction }
 import ./point { Point, are_alike, value_of }
@@ -378,16 +378,16 @@ pub fn Monomial.partition(self, passes: pure fn(Factor) -> Bool) -> (Monomial, M
   (inside, outside)
 }
 
-// One atom, which is the monomial where `low` is at most `high`, and zero elsewhere.
-pub fn Monomial.only_if(self, low: Expr, high: Expr) -> Monomial {
+// One atom, which is the monomial where the test holds, and zero elsewhere.
+pub fn Monomial.only_if(self, test: Test) -> Monomial {
   claim every point: Point {
-    holds = meaning(low, point).is_at_most(meaning(high, point))
-    if has_value(low, point) and has_value(high, point) and (not holds or @is_defined(point)) {
+    holds = is_true(test, point)
+    if has_answer(test, point) and (not holds or @is_defined(point)) {
       result.is_defined(point) and result.at(point) == if holds { @at(point) } else { exactly(0) }
     }
   }
 
-  expr = Expr.only_if(low, high, @to_expr(Fraction.from_int(1)))
+  expr = Expr.choice(test, @to_expr(Fraction.from_int(1)), Expr.from_int(0))
   Monomial.of(Atom.of_expr(expr, @has_oversized()))
 }
 

@@ -7,8 +7,10 @@
 
 part proofs/tally
 
-import ../syntax/expr { Expr }
-import ../syntax/meaning { all_have_values, has_value, meaning, product_of, same_meaning, total_of }
+import ../syntax/expr { Expr, Test }
+import ../syntax/meaning {
+  all_have_values, has_answer, has_value, is_true, meaning, product_of, same_meaning, total_of,
+}
 import ./affine { floor_terms }
 import ./fraction { Fraction }
 import ./limits { Limits }
@@ -145,16 +147,16 @@ fn Tally.power(self, times: Int) -> Tally {
   Tally { steps: @steps, amount: @amount.power(times), rate }
 }
 
-// The tally where `low` is at most `high`, and zero elsewhere.
-pub fn Tally.only_if(take self, low: Expr, high: Expr) -> Tally {
+// The tally where the test holds, and zero elsewhere.
+pub fn Tally.only_if(take self, test: Test) -> Tally {
   claim every point: Point {
-    (was, holds) = ((old self).reading(point), meaning(low, point).is_at_most(meaning(high, point)))
-    if has_value(low, point) and has_value(high, point) and (not holds or was.is_sound()) {
+    (was, holds) = ((old self).reading(point), is_true(test, point))
+    if has_answer(test, point) and (not holds or was.is_sound()) {
       result.reading(point).equals(if holds { was.value() } else { exactly(0) })
     }
   }
 
-  Tally { ..self, rate: @rate.only_if(low, high) }
+  Tally { ..self, rate: @rate.only_if(test) }
 }
 
 // Multiplies by a divisor such as 1/i, if the amount cancels it.
@@ -402,7 +404,7 @@ fn terms_of(written: Expr) -> Terms {
     :multiply(factors) => product_terms(factors)
     :power(base, exponent) => raise(terms_of(base), terms_of(exponent), no_limits)
     :floor(inner) => floor_terms(terms_of(inner))
-    :if_at_most(_, _, _) | :sum(_, _, _, _) => panic("steps and amounts have no guards or sums")
+    else => panic("steps and amounts are written with no other forms")
   }
 }
 

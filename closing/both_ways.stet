@@ -79,7 +79,10 @@ fn Closer.apply_both_ways(edit self, operation: Operation, a: Terms, b: Terms) -
   (low, high) = (a.to_expr(), b.to_expr())
 
   // A guard with no counter in it is a threshold as it stands.
-  if operation is :only_if(_) and Threshold.of(low, high, @counters) is not none { return none }
+  if operation is :choose(_, _, _) and not @counters.are_in(low) and not @counters.are_in(high) {
+    return none
+  }
+
   threshold = try (Threshold.first_in(low, @counters) else Threshold.first_in(high, @counters))
   then = @apply_to(operation, threshold.settled_in(low, true), threshold.settled_in(high, true))
   otherwise =

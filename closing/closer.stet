@@ -18,11 +18,13 @@ import ../algebra/terms { Terms, total_at }
 import ../regions/cases { cases_of, count_holding }
 import ../regions/condition { Condition, all_hold }
 import ../regions/pieces { Piece, Piecewise, sum_at }
-import ../syntax/expr { Expr }
+import ../syntax/comparison { Comparison }
+import ../syntax/expr { Expr, Test }
 import ../syntax/meaning {
-  all_have_values, each_term, has_power, has_terms, has_value, meaning, product_of, sum_of,
-  total_of,
+  all_have_values, each_term, has_answer, has_power, has_terms, has_value, is_true, meaning,
+  product_of, sum_of, total_of,
 }
+import ./choice { chosen, is_choice }
 import ./counters { Counters }
 import ./merging { with_tallies_merged }
 import ./one_sum { close_sum }
@@ -48,10 +50,9 @@ pub fn Closer.close(edit self, expr: Expr) -> Piecewise {
     :multiply(factors) => @close_product(factors)
     :power(base, exponent) => @by_cases(@close(base), @close(exponent), :raise)
     :floor(inner) => rounded_down(@close(inner))
-    :if_at_most(low, high, body) => {
-      operation = Operation.only_if(@close(body))
-      @by_cases(@close(low), @close(high), operation)
-    }
+    :if_at_most(low, high, body) =>
+      @choose(:compare(low, :at_most, high), @close(body), Piecewise {})
+    :if_else(test, then, otherwise) => @choose(test, @close(then), @close(otherwise))
     :sum(_, _, _, _) if @keeps_sums => {
       atom = Atom.of_expr(expr, @obstacles.get(expr) is some(:over_limit))
       Piecewise.everywhere(Terms.of_atom(atom))
@@ -94,9 +95,30 @@ fn Closer.close_product(edit self, factors: [Expr]) -> Piecewise {
   product
 }
 
-// What to do with a base and an exponent, or with two bounds. None of these distributes over
-// pieces.
-type Operation = raise | only_if(Piecewise) | sum(Text, Piecewise)
+// One value where the test holds, and another where it doesn't.
+fn Closer.choose(
+  edit self,
+  test: Test,
+  take then: Piecewise,
+  take otherwise: Piecewise,
+) -> Piecewise {
+  claim every point: Point {
+    if has_answer(test, point) {
+      is_choice(result, is_true(test, point), old then, old otherwise, point)
+    }
+  }
+
+  match test {
+    :compare(a, comparison, b) =>
+      @by_cases(@close(a), @close(b), :choose(comparison, then, otherwise))
+    :both(a, b) => @choose(a, @choose(b, then, otherwise), otherwise)
+    :either(a, b) => @choose(a, then, @choose(b, then, otherwise))
+  }
+}
+
+// What to do with a base and an exponent, the sides of a comparison, or two bounds. None of these
+// distributes over pieces.
+type Operation = raise | choose(Comparison, Piecewise, Piecewise) | sum(Text, Piecewise)
 
 // Applies an operation to each case of its two operands.
 fn Closer.by_cases(
@@ -148,7 +170,7 @@ fn Closer.apply(edit self, operation: Operation, a: Terms, b: Terms) -> Piecewis
 
   match operation {
     :raise => raised(a, b, @counters, @limits)
-    :only_if(body) => only_if_at_most(a, b, body, @counters)
+    :choose(comparison, then, otherwise) => chosen(a, comparison, b, then, otherwise, @counters)
     :sum(counter, body) => with_tallies_merged(
       close_sum(counter, a, b, body, @counters, @limits, edit @obstacles),
       @counters,
@@ -176,12 +198,7 @@ fn raised(base: Terms, exponent: Terms, counters: Counters, limits: Limits) -> P
 
   // A ratio of 0 has no reciprocal, so it's handled by cases: 0^e is 1 where e is 0.
   one = Piecewise.everywhere(Terms.one())
-  only_if_at_most(
-    Terms.zero(),
-    exponent,
-    only_if_at_most(exponent, Terms.zero(), one, counters),
-    counters,
-  )
+  chosen(exponent, :equal, Terms.zero(), one, Piecewise {}, counters)
 }
 
 fn rounded_down(piecewise: Piecewise) -> Piecewise {
@@ -201,31 +218,4 @@ fn rounded_down(piecewise: Piecewise) -> Piecewise {
   }
 
   rounded
-}
-
-fn only_if_at_most(low: Terms, high: Terms, body: Piecewise, counters: Counters) -> Piecewise {
-  claim every point: Point {
-    holds = low.at(point).is_at_most(high.at(point))
-    if low.is_defined(point) and high.is_defined(point) and (not holds or body.is_defined(point)) {
-      result.equals(if holds { body.at(point) } else { exactly(0) }, point)
-    }
-  } by {
-    ratio.sign_of_floor(high.at(point).minus(low.at(point)))
-  }
-
-  slack = floor_of(high.sub(low)) else {
-    (left, right) = (low.to_expr(), high.to_expr())
-    if Threshold.of(left, right, counters) is some(threshold) {
-      // Any other body is no obstacle to a sum, and is shorter as one atom.
-      if counters.are_in_pieces(body) or body.pieces.is_empty() { return threshold.around(body) }
-    }
-
-    expr = Expr.only_if(left, right, body.to_expr())
-    atom = Atom.of_expr(expr, low.has_oversized() or high.has_oversized())
-    return Piecewise.everywhere(Terms.of_atom(atom))
-  }
-
-  var limited = Piecewise {}
-  limited.add_where([Condition.not_negative(slack.numerator)], body)
-  limited
 }

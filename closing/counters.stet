@@ -2,11 +2,13 @@
 
 import ../algebra/monomial { Factor }
 import ../regions/pieces { Piecewise }
-import ../syntax/expr { Expr }
+import ../syntax/expr { Expr, Test }
 
 pub data Counters { names: List<Text> = [] }
 
 pub fn Counters.are_in(self, expr: Expr) -> Bool { @names.any(name => expr.mentions(name)) }
+
+pub fn Counters.are_in_test(self, test: Test) -> Bool { @names.any(name => test.mentions(name)) }
 
 pub fn Counters.are_in_pieces(self, piecewise: Piecewise) -> Bool {
   @names.any(

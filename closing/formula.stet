@@ -11,7 +11,7 @@ import ../regions/inequality { Inequality, all_hold, inequality_of }
 import ../regions/pieces { Piece }
 import ../regions/thin { merge_thin_cases }
 import ../syntax/evaluate { EvaluationError, evaluate, require_values }
-import ../syntax/expr { Expr }
+import ../syntax/expr { Expr, Test }
 import ../syntax/meaning { has_value, meaning }
 import ./closer { Closer }
 
@@ -57,6 +57,14 @@ pub spec fn has_sum(expr: Expr, sum: Expr) -> Bool {
     :if_at_most(low, high, body) => has_sum(low, sum) or has_sum(high, sum) or has_sum(body, sum)
     :sum(_, low, high, body) =>
       expr == sum or has_sum(low, sum) or has_sum(high, sum) or has_sum(body, sum)
+    :if_else(test, a, b) => test_has_sum(test, sum) or has_sum(a, sum) or has_sum(b, sum)
+  }
+}
+
+pub spec fn test_has_sum(test: Test, sum: Expr) -> Bool {
+  match test {
+    :compare(a, _, b) => has_sum(a, sum) or has_sum(b, sum)
+    :both(a, b) | :either(a, b) => test_has_sum(a, sum) or test_has_sum(b, sum)
   }
 }
 
@@ -144,11 +152,35 @@ fn find_open_sums(expr: Expr, obstacles: Map<Expr, Obstacle>, edit found: List<O
       find_open_sums(high, obstacles, edit found)
       find_open_sums(body, obstacles, edit found)
     }
+    :if_else(test, then, otherwise) => {
+      find_in_test(test, obstacles, edit found)
+      find_open_sums(then, obstacles, edit found)
+      find_open_sums(otherwise, obstacles, edit found)
+    }
   }
 
   if expr is :sum(counter, _, _, _) {
     obstacle = obstacles.get(expr) else panic("a sum is only left in place for a reason")
     found.push_unique(OpenSum { counter, sum: expr, obstacle })
+  }
+}
+
+fn find_in_test(test: Test, obstacles: Map<Expr, Obstacle>, edit found: List<OpenSum>) {
+  claim if are_sums(old found) { are_sums(found) }
+
+  claim every sum: Expr {
+    is_listed(sum, found) == (is_listed(sum, old found) or test_has_sum(test, sum))
+  }
+
+  match test {
+    :compare(a, _, b) => {
+      find_open_sums(a, obstacles, edit found)
+      find_open_sums(b, obstacles, edit found)
+    }
+    :both(a, b) | :either(a, b) => {
+      find_in_test(a, obstacles, edit found)
+      find_in_test(b, obstacles, edit found)
+    }
   }
 }
 

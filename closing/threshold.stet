@@ -1,4 +1,4 @@
-// A *threshold* is a guard that has no counter in it and isn't linear, such as n*m >= 4096. It
+// A *threshold* is a test that has no counter in it and isn't linear, such as n*m >= 4096. It
 // can't be a case's condition, so it becomes a factor. For example, if(n*m >= 4096, i/k) becomes
 // i*if(n*m >= 4096, 1/k).
 
@@ -9,28 +9,25 @@ import ../algebra/ratio { Ratio, exactly }
 import ../algebra/tally { Tally }
 import ../algebra/terms { Terms, total_at }
 import ../regions/pieces { Piecewise, sum_at }
-import ../syntax/expr { Expr }
-import ../syntax/meaning { all_have_values, has_value, meaning, product_of, total_of }
+import ../syntax/expr { Expr, Test }
+import ../syntax/meaning {
+  all_have_values, has_answer, has_value, is_true, meaning, product_of, total_of,
+}
 import ./counters { Counters }
 
-// It's met where `low` is at most `high`.
-pub data Threshold { low: Expr, high: Expr }
+pub data Threshold { test: Test }
 
-pub spec fn Threshold.is_defined(self, point: Point) -> Bool {
-  has_value(@low, point) and has_value(@high, point)
-}
+pub spec fn Threshold.is_defined(self, point: Point) -> Bool { has_answer(@test, point) }
 
-pub spec fn Threshold.is_met(self, point: Point) -> Bool {
-  meaning(@low, point).is_at_most(meaning(@high, point))
-}
+pub spec fn Threshold.is_met(self, point: Point) -> Bool { is_true(@test, point) }
 
 pub spec fn Threshold.applied(self, value: Ratio, point: Point) -> Ratio {
   if @is_met(point) { value } else { exactly(0) }
 }
 
-// Returns none if either side has a counter in it.
-pub fn Threshold.of(low: Expr, high: Expr, counters: Counters) -> Threshold? {
-  if counters.are_in(low) or counters.are_in(high) { none } else { Threshold { low, high } }
+// Returns none if the test has a counter in it.
+pub fn Threshold.of(test: Test, counters: Counters) -> Threshold? {
+  if counters.are_in_test(test) { none } else { Threshold { test } }
 }
 
 // The body where the threshold is met, and zero elsewhere.
@@ -91,9 +88,9 @@ fn Threshold.around_term(self, monomial: Monomial, coefficient: Fraction) -> Ter
       == coefficient.value().times(monomial.at(point))
   }
 
-  guard = Terms.of_monomial(rest.only_if(@low, @high))
+  guard = Terms.of_monomial(rest.only_if(@test))
   if summable.is_total() { return Terms.single(summable, coefficient).mul(guard) }
-  tally = Tally.of(summable, coefficient).only_if(@low, @high).to_terms()
+  tally = Tally.of(summable, coefficient).only_if(@test).to_terms()
   if rest.is_one() { tally } else { tally.mul(guard) }
 }
 
@@ -105,19 +102,8 @@ pub fn Threshold.choose(self, then: Piecewise, otherwise: Piecewise) -> Piecewis
   }
 
   var both = @around(then)
-  both.add_where([], @opposite().around(otherwise))
+  both.add_where([], Threshold { test: @test.opposite() }.around(otherwise))
   both
-}
-
-// The sides needn't be whole numbers, and a guard can't say "less than".
-fn Threshold.opposite(self) -> Threshold {
-  claim every point: Point {
-    if @is_defined(point) {
-      result.is_defined(point) and result.is_met(point) == not @is_met(point)
-    }
-  }
-
-  Threshold { low: Expr.only_if(@low, @high, Expr.from_int(1)), high: Expr.from_int(0) }
 }
 
 // Returns a threshold that's tested whenever the expression is worked out.
@@ -138,7 +124,8 @@ pub fn Threshold.first_in(expr: Expr, counters: Counters) -> Threshold? {
     :power(base, exponent) =>
       Threshold.first_in(base, counters) else Threshold.first_in(exponent, counters)
     :floor(inner) => Threshold.first_in(inner, counters)
-    :if_at_most(low, high, _) => Threshold.of(low, high, counters)
+    :if_at_most(low, high, _) => Threshold.of(:compare(low, :at_most, high), counters)
+    :if_else(test, _, _) => Threshold.of(test, counters)
   }
 }
 
@@ -157,13 +144,29 @@ pub fn Threshold.settled_in(self, expr: Expr, is_met: Bool) -> Expr {
     :multiply(factors) => :multiply(@settled_in_all(factors, is_met))
     :power(base, exponent) => :power(@settled_in(base, is_met), @settled_in(exponent, is_met))
     :floor(inner) => :floor(@settled_in(inner, is_met))
-    :if_at_most(low, high, body) if low == @low and high == @high => if is_met {
-      @settled_in(body, is_met)
-    } else {
-      Expr.from_int(0)
-    }
-    :if_at_most(low, high, body) => :if_at_most(low, high, @settled_in(body, is_met))
+    :if_at_most(low, high, body) =>
+      @settled_choice(:compare(low, :at_most, high), body, Expr.from_int(0), is_met)
+    :if_else(test, then, otherwise) => @settled_choice(test, then, otherwise, is_met)
   }
+}
+
+fn Threshold.settled_choice(self, test: Test, then: Expr, otherwise: Expr, is_met: Bool) -> Expr {
+  claim every point: Point {
+    chosen = if is_true(test, point) { then } else { otherwise }
+    if @is_met(point) == is_met and has_answer(test, point) and has_value(chosen, point) {
+      has_value(result, point) and meaning(result, point) == meaning(chosen, point)
+    }
+  }
+
+  if test == @test {
+    return @settled_in(if is_met { then } else { otherwise }, is_met)
+  }
+
+  if test == @test.opposite() {
+    return @settled_in(if is_met { otherwise } else { then }, is_met)
+  }
+
+  Expr.choice(test, @settled_in(then, is_met), @settled_in(otherwise, is_met))
 }
 
 fn Threshold.settled_in_all(self, items: [Expr], is_met: Bool) -> List<Expr> {

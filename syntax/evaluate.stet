@@ -6,10 +6,10 @@ import ../algebra/fraction { Fraction }
 import ../algebra/point { Point }
 import ../algebra/ratio { exactly }
 import ../algebra/whole { Values, is_gcd_right }
-import ./expr { Expr }
+import ./expr { Expr, Test }
 import ./meaning {
-  all_have_values, each_term, has_power, has_terms, has_value, meaning, product_of, sum_of,
-  total_of,
+  all_have_values, each_term, has_answer, has_power, has_terms, has_value, is_true, meaning,
+  product_of, sum_of, total_of,
 }
 
 // A number of this many bits fills half a gigabyte. Without a limit, a power such as 2^(10^18)
@@ -141,6 +141,31 @@ fn factored_value(expr: Expr, edit scope: Values) -> Factored fails EvaluationEr
       last = value_of(high, edit scope).floor()
       Factored.of(add_up(counter, first, last, body, edit scope))
     }
+    :if_else(test, then, otherwise) => if answer_to(test, edit scope) {
+      factored_value(then, edit scope)
+    } else {
+      factored_value(otherwise, edit scope)
+    }
+  }
+}
+
+fn answer_to(test: Test, edit scope: Values) -> Bool fails EvaluationError {
+  claim every at: Point {
+    if is_gcd_right() and agrees(old scope, at) and has_answer(test, at) {
+      not (fails :division_by_zero or fails :fractional_exponent)
+    }
+  }
+
+  claim if succeeds { are_same(scope, old scope) }
+  claim every at: Point {
+    if succeeds and agrees(old scope, at) { has_answer(test, at) and result == is_true(test, at) }
+  }
+
+  match test {
+    :compare(a, comparison, b) =>
+      comparison.is_met(value_of(a, edit scope), value_of(b, edit scope))
+    :both(a, b) => answer_to(a, edit scope) and answer_to(b, edit scope)
+    :either(a, b) => answer_to(a, edit scope) or answer_to(b, edit scope)
   }
 }
 

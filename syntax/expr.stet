@@ -4,8 +4,10 @@ import big { Integer }
 import ../algebra/fraction { Fraction }
 import ../algebra/point { Point }
 import ../algebra/ratio { exactly }
+import ./comparison { Comparison }
 import ./meaning {
-  all_have_values, has_power, has_terms, has_value, is_free, meaning, product_of, sum_of, total_of,
+  all_have_values, has_answer, has_power, has_terms, has_value, is_free, is_free_in_test, is_true,
+  meaning, product_of, sum_of, total_of,
 }
 import ./print
 
@@ -24,6 +26,11 @@ pub type Expr =
   // The counter, the low and high bounds, and the body. The counter takes each whole number from
   // low to high, including both. Only the body sees it, and there it hides any other of its name.
   | sum(Text, Expr, Expr, Expr)
+  // The first if the test holds, and otherwise the second. Only the chosen one needs a value.
+  | if_else(Test, Expr, Expr)
+
+// The second of two tests is only tried if the first leaves the answer open.
+pub type Test = compare(Expr, Comparison, Expr) | both(Test, Test) | either(Test, Test)
 
 Expr is Shown {
   fn text(self) -> Text { print.text_of(self) }
@@ -114,6 +121,37 @@ pub fn Expr.only_if(take low: Expr, take high: Expr, take body: Expr) -> Expr {
   :if_at_most(low, high, body)
 }
 
+// An `if_else`, or an `if_at_most` if that says the same.
+pub fn Expr.choice(take test: Test, take then: Expr, take otherwise: Expr) -> Expr {
+  claim every point: Point {
+    chosen = if is_true(old test, point) { old then } else { old otherwise }
+    has_value(result, point) == (has_answer(old test, point) and has_value(chosen, point))
+      and meaning(result, point) == meaning(chosen, point)
+  }
+
+  if test is :compare(low, :at_most, high) and otherwise.is_zero() {
+    return :if_at_most(low, high, then)
+  }
+
+  :if_else(test, then, otherwise)
+}
+
+// Whether it's the number 0, as written.
+pub fn Expr.is_zero(self) -> Bool { self is :number(number) and number.is_zero() }
+
+pub fn Test.opposite(self) -> Test {
+  claim every point: Point {
+    has_answer(result, point) == has_answer(self, point)
+      and is_true(result, point) == not is_true(self, point)
+  }
+
+  match self {
+    :compare(a, comparison, b) => :compare(a, comparison.opposite(), b)
+    :both(a, b) => :either(a.opposite(), b.opposite())
+    :either(a, b) => :both(a.opposite(), b.opposite())
+  }
+}
+
 pub fn Expr.summed(counter: Str, take low: Expr, take high: Expr, take body: Expr) -> Expr {
   claim every point: Point {
     if has_value(old low, point)
@@ -186,6 +224,25 @@ pub fn Expr.each_child(self, visit: fn(Expr)) {
       visit(high)
       visit(body)
     }
+    :if_else(test, then, otherwise) => {
+      test.each_side(visit)
+      visit(then)
+      visit(otherwise)
+    }
+  }
+}
+
+// Calls `visit` on each side of each comparison, from left to right.
+pub fn Test.each_side(self, visit: fn(Expr)) {
+  match self {
+    :compare(a, _, b) => {
+      visit(a)
+      visit(b)
+    }
+    :both(a, b) | :either(a, b) => {
+      a.each_side(visit)
+      b.each_side(visit)
+    }
   }
 }
 
@@ -208,6 +265,16 @@ pub fn Expr.mentions(self, name: Str) -> Bool {
     :if_at_most(low, high, body) => low.mentions(name) or high.mentions(name) or body.mentions(name)
     :sum(counter, low, high, body) =>
       low.mentions(name) or high.mentions(name) or (counter != name and body.mentions(name))
+    :if_else(test, a, b) => test.mentions(name) or a.mentions(name) or b.mentions(name)
+  }
+}
+
+pub fn Test.mentions(self, name: Str) -> Bool {
+  claim result == is_free_in_test(name, self)
+
+  match self {
+    :compare(a, _, b) => a.mentions(name) or b.mentions(name)
+    :both(a, b) | :either(a, b) => a.mentions(name) or b.mentions(name)
   }
 }
 

@@ -3,7 +3,7 @@
 import ../algebra/point { Point, are_alike, value_of }
 import ../algebra/ratio { Ratio, exactly }
 import ../algebra/totals { product, total }
-import ./expr { Expr }
+import ./expr { Expr, Test }
 
 // The value, worked out term by term. Where there's none, as in 1/0 or 4^(1/2), this gives a number
 // all the same.
@@ -25,6 +25,17 @@ pub spec fn meaning(expr: Expr, point: Point) -> Ratio {
     }
     :sum(counter, low, high, body) =>
       sum_of(body, counter, -meaning(low, point).neg().floor(), meaning(high, point).floor(), point)
+    :if_else(test, a, b) => if is_true(test, point) { meaning(a, point) } else { meaning(b, point) }
+  }
+}
+
+pub spec fn is_true(test: Test, point: Point) -> Bool {
+  decreases (size_of_test(test), 0)
+
+  match test {
+    :compare(a, comparison, b) => comparison.holds(meaning(a, point), meaning(b, point))
+    :both(a, b) => is_true(a, point) and is_true(b, point)
+    :either(a, b) => is_true(a, point) or is_true(b, point)
   }
 }
 
@@ -71,6 +82,19 @@ pub spec fn has_value(expr: Expr, point: Point) -> Bool {
         and has_value(high, point)
         and has_terms(body, counter, first, last, point)
     }
+    :if_else(test, a, b) => has_answer(test, point)
+      and if is_true(test, point) { has_value(a, point) } else { has_value(b, point) }
+  }
+}
+
+// A test goes from left to right, and stops once its answer is known.
+pub spec fn has_answer(test: Test, point: Point) -> Bool {
+  decreases (size_of_test(test), 0)
+
+  match test {
+    :compare(a, _, b) => has_value(a, point) and has_value(b, point)
+    :both(a, b) => has_answer(a, point) and (not is_true(a, point) or has_answer(b, point))
+    :either(a, b) => has_answer(a, point) and (is_true(a, point) or has_answer(b, point))
   }
 }
 
@@ -114,6 +138,14 @@ pub spec fn is_free(name: Str, expr: Expr) -> Bool {
     :if_at_most(low, high, body) => is_free(name, low) or is_free(name, high) or is_free(name, body)
     :sum(counter, low, high, body) =>
       is_free(name, low) or is_free(name, high) or (counter != name and is_free(name, body))
+    :if_else(test, a, b) => is_free_in_test(name, test) or is_free(name, a) or is_free(name, b)
+  }
+}
+
+pub spec fn is_free_in_test(name: Str, test: Test) -> Bool {
+  match test {
+    :compare(a, _, b) => is_free(name, a) or is_free(name, b)
+    :both(a, b) | :either(a, b) => is_free_in_test(name, a) or is_free_in_test(name, b)
   }
 }
 
@@ -125,7 +157,10 @@ pub proof fn same_meaning(expr: Expr, name: Str, a: Point, b: Point) {
 
   if expr is :add(items) | :multiply(items) { same_items(items, name, a, b) }
   if expr is :floor(inner) { same_meaning(inner, name, a, b) }
-  if expr is :power(left, right) | :if_at_most(left, right, _) | :sum(_, left, right, _) {
+  if expr is :power(left, right)
+      | :if_at_most(left, right, _)
+      | :sum(_, left, right, _)
+      | :if_else(_, left, right) {
     same_meaning(left, name, a, b)
     same_meaning(right, name, a, b)
   }
@@ -133,6 +168,25 @@ pub proof fn same_meaning(expr: Expr, name: Str, a: Point, b: Point) {
   if expr is :if_at_most(_, _, body) { same_meaning(body, name, a, b) }
   if expr is :sum(counter, low, high, body) {
     same_sum(body, counter, -meaning(low, a).neg().floor(), meaning(high, a).floor(), name, a, b)
+  }
+
+  if expr is :if_else(test, _, _) { same_answer(test, name, a, b) }
+}
+
+proof fn same_answer(test: Test, name: Str, a: Point, b: Point) {
+  require are_alike(a, b, name)
+  require not is_free_in_test(name, test) or value_of(name, a) == value_of(name, b)
+  decreases (size_of_test(test), 0)
+  claim is_true(test, a) == is_true(test, b) and has_answer(test, a) == has_answer(test, b)
+
+  if test is :compare(left, _, right) {
+    same_meaning(left, name, a, b)
+    same_meaning(right, name, a, b)
+  }
+
+  if test is :both(left, right) | :either(left, right) {
+    same_answer(left, name, a, b)
+    same_answer(right, name, a, b)
   }
 }
 
@@ -214,6 +268,16 @@ spec fn size_of(expr: Expr) -> Int {
     :floor(inner) => 1 + size_of(inner)
     :if_at_most(low, high, body) | :sum(_, low, high, body) =>
       1 + size_of(low) + size_of(high) + size_of(body)
+    :if_else(test, a, b) => 1 + size_of_test(test) + size_of(a) + size_of(b)
+  }
+}
+
+spec fn size_of_test(test: Test) -> Int {
+  claim result >= 1
+
+  match test {
+    :compare(a, _, b) => 1 + size_of(a) + size_of(b)
+    :both(a, b) | :either(a, b) => 1 + size_of_test(a) + size_of_test(b)
   }
 }
 

@@ -3,7 +3,8 @@
 import big { Integer }
 import scan { ParseError, Scanner }
 import system
-import ./expr { Expr }
+import ./comparison { Comparison }
+import ./expr { Expr, Test }
 
 // Deeper text is refused so that it can't overflow the stack.
 const max_nesting = 500
@@ -21,8 +22,9 @@ pub fn parse(text: Str) -> Expr fails ParseError {
   expr
 }
 
-fn parse_terms(edit input: Scanner) -> Expr {
-  var terms: List<Expr> = [parse_factors(edit input)]
+// `start` is the first atom, if that has been read already.
+fn parse_terms(edit input: Scanner, take start: Expr? = none) -> Expr {
+  var terms: List<Expr> = [parse_factors(edit input, start)]
   loop {
     if input.eat_token("+") {
       terms.push(parse_factors(edit input))
@@ -34,8 +36,8 @@ fn parse_terms(edit input: Scanner) -> Expr {
   }
 }
 
-fn parse_factors(edit input: Scanner) -> Expr {
-  var factors: List<Expr> = [parse_power(edit input)]
+fn parse_factors(edit input: Scanner, take start: Expr? = none) -> Expr {
+  var factors: List<Expr> = [parse_power(edit input, start)]
   loop {
     if input.eat_token("*") {
       factors.push(parse_power(edit input))
@@ -48,17 +50,17 @@ fn parse_factors(edit input: Scanner) -> Expr {
 }
 
 // As in mathematics, -a^b is -(a^b), and a^b^c is a^(b^c).
-fn parse_power(edit input: Scanner) -> Expr {
+fn parse_power(edit input: Scanner, take start: Expr? = none) -> Expr {
   max_depth max_nesting
 
-  if input.eat_token("-") {
+  if start is none and input.eat_token("-") {
     return match parse_power(edit input) {
       :number(number) => :number(number.neg())
       operand => operand.negated()
     }
   }
 
-  base = parse_atom(edit input)
+  base = start else parse_atom(edit input)
   if input.eat_token("^") { :power(base, parse_power(edit input)) } else { base }
 }
 
@@ -88,12 +90,77 @@ fn parse_sum(edit input: Scanner) -> Expr {
 }
 
 fn parse_if(edit input: Scanner) -> Expr {
-  left = parse_terms(edit input)
-  is_reversed = input.eat_token(">=")
-  if not is_reversed and not input.eat_token("<=") { fail input.error("expected <= or >=") }
-  right = parse_argument(edit input)
-  body = parse_last_argument(edit input)
-  if is_reversed { :if_at_most(right, left, body) } else { :if_at_most(left, right, body) }
+  test = parse_test(edit input, parse_simple_test(edit input))
+  input.expect_token(",")
+  then = parse_terms(edit input)
+  if input.eat_token(",") { return :if_else(test, then, parse_last_argument(edit input)) }
+  input.expect_token(")")
+  if test is :compare(high, :at_least, low) { return :if_at_most(low, high, then) }
+  Expr.choice(test, then, Expr.from_int(0))
+}
+
+// Reads any tests that are joined to the first one.
+fn parse_test(edit input: Scanner, take first: Test) -> Test {
+  var options: List<Test> = [parse_ands(edit input, first)]
+  while input.eat_keyword("or", name_bytes) {
+    options.push(parse_ands(edit input, parse_simple_test(edit input)))
+  }
+
+  paired(options, (a, b) => Test.either(a, b))
+}
+
+fn parse_ands(edit input: Scanner, take first: Test) -> Test {
+  var needs: List<Test> = [first]
+  while input.eat_keyword("and", name_bytes) { needs.push(parse_simple_test(edit input)) }
+
+  paired(needs, (a, b) => Test.both(a, b))
+}
+
+// Reads a comparison, or a test in parentheses.
+fn parse_simple_test(edit input: Scanner) -> Test {
+  match parse_test_or_side(edit input) {
+    :test(test) => test
+    :side(_) => fail input.error("expected <, <=, >, >=, == or !=")
+  }
+}
+
+type TestOrSide = test(Test) | side(Expr)
+
+// A ( may open a test, as in (a < b or c < d), or else part of a side, as in (a + b)/2 < c.
+fn parse_test_or_side(edit input: Scanner) -> TestOrSide {
+  max_depth max_nesting
+
+  var start: Expr? = none
+  if input.eat_token("(") {
+    inside: TestOrSide = match parse_test_or_side(edit input) {
+      :test(first) => :test(parse_test(edit input, first))
+      side => side
+    }
+
+    input.expect_token(")")
+    :side(atom) = inside else return inside
+    start = atom
+  }
+
+  left = parse_terms(edit input, start)
+  comparison = parse_comparison(edit input) else return :side(left)
+  :test(:compare(left, comparison, parse_terms(edit input)))
+}
+
+fn parse_comparison(edit input: Scanner) -> Comparison? {
+  for comparison in Comparison.all {
+    if input.eat_token(comparison.symbol) { return comparison }
+  }
+
+  none
+}
+
+// Joins one or more items two at a time. The tree is balanced, so a long list isn't deep.
+// allow(may-not-terminate): each half is shorter than the whole.
+fn paired<T: Owned>(take items: List<T>, join: fn(take T, take T) -> T) -> T {
+  if items.size < 2 { return items.pop() else panic("there's at least one item") }
+  second_half = items.split_off(items.size / 2)
+  join(paired(items, join), paired(second_half, join))
 }
 
 fn parse_argument(edit input: Scanner) -> Expr {

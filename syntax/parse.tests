@@ -5,6 +5,8 @@ test "what's printed reads back to the same text" {
     "-n^2 + (-1)^n - 2^(-n)",
     "a/b/c - a/(b/c)",
     "if(i <= m, floor((n + 1)/2))",
+    "if(a < b and (c == d or (a + b)/2 != c) or a > 1, 5, if(a >= 0, 1, 2))",
+    "if(or < and or and > or and if == 0, 1)",
     "123456789012345678901234567890*row_2",
   )
 
@@ -16,6 +18,9 @@ test "operators bind as they do in mathematics" {
   expect parse("-2^n") == parse("-(2^n)")
   expect parse("a^b^c") == parse("a^(b^c)")
   expect parse("2^-n*3") == parse("(2^(-n))*3")
+  expect parse("if(a < b or b < c and c < d, 1)")
+    == parse("if((a < b) or ((b < c) and (c) < d), 1)")
+  expect parse("if((a)^2 - 1 < b, 1)") == parse("if(((a^2 - 1) < b), 1)")
   expect parse("if(a >= b, 1)") == parse(" if ( b<=a ,\n1 ) ")
 }
 
@@ -28,13 +33,18 @@ test "bad text is refused, with its place" {
   expect refusal("") == "1: expected a number, a name or ("
   expect refusal("sum(1, 1, n, 1)") == "5: expected the counter's name"
   expect refusal("1 + log(n)") == "5: expected sum, if or floor before ("
-  expect refusal("if(a < b, 1)") == "6: expected <= or >="
+  expect refusal("if(n, 1)") == "5: expected <, <=, >, >=, == or !="
+  expect refusal("if(1 < i < n, 1)") == "10: expected `,`"
+  expect parse(
+    "if({each("a = b", "(a < b) + 1 < c", "a < b and c", "a < b order < c", "(a < b")}, 1)"
+  ) fails ParseError { .. }
   expect parse(each("2n", "1.5", "sum(i, 1, n)", "(n", "n +", "é")) fails ParseError { .. }
 }
 
 test "text that's nested too deeply is refused" {
   expect parse("(".repeat(499) + "n" + ")".repeat(499)) == :variable("n")
   expect refusal(each("(", "-", "2^").repeat(100_000)).ends_with("nested more than 500 deep")
+  expect refusal("if(" + each("(", "a < b or (", "if(").repeat(100_000)).ends_with("500 deep")
 }
 
 test "no text makes it panic" (text: Text) { _ = refusal(text) }

@@ -1,6 +1,6 @@
 // Writes an expression as text, with only the parentheses that it needs.
 
-import ./expr { Expr }
+import ./expr { Expr, Test }
 
 // How tightly a piece of text holds together, from loosest to tightest.
 type Binding = terms | factors | power | atom
@@ -27,6 +27,17 @@ fn printed(expr: Expr) -> Printed {
     :if_at_most(low, high, body) => atom("if({text_of(low)} <= {text_of(high)}, {text_of(body)})")
     :sum(counter, low, high, body) =>
       atom("sum({counter}, {text_of(low)}, {text_of(high)}, {text_of(body)})")
+    :if_else(test, a, b) if b.is_zero() => atom("if({test_text(test)}, {text_of(a)})")
+    :if_else(test, a, b) => atom("if({test_text(test)}, {text_of(a)}, {text_of(b)})")
+  }
+}
+
+fn test_text(test: Test, is_beside_and: Bool = false) -> Text {
+  match test {
+    :compare(a, comparison, b) => "{text_of(a)} {comparison.symbol} {text_of(b)}"
+    :both(a, b) => "{test_text(a, true)} and {test_text(b, true)}"
+    :either(_, _) if is_beside_and => "({test_text(test)})"
+    :either(a, b) => "{test_text(a)} or {test_text(b)}"
   }
 }
 

@@ -73,3 +73,46 @@ test "a range of one step is just its term" {
   expect "{checked("sum(i, 0, n - 1, if(i <= 2*floor(i/2), 1))").cases[0]}"
     == "floor((n + 1)/2)  if n >= 1"
 }
+
+test "each comparison is of exact fractions" {
+  (symbol, count) = each(
+    ("<", [3, 2]),
+    ("<=", [3, 3]),
+    (">", [6, 6]),
+    (">=", [6, 7]),
+    ("==", [0, 1]),
+    ("!=", [9, 8]),
+  )
+  text = "sum(i, 1, 9, if(i {symbol} n/2, 1))"
+  expect checked(text).is_closed()
+  expect [closed_value(text, [("n", 7)]), closed_value(text, [("n", 6)])]
+    == ["{count[0]}", "{count[1]}"]
+}
+
+test "joined tests stop once the answer is known, and a fixed one keeps no loop" {
+  text = "sum(i, 1, n, if(k != 0 and n/k > 2 or i < n/2, i))"
+  (n, k, total) = each((7, 0, "6"), (7, 3, "28"), (6, 3, "3"))
+  expect closed_value(text, [("n", n), ("k", k)]) == total
+  expect "{sums.evaluate(sums.parse(text), sums.values([("n", n), ("k", k)]))}" == total
+}
+
+test "only the chosen value is needed" {
+  body = each(
+    "if(k == 0, i, i/k)",
+    "if(k*m == 0 or i > n/2, i, sum(j, i/3, n/2, j/k/m))",
+    "1/if(k*m > 2, 2^i, 3^i)",
+    "sum(j, 1, if(k*m == 2 and i > 3, i, n), j)",
+    "if(i < if(k*m < 2, 3, 5), 1, i)",
+  )
+
+  expect checked("sum(i, 1, n, {body})").is_closed()
+}
+
+test "the new words are still names" {
+  expect closed_value("sum(min, 1, max, min*or)", [("max", 4), ("or", 2)]) == "20"
+}
+
+test "a sum in a test is listed if it's left there" {
+  formula = checked("if(m > 0 and sum(i, 1, n, 1/i) > 2, 1, sum(j, 1, n, 1/j^2))")
+  expect formula.open_sums.map(open => open.counter).sorted() == ["i", "j"]
+}

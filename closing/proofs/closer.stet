@@ -3,7 +3,11 @@ part of closer
 spec fn Operation.is_defined(self, x: Ratio, y: Ratio, point: Point) -> Bool {
   match self {
     :raise => has_power(x, y)
-    :only_if(body) => not x.is_at_most(y) or body.is_defined(point)
+    :choose(comparison, a, b) => if comparison.holds(x, y) {
+      a.is_defined(point)
+    } else {
+      b.is_defined(point)
+    }
     :sum(counter, body) => Run.between(counter, x, y, point).is_defined(body.pieces)
   }
 }
@@ -11,7 +15,7 @@ spec fn Operation.is_defined(self, x: Ratio, y: Ratio, point: Point) -> Bool {
 spec fn Operation.at(self, x: Ratio, y: Ratio, point: Point) -> Ratio {
   match self {
     :raise => x.power(y.floor())
-    :only_if(body) => if x.is_at_most(y) { body.at(point) } else { exactly(0) }
+    :choose(comparison, a, b) => if comparison.holds(x, y) { a.at(point) } else { b.at(point) }
     :sum(counter, body) => Run.between(counter, x, y, point).total(body.pieces)
   }
 }

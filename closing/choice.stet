@@ -1,0 +1,131 @@
+// Chooses between two values by comparing two others.
+
+import ../algebra/affine { floor_of }
+import ../algebra/monomial { Atom }
+import ../algebra/point { Point }
+import ../algebra/ratio { Ratio, exactly }
+import ../algebra/terms { Terms }
+import ../regions/condition { Condition }
+import ../regions/pieces { Piecewise }
+import ../syntax/comparison { Comparison }
+import ../syntax/expr { Expr, Test }
+import ../syntax/meaning { has_answer, is_true }
+import ./counters { Counters }
+import ./threshold { Threshold }
+
+// Whether `choice` equals whichever of the two is picked, if that one has a value.
+pub spec fn is_choice(
+  choice: Piecewise,
+  holds: Bool,
+  then: Piecewise,
+  otherwise: Piecewise,
+  point: Point,
+) -> Bool {
+  picked = if holds { then } else { otherwise }
+  not picked.is_defined(point) or choice.equals(picked.at(point), point)
+}
+
+pub fn chosen(
+  a: Terms,
+  comparison: Comparison,
+  b: Terms,
+  then: Piecewise,
+  otherwise: Piecewise,
+  counters: Counters,
+) -> Piecewise {
+  claim every point: Point {
+    if a.is_defined(point) and b.is_defined(point) {
+      is_choice(result, comparison.holds(a.at(point), b.at(point)), then, otherwise, point)
+    }
+  } by {
+    ratio.compare(a.at(point), b.at(point))
+  }
+
+  (some(at_most), some(at_least)) = (when_at_most(a, b), when_at_most(b, a)) else {
+    test = Test.compare(a.to_expr(), comparison, b.to_expr())
+    return chosen_in_value(test, then, otherwise, counters, a.has_oversized() or b.has_oversized())
+  }
+
+  order = Order { at_most, at_least }
+  var both = order.limited(then, comparison)
+  both.add_where([], order.limited(otherwise, comparison.opposite()))
+  both
+}
+
+// The same, for a test that no conditions can express.
+pub fn chosen_in_value(
+  test: Test,
+  then: Piecewise,
+  otherwise: Piecewise,
+  counters: Counters,
+  is_oversized: Bool,
+) -> Piecewise {
+  claim every point: Point {
+    if has_answer(test, point) {
+      is_choice(result, is_true(test, point), then, otherwise, point)
+    }
+  }
+
+  if Threshold.of(test, counters) is some(threshold) {
+    // Any other values are no obstacle to a sum, and are shorter as one atom.
+    is_zero = then.pieces.is_empty() and otherwise.pieces.is_empty()
+    if is_zero or counters.are_in_pieces(then) or counters.are_in_pieces(otherwise) {
+      return threshold.choose(then, otherwise)
+    }
+  }
+
+  expr = Expr.choice(test, then.to_expr(), otherwise.to_expr())
+  Piecewise.everywhere(Terms.of_atom(Atom.of_expr(expr, is_oversized)))
+}
+
+fn when_at_most(low: Terms, high: Terms) -> Condition? {
+  claim every point: Point {
+    if result is some(condition) and low.is_defined(point) and high.is_defined(point) {
+      condition.holds(point) == low.at(point).is_at_most(high.at(point))
+    }
+  } by {
+    ratio.sign_of_floor(high.at(point).minus(low.at(point)))
+  }
+
+  Condition.not_negative((try floor_of(high.sub(low))).numerator)
+}
+
+// When one side is at most the other, and when it's at least the other.
+data Order { at_most: Condition, at_least: Condition }
+
+spec fn Order.meets(self, comparison: Comparison, point: Point) -> Bool {
+  (is_at_most, is_at_least) = (@at_most.holds(point), @at_least.holds(point))
+  match comparison {
+    :at_most => is_at_most
+    :at_least => is_at_least
+    :less => not is_at_least
+    :greater => not is_at_most
+    :equal => is_at_most and is_at_least
+    :unequal => not (is_at_most and is_at_least)
+  }
+}
+
+// The body where the sides compare like this, and zero elsewhere.
+fn Order.limited(self, body: Piecewise, comparison: Comparison) -> Piecewise {
+  claim every point: Point {
+    holds = @meets(comparison, point)
+    if (@at_most.holds(point) or @at_least.holds(point)) and (not holds or body.is_defined(point)) {
+      result.equals(if holds { body.at(point) } else { exactly(0) }, point)
+    }
+  }
+
+  var limited = Piecewise {}
+  match comparison {
+    :at_most => limited.add_where([@at_most], body)
+    :at_least => limited.add_where([@at_least], body)
+    :less => limited.add_where([@at_least.opposite()], body)
+    :greater => limited.add_where([@at_most.opposite()], body)
+    :equal => limited.add_where([@at_most, @at_least], body)
+    :unequal => {
+      limited.add_where([@at_least.opposite()], body)
+      limited.add_where([@at_most.opposite()], body)
+    }
+  }
+
+  limited
+}
