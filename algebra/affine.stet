@@ -1,6 +1,7 @@
 // Converts between terms and the forms that bounds and conditions are made of.
 
 import big { Integer }
+import ../syntax/expr { Expr }
 import ./fraction { Fraction }
 import ./index { Index, floors_at }
 import ./linear { Linear, total }
@@ -130,6 +131,23 @@ pub fn floor_terms(terms: Terms) -> Terms {
     some(quotient) => terms_of_quotient(quotient)
     none => Terms.of_atom(Atom.of_expr(terms.to_expr().rounded_down(), terms.has_oversized()))
   }
+}
+
+// Returns a - b*floor(a/b). It stays a remainder unless that floor is a single quotient.
+pub fn mod_terms(a: Terms, b: Terms) -> Terms {
+  claim every point: Point {
+    if a.is_defined(point) and b.is_defined(point) and b.at(point) != exactly(0) {
+      result.equals(a.at(point).mod(b.at(point)), point)
+    }
+  }
+
+  if b.to_constant()?.reciprocal() is some(scale)
+      and floor_of(a.mul(Terms.constant(scale))) is some(times) {
+    return a.sub(b.mul(terms_of_quotient(times)))
+  }
+
+  expr = Expr.mod(a.to_expr(), b.to_expr())
+  Terms.of_atom(Atom.of_expr(expr, a.has_oversized() or b.has_oversized()))
 }
 
 fn whole_terms(number: Integer) -> Terms {

@@ -172,6 +172,13 @@ pub fn Fraction.floor(self) -> Integer {
   divide_down(@numerator, @denominator)
 }
 
+// The smallest whole number that isn't below this fraction.
+pub fn Fraction.ceil(self) -> Integer {
+  claim result.value() == @value().ceil()
+
+  @neg().floor().neg()
+}
+
 pub type PowerError = division_by_zero | too_large
 
 // Raises the fraction to a power, where 0^0 is 1. It fails with `too_large` if the answer's

@@ -69,6 +69,12 @@ pub spec fn Ratio.floor(self) -> Int {
   @top.floor_div(@bottom)
 }
 
+pub spec fn Ratio.ceil(self) -> Int { -@neg().floor() }
+
+pub spec fn Ratio.mod(self, other: Ratio) -> Ratio {
+  @minus(other.times(exactly(@times(other.reciprocal()).floor())))
+}
+
 pub spec fn Ratio.is_at_most(self, other: Ratio) -> Bool { other.minus(self).top >= 0 }
 
 pub spec fn Ratio.is_whole(self) -> Bool { self == exactly(@floor()) }

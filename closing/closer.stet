@@ -5,7 +5,7 @@
 
 part both_ways, proofs/closer
 
-import ../algebra/affine { floor_of, floor_terms }
+import ../algebra/affine { floor_of, floor_terms, mod_terms }
 import ../algebra/fraction { Fraction }
 import ../algebra/limits { Limits }
 import ../algebra/monomial { Atom, Factor, Monomial }
@@ -50,6 +50,8 @@ pub fn Closer.close(edit self, expr: Expr) -> Piecewise {
     :multiply(factors) => @close_product(factors)
     :power(base, exponent) => @by_cases(@close(base), @close(exponent), :raise)
     :floor(inner) => rounded_down(@close(inner))
+    :ceil(inner) => negated(rounded_down(negated(@close(inner))))
+    :mod(a, b) => @by_cases(@close(a), @close(b), :mod)
     :if_at_most(low, high, body) =>
       @choose(:compare(low, :at_most, high), @close(body), Piecewise {})
     :if_else(test, then, otherwise) => @choose(test, @close(then), @close(otherwise))
@@ -116,9 +118,9 @@ fn Closer.choose(
   }
 }
 
-// What to do with a base and an exponent, the sides of a comparison, or two bounds. None of these
-// distributes over pieces.
-type Operation = raise | choose(Comparison, Piecewise, Piecewise) | sum(Text, Piecewise)
+// What to do with two operands, such as the sides of a comparison or the bounds of a sum. None of
+// these distributes over pieces.
+type Operation = raise | mod | choose(Comparison, Piecewise, Piecewise) | sum(Text, Piecewise)
 
 // Applies an operation to each case of its two operands.
 fn Closer.by_cases(
@@ -164,12 +166,13 @@ fn Closer.by_cases(
 fn Closer.apply(edit self, operation: Operation, a: Terms, b: Terms) -> Piecewise {
   claim every point: Point { operation.gives(result, a, b, point) }
 
-  if operation is not :raise and @apply_both_ways(operation, a, b) is some(applied) {
+  if operation is not :raise | :mod and @apply_both_ways(operation, a, b) is some(applied) {
     return applied
   }
 
   match operation {
     :raise => raised(a, b, @counters, @limits)
+    :mod => Piecewise.everywhere(mod_terms(a, b))
     :choose(comparison, then, otherwise) => chosen(a, comparison, b, then, otherwise, @counters)
     :sum(counter, body) => with_tallies_merged(
       close_sum(counter, a, b, body, @counters, @limits, edit @obstacles),
@@ -199,6 +202,14 @@ fn raised(base: Terms, exponent: Terms, counters: Counters, limits: Limits) -> P
   // A ratio of 0 has no reciprocal, so it's handled by cases: 0^e is 1 where e is 0.
   one = Piecewise.everywhere(Terms.one())
   chosen(exponent, :equal, Terms.zero(), one, Piecewise {}, counters)
+}
+
+fn negated(piecewise: Piecewise) -> Piecewise {
+  claim every point: Point {
+    if piecewise.is_defined(point) { result.equals(piecewise.at(point).neg(), point) }
+  }
+
+  piecewise.mul(Piecewise.everywhere(Terms.constant(Fraction.from_int(-1))))
 }
 
 fn rounded_down(piecewise: Piecewise) -> Piecewise {

@@ -121,9 +121,9 @@ pub fn Threshold.first_in(expr: Expr, counters: Counters) -> Threshold? {
 
       none
     }
-    :power(base, exponent) =>
-      Threshold.first_in(base, counters) else Threshold.first_in(exponent, counters)
-    :floor(inner) => Threshold.first_in(inner, counters)
+    :power(a, b) | :mod(a, b) =>
+      Threshold.first_in(a, counters) else Threshold.first_in(b, counters)
+    :floor(inner) | :ceil(inner) => Threshold.first_in(inner, counters)
     :if_at_most(low, high, _) => Threshold.of(:compare(low, :at_most, high), counters)
     :if_else(test, _, _) => Threshold.of(test, counters)
   }
@@ -144,6 +144,8 @@ pub fn Threshold.settled_in(self, expr: Expr, is_met: Bool) -> Expr {
     :multiply(factors) => :multiply(@settled_in_all(factors, is_met))
     :power(base, exponent) => :power(@settled_in(base, is_met), @settled_in(exponent, is_met))
     :floor(inner) => :floor(@settled_in(inner, is_met))
+    :ceil(inner) => :ceil(@settled_in(inner, is_met))
+    :mod(a, b) => :mod(@settled_in(a, is_met), @settled_in(b, is_met))
     :if_at_most(low, high, body) =>
       @settled_choice(:compare(low, :at_most, high), body, Expr.from_int(0), is_met)
     :if_else(test, then, otherwise) => @settled_choice(test, then, otherwise, is_met)

@@ -131,13 +131,19 @@ fn factored_value(expr: Expr, edit scope: Values) -> Factored fails EvaluationEr
     :power(base, exponent) =>
       power(factored_value(base, edit scope), value_of(exponent, edit scope))
     :floor(inner) => Factored.of(Fraction.from_integer(value_of(inner, edit scope).floor()))
+    :ceil(inner) => Factored.of(Fraction.from_integer(value_of(inner, edit scope).ceil()))
+    :mod(a, b) => {
+      (dividend, divisor) = (value_of(a, edit scope), value_of(b, edit scope))
+      times = dividend.mul(divisor.reciprocal() else fail :division_by_zero).floor()
+      Factored.of(dividend.sub(divisor.mul(Fraction.from_integer(times))))
+    }
     :if_at_most(low, high, body) => {
       slack = value_of(high, edit scope).sub(value_of(low, edit scope))
       if slack.is_negative() { return Factored.of(Fraction.from_int(0)) }
       factored_value(body, edit scope)
     }
     :sum(counter, low, high, body) => {
-      first = value_of(low, edit scope).neg().floor().neg()
+      first = value_of(low, edit scope).ceil()
       last = value_of(high, edit scope).floor()
       Factored.of(add_up(counter, first, last, body, edit scope))
     }

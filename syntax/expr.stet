@@ -21,6 +21,9 @@ pub type Expr =
   // The base and the exponent.
   | power(Expr, Expr)
   | floor(Expr)
+  | ceil(Expr)
+  // mod(a, b) is a - b*floor(a/b).
+  | mod(Expr, Expr)
   // If the first is at most the second, this is the third. Otherwise it's zero.
   | if_at_most(Expr, Expr, Expr)
   // The counter, the low and high bounds, and the body. The counter takes each whole number from
@@ -214,10 +217,10 @@ pub fn Expr.each_child(self, visit: fn(Expr)) {
   match self {
     :number(_) | :variable(_) => {}
     :add(items) | :multiply(items) => for item in items { visit(item) }
-    :floor(inner) => visit(inner)
-    :power(base, exponent) => {
-      visit(base)
-      visit(exponent)
+    :floor(inner) | :ceil(inner) => visit(inner)
+    :power(a, b) | :mod(a, b) => {
+      visit(a)
+      visit(b)
     }
     :if_at_most(low, high, body) | :sum(_, low, high, body) => {
       visit(low)
@@ -260,8 +263,8 @@ pub fn Expr.mentions(self, name: Str) -> Bool {
 
       false
     }
-    :power(base, exponent) => base.mentions(name) or exponent.mentions(name)
-    :floor(inner) => inner.mentions(name)
+    :power(a, b) | :mod(a, b) => a.mentions(name) or b.mentions(name)
+    :floor(inner) | :ceil(inner) => inner.mentions(name)
     :if_at_most(low, high, body) => low.mentions(name) or high.mentions(name) or body.mentions(name)
     :sum(counter, low, high, body) =>
       low.mentions(name) or high.mentions(name) or (counter != name and body.mentions(name))

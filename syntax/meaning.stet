@@ -19,6 +19,8 @@ pub spec fn meaning(expr: Expr, point: Point) -> Ratio {
     :multiply(factors) => product_of(factors, point)
     :power(base, exponent) => meaning(base, point).power(meaning(exponent, point).floor())
     :floor(inner) => exactly(meaning(inner, point).floor())
+    :ceil(inner) => exactly(meaning(inner, point).ceil())
+    :mod(a, b) => meaning(a, point).mod(meaning(b, point))
     :if_at_most(low, high, body) => {
       holds = meaning(low, point).is_at_most(meaning(high, point))
       if holds { meaning(body, point) } else { exactly(0) }
@@ -72,7 +74,8 @@ pub spec fn has_value(expr: Expr, point: Point) -> Bool {
     :power(base, exponent) => has_value(base, point)
       and has_value(exponent, point)
       and has_power(meaning(base, point), meaning(exponent, point))
-    :floor(inner) => has_value(inner, point)
+    :floor(inner) | :ceil(inner) => has_value(inner, point)
+    :mod(a, b) => has_value(a, point) and has_value(b, point) and meaning(b, point) != exactly(0)
     :if_at_most(low, high, body) => has_value(low, point)
       and has_value(high, point)
       and (not meaning(low, point).is_at_most(meaning(high, point)) or has_value(body, point))
@@ -133,8 +136,8 @@ pub spec fn is_free(name: Str, expr: Expr) -> Bool {
     :number(_) => false
     :variable(own) => own == name
     :add(items) | :multiply(items) => items.count(item => is_free(name, item)) > 0
-    :power(base, exponent) => is_free(name, base) or is_free(name, exponent)
-    :floor(inner) => is_free(name, inner)
+    :power(a, b) | :mod(a, b) => is_free(name, a) or is_free(name, b)
+    :floor(inner) | :ceil(inner) => is_free(name, inner)
     :if_at_most(low, high, body) => is_free(name, low) or is_free(name, high) or is_free(name, body)
     :sum(counter, low, high, body) =>
       is_free(name, low) or is_free(name, high) or (counter != name and is_free(name, body))
@@ -156,8 +159,9 @@ pub proof fn same_meaning(expr: Expr, name: Str, a: Point, b: Point) {
   claim meaning(expr, a) == meaning(expr, b) and has_value(expr, a) == has_value(expr, b)
 
   if expr is :add(items) | :multiply(items) { same_items(items, name, a, b) }
-  if expr is :floor(inner) { same_meaning(inner, name, a, b) }
+  if expr is :floor(inner) | :ceil(inner) { same_meaning(inner, name, a, b) }
   if expr is :power(left, right)
+      | :mod(left, right)
       | :if_at_most(left, right, _)
       | :sum(_, left, right, _)
       | :if_else(_, left, right) {
@@ -264,8 +268,8 @@ spec fn size_of(expr: Expr) -> Int {
   match expr {
     :number(_) | :variable(_) => 1
     :add(items) | :multiply(items) => 1 + size_of_all(items)
-    :power(base, exponent) => 1 + size_of(base) + size_of(exponent)
-    :floor(inner) => 1 + size_of(inner)
+    :power(a, b) | :mod(a, b) => 1 + size_of(a) + size_of(b)
+    :floor(inner) | :ceil(inner) => 1 + size_of(inner)
     :if_at_most(low, high, body) | :sum(_, low, high, body) =>
       1 + size_of(low) + size_of(high) + size_of(body)
     :if_else(test, a, b) => 1 + size_of_test(test) + size_of(a) + size_of(b)

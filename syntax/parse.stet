@@ -77,7 +77,9 @@ fn parse_atom(edit input: Scanner) -> Expr {
     "sum" => parse_sum(edit input)
     "if" => parse_if(edit input)
     "floor" => :floor(parse_last_argument(edit input))
-    else => fail input.error_at(start, "expected sum, if or floor before (")
+    "ceil" => :ceil(parse_last_argument(edit input))
+    "mod" => :mod(parse_argument(edit input), parse_last_argument(edit input))
+    else => fail input.error_at(start, "expected sum, if, floor, ceil or mod before (")
   }
 }
 

@@ -7,6 +7,7 @@ test "what's printed reads back to the same text" {
     "if(i <= m, floor((n + 1)/2))",
     "if(a < b and (c == d or (a + b)/2 != c) or a > 1, 5, if(a >= 0, 1, 2))",
     "if(or < and or and > or and if == 0, 1)",
+    "ceil(n/2)^mod(-n, mod)",
     "123456789012345678901234567890*row_2",
   )
 
@@ -32,13 +33,15 @@ fn refusal(text: Str) -> Text {
 test "bad text is refused, with its place" {
   expect refusal("") == "1: expected a number, a name or ("
   expect refusal("sum(1, 1, n, 1)") == "5: expected the counter's name"
-  expect refusal("1 + log(n)") == "5: expected sum, if or floor before ("
+  expect refusal("1 + log(n)") == "5: expected sum, if, floor, ceil or mod before ("
   expect refusal("if(n, 1)") == "5: expected <, <=, >, >=, == or !="
   expect refusal("if(1 < i < n, 1)") == "10: expected `,`"
   expect parse(
     "if({each("a = b", "(a < b) + 1 < c", "a < b and c", "a < b order < c", "(a < b")}, 1)"
   ) fails ParseError { .. }
-  expect parse(each("2n", "1.5", "sum(i, 1, n)", "(n", "n +", "é")) fails ParseError { .. }
+  expect parse(
+    each("2n", "1.5", "sum(i, 1, n)", "mod(n)", "mod(n, 2, 3)", "(n", "n +", "é")
+  ) fails ParseError { .. }
 }
 
 test "text that's nested too deeply is refused" {

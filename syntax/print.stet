@@ -24,6 +24,8 @@ fn printed(expr: Expr) -> Printed {
       Printed { text: "{operand(base, :atom)}^{operand(exponent, :atom)}", binding: :power }
     }
     :floor(inner) => atom("floor({text_of(inner)})")
+    :ceil(inner) => atom("ceil({text_of(inner)})")
+    :mod(a, b) => atom("mod({text_of(a)}, {text_of(b)})")
     :if_at_most(low, high, body) => atom("if({text_of(low)} <= {text_of(high)}, {text_of(body)})")
     :sum(counter, low, high, body) =>
       atom("sum({counter}, {text_of(low)}, {text_of(high)}, {text_of(body)})")

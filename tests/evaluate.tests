@@ -19,6 +19,13 @@ test "a counter takes the whole numbers between fractional bounds" {
   expect value("floor(n/2)", -7) == "-4"
 }
 
+test "ceil rounds up, and a remainder has the sign of its divisor" {
+  expect [value("ceil(n/2)", 7), value("ceil(n/2)", -7), value("ceil(n/2)", 6)] == ["4", "-3", "3"]
+  expect [value("mod(n, 4)", -1), value("mod(n, -4)", 1), value("mod(n, 3/2)", 5)]
+    == ["3", "-3", "1/2"]
+  expect value("mod(0, n)", 0) fails :division_by_zero
+}
+
 test "a counter hides a parameter only inside its body" {
   expect value("sum(n, 1, n, n) + 100*n", 3) == "306"
   expect value("sum(n, 1, 0, n) + n", 3) == "3"

@@ -116,3 +116,34 @@ test "a sum in a test is listed if it's left there" {
   formula = checked("if(m > 0 and sum(i, 1, n, 1/i) > 2, 1, sum(j, 1, n, 1/j^2))")
   expect formula.open_sums.map(open => open.counter).sorted() == ["i", "j"]
 }
+
+test "a checkerboard is closed" {
+  text = "sum(i, 1, n, sum(j, -m, m, if(mod(i + j, 2) == 1, 5, 1)))"
+  expect closed_value(text, [("n", 3), ("m", 4)]) == "83"
+  expect closed_value(text, [("n", 1_000_000_001), ("m", 1_000_000_000)]) == "6000000009000000005"
+}
+
+test "a pair that meets both sides of an or counts once" {
+  mask = "j <= i and (floor(i/8) == floor(j/8) or mod(j, 8) == 7)"
+  text = "sum(i, 0, n - 1, sum(j, 0, n - 1, if({mask}, 1)))"
+  expect closed_value(text, [("n", 20)]) == "98"
+  expect closed_value(text, [("n", 1_000_000_000)]) == "62500004000000000"
+}
+
+test "ceil and mod may be in terms, bounds and fixed factors" {
+  body = each(
+    "i*mod(i, 3)",
+    "2^mod(mod(i, 7), -3)*ceil(i/4)",
+    "0^mod(i, 3) + mod(i/2, 2/3)",
+    "sum(j, mod(i, 10), 3*ceil(n/3), 1/k)",
+    "i*mod(n, k)/ceil(m/k)",
+    "mod(i, if(k*m > 2, 2, 3))",
+  )
+
+  expect checked("sum(i, m, n, {body})").is_closed()
+}
+
+test "a remainder by a name is left in place" {
+  expect checked("sum(i, 1, n, mod(i, k))").open_sums.map(open => ("{open.sum}", open.obstacle))
+    == [("sum(i, 1, n, mod(i, k))", :unsupported_term)]
+}

@@ -3,6 +3,7 @@ part of closer
 spec fn Operation.is_defined(self, x: Ratio, y: Ratio, point: Point) -> Bool {
   match self {
     :raise => has_power(x, y)
+    :mod => y != exactly(0)
     :choose(comparison, a, b) => if comparison.holds(x, y) {
       a.is_defined(point)
     } else {
@@ -15,6 +16,7 @@ spec fn Operation.is_defined(self, x: Ratio, y: Ratio, point: Point) -> Bool {
 spec fn Operation.at(self, x: Ratio, y: Ratio, point: Point) -> Ratio {
   match self {
     :raise => x.power(y.floor())
+    :mod => x.mod(y)
     :choose(comparison, a, b) => if comparison.holds(x, y) { a.at(point) } else { b.at(point) }
     :sum(counter, body) => Run.between(counter, x, y, point).total(body.pieces)
   }
