@@ -77,6 +77,14 @@ pub spec fn Ratio.mod(self, other: Ratio) -> Ratio {
 
 pub spec fn Ratio.is_at_most(self, other: Ratio) -> Bool { other.minus(self).top >= 0 }
 
+pub spec fn Ratio.min(self, other: Ratio) -> Ratio {
+  if @is_at_most(other) { self } else { other }
+}
+
+pub spec fn Ratio.max(self, other: Ratio) -> Ratio {
+  if other.is_at_most(self) { self } else { other }
+}
+
 pub spec fn Ratio.is_whole(self) -> Bool { self == exactly(@floor()) }
 
 pub proof fn cross_multiply(a: Int, b: Int, c: Int, d: Int) {

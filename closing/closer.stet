@@ -3,7 +3,7 @@
 // One rule keeps a formula from failing where its sum doesn't, say by dividing by zero: a piece
 // only holds where the original tree would have worked out every atom in it.
 
-part both_ways, proofs/closer
+part both_ways, extremes, proofs/closer
 
 import ../algebra/affine { floor_of, floor_terms, mod_terms }
 import ../algebra/fraction { Fraction }
@@ -20,11 +20,13 @@ import ../regions/condition { Condition, all_hold }
 import ../regions/pieces { Piece, Piecewise, sum_at }
 import ../syntax/comparison { Comparison }
 import ../syntax/expr { Expr, Test }
+import ../syntax/extreme { Extreme, arguments }
+import ../syntax/shape { is_index, shape_of }
 import ../syntax/meaning {
   all_have_values, each_term, has_answer, has_power, has_terms, has_value, is_true, meaning,
   product_of, sum_of, total_of,
 }
-import ./choice { chosen, is_choice }
+import ./choice { chosen, chosen_in_value, is_choice }
 import ./counters { Counters }
 import ./merging { with_tallies_merged }
 import ./one_sum { close_sum }
@@ -52,6 +54,10 @@ pub fn Closer.close(edit self, expr: Expr) -> Piecewise {
     :floor(inner) => rounded_down(@close(inner))
     :ceil(inner) => negated(rounded_down(negated(@close(inner))))
     :mod(a, b) => @by_cases(@close(a), @close(b), :mod)
+    :min(_, _) | :max(_, _) if @is_fixed_and_nonlinear(expr) =>
+      Piecewise.everywhere(Terms.of_atom(:other(expr)))
+    :min(_, _) => @close_extreme(expr, :min)
+    :max(_, _) => @close_extreme(expr, :max)
     :if_at_most(low, high, body) =>
       @choose(:compare(low, :at_most, high), @close(body), Piecewise {})
     :if_else(test, then, otherwise) => @choose(test, @close(then), @close(otherwise))
@@ -64,8 +70,7 @@ pub fn Closer.close(edit self, expr: Expr) -> Piecewise {
       closed = @unstuck(@close(body))
       _ = @counters.names.pop()
       proof sums_body(counter, low, high, body, closed)
-      operation = Operation.sum(counter, closed)
-      @by_cases(@close(low), @close(high), operation)
+      @sum_over(counter, low, high, closed)
     }
   }
 }
@@ -97,6 +102,11 @@ fn Closer.close_product(edit self, factors: [Expr]) -> Piecewise {
   product
 }
 
+// Such a part is no obstacle to a sum, and taking it apart would only make it longer.
+fn Closer.is_fixed_and_nonlinear(self, expr: Expr) -> Bool {
+  not @counters.are_in(expr) and shape_of(expr) is :no_sum
+}
+
 // One value where the test holds, and another where it doesn't.
 fn Closer.choose(
   edit self,
@@ -110,6 +120,12 @@ fn Closer.choose(
     }
   }
 
+  if test is not :compare(_, _, _)
+      and @is_fixed_and_nonlinear(:if_else(test, Expr.from_int(1), Expr.from_int(0))) {
+    return chosen_in_value(test, then, otherwise, @counters, false)
+  }
+
+  if @as_two_tests(test) is some(both) { return @choose(both, then, otherwise) }
   match test {
     :compare(a, comparison, b) =>
       @by_cases(@close(a), @close(b), :choose(comparison, then, otherwise))

@@ -52,7 +52,7 @@ pub spec fn has_sum(expr: Expr, sum: Expr) -> Bool {
   match expr {
     :number(_) | :variable(_) => false
     :add(items) | :multiply(items) => items.count(item => has_sum(item, sum)) > 0
-    :power(a, b) | :mod(a, b) => has_sum(a, sum) or has_sum(b, sum)
+    :power(a, b) | :mod(a, b) | :min(a, b) | :max(a, b) => has_sum(a, sum) or has_sum(b, sum)
     :floor(inner) | :ceil(inner) => has_sum(inner, sum)
     :if_at_most(low, high, body) => has_sum(low, sum) or has_sum(high, sum) or has_sum(body, sum)
     :sum(_, low, high, body) =>
@@ -143,7 +143,7 @@ fn find_open_sums(expr: Expr, obstacles: Map<Expr, Obstacle>, edit found: List<O
       find_open_sums(item, obstacles, edit found)
     }
     :floor(inner) | :ceil(inner) => find_open_sums(inner, obstacles, edit found)
-    :power(a, b) | :mod(a, b) => {
+    :power(a, b) | :mod(a, b) | :min(a, b) | :max(a, b) => {
       find_open_sums(a, obstacles, edit found)
       find_open_sums(b, obstacles, edit found)
     }

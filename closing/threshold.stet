@@ -121,7 +121,7 @@ pub fn Threshold.first_in(expr: Expr, counters: Counters) -> Threshold? {
 
       none
     }
-    :power(a, b) | :mod(a, b) =>
+    :power(a, b) | :mod(a, b) | :min(a, b) | :max(a, b) =>
       Threshold.first_in(a, counters) else Threshold.first_in(b, counters)
     :floor(inner) | :ceil(inner) => Threshold.first_in(inner, counters)
     :if_at_most(low, high, _) => Threshold.of(:compare(low, :at_most, high), counters)
@@ -146,6 +146,8 @@ pub fn Threshold.settled_in(self, expr: Expr, is_met: Bool) -> Expr {
     :floor(inner) => :floor(@settled_in(inner, is_met))
     :ceil(inner) => :ceil(@settled_in(inner, is_met))
     :mod(a, b) => :mod(@settled_in(a, is_met), @settled_in(b, is_met))
+    :min(a, b) => :min(@settled_in(a, is_met), @settled_in(b, is_met))
+    :max(a, b) => :max(@settled_in(a, is_met), @settled_in(b, is_met))
     :if_at_most(low, high, body) =>
       @settled_choice(:compare(low, :at_most, high), body, Expr.from_int(0), is_met)
     :if_else(test, then, otherwise) => @settled_choice(test, then, otherwise, is_met)

@@ -3,6 +3,7 @@
 
 part proofs/pieces
 
+import ../algebra/fraction { Fraction }
 import ../algebra/monomial { Atom, Factor }
 import ../algebra/point { Point, are_alike }
 import ../algebra/ratio { Ratio, exactly }
@@ -203,6 +204,16 @@ pub fn Piece.mentions(self, name: Str) -> Bool {
   claim if not result { @ignores(name) }
 
   @conditions.any(condition => condition.slack.mentions(name)) or @value.mentions(name)
+}
+
+// Returns none unless it's one number everywhere, other than zero.
+pub fn Piecewise.to_constant(self) -> Fraction? {
+  claim every point: Point {
+    if result is some(number) { @at(point) == number.value() }
+  }
+
+  [only] = @pieces else return none
+  if only.conditions.is_empty() { only.value.to_constant() } else { none }
 }
 
 pub fn Piecewise.has_condition_on(self, name: Str) -> Bool {

@@ -6,6 +6,7 @@ import ../algebra/fraction { Fraction }
 import ../algebra/point { Point }
 import ../algebra/ratio { exactly }
 import ../algebra/whole { Values, is_gcd_right }
+import ./comparison { Comparison }
 import ./expr { Expr, Test }
 import ./meaning {
   all_have_values, each_term, has_answer, has_power, has_terms, has_value, is_true, meaning,
@@ -136,6 +137,11 @@ fn factored_value(expr: Expr, edit scope: Values) -> Factored fails EvaluationEr
       (dividend, divisor) = (value_of(a, edit scope), value_of(b, edit scope))
       times = dividend.mul(divisor.reciprocal() else fail :division_by_zero).floor()
       Factored.of(dividend.sub(divisor.mul(Fraction.from_integer(times))))
+    }
+    :min(a, b) | :max(a, b) => {
+      (first, second) = (value_of(a, edit scope), value_of(b, edit scope))
+      wins: Comparison = if expr is :min(_, _) { :at_most } else { :at_least }
+      Factored.of(if wins.is_met(first, second) { first } else { second })
     }
     :if_at_most(low, high, body) => {
       slack = value_of(high, edit scope).sub(value_of(low, edit scope))

@@ -24,6 +24,9 @@ pub type Expr =
   | ceil(Expr)
   // mod(a, b) is a - b*floor(a/b).
   | mod(Expr, Expr)
+  // With more than two arguments, these nest.
+  | min(Expr, Expr)
+  | max(Expr, Expr)
   // If the first is at most the second, this is the third. Otherwise it's zero.
   | if_at_most(Expr, Expr, Expr)
   // The counter, the low and high bounds, and the body. The counter takes each whole number from
@@ -218,7 +221,7 @@ pub fn Expr.each_child(self, visit: fn(Expr)) {
     :number(_) | :variable(_) => {}
     :add(items) | :multiply(items) => for item in items { visit(item) }
     :floor(inner) | :ceil(inner) => visit(inner)
-    :power(a, b) | :mod(a, b) => {
+    :power(a, b) | :mod(a, b) | :min(a, b) | :max(a, b) => {
       visit(a)
       visit(b)
     }
@@ -263,7 +266,7 @@ pub fn Expr.mentions(self, name: Str) -> Bool {
 
       false
     }
-    :power(a, b) | :mod(a, b) => a.mentions(name) or b.mentions(name)
+    :power(a, b) | :mod(a, b) | :min(a, b) | :max(a, b) => a.mentions(name) or b.mentions(name)
     :floor(inner) | :ceil(inner) => inner.mentions(name)
     :if_at_most(low, high, body) => low.mentions(name) or high.mentions(name) or body.mentions(name)
     :sum(counter, low, high, body) =>

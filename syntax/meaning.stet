@@ -21,6 +21,8 @@ pub spec fn meaning(expr: Expr, point: Point) -> Ratio {
     :floor(inner) => exactly(meaning(inner, point).floor())
     :ceil(inner) => exactly(meaning(inner, point).ceil())
     :mod(a, b) => meaning(a, point).mod(meaning(b, point))
+    :min(a, b) => meaning(a, point).min(meaning(b, point))
+    :max(a, b) => meaning(a, point).max(meaning(b, point))
     :if_at_most(low, high, body) => {
       holds = meaning(low, point).is_at_most(meaning(high, point))
       if holds { meaning(body, point) } else { exactly(0) }
@@ -75,6 +77,7 @@ pub spec fn has_value(expr: Expr, point: Point) -> Bool {
       and has_value(exponent, point)
       and has_power(meaning(base, point), meaning(exponent, point))
     :floor(inner) | :ceil(inner) => has_value(inner, point)
+    :min(a, b) | :max(a, b) => has_value(a, point) and has_value(b, point)
     :mod(a, b) => has_value(a, point) and has_value(b, point) and meaning(b, point) != exactly(0)
     :if_at_most(low, high, body) => has_value(low, point)
       and has_value(high, point)
@@ -136,7 +139,7 @@ pub spec fn is_free(name: Str, expr: Expr) -> Bool {
     :number(_) => false
     :variable(own) => own == name
     :add(items) | :multiply(items) => items.count(item => is_free(name, item)) > 0
-    :power(a, b) | :mod(a, b) => is_free(name, a) or is_free(name, b)
+    :power(a, b) | :mod(a, b) | :min(a, b) | :max(a, b) => is_free(name, a) or is_free(name, b)
     :floor(inner) | :ceil(inner) => is_free(name, inner)
     :if_at_most(low, high, body) => is_free(name, low) or is_free(name, high) or is_free(name, body)
     :sum(counter, low, high, body) =>
@@ -162,6 +165,8 @@ pub proof fn same_meaning(expr: Expr, name: Str, a: Point, b: Point) {
   if expr is :floor(inner) | :ceil(inner) { same_meaning(inner, name, a, b) }
   if expr is :power(left, right)
       | :mod(left, right)
+      | :min(left, right)
+      | :max(left, right)
       | :if_at_most(left, right, _)
       | :sum(_, left, right, _)
       | :if_else(_, left, right) {
@@ -268,7 +273,7 @@ spec fn size_of(expr: Expr) -> Int {
   match expr {
     :number(_) | :variable(_) => 1
     :add(items) | :multiply(items) => 1 + size_of_all(items)
-    :power(a, b) | :mod(a, b) => 1 + size_of(a) + size_of(b)
+    :power(a, b) | :mod(a, b) | :min(a, b) | :max(a, b) => 1 + size_of(a) + size_of(b)
     :floor(inner) | :ceil(inner) => 1 + size_of(inner)
     :if_at_most(low, high, body) | :sum(_, low, high, body) =>
       1 + size_of(low) + size_of(high) + size_of(body)

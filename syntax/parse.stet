@@ -79,7 +79,9 @@ fn parse_atom(edit input: Scanner) -> Expr {
     "floor" => :floor(parse_last_argument(edit input))
     "ceil" => :ceil(parse_last_argument(edit input))
     "mod" => :mod(parse_argument(edit input), parse_last_argument(edit input))
-    else => fail input.error_at(start, "expected sum, if, floor, ceil or mod before (")
+    "min" => paired(parse_two_or_more(edit input), (a, b) => Expr.min(a, b))
+    "max" => paired(parse_two_or_more(edit input), (a, b) => Expr.max(a, b))
+    else => fail input.error_at(start, "expected sum, if, floor, ceil, mod, min or max before (")
   }
 }
 
@@ -163,6 +165,14 @@ fn paired<T: Owned>(take items: List<T>, join: fn(take T, take T) -> T) -> T {
   if items.size < 2 { return items.pop() else panic("there's at least one item") }
   second_half = items.split_off(items.size / 2)
   join(paired(items, join), paired(second_half, join))
+}
+
+fn parse_two_or_more(edit input: Scanner) -> List<Expr> {
+  var arguments: List<Expr> = [parse_argument(edit input), parse_terms(edit input)]
+  while input.eat_token(",") { arguments.push(parse_terms(edit input)) }
+
+  input.expect_token(")")
+  arguments
 }
 
 fn parse_argument(edit input: Scanner) -> Expr {

@@ -1,6 +1,7 @@
 // Writes an expression as text, with only the parentheses that it needs.
 
 import ./expr { Expr, Test }
+import ./extreme { arguments }
 
 // How tightly a piece of text holds together, from loosest to tightest.
 type Binding = terms | factors | power | atom
@@ -26,6 +27,8 @@ fn printed(expr: Expr) -> Printed {
     :floor(inner) => atom("floor({text_of(inner)})")
     :ceil(inner) => atom("ceil({text_of(inner)})")
     :mod(a, b) => atom("mod({text_of(a)}, {text_of(b)})")
+    :min(_, _) => atom("min({arguments(expr, :min).map(text_of).join(", ")})")
+    :max(_, _) => atom("max({arguments(expr, :max).map(text_of).join(", ")})")
     :if_at_most(low, high, body) => atom("if({text_of(low)} <= {text_of(high)}, {text_of(body)})")
     :sum(counter, low, high, body) =>
       atom("sum({counter}, {text_of(low)}, {text_of(high)}, {text_of(body)})")

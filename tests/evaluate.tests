@@ -26,6 +26,11 @@ test "ceil rounds up, and a remainder has the sign of its divisor" {
   expect value("mod(0, n)", 0) fails :division_by_zero
 }
 
+test "min and max compare fractions, and need a value for each" {
+  expect [value("min(4, n/2, n)", 7), value("max(-4, n/2, n)", -7)] == ["7/2", "-7/2"]
+  expect value(each("min(0, 1, 1/n)", "max(1/n, 9)"), 0) fails :division_by_zero
+}
+
 test "a counter hides a parameter only inside its body" {
   expect value("sum(n, 1, n, n) + 100*n", 3) == "306"
   expect value("sum(n, 1, 0, n) + n", 3) == "3"

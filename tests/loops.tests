@@ -147,3 +147,50 @@ test "a remainder by a name is left in place" {
   expect checked("sum(i, 1, n, mod(i, k))").open_sums.map(open => ("{open.sum}", open.obstacle))
     == [("sum(i, 1, n, mod(i, k))", :unsupported_term)]
 }
+
+test "a band is closed" {
+  text = "sum(i, 0, n - 1, sum(j, max(0, i - p), min(m - 1, i + p, 2*i), 2^min(j, 3)))"
+  expect closed_value(text, [("n", 6), ("m", 5), ("p", 2)]) == "89"
+  expect closed_value(text, [("n", 6), ("m", 5), ("p", -1)]) == "0"
+}
+
+test "min and max may be anywhere, and a tie counts once" {
+  body = each(
+    "min(i, i, 3, k) + max(i/2, n - i, i/2)^2",
+    "sum(j, 3 - 2*min(i, k), ceil(min(i, 7)/2) - 1, j/k)",
+    "sum(j, min(i, k), max(i, 2) + min(i, k), j)",
+    "sum(i, max(i, 0), min(i + 3, 2*i, n), i)",
+    "if(max(i, k) < min(n - i, 5) or mod(min(i, 4), 2) == 1, 1, i)",
+    "i*max(n/k, m*m, 1)/min(k*m, 3)",
+    "min(i, if(k*m > 2, 3, n))",
+    "sum(j, i, min(n, if(k*m > 2, 3, 5)), j)",
+  )
+
+  expect checked("sum(i, m, n, {body})").is_closed()
+}
+
+fn expect_same_formula(text: Str, by_hand: Str) {
+  expect "{sums.close(sums.parse(text))}" == "{sums.close(sums.parse(by_hand))}"
+}
+
+test "a clipped loop gets the formula of its rewriting with guards" {
+  expect_same_formula(
+    "sum(i, 0, n - 1, sum(j, max(0, i - p), min(m, i + p + 1, q) - 1, j))",
+    "sum(i, 0, n - 1, sum(j, 0, m - 1, if(j >= i - p, if(j <= i + p, if(j <= q - 1, j)))))",
+  )
+}
+
+test "a clipped loop that's left in place only runs between its tightest bounds" {
+  formula = sums.close(sums.parse("sum(i, max(-n, 1), min(n, m), 1/i)"))
+  expect "{formula.evaluate(sums.values([("n", 1_000_000_000_000), ("m", 3)]))}" == "11/6"
+}
+
+test "a bound that's clipped by a product isn't linear" {
+  expect checked("sum(i, 1, min(n, m*k), i)").open_sums.map(open => open.obstacle)
+    == [:nonlinear_bound]
+}
+
+test "fixed tests that are joined stay one test" {
+  tests = List.filled_by(30, at => "(n*m > {at} or k*m < {at})").join(" and ")
+  expect "{sums.close(sums.parse("sum(i, 1, n, if({tests}, 2^i))"))}".count("if(") == 2
+}

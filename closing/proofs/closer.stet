@@ -78,3 +78,22 @@ proof fn sums_body(counter: Str, low: Expr, high: Expr, body: Expr, closed: Piec
     }
   }
 }
+
+spec fn is_sum_over(
+  total: Piecewise,
+  counter: Str,
+  low: Expr,
+  high: Expr,
+  body: Piecewise,
+  point: Point,
+) -> Bool {
+  run = Run.between(counter, meaning(low, point), meaning(high, point), point)
+  is_defined = has_value(low, point) and has_value(high, point) and run.is_defined(body.pieces)
+  not is_defined or total.equals(run.total(body.pieces), point)
+}
+
+spec fn is_extreme(value: Ratio, extreme: Extreme, a: Expr, b: Expr, point: Point) -> Bool {
+  has_value(a, point)
+    and has_value(b, point)
+    and value == extreme.of(meaning(a, point), meaning(b, point))
+}
