@@ -210,7 +210,7 @@ fn Summer.parts_of(self, monomial: Monomial) -> (Factor, List<Floor>) fails Obst
         proof adds_floor(monomial.factors, done, @counter, plain, floors, floor)
         floors.push(floor)
       }
-      :other(:sum(_, _, _, _)) | :oversized(:sum(_, _, _, _)) => fail :open_inner_sum
+      :other(expr) | :oversized(expr) if expr.counter() is not none => fail :open_inner_sum
       :polynomial(_) | :other(_) | :tally(_) => fail :unsupported_term
       :oversized(_) => fail :over_limit
     }

@@ -3,10 +3,12 @@
 // One rule keeps a formula from failing where its sum doesn't, say by dividing by zero: a piece
 // only holds where the original tree would have worked out every atom in it.
 
-part both_ways, extremes, proofs/closer
+part both_ways, extremes, steps, proofs/closer
 
+import big { Integer }
 import ../algebra/affine { floor_of, floor_terms, mod_terms }
 import ../algebra/fraction { Fraction }
+import ../algebra/index { Index }
 import ../algebra/limits { Limits }
 import ../algebra/monomial { Atom, Factor, Monomial }
 import ../algebra/point { Point }
@@ -21,15 +23,17 @@ import ../regions/pieces { Piece, Piecewise, sum_at }
 import ../syntax/comparison { Comparison }
 import ../syntax/expr { Expr, Test }
 import ../syntax/extreme { Extreme, arguments }
+import ../syntax/replacing { other_name, replaced }
+import ../syntax/walk { Walk, is_step }
 import ../syntax/shape { is_index, shape_of }
 import ../syntax/meaning {
-  all_have_values, each_term, has_answer, has_power, has_terms, has_value, is_true, meaning,
-  product_of, sum_of, total_of,
+  all_have_values, each_term, has_answer, has_power, has_terms, has_terms_along, sum_along,
+  has_value, is_true, meaning, product_of, sum_of, total_of,
 }
 import ./choice { chosen, chosen_in_value, is_choice }
 import ./counters { Counters }
 import ./merging { with_tallies_merged }
-import ./one_sum { close_sum }
+import ./one_sum { bound_obstacle, close_sum, listed }
 import ./run { Run, is_sum_of }
 import ./threshold { Threshold }
 
@@ -61,18 +65,27 @@ pub fn Closer.close(edit self, expr: Expr) -> Piecewise {
     :if_at_most(low, high, body) =>
       @choose(:compare(low, :at_most, high), @close(body), Piecewise {})
     :if_else(test, then, otherwise) => @choose(test, @close(then), @close(otherwise))
-    :sum(_, _, _, _) if @keeps_sums => {
+    :sum(_, _, _, _) | :stepped_sum(_, _, _, _, _) if @keeps_sums => {
       atom = Atom.of_expr(expr, @obstacles.get(expr) is some(:over_limit))
       Piecewise.everywhere(Terms.of_atom(atom))
     }
     :sum(counter, low, high, body) => {
-      @counters.names.push(counter)
-      closed = @unstuck(@close(body))
-      _ = @counters.names.pop()
+      closed = @close_body(counter, body)
       proof sums_body(counter, low, high, body, closed)
       @sum_over(counter, low, high, closed)
     }
+    :stepped_sum(counter, start, end, step, body) =>
+      @close_stepped(start, step, Loop { counter, end, body })
   }
+}
+
+fn Closer.close_body(edit self, counter: Str, body: Expr) -> Piecewise {
+  claim every point: Point { stands_for(result, body, point) }
+
+  @counters.names.push(counter)
+  closed = @unstuck(@close(body))
+  _ = @counters.names.pop()
+  closed
 }
 
 // Whether the pieces have the expression's value, if it has one.
@@ -136,7 +149,12 @@ fn Closer.choose(
 
 // What to do with two operands, such as the sides of a comparison or the bounds of a sum. None of
 // these distributes over pieces.
-type Operation = raise | mod | choose(Comparison, Piecewise, Piecewise) | sum(Text, Piecewise)
+type Operation =
+  | raise
+  | mod
+  | choose(Comparison, Piecewise, Piecewise)
+  | sum(Text, Piecewise)
+  | step(Loop)
 
 // Applies an operation to each case of its two operands.
 fn Closer.by_cases(
@@ -190,6 +208,7 @@ fn Closer.apply(edit self, operation: Operation, a: Terms, b: Terms) -> Piecewis
     :raise => raised(a, b, @counters, @limits)
     :mod => Piecewise.everywhere(mod_terms(a, b))
     :choose(comparison, then, otherwise) => chosen(a, comparison, b, then, otherwise, @counters)
+    :step(rest) => @count_steps(a, b, rest)
     :sum(counter, body) => with_tallies_merged(
       close_sum(counter, a, b, body, @counters, @limits, edit @obstacles),
       @counters,

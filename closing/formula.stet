@@ -43,7 +43,8 @@ pub spec fn is_listed(sum: Expr, open_sums: [OpenSum]) -> Bool {
 
 pub spec fn are_sums(open_sums: [OpenSum]) -> Bool {
   every open in open_sums {
-    open.sum is :sum(counter, _, _, _) and open.counter == counter
+    open.sum is :sum(counter, _, _, _) | :stepped_sum(counter, _, _, _, _)
+      and open.counter == counter
   }
 }
 
@@ -57,6 +58,11 @@ pub spec fn has_sum(expr: Expr, sum: Expr) -> Bool {
     :if_at_most(low, high, body) => has_sum(low, sum) or has_sum(high, sum) or has_sum(body, sum)
     :sum(_, low, high, body) =>
       expr == sum or has_sum(low, sum) or has_sum(high, sum) or has_sum(body, sum)
+    :stepped_sum(_, start, end, step, body) => expr == sum
+      or has_sum(start, sum)
+      or has_sum(end, sum)
+      or has_sum(step, sum)
+      or has_sum(body, sum)
     :if_else(test, a, b) => test_has_sum(test, sum) or has_sum(a, sum) or has_sum(b, sum)
   }
 }
@@ -147,9 +153,12 @@ fn find_open_sums(expr: Expr, obstacles: Map<Expr, Obstacle>, edit found: List<O
       find_open_sums(a, obstacles, edit found)
       find_open_sums(b, obstacles, edit found)
     }
-    :if_at_most(low, high, body) | :sum(_, low, high, body) => {
+    :if_at_most(low, high, body)
+        | :sum(_, low, high, body)
+        | :stepped_sum(_, low, high, _, body) => {
       find_open_sums(low, obstacles, edit found)
       find_open_sums(high, obstacles, edit found)
+      if expr is :stepped_sum(_, _, _, step, _) { find_open_sums(step, obstacles, edit found) }
       find_open_sums(body, obstacles, edit found)
     }
     :if_else(test, then, otherwise) => {
@@ -159,7 +168,7 @@ fn find_open_sums(expr: Expr, obstacles: Map<Expr, Obstacle>, edit found: List<O
     }
   }
 
-  if expr is :sum(counter, _, _, _) {
+  if expr is :sum(counter, _, _, _) | :stepped_sum(counter, _, _, _, _) {
     obstacle = obstacles.get(expr) else panic("a sum is only left in place for a reason")
     found.push_unique(OpenSum { counter, sum: expr, obstacle })
   }
@@ -220,7 +229,7 @@ pub fn Formula.case_for(self, values: Values) -> Case fails EvaluationError {
 pub fn Formula.evaluate(self, values: Values) -> Fraction fails EvaluationError {
   claim every tree: Expr {
     if is_gcd_right() and @equals(tree, :given(values)) and has_value(tree, :given(values)) {
-      not (fails :division_by_zero or fails :fractional_exponent)
+      not (fails :division_by_zero or fails :fractional_exponent or fails :invalid_step)
     }
   }
 

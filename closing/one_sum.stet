@@ -18,7 +18,7 @@ import ../regions/pieces { Piece, Piecewise, all_defined, one_more, sum_at }
 import ../regions/ranges { Range, count_having, in_order, ranges_of }
 import ../regions/solver { implies }
 import ../syntax/expr { Expr }
-import ../syntax/meaning { each_term, has_terms, meaning, sum_of }
+import ../syntax/meaning { each_term, has_terms, has_value, meaning, sum_of }
 import ./counters { Counters }
 import ./merging { with_tallies_merged }
 import ./run { Run, is_sum_of, no_pieces }
@@ -43,12 +43,7 @@ pub fn close_sum(
   }
 
   (some(below), some(above)) = (floor_of(low.neg()), floor_of(high)) else {
-    why: Obstacle = if low.has_oversized() or high.has_oversized() {
-      :over_limit
-    } else {
-      :nonlinear_bound
-    }
-
+    why = bound_obstacle(low, high)
     return Piecewise.everywhere(leave(counter, low, high, body, why, edit obstacles))
   }
 
@@ -62,6 +57,11 @@ pub fn close_sum(
   }
 
   take progress.closed
+}
+
+// Why two bounds, or a start and a step, can't be used.
+pub fn bound_obstacle(a: Terms, b: Terms) -> Obstacle {
+  if a.has_oversized() or b.has_oversized() { :over_limit } else { :nonlinear_bound }
 }
 
 // The part of a sum that has been closed, and the part of its body that couldn't be.
@@ -433,7 +433,20 @@ fn leave(
     if run.is_defined(body.pieces) { is_sum_of(run, body.pieces, term) }
   }
 
-  sum = Expr.summed(counter, first, last, term)
+  listed(Expr.summed(counter, first, last, term), body, why, edit obstacles)
+}
+
+// Makes an atom of a sum that's left in place, and notes its obstacle.
+pub fn listed(
+  sum: Expr,
+  body: Piecewise,
+  why: Obstacle,
+  edit obstacles: Map<Expr, Obstacle>,
+) -> Terms {
+  claim every point: Point {
+    if has_value(sum, point) { result.equals(meaning(sum, point), point) }
+  }
+
   obstacles[sum] = why
   is_oversized = why == :over_limit
     or (why == :open_inner_sum and body.pieces.any(piece => piece.value.has_oversized()))

@@ -113,7 +113,7 @@ pub fn Threshold.first_in(expr: Expr, counters: Counters) -> Threshold? {
   }
 
   match expr {
-    :number(_) | :variable(_) | :sum(_, _, _, _) => none
+    :number(_) | :variable(_) | :sum(_, _, _, _) | :stepped_sum(_, _, _, _, _) => none
     :add(items) | :multiply(items) => {
       for item in items {
         if Threshold.first_in(item, counters) is some(threshold) { return threshold }
@@ -139,7 +139,7 @@ pub fn Threshold.settled_in(self, expr: Expr, is_met: Bool) -> Expr {
 
   match expr {
     // In a sum's body, the same names might mean something else.
-    :number(_) | :variable(_) | :sum(_, _, _, _) => expr
+    :number(_) | :variable(_) | :sum(_, _, _, _) | :stepped_sum(_, _, _, _, _) => expr
     :add(terms) => :add(@settled_in_all(terms, is_met))
     :multiply(factors) => :multiply(@settled_in_all(factors, is_met))
     :power(base, exponent) => :power(@settled_in(base, is_met), @settled_in(exponent, is_met))

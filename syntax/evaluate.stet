@@ -5,13 +5,14 @@ import ../algebra/factored { Factored, FactoredSum }
 import ../algebra/fraction { Fraction }
 import ../algebra/point { Point }
 import ../algebra/ratio { exactly }
-import ../algebra/whole { Values, is_gcd_right }
+import ../algebra/whole { Values, is_gcd_right, whole }
 import ./comparison { Comparison }
 import ./expr { Expr, Test }
 import ./meaning {
-  all_have_values, each_term, has_answer, has_power, has_terms, has_value, is_true, meaning,
-  product_of, sum_of, total_of,
+  all_have_values, each_step, has_terms_along, steps_by_one, sum_along, has_answer, has_power,
+  has_terms, has_value, is_true, meaning, product_of, sum_of, total_of,
 }
+import ./walk { Walk, goes_on, is_step }
 
 // A number of this many bits fills half a gigabyte. Without a limit, a power such as 2^(10^18)
 // would end the program when its memory ran out.
@@ -22,6 +23,7 @@ pub type EvaluationError =
   | division_by_zero
   | fractional_exponent
   | power_too_large
+  | invalid_step
 
 EvaluationError is Shown {
   fn text(self) -> Text {
@@ -30,6 +32,7 @@ EvaluationError is Shown {
       :division_by_zero => "a number is divided by zero"
       :fractional_exponent => "an exponent isn't a whole number"
       :power_too_large => "a power would need more than {max_power_bits} bits"
+      :invalid_step => "a sum's step is zero, or isn't a whole number"
     }
   }
 }
@@ -37,7 +40,7 @@ EvaluationError is Shown {
 // Every parameter needs a value, even one that's only in the body of an empty sum.
 pub fn evaluate(expr: Expr, values: Values) -> Fraction fails EvaluationError {
   claim if is_gcd_right() and has_value(expr, :given(values)) {
-    not (fails :division_by_zero or fails :fractional_exponent)
+    not (fails :division_by_zero or fails :fractional_exponent or fails :invalid_step)
   }
 
   claim if succeeds {
@@ -66,7 +69,7 @@ spec fn are_same(a: Values, b: Values) -> Bool {
 fn value_of(expr: Expr, edit scope: Values) -> Fraction fails EvaluationError {
   claim every at: Point {
     if is_gcd_right() and agrees(old scope, at) and has_value(expr, at) {
-      not (fails :division_by_zero or fails :fractional_exponent)
+      not (fails :division_by_zero or fails :fractional_exponent or fails :invalid_step)
     }
   }
 
@@ -83,7 +86,7 @@ fn value_of(expr: Expr, edit scope: Values) -> Fraction fails EvaluationError {
 fn factored_value(expr: Expr, edit scope: Values) -> Factored fails EvaluationError {
   claim every at: Point {
     if is_gcd_right() and agrees(old scope, at) and has_value(expr, at) {
-      not (fails :division_by_zero or fails :fractional_exponent)
+      not (fails :division_by_zero or fails :fractional_exponent or fails :invalid_step)
     }
   }
 
@@ -151,7 +154,22 @@ fn factored_value(expr: Expr, edit scope: Values) -> Factored fails EvaluationEr
     :sum(counter, low, high, body) => {
       first = value_of(low, edit scope).ceil()
       last = value_of(high, edit scope).floor()
-      Factored.of(add_up(counter, first, last, body, edit scope))
+      spec walk = Walk { first: first.value(), last: last.value(), step: 1 }
+      prove every at: Point {
+        sum_along(body, counter, walk, walk.count(), at)
+            == sum_of(body, counter, walk.first, walk.last, at)
+          and has_terms_along(body, counter, walk, walk.count(), at)
+            == has_terms(body, counter, walk.first, walk.last, at)
+      } by {
+        steps_by_one(body, counter, walk, walk.count(), at)
+      }
+
+      Factored.of(add_up(counter, first, last, whole(1), body, edit scope))
+    }
+    :stepped_sum(counter, start, end, step, body) => {
+      (from, to) = (value_of(start, edit scope), value_of(end, edit scope))
+      size = value_of(step, edit scope)
+      Factored.of(stepped_total(counter, from, to, size, body, edit scope))
     }
     :if_else(test, then, otherwise) => if answer_to(test, edit scope) {
       factored_value(then, edit scope)
@@ -164,7 +182,7 @@ fn factored_value(expr: Expr, edit scope: Values) -> Factored fails EvaluationEr
 fn answer_to(test: Test, edit scope: Values) -> Bool fails EvaluationError {
   claim every at: Point {
     if is_gcd_right() and agrees(old scope, at) and has_answer(test, at) {
-      not (fails :division_by_zero or fails :fractional_exponent)
+      not (fails :division_by_zero or fails :fractional_exponent or fails :invalid_step)
     }
   }
 
@@ -183,7 +201,7 @@ fn answer_to(test: Test, edit scope: Values) -> Bool fails EvaluationError {
 
 fn power(base: Factored, exponent: Fraction) -> Factored fails EvaluationError {
   claim if is_gcd_right() and has_power(base.value(), exponent.value()) {
-    not (fails :division_by_zero or fails :fractional_exponent)
+    not (fails :division_by_zero or fails :fractional_exponent or fails :invalid_step)
   }
 
   claim if succeeds { has_power(base.value(), exponent.value()) }
@@ -195,49 +213,106 @@ fn power(base: Factored, exponent: Fraction) -> Factored fails EvaluationError {
   base.raised(times) else fail :division_by_zero
 }
 
-fn add_up(counter: Str, first: Integer, last: Integer, body: Expr, edit scope: Values) -> Fraction
-    fails EvaluationError {
+fn stepped_total(
+  counter: Str,
+  start: Fraction,
+  end: Fraction,
+  step: Fraction,
+  body: Expr,
+  edit scope: Values,
+) -> Fraction fails EvaluationError {
+  spec walk = Walk.of(start.value(), end.value(), step.value())
   claim every at: Point {
     if is_gcd_right()
         and agrees(old scope, at)
-        and has_terms(body, counter, first.value(), last.value(), at) {
-      not (fails :division_by_zero or fails :fractional_exponent)
+        and is_step(step.value())
+        and has_terms_along(body, counter, walk, walk.count(), at) {
+      not (fails :division_by_zero or fails :fractional_exponent or fails :invalid_step)
+    }
+  }
+
+  claim if succeeds { are_same(scope, old scope) and is_step(step.value()) }
+  claim every at: Point {
+    if succeeds and agrees(old scope, at) {
+      adds_up_to(result, body, counter, walk, walk.count(), at)
+    }
+  }
+
+  size = step.to_integer() else fail :invalid_step
+  if size.is_zero() { fail :invalid_step }
+  (first, last) = if size.sign() > 0 {
+    (start.ceil(), end.floor())
+  } else {
+    (start.floor(), end.ceil())
+  }
+
+  add_up(counter, first, last, size, body, edit scope)
+}
+
+spec fn adds_up_to(
+  total: Fraction,
+  body: Expr,
+  counter: Str,
+  walk: Walk,
+  count: Int,
+  at: Point,
+) -> Bool {
+  has_terms_along(body, counter, walk, count, at)
+    and total.value() == sum_along(body, counter, walk, count, at)
+}
+
+fn add_up(
+  counter: Str,
+  first: Integer,
+  last: Integer,
+  step: Integer,
+  body: Expr,
+  edit scope: Values,
+) -> Fraction fails EvaluationError {
+  proved require step.value() != 0
+  spec walk = Walk { first: first.value(), last: last.value(), step: step.value() }
+  claim every at: Point {
+    if is_gcd_right()
+        and agrees(old scope, at)
+        and has_terms_along(body, counter, walk, walk.count(), at) {
+      not (fails :division_by_zero or fails :fractional_exponent or fails :invalid_step)
     }
   } by {
-    each_term(body, counter, first.value(), last.value(), at)
+    each_step(body, counter, walk, walk.count(), at)
   }
 
   claim if succeeds { are_same(scope, old scope) }
   claim every at: Point {
     if succeeds and agrees(old scope, at) {
-      has_terms(body, counter, first.value(), last.value(), at)
-        and result.value() == sum_of(body, counter, first.value(), last.value(), at)
+      adds_up_to(result, body, counter, walk, walk.count(), at)
     }
   }
 
   var next = first, total = Fraction.from_int(0)
+  spec var done = 0
   hidden = scope.swap_remove(counter)
-  while next.compare(last) <= 0 {
+  is_rising = step.sign() > 0
+  while (if is_rising { next.compare(last) <= 0 } else { next.compare(last) >= 0 }) {
     invariant every name: Text { name == counter or scope.get(name) == (old scope).get(name) }
-    invariant next.value() >= first.value() and next.value() <= max(first.value(), last.value() + 1)
+    invariant 0 <= done <= max(walk.count(), 0) and next.value() == walk.after(done)
     invariant every at: Point {
-      if agrees(old scope, at) {
-        has_terms(body, counter, first.value(), next.value() - 1, at)
-          and total.value() == sum_of(body, counter, first.value(), next.value() - 1, at)
-      }
+      if agrees(old scope, at) { adds_up_to(total, body, counter, walk, done, at) }
     }
 
-    decreases last.value() - next.value()
+    decreases walk.count() - done
 
+    proof goes_on(walk, done)
     scope[counter] = next
     prove every at: Point {
-      if agrees(old scope, at) { agrees(scope, at.set(counter, next.value())) }
+      if agrees(old scope, at) { agrees(scope, at.set(counter, walk.after(done))) }
     }
 
     total = total.add(value_of(body, edit scope))
-    next = next.add_int(1)
+    next = next.add(step)
+    spec done += 1
   }
 
+  proof goes_on(walk, done)
   if hidden is some(value) { scope[counter] = value } else { _ = scope.swap_remove(counter) }
   total
 }

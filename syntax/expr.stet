@@ -32,6 +32,8 @@ pub type Expr =
   // The counter, the low and high bounds, and the body. The counter takes each whole number from
   // low to high, including both. Only the body sees it, and there it hides any other of its name.
   | sum(Text, Expr, Expr, Expr)
+  // The counter, its start, its end, its step and the body. A negative step counts down.
+  | stepped_sum(Text, Expr, Expr, Expr, Expr)
   // The first if the test holds, and otherwise the second. Only the chosen one needs a value.
   | if_else(Test, Expr, Expr)
 
@@ -230,6 +232,12 @@ pub fn Expr.each_child(self, visit: fn(Expr)) {
       visit(high)
       visit(body)
     }
+    :stepped_sum(_, start, end, step, body) => {
+      visit(start)
+      visit(end)
+      visit(step)
+      visit(body)
+    }
     :if_else(test, then, otherwise) => {
       test.each_side(visit)
       visit(then)
@@ -252,6 +260,11 @@ pub fn Test.each_side(self, visit: fn(Expr)) {
   }
 }
 
+// Returns none unless it's a sum, with or without a step.
+pub fn Expr.counter(self) -> Str? {
+  if self is :sum(counter, _, _, _) | :stepped_sum(counter, _, _, _, _) { counter } else { none }
+}
+
 // Whether the name is one of the parameters.
 pub fn Expr.mentions(self, name: Str) -> Bool {
   claim result == is_free(name, self)
@@ -271,6 +284,10 @@ pub fn Expr.mentions(self, name: Str) -> Bool {
     :if_at_most(low, high, body) => low.mentions(name) or high.mentions(name) or body.mentions(name)
     :sum(counter, low, high, body) =>
       low.mentions(name) or high.mentions(name) or (counter != name and body.mentions(name))
+    :stepped_sum(counter, start, end, step, body) => start.mentions(name)
+      or end.mentions(name)
+      or step.mentions(name)
+      or (counter != name and body.mentions(name))
     :if_else(test, a, b) => test.mentions(name) or a.mentions(name) or b.mentions(name)
   }
 }
@@ -294,7 +311,8 @@ pub fn Expr.parameters(self) -> List<Text> {
 fn Expr.add_parameters(self, edit counters: List<Text>, edit names: Set<Text>) {
   match self {
     :variable(name) => if not counters.has(name) { names.add(name) }
-    :sum(counter, low, high, body) => {
+    :sum(counter, low, high, body) | :stepped_sum(counter, low, high, _, body) => {
+      if self is :stepped_sum(_, _, _, step, _) { step.add_parameters(edit counters, edit names) }
       low.add_parameters(edit counters, edit names)
       high.add_parameters(edit counters, edit names)
       counters.push(counter)

@@ -4,6 +4,7 @@ import ../algebra/point { Point, are_alike, value_of }
 import ../algebra/ratio { Ratio, exactly }
 import ../algebra/totals { product, total }
 import ./expr { Expr, Test }
+import ./walk { Walk, is_step }
 
 // The value, worked out term by term. Where there's none, as in 1/0 or 4^(1/2), this gives a number
 // all the same.
@@ -29,6 +30,10 @@ pub spec fn meaning(expr: Expr, point: Point) -> Ratio {
     }
     :sum(counter, low, high, body) =>
       sum_of(body, counter, -meaning(low, point).neg().floor(), meaning(high, point).floor(), point)
+    :stepped_sum(counter, start, end, step, body) => {
+      walk = Walk.of(meaning(start, point), meaning(end, point), meaning(step, point))
+      sum_along(body, counter, walk, walk.count(), point)
+    }
     :if_else(test, a, b) => if is_true(test, point) { meaning(a, point) } else { meaning(b, point) }
   }
 }
@@ -64,7 +69,17 @@ pub spec fn sum_of(body: Expr, counter: Str, first: Int, last: Int, point: Point
   sum_of(body, counter, first, last - 1, point).plus(meaning(body, point.set(counter, last)))
 }
 
-// Whether working it out term by term never divides by zero or meets a fractional exponent.
+// The sum of a walk's first `count` terms.
+pub spec fn sum_along(body: Expr, counter: Str, walk: Walk, count: Int, point: Point) -> Ratio {
+  decreases (size_of(body), max(count + 1, 1))
+
+  if count <= 0 { return exactly(0) }
+  sum_along(body, counter, walk, count - 1, point)
+    .plus(meaning(body, point.set(counter, walk.after(count - 1))))
+}
+
+// Whether working it out term by term never divides by zero, or meets a fractional exponent or a
+// step that's zero or fractional.
 pub spec fn has_value(expr: Expr, point: Point) -> Bool {
   opaque
 
@@ -87,6 +102,14 @@ pub spec fn has_value(expr: Expr, point: Point) -> Bool {
       has_value(low, point)
         and has_value(high, point)
         and has_terms(body, counter, first, last, point)
+    }
+    :stepped_sum(counter, start, end, step, body) => {
+      walk = Walk.of(meaning(start, point), meaning(end, point), meaning(step, point))
+      has_value(start, point)
+        and has_value(end, point)
+        and has_value(step, point)
+        and is_step(meaning(step, point))
+        and has_terms_along(body, counter, walk, walk.count(), point)
     }
     :if_else(test, a, b) => has_answer(test, point)
       and if is_true(test, point) { has_value(a, point) } else { has_value(b, point) }
@@ -125,6 +148,42 @@ pub spec fn has_terms(body: Expr, counter: Str, first: Int, last: Int, point: Po
       and has_value(body, point.set(counter, last)))
 }
 
+pub spec fn has_terms_along(
+  body: Expr,
+  counter: Str,
+  walk: Walk,
+  count: Int,
+  point: Point,
+) -> Bool {
+  decreases (size_of(body), max(count + 1, 1))
+
+  count <= 0
+    or (has_terms_along(body, counter, walk, count - 1, point)
+      and has_value(body, point.set(counter, walk.after(count - 1))))
+}
+
+pub proof fn each_step(body: Expr, counter: Str, walk: Walk, count: Int, point: Point) {
+  decreases count
+  claim has_terms_along(body, counter, walk, count, point)
+    == every steps in 0..count { has_value(body, point.set(counter, walk.after(steps))) }
+
+  if count > 0 { each_step(body, counter, walk, count - 1, point) }
+}
+
+// A step of 1 is the same as none.
+pub proof fn steps_by_one(body: Expr, counter: Str, walk: Walk, count: Int, point: Point) {
+  require walk.step == 1
+  decreases count
+
+  last = walk.first + count - 1
+  claim sum_along(body, counter, walk, count, point)
+    == sum_of(body, counter, walk.first, last, point)
+  claim has_terms_along(body, counter, walk, count, point)
+    == has_terms(body, counter, walk.first, last, point)
+
+  if count > 0 { steps_by_one(body, counter, walk, count - 1, point) }
+}
+
 pub proof fn each_term(body: Expr, counter: Str, first: Int, last: Int, point: Point) {
   decreases last - first + 1
   claim has_terms(body, counter, first, last, point)
@@ -144,6 +203,10 @@ pub spec fn is_free(name: Str, expr: Expr) -> Bool {
     :if_at_most(low, high, body) => is_free(name, low) or is_free(name, high) or is_free(name, body)
     :sum(counter, low, high, body) =>
       is_free(name, low) or is_free(name, high) or (counter != name and is_free(name, body))
+    :stepped_sum(counter, start, end, step, body) => is_free(name, start)
+      or is_free(name, end)
+      or is_free(name, step)
+      or (counter != name and is_free(name, body))
     :if_else(test, a, b) => is_free_in_test(name, test) or is_free(name, a) or is_free(name, b)
   }
 }
@@ -177,6 +240,14 @@ pub proof fn same_meaning(expr: Expr, name: Str, a: Point, b: Point) {
   if expr is :if_at_most(_, _, body) { same_meaning(body, name, a, b) }
   if expr is :sum(counter, low, high, body) {
     same_sum(body, counter, -meaning(low, a).neg().floor(), meaning(high, a).floor(), name, a, b)
+  }
+
+  if expr is :stepped_sum(counter, start, end, step, body) {
+    same_meaning(start, name, a, b)
+    same_meaning(end, name, a, b)
+    same_meaning(step, name, a, b)
+    walk = Walk.of(meaning(start, a), meaning(end, a), meaning(step, a))
+    same_walk(body, counter, walk, walk.count(), name, a, b)
   }
 
   if expr is :if_else(test, _, _) { same_answer(test, name, a, b) }
@@ -221,6 +292,29 @@ proof fn same_sum(body: Expr, counter: Str, first: Int, last: Int, name: Str, a:
 
   if last >= first {
     same_sum(body, counter, first, last - 1, name, a, b)
+    same_meaning(body, name, a.set(counter, last), b.set(counter, last))
+  }
+}
+
+proof fn same_walk(
+  body: Expr,
+  counter: Str,
+  walk: Walk,
+  count: Int,
+  name: Str,
+  a: Point,
+  b: Point,
+) {
+  require are_alike(a, b, name)
+  require counter == name or not is_free(name, body) or value_of(name, a) == value_of(name, b)
+  decreases (size_of(body), max(count + 1, 1))
+  claim sum_along(body, counter, walk, count, a) == sum_along(body, counter, walk, count, b)
+  claim has_terms_along(body, counter, walk, count, a)
+    == has_terms_along(body, counter, walk, count, b)
+
+  if count > 0 {
+    last = walk.after(count - 1)
+    same_walk(body, counter, walk, count - 1, name, a, b)
     same_meaning(body, name, a.set(counter, last), b.set(counter, last))
   }
 }
@@ -277,6 +371,8 @@ spec fn size_of(expr: Expr) -> Int {
     :floor(inner) | :ceil(inner) => 1 + size_of(inner)
     :if_at_most(low, high, body) | :sum(_, low, high, body) =>
       1 + size_of(low) + size_of(high) + size_of(body)
+    :stepped_sum(_, start, end, step, body) =>
+      1 + size_of(start) + size_of(end) + size_of(step) + size_of(body)
     :if_else(test, a, b) => 1 + size_of_test(test) + size_of(a) + size_of(b)
   }
 }

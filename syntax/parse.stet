@@ -90,7 +90,13 @@ fn parse_sum(edit input: Scanner) -> Expr {
   input.expect_token(",")
   low = parse_argument(edit input)
   high = parse_argument(edit input)
-  :sum(counter, low, high, parse_last_argument(edit input))
+  next = parse_terms(edit input)
+  if input.eat_token(",") {
+    return :stepped_sum(counter, low, high, next, parse_last_argument(edit input))
+  }
+
+  input.expect_token(")")
+  :sum(counter, low, high, next)
 }
 
 fn parse_if(edit input: Scanner) -> Expr {

@@ -9,6 +9,7 @@ test "what's printed reads back to the same text" {
     "if(or < and or and > or and if == 0, 1)",
     "ceil(n/2)^mod(-n, mod)",
     "min(a, b, max(c, d, min), e - 1)",
+    "sum(i, n - 1, 0, -2, i)",
     "123456789012345678901234567890*row_2",
   )
 
@@ -41,7 +42,19 @@ test "bad text is refused, with its place" {
     "if({each("a = b", "(a < b) + 1 < c", "a < b and c", "a < b order < c", "(a < b")}, 1)"
   ) fails ParseError { .. }
   expect parse(
-    each("2n", "1.5", "sum(i, 1, n)", "min(n)", "max()", "mod(n)", "mod(n, 2, 3)", "(n", "n +", "é")
+    each(
+      "2n",
+      "1.5",
+      "sum(i, 1, n)",
+      "sum(i, 1, n, 2, 3, 4)",
+      "min(n)",
+      "max()",
+      "mod(n)",
+      "mod(n, 2, 3)",
+      "(n",
+      "n +",
+      "é",
+    )
   ) fails ParseError { .. }
 }
 

@@ -32,6 +32,8 @@ fn printed(expr: Expr) -> Printed {
     :if_at_most(low, high, body) => atom("if({text_of(low)} <= {text_of(high)}, {text_of(body)})")
     :sum(counter, low, high, body) =>
       atom("sum({counter}, {text_of(low)}, {text_of(high)}, {text_of(body)})")
+    :stepped_sum(counter, start, end, step, body) =>
+      atom("sum({counter}, {text_of(start)}, {text_of(end)}, {text_of(step)}, {text_of(body)})")
     :if_else(test, a, b) if b.is_zero() => atom("if({test_text(test)}, {text_of(a)})")
     :if_else(test, a, b) => atom("if({test_text(test)}, {text_of(a)}, {text_of(b)})")
   }

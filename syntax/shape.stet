@@ -18,7 +18,7 @@ pub fn shape_of(expr: Expr) -> Shape {
     :multiply(_) => if varying <= 1 { :number } else { :no_sum }
     :power(_, _) => if varying == 0 { :number } else { :no_sum }
     :mod(_, _) => if parts.last() == Shape.number { :number } else { :no_sum }
-    :sum(_, _, _, _) => :anything
+    :sum(_, _, _, _) | :stepped_sum(_, _, _, _, _) => :anything
   }
 
   parts.push(own)

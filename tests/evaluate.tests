@@ -31,6 +31,17 @@ test "min and max compare fractions, and need a value for each" {
   expect value(each("min(0, 1, 1/n)", "max(1/n, 9)"), 0) fails :division_by_zero
 }
 
+test "a step counts up or down from a start that's rounded toward the end" {
+  expect value("sum(i, n/2, 23/2, 3, i)", 3) == "26"
+  expect value("sum(i, n/2, 1/2, -3, i)", 21) == "22"
+  expect value(each("sum(i, n, 4, 3, 1/0)", "sum(i, 4, n, -3, 1/0)"), 5) == "0"
+  expect value("sum(n, 0, 7, n, n)", 3) == "9"
+}
+
+test "a step that's zero or fractional has no value, even if the range is empty" {
+  expect value("sum(i, 1, {each(9, 1, -9)}, n/2, i)", each(0, 1, -3)) fails :invalid_step
+}
+
 test "a counter hides a parameter only inside its body" {
   expect value("sum(n, 1, n, n) + 100*n", 3) == "306"
   expect value("sum(n, 1, 0, n) + n", 3) == "3"

@@ -10,6 +10,7 @@ spec fn Operation.is_defined(self, x: Ratio, y: Ratio, point: Point) -> Bool {
       b.is_defined(point)
     }
     :sum(counter, body) => Run.between(counter, x, y, point).is_defined(body.pieces)
+    :step(rest) => rest.is_defined(x, y, point)
   }
 }
 
@@ -19,7 +20,24 @@ spec fn Operation.at(self, x: Ratio, y: Ratio, point: Point) -> Ratio {
     :mod => x.mod(y)
     :choose(comparison, a, b) => if comparison.holds(x, y) { a.at(point) } else { b.at(point) }
     :sum(counter, body) => Run.between(counter, x, y, point).total(body.pieces)
+    :step(rest) => rest.at(x, y, point)
   }
+}
+
+spec fn Loop.is_defined(self, start: Ratio, step: Ratio, point: Point) -> Bool {
+  walk = Walk.of(start, meaning(@end, point), step)
+  has_value(@end, point)
+    and is_step(step)
+    and has_terms_along(@body, @counter, walk, walk.count(), point)
+}
+
+spec fn Loop.at(self, start: Ratio, step: Ratio, point: Point) -> Ratio {
+  walk = Walk.of(start, meaning(@end, point), step)
+  sum_along(@body, @counter, walk, walk.count(), point)
+}
+
+spec fn Loop.gives(self, total: Piecewise, start: Ratio, step: Ratio, point: Point) -> Bool {
+  not @is_defined(start, step, point) or total.equals(@at(start, step, point), point)
 }
 
 // Whether the pieces have the operation's value, if it has one.
