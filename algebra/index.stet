@@ -248,14 +248,18 @@ pub fn Index.divided_down(self, factor: Integer) -> Index {
 }
 
 // Divides each coefficient and rounds it toward zero, so that what's left of it keeps its sign and
-// stays small.
+// stays small. A floor that has others inside it is taken whole or not at all, since having it both
+// inside and outside would double an expression's size at each level.
 pub fn Index.whole_part(self, divisor: Integer) -> Index {
   multiples = @linear.multiples.filter_map(each => Multiple {
     ..each,
     coefficient: try whole_times(each.coefficient, divisor),
   })
 
-  floors = @floors.filter_map(each => FloorMultiple {
+  movable = @floors.filter(
+    each => each.quotient.numerator.floors.is_empty() or gcd(each.coefficient, divisor) == divisor
+  )
+  floors = movable.filter_map(each => FloorMultiple {
     ..each,
     coefficient: try whole_times(each.coefficient, divisor),
   })

@@ -79,7 +79,7 @@ fn Closer.apply_both_ways(edit self, operation: Operation, a: Terms, b: Terms) -
   (low, high) = (a.to_expr(), b.to_expr())
 
   // A guard with no counter in it is a threshold as it stands.
-  if operation is :choose(_, _, _) and not @counters.are_in(low) and not @counters.are_in(high) {
+  if operation is :choose(_) and not @counters.are_in(low) and not @counters.are_in(high) {
     return none
   }
 

@@ -25,31 +25,36 @@ pub spec fn is_choice(
   not picked.is_defined(point) or choice.equals(picked.at(point), point)
 }
 
-pub fn chosen(
-  a: Terms,
+pub data Choice {
   comparison: Comparison,
-  b: Terms,
   then: Piecewise,
-  otherwise: Piecewise,
-  counters: Counters,
-) -> Piecewise {
+  otherwise: Piecewise = Piecewise {},
+  // Comparing fixed floors makes a threshold, which adds no pieces. But in a min or a max, that
+  // would repeat the arguments at each level.
+  is_between_arguments: Bool = false,
+}
+
+pub fn Choice.made(self, a: Terms, b: Terms, counters: Counters) -> Piecewise {
   claim every point: Point {
     if a.is_defined(point) and b.is_defined(point) {
-      is_choice(result, comparison.holds(a.at(point), b.at(point)), then, otherwise, point)
+      is_choice(result, @comparison.holds(a.at(point), b.at(point)), @then, @otherwise, point)
     }
   } by {
     ratio.compare(a.at(point), b.at(point))
   }
 
-  (some(at_most), some(at_least)) = (when_at_most(a, b), when_at_most(b, a)) else {
-    test = Test.compare(a.to_expr(), comparison, b.to_expr())
-    return chosen_in_value(test, then, otherwise, counters, a.has_oversized() or b.has_oversized())
+  if when_at_most(a, b) is some(at_most) and when_at_most(b, a) is some(at_least) {
+    has_counter = counters.names.any(name => a.mentions(name) or b.mentions(name))
+    if at_most.is_linear() or has_counter or @is_between_arguments {
+      order = Order { at_most, at_least }
+      var both = order.limited(@then, @comparison)
+      both.add_where([], order.limited(@otherwise, @comparison.opposite()))
+      return both
+    }
   }
 
-  order = Order { at_most, at_least }
-  var both = order.limited(then, comparison)
-  both.add_where([], order.limited(otherwise, comparison.opposite()))
-  both
+  test = Test.compare(a.to_expr(), @comparison, b.to_expr())
+  chosen_in_value(test, @then, @otherwise, counters, a.has_oversized() or b.has_oversized())
 }
 
 // The same, for a test that no conditions can express.

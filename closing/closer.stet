@@ -30,7 +30,7 @@ import ../syntax/meaning {
   all_have_values, each_term, has_answer, has_power, has_terms, has_terms_along, sum_along,
   has_value, is_true, meaning, product_of, sum_of, total_of,
 }
-import ./choice { chosen, chosen_in_value, is_choice }
+import ./choice { Choice, chosen_in_value, is_choice }
 import ./counters { Counters }
 import ./merging { with_tallies_merged }
 import ./one_sum { bound_obstacle, close_sum, listed }
@@ -141,7 +141,7 @@ fn Closer.choose(
   if @as_two_tests(test) is some(both) { return @choose(both, then, otherwise) }
   match test {
     :compare(a, comparison, b) =>
-      @by_cases(@close(a), @close(b), :choose(comparison, then, otherwise))
+      @by_cases(@close(a), @close(b), :choose(Choice { comparison, then, otherwise }))
     :both(a, b) => @choose(a, @choose(b, then, otherwise), otherwise)
     :either(a, b) => @choose(a, then, @choose(b, then, otherwise))
   }
@@ -149,12 +149,7 @@ fn Closer.choose(
 
 // What to do with two operands, such as the sides of a comparison or the bounds of a sum. None of
 // these distributes over pieces.
-type Operation =
-  | raise
-  | mod
-  | choose(Comparison, Piecewise, Piecewise)
-  | sum(Text, Piecewise)
-  | step(Loop)
+type Operation = raise | mod | choose(Choice) | sum(Text, Piecewise) | step(Loop)
 
 // Applies an operation to each case of its two operands.
 fn Closer.by_cases(
@@ -207,7 +202,7 @@ fn Closer.apply(edit self, operation: Operation, a: Terms, b: Terms) -> Piecewis
   match operation {
     :raise => raised(a, b, @counters, @limits)
     :mod => Piecewise.everywhere(mod_terms(a, b))
-    :choose(comparison, then, otherwise) => chosen(a, comparison, b, then, otherwise, @counters)
+    :choose(choice) => choice.made(a, b, @counters)
     :step(rest) => @count_steps(a, b, rest)
     :sum(counter, body) => with_tallies_merged(
       close_sum(counter, a, b, body, @counters, @limits, edit @obstacles),
@@ -236,7 +231,7 @@ fn raised(base: Terms, exponent: Terms, counters: Counters, limits: Limits) -> P
 
   // A ratio of 0 has no reciprocal, so it's handled by cases: 0^e is 1 where e is 0.
   one = Piecewise.everywhere(Terms.one())
-  chosen(exponent, :equal, Terms.zero(), one, Piecewise {}, counters)
+  Choice { comparison: :equal, then: one }.made(exponent, Terms.zero(), counters)
 }
 
 fn negated(piecewise: Piecewise) -> Piecewise {

@@ -24,7 +24,8 @@ fn Closer.where_it_wins(edit self, options: [Piecewise], own: Size, extreme: Ext
   for at, rival in reverse options {
     if at == own or value.pieces.is_empty() { continue }
     wins = if at < own { extreme.opposite().wins().opposite() } else { extreme.wins() }
-    value = @by_cases(options[own], rival, :choose(wins, value, Piecewise {}))
+    choice = Choice { comparison: wins, then: value, is_between_arguments: true }
+    value = @by_cases(options[own], rival, :choose(choice))
   }
 
   value

@@ -61,3 +61,11 @@ test "thresholds don't multiply the work on a sum that stays open anyway" {
   expect closed(nest).open_sums.size == 30
   expect "{closed("sum(i, 1, n, 1/({divisor}))")}".count("if(") == 30
 }
+
+test "fixed floors don't double a formula with each level or each guard" {
+  grown = "{"floor(3*".repeat(40)}n{"/2)".repeat(40)}"
+  guards = List.filled_by(40, at => "if(2*floor(n/{at + 3}) <= 3*floor(m/7), 1)")
+  text = "sum(i, 1, n, i/(1 + {each(grown, guards.join(" + "))}))"
+  expect agrees(text, [("n", 30), ("m", 20)])
+  expect "{closed(text)}".size < 10 * text.size
+}

@@ -4,7 +4,7 @@ spec fn Operation.is_defined(self, x: Ratio, y: Ratio, point: Point) -> Bool {
   match self {
     :raise => has_power(x, y)
     :mod => y != exactly(0)
-    :choose(comparison, a, b) => if comparison.holds(x, y) {
+    :choose(Choice { comparison, then: a, otherwise: b, .. }) => if comparison.holds(x, y) {
       a.is_defined(point)
     } else {
       b.is_defined(point)
@@ -18,7 +18,11 @@ spec fn Operation.at(self, x: Ratio, y: Ratio, point: Point) -> Ratio {
   match self {
     :raise => x.power(y.floor())
     :mod => x.mod(y)
-    :choose(comparison, a, b) => if comparison.holds(x, y) { a.at(point) } else { b.at(point) }
+    :choose(Choice { comparison, then: a, otherwise: b, .. }) => if comparison.holds(x, y) {
+      a.at(point)
+    } else {
+      b.at(point)
+    }
     :sum(counter, body) => Run.between(counter, x, y, point).total(body.pieces)
     :step(rest) => rest.at(x, y, point)
   }
