@@ -2,6 +2,7 @@
 
 import random
 import sums { Formula, Limits }
+import ./coder { coded_nest }
 import ./model { Sampler, Tree, text_of, value_of }
 
 fn sample(seed: u64, depth: Int, is_wild: Bool) -> Tree {
@@ -50,7 +51,32 @@ test "so are deeper nests" {
 
 test "any other tree keeps its value, and each sum that's left is listed" (seed: u64) {
   set_time_limit(120s)
-  formula = checked(sample(seed, 1 + Int(seed % 2), is_wild: true), 2)
+  expect_all_listed(checked(sample(seed, 1 + Int(seed % 2), is_wild: true), 2))
+}
+
+test "nests with steps, index expressions and tests are closed, and right" (seed: u64) {
+  set_time_limit(120s)
+  expect checked(coded_nest(seed, 1 + Int(seed % 2)), 3).is_closed()
+}
+
+test "so are single loops over several periods, and deeper nests" {
+  set_time_limit(120s)
+  for seed in 0..40 {
+    expect checked(coded_nest(u64(seed), 1), 10).is_closed()
+    expect checked(coded_nest(u64(seed), 3), 2).is_closed()
+  }
+}
+
+test "with any other steps and terms they keep their values, and what's left is listed" (
+  seed: u64,
+) {
+  set_time_limit(120s)
+  formula = checked(coded_nest(seed, 1 + Int(seed % 2), is_wild: true), 2)
+  expect_all_listed(formula)
+  expect formula.open_sums.all(open => not open.counter.ends_with("_"))
+}
+
+fn expect_all_listed(formula: Formula) {
   var rest = "{formula}"
   for _, open in reverse formula.open_sums {
     expect "{formula}".contains("{open.sum}")

@@ -2,9 +2,10 @@
 
 import big { Integer }
 import random { Rng }
-import sums { Expr, Fraction }
+import sums { Comparison, Expr, Fraction, Test }
+import ./coder { coded_nest }
 import ./fixer { Fixer, changed_nest }
-import ./model { Sampler, Tree, text_of, value_of }
+import ./model { Check, Sampler, Tree, text_of, value_of }
 
 // Some look like the aliases that counters are given, and some like expressions.
 const odd_names: List<Text> = ["i", "i'", "i''", "i'''", "'", "", "2", "i + 1", "floor(i/2)", "é"]
@@ -43,6 +44,10 @@ fn Builder.build(edit self, tree: Tree) -> Expr {
     :floor(a) => :floor(@build(a))
     :if_at_most(a, b, body) => :if_at_most(@build(a), @build(b), @build(body))
     :sum(name, a, b, body) => :sum(@name(name), @build(a), @build(b), @build(body))
+    :call(name, arguments) => @build_call(name, arguments)
+    :if_else(check, a, b) => :if_else(@build_test(check), @build(a), @build(b))
+    :stepped_sum(name, a, b, step, body) =>
+      :stepped_sum(@name(name), @build(a), @build(b), @build(step), @build(body))
   }
 
   match @rng.below(12) {
@@ -54,10 +59,59 @@ fn Builder.build(edit self, tree: Tree) -> Expr {
   }
 }
 
+fn Builder.build_call(edit self, name: Str, arguments: [Tree]) -> Expr {
+  var call = @build(arguments[0])
+  if name == "ceil" { return :ceil(call) }
+  for argument in arguments[1..] {
+    call = match name {
+      "mod" => :mod(call, @build(argument))
+      "min" => :min(call, @build(argument))
+      else => :max(call, @build(argument))
+    }
+  }
+
+  call
+}
+
+fn Builder.build_test(edit self, check: Check) -> Test {
+  match check {
+    :compare(a, symbol, b) => {
+      comparison =
+        Comparison.all.first_where(each => each.symbol == symbol) else panic("it's one of the six")
+      :compare(@build(a), comparison, @build(b))
+    }
+    :joined(a, "and", b) => :both(@build_test(a), @build_test(b))
+    :joined(a, _, b) => :either(@build_test(a), @build_test(b))
+  }
+}
+
 test "a tree that's built in code keeps its value" (seed: u64, is_wild: Bool) {
   set_time_limit(120s)
-  var sampler = Sampler { rng: random.new(seed), is_wild }, builder = Builder(seed)
-  tree = sampler.nest(1 + Int(seed % 2))
+  var sampler = Sampler { rng: random.new(seed), is_wild }
+  expect_built_agrees(sampler.nest(1 + Int(seed % 2)), seed, is_wild)
+}
+
+test "so does one with steps, index expressions and tests" (seed: u64, is_wild: Bool) {
+  set_time_limit(120s)
+  expect_built_agrees(coded_nest(seed, 1 + Int(seed % 2), is_wild: is_wild), seed, is_wild)
+}
+
+test "it prints as text that reads back with the same value, or with none" (seed: u64) {
+  var builder = Builder { rng: random.new(seed), unused: [] }
+  tree = coded_nest(seed, 2, is_wild: true)
+  reread = sums.parse("{builder.build(tree)}")
+  for m in -2..=2 {
+    for n in -2..=2 {
+      pairs: List<(Str, Int)> = [("m", m), ("n", n)]
+      actual: Fraction? = sums.evaluate(reread, sums.values(pairs)) catch _ { none }
+      expected = value_of(tree, Map.of_pairs([("m", m), ("n", n)]))
+      expect (actual?.numerator, actual?.denominator) == (expected?.top, expected?.bottom)
+    }
+  }
+}
+
+fn expect_built_agrees(tree: Tree, seed: u64, is_wild: Bool) {
+  var builder = Builder(seed)
   (first, second) = (builder.name("m"), builder.name("n"))
   built = builder.build(tree)
   formula = sums.close(built)

@@ -2,8 +2,9 @@
 
 import random { Rng }
 import sums
+import ./coder { coded_nest }
 import ./fixer { changed_nest }
-import ./model { Sampler, Tree, text_of, value_of }
+import ./model { Check, Sampler, Tree, text_of, value_of }
 
 const far = 1_000_000_000_000
 
@@ -48,14 +49,31 @@ fn moved(tree: Tree, distances: Map<Text, Tree>, edit rng: Rng) -> Tree {
       moved(b, distances, edit rng),
       moved(body, distances, edit rng),
     )
-    :sum(counter, a, b, body) => {
+    :call(name, arguments) => :call(name, arguments.map(each => moved(each, distances, edit rng)))
+    :if_else(check, a, b) => :if_else(
+      moved_check(check, distances, edit rng),
+      moved(a, distances, edit rng),
+      moved(b, distances, edit rng),
+    )
+    :sum(counter, a, b, body) | :stepped_sum(counter, a, b, _, body) => {
       var inner = copy distances
       steps = rng.below(7) - 3
       inner[counter] = distance(steps, edit rng)
       low = Tree.operation('+', moved(a, distances, edit rng), inner[counter])
       high = Tree.operation('+', moved(b, distances, edit rng), inner[counter])
-      :sum(counter, low, high, moved(body, inner, edit rng))
+      terms = moved(body, inner, edit rng)
+      :stepped_sum(_, _, _, step, _) = tree else return :sum(counter, low, high, terms)
+      :stepped_sum(counter, low, high, moved(step, distances, edit rng), terms)
     }
+  }
+}
+
+fn moved_check(check: Check, distances: Map<Text, Tree>, edit rng: Rng) -> Check {
+  match check {
+    :compare(a, symbol, b) =>
+      :compare(moved(a, distances, edit rng), symbol, moved(b, distances, edit rng))
+    :joined(a, word, b) =>
+      :joined(moved_check(a, distances, edit rng), word, moved_check(b, distances, edit rng))
   }
 }
 
@@ -95,6 +113,12 @@ test "so does one with fixed factors, divisors and guards" (seed: u64, is_wild: 
   set_time_limit(120s)
   var rng = random.new(seed)
   expect_same_far_away(changed_nest(seed, 2, is_wild), edit rng)
+}
+
+test "so does one with steps, index expressions and tests" (seed: u64, has_fixed: Bool) {
+  set_time_limit(120s)
+  var rng = random.new(seed)
+  expect_same_far_away(coded_nest(seed, 1 + Int(seed % 2), has_fixed), edit rng)
 }
 
 test "terms that are never reached may be of any size" (seed: u64) {

@@ -2,6 +2,7 @@
 
 import random
 import sums { Limits }
+import ./coder { coded_nest }
 import ./fixer { Fixer, changed_nest }
 import ./model { Tree, text_of, value_of }
 
@@ -101,6 +102,11 @@ test "a nest stays closed and right when its terms get fixed factors, divisors a
   expect checked(changed_nest(seed, 2), seed).is_closed()
 }
 
+test "so does a nest with steps, index expressions and joined tests" (seed: u64) {
+  set_time_limit(120s)
+  expect checked(coded_nest(seed, 2, has_fixed: true), seed).is_closed()
+}
+
 test "so does a deeper one" {
   set_time_limit(120s)
   for seed in 0..30 {
@@ -122,7 +128,22 @@ test "under low limits, only a limit is blamed, and the value is kept" (
   max_period: Tiny,
 ) {
   set_time_limit(120s)
-  formula = checked(changed_nest(seed, 2), seed, Limits { max_degree, max_bits, max_period })
+  limits = Limits { max_degree, max_bits, max_period }
+  expect_only_limits_blamed(checked(changed_nest(seed, 2), seed, limits))
+}
+
+test "that goes for steps and index expressions too" (
+  seed: u64,
+  max_degree: Tiny,
+  max_bits: Tiny,
+  max_period: Tiny,
+) {
+  set_time_limit(120s)
+  limits = Limits { max_degree, max_bits, max_period }
+  expect_only_limits_blamed(checked(coded_nest(seed, 2, has_fixed: true), seed, limits))
+}
+
+fn expect_only_limits_blamed(formula: sums.Formula) {
   for open in formula.open_sums {
     has_inner_sum = "{open.sum}".count("sum(") > 1
     expect open.obstacle == :over_limit or (open.obstacle == :open_inner_sum and has_inner_sum)

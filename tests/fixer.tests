@@ -6,7 +6,7 @@ import ./model { Sampler, Tree }
 pub data Fixer { rng: Rng }
 
 // It may be zero, or have no value.
-fn Fixer.fixed(edit self, depth: Int) -> Tree {
+pub fn Fixer.fixed(edit self, depth: Int) -> Tree {
   if depth == 0 {
     return :name(if @rng.below(2) == 0 { "k" } else { "p" })
   }

@@ -11,6 +11,13 @@ pub type Tree =
   | floor(Tree)
   | if_at_most(Tree, Tree, Tree)
   | sum(Text, Tree, Tree, Tree)
+  // One of ceil, mod, min and max, and its arguments.
+  | call(Text, List<Tree>)
+  | if_else(Check, Tree, Tree)
+  | stepped_sum(Text, Tree, Tree, Tree, Tree)
+
+// The text is a comparison's symbol, or else "and" or "or".
+pub type Check = compare(Tree, Text, Tree) | joined(Check, Text, Check)
 
 pub fn text_of(tree: Tree) -> Text {
   match tree {
@@ -20,6 +27,18 @@ pub fn text_of(tree: Tree) -> Text {
     :floor(a) => "floor({text_of(a)})"
     :if_at_most(a, b, body) => "if({text_of(a)} <= {text_of(b)}, {text_of(body)})"
     :sum(name, a, b, body) => "sum({name}, {text_of(a)}, {text_of(b)}, {text_of(body)})"
+    :call(name, arguments) => "{name}({arguments.map(text_of).join(", ")})"
+    :if_else(check, a, :number(0)) => "if({check_text(check)}, {text_of(a)})"
+    :if_else(check, a, b) => "if({check_text(check)}, {text_of(a)}, {text_of(b)})"
+    :stepped_sum(name, a, b, step, body) =>
+      "sum({name}, {text_of(a)}, {text_of(b)}, {text_of(step)}, {text_of(body)})"
+  }
+}
+
+fn check_text(check: Check) -> Text {
+  match check {
+    :compare(a, symbol, b) => "{text_of(a)} {symbol} {text_of(b)}"
+    :joined(a, word, b) => "({check_text(a)} {word} {check_text(b)})"
   }
 }
 
@@ -66,8 +85,61 @@ pub fn value_of(tree: Tree, scope: Map<Text, Int>) -> Ratio? {
 
       total
     }
+    :call(name, arguments) => {
+      var values = List<Ratio>()
+      for argument in arguments { values.push(try value_of(argument, scope)) }
+      called(name, values)
+    }
+    :if_else(check, a, b) => if try holds(check, scope) {
+      value_of(a, scope)
+    } else {
+      value_of(b, scope)
+    }
+    :stepped_sum(name, a, b, by, body) => {
+      (start, end, size) = (try value_of(a, scope), try value_of(b, scope), try value_of(by, scope))
+      step = rounded(size, :floor)
+      if step == 0 or size != whole(step) { return none }
+      var total = whole(0), inner = copy scope
+      var counter = rounded(start, if step > 0 { :ceiling } else { :floor })
+      while order(whole(counter), end) != step.sign() {
+        inner[name] = counter
+        total = try operate('+', total, try value_of(body, inner))
+        counter += step
+      }
+
+      total
+    }
   }
 }
+
+fn called(name: Str, values: [Ratio]) -> Ratio? {
+  match name {
+    "ceil" => whole(rounded(values[0], :ceiling))
+    "mod" => {
+      times = whole(rounded(try operate('/', values[0], values[1]), :floor))
+      operate('-', values[0], try operate('*', values[1], times))
+    }
+    "min" => values.first_where(own => values.all(other => order(own, other) <= 0))
+    else => values.first_where(own => values.all(other => order(own, other) >= 0))
+  }
+}
+
+fn holds(check: Check, scope: Map<Text, Int>) -> Bool? {
+  match check {
+    :compare(a, symbol, b) => match order(try value_of(a, scope), try value_of(b, scope)) {
+      -1 => symbol is "<" | "<=" | "!="
+      0 => symbol is "<=" | "==" | ">="
+      else => symbol is ">" | ">=" | "!="
+    }
+    :joined(a, word, b) => {
+      first = try holds(a, scope)
+      if first == (word == "or") { first } else { holds(b, scope) }
+    }
+  }
+}
+
+// The sign of a - b.
+fn order(a: Ratio, b: Ratio) -> Int { a.top.mul(b.bottom).sub(b.top.mul(a.bottom)).sign() }
 
 fn operate(sign: Char, a: Ratio, b: Ratio) -> Ratio? {
   match sign {
