@@ -34,7 +34,7 @@
 - Evaluating needs a value for every parameter of the tree, even one that canceled out. Extra values are ignored.
 - Evaluating fails with `power_too_large` if a power is sure to need more than 2^32 bits. Powers cancel first, within a product and between terms that are added with `+` or `-`, so `2^n*(1/4)^m`, `2*2^n - 2^m` and `(2^n - 2^m)/2^m` can be worked out wherever they're small.
 - If one term of a sum is over a limit and another has a different obstacle, the sum is listed with the second.
-- Text that's nested more than 500 deep is refused. A tree that's built in code is only limited by the stack, and panics if that runs out.
+- Text that's nested more than 500 deep is refused. The parentheses that a test or a comparison starts with are counted apart from the rest. A tree that's built in code is only limited by the stack, and panics if that runs out.
 - Cases whose value is zero come last. There may be several, and a case may have conditions that no whole numbers meet.
 - A case's conditions are always linear, and what they can't express stays in its value, as an `if`. So where both ends of a range are rounded, as in `sum(i, n/3, m/3, 1)`, a case may include inputs at which the range is empty, and its value there is zero.
 - A sum that's left in place keeps its counter's name, but its bounds and body are multiplied out, and any inner sums that can be closed are.

@@ -216,6 +216,12 @@ pub fn Monomial.is_whole(self) -> Bool {
   @factors.all(factor => factor.is_plain() and factor.base.is_one())
 }
 
+pub fn Monomial.mentions(self, name: Str) -> Bool {
+  claim if not result { @ignores(name) } by { all_ignore(@factors, name) }
+
+  @factors.any(factor => factor.atom.mentions(name))
+}
+
 pub fn Monomial.has_exponential(self) -> Bool { @factors.any(factor => not factor.base.is_one()) }
 
 pub fn Monomial.has_oversized(self) -> Bool { @factors.any(factor => factor.atom.is_oversized()) }

@@ -1,6 +1,6 @@
 // The rational numbers that claims are about. None of this runs.
 
-part proofs/laws
+part proofs/laws, proofs/order
 
 import ./coprime { euclid, in_lowest_terms }
 import ./rounding

@@ -32,6 +32,22 @@ pub proof fn changes_a_sum_little(a: Int, b: Int, c: Int, d: Int) {
   prove a.floor_div(b) * b * d <= a * d
 }
 
+// A floor that rises with x is no lower at top/bottom than at any whole number up to that.
+pub proof fn stays_under(x: Int, top: Int, bottom: Int, slope: Int, offset: Int, divisor: Int) {
+  require bottom > 0, divisor > 0, slope >= 0
+  claim if x <= top.floor_div(bottom) {
+    (slope * x + offset).floor_div(divisor)
+      <= (slope * top + bottom * offset).floor_div(divisor * bottom)
+  }
+
+  fits_under(x, top, bottom)
+  keeps_order(slope * x + offset, divisor, slope * top + bottom * offset, divisor * bottom)
+  if x * bottom <= top {
+    prove slope * x * bottom <= slope * top
+    prove divisor * slope * x * bottom <= divisor * slope * top
+  }
+}
+
 pub proof fn shifts(top: Int, times: Int, bottom: Int) {
   require bottom > 0
   claim (top + times * bottom).floor_div(bottom) == top.floor_div(bottom) + times

@@ -126,7 +126,17 @@ pub fn Terms.is_whole(self) -> Bool {
 }
 
 pub fn Terms.mentions(self, name: Str) -> Bool {
-  @coefficients.any((monomial, _) => monomial.factors.any(factor => factor.atom.mentions(name)))
+  claim every a: Point {
+    every b: Point {
+      if not result and are_alike(a, b, name) {
+        @at(a) == @at(b) and @is_defined(a) == @is_defined(b)
+      }
+    }
+  } by {
+    if not result and are_alike(a, b, name) { same_total(@coefficients.entry_list(), name, a, b) }
+  }
+
+  @coefficients.any((monomial, _) => monomial.mentions(name))
 }
 
 // Whether a limit kept any part of it from being multiplied out.

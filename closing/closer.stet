@@ -3,7 +3,7 @@
 // One rule keeps a formula from failing where its sum doesn't, say by dividing by zero: a piece
 // only holds where the original tree would have worked out every atom in it.
 
-part both_ways, extremes, steps, proofs/closer
+part both_ways, extremes, steps, proofs/closer, proofs/extremes, proofs/steps
 
 import big { Integer }
 import ../algebra/affine { floor_of, floor_terms, mod_terms }
@@ -11,10 +11,12 @@ import ../algebra/fraction { Fraction }
 import ../algebra/index { Index }
 import ../algebra/limits { Limits }
 import ../algebra/monomial { Atom, Factor, Monomial }
-import ../algebra/point { Point }
+import ../algebra/point { Point, are_alike, value_of }
 import ../algebra/powers { raise, raise_divisor }
 import ../algebra/ratio { Ratio, exactly }
 import ../algebra/rounding
+import ../algebra/series { all_zero, narrows }
+import ../algebra/substitution { is_moved }
 import ../algebra/summation { Obstacle }
 import ../algebra/terms { Terms, total_at }
 import ../regions/cases { cases_of, count_holding }
@@ -22,13 +24,16 @@ import ../regions/condition { Condition, all_hold }
 import ../regions/pieces { Piece, Piecewise, sum_at }
 import ../syntax/comparison { Comparison }
 import ../syntax/expr { Expr, Test }
-import ../syntax/extreme { Extreme, arguments }
-import ../syntax/replacing { other_name, replaced }
+import ../syntax/extreme {
+  Extreme, adds_to_both, arguments, compares_with_both, rounds_both, scales_both,
+}
+import ../syntax/replacing { is_replaced, is_same, other_name, replaced }
 import ../syntax/walk { Walk, is_step }
 import ../syntax/shape { is_index, shape_of }
 import ../syntax/meaning {
-  all_have_values, each_term, has_answer, has_power, has_terms, has_terms_along, sum_along,
-  has_value, is_true, meaning, product_of, sum_of, total_of,
+  all_have_values, each_term, is_free, same_meaning, steps_by_one, take_out_expr, has_answer,
+  has_power, has_terms, has_terms_along, sum_along, has_value, is_true, meaning, product_of, sum_of,
+  total_of,
 }
 import ./choice { Choice, chosen_in_value, is_choice }
 import ./counters { Counters }
@@ -142,8 +147,8 @@ fn Closer.choose(
   match test {
     :compare(a, comparison, b) =>
       @by_cases(@close(a), @close(b), :choose(Choice { comparison, then, otherwise }))
-    :both(a, b) => @choose(a, @choose(b, then, otherwise), otherwise)
-    :either(a, b) => @choose(a, then, @choose(b, then, otherwise))
+    :both(a, b) => @choose(a, @choose(b, then, copy otherwise), otherwise)
+    :either(a, b) => @choose(a, copy then, @choose(b, then, otherwise))
   }
 }
 

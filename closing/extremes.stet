@@ -8,10 +8,40 @@ part of closer
 fn Closer.close_extreme(edit self, expr: Expr, extreme: Extreme) -> Piecewise {
   claim every point: Point { stands_for(result, expr, point) }
 
-  var options = List<Piecewise>(), total = Piecewise {}
-  for argument in arguments(expr, extreme) { options.push(@close(argument)) }
-  for chosen in 0..options.size {
-    total.add_where([], @where_it_wins(options, chosen, extreme))
+  all = arguments(expr, extreme)
+  var options = List<Piecewise>()
+  for done, argument in all {
+    invariant options.size == done
+    invariant every at in 0..done {
+      every point: Point { stands_for(options[at], all[at], point) }
+    }
+
+    options.push(@close(argument))
+  }
+
+  proof picks_an_option(extreme, expr, all, options)
+  @best_of(options, extreme)
+}
+
+fn Closer.best_of(edit self, options: [Piecewise], extreme: Extreme) -> Piecewise {
+  claim every point: Point {
+    every best: Ratio {
+      if is_best(best, options, extreme, point) { result.equals(best, point) }
+    }
+  }
+
+  var total = Piecewise {}
+  for own in 0..options.size {
+    invariant every point: Point {
+      every best: Ratio {
+        if is_best(best, options, extreme, point) {
+          total.equals(if is_among(best, options, own, point) { best } else { exactly(0) }, point)
+        }
+      }
+    }
+
+    proof wins_once(options, own, extreme)
+    total.add_where([], @where_it_wins(options, own, extreme))
   }
 
   total
@@ -19,16 +49,28 @@ fn Closer.close_extreme(edit self, expr: Expr, extreme: Extreme) -> Piecewise {
 
 fn Closer.where_it_wins(edit self, options: [Piecewise], own: Size, extreme: Extreme) -> Piecewise {
   proved require own < options.size
+  claim every point: Point { is_where_it_wins(result, options, own, 0, extreme, point) }
 
   var value = copy options[own]
   for at, rival in reverse options {
+    invariant every point: Point { is_where_it_wins(value, options, own, at, extreme, point) }
+
     if at == own or value.pieces.is_empty() { continue }
-    wins = if at < own { extreme.opposite().wins().opposite() } else { extreme.wins() }
-    choice = Choice { comparison: wins, then: value, is_between_arguments: true }
+    choice = Choice {
+      comparison: to_beat(at < own, extreme),
+      then: value,
+      is_between_arguments: true,
+    }
+
     value = @by_cases(options[own], rival, :choose(choice))
   }
 
   value
+}
+
+// The earlier of two arguments wins a tie.
+fn to_beat(is_rival_earlier: Bool, extreme: Extreme) -> Comparison {
+  if is_rival_earlier { extreme.opposite().wins().opposite() } else { extreme.wins() }
 }
 
 fn Closer.sum_over(edit self, counter: Str, low: Expr, high: Expr, body: Piecewise) -> Piecewise {
@@ -55,10 +97,10 @@ fn Closer.clipped_sum(
     if result is some(total) { is_sum_over(total, counter, low, high, body, point) }
   }
 
-  (start, end, guarded) = if @loosened(counter, high, :min, body) is some((looser, guarded)) {
+  (start, end, guarded) = if @loosened(counter, high, low, :min, body) is some((looser, guarded)) {
     (copy low, looser, guarded)
   } else {
-    (looser, guarded) = try @loosened(counter, low, :max, body)
+    (looser, guarded) = try @loosened(counter, low, high, :max, body)
     (looser, copy high, guarded)
   }
 
@@ -66,23 +108,36 @@ fn Closer.clipped_sum(
     else @by_cases(@close(start), @close(end), :sum(counter, guarded))
 }
 
-// Returns one of a bound's two parts, and the body with the other part as its guard.
+// Returns one of a bound's two parts, and the body with the other part as its guard. The sum's
+// other bound is only for the claim.
 fn Closer.loosened(
   edit self,
   counter: Str,
   bound: Expr,
+  _other: Expr,
   extreme: Extreme,
   body: Piecewise,
 ) -> (Expr, Piecewise)? {
+  claim every point: Point {
+    if result is some((looser, guarded)) and has_value(bound, point) {
+      Loosening { counter, extreme, bound, body, looser, guarded }.is_exact(
+        meaning(_other, point),
+        point,
+      )
+    }
+  }
+
   if not is_index(bound) { return none }
   (a, b) = try @as_extreme(bound, extreme)
 
   // In a guard, the counter would hide an outer name that's the same.
   (kept, moved) = if b.mentions(counter) { (b, a) } else { (a, b) }
   if moved.mentions(counter) { return none }
+  spec limit = moved
   @counters.names.push(counter)
   guarded = @choose(:compare(:variable(counter), extreme.wins(), moved), body, Piecewise {})
   _ = @counters.names.pop()
+  proof loosens(Loosening { counter, extreme, bound, body, looser: kept, guarded }, limit, _other)
   (kept, guarded)
 }
 
@@ -91,6 +146,11 @@ fn Closer.as_two_tests(edit self, test: Test) -> Test? {
   claim every point: Point {
     if result is some(both) and has_answer(test, point) {
       has_answer(both, point) and is_true(both, point) == is_true(test, point)
+    }
+  } by {
+    if result is some(:both(:compare(a, _, b), :compare(c, _, d))) {
+      compares_with_both(meaning(a, point), meaning(b, point), meaning(d, point))
+      compares_with_both(meaning(b, point), meaning(a, point), meaning(c, point))
     }
   }
 
@@ -125,6 +185,7 @@ fn Closer.as_extreme(edit self, expr: Expr, extreme: Extreme) -> (Expr, Expr)? {
     :multiply(factors) => @product_as_extreme(factors, extreme)
     :floor(inner) | :ceil(inner) => {
       (a, b) = try @as_extreme(inner, extreme)
+      proof rounds_parts(extreme, a, b)
       if expr is :floor(_) { (Expr.floor(a), Expr.floor(b)) } else { (Expr.ceil(a), Expr.ceil(b)) }
     }
     else => none
@@ -140,6 +201,7 @@ fn Closer.total_as_extreme(edit self, terms: [Expr], extreme: Extreme) -> (Expr,
 
   (term, others) = try only_extreme(terms)
   (a, b) = try @as_extreme(term, extreme)
+  proof adds_to_parts(extreme, a, b, others)
   (Expr.add(others + [a]), Expr.add(others + [b]))
 }
 
@@ -153,6 +215,7 @@ fn Closer.product_as_extreme(edit self, factors: [Expr], extreme: Extreme) -> (E
   (factor, others) = try only_extreme(factors)
   scale = try @close_product(others).to_constant()
   (a, b) = try @as_extreme(factor, if scale.is_negative() { extreme.opposite() } else { extreme })
+  proof scales_parts(extreme, a, b, scale.value())
   (a.times(:number(scale)), b.times(:number(scale)))
 }
 
@@ -169,6 +232,7 @@ fn only_extreme(items: [Expr]) -> (Expr, List<Expr>)? {
   }
 
   at = try items.find_where(has_extreme)
+  proof take_out_expr(items, at)
   var others = copy items
   item = others.remove(at)
   if others.any(has_extreme) { none } else { (item, others) }

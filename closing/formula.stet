@@ -5,7 +5,7 @@ import ../algebra/limits { Limits }
 import ../algebra/point { Point, value_of }
 import ../algebra/summation { Obstacle }
 import ../algebra/whole { Values, is_gcd_right }
-import ../regions/cases { all_give, cases_of }
+import ../regions/cases { all_give, cases_of, count_holding }
 import ../regions/condition
 import ../regions/inequality { Inequality, all_hold, inequality_of }
 import ../regions/pieces { Piece }
@@ -111,6 +111,7 @@ pub fn close(tree: Expr, limits: Limits) -> Formula {
   }
 
   cases = pieces.map(case_of)
+  proof same_count(cases, pieces)
   for case in cases { find_open_sums(case.value, closer.obstacles, edit open_sums) }
 
   Formula { parameters: tree.parameters(), cases, open_sums }
@@ -128,6 +129,23 @@ fn case_of(piece: Piece) -> Case {
   }
 
   Case { conditions: piece.conditions.map(inequality_of), value: piece.value.to_expr() }
+}
+
+proof fn same_count(cases: [Case], pieces: [Piece]) {
+  require cases.size == pieces.size
+  require every at in 0..cases.size {
+    every point: Point {
+      all_hold(cases[at].conditions, point) == condition.all_hold(pieces[at].conditions, point)
+    }
+  }
+
+  claim every point: Point {
+    cases.count(case => all_hold(case.conditions, point)) == count_holding(pieces, point)
+  }
+
+  if cases.size > 0 {
+    same_count(cases[..cases.size - 1], pieces[..pieces.size - 1])
+  }
 }
 
 // The list is read off the finished formula, so it can't miss a sum, or name one that canceled out.

@@ -1,6 +1,6 @@
 // Closes a single sum, whose bounds and body have been rewritten already.
 
-part proofs/one_sum
+part proofs/one_sum, proofs/tiles
 
 import ../algebra/affine { floor_of, terms_of_quotient }
 import ../algebra/fraction { Fraction }
@@ -122,6 +122,7 @@ fn Progress.add_piece(edit self, span: Span, piece: Piece, limits: Limits) {
   if is_tiled {
     // If this fails, the groups are tried one by one, and those that fail again give the reason.
     total: Piecewise? = tiled_total(span, piece, limits) catch _ { none }
+    proof closes_piece(self, span, piece)
     if total is some(closed) { return @closed.add_where([], closed) }
   }
 
@@ -234,11 +235,14 @@ fn tiled_total(span: Span, piece: Piece, limits: Limits) -> Piecewise fails Obst
 
   tile = span.unused_name(piece)
   tiling = Tiling(piece, span.counter, tile, limits)
+  if tiling.floor.numerator.mentions(tile) { panic("the tile's name is a new one") }
   outer = Counters { names: span.outer.names + [copy tile] }
   steps = Span(span.counter, span.below, span.above, tiling.body, outer)
   one_tile = with_tallies_merged(whole_total(steps, tiling.body, limits), outer)
   (below, above) = (span.highest(tiling.floor.neg()), span.highest(tiling.floor))
-  whole_total(Span(tile, below, above, one_tile, span.outer), one_tile, limits)
+  tiles = Span(tile, below, above, one_tile, span.outer)
+  proof covers_the_span(Tiled { span, piece, tiling, steps, one_tile, tiles })
+  whole_total(tiles, one_tile, limits)
 }
 
 fn tiled_group_total(

@@ -150,6 +150,27 @@ pub fn Span.highest(self, floor: Quotient) -> Quotient {
   if offset.mentions(@counter) { panic("the floor is an innermost one") }
   end = if slope.sign() < 0 { @below } else { @above }
   top = end.numerator.times(slope.abs()).add(offset.times(end.divisor))
+  prove every point: Point {
+    every i: Number {
+      if @has(i.value, point) {
+        floor.at(point.set(@counter, i.value))
+          <= top.at(point).floor_div(floor.divisor.value() * end.divisor.value())
+      }
+    }
+  } by {
+    (size, steps) = (slope.abs().value(), if slope.sign() < 0 { -i.value } else { i.value })
+    prove are_alike(point, point.set(@counter, i.value), @counter)
+    prove floor.numerator.at(point.set(@counter, i.value)) == size * steps + offset.at(point)
+    rounding.stays_under(
+      steps,
+      end.numerator.at(point),
+      end.divisor.value(),
+      size,
+      offset.at(point),
+      floor.divisor.value(),
+    )
+  }
+
   Quotient(top, floor.divisor.mul(end.divisor))
 }
 

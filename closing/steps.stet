@@ -15,6 +15,7 @@ fn Closer.close_stepped(edit self, start: Expr, step: Expr, rest: Loop) -> Piece
   }
 
   size = @close(step)
+  proof unit_steps(rest, start)
   match size.to_constant()?.to_int() {
     some(1) => @close(:sum(rest.counter, start, rest.end, rest.body))
     some(-1) => @close(:sum(rest.counter, rest.end, start, rest.body))
@@ -32,6 +33,8 @@ fn Closer.count_steps(edit self, start: Terms, step: Terms, rest: Loop) -> Piece
   (some(size), some(down), some(up)) = (step.to_constant(), floor_of(start), floor_of(start.neg()))
     else return @leave_stepped(start, step, rest, bound_obstacle(start, step))
 
+  proof ratio.compare(size.value(), exactly(size.value().floor()))
+
   // With such a step the sum has no value, and nor has this.
   if size.is_zero() or not size.sub(Fraction.from_integer(size.floor())).is_zero() {
     return Piecewise.everywhere(Terms.of_atom(:other(Expr.from_int(0).reciprocal())))
@@ -46,11 +49,36 @@ fn Closer.count_steps(edit self, start: Terms, step: Terms, rest: Loop) -> Piece
 
 fn Loop.in_unit_steps(self, first: Index, step: Integer) -> Expr {
   proved require step.value() != 0
+  claim every point: Point { @is_written_as(result, first.at(point), step.value(), point) }
 
   counter = if first.mentions(@counter) { other_name(@counter, @body, first) } else { @counter }
-  body = replaced(@body, @counter, Index.variable(counter).times(step).add(first))
-  distance = Expr.add([@end, first.neg().to_expr()])
-  :sum(counter, Expr.from_int(0), distance.times(Expr.from_integer(step).reciprocal()), body)
+  value = Index.variable(counter).times(step).add(first)
+  body = replaced(@body, @counter, value)
+  proof counts_steps(self, first, step.value(), counter, value, body)
+  Expr.summed(counter, Expr.from_int(0), @last_step(first, step), body)
+}
+
+// How many steps fit between the first number and the end.
+fn Loop.last_step(self, first: Index, step: Integer) -> Expr {
+  proved require step.value() != 0
+  claim every point: Point {
+    if has_value(@end, point) { has_value(result, point) }
+  }
+
+  claim every point: Point {
+    meaning(result, point).floor() == @walk(first.at(point), step.value(), point).count() - 1
+  } by {
+    ratio.steps_that_fit(meaning(@end, point), -first.at(point), step.value())
+  }
+
+  terms: List<Expr> = [@end, first.neg().to_expr()]
+  prove every point: Point {
+    total_of(terms, point) == meaning(@end, point).plus(exactly(-first.at(point)))
+  } by {
+    unfold total_of(terms, point) 3
+  }
+
+  Expr.total(terms).times(Expr.from_integer(step).reciprocal())
 }
 
 // A sum that's left in place has to keep its counter's name. If one didn't, this returns the
@@ -101,8 +129,10 @@ fn Closer.leave_stepped(
   }
 
   body = @close_body(rest.counter, rest.body)
+  term = body.to_expr()
+  proof keeps_terms(rest, body, term)
   if body.pieces.is_empty() { return body }
   end = @close(rest.end).to_expr()
-  sum = Expr.stepped_sum(rest.counter, start.to_expr(), end, step.to_expr(), body.to_expr())
+  sum = Expr.stepped_sum(rest.counter, start.to_expr(), end, step.to_expr(), term)
   Piecewise.everywhere(listed(sum, body, why, edit @obstacles))
 }

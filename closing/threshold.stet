@@ -130,6 +130,7 @@ pub fn Threshold.first_in(expr: Expr, counters: Counters) -> Threshold? {
 }
 
 // What the expression comes to where the threshold is met, or else where it isn't.
+// allow(may-not-terminate): each call is on a part of the expression, or on a number.
 pub fn Threshold.settled_in(self, expr: Expr, is_met: Bool) -> Expr {
   claim every point: Point {
     if @is_met(point) == is_met and has_value(expr, point) {

@@ -65,7 +65,7 @@ fn by_remainders(piece: Piece, counter: Str, period: Int, tile: Str, limits: Lim
       }
     }
 
-    step = where_known(piece, :name(counter, start.plus(whole(remainder))), limits)
+    step = where_known(piece, :name(counter, Index.of(whole(remainder)).add(start)), limits)
     body.add_piece(step.conditions, step.value)
   }
 

@@ -1,7 +1,9 @@
 // What min and max have in common.
 
+part proofs/extreme
+
 import ../algebra/point { Point }
-import ../algebra/ratio { Ratio }
+import ../algebra/ratio { Ratio, exactly }
 import ./comparison { Comparison }
 import ./expr { Expr }
 import ./meaning { has_value, meaning }
@@ -35,9 +37,11 @@ pub fn arguments(expr: Expr, extreme: Extreme) -> List<Expr> {
     if has_value(expr, point) { extreme.picks(meaning(expr, point), result, point) }
   }
 
-  match expr {
-    :min(a, b) if extreme is :min => arguments(a, extreme) + arguments(b, extreme)
-    :max(a, b) if extreme is :max => arguments(a, extreme) + arguments(b, extreme)
-    else => [expr]
+  if expr is :min(a, b) | :max(a, b) and (expr is :min(_, _)) == (extreme is :min) {
+    (first, second) = (arguments(a, extreme), arguments(b, extreme))
+    proof picks_from_both(extreme, a, b, first, second)
+    return first + second
   }
+
+  [expr]
 }

@@ -354,6 +354,26 @@ pub proof fn product_of_both(a: [Expr], b: [Expr], point: Point) {
   totals.product_of_join(a, b, each => meaning(each, point))
 }
 
+pub proof fn take_out_expr(exprs: [Expr], at: Int) {
+  require 0 <= at < exprs.size
+  claim every point: Point {
+    total_of(exprs, point) == total_of(exprs.without(at), point).plus(meaning(exprs[at], point))
+  } by {
+    total_written(exprs, exprs, each => meaning(each, point), point)
+    total_written(exprs.without(at), exprs.without(at), each => meaning(each, point), point)
+    totals.total_without(exprs, at, each => meaning(each, point))
+  }
+
+  claim every point: Point {
+    product_of(exprs, point)
+      == product_of(exprs.without(at), point).times(meaning(exprs[at], point))
+  } by {
+    product_written(exprs, exprs, each => meaning(each, point), point)
+    product_written(exprs.without(at), exprs.without(at), each => meaning(each, point), point)
+    totals.product_without(exprs, at, each => meaning(each, point))
+  }
+}
+
 pub proof fn one_more_expr(exprs: [Expr], new: Expr) {
   claim every point: Point {
     total_of(exprs + [new], point) == total_of(exprs, point).plus(meaning(new, point))

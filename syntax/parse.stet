@@ -23,6 +23,7 @@ pub fn parse(text: Str) -> Expr fails ParseError {
 }
 
 // `start` is the first atom, if that has been read already.
+// allow(deep-input): parse.tests has the deepest text that both of the limits allow.
 fn parse_terms(edit input: Scanner, take start: Expr? = none) -> Expr {
   var terms: List<Expr> = [parse_factors(edit input, start)]
   loop {

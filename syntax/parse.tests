@@ -60,6 +60,8 @@ test "bad text is refused, with its place" {
 
 test "text that's nested too deeply is refused" {
   expect parse("(".repeat(499) + "n" + ")".repeat(499)) == :variable("n")
+  expect refusal("if({"(".repeat(499)}{"floor(".repeat(498)}n{")".repeat(997)} < 1, 1)")
+    == "accepted"
   expect refusal(each("(", "-", "2^").repeat(100_000)).ends_with("nested more than 500 deep")
   expect refusal("if(" + each("(", "a < b or (", "if(").repeat(100_000)).ends_with("500 deep")
 }

@@ -8,6 +8,7 @@ type Binding = terms | factors | power | atom
 
 type Printed { text: Text, binding: Binding }
 
+// allow(may-not-terminate): the arguments of a min or a max are parts of it.
 pub fn text_of(expr: Expr) -> Text { printed(expr).text }
 
 fn printed(expr: Expr) -> Printed {
@@ -43,7 +44,7 @@ fn test_text(test: Test, is_beside_and: Bool = false) -> Text {
   match test {
     :compare(a, comparison, b) => "{text_of(a)} {comparison.symbol} {text_of(b)}"
     :both(a, b) => "{test_text(a, true)} and {test_text(b, true)}"
-    :either(_, _) if is_beside_and => "({test_text(test)})"
+    :either(a, b) if is_beside_and => "({test_text(a)} or {test_text(b)})"
     :either(a, b) => "{test_text(a)} or {test_text(b)}"
   }
 }

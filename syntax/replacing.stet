@@ -1,5 +1,7 @@
 // Puts an Index in place of a name, throughout a tree.
 
+part proofs/replacing
+
 import ../algebra/index { Index }
 import ../algebra/point { Point, are_alike, value_of }
 import ../algebra/series { Number }
@@ -23,6 +25,8 @@ pub fn replaced(expr: Expr, name: Str, value: Index) -> Expr {
     every moved: Point {
       if is_moved(point, moved, name, value) { is_same(result, point, expr, moved) }
     }
+  } by {
+    same_loops(result, point, expr, moved)
   }
 
   match expr {
@@ -102,18 +106,33 @@ fn test_replaced(test: Test, name: Str, value: Index) -> Test {
 fn body_replaced(counter: Str, body: Expr, name: Str, value: Index) -> (Text, Expr) {
   claim every point: Point {
     every moved: Point {
-      every i: Number {
-        if is_moved(point, moved, name, value) {
-          is_same(result.1, point.set(result.0, i.value), body, moved.set(counter, i.value))
-        }
+      if is_moved(point, moved, name, value) {
+        is_same_body(result.1, result.0, point, body, counter, moved)
       }
     }
   }
 
-  if counter == name or not body.mentions(name) { return (counter, body) }
-  if not value.mentions(counter) { return (counter, replaced(body, name, value)) }
-  renamed = other_name(counter, body, value)
-  (renamed, replaced(replaced(body, counter, Index.variable(renamed)), name, value))
+  if counter == name or not body.mentions(name) {
+    proof stays(body, counter, name)
+    return (counter, body)
+  }
+
+  if not value.mentions(counter) {
+    inner = replaced(body, name, value)
+    proof goes_inside(inner, body, counter, name, value)
+    return (counter, inner)
+  }
+
+  other = other_name(counter, body, value)
+  unit = Index.variable(other)
+  renamed = replaced(body, counter, unit)
+  inner = replaced(renamed, name, value)
+  proof {
+    renames(renamed, other, body, counter, unit)
+    goes_inside(inner, renamed, other, name, value)
+  }
+
+  (other, inner)
 }
 
 // A name like the counter's, which is in neither the body nor the value.

@@ -224,18 +224,3 @@ pub proof fn whole_power(a: Int, n: Int) {
 }
 
 pub proof fn sign_of_floor(a: Ratio) { claim (a.floor() >= 0) == (a.top >= 0) }
-
-pub proof fn compare(a: Ratio, b: Ratio) {
-  claim a.is_at_most(b) or b.is_at_most(a)
-  claim (a.is_at_most(b) and b.is_at_most(a)) == (a == b)
-  claim (a.minus(b) == exactly(0)) == (a == b)
-
-  (up, down) = (b.minus(a), a.minus(b))
-  cancel(a, b)
-  cancel(b, a)
-  swap_terms(b, a.neg(), b.neg(), a)
-  prove up.plus(down) == exactly(0)
-  sign_of(up.top * down.bottom + down.top * up.bottom, up.bottom * down.bottom)
-  own_parts(down)
-  sign_of(down.top, down.bottom)
-}

@@ -149,3 +149,10 @@ proof fn whole_total(entries: [MapEntry<Monomial, Fraction>], point: Point) {
     ratio.multiply_wholes(last.value.value().floor(), last.key.at(point).floor())
   }
 }
+
+proof fn same_total(entries: [MapEntry<Monomial, Fraction>], name: Str, a: Point, b: Point) {
+  require are_alike(a, b, name), every entry in entries { entry.key.ignores(name) }
+  claim total_at(entries, a) == total_at(entries, b)
+
+  if entries.size > 0 { same_total(entries[..entries.size - 1], name, a, b) }
+}
