@@ -37,4 +37,4 @@
 - Text that's nested more than 500 deep is refused. The parentheses that a test or a comparison starts with are counted apart from the rest. A tree that's built in code is only limited by the stack, and panics if that runs out.
 - Cases whose value is zero come last. There may be several, and a case may have conditions that no whole numbers meet.
 - A case's conditions are always linear, and what they can't express stays in its value, as an `if`. So where both ends of a range are rounded, as in `sum(i, n/3, m/3, 1)`, a case may include inputs at which the range is empty, and its value there is zero.
-- A sum that's left in place keeps its counter's name, but its bounds and body are multiplied out, and any inner sums that can be closed are.
+- A sum that's left in place keeps its counter's name, but its bounds and body are multiplied out, and any inner sums that can be closed are. If its step is a number, the counter usually counts the steps, so `sum(i, 1, n, 2, 1/i)` is left as `sum(i, 0, 1/2*n - 1/2, 1/(2*i + 1))`.

@@ -32,17 +32,52 @@ Use whole numbers, names, `+ - * / ^`, parentheses and these:
 | Form | Meaning |
 |-|-|
 | `sum(i, low, high, body)` | Adds up `body` for each whole number `i` from `low` to `high`, including both. It's 0 if there are none. |
-| `floor(x)` | `x`, rounded down. |
-| `if(a <= b, body)`, or with `>=` | `body` if that's true, and otherwise 0. |
+| `sum(i, start, end, step, body)` | With a positive step, `i` begins at `start` rounded up, and goes on while it's at most `end`. With a negative step, it begins at `start` rounded down, and goes on while it's at least `end`. It has no value if the step is zero or fractional. |
+| `floor(x)`, `ceil(x)` | `x`, rounded down or up. |
+| `mod(a, b)` | `a - b*floor(a/b)`, so `mod(-1, 4)` is 3. It has no value if `b` is 0. |
+| `min(a, b, …)`, `max(a, b, …)` | Of two or more arguments, which must all have values. |
+| `if(test, a, b)` | `a` if the test holds, and otherwise `b`. Only the chosen one needs a value. |
+| `if(test, a)` | The same, with 0 for `b`. |
 
-A name that isn't a counter is a parameter, and stands for any whole number, even a negative one. To skip the text, build an `Expr` yourself, as in `sums.Expr.sum("i", sums.Expr.from_int(1), :variable("n"), :variable("i"))`.
+A test compares exact fractions with `<`, `<=`, `>`, `>=`, `==` or `!=`. Tests may be joined by `and` and `or`, and grouped in parentheses. `and` binds tighter. They go from left to right and stop once the answer is known, so `k != 0 and n/k > 2` is false at k = 0.
 
-A sum is closed if its bounds are linear, like `2*i - n + 1`, `n/64` or `floor(n/64)`, and its terms are sums and products of polynomials, floors of linear expressions, and geometric terms whose ratio is a number, like `(2/3)^(n - i)` or `2^(i + n*m)`. It may have linear guards, like `if(i <= n - 1, …)` or `if(2*i >= floor(n/3), …)`. A bound, or a guard on a counter, may have one floor, but not two, or a multiple such as `4*floor(n/4)`. Where a counter has a coefficient, the formula may have floors in it.
+So a nest can be copied from code. This one is a tiled triangle, which does `k` cells in each unit of time:
+
+```c
+for (a = 0; a < n; a += 64)
+  for (b = 0; b <= a; b += 64)
+    for (i = a; i < min(a + 64, n); i++)
+      for (j = b; j <= min(b + 63, i); j++)
+        time += 1.0 / k;
+```
+```
+sum(a, 0, n - 1, 64,
+  sum(b, 0, a, 64,
+    sum(i, a, min(a + 64, n) - 1,
+      sum(j, b, min(b + 63, i), 1/k))))
+```
+
+Its formula has no loop, and gives 2525 at n = 100, k = 2. These are closed too:
+
+| Loop | Sum |
+|-|-|
+| Padded chunks | `sum(a, 0, n - 1, 65536, 512*ceil(min(65536, n - a)/512))` |
+| An unrolled loop and its remainder | `sum(j, 0, n - 4, 4, 5) + sum(j, 4*floor(n/4), n - 1, 2)` |
+| A checkerboard | `sum(i, 1, n, sum(j, 1, m, if(mod(i + j, 2) == 1, 5, 1)))` |
+
+A name that isn't a counter is a parameter, and stands for any whole number, even a negative one. To skip the text, build an `Expr` yourself, as in `sums.Expr.sum("i", sums.Expr.from_int(1), :variable("n"), :variable("i"))`. syntax/expr.stet has a case for each form, such as `:stepped_sum("i", start, end, step, body)`, `:min(a, b)` and `:if_else(:compare(a, :less, b), x, y)`.
+
+## What's closed
+An *index expression* is made of numbers, names, `+`, `-`, multiplying or dividing by a number, `floor`, `ceil`, `min`, `max`, and `mod` by a number, nested in any way.
+
+A sum is closed if its bounds and tests are index expressions, its steps are numbers, and its terms are polynomial or geometric in index expressions, like `i*mod(i, 3)`, `2^min(i, 10)`, `(2/3)^(n - i)` or `2^(i + n*m)`. A ratio has to be a number. Terms may be added, multiplied, and chosen by an `if`. A step with a name in it, `mod(i, p)`, or an exponent that can be fractional may leave a sum in place.
+
+A case's conditions are always linear. What they can't express stays in its value, so `sum(i, 4*floor(n/4), n - 1, 1)` gives `if(4*floor(n/4) <= n - 1, n - 4*floor(n/4))`.
 
 An expression is *fixed* if it has no counter and no sum in it, like `p - 1`, `floor(m/k)` or `k^m`. These never keep a sum open:
 - Multiplying or dividing any term or inner sum by a fixed expression, as in `64/k`.
 - Dividing by a product of fixed and geometric factors, as in `n/((p - 1)*2^i)`.
-- A guard whose sides are both fixed, as in `if(n*m >= 4096, i)`. If it isn't linear, it stays in the case's value as an `if`.
+- A comparison whose sides are both fixed, as in `if(n*m >= 4096, i)`, also when it's joined to other tests. If it isn't linear, it stays in the case's value as an `if`.
 
 A divisor may be zero in a term that's never reached. So where no linear condition can say whether a nest is empty, a case's value has an `if` that tests it, such as `if(1 <= steps, work/k)`.
 
@@ -60,7 +95,7 @@ A sum that can't be closed stays in the formula, where `evaluate` runs it term b
 
 | Obstacle | Example |
 |-|-|
-| `nonlinear_bound` | `sum(i, 1, n*m, i)` |
+| `nonlinear_bound` | `sum(i, 1, n*m, i)` or `sum(i, 0, n, p, i)` |
 | `unsupported_term` | `sum(i, 1, n, 1/i)` or `sum(i, 0, n, r^i)` |
 | `open_inner_sum` | The outer sum of `sum(i, 1, n, sum(j, 1, i, 1/j))` |
 | `over_limit` | `sum(i, 1, n, i^1001)`, which `sums.close(tree, sums.Limits { max_degree: 2000 })` closes. algebra/limits.stet describes the three limits. |
@@ -68,14 +103,18 @@ A sum that can't be closed stays in the formula, where `evaluate` runs it term b
 `over_limit` means that higher limits are worth trying. They may close the sum, or show that it has another obstacle.
 
 ## Speed
-An ordinary nest closes in milliseconds. A triangular nest that's 100 deep takes about a second, and so does `(i + 1)^300`, while `(i + 1)^1000` takes a minute and a half. Loops with unrelated bounds double the number of cases with each loop, so 14 of them side by side make 16,384 cases, in about 6 seconds. Loops that only differ in where they start add a case each, and 1,000 of them take a minute. Close either kind separately, and add up their values. A floor of several counters is split into remainders for each one, so `floor((3*j + 5*i)/1024)` takes half a minute. In a tiled nest, the terms with each different divisor are summed separately, and their steps are counted too, so `1/k` about doubles the formula's length. Fixed guards that aren't linear add no cases, but each one inside a bound, a floor or an exponent doubles the work on that part. The limits don't bound the time, so don't close text from strangers without a time limit of your own.
+An ordinary nest closes in milliseconds. A triangular nest that's 100 deep takes about a second, and so does `(i + 1)^300`, while `(i + 1)^1000` takes a minute and a half. Loops with unrelated bounds double the number of cases with each loop, so 14 of them side by side make 16,384 cases, in about 6 seconds. Loops that only differ in where they start add a case each, and 1,000 of them take a minute. Close either kind separately, and add up their values. A floor of several counters is split into remainders for each one, so `floor((3*j + 5*i)/1024)` takes half a minute. In a tiled nest, the terms with each different divisor are summed separately, and their steps are counted too, so `1/k` about doubles the formula's length. Fixed guards that aren't linear add no cases, but each one inside a bound, a floor or an exponent doubles the work on that part.
+
+A nest with steps, `min` or `max` is rewritten into unit steps and guards, so it costs what that rewriting would. The tiled triangle above closes in milliseconds, and its formula is 7 KB long. The size of a step doesn't matter, and nor does that of the modulus in a test such as `mod(i, 65536) == 0`. But different moduli multiply the work: skipping the multiples of 2, 3, 5 and 7 takes milliseconds, and with 11 too it takes about 10 seconds. Each `mod` inside another may double the formula, and a term such as `mod(mod(i, 8192), 100)` needs a higher `max_period`.
+
+The limits don't bound the time, so don't close text from strangers without a time limit of your own.
 
 ## What's proved, and what's tested
 The proofs cover every call that returns. That a call does return, without a panic, is only tested.
 
 **Proved,** for any tree, any limits and any whole numbers:
-- **The formula equals the sum.** Wherever the tree has a value, the case that applies has exactly that value, with any sums that were left in place. An empty range adds zero. The claims are on `close` in sums.stet, and syntax/meaning.stet says what a tree's value is, term by term.
-- Where the tree has a value, the case that applies doesn't divide by zero or have a fractional exponent.
+- **The formula equals the sum.** Wherever the tree has a value, the case that applies has exactly that value, with any sums that were left in place. An empty range adds zero. The claims are on `close` in sums.stet, and syntax/meaning.stet says what a tree's value is, term by term, in each of the forms.
+- Where the tree has a value, the case that applies doesn't divide by zero, or reach a fractional exponent or a step that's zero or fractional.
 - If `sums.evaluate` or `formula.evaluate` gives a number, it's the exact value of the tree, or of the case that applies. So the two never give different numbers.
 - Exactly one case of a formula applies. A case that `case_for` returns is that one.
 - `open_sums` has each sum that's in the formula, with its counter, and no others. So a formula that `is_closed` has no loop.
@@ -83,18 +122,20 @@ The proofs cover every call that returns. That a call does return, without a pan
 
 **Proved if the standard library's `gcd` is right,** which is only tested:
 - Fractions are in lowest terms, so `==` compares their values.
-- Where the tree has a value, evaluating it or its formula never fails with `division_by_zero` or `fractional_exponent`. It can still fail with `missing_value` or `power_too_large`.
+- Where the tree has a value, evaluating it or its formula never fails with `division_by_zero`, `fractional_exponent` or `invalid_step`. It can still fail with `missing_value` or `power_too_large`.
 
 **Checked on every call,** with a panic if it's false:
 - Each formula for a sum of `i^k` or `i^k * r^i` grows by exactly its term at each step. The check itself is proved.
 - Canceling a common factor leaves no remainder.
+- A case's conditions have no floor, and nor is a counter inside one when its range is worked out.
 - A geometric term's ratio isn't zero once it's multiplied out, and each sum that's left in place has an obstacle.
 
 **Only tested:**
-- Linear bounds and guards with polynomial or geometric terms leave no loop. Nor do fixed factors, divisors and guards. The proofs would allow any sum to be left in place.
+- Index expressions, steps that are numbers, and polynomial or geometric terms leave no loop. Nor do fixed factors, divisors and comparisons. The proofs would allow any sum to be left in place.
+- A nest with steps, `min` or `max` is as short as its rewriting by hand. That's tested on two nests.
 - A sum that's left in place has the right obstacle.
 - A formula can be worked out wherever its sum's terms are small, however large the parameters are. The proofs would allow evaluating to fail with `power_too_large` at any time.
 - `formula.parameters` are the tree's, and the formula needs a value for no other name.
 - Parsing, and printing a tree or a formula as text.
 
-The tests compare the formulas for random trees with a separate term-by-term model. They do that on a grid around zero, on both sides of the borders of tiled loops' cases, with the ranges moved 10^12 away, with fixed factors, divisors and guards put in, and for trees that only code can build. Sums that are too long for the model are checked to grow by their last term.
+The tests compare the formulas for random trees with a separate term-by-term model. They do that on a grid around zero, on both sides of the borders of tiled loops' cases, with the ranges moved 10^12 away, with fixed factors, divisors and guards put in, with steps, index expressions and joined tests, and for trees that only code can build. Sums that are too long for the model are checked to grow by their last term.
