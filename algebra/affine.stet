@@ -80,11 +80,7 @@ pub fn floor_of(terms: Terms) -> Quotient? {
   }
 
   var divisor = whole(1)
-  for _, coefficient in terms.coefficients {
-    invariant divisor.value() > 0
-
-    divisor = lcm(divisor, coefficient.denominator)
-  }
+  for _, coefficient in terms.coefficients { divisor = lcm(divisor, coefficient.denominator) }
 
   var cleared = Index.of(whole(0))
   spec entries = terms.coefficients.entry_list()

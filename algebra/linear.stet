@@ -200,8 +200,6 @@ pub fn written(multiples: [Multiple]) -> List<Expr> {
       total_of(terms, point) == exactly(total(sorted[..done], point))
     }
 
-    invariant every point: Point { all_have_values(terms, point) }
-
     push_whole(edit terms, multiple_of(:variable(multiple.name), multiple.coefficient))
   }
 

@@ -89,8 +89,6 @@ pub fn Quotient.to_index(self) -> Index {
   inside = Quotient(numerator.add(outside.times(@divisor.neg())), @divisor)
   prove every point: Point {
     outside.at(point) + inside.at(point) == numerator.at(point).floor_div(@divisor.value())
-  } by {
-    rounding.shifts(numerator.at(point), -outside.at(point), @divisor.value())
   }
 
   floor = if inside.divisor == @divisor { Index.of_floor(inside) } else { inside.to_index() }

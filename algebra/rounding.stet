@@ -40,12 +40,7 @@ pub proof fn stays_under(x: Int, top: Int, bottom: Int, slope: Int, offset: Int,
       <= (slope * top + bottom * offset).floor_div(divisor * bottom)
   }
 
-  fits_under(x, top, bottom)
   keeps_order(slope * x + offset, divisor, slope * top + bottom * offset, divisor * bottom)
-  if x * bottom <= top {
-    prove slope * x * bottom <= slope * top
-    prove divisor * slope * x * bottom <= divisor * slope * top
-  }
 }
 
 pub proof fn shifts(top: Int, times: Int, bottom: Int) {

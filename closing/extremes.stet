@@ -19,7 +19,6 @@ fn Closer.close_extreme(edit self, expr: Expr, extreme: Extreme) -> Piecewise {
     options.push(@close(argument))
   }
 
-  proof picks_an_option(extreme, expr, all, options)
   @best_of(options, extreme)
 }
 

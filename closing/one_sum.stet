@@ -278,6 +278,7 @@ fn whole_total(span: Span, body: Piecewise, limits: Limits) -> Piecewise fails O
   var total = Piecewise {}
   proof nothing_left(span, body.pieces[..0])
   for done, piece in body.pieces {
+    // The total is that of the pieces so far, over the whole span.
     invariant every point: Point {
       run = span.run(point)
       if run.is_defined(body.pieces) { total.equals(run.total(body.pieces[..done]), point) }

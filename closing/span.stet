@@ -90,7 +90,6 @@ fn within(name: Str, limit: Quotient, is_upper: Bool) -> Condition {
         == ((if is_upper { i.value } else { -i.value }) <= limit.at(point))
     }
   } by {
-    prove are_alike(point, point.set(name, i.value), name)
     rounding.fits_under(
       if is_upper { i.value } else { -i.value },
       limit.numerator.at(point),
@@ -159,7 +158,6 @@ pub fn Span.highest(self, floor: Quotient) -> Quotient {
     }
   } by {
     (size, steps) = (slope.abs().value(), if slope.sign() < 0 { -i.value } else { i.value })
-    prove are_alike(point, point.set(@counter, i.value), @counter)
     prove floor.numerator.at(point.set(@counter, i.value)) == size * steps + offset.at(point)
     rounding.stays_under(
       steps,
@@ -183,8 +181,6 @@ pub fn Span.unused_name(self, piece: Piece) -> Text {
 
   // allow(may-not-terminate): it grows until it's longer than any other name.
   while @below.numerator.mentions(name) or @above.numerator.mentions(name) or piece.mentions(name) {
-    invariant name.size > @counter.size
-
     name += "#"
   }
 

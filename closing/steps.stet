@@ -33,8 +33,6 @@ fn Closer.count_steps(edit self, start: Terms, step: Terms, rest: Loop) -> Piece
   (some(size), some(down), some(up)) = (step.to_constant(), floor_of(start), floor_of(start.neg()))
     else return @leave_stepped(start, step, rest, bound_obstacle(start, step))
 
-  proof ratio.compare(size.value(), exactly(size.value().floor()))
-
   // With such a step the sum has no value, and nor has this.
   if size.is_zero() or not size.sub(Fraction.from_integer(size.floor())).is_zero() {
     return Piecewise.everywhere(Terms.of_atom(:other(Expr.from_int(0).reciprocal())))

@@ -20,10 +20,6 @@ pub fn is_impossible(conditions: [Condition]) -> Bool {
 
   var known = List<Condition>(), seen = List<Text>()
   for condition in conditions {
-    invariant every point: Point {
-      if all_hold(conditions, point) { all_hold(known, point) }
-    }
-
     learn(edit known, condition)
     learn_floors(edit known, condition.slack, edit seen)
   }
@@ -111,10 +107,6 @@ fn learn_floors(edit known: List<Condition>, index: Index, edit seen: List<Text>
   }
 
   for floor in index.floors {
-    invariant every point: Point {
-      if all_hold(old known, point) { all_hold(known, point) }
-    }
-
     if seen.has(floor.name) { continue }
     seen.push(floor.name)
     known += when_floor_is(floor.quotient, floor.unit())

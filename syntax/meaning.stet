@@ -259,6 +259,7 @@ proof fn same_answer(test: Test, name: Str, a: Point, b: Point) {
   decreases (size_of_test(test), 0)
   claim is_true(test, a) == is_true(test, b) and has_answer(test, a) == has_answer(test, b)
 
+  // Neither side of a comparison changes.
   if test is :compare(left, _, right) {
     same_meaning(left, name, a, b)
     same_meaning(right, name, a, b)

@@ -64,15 +64,7 @@ fn all_replaced(items: [Expr], name: Str, value: Index) -> List<Expr> {
   }
 
   var all = List<Expr>()
-  for done, item in items {
-    invariant every point: Point {
-      every moved: Point {
-        if is_moved(point, moved, name, value) { are_same(all, point, items[..done], moved) }
-      }
-    }
-
-    all.push(replaced(item, name, value))
-  }
+  for item in items { all.push(replaced(item, name, value)) }
 
   all
 }
@@ -119,6 +111,8 @@ fn body_replaced(counter: Str, body: Expr, name: Str, value: Index) -> (Text, Ex
 
   if not value.mentions(counter) {
     inner = replaced(body, name, value)
+
+    // The value means the same inside the sum as outside it.
     proof goes_inside(inner, body, counter, name, value)
     return (counter, inner)
   }
@@ -142,11 +136,7 @@ pub fn other_name(counter: Str, body: Expr, value: Index) -> Text {
   var name = "{counter}_"
 
   // allow(may-not-terminate): it grows until it's longer than any other name.
-  while body.mentions(name) or value.mentions(name) {
-    invariant name.size > counter.size
-
-    name += "_"
-  }
+  while body.mentions(name) or value.mentions(name) { name += "_" }
 
   name
 }

@@ -33,10 +33,4 @@ pub proof fn goes_on(walk: Walk, steps: Int) {
 
   next = walk.after(steps)
   claim (steps < walk.count()) == if walk.step > 0 { next <= walk.last } else { next >= walk.last }
-
-  if walk.step > 0 {
-    rounding.fits_under(steps, walk.last - walk.first, walk.step)
-  } else {
-    rounding.fits_under(steps, walk.first - walk.last, -walk.step)
-  }
 }

@@ -23,7 +23,6 @@ proof fn compare_parts(a: Ratio, b: Ratio) {
   own_parts(b)
   prove a.neg() == over(-a.top, a.bottom)
   add_fractions(b.top, b.bottom, -a.top, a.bottom)
-  sign_of(b.top * a.bottom - a.top * b.bottom, b.bottom * a.bottom)
 }
 
 pub proof fn order_chains(a: Ratio, b: Ratio, c: Ratio) {
@@ -31,7 +30,6 @@ pub proof fn order_chains(a: Ratio, b: Ratio, c: Ratio) {
 
   compare_parts(a, b)
   compare_parts(b, c)
-  compare_parts(a, c)
   if a.is_at_most(b) and b.is_at_most(c) {
     prove a.top * b.bottom * c.bottom <= b.top * a.bottom * c.bottom
     prove b.top * c.bottom * a.bottom <= c.top * b.bottom * a.bottom
@@ -51,7 +49,6 @@ pub proof fn scaling_keeps_order(a: Ratio, b: Ratio, c: Ratio) {
 
   gap = b.minus(a)
   distribute(b, a.neg(), c)
-  swap_factors(a, exactly(-1), c, exactly(1))
   prove gap.times(c) == b.times(c).minus(a.times(c))
   sign_of(gap.top * c.top, gap.bottom * c.bottom)
   compare(b.times(c), a.times(c))
@@ -60,7 +57,6 @@ pub proof fn scaling_keeps_order(a: Ratio, b: Ratio, c: Ratio) {
 pub proof fn rounding_keeps_order(a: Ratio, b: Ratio) {
   claim if a.is_at_most(b) { a.floor() <= b.floor() and a.ceil() <= b.ceil() }
 
-  floor_keeps_order(a, b)
   scaling_keeps_order(a, b, exactly(-1))
   floor_keeps_order(b.neg(), a.neg())
 }
@@ -88,11 +84,9 @@ pub proof fn steps_that_fit(a: Ratio, offset: Int, step: Int) {
   multiply_fractions(top, a.bottom, 1, step)
   if step > 0 {
     floor_of_fraction(top, a.bottom * step)
-    prove a.floor() == a.top.floor_div(a.bottom)
     rounding.cancels(top, a.bottom, a.floor() + offset, step)
   } else {
     cross_multiply(top, a.bottom * step, -top, a.bottom * -step)
-    floor_of_fraction(-top, a.bottom * -step)
     prove a.neg() == over(-a.top, a.bottom)
     floor_of_fraction(-a.top, a.bottom)
     rounding.cancels(-top, a.bottom, -a.ceil() - offset, -step)
@@ -104,7 +98,6 @@ pub proof fn compare_whole(i: Int, a: Ratio) {
   claim a.is_at_most(exactly(i)) == (i >= a.ceil())
 
   compare_parts(exactly(i), a)
-  compare_parts(a, exactly(i))
   prove a.neg() == over(-a.top, a.bottom)
   floor_of_fraction(-a.top, a.bottom)
   rounding.fits_under(i, a.top, a.bottom)

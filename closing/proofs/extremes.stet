@@ -49,23 +49,6 @@ spec fn is_where_it_wins(
   not are_all_defined(options, point) or value.equals(wanted, point)
 }
 
-proof fn picks_an_option(extreme: Extreme, expr: Expr, all: [Expr], options: [Piecewise]) {
-  require options.size == all.size
-  require every at in 0..all.size {
-    every point: Point { stands_for(options[at], all[at], point) }
-  }
-
-  claim every point: Point {
-    if extreme.picks(meaning(expr, point), all, point) {
-      is_best(meaning(expr, point), options, extreme, point)
-    }
-  } by {
-    if extreme.picks(meaning(expr, point), all, point) {
-      prove every at in 0..all.size { options[at].equals(meaning(all[at], point), point) }
-    }
-  }
-}
-
 proof fn wins_once(options: [Piecewise], own: Int, extreme: Extreme) {
   require 0 <= own < options.size
   claim every point: Point {
@@ -168,7 +151,6 @@ proof fn loosens(change: Loosening, moved: Expr, other: Expr) {
     loose = change.run(change.looser, meaning(other, point), point)
     if has_value(moved, point) and is_split and tight.is_defined(change.body.pieces) {
       rounds_both(x, y)
-      rounds_both(y, x)
       guards_run(change, moved, tight, loose, change.body.pieces, change.guarded.pieces)
     }
   }

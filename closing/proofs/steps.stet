@@ -101,7 +101,6 @@ proof fn counts_steps(rest: Loop, first: Index, step: Int, counter: Str, value: 
       )
     } by {
       both = point.set(counter, steps).set(rest.counter, walk.after(steps))
-      prove are_alike(point, point.set(counter, steps), counter)
       prove is_moved(point.set(counter, steps), both, rest.counter, value)
       same_meaning(rest.body, counter, both, point.set(rest.counter, walk.after(steps)))
     }

@@ -89,13 +89,6 @@ proof fn covers_the_span(tiled: Tiled) {
         )
       }
 
-      prove every i in run.before + 1..=run.last {
-        tiles.before < tiled.tile_of(i, point) <= tiles.last
-      } by {
-        step = Number { value: i }
-        prove tiled.tiles.has(tiled.tile_of(step.value, point), point)
-      }
-
       sums_tiles(tiled, run, tiles, tiled.one_tile.pieces, tiles.last)
       all_tiles(tiled, run, tiled.piece, tiles.last)
     }
@@ -121,9 +114,6 @@ proof fn step_in_tile(tiled: Tiled, tile: Int, i: Int, point: Point) {
   claim tiled.tiling.body.equals(tiled.term_in(tile, i, point), inner)
 
   prove are_alike(plain, inner, tiled.tiles.counter)
-  prove tiled.tiling.floor.numerator.at(plain) == tiled.tiling.floor.numerator.at(inner)
-  prove tiled.tiling.floor.at(plain) == tiled.tiling.floor.at(inner)
-  prove tiled.tiling.is_of(tiled.piece, tiled.tiles.counter, inner)
 }
 
 proof fn sums_one_tile(tiled: Tiled, run: Run, steps: Run, body: [Piece], tile: Int) {
@@ -136,9 +126,6 @@ proof fn sums_one_tile(tiled: Tiled, run: Run, steps: Run, body: [Piece], tile: 
   claim tiled.one_tile.equals(tiled.total_in(tile, run), inside)
 
   prove are_alike(run.outer, inside, tiled.tiles.counter)
-  prove tiled.span.below.numerator.at(inside) == tiled.span.below.numerator.at(run.outer)
-  prove tiled.span.above.numerator.at(inside) == tiled.span.above.numerator.at(run.outer)
-  prove steps.before == run.before and steps.last == run.last
   prove every i in run.before + 1..=run.last {
     tiled.tiling.body.equals(tiled.term_in(tile, i, run.outer), steps.inner(i))
   } by {

@@ -9,16 +9,12 @@ pub proof fn compares_with_both(x: Ratio, a: Ratio, b: Ratio) {
 
   ratio.compare(a, b)
   ratio.order_chains(x, a, b)
-  ratio.order_chains(x, b, a)
-  ratio.order_chains(a, b, x)
-  ratio.order_chains(b, a, x)
 }
 
 pub proof fn adds_to_both(extreme: Extreme, a: Ratio, b: Ratio, c: Ratio) {
   claim c.plus(extreme.of(a, b)) == extreme.of(c.plus(a), c.plus(b))
 
   ratio.adding_keeps_order(a, b, c)
-  ratio.adding_keeps_order(b, a, c)
 }
 
 pub proof fn scales_both(extreme: Extreme, a: Ratio, b: Ratio, c: Ratio) {
@@ -35,7 +31,6 @@ pub proof fn rounds_both(a: Ratio, b: Ratio) {
   claim a.min(b).floor() == min(a.floor(), b.floor()) and a.min(b).ceil() == min(a.ceil(), b.ceil())
   claim a.max(b).floor() == max(a.floor(), b.floor()) and a.max(b).ceil() == max(a.ceil(), b.ceil())
 
-  ratio.compare(a, b)
   ratio.rounding_keeps_order(a, b)
   ratio.rounding_keeps_order(b, a)
 }

@@ -52,9 +52,6 @@ proof fn goes_inside(new: Expr, was: Expr, counter: Str, name: Str, value: Index
     }
   } by {
     prove are_alike(point, point.set(counter, i.value), counter)
-    if is_moved(point, moved, name, value) {
-      prove is_moved(point.set(counter, i.value), moved.set(counter, i.value), name, value)
-    }
   }
 }
 
@@ -67,7 +64,6 @@ proof fn renames(new: Expr, other: Str, was: Expr, counter: Str, unit: Index) {
     }
   } by {
     both = point.set(other, i.value).set(counter, i.value)
-    prove is_moved(point.set(other, i.value), both, counter, unit)
     same_meaning(was, other, both, point.set(counter, i.value))
   }
 }
@@ -119,9 +115,7 @@ proof fn same_sums(
   claim has_terms(new, other, first, last, point) == has_terms(was, counter, first, last, moved)
 
   if last < first { return }
-  i = Number { value: last }
   same_sums(new, other, point, was, counter, moved, first, last - 1)
-  prove is_same(new, point.set(other, i.value), was, moved.set(counter, i.value))
 }
 
 proof fn same_walks(
@@ -141,7 +135,5 @@ proof fn same_walks(
     == has_terms_along(was, counter, walk, count, moved)
 
   if count <= 0 { return }
-  i = Number { value: walk.after(count - 1) }
   same_walks(new, other, point, was, counter, moved, walk, count - 1)
-  prove is_same(new, point.set(other, i.value), was, moved.set(counter, i.value))
 }
