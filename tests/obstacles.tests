@@ -12,6 +12,9 @@ test "a limit is named wherever in the sum it's passed" {
   text = each(
     "sum(i, 1, 2^20*n, i)",
     "sum(i, n/1024, m, i)",
+    "sum(i, 1, n, 2^20, i)",
+    "sum(i, 1, n, max(i, 2^20))",
+    "sum(i, 1, n, if(mod(i, 2^20) == 0 or i < m, i))",
     "sum(i, 1, n, if(i <= 2^20, i))",
     "sum(i, 1, n, floor(i/1024))",
     "sum(i, 1, n, (1/1024)^i)",
@@ -28,6 +31,18 @@ test "a limit is named wherever in the sum it's passed" {
 test "that goes for the default limits too" {
   text = each("sum(i, 1, 2^1000001, i)", "sum(i, 1, n, sum(j, 3*i/4097, m/2, 1/k))")
   expect obstacles(text) == [:over_limit]
+}
+
+test "a min that a limit keeps from being settled leaves a sum for each argument" {
+  text = "sum(i, 1, min(n, 2^20), i)"
+  expect obstacles(text).is_empty()
+  expect obstacles(text, Limits { max_bits: 8 }) == [:over_limit, :over_limit]
+}
+
+test "raising the limit closes a remainder of a remainder" {
+  text = "sum(i, 1, n, mod(mod(i, 64), 10))"
+  expect obstacles(text, Limits { max_period: 63 }) == [:over_limit]
+  expect obstacles(text, Limits { max_period: 64 }).is_empty()
 }
 
 test "a sum in a bound passes its limit on" {
