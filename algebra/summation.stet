@@ -262,8 +262,7 @@ fn Summer.correction(self, powers: PowerSum, floor: Floor) -> Terms {
 fn Floor.rising_offset(self) -> Index {
   claim every point: Point { result.at(point) == @rising_offset_at(point) }
 
-  prove (@slope.sign() < 0) == (@slope.value() < 0)
-  if @slope.sign() < 0 { @offset.neg().plus(@divisor.sub_int(1)) } else { @offset }
+  if @slope.compare(whole(0)) < 0 { @offset.neg().plus(@divisor.sub_int(1)) } else { @offset }
 }
 
 // Returns g(q).
