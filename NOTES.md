@@ -1,8 +1,8 @@
 # Notes
 
 ## Open questions about the spec
-- **Is an exponent that's always whole, but is written with fractions, one that "can be fractional"?** It's taken to be if it still has a fractional coefficient once it's multiplied out and the steps are put in. So `sum(i, 0, n, 2, 2^(i/2))` is closed, but `2^((i + floor(i/2) + ceil(i/2))/2)` may stay in place, listed.
-- **What's the formula for a sum whose step is 0 or 1/2?** Its step is a number, so it has no loop, and the sum has no value. It's taken to be `1/0`, which fails wherever it's reached.
+- **What does a formula give at values that break its facts?** It's taken to give the sum's value all the same, as rules 1 and 3 ask, so facts only change what's printed. `cases`, `case_for`, `open_sums` and `is_closed` still cover the cases that aren't printed.
+- **May facts be grouped in parentheses,** as in `(n >= 1) and (m >= 1)`? They're accepted, as they are in a test, since they can only mean one thing.
 
 ## Rules that must always hold
 1. Whatever whole numbers I choose for the parameters, if my sum has a value, the formula gives exactly that value. That includes a rate of zero in a term that's never reached, because its range is empty or its guard is false.
@@ -17,16 +17,20 @@
    - A nest that's closed stays closed when any terms of its bodies, inner sums included, are multiplied or divided by fixed expressions.
    - Dividing by a product is closed whenever dividing by each of its factors in turn is, in any order or grouping.
    - A comparison whose two sides are fixed never keeps a sum open, also when it's joined to other tests. If it isn't linear, it stays in the case's value as an `if`.
+8. Every case that can come up under my facts is printed.
+9. If I give no facts, my formula prints all its cases and conditions, and no time is spent on facts.
 
 ## Other rules
 - Negative parameters are whole numbers.
 - Where the sum itself has no value, the formula may fail or give a number.
 - These may stay in place, identified: a ratio that's a parameter (`r^i`), a ratio that only shows once a sum is factored (`1/(m*2^i + 2^i)`), and `0^(i + n*m)`.
 - So may a sum with a name in its step (`nonlinear_bound`), with `mod(i, p)`, or with an exponent that can be fractional.
+- An exponent counts as one that can be fractional if it still has a fractional coefficient once it's multiplied out and the steps are put in, even if it's always whole. So `sum(i, 0, n, 2, 2^(i/2))` is closed, but `2^((i + floor(i/2) + ceil(i/2))/2)` may stay in place, listed.
 - Terms that only close by canceling a divisor such as `i + 1` are left in place and identified, even `1/(k*(i + 1)) - 1/k/(i + 1)`, which is zero.
 - A sum that can't be closed may be listed although it's never reached, if a nonlinear guard stands between it and the condition that rules it out. It never runs.
 - A nest with steps, `min` or `max` is about as quick to close, and as short, as its rewriting into unit steps and nested guards.
 - A step doesn't see its own sum's counter. If it's zero or fractional, evaluating the tree fails with `invalid_step`, even where the range would be empty.
+- The formula for a sum whose step is a number such as 0 or 1/2 is `1/0`, which has no loop, and fails wherever it's reached.
 - No word is reserved. `min`, `mod`, `and`, `or` and the rest are names wherever a name can stand.
 - A sum that's inside a bound, a floor, an exponent or a divisor isn't a term of the nest. A fixed factor there may make a bound nonlinear or a ratio a parameter, as in `2^sum(j, 1, i, k)`.
 - In a sum's body, its counter hides any outer name that's the same. In its bounds, the name still means the outer one.
@@ -38,3 +42,7 @@
 - Cases whose value is zero come last. There may be several, and a case may have conditions that no whole numbers meet.
 - A case's conditions are always linear, and what they can't express stays in its value, as an `if`. So where both ends of a range are rounded, as in `sum(i, n/3, m/3, 1)`, a case may include inputs at which the range is empty, and its value there is zero.
 - A sum that's left in place keeps its counter's name, but its bounds and body are multiplied out, and any inner sums that can be closed are. If its step is a number, the counter usually counts the steps, so `sum(i, 1, n, 2, 1/i)` is left as `sum(i, 0, 1/2*n - 1/2, 1/(2*i + 1))`.
+- However many facts there are, all that follows by adding up multiples of the tightened inequalities is found. More may be, so any facts that no whole numbers meet may be refused. A formula never prints as nothing.
+- Facts are judged as they're written. So `2^3`, `floor(5/2)`, `(n - n)*m` and `n/0` are refused, and so is `q - q` if `q` isn't a parameter. A factor or a divisor with no name in it, such as `(1 + 1/2)`, is a number. Empty text is refused.
+- If the facts make two conditions on a line say the same, the later one is printed.
+- Facts never change a case's value, even an `if` in it that they settle, and never merge two cases.
