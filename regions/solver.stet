@@ -1,5 +1,5 @@
-// Finds conditions that contradict each other, by Fourier-Motzkin elimination. It may miss a
-// contradiction, which only makes a formula longer, but never finds one that isn't there.
+// Finds conditions that contradict each other, by Fourier-Motzkin elimination. A quick search may
+// miss a contradiction, which only makes a formula longer. No search finds one that isn't there.
 //
 // A floor is treated as one more name, which lies within 1 of what it rounds.
 
@@ -7,13 +7,18 @@ import ../algebra/index { Index }
 import ../algebra/point { Point, value_of }
 import ../algebra/whole { Values, whole }
 import ./condition { Condition, all_hold, when_floor_is }
+import ./simplex { add_up_to_false }
 
-// Each elimination can square the number of conditions. Past this many pairs, the search forgets
-// a name's conditions instead of combining them.
+// Each elimination can square the number of conditions. Past this many pairs, a quick search
+// forgets a name's conditions instead of combining them, and a full one turns to the simplex
+// method.
 const max_pairs = 400
 
+// A full search finds every contradiction that comes of adding up multiples of the conditions.
+pub type Search = quick | full
+
 // If this is true, no whole numbers meet all the conditions.
-pub fn is_impossible(conditions: [Condition]) -> Bool {
+pub fn is_impossible(conditions: [Condition], search: Search = :quick) -> Bool {
   claim every point: Point {
     if result { not all_hold(conditions, point) }
   }
@@ -31,7 +36,8 @@ pub fn is_impossible(conditions: [Condition]) -> Bool {
     }
 
     if has_false(known) { return true }
-    name = easiest_name(known) else break
+    (name, pairs) = easiest_name(known) else break
+    if search is :full and pairs > max_pairs { return add_up_to_false(conditions) }
     known = eliminate(known, name)
   }
 
@@ -39,12 +45,12 @@ pub fn is_impossible(conditions: [Condition]) -> Bool {
 }
 
 // If this is true, the conclusion holds wherever the conditions do.
-pub fn implies(conditions: [Condition], conclusion: Condition) -> Bool {
+pub fn implies(conditions: [Condition], conclusion: Condition, search: Search = :quick) -> Bool {
   claim every point: Point {
     if result and all_hold(conditions, point) { conclusion.holds(point) }
   }
 
-  conditions.has(conclusion) or is_impossible(conditions + [conclusion.opposite()])
+  conditions.has(conclusion) or is_impossible(conditions + [conclusion.opposite()], search)
 }
 
 pub fn implies_all(conditions: [Condition], conclusions: [Condition]) -> Bool {
@@ -60,7 +66,11 @@ pub fn implies_all(conditions: [Condition], conclusions: [Condition]) -> Bool {
 }
 
 // Drops each condition that follows from the rest and from what's given.
-pub fn without_redundant(conditions: [Condition], given: [Condition]) -> List<Condition> {
+pub fn without_redundant(
+  conditions: [Condition],
+  given: [Condition],
+  search: Search = :quick,
+) -> List<Condition> {
   claim every point: Point {
     if all_hold(given, point) { all_hold(result, point) == all_hold(conditions, point) }
   }
@@ -73,7 +83,9 @@ pub fn without_redundant(conditions: [Condition], given: [Condition]) -> List<Co
       }
     }
 
-    if not implies(given + copy kept + conditions[at + 1..], condition) { kept.push(condition) }
+    if not implies(given + copy kept + conditions[at + 1..], condition, search) {
+      kept.push(condition)
+    }
   }
 
   kept
@@ -116,6 +128,8 @@ fn learn_floors(edit known: List<Condition>, index: Index, edit seen: List<Text>
 
 data BoundCounts { lower: Int = 0, upper: Int = 0 }
 
+fn BoundCounts.pairs(self) -> Int { @lower * @upper }
+
 fn count_bounds(conditions: [Condition]) -> Map<Text, BoundCounts> {
   var counts = Map<Text, BoundCounts>()
   for condition in conditions {
@@ -128,10 +142,11 @@ fn count_bounds(conditions: [Condition]) -> Map<Text, BoundCounts> {
   counts
 }
 
-// The name whose elimination makes the fewest new conditions.
-fn easiest_name(conditions: [Condition]) -> Text? {
+// The name whose elimination makes the fewest new conditions, and how many that is.
+fn easiest_name(conditions: [Condition]) -> (Text, Int)? {
   entries = count_bounds(conditions).entry_list()
-  entries.min_by(entry => entry.value.lower * entry.value.upper)?.key
+  easiest = try entries.min_by(entry => entry.value.pairs())
+  (easiest.key, easiest.value.pairs())
 }
 
 // Returns what the conditions say about the other names.

@@ -1,5 +1,6 @@
 import ../algebra/quotient { Quotient }
 import ../algebra/samples { index }
+import ./samples as region_samples { tangle }
 
 // Returns a*i + b*n + c >= 0.
 fn not_negative(a: Int, b: Int, c: Int) -> Condition { Condition.not_negative(index(a, b, c)) }
@@ -35,6 +36,13 @@ test "a search that grows too large gives up without claiming a contradiction" {
   }
 
   expect not is_impossible(conditions)
+}
+
+test "a full search finds what a quick one gives up on" {
+  conditions = tangle(1, 6, 30, is_possible: false)
+  expect is_impossible(conditions, :full) and not is_impossible(conditions)
+  expect without_redundant([conditions[0].opposite()], conditions[1..], :full) == []
+  expect not is_impossible(tangle(1, 6, 30, is_possible: true), :full)
 }
 
 test "a floor is within 1 of what it rounds" {
