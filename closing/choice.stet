@@ -83,7 +83,7 @@ pub fn chosen_in_value(
   Piecewise.everywhere(Terms.of_atom(Atom.of_expr(expr, is_oversized)))
 }
 
-fn when_at_most(low: Terms, high: Terms) -> Condition? {
+pub fn when_at_most(low: Terms, high: Terms) -> Condition? {
   claim every point: Point {
     if result is some(condition) and low.is_defined(point) and high.is_defined(point) {
       condition.holds(point) == low.at(point).is_at_most(high.at(point))

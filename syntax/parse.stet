@@ -9,17 +9,45 @@ import ./expr { Expr, Test }
 // Deeper text is refused so that it can't overflow the stack.
 const max_nesting = 500
 
+const no_comparison = "expected <, <=, >, >=, == or !="
+
 const digits = ascii_set("0123456789")
 const name_bytes = ascii_set_where(c => c is 'a'..='z' | 'A'..='Z' | '0'..='9' | '_')
 
 pub fn parse(text: Str) -> Expr fails ParseError {
   var input = scan.new(text)
-  expr = parse_terms(edit input) catch TooDeep(_) {
-    fail input.error("this is nested more than {max_nesting} deep")
-  }
-
+  expr = parse_terms(edit input) catch TooDeep(_) { fail too_deep(input) }
   input.expect_end()
   expr
+}
+
+// Facts are written as the test of an `if` is. This refuses what the tree wouldn't show, and
+// closing/facts.stet refuses the rest.
+pub fn parse_facts(text: Str) -> Test fails ParseError {
+  var input = scan.new(text)
+
+  // In a tree, n*2^-1 is the same as n/2.
+  if text.find('^') is some(at) { fail input.error_at(at, "a fact can't have a power") }
+  facts = parse_test(edit input, parse_simple_test(edit input)) catch error {
+    fail match error {
+      TooDeep(_) => too_deep(input)
+      // A fact can't use !=, so that isn't suggested.
+      ParseError(e) if e.message == no_comparison => input.error("expected <, <=, >, >= or ==")
+      ParseError(e) => e
+    }
+  }
+
+  if input.skip_to_token() is none { return facts }
+  rest = input.offset()
+  if parse_comparison(edit input) is none {
+    fail input.error("expected `and`, or the end of the facts")
+  }
+
+  fail input.error_at(rest, "comparisons can't be chained, so join them by `and`")
+}
+
+fn too_deep(input: Scanner) -> ParseError {
+  input.error("this is nested more than {max_nesting} deep")
 }
 
 // `start` is the first atom, if that has been read already.
@@ -131,7 +159,7 @@ fn parse_ands(edit input: Scanner, take first: Test) -> Test {
 fn parse_simple_test(edit input: Scanner) -> Test {
   match parse_test_or_side(edit input) {
     :test(test) => test
-    :side(_) => fail input.error("expected <, <=, >, >=, == or !=")
+    :side(_) => fail input.error(no_comparison)
   }
 }
 

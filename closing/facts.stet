@@ -1,0 +1,92 @@
+// Turns what a caller knows about a sum's parameters into conditions.
+
+import scan { ParseError }
+import ../algebra/point { Point }
+import ../algebra/terms { Terms }
+import ../regions/condition { Condition, all_hold }
+import ../regions/solver { is_impossible }
+import ../syntax/comparison { Comparison }
+import ../syntax/expr { Expr, Test }
+import ../syntax/meaning { is_true, meaning }
+import ../syntax/parse { parse_facts }
+import ./choice { when_at_most }
+
+pub type FactsError =
+  | unreadable(ParseError)
+  | uses_or
+  | uses_unequal
+  // The part of a side that's at fault.
+  | not_linear(Expr)
+  | division_by_zero
+  | not_a_parameter(Text)
+  | contradictory
+
+FactsError is Shown {
+  fn text(self) -> Text {
+    match self {
+      :unreadable(error) => "the facts can't be read: {error}"
+      :uses_or => "facts can only be joined by `and`, not by `or`"
+      :uses_unequal => "a fact can compare with <, <=, >, >= or ==, but not with !="
+      :not_linear(part) =>
+        "a fact can only add, subtract, and multiply or divide by a number, so it can't have {part}"
+      :division_by_zero => "a fact divides by zero"
+      :not_a_parameter(name) => "{name} is in the facts, but isn't one of the sum's parameters"
+      :contradictory => "the facts contradict each other, so no whole numbers meet them"
+    }
+  }
+}
+
+pub fn read_facts(text: Str, parameters: [Text]) -> List<Condition> fails FactsError {
+  test = parse_facts(text) catch error { fail :unreadable(error) }
+  facts = conditions_of(test, parameters)
+  if is_impossible(facts, :full) { fail :contradictory }
+  facts
+}
+
+fn conditions_of(test: Test, parameters: [Text]) -> List<Condition> fails FactsError {
+  match test {
+    :compare(a, comparison, b) =>
+      compared(terms_of(a, parameters), comparison, terms_of(b, parameters))
+    :both(a, b) => conditions_of(a, parameters) + conditions_of(b, parameters)
+    :either(_, _) => fail :uses_or
+  }
+}
+
+fn compared(a: Terms, comparison: Comparison, b: Terms) -> List<Condition> fails FactsError {
+  at_most = when_at_most(a, b) else panic("both sides are linear")
+  at_least = when_at_most(b, a) else panic("both sides are linear")
+  match comparison {
+    :at_most => [at_most]
+    :at_least => [at_least]
+    :less => [at_least.opposite()]
+    :greater => [at_most.opposite()]
+    :equal => [at_most, at_least]
+    :unequal => fail :uses_unequal
+  }
+}
+
+// A side is judged as it's written, so a part that would cancel out is still refused.
+fn terms_of(side: Expr, parameters: [Text]) -> Terms fails FactsError {
+  match side {
+    :number(number) => Terms.constant(number)
+    :variable(name) if parameters.has(name) => Terms.of_atom(:variable(name))
+    :variable(name) => fail :not_a_parameter(name)
+    :add(terms) => {
+      var total = Terms.zero()
+      for term in terms { total.add_all(terms_of(term, parameters)) }
+      total
+    }
+    :multiply(factors) if factors.count(has_name) <= 1 => {
+      var product = Terms.one()
+      for factor in factors { product = product.mul(terms_of(factor, parameters)) }
+      product
+    }
+    :power(divisor, :number(exponent)) if exponent.neg().is_one() and not has_name(divisor) => {
+      number = terms_of(divisor, parameters).to_constant() else panic("it has no name in it")
+      Terms.constant(number.reciprocal() else fail :division_by_zero)
+    }
+    else => fail :not_linear(side)
+  }
+}
+
+fn has_name(expr: Expr) -> Bool { not expr.parameters().is_empty() }
