@@ -14,6 +14,7 @@ import ./algebra/point
 import ./algebra/ratio
 import ./algebra/summation
 import ./algebra/whole
+import ./closing/facts as knowledge
 import ./closing/formula
 import ./regions/inequality
 import ./syntax/comparison
@@ -50,6 +51,7 @@ pub type Multiple = linear.Multiple
 pub type Limits = effort.Limits
 
 pub type ParseError = scan.ParseError
+pub type FactsError = knowledge.FactsError
 pub type EvaluationError = evaluator.EvaluationError
 pub type PowerError = fraction.PowerError
 
@@ -73,6 +75,13 @@ pub fn close(tree: Expr, limits: Limits = Limits {}) -> Formula {
   }
 
   formula.close(tree, limits)
+}
+
+// The same formula, but it prints without the cases that the facts rule out, or the conditions that
+// follow from them. Facts are linear comparisons of the parameters, as in "n >= 1 and p < n".
+pub fn close_with_facts(tree: Expr, facts: Str, limits: Limits = Limits {}) -> Formula
+    fails FactsError {
+  formula.close_with_facts(tree, facts, limits)
 }
 
 // Makes Values from ordinary Ints, as in `values([("n", 10), ("m", 4)])`.

@@ -6,14 +6,16 @@ import ../algebra/point { Point, value_of }
 import ../algebra/summation { Obstacle }
 import ../algebra/whole { Values, is_gcd_right }
 import ../regions/cases { all_give, cases_of, count_holding }
-import ../regions/condition
-import ../regions/inequality { Inequality, all_hold, inequality_of }
+import ../regions/condition { Condition }
+import ../regions/inequality { Inequality, all_hold, condition_of, inequality_of }
 import ../regions/pieces { Piece }
+import ../regions/solver { is_impossible, without_redundant }
 import ../regions/thin { merge_thin_cases }
 import ../syntax/evaluate { EvaluationError, evaluate, require_values }
 import ../syntax/expr { Expr, Test }
 import ../syntax/meaning { has_value, meaning }
 import ./closer { Closer }
+import ./facts { FactsError, read_facts }
 
 // The formula is `value` wherever all the conditions hold.
 pub data Case { conditions: List<Inequality>, value: Expr }
@@ -28,6 +30,8 @@ pub type Formula {
   pub readonly cases: List<Case>,
   // An inner sum comes before the one that it's in.
   pub readonly open_sums: List<OpenSum>,
+  // What's printed in place of `cases`, if facts were given.
+  shortened: List<Case>? = none,
 }
   // Exactly one case applies to any input.
   claim every point: Point { @cases.count(case => all_hold(case.conditions, point)) == 1 }
@@ -85,9 +89,15 @@ OpenSum is Shown {
   fn text(self) -> Text { "{@sum} is left in place, because {@obstacle}" }
 }
 
+// The cases that the facts leave open, with the conditions that they don't settle. Without facts,
+// these are just `cases`.
+pub fn Formula.printed_cases(self) -> [Case] {
+  if @shortened is some(cases) { cases } else { @cases }
+}
+
 // A line for each case.
 Formula is Shown {
-  fn text(self) -> Text { @cases.map(case => "{case}").join("\n") }
+  fn text(self) -> Text { @printed_cases().map(case => "{case}").join("\n") }
 }
 
 // Whether each case that applies has the tree's value, if the tree has one.
@@ -115,6 +125,29 @@ pub fn close(tree: Expr, limits: Limits) -> Formula {
   for case in cases { find_open_sums(case.value, closer.obstacles, edit open_sums) }
 
   Formula { parameters: tree.parameters(), cases, open_sums }
+}
+
+// The formula keeps all its cases, so it's still right at values that break the facts.
+pub fn close_with_facts(tree: Expr, text: Str, limits: Limits) -> Formula fails FactsError {
+  known = read_facts(text, tree.parameters())
+  formula = close(tree, limits)
+  shortened = shorten(formula.cases, known)
+
+  // Going case by case can show a contradiction that the facts alone didn't.
+  if shortened.is_empty() { fail :contradictory }
+  Formula { ..formula, shortened }
+}
+
+fn shorten(cases: [Case], known: [Condition]) -> List<Case> {
+  var shortened = List<Case>()
+  for case in cases {
+    conditions = case.conditions.map(condition_of)
+    if is_impossible(known + conditions, :full) { continue }
+    needed = without_redundant(conditions, known, :full)
+    shortened.push(Case { conditions: needed.map(inequality_of), value: case.value })
+  }
+
+  shortened
 }
 
 fn case_of(piece: Piece) -> Case {

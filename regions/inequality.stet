@@ -15,7 +15,7 @@ pub type Inequality { pub readonly slack: Linear }
 Inequality is Equal
 
 Inequality is Shown {
-  fn text(self) -> Text { "{@to_condition()}" }
+  fn text(self) -> Text { "{condition_of(self)}" }
 }
 
 pub spec fn Inequality.holds(self, point: Point) -> Bool { @slack.at(point) >= 0 }
@@ -32,17 +32,17 @@ pub fn inequality_of(condition: Condition) -> Inequality {
   Inequality { slack: condition.slack.to_linear() else panic("the condition is linear") }
 }
 
-fn Inequality.to_condition(self) -> Condition {
-  claim every point: Point { result.holds(point) == @holds(point) }
+pub fn condition_of(inequality: Inequality) -> Condition {
+  claim every point: Point { result.holds(point) == inequality.holds(point) }
 
-  Condition.tightened(Index { linear: @slack })
+  Condition.tightened(Index { linear: inequality.slack })
 }
 
 // The names stand for whole numbers, so 2*n - 1 >= 0 becomes n - 1 >= 0.
 pub fn Inequality.not_negative(take slack: Linear) -> Inequality {
   claim every point: Point { result.holds(point) == ((old slack).at(point) >= 0) }
 
-  inequality_of(Inequality { slack }.to_condition())
+  inequality_of(condition_of(Inequality { slack }))
 }
 
 pub fn Inequality.opposite(self) -> Inequality {
@@ -66,5 +66,5 @@ pub fn Inequality.sides(self) -> (Expr, Expr) {
     meaning(result.0, point).is_at_most(meaning(result.1, point)) == @holds(point)
   }
 
-  @to_condition().sides()
+  condition_of(self).sides()
 }
