@@ -20,7 +20,7 @@ import ./regions/inequality
 import ./syntax/comparison
 import ./syntax/evaluate as evaluator
 import ./syntax/expr
-import ./syntax/meaning { has_value, meaning }
+import ./syntax/meaning { has_value, is_true, meaning }
 import ./syntax/parse as parser
 
 // A tree of sums, or a part of a formula.
@@ -74,6 +74,8 @@ pub fn close(tree: Expr, limits: Limits = Limits {}) -> Formula {
     }
   }
 
+  claim result.printed_cases() == result.cases
+
   formula.close(tree, limits)
 }
 
@@ -81,6 +83,25 @@ pub fn close(tree: Expr, limits: Limits = Limits {}) -> Formula {
 // follow from them. Facts are linear comparisons of the parameters, as in "n >= 1 and p < n".
 pub fn close_with_facts(tree: Expr, facts: Str, limits: Limits = Limits {}) -> Formula
     fails FactsError {
+  // It equals the tree even at values that break the facts.
+  claim every at: Point {
+    if succeeds { result.equals(tree, at) }
+  }
+
+  claim every at: Values {
+    if succeeds and evaluate(tree, at) returns direct and result.evaluate(at) returns closed {
+      closed.value() == direct.value()
+    }
+  }
+
+  // A reader whose values meet the facts finds just one line that applies, and it has the right
+  // value. Nor are facts called contradictory if there are any such values.
+  claim every at: Point {
+    if parser.parse_facts(facts) returns test and is_true(test, at) {
+      if succeeds { result.prints_right(at) } else { never (fails :contradictory) }
+    }
+  }
+
   formula.close_with_facts(tree, facts, limits)
 }
 

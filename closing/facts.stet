@@ -2,12 +2,13 @@
 
 import scan { ParseError }
 import ../algebra/point { Point }
+import ../algebra/ratio
 import ../algebra/terms { Terms }
 import ../regions/condition { Condition, all_hold }
 import ../regions/solver { is_impossible }
 import ../syntax/comparison { Comparison }
 import ../syntax/expr { Expr, Test }
-import ../syntax/meaning { is_true, meaning }
+import ../syntax/meaning { is_true, meaning, product_of, total_of }
 import ../syntax/parse { parse_facts }
 import ./choice { when_at_most }
 
@@ -37,6 +38,16 @@ FactsError is Shown {
 }
 
 pub fn read_facts(text: Str, parameters: [Text]) -> List<Condition> fails FactsError {
+  claim every point: Point {
+    if parse_facts(text) returns test {
+      if succeeds { all_hold(result, point) == is_true(test, point) }
+    }
+  }
+
+  claim every point: Point {
+    if fails :contradictory and parse_facts(text) returns test { not is_true(test, point) }
+  }
+
   test = parse_facts(text) catch error { fail :unreadable(error) }
   facts = conditions_of(test, parameters)
   if is_impossible(facts, :full) { fail :contradictory }
@@ -44,6 +55,11 @@ pub fn read_facts(text: Str, parameters: [Text]) -> List<Condition> fails FactsE
 }
 
 fn conditions_of(test: Test, parameters: [Text]) -> List<Condition> fails FactsError {
+  claim never (fails :contradictory)
+  claim every point: Point {
+    if succeeds { all_hold(result, point) == is_true(test, point) }
+  }
+
   match test {
     :compare(a, comparison, b) =>
       compared(terms_of(a, parameters), comparison, terms_of(b, parameters))
@@ -53,6 +69,14 @@ fn conditions_of(test: Test, parameters: [Text]) -> List<Condition> fails FactsE
 }
 
 fn compared(a: Terms, comparison: Comparison, b: Terms) -> List<Condition> fails FactsError {
+  claim every point: Point {
+    if succeeds and a.is_defined(point) and b.is_defined(point) {
+      all_hold(result, point) == comparison.holds(a.at(point), b.at(point))
+    }
+  } by {
+    ratio.compare(a.at(point), b.at(point))
+  }
+
   at_most = when_at_most(a, b) else panic("both sides are linear")
   at_least = when_at_most(b, a) else panic("both sides are linear")
   match comparison {
@@ -67,22 +91,38 @@ fn compared(a: Terms, comparison: Comparison, b: Terms) -> List<Condition> fails
 
 // A side is judged as it's written, so a part that would cancel out is still refused.
 fn terms_of(side: Expr, parameters: [Text]) -> Terms fails FactsError {
+  claim never (fails :contradictory)
+  claim every point: Point {
+    if succeeds { result.equals(meaning(side, point), point) }
+  }
+
   match side {
     :number(number) => Terms.constant(number)
     :variable(name) if parameters.has(name) => Terms.of_atom(:variable(name))
     :variable(name) => fail :not_a_parameter(name)
     :add(terms) => {
       var total = Terms.zero()
-      for term in terms { total.add_all(terms_of(term, parameters)) }
+      for done, term in terms {
+        invariant every point: Point { total.equals(total_of(terms[..done], point), point) }
+
+        total.add_all(terms_of(term, parameters))
+      }
+
       total
     }
     :multiply(factors) if factors.count(has_name) <= 1 => {
       var product = Terms.one()
-      for factor in factors { product = product.mul(terms_of(factor, parameters)) }
+      for done, factor in factors {
+        invariant every point: Point { product.equals(product_of(factors[..done], point), point) }
+
+        product = product.mul(terms_of(factor, parameters))
+      }
+
       product
     }
-    :power(divisor, :number(exponent)) if exponent.neg().is_one() and not has_name(divisor) => {
+    :power(divisor, :number(exponent)) if exponent.to_int() == -1 and not has_name(divisor) => {
       number = terms_of(divisor, parameters).to_constant() else panic("it has no name in it")
+      proof ratio.power_of_reciprocal(number.value(), 1)
       Terms.constant(number.reciprocal() else fail :division_by_zero)
     }
     else => fail :not_linear(side)

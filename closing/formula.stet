@@ -13,7 +13,8 @@ import ../regions/solver { is_impossible, without_redundant }
 import ../regions/thin { merge_thin_cases }
 import ../syntax/evaluate { EvaluationError, evaluate, require_values }
 import ../syntax/expr { Expr, Test }
-import ../syntax/meaning { has_value, meaning }
+import ../syntax/meaning { has_value, is_true, meaning }
+import ../syntax/parse { parse_facts }
 import ./closer { Closer }
 import ./facts { FactsError, read_facts }
 
@@ -109,8 +110,21 @@ pub spec fn Formula.equals(self, tree: Expr, point: Point) -> Bool {
   }
 }
 
+// Whether exactly one printed case applies, and it has the value of the whole case that does.
+pub spec fn Formula.prints_right(self, point: Point) -> Bool {
+  @printed_cases().count(case => all_hold(case.conditions, point)) == 1 and every value: Expr {
+    gives(@printed_cases(), value, point) == gives(@cases, value, point)
+  }
+}
+
+// Whether a case that applies has this value, just as it's written.
+pub spec fn gives(cases: [Case], value: Expr, point: Point) -> Bool {
+  cases.count(case => all_hold(case.conditions, point) and case.value == value) > 0
+}
+
 pub fn close(tree: Expr, limits: Limits) -> Formula {
   claim every point: Point { result.equals(tree, point) }
+  claim result.printed_cases() == result.cases
 
   var closer = Closer { limits }, open_sums = List<OpenSum>()
   var pieces =
@@ -129,6 +143,16 @@ pub fn close(tree: Expr, limits: Limits) -> Formula {
 
 // The formula keeps all its cases, so it's still right at values that break the facts.
 pub fn close_with_facts(tree: Expr, text: Str, limits: Limits) -> Formula fails FactsError {
+  claim every point: Point {
+    if succeeds { result.equals(tree, point) }
+  }
+
+  claim every point: Point {
+    if parse_facts(text) returns test and is_true(test, point) {
+      if succeeds { result.prints_right(point) } else { never (fails :contradictory) }
+    }
+  }
+
   known = read_facts(text, tree.parameters())
   formula = close(tree, limits)
   shortened = shorten(formula.cases, known)
@@ -139,8 +163,16 @@ pub fn close_with_facts(tree: Expr, text: Str, limits: Limits) -> Formula fails 
 }
 
 fn shorten(cases: [Case], known: [Condition]) -> List<Case> {
+  claim every point: Point {
+    if condition.all_hold(known, point) { read_alike(result, cases, point) }
+  }
+
   var shortened = List<Case>()
-  for case in cases {
+  for done, case in cases {
+    invariant every point: Point {
+      if condition.all_hold(known, point) { read_alike(shortened, cases[..done], point) }
+    }
+
     conditions = case.conditions.map(condition_of)
     if is_impossible(known + conditions, :full) { continue }
     needed = without_redundant(conditions, known, :full)
@@ -148,6 +180,12 @@ fn shorten(cases: [Case], known: [Condition]) -> List<Case> {
   }
 
   shortened
+}
+
+spec fn read_alike(a: [Case], b: [Case], point: Point) -> Bool {
+  a.count(case => all_hold(case.conditions, point))
+      == b.count(case => all_hold(case.conditions, point))
+    and every value: Expr { gives(a, value, point) == gives(b, value, point) }
 }
 
 fn case_of(piece: Piece) -> Case {

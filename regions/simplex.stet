@@ -18,6 +18,10 @@ pub fn add_up_to_false(conditions: [Condition]) -> Bool {
   weights = false_equation(rows_of(conditions)) else return false
   var total = Index.of(whole(0))
   for at, condition in conditions {
+    invariant every point: Point {
+      if all_hold(conditions, point) { total.at(point) >= 0 }
+    }
+
     total = total.add(condition.slack.times(coefficient(weights, slack_name(at)).abs()))
   }
 
