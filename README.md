@@ -102,10 +102,40 @@ A sum that can't be closed stays in the formula, where `evaluate` runs it term b
 
 `over_limit` means that higher limits are worth trying. They may close the sum, or show that it has another obstacle.
 
+## Saying what you know
+Give *facts* about the parameters, and the formula prints shorter. This banded LU takes twelve lines without them:
+
+```stet
+lu = sums.parse("sum(k, 1, n, sum(i, k + 1, min(k + p, n), sum(j, k + 1, min(k + m, n), 2)))")
+formula = sums.close_with_facts(lu, "p >= 1 and p < m and m < n")
+Console.print("{formula}")
+```
+```
+2*m*n*p - m^2*p - 1/3*p^3 - m*p + 1/3*p
+```
+
+A case that the facts rule out isn't printed. Nor is a condition that follows from the facts and the other conditions printed on its line. The rest keeps its order and text. It finds all that follows by adding up multiples of the inequalities, with each first tightened for whole numbers, so that `n > 0` is `n >= 1`.
+
+Only the printing changes. The formula keeps all its `cases` and `open_sums`, so `evaluate` is right even at values that break the facts, where the printed text may not be. `formula.printed_cases()` gives the cases as they're printed. Limits go after the facts, as in `sums.close_with_facts(tree, "n > 0", sums.Limits { max_degree: 2000 })`.
+
+Facts are comparisons with `<`, `<=`, `>`, `>=` or `==`, joined by `and`. Each side is made of numbers, names, `+`, `-`, parentheses, and multiplying or dividing by a number. Other facts fail with a `sums.FactsError`, which prints the reason:
+
+| Error | Example |
+|-|-|
+| `unreadable` | `n`, `1 <= n <= m` or `n < 2^10` |
+| `uses_or` | `n >= 1 or m >= 1` |
+| `uses_unequal` | `n != 0` |
+| `not_linear` | `n*m >= 1` or `mod(n, 4) == 0` |
+| `division_by_zero` | `n/0 < 1` |
+| `not_a_parameter` | `k >= 1` in the sum above, where `k` is a counter |
+| `contradictory` | `n < m and m < n`, or `2*n == 1` |
+
 ## Speed
 An ordinary nest closes in milliseconds. A triangular nest that's 100 deep takes about a second, and so does `(i + 1)^300`, while `(i + 1)^1000` takes a minute and a half. Loops with unrelated bounds double the number of cases with each loop, so 14 of them side by side make 16,384 cases, in about 6 seconds. Loops that only differ in where they start add a case each, and 1,000 of them take a minute. Close either kind separately, and add up their values. A floor of several counters is split into remainders for each one, so `floor((3*j + 5*i)/1024)` takes half a minute. In a tiled nest, the terms with each different divisor are summed separately, and their steps are counted too, so `1/k` about doubles the formula's length. Fixed guards that aren't linear add no cases, but each one inside a bound, a floor or an exponent doubles the work on that part.
 
 A nest with steps, `min` or `max` is rewritten into unit steps and guards, so it costs what that rewriting would. The tiled triangle above closes in milliseconds, and its formula is 7 KB long. The size of a step doesn't matter, and nor does that of the modulus in a test such as `mod(i, 65536) == 0`. But different moduli multiply the work: skipping the multiples of 2, 3, 5 and 7 takes milliseconds, and with 11 too it takes about 10 seconds. Each `mod` inside another may double the formula, and a term such as `mod(mod(i, 8192), 100)` needs a higher `max_period`.
+
+Facts are applied once the sum is closed, so they don't make that quicker. With thousands of cases they may about double the time. A hundred facts that each have the same 20 names take about a second for a sum with two cases.
 
 The limits don't bound the time, so don't close text from strangers without a time limit of your own.
 
@@ -117,6 +147,9 @@ The proofs cover every call that returns. That a call does return, without a pan
 - Where the tree has a value, the case that applies doesn't divide by zero, or reach a fractional exponent or a step that's zero or fractional.
 - If `sums.evaluate` or `formula.evaluate` gives a number, it's the exact value of the tree, or of the case that applies. So the two never give different numbers.
 - Exactly one case of a formula applies. A case that `case_for` returns is that one.
+- All of that holds with facts too, even at values that break them.
+- At any values that meet the facts, exactly one of `printed_cases()` applies, and its value is that of the case that applies, unchanged. So every case that can come up is among them. Without facts, they're just the `cases`.
+- Facts that some whole numbers meet are never refused as `contradictory`.
 - `open_sums` has each sum that's in the formula, with its counter, and no others. So a formula that `is_closed` has no loop.
 - A fraction's sum, difference, product, floor, reciprocal and power are exact. A power is only refused as too large if it would pass the limit.
 
@@ -126,6 +159,8 @@ The proofs cover every call that returns. That a call does return, without a pan
 
 **Checked on every call,** with a panic if it's false:
 - Each formula for a sum of `i^k` or `i^k * r^i` grows by exactly its term at each step. The check itself is proved.
+- Where it takes the simplex method to find a contradiction among many facts, the multiples that it finds do add up to one. The check itself is proved.
+- The sides of a fact that's accepted are linear, and its divisors are numbers.
 - Canceling a common factor leaves no remainder.
 - A case's conditions have no floor, and nor is a counter inside one when its range is worked out.
 - A geometric term's ratio isn't zero once it's multiplied out, and each sum that's left in place has an obstacle.
@@ -136,6 +171,8 @@ The proofs cover every call that returns. That a call does return, without a pan
 - A sum that's left in place has the right obstacle.
 - A formula can be worked out wherever its sum's terms are small, however large the parameters are. The proofs would allow evaluating to fail with `power_too_large` at any time.
 - `formula.parameters` are the tree's, and the formula needs a value for no other name.
-- Parsing, and printing a tree or a formula as text.
+- With facts, needless cases and conditions are left out, and the rest keep their order and text. The proofs would allow them all to be printed.
+- Which facts are refused, and with what error. The proofs would allow any to be refused as, say, `not_linear`.
+- Parsing a tree or facts, and printing a tree or a formula as text.
 
-The tests compare the formulas for random trees with a separate term-by-term model. They do that on a grid around zero, on both sides of the borders of tiled loops' cases, with the ranges moved 10^12 away, with fixed factors, divisors and guards put in, with steps, index expressions and joined tests, and for trees that only code can build. Sums that are too long for the model are checked to grow by their last term.
+The tests compare the formulas for random trees with a separate term-by-term model. They do that on a grid around zero, on both sides of the borders of tiled loops' cases, with the ranges moved 10^12 away, with fixed factors, divisors and guards put in, with steps, index expressions and joined tests, and for trees that only code can build. Sums that are too long for the model are checked to grow by their last term. What's printed under random facts is read back, and checked on a grid and against a plain elimination.
