@@ -148,7 +148,7 @@ The proofs cover every call that returns. That a call does return, without a pan
 - If `sums.evaluate` or `formula.evaluate` gives a number, it's the exact value of the tree, or of the case that applies. So the two never give different numbers.
 - Exactly one case of a formula applies. A case that `case_for` returns is that one.
 - All of that holds with facts too, even at values that break them.
-- At any values that meet the facts, exactly one of `printed_cases()` applies, and its value is that of the case that applies, unchanged. So every case that can come up is among them. Without facts, they're just the `cases`.
+- At any values that meet the facts, exactly one of `printed_cases()` applies, and its value is that of the case that applies, unchanged. So every case that can come up is among them. Without facts, they're just the `cases`. Parsing the facts' text is only tested.
 - Facts that some whole numbers meet are never refused as `contradictory`.
 - `open_sums` has each sum that's in the formula, with its counter, and no others. So a formula that `is_closed` has no loop.
 - A fraction's sum, difference, product, floor, reciprocal and power are exact. A power is only refused as too large if it would pass the limit.
