@@ -140,18 +140,20 @@ Facts are applied once the sum is closed, so they don't make that quicker. With 
 The limits don't bound the time, so don't close text from strangers without a time limit of your own.
 
 ## What's proved, and what's tested
-The proofs cover every call that returns. That a call does return, without a panic, is only tested.
+All the proofs share two gaps:
+- They're about trees, facts and formulas as data. Reading those from text, and printing them as text, is only tested.
+- They cover every call that returns. That a call does return, without a panic, is only tested, and nothing bounds its time or memory.
 
 **Proved,** for any tree, any limits and any whole numbers:
 - **The formula equals the sum.** Wherever the tree has a value, the case that applies has exactly that value, with any sums that were left in place. An empty range adds zero. The claims are on `close` in sums.stet, and syntax/meaning.stet says what a tree's value is, term by term, in each of the forms.
-- Where the tree has a value, the case that applies doesn't divide by zero, or reach a fractional exponent or a step that's zero or fractional.
+- Where the tree has a value, the case that applies doesn't divide by zero, or reach a fractional exponent or a step that's zero or fractional. Where the tree has none, the formula may still give a number, as that of `sum(i, 1, n, k*(m/k))` does at k = 0.
 - If `sums.evaluate` or `formula.evaluate` gives a number, it's the exact value of the tree, or of the case that applies. So the two never give different numbers.
 - Exactly one case of a formula applies. A case that `case_for` returns is that one.
-- All of that holds with facts too, even at values that break them.
-- At any values that meet the facts, exactly one of `printed_cases()` applies, and its value is that of the case that applies, unchanged. So every case that can come up is among them. Without facts, they're just the `cases`. Parsing the facts' text is only tested.
+- With facts, all of that still holds for `cases`, `case_for` and `evaluate`, even at values that break the facts. What's printed may be wrong at those values.
+- Every case that can come up under the facts is in `printed_cases()`. At values that meet the facts, exactly one printed case applies, and it has the formula's value. Without facts, the printed cases are just the `cases`.
 - Facts that some whole numbers meet are never refused as `contradictory`.
-- `open_sums` has each sum that's in the formula, with its counter, and no others. So a formula that `is_closed` has no loop.
-- A fraction's sum, difference, product, floor, reciprocal and power are exact. A power is only refused as too large if it would pass the limit.
+- `open_sums` has each sum that's in any case, printed or not, with its counter, and no others. So a formula that `is_closed` has no loop.
+- A fraction's sum, difference, product, floor, reciprocal and power are exact. `Fraction.power` only refuses a power as too large if it would pass the limit that it's given.
 
 **Proved if the standard library's `gcd` is right,** which is only tested:
 - Fractions are in lowest terms, so `==` compares their values.
@@ -169,10 +171,9 @@ The proofs cover every call that returns. That a call does return, without a pan
 - Index expressions, steps that are numbers, and polynomial or geometric terms leave no loop. Nor do fixed factors, divisors and comparisons. The proofs would allow any sum to be left in place.
 - A nest with steps, `min` or `max` is as short as its rewriting by hand. That's tested on two nests.
 - A sum that's left in place has the right obstacle.
-- A formula can be worked out wherever its sum's terms are small, however large the parameters are. The proofs would allow evaluating to fail with `power_too_large` at any time.
+- A formula can be worked out wherever its sum's terms have few digits, however large the parameters are. The proofs would allow evaluating to fail with `power_too_large` at any time.
 - `formula.parameters` are the tree's, and the formula needs a value for no other name.
 - With facts, needless cases and conditions are left out, and the rest keep their order and text. The proofs would allow them all to be printed.
 - Which facts are refused, and with what error. The proofs would allow any to be refused as, say, `not_linear`.
-- Parsing a tree or facts, and printing a tree or a formula as text.
 
 The tests compare the formulas for random trees with a separate term-by-term model. They do that on a grid around zero, on both sides of the borders of tiled loops' cases, with the ranges moved 10^12 away, with fixed factors, divisors and guards put in, with steps, index expressions and joined tests, and for trees that only code can build. Sums that are too long for the model are checked to grow by their last term. What's printed under random facts is read back, and checked on a grid and against a plain elimination.
