@@ -1,6 +1,7 @@
 // A short sum gets a short formula, however its tests and bounds are worded. One that didn't would
 // also take minutes, and so pass a test's time limit.
 
+import random { Rng }
 import sums { Formula }
 
 fn short_formula(text: Str, max_size: Int) -> Formula {
@@ -14,6 +15,31 @@ fn value(formula: Formula, pairs: [(Str, Int)]) -> Int? {
   formula.evaluate(sums.values(pairs)).to_int()
 }
 
+// Checks a formula's length, and its values where the parameters are from -3 to `highest`.
+fn checked(text: Str, max_size: Int, highest: Int = 12) -> Formula {
+  (tree, formula) = (sums.parse(text), short_formula(text, max_size))
+  var rng = random.new(1)
+  for _ in 0..30 {
+    pairs = formula.parameters.map(name => (name[..], rng.below(highest + 4) - 3))
+    expected = sums.evaluate(tree, sums.values(pairs)) catch :division_by_zero { continue }
+    expect (text, pairs, formula.evaluate(sums.values(pairs))) == (text, pairs, expected)
+  }
+
+  formula
+}
+
+data Writer { rng: Rng }
+
+fn Writer.new(seed: Int) -> Writer { Writer { rng: random.new(u64(seed)) } }
+
+fn Writer.one_of(edit self, choices: [Text]) -> Text { choices[@rng.below(choices.size)] }
+
+fn Writer.in_any_order(edit self, parts: [Text], separator: Str) -> Text {
+  var shuffled = copy parts
+  @rng.shuffle(edit shuffled)
+  shuffled.join(separator)
+}
+
 test "both bounds may have a test of parity" {
   (step, counts) = each((3, [3, 1]), (1, [9, 3]))
   bounds = "max(a, if(mod(k, 2) == 0, n, 3)), min(b, if(mod(k, 2) == 0, m, 5))"
@@ -22,4 +48,26 @@ test "both bounds may have a test of parity" {
   for (a, k, count) in [(0, 2, counts[0]), (0, -1, counts[1]), (6, -1, 0)] {
     expect value(formula, [("a", a), ("k", k), ("b", 9), ("n", 1), ("m", 20)]) == count
   }
+}
+
+fn Writer.guarded_bound(edit self, name: Str, other: Str) -> Text {
+  size = 2 + @rng.below(4)
+  guard = @one_of([
+    "mod(k, {size}) == 0",
+    "mod(k + p, {size}) != 1",
+    "{size}*floor(k/{size}) < k",
+    "mod(k, {size}) == 0 or mod(p, 3) == 1",
+    "k*p > {size}",
+  ])
+
+  arguments = @in_any_order([name, "if({guard}, {other}, {@rng.below(9)})"], ", ")
+  "{@one_of(["min", "max"])}({arguments})"
+}
+
+test "any fixed guards may be in the min or the max of both bounds" {
+  set_time_limit(120s)
+  var writer = Writer(each(0..20))
+  (start, end) = (writer.guarded_bound("a", "n"), writer.guarded_bound("b", "m"))
+  step = writer.one_of(["1", "2", "3", "-3"])
+  expect checked("sum(i, {start}, {end}, {step}, 1)", 200_000).is_closed()
 }
