@@ -65,6 +65,8 @@ pub fn Closer.close(edit self, expr: Expr) -> Piecewise {
     :mod(a, b) => @by_cases(@close(a), @close(b), :mod)
     :min(_, _) | :max(_, _) if @is_fixed_and_nonlinear(expr) =>
       Piecewise.everywhere(Terms.of_atom(:other(expr)))
+    :min(a, b) if @has_threshold(expr) => @by_cases(@close(a), @close(b), :extreme(:min))
+    :max(a, b) if @has_threshold(expr) => @by_cases(@close(a), @close(b), :extreme(:max))
     :min(_, _) => @close_extreme(expr, :min)
     :max(_, _) => @close_extreme(expr, :max)
     :if_at_most(low, high, body) =>
@@ -154,7 +156,7 @@ fn Closer.choose(
 
 // What to do with two operands, such as the sides of a comparison or the bounds of a sum. None of
 // these distributes over pieces.
-type Operation = raise | mod | choose(Choice) | sum(Text, Piecewise) | step(Loop)
+type Operation = raise | mod | extreme(Extreme) | choose(Choice) | sum(Text, Piecewise) | step(Loop)
 
 // Applies an operation to each case of its two operands.
 fn Closer.by_cases(
@@ -200,13 +202,15 @@ fn Closer.by_cases(
 fn Closer.apply(edit self, operation: Operation, a: Terms, b: Terms) -> Piecewise {
   claim every point: Point { operation.gives(result, a, b, point) }
 
-  if operation is not :raise | :mod and @apply_both_ways(operation, a, b) is some(applied) {
+  if operation is :choose(_) | :sum(_, _) | :step(_)
+      and @apply_both_ways(operation, a, b) is some(applied) {
     return applied
   }
 
   match operation {
     :raise => raised(a, b, @counters, @limits)
     :mod => Piecewise.everywhere(mod_terms(a, b))
+    :extreme(extreme) => @better_of(a, b, extreme)
     :choose(choice) => choice.made(a, b, @counters)
     :step(rest) => @count_steps(a, b, rest)
     :sum(counter, body) => with_tallies_merged(

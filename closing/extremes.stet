@@ -72,6 +72,50 @@ fn to_beat(is_rival_earlier: Bool, extreme: Extreme) -> Comparison {
   if is_rival_earlier { extreme.opposite().wins().opposite() } else { extreme.wins() }
 }
 
+// Whether it's an index expression but for its guards, and one of those rounds something fixed, as
+// mod(k, 2) == 0 does.
+fn Closer.has_threshold(self, expr: Expr) -> Bool {
+  shape_of(expr) is :chosen_index and has_part(expr, part => match part {
+    :if_at_most(low, high, _) => @rounds_fixed(:compare(low, :at_most, high))
+    :if_else(test, _, _) => @rounds_fixed(test)
+    else => false
+  })
+}
+
+fn Closer.rounds_fixed(self, test: Test) -> Bool {
+  match test {
+    :compare(a, _, b) => not @counters.are_in_test(test) and (has_rounding(a) or has_rounding(b))
+    :both(a, b) | :either(a, b) => @rounds_fixed(a) or @rounds_fixed(b)
+  }
+}
+
+// Fixed arguments aren't compared until the thresholds in them are settled. The comparison would be
+// another threshold, and a bound would be closed both ways for that too.
+fn Closer.better_of(edit self, a: Terms, b: Terms, extreme: Extreme) -> Piecewise {
+  claim every point: Point {
+    if a.is_defined(point) and b.is_defined(point) {
+      result.equals(extreme.of(a.at(point), b.at(point)), point)
+    }
+  }
+
+  (first, second) = (a.to_expr(), b.to_expr())
+  kept: Expr = if extreme is :min { :min(first, second) } else { :max(first, second) }
+  if not @counters.are_in(kept) and Threshold.first_in(kept, @counters) is not none {
+    return Piecewise.everywhere(
+      Terms.of_atom(Atom.of_expr(kept, a.has_oversized() or b.has_oversized()))
+    )
+  }
+
+  choice = Choice {
+    comparison: extreme.wins(),
+    then: Piecewise.everywhere(a),
+    otherwise: Piecewise.everywhere(b),
+    is_between_arguments: true,
+  }
+
+  @apply(:choose(choice), a, b)
+}
+
 fn Closer.sum_over(edit self, counter: Str, low: Expr, high: Expr, body: Piecewise) -> Piecewise {
   claim every point: Point { is_sum_over(result, counter, low, high, body, point) }
 
@@ -237,9 +281,16 @@ fn only_extreme(items: [Expr]) -> (Expr, List<Expr>)? {
   if others.any(has_extreme) { none } else { (item, others) }
 }
 
-fn has_extreme(expr: Expr) -> Bool {
-  var is_found = expr is :min(_, _) | :max(_, _)
-  expr.each_child(child => { is_found = is_found or has_extreme(child) })
+fn has_extreme(expr: Expr) -> Bool { has_part(expr, part => part is :min(_, _) | :max(_, _)) }
+
+fn has_rounding(expr: Expr) -> Bool {
+  has_part(expr, part => part is :floor(_) | :ceil(_) | :mod(_, _))
+}
+
+// Whether the expression passes, or any part of it at any depth.
+fn has_part(expr: Expr, passes: fn(Expr) -> Bool) -> Bool {
+  var is_found = passes(expr)
+  expr.each_child(child => { is_found = is_found or has_part(child, passes) })
   is_found
 }
 

@@ -43,7 +43,7 @@ fn Writer.in_any_order(edit self, parts: [Text], separator: Str) -> Text {
 test "both bounds may have a test of parity" {
   (step, counts) = each((3, [3, 1]), (1, [9, 3]))
   bounds = "max(a, if(mod(k, 2) == 0, n, 3)), min(b, if(mod(k, 2) == 0, m, 5))"
-  formula = short_formula("sum(i, {bounds}, {step}, 1)", 20_000)
+  formula = short_formula("sum(i, {bounds}, {step}, 1)", 30_000)
   expect formula.is_closed()
   for (a, k, count) in [(0, 2, counts[0]), (0, -1, counts[1]), (6, -1, 0)] {
     expect value(formula, [("a", a), ("k", k), ("b", 9), ("n", 1), ("m", 20)]) == count

@@ -4,6 +4,7 @@ spec fn Operation.is_defined(self, x: Ratio, y: Ratio, point: Point) -> Bool {
   match self {
     :raise => has_power(x, y)
     :mod => y != exactly(0)
+    :extreme(_) => true
     :choose(Choice { comparison, then: a, otherwise: b, .. }) => if comparison.holds(x, y) {
       a.is_defined(point)
     } else {
@@ -18,6 +19,7 @@ spec fn Operation.at(self, x: Ratio, y: Ratio, point: Point) -> Ratio {
   match self {
     :raise => x.power(y.floor())
     :mod => x.mod(y)
+    :extreme(extreme) => extreme.of(x, y)
     :choose(Choice { comparison, then: a, otherwise: b, .. }) => if comparison.holds(x, y) {
       a.at(point)
     } else {
