@@ -1,6 +1,9 @@
 // A loop that's left in place runs no more steps than the one that was written.
 
-import sums
+import random
+import sums { Expr, Test, Values }
+import ./coder { coded_nest }
+import ./model { text_of }
 
 const far = 1_000_000_000_000
 
@@ -23,4 +26,83 @@ test "a loop over the last few may have one in its end" {
   text = "sum(i, {start}, if(mod(n, 2) == 0, n, n - 1), 1/(n + 1 - i))"
   expect value(text, [("n", far)]) == "25/12"
   expect value(text, [("n", far + 1)]) == "13/12"
+}
+
+fn holds(test: Test, at: Values) -> Bool {
+  sums.evaluate(:if_else(test, Expr.from_int(1), Expr.from_int(0)), at).to_int() == 1
+}
+
+// Notes, for each counter, the most steps that one run of a loop takes.
+fn count_steps(expr: Expr, at: Values, edit longest: Map<Text, Int>) fails sums.EvaluationError {
+  match expr {
+    :sum(counter, low, high, body) =>
+      count_steps(:stepped_sum(counter, low, high, Expr.from_int(1), body), at, edit longest)
+    :stepped_sum(counter, start, end, step, body) => {
+      count_steps(:add([start, end, step]), at, edit longest)
+      steps = sums.evaluate(:stepped_sum(counter, start, end, step, Expr.from_int(1)), at).to_int()
+        else panic("the samples stay small")
+      longest[counter] = max(steps, longest.get(counter) else 0)
+
+      (from, size) = (sums.evaluate(start, at), sums.evaluate(step, at).floor())
+      var next = if size.negative { from.floor() } else { from.ceil() }, inner = copy at
+      for _ in 0..steps {
+        inner[counter] = next
+        count_steps(body, inner, edit longest)
+        next = next.add(size)
+      }
+    }
+    :if_at_most(low, high, body) =>
+      count_steps(:if_else(:compare(low, :at_most, high), body, Expr.from_int(0)), at, edit longest)
+    :if_else(test, then, otherwise) => {
+      var parts: List<Expr> = [if holds(test, at) { then } else { otherwise }]
+      test.each_side(side => parts.push(side))
+      count_steps(:add(parts), at, edit longest)
+    }
+    else => {
+      var parts = List<Expr>()
+      expr.each_child(child => parts.push(child))
+      for part in parts { count_steps(part, at, edit longest) }
+    }
+  }
+}
+
+fn expect_no_more_steps(text: Str) {
+  tree = sums.parse(text)
+  formula = sums.close(tree)
+  var rng = random.new(1)
+  for _ in 0..20 {
+    pairs = ["m", "n", "k", "p"].map(name => (name, rng.below(12) - 3))
+    at = sums.values(pairs)
+    _ = sums.evaluate(tree, at) catch :division_by_zero | :fractional_exponent | :invalid_step {
+      continue
+    }
+
+    var written = Map<Text, Int>(), left = Map<Text, Int>()
+    count_steps(tree, at, edit written)
+    count_steps(formula.case_for(at).value, at, edit left)
+    for counter, steps in left {
+      expect (text, pairs, counter, steps <= (written.get(counter) else 0))
+        == (text, pairs, counter, true)
+    }
+  }
+}
+
+test "a clipped loop runs no more steps, wherever it ends up in the formula" {
+  guard = each("mod(m, 2) == 0", "m*k > 4", "m > 2")
+  range = each(
+    "if({guard}, 2, 1), min(n, 3)",
+    "max(1, n - 2), if({guard}, n, n - 1)",
+    "max(1, if({guard}, k, 2)), min(n, if({guard}, 3, p))",
+    "if({guard}, 2, 1), min(2*n, 5, p), 2",
+    "if({guard}, n, 7), max(1, k), -1",
+    "1, min(n, 3)",
+  )
+
+  body = each("1/i", "i + if({guard}, 1/i)", "sum(j, i/3, m/2, 1/k)/i", "sum(j, 1, min(n, i), 1/j)")
+  expect_no_more_steps("sum(i, {range}, {body})")
+}
+
+test "nor does any loop of a random nest" (seed: u64) {
+  set_time_limit(120s)
+  expect_no_more_steps(text_of(coded_nest(seed, 1 + Int(seed % 2), has_fixed: true, is_wild: true)))
 }
