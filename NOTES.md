@@ -19,6 +19,7 @@
    - A comparison whose two sides are fixed never keeps a sum open, also when it's joined to other tests. If it isn't linear, it stays in the case's value as an `if`.
 8. Every case that can come up under my facts is printed.
 9. If I give no facts, my formula prints all its cases and conditions, and no time is spent on facts.
+10. A loop that's left in place runs no more steps than the loop that I wrote.
 
 ## Other rules
 - Negative parameters are whole numbers.

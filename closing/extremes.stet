@@ -294,9 +294,10 @@ fn has_part(expr: Expr, passes: fn(Expr) -> Bool) -> Bool {
   is_found
 }
 
+// The loop may be deep inside a factor, such as behind a threshold.
 fn has_loop_on(piecewise: Piecewise, counter: Str) -> Bool {
   piecewise.has_factor(
-    factor => factor.atom is :other(:sum(own, _, _, _)) | :oversized(:sum(own, _, _, _))
-      and own == counter
+    factor => not factor.is_total()
+      and has_part(factor.atom.to_expr(), part => part.counter() == counter)
   )
 }
