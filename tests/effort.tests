@@ -71,3 +71,26 @@ test "any fixed guards may be in the min or the max of both bounds" {
   step = writer.one_of(["1", "2", "3", "-3"])
   expect checked("sum(i, {start}, {end}, {step}, 1)", 200_000).is_closed()
 }
+
+// An else-if chain that gives the number beside the first test that holds.
+fn chain(branches: [(Text, Int)], last: Int = 0) -> Text {
+  opened = branches.map(((test, number)) => "if({test}, {number}, ").join("")
+  "{opened}{last}{")".repeat(branches.size)}"
+}
+
+test "a chain's tests may each join a threshold to a test of the counter" {
+  branches = List.filled_by(16, at => ("n*m >= {16 - at} and i >= {16 - at}", 16 - at))
+  formula = short_formula("sum(i, 1, n, {chain(branches)})", 100_000)
+  expect formula.is_closed()
+  expect value(formula, [("n", 10), ("m", 1)]) == 55
+  expect value(formula, [("n", 20), ("m", 1)]) == 200
+  expect value(formula, [("n", 20), ("m", 0)]) == 0
+}
+
+test "a table of tiers is left in place about as it was written" {
+  tiers = List.filled_by(20, at => ("i*k >= {100 * at + 100} and i*k < {100 * at + 200}", at + 1))
+  formula = short_formula("sum(i, 1, n, {chain(tiers)})", 2000)
+  expect formula.open_sums.map(open => (open.counter, open.obstacle)) == [("i", :unsupported_term)]
+  expect value(formula, [("n", 50), ("k", 50)]) == 420
+  expect value(formula, [("n", 10), ("k", 70)]) == 34
+}
