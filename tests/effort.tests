@@ -94,3 +94,30 @@ test "a table of tiers is left in place about as it was written" {
   expect value(formula, [("n", 50), ("k", 50)]) == 420
   expect value(formula, [("n", 10), ("k", 70)]) == 34
 }
+
+// Each branch has its own number in place of #.
+fn Writer.chain_of(edit self, comparisons: [Text]) -> Text {
+  (word, is_rising) = (@one_of([" and ", " and ", " or "]), @rng.below(2) == 0)
+  var branches = List<(Text, Int)>()
+  for at in 1..=12 {
+    number = if is_rising { at } else { 13 - at }
+    branches.push((@in_any_order(comparisons, word).replace("#", "{number}"), number))
+  }
+
+  chain(branches, @rng.below(2))
+}
+
+test "no joined tests double a chain's formula with each branch" {
+  set_time_limit(120s)
+  unusual = each("n*m >= #", "mod(m, 13) >= #", "i*k >= #", "i*k < #", "i >= if(m*k > #, 3, 5)")
+  other =
+    each("i >= #", "i <= #", "i != #", "m >= #", "mod(i, 2) == 0", "mod(k, 13) < #", "i*m < #")
+  var writer = Writer(unusual.size * other.size + each(0..2))
+  text = "sum(i, 1, n, {writer.chain_of([unusual, other])})"
+  expect (text, checked(text, 100_000).is_closed()) == (text, not text.contains("i*"))
+}
+
+test "a chain is closed if its nonlinear tests of the counter are never reached" {
+  (test, rest) = (each("i < 0 and i*k > 3", "i > 0 or i*k > 3"), "if(n*m > 2 and i > 2, i, 2)")
+  expect checked("sum(i, 1, n, if({test}, 1, {rest}))", 1000).is_closed()
+}
