@@ -6,7 +6,7 @@ import ../algebra/point { Point }
 import ../algebra/ratio { Ratio, exactly }
 import ../algebra/terms { Terms }
 import ../regions/condition { Condition }
-import ../regions/pieces { Piecewise }
+import ../regions/pieces { Piecewise, sum_at }
 import ../syntax/comparison { Comparison }
 import ../syntax/expr { Expr, Test }
 import ../syntax/meaning { has_answer, is_true }
@@ -81,6 +81,56 @@ pub fn chosen_in_value(
 
   expr = Expr.choice(test, then.to_expr(), otherwise.to_expr())
   Piecewise.everywhere(Terms.of_atom(Atom.of_expr(expr, is_oversized)))
+}
+
+// The same, but each piece gets an `if` of its own, so its conditions stay where they can be used.
+pub fn chosen_by_piece(
+  test: Test,
+  then: Piecewise,
+  otherwise: Piecewise,
+  counters: Counters,
+  is_oversized: Bool,
+) -> Piecewise {
+  claim every point: Point {
+    if has_answer(test, point) {
+      is_choice(result, is_true(test, point), then, otherwise, point)
+    }
+  }
+
+  if not then.has_conditions() and not otherwise.has_conditions() {
+    return chosen_in_value(test, then, otherwise, counters, is_oversized)
+  }
+
+  var both = guarded(then, test, counters, is_oversized)
+  both.add_where([], guarded(otherwise, test.opposite(), counters, is_oversized))
+  both
+}
+
+fn guarded(body: Piecewise, test: Test, counters: Counters, is_oversized: Bool) -> Piecewise {
+  claim every point: Point {
+    holds = is_true(test, point)
+    if has_answer(test, point) and (not holds or body.is_defined(point)) {
+      result.equals(if holds { body.at(point) } else { exactly(0) }, point)
+    }
+  }
+
+  var total = Piecewise {}
+  for done, piece in body.pieces {
+    invariant every point: Point {
+      holds = is_true(test, point)
+      if has_answer(test, point) and (not holds or body.is_defined(point)) {
+        total.equals(if holds { sum_at(body.pieces[..done], point) } else { exactly(0) }, point)
+      }
+    }
+
+    value = Piecewise.everywhere(piece.value)
+    total.add_where(
+      piece.conditions,
+      chosen_in_value(test, value, Piecewise {}, counters, is_oversized),
+    )
+  }
+
+  total
 }
 
 pub fn when_at_most(low: Terms, high: Terms) -> Condition? {

@@ -3,7 +3,7 @@
 // One rule keeps a formula from failing where its sum doesn't, say by dividing by zero: a piece
 // only holds where the original tree would have worked out every atom in it.
 
-part both_ways, extremes, steps, proofs/closer, proofs/extremes, proofs/steps
+part both_ways, chains, extremes, steps, proofs/closer, proofs/extremes, proofs/steps
 
 import big { Integer }
 import ../algebra/affine { floor_of, floor_terms, mod_terms }
@@ -35,7 +35,7 @@ import ../syntax/meaning {
   has_power, has_terms, has_terms_along, sum_along, has_value, is_true, meaning, product_of, sum_of,
   total_of,
 }
-import ./choice { Choice, chosen_in_value, is_choice }
+import ./choice { Choice, chosen_by_piece, chosen_in_value, is_choice }
 import ./counters { Counters }
 import ./merging { with_tallies_merged }
 import ./one_sum { bound_obstacle, close_sum, listed }
@@ -140,23 +140,50 @@ fn Closer.choose(
     }
   }
 
+  if is_compound(test) and (has_chain(then) or has_chain(otherwise)) {
+    return @choose_in_chain(test, Branches { then, otherwise })
+  }
+
+  @choose_in_turn(test, then, otherwise)
+}
+
+// The same, with each part of a joined test as a choice of its own.
+fn Closer.choose_in_turn(
+  edit self,
+  test: Test,
+  take then: Piecewise,
+  take otherwise: Piecewise,
+) -> Piecewise {
+  claim every point: Point {
+    if has_answer(test, point) {
+      is_choice(result, is_true(test, point), old then, old otherwise, point)
+    }
+  }
+
   if test is not :compare(_, _, _)
       and @is_fixed_and_nonlinear(:if_else(test, Expr.from_int(1), Expr.from_int(0))) {
     return chosen_in_value(test, then, otherwise, @counters, false)
   }
 
-  if @as_two_tests(test) is some(both) { return @choose(both, then, otherwise) }
+  if @as_two_tests(test) is some(both) { return @choose_in_turn(both, then, otherwise) }
   match test {
     :compare(a, comparison, b) =>
       @by_cases(@close(a), @close(b), :choose(Choice { comparison, then, otherwise }))
-    :both(a, b) => @choose(a, @choose(b, then, copy otherwise), otherwise)
-    :either(a, b) => @choose(a, copy then, @choose(b, then, otherwise))
+    :both(a, b) => @choose_in_turn(a, @choose_in_turn(b, then, copy otherwise), otherwise)
+    :either(a, b) => @choose_in_turn(a, copy then, @choose_in_turn(b, then, otherwise))
   }
 }
 
 // What to do with two operands, such as the sides of a comparison or the bounds of a sum. None of
 // these distributes over pieces.
-type Operation = raise | mod | extreme(Extreme) | choose(Choice) | sum(Text, Piecewise) | step(Loop)
+type Operation =
+  | raise
+  | mod
+  | extreme(Extreme)
+  | choose(Choice)
+  | branch(Branches)
+  | sum(Text, Piecewise)
+  | step(Loop)
 
 // Applies an operation to each case of its two operands.
 fn Closer.by_cases(
@@ -212,6 +239,7 @@ fn Closer.apply(edit self, operation: Operation, a: Terms, b: Terms) -> Piecewis
     :mod => Piecewise.everywhere(mod_terms(a, b))
     :extreme(extreme) => @better_of(a, b, extreme)
     :choose(choice) => choice.made(a, b, @counters)
+    :branch(branches) => branches.chosen(a, b, @counters)
     :step(rest) => @count_steps(a, b, rest)
     :sum(counter, body) => with_tallies_merged(
       close_sum(counter, a, b, body, @counters, @limits, edit @obstacles),

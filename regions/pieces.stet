@@ -216,6 +216,10 @@ pub fn Piecewise.to_constant(self) -> Fraction? {
   if only.conditions.is_empty() { only.value.to_constant() } else { none }
 }
 
+pub fn Piecewise.has_conditions(self) -> Bool {
+  @pieces.any(piece => not piece.conditions.is_empty())
+}
+
 pub fn Piecewise.has_condition_on(self, name: Str) -> Bool {
   claim if not result {
     every piece in @pieces {

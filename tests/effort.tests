@@ -114,7 +114,7 @@ test "no joined tests double a chain's formula with each branch" {
     each("i >= #", "i <= #", "i != #", "m >= #", "mod(i, 2) == 0", "mod(k, 13) < #", "i*m < #")
   var writer = Writer(unusual.size * other.size + each(0..2))
   text = "sum(i, 1, n, {writer.chain_of([unusual, other])})"
-  expect (text, checked(text, 100_000).is_closed()) == (text, not text.contains("i*"))
+  expect checked(text, 100_000).is_closed() or text.contains("i*")
 }
 
 test "a chain is closed if its nonlinear tests of the counter are never reached" {

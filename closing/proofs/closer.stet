@@ -10,6 +10,11 @@ spec fn Operation.is_defined(self, x: Ratio, y: Ratio, point: Point) -> Bool {
     } else {
       b.is_defined(point)
     }
+    :branch(Branches { then: a, otherwise: b }) => if x == exactly(0) {
+      y != exactly(0) and b.is_defined(point)
+    } else {
+      a.is_defined(point)
+    }
     :sum(counter, body) => Run.between(counter, x, y, point).is_defined(body.pieces)
     :step(rest) => rest.is_defined(x, y, point)
   }
@@ -24,6 +29,11 @@ spec fn Operation.at(self, x: Ratio, y: Ratio, point: Point) -> Ratio {
       a.at(point)
     } else {
       b.at(point)
+    }
+    :branch(Branches { then: a, otherwise: b }) => if x == exactly(0) {
+      b.at(point)
+    } else {
+      a.at(point)
     }
     :sum(counter, body) => Run.between(counter, x, y, point).total(body.pieces)
     :step(rest) => rest.at(x, y, point)
