@@ -121,3 +121,16 @@ test "a chain is closed if its nonlinear tests of the counter are never reached"
   (test, rest) = (each("i < 0 and i*k > 3", "i > 0 or i*k > 3"), "if(n*m > 2 and i > 2, i, 2)")
   expect checked("sum(i, 1, n, if({test}, 1, {rest}))", 1000).is_closed()
 }
+
+test "a loop may skip four named indexes" {
+  set_time_limit(120s)
+  body = each(
+    "if(i != a and i != b and i != c and i != d, 1)",
+    "if(i == a or i == b or i == c or i == d, 0, 1)",
+  )
+
+  formula = short_formula("sum(i, 1, n, {body})", 50_000)
+  expect formula.is_closed()
+  expect value(formula, [("n", 10), ("a", 1), ("b", 2), ("c", 3), ("d", 4)]) == 6
+  expect value(formula, [("n", 10), ("a", 3), ("b", 3), ("c", 11), ("d", 10)]) == 8
+}
