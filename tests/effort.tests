@@ -134,3 +134,29 @@ test "a loop may skip four named indexes" {
   expect value(formula, [("n", 10), ("a", 1), ("b", 2), ("c", 3), ("d", 4)]) == 6
   expect value(formula, [("n", 10), ("a", 3), ("b", 3), ("c", 11), ("d", 10)]) == 8
 }
+
+// Three names need about 50 cases, to say which are in the range and which are equal.
+test "skipping named indexes adds no cases for the gaps between them, however it's worded" {
+  set_time_limit(120s)
+  var writer = Writer(each(0..12))
+  var body = writer.one_of(["1", "i", "3*i + p", "2^i"])
+  for name in ["a", "b", "c"] {
+    index = writer.one_of([name, name, "{name} + 2", "2*{name}"])
+    body = writer.one_of([
+      "if(i != {index}, {body})",
+      "if({index} == i, 0, {body})",
+      "if(i == {index}, 5, {body})",
+      "if(i > {index} or i < {index}, {body})",
+      "({body})*if({index} != i, 1)",
+    ])
+  }
+
+  text = "sum(i, {writer.one_of(["1, n", "m, n", "n, 0, -1", "1, n, 2", "m, n, 3"])}, {body})"
+  formula = checked(text, 20_000)
+  expect (text, formula.is_closed(), formula.cases.size <= 60) == (text, true, true)
+}
+
+test "a rate may be zero if every index is skipped" {
+  formula = checked("sum(i, 1, n, if(i != a and i != b and i != c, 1 + 6/k))", 100_000)
+  expect value(formula, [("n", 2), ("a", 2), ("b", 1), ("c", 2), ("k", 0)]) == 0
+}
