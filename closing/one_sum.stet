@@ -1,9 +1,10 @@
 // Closes a single sum, whose bounds and body have been rewritten already.
 
-part proofs/one_sum, proofs/tiles
+part rewording, proofs/one_sum, proofs/tiles
 
 import ../algebra/affine { floor_of, terms_of_quotient }
 import ../algebra/fraction { Fraction }
+import ../algebra/index { Index }
 import ../algebra/limits { Limits }
 import ../algebra/monomial { Atom, Monomial }
 import ../algebra/point { Point, are_alike }
@@ -14,6 +15,7 @@ import ../algebra/summation { Obstacle, monomial_sum, sum_between }
 import ../algebra/tally { Tally, has_each_term }
 import ../algebra/terms { Terms, are_defined, total_of_groups }
 import ../regions/condition { Condition, all_hold }
+import ../regions/gaps { with_gaps_bridged }
 import ../regions/pieces { Piece, Piecewise, all_defined, one_more, sum_at }
 import ../regions/ranges { Range, count_having, in_order, ranges_of }
 import ../regions/solver { implies }
@@ -51,11 +53,9 @@ pub fn close_sum(
   var progress = sum_pieces(span, body, limits)
 
   proof nothing_left(span, progress.leftover.pieces)
-  if progress.obstacle is some(why) {
-    left = leave(counter, low, high, progress.leftover, why, edit obstacles)
-    progress.closed.add_piece([in_order(below, above)], left)
-  }
-
+  why = progress.obstacle else return best_total(take progress.closed, span, body, limits)
+  left = leave(counter, low, high, progress.leftover, why, edit obstacles)
+  progress.closed.add_piece([in_order(below, above)], left)
   take progress.closed
 }
 

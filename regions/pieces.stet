@@ -271,7 +271,7 @@ fn Piece.to_expr(self) -> Expr {
   expr
 }
 
-fn are_same(a: [Condition], b: [Condition]) -> Bool {
+pub fn are_same(a: [Condition], b: [Condition]) -> Bool {
   claim every point: Point {
     if result { all_hold(a, point) == all_hold(b, point) }
   }

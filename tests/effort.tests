@@ -152,7 +152,7 @@ test "skipping named indexes adds no cases for the gaps between them, however it
   }
 
   text = "sum(i, {writer.one_of(["1, n", "m, n", "n, 0, -1", "1, n, 2", "m, n, 3"])}, {body})"
-  formula = checked(text, 20_000)
+  formula = checked(text, 30_000)
   expect (text, formula.is_closed(), formula.cases.size <= 60) == (text, true, true)
 }
 

@@ -9,6 +9,34 @@ proof fn nothing_left(span: Span, pieces: [Piece]) {
   }
 }
 
+proof fn same_total(span: Span, body: Piecewise, reworded: Piecewise) {
+  require every point: Point {
+    if body.is_defined(point) { reworded.equals(body.at(point), point) }
+  }
+
+  claim every point: Point {
+    run = span.run(point)
+    if run.is_defined(body.pieces) {
+      run.is_defined(reworded.pieces) and run.total(reworded.pieces) == run.total(body.pieces)
+    }
+  } by {
+    if span.run(point).is_defined(body.pieces) {
+      same_steps(span.run(point), body.pieces, reworded.pieces)
+    }
+  }
+}
+
+proof fn same_steps(run: Run, a: [Piece], b: [Piece]) {
+  require run.before <= run.last
+  require every i in run.before + 1..=run.last {
+    sum_at(a, run.inner(i)) == sum_at(b, run.inner(i))
+  }
+
+  claim run.total(a) == run.total(b)
+
+  same_terms(run.before, run.last, i => sum_at(a, run.inner(i)), i => sum_at(b, run.inner(i)))
+}
+
 // A body is summed a piece at a time.
 
 spec fn piece_total(run: Run, piece: Piece) -> Ratio {
