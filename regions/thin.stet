@@ -114,6 +114,12 @@ fn widened(wide: [Condition], border: Condition, thin: [Condition]) -> List<Cond
 
   moved = Condition.not_negative(border.slack.plus(whole(1)))
   others = wide.filter(condition => condition != border)
+
+  // Most cases aren't next to the thin one, and this finds that out soonest.
+  if others.any(condition => thin.has(condition.opposite())) or not implies_all(thin, others) {
+    return none
+  }
+
   both = others + [moved] + thin.filter(condition => implies(wide, condition))
   is_exact = implies_all(thin, both)
     and implies_all(wide, both)
