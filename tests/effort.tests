@@ -160,3 +160,23 @@ test "a rate may be zero if every index is skipped" {
   formula = checked("sum(i, 1, n, if(i != a and i != b and i != c, 1 + 6/k))", 100_000)
   expect value(formula, [("n", 2), ("a", 2), ("b", 1), ("c", 2), ("k", 0)]) == 0
 }
+
+test "working days are counted" {
+  set_time_limit(120s)
+  holidays = [1, 18, 46, 151, 170, 185, 249, 284, 315, 329].map(day => "i != {day}").join(" and ")
+  formula = short_formula("sum(i, m, n, if(mod(i, 7) < 5 and {holidays}, 1))", 100_000)
+  expect formula.is_closed()
+  for (m, n, days) in [(1, 365, 251), (100, 200, 70), (-10, 18, 19), (18, 18, 0)] {
+    expect value(formula, [("m", m), ("n", n)]) == days
+  }
+}
+
+test "a weekday's rate may change each month" {
+  set_time_limit(120s)
+  rate = chain(List.filled_by(11, at => ("i <= {30 * at + 30}", at + 1)), 12)
+  formula = short_formula("sum(i, m, n, if(mod(i, 7) < 5, {rate}))", 100_000)
+  expect formula.is_closed()
+  for (m, n, pay) in [(1, 365, 1713), (100, 200, 401), (9, 3, 0)] {
+    expect value(formula, [("m", m), ("n", n)]) == pay
+  }
+}
