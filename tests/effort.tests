@@ -180,3 +180,36 @@ test "a weekday's rate may change each month" {
     expect value(formula, [("m", m), ("n", n)]) == pay
   }
 }
+
+// Each end may be in any of the five stretches between four days, or on one of those days.
+test "a test that repeats adds few cases to a range that's cut, whatever its period" {
+  set_time_limit(120s)
+  repeating = each(
+    "mod(i, 7) < 5",
+    "mod(i + 3, 7) != 0 and mod(i + 3, 7) != 6",
+    "(mod(i, 7) == 1 or mod(i, 7) == 3 or mod(i, 7) == 5)",
+    "mod(i + k, 7) >= 2",
+    "mod(i, 30) < 22",
+    "mod(i, 24) >= 9 and mod(i, 24) < 17",
+    "mod(5 - i, 10^6) > 20",
+    "mod(i, 7) < 5 and mod(i, 2) == 0",
+  )
+
+  var writer = Writer(repeating.size + each(0..3))
+  days = List.filled_by(4, at => 25 * at + writer.rng.below(25))
+  term = writer.one_of(["1", "1", "i", "8/k"])
+  body = writer.one_of([
+    "if({writer.in_any_order(days.map(day => "i != {day}") + [copy repeating], " and ")}, {term})",
+    "if({repeating}, {term}*{chain(days.map(day => ("i <= {day}", day + 1)), 7)})",
+  ])
+
+  text = "sum(i, m, n, {body})"
+  formula = checked(text, 100_000, highest: 110)
+  expect (text, formula.is_closed(), formula.cases.size <= 60) == (text, true, true)
+}
+
+test "a rate may be zero if there's no working day" {
+  days = "mod(i, 7) < 5 and i != 4 and i != 7 and i != 30 and i != 50"
+  formula = short_formula("sum(i, m, n, if({days}, 1/k))", 100_000)
+  expect value(formula, [("m", 4), ("n", 7), ("k", 0)]) == 0
+}
