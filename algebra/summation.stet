@@ -35,6 +35,8 @@ Obstacle is Shown {
   }
 }
 
+pub type Period = Int where it > 0
+
 // The sum of the monomial as the counter runs from just after `before` up to `last`.
 pub spec fn monomial_sum(
   monomial: Monomial,
@@ -48,13 +50,15 @@ pub spec fn monomial_sum(
 
 // Sums a monomial as the counter runs from `first` to `last`. That's the sum of the range wherever
 // `last` is at least `first - 1`. If the bounds use the counter's name, it means an outer variable.
-// Every factor of the monomial mentions the counter.
+// Every factor of the monomial mentions the counter. With a `period`, the counter is split into its
+// remainders by that, so that the totals of different monomials have like terms.
 pub fn sum_between(
   monomial: Monomial,
   counter: Str,
   first: Quotient,
   last: Quotient,
   limits: Limits,
+  period: Period? = none,
 ) -> Terms fails Obstacle {
   proved require monomial.only_names(counter)
   claim every point: Point {
@@ -66,7 +70,10 @@ pub fn sum_between(
     }
   }
 
-  Summer { counter, limits }.monomial_total(monomial, Ends { before: first.plus(whole(-1)), last })
+  Summer { counter, limits, period }.monomial_total(monomial, Ends {
+    before: first.plus(whole(-1)),
+    last,
+  })
 }
 
 pub spec fn terms_sum(terms: Terms, counter: Str, before: Int, last: Int, point: Point) -> Ratio {
@@ -80,6 +87,7 @@ pub fn sum_terms_between(
   first: Quotient,
   last: Quotient,
   limits: Limits,
+  period: Period? = none,
 ) -> Terms fails Obstacle {
   claim every point: Point {
     if succeeds and terms.is_defined(point) {
@@ -87,10 +95,10 @@ pub fn sum_terms_between(
     }
   }
 
-  Summer { counter, limits }.total(terms, Ends { before: first.plus(whole(-1)), last })
+  Summer { counter, limits, period }.total(terms, Ends { before: first.plus(whole(-1)), last })
 }
 
-type Summer { counter: Str, limits: Limits }
+type Summer { counter: Str, limits: Limits, period: Period? = none }
 
 // The counter's value just before its range begins, and its last value.
 type Ends { before: Quotient, last: Quotient }
@@ -147,6 +155,7 @@ fn Summer.monomial_total(self, monomial: Monomial, ends: Ends) -> Terms fails Ob
 
   (plain, floors) = @parts_of(monomial)
   if ends.has_one_step() { return @last_term_of(monomial, ends) }
+  if @period is some(period) { return @total_by_remainders(monomial, ends, whole(period)) }
   match floors {
     [] => {
       powers = PowerSum(plain)
@@ -158,7 +167,10 @@ fn Summer.monomial_total(self, monomial: Monomial, ends: Ends) -> Terms fails Ob
       proof has_two_parts(self, monomial, powers, floor, ends)
       @total_by_parts(powers, floor, ends)
     }
-    else => @total_by_remainders(monomial, ends)
+    else => {
+      period = period_of(monomial.factors.filter_map(factor => index_of(factor.atom)), @counter)
+      @total_by_remainders(monomial, ends, period)
+    }
   }
 }
 
@@ -278,17 +290,19 @@ fn Floor.at_step(self, q: Terms, limits: Limits) -> Terms {
 
 // Writes the counter as period * k + remainder, with a period that makes each floor linear in k,
 // and sums over k for each remainder. The counter's name stands for k.
-fn Summer.total_by_remainders(self, monomial: Monomial, ends: Ends) -> Terms fails Obstacle {
+fn Summer.total_by_remainders(self, monomial: Monomial, ends: Ends, period: Integer) -> Terms
+    fails Obstacle {
+  proved require period.value() > 0
   claim every point: Point {
     if succeeds { result.equals(@wanted(monomial, ends, point), point) }
   }
 
-  period = period_of(monomial.factors.filter_map(factor => index_of(factor.atom)), @counter)
   count = period.to_int() else fail :over_limit
   if count > @limits.max_period { fail :over_limit }
 
   var total = Terms.zero()
   term = Terms.single(monomial, Fraction.from_int(1))
+  direct = Summer { ..self, period: none }
   proof all_remainders(self, monomial, count, ends)
   for remainder in 0..count {
     invariant every point: Point {
@@ -298,7 +312,9 @@ fn Summer.total_by_remainders(self, monomial: Monomial, ends: Ends) -> Terms fai
     counter = Index.variable(@counter).times(period).plus(whole(remainder))
     terms = substitute(term, @counter, counter, @limits)
     proof next_remainder(monomial, terms, counter, @counter, count, remainder, ends)
-    total.add_all(@total(terms, ends.shifted_and_divided(Index.of(whole(-remainder)), period)))
+    total.add_all(
+      direct.total(terms, ends.shifted_and_divided(Index.of(whole(-remainder)), period))
+    )
   }
 
   total

@@ -20,7 +20,7 @@ import ./powers { raise }
 import ./quotient { Quotient }
 import ./ratio { Ratio, exactly }
 import ./series { last_term, series }
-import ./summation { Obstacle, monomial_sum, sum_terms_between, terms_sum }
+import ./summation { Obstacle, Period, monomial_sum, sum_terms_between, terms_sum }
 import ./terms { Terms, equal_terms, term_at, total_at }
 import ./totals
 
@@ -77,6 +77,18 @@ pub fn Tally.of(monomial: Monomial, coefficient: Fraction) -> Tally {
   }
 
   product
+}
+
+// A tally that adds 1 at each of its steps.
+pub fn Tally.counting(steps: Terms) -> Tally {
+  proved require every point: Point { steps.is_defined(point) }
+  claim every point: Point {
+    count = steps.at(point)
+    result.reading(point)
+      == Reading { steps: count, amount: count, rate: exactly(1), has_rate: true }
+  }
+
+  Tally { steps, amount: steps, rate: Monomial {} }
 }
 
 fn Tally.of_factor(factor: Factor) -> Tally {
@@ -180,6 +192,7 @@ pub fn Tally.between(
   first: Quotient,
   last: Quotient,
   limits: Limits,
+  period: Period? = none,
 ) -> Tally fails Obstacle {
   claim every point: Point {
     (before, end) = (first.at(point) - 1, last.at(point))
@@ -196,8 +209,8 @@ pub fn Tally.between(
 
   proof sums_everywhere(Tally { ..term, rate }, monomial, counter, first, last)
   Tally {
-    steps: sum_terms_between(term.steps, counter, first, last, limits),
-    amount: sum_terms_between(term.amount, counter, first, last, limits),
+    steps: sum_terms_between(term.steps, counter, first, last, limits, period),
+    amount: sum_terms_between(term.amount, counter, first, last, limits, period),
     rate,
   }
 }

@@ -30,12 +30,6 @@ fn bulk(piecewise: Piecewise) -> Int {
   })
 }
 
-fn count_nodes(expr: Expr) -> Int {
-  var count = 1
-  expr.each_child(child => { count += count_nodes(child) })
-  count
-}
-
 // Whether it's more than one comparison, as a test with an `if` in a side is.
 fn is_compound(test: Test) -> Bool {
   :compare(a, _, b) = test else return true

@@ -29,7 +29,7 @@ import ../syntax/extreme {
 }
 import ../syntax/replacing { is_replaced, is_same, other_name, replaced }
 import ../syntax/walk { Walk, is_step }
-import ../syntax/shape { is_index, shape_of }
+import ../syntax/shape { count_nodes, is_index, shape_of }
 import ../syntax/meaning {
   all_have_values, each_term, is_free, same_meaning, steps_by_one, take_out_expr, has_answer,
   has_power, has_terms, has_terms_along, sum_along, has_value, is_true, meaning, product_of, sum_of,

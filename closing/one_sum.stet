@@ -11,7 +11,7 @@ import ../algebra/point { Point, are_alike }
 import ../algebra/quotient { Quotient }
 import ../algebra/ratio { Ratio, exactly }
 import ../algebra/series { Number, all_zero, is_linear, narrows, same_terms, series }
-import ../algebra/summation { Obstacle, monomial_sum, sum_between }
+import ../algebra/summation { Obstacle, Period, monomial_sum, sum_between }
 import ../algebra/tally { Tally, has_each_term }
 import ../algebra/terms { Terms, are_defined, total_of_groups }
 import ../regions/condition { Condition, all_hold }
@@ -21,11 +21,13 @@ import ../regions/ranges { Range, count_having, in_order, ranges_of }
 import ../regions/solver { implies }
 import ../syntax/expr { Expr }
 import ../syntax/meaning { each_term, has_terms, has_value, meaning, sum_of }
+import ../syntax/shape { count_nodes }
 import ./counters { Counters }
 import ./merging { with_tallies_merged }
+import ./repeating { with_repeats_as_factors }
 import ./run { Run, is_sum_of, no_pieces }
 import ./span { Span }
-import ./tiles { Tiling, needs_tiles }
+import ./tiles { Tiling, floors_of, needs_tiles, short_period }
 
 // Closes the terms that it can. The others stay in one sum, which is added to `obstacles`.
 pub fn close_sum(
@@ -368,11 +370,11 @@ fn range_total(range: Range, span: Span, varying: Monomial, fixed: Terms, limits
   }
 
   if varying.has_tally() {
-    return tallied_total(range, span.counter, varying, fixed, limits)
+    return tallied_total(range, span.counter, varying, fixed, limits, span.period)
   }
 
   first = range.below.neg()
-  total = sum_between(varying, span.counter, first, range.above, limits).mul(fixed)
+  total = sum_between(varying, span.counter, first, range.above, limits, span.period).mul(fixed)
 
   // When both ends are rounded, the range can be empty although its conditions hold. The total is
   // then zero, but a factor such as 1/m mustn't be worked out.
@@ -382,7 +384,7 @@ fn range_total(range: Range, span: Span, varying: Monomial, fixed: Terms, limits
 
   // An outer sum couldn't add up that guard.
   if span.outer.are_in(guarded) {
-    return tallied_total(range, span.counter, varying, fixed, limits)
+    return tallied_total(range, span.counter, varying, fixed, limits, span.period)
   }
 
   Terms.of_atom(Atom.of_expr(guarded, fixed.has_oversized()))
@@ -394,6 +396,7 @@ fn tallied_total(
   varying: Monomial,
   fixed: Terms,
   limits: Limits,
+  period: Period?,
 ) -> Terms fails Obstacle {
   proved require every point: Point { range.is_in_order(point) }
   claim every point: Point {
@@ -402,7 +405,7 @@ fn tallied_total(
     }
   }
 
-  tally = Tally.between(varying, counter, range.below.neg(), range.above, limits)
+  tally = Tally.between(varying, counter, range.below.neg(), range.above, limits, period)
   if range.has_exact_end() { tally.to_terms().mul(fixed) } else { tally.times(fixed) }
 }
 

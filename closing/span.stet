@@ -7,6 +7,7 @@ import ../algebra/quotient { Quotient }
 import ../algebra/rounding
 import ../algebra/series { Number }
 import ../algebra/substitution { substitute_in_index }
+import ../algebra/summation { Period }
 import ../regions/condition { Condition, all_hold }
 import ../regions/pieces { Piece, Piecewise }
 import ../regions/ranges { Range, count_having, ranges_of }
@@ -20,6 +21,8 @@ pub type Span {
   pub readonly below: Quotient,
   pub readonly above: Quotient,
   pub readonly outer: Counters,
+  // If there is one, every term is summed by its remainders.
+  pub readonly period: Period?,
   alias: Text,
   conditions: List<Condition>,
 }
@@ -58,6 +61,7 @@ pub fn Span.new(
   above: Quotient,
   body: Piecewise,
   outer: Counters,
+  period: Period? = none,
 ) -> Span {
   claim result.counter == counter and result.below == below and result.above == above
   claim every piece in body.pieces { result.admits(piece.conditions) }
@@ -78,7 +82,7 @@ pub fn Span.new(
     within(alias, below, is_upper: false),
     within(alias, above, is_upper: true),
   ]
-  Span { counter, below, above, outer, alias, conditions }
+  Span { counter, below, above, outer, period, alias, conditions }
 }
 
 // The condition that a name is at most the limit, or else that its negation is.

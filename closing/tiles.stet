@@ -8,6 +8,7 @@ import ../algebra/limits { Limits }
 import ../algebra/point { Point, value_of }
 import ../algebra/quotient { Quotient }
 import ../algebra/ratio { exactly }
+import ../algebra/summation { Period }
 import ../algebra/whole { whole }
 import ../regions/condition { Condition, all_hold, when_floor_is }
 import ../regions/pieces { Piece, Piecewise }
@@ -27,18 +28,27 @@ pub fn needs_tiles(conditions: [Condition], counter: Str) -> Bool {
   conditions.any(condition => condition.slack.rounds(counter))
 }
 
+pub fn floors_of(conditions: [Condition], counter: Str) -> List<Quotient> {
+  Set.of(conditions.flat_map(condition => condition.slack.innermost_floors(counter))).keys()
+}
+
+// Returns the floors' period, if it's worth taking each of its remainders in turn.
+pub fn short_period(conditions: [Condition], counter: Str, limits: Limits) -> Period? {
+  period = period_of(conditions.map(condition => condition.slack), counter)
+  longest = whole(remainders_per_floor).pow(floors_of(conditions, counter).size)
+  count = try Period.of(try period.to_int())
+  if period.compare(longest) <= 0 and count <= limits.max_period { count } else { none }
+}
+
 // The body's conditions have at least one floor of the counter fewer than the piece's.
 pub fn Tiling.new(piece: Piece, counter: Str, tile: Str, limits: Limits) -> Tiling {
   claim every point: Point { result.is_of(piece, tile, point) }
 
-  slacks = piece.conditions.map(condition => condition.slack)
-  floors = Set.of(slacks.flat_map(slack => slack.innermost_floors(counter))).keys()
-  period = period_of(slacks, counter)
-  is_short = period.compare(whole(remainders_per_floor).pow(floors.size)) <= 0
-  if is_short and period.to_int() is some(count) and count <= limits.max_period {
-    return by_remainders(piece, counter, count, tile, limits)
+  if short_period(piece.conditions, counter, limits) is some(period) {
+    return by_remainders(piece, counter, period, tile, limits)
   }
 
+  floors = floors_of(piece.conditions, counter)
   var widest = floors.first() else panic("the piece needs tiles")
   for floor in floors {
     if floor.divisor.compare(widest.divisor) > 0 { widest = floor }
