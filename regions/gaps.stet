@@ -8,6 +8,7 @@ import ../algebra/terms { Terms }
 import ../algebra/whole { whole }
 import ./condition { Condition, all_hold }
 import ./pieces { Piecewise, are_same }
+import ./solver { without_redundant }
 
 // Returns none if there's no gap in the counter's values that can be bridged.
 pub fn with_gaps_bridged(body: Piecewise, counter: Str) -> Piecewise? {
@@ -56,7 +57,7 @@ fn bridge_all(edit body: Piecewise, below: Condition, above: Condition) {
     }
 
     shared = piece.conditions.filter(each => each != above)
-    across = shared + [copy below]
+    across = without_redundant(shared + [copy below], [])
     has_twin =
       body.pieces.any(each => are_same(each.conditions, across) and each.value == piece.value)
     if has_twin and piece.value.is_total() {

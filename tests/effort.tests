@@ -213,3 +213,8 @@ test "a rate may be zero if there's no working day" {
   formula = short_formula("sum(i, m, n, if({days}, 1/k))", 100_000)
   expect value(formula, [("m", 4), ("n", 7), ("k", 0)]) == 0
 }
+
+test "skipped names may be mixed with skipped numbers" {
+  formula = checked("sum(i, m, n, if(i != 2 and i != a and i != 7 and i != b, 1))", 10_000)
+  expect formula.is_closed()
+}
