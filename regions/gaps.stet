@@ -71,6 +71,8 @@ fn bridge(below: Condition, above: Condition, value: Terms) -> Piecewise {
   proved require every point: Point { not (below.holds(point) and above.holds(point)) }
   claim every point: Point {
     if value.is_defined(point) { result.equals(exactly(0), point) }
+  } by {
+    ratio.cancel(value.at(point), value.at(point))
   }
 
   var change = Piecewise.everywhere(value)
