@@ -218,3 +218,15 @@ test "skipped names may be mixed with skipped numbers" {
   formula = checked("sum(i, m, n, if(i != 2 and i != a and i != 7 and i != b, 1))", 10_000)
   expect formula.is_closed()
 }
+
+test "a term that's skipped may be too large to work out" {
+  set_time_limit(120s)
+  skipping = each(
+    "i != a and i != b and i != c",
+    "mod(i, 7) > 1 and i != 4 and i != 16 and i != 30 and i != 53",
+    "mod(i, 30) > 10 and i != 14 and i != 47 and i != 80 and i != 115",
+  )
+
+  formula = short_formula("sum(i, m, n, if({skipping}, {each("2^i", "3^p")}))", 100_000)
+  expect value(formula, formula.parameters.map(name => (name[..], 1_000_000_000_000))) == 0
+}

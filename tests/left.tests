@@ -102,6 +102,11 @@ test "a clipped loop runs no more steps, wherever it ends up in the formula" {
   expect_no_more_steps("sum(i, {range}, {body})")
 }
 
+test "nor does an inner loop whose outer steps are skipped" {
+  skipping = each("i != k and i != p and i != 2", "mod(i, 4) < 2 and i != 0 and i != 4 and i != 9")
+  expect_no_more_steps("sum(i, m, n, if({skipping}, sum(j, 1, 5, 1/j)))")
+}
+
 test "nor does any loop of a random nest" (seed: u64) {
   set_time_limit(120s)
   expect_no_more_steps(text_of(coded_nest(seed, 1 + Int(seed % 2), has_fixed: true, is_wild: true)))
