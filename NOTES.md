@@ -1,8 +1,7 @@
 # Notes
 
 ## Open questions about the spec
-- **What does a formula give at values that break its facts?** It's taken to give the sum's value all the same, as rules 1 and 3 ask, so facts only change what's printed. `cases`, `case_for`, `open_sums` and `is_closed` still cover the cases that aren't printed.
-- **May facts be grouped in parentheses,** as in `(n >= 1) and (m >= 1)`? They're accepted, as they are in a test, since they can only mean one thing.
+None.
 
 ## Rules that must always hold
 1. Whatever whole numbers I choose for the parameters, if my sum has a value, the formula gives exactly that value. That includes a rate of zero in a term that's never reached, because its range is empty or its guard is false.
@@ -20,6 +19,8 @@
 8. Every case that can come up under my facts is printed.
 9. If I give no facts, my formula prints all its cases and conditions, and no time is spent on facts.
 10. A loop that's left in place runs no more steps than the loop that I wrote.
+11. Facts only change what's printed. At values that break them, the formula still gives my sum's value, and `cases`, `case_for`, `open_sums` and `is_closed` still cover the cases that aren't printed.
+12. A sum that's closed stays closed in later versions, though its formula's text and cases may change.
 
 ## Other rules
 - Negative parameters are whole numbers.
@@ -43,6 +44,8 @@
 - Cases whose value is zero come last. There may be several, and a case may have conditions that no whole numbers meet.
 - A case's conditions are always linear, and what they can't express stays in its value, as an `if`. So where both ends of a range are rounded, as in `sum(i, n/3, m/3, 1)`, a case may include inputs at which the range is empty, and its value there is zero.
 - A sum that's left in place keeps its counter's name, but its bounds and body are multiplied out, and any inner sums that can be closed are. If its step is a number, the counter usually counts the steps, so `sum(i, 1, n, 2, 1/i)` is left as `sum(i, 0, 1/2*n - 1/2, 1/(2*i + 1))`.
+- Rule 10 is about each run of a loop. A formula is multiplied out, so the same loop may be in several of its terms, and then runs for each.
+- Facts may be grouped in parentheses, as in `(n >= 1) and (m >= 1)`.
 - However many facts there are, all that follows by adding up multiples of the tightened inequalities is found. More may be, so any facts that no whole numbers meet may be refused. A formula never prints as nothing.
 - Facts are judged as they're written. So `2^3`, `floor(5/2)`, `(n - n)*m` and `n/0` are refused, and so is `q - q` if `q` isn't a parameter. A factor or a divisor with no name in it, such as `(1 + 1/2)`, is a number. Empty text is refused.
 - If the facts make two conditions on a line say the same, the later one is printed.

@@ -91,7 +91,7 @@ A divisor may be zero in a term that's never reached. So where no linear conditi
 | `formula.open_sums` | Each sum that was left in place, with its `counter` and its `obstacle`. |
 | `sums.evaluate(tree, values)` | The value of the original tree, term by term. |
 
-A sum that can't be closed stays in the formula, where `evaluate` runs it term by term. The terms around it are still closed, so `sum(i, 1, n, i + 1/i)` gives `1/2*n^2 + 1/2*n + sum(i, 1, n, 1/i)` for `n >= 1`. Its obstacle is one of these:
+A sum that can't be closed stays in the formula, where `evaluate` runs it term by term, in no more steps than the loop that you wrote. The terms around it are still closed, so `sum(i, 1, n, i + 1/i)` gives `1/2*n^2 + 1/2*n + sum(i, 1, n, 1/i)` for `n >= 1`. Its obstacle is one of these:
 
 | Obstacle | Example |
 |-|-|
@@ -135,6 +135,27 @@ An ordinary nest closes in milliseconds. A triangular nest that's 100 deep takes
 
 A nest with steps, `min` or `max` is rewritten into unit steps and guards, so it costs what that rewriting would. The tiled triangle above closes in milliseconds, and its formula is 7 KB long. The size of a step doesn't matter, and nor does that of the modulus in a test such as `mod(i, 65536) == 0`. But different moduli multiply the work: skipping the multiples of 2, 3, 5 and 7 takes milliseconds, and with 11 too it takes about 10 seconds. Each `mod` inside another may double the formula, and a term such as `mod(mod(i, 8192), 100)` needs a higher `max_period`.
 
+Each of these takes about a second or less, and prints well under 1 MB, with its tests and the arguments of its `min` and `max` in any order:
+- Counting weekdays, or the days of any other one cycle, less ten holidays, or at a rate that changes each month.
+- A loop that skips four named indexes, as in `if(i != a and i != b and i != c and i != d, 1)`.
+- An else-if chain of 20 branches, with tests such as `n*m >= 16 and i >= 16`, or `i*k >= 100 and i*k < 200`. The second kind is left in place.
+- A loop with a fixed guard in each bound, as in `max(a, if(mod(k, 2) == 0, n, 3))`.
+
+These are still slow:
+
+| Kind of sum | What it takes |
+|-|-|
+| Skipping five or more named indexes | The cases say which names are equal, so five make 2,164 cases, in about 15 seconds. |
+| Skipping four, where the term has a divisor, a nonlinear guard or a part that stays in place | About 5 seconds, and 3,000 cases. Move that part outside the sum. |
+| Holidays or monthly rates with two long cycles, as in `mod(i, 7) < 5 and mod(i, 30) != 0`, or with three cycles, or where part of the term stays in place | It may take minutes. |
+| Monthly weekday rates in an inner loop whose range depends on an outer counter | Over a minute. |
+| A `min` or a `max` of many names | Each one doubles the cases, and 16 take minutes. |
+| A `min` or a `max` of several sums, in a bound or nested a dozen deep | Minutes, or gigabytes. |
+| Loops that each start at the last one's counter, with steps of 2, 3, 5 and 7, or three loops that are each tiled twice | Nearly a minute, and over 10 MB. |
+| A high power of several names, such as `(1 + (r - f)/1200)^360` | Minutes, since it's multiplied out. |
+| A ratio with two periods, such as `(103/100)^floor(i/365)*(9999/10000)^i` on weekdays | Minutes, and 75 MB. |
+| Evaluating a long sum of fractions that's left in place | `sum(i, 1, n, 1/i)` takes minutes at n = 100000. |
+
 Facts are applied once the sum is closed, so they don't make that quicker. With thousands of cases they may about double the time. A hundred facts that each have the same 20 names take about a second for a sum with two cases.
 
 The limits don't bound the time, so don't close text from strangers without a time limit of your own.
@@ -170,7 +191,8 @@ All the proofs share two gaps:
 **Only tested:**
 - Index expressions, steps that are numbers, and polynomial or geometric terms leave no loop. Nor do fixed factors, divisors and comparisons. The proofs would allow any sum to be left in place.
 - A nest with steps, `min` or `max` is as short as its rewriting by hand. That's tested on two nests.
-- A sum that's left in place has the right obstacle.
+- A sum that's left in place has the right obstacle, and runs no more steps than the loop that was written.
+- Working days, skipped indexes, else-if chains and guarded bounds get short formulas, however they're worded.
 - A formula can be worked out wherever its sum's terms have few digits, however large the parameters are. The proofs would allow evaluating to fail with `power_too_large` at any time.
 - `formula.parameters` are the tree's, and the formula needs a value for no other name.
 - With facts, needless cases and conditions are left out, and the rest keep their order and text. The proofs would allow them all to be printed.
