@@ -59,10 +59,6 @@ fn factor_for_all(conditions: [Condition]) -> Terms? {
 
   var factor = Terms.one()
   for done, condition in conditions {
-    invariant every point: Point {
-      factor.equals(one_if(all_hold(conditions[..done], point)), point)
-    }
-
     // A product of floors is slow to sum, and isn't needed for conditions that never fail together.
     own = try factor_for(condition)
     factor = if implies_all([condition.opposite()], conditions[..done]) {

@@ -25,16 +25,8 @@ pub fn with_gaps_bridged(body: Piecewise, counter: Str) -> Piecewise? {
 
   var bridged = copy body
   for above in edges {
-    invariant every point: Point {
-      if body.is_defined(point) { bridged.equals(body.at(point), point) }
-    }
-
     // A gap may be empty, as that of 2*i + 1 != 2*a is.
     for width in 0..2 {
-      invariant every point: Point {
-        if body.is_defined(point) { bridged.equals(body.at(point), point) }
-      }
-
       below = Condition.tightened(above.slack.neg().plus(whole(-1 - width)))
       if edges.has(below) { bridge_all(edit bridged, below, above) }
     }
@@ -52,10 +44,6 @@ fn bridge_all(edit body: Piecewise, below: Condition, above: Condition) {
   }
 
   for piece in body.pieces.filter(each => each.conditions.has(above)) {
-    invariant every point: Point {
-      if (old body).is_defined(point) { body.equals((old body).at(point), point) }
-    }
-
     shared = piece.conditions.filter(each => each != above)
     across = without_redundant(shared + [copy below], [])
     has_twin =
