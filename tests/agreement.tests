@@ -1,14 +1,9 @@
 // Compares formulas with the model, on random trees and a grid of parameters.
 
-import random
 import sums { Formula, Limits }
-import ./coder { coded_nest }
-import ./model { Sampler, Tree, text_of, value_of }
-
-fn sample(seed: u64, depth: Int, is_wild: Bool) -> Tree {
-  var sampler = Sampler { rng: random.new(seed), is_wild }
-  sampler.nest(depth)
-}
+import ./support/coder { coded_nest }
+import ./support/model { Tree, text_of, value_of }
+import ./support/sampler { sampled_nest }
 
 // Closes the tree, and checks its formula for each m and n from -reach to reach.
 fn checked(tree: Tree, reach: Int, limits: Limits = Limits {}) -> Formula {
@@ -39,19 +34,19 @@ fn reads_as_true(condition: Str, values: sums.Values) -> Bool {
 
 test "linear bounds with polynomial or geometric terms are closed, and right" (seed: u64) {
   set_time_limit(120s)
-  expect checked(sample(seed, 1 + Int(seed % 2), is_wild: false), 3).is_closed()
+  expect checked(sampled_nest(seed, 1 + Int(seed % 2)), 3).is_closed()
 }
 
 test "so are deeper nests" {
   set_time_limit(120s)
   for seed in 0..60 {
-    expect checked(sample(u64(seed), 3, is_wild: false), 2).is_closed()
+    expect checked(sampled_nest(u64(seed), 3), 2).is_closed()
   }
 }
 
 test "any other tree keeps its value, and each sum that's left is listed" (seed: u64) {
   set_time_limit(120s)
-  expect_all_listed(checked(sample(seed, 1 + Int(seed % 2), is_wild: true), 2))
+  expect_all_listed(checked(sampled_nest(seed, 1 + Int(seed % 2), is_wild: true), 2))
 }
 
 test "nests with steps, index expressions and tests are closed, and right" (seed: u64) {
@@ -95,5 +90,5 @@ test "low limits leave sums in place, but never change a value" (
   max_period: Tiny,
 ) {
   set_time_limit(120s)
-  _ = checked(sample(seed, 2, is_wild: false), 2, Limits { max_degree, max_bits, max_period })
+  _ = checked(sampled_nest(seed, 2), 2, Limits { max_degree, max_bits, max_period })
 }

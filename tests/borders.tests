@@ -4,14 +4,16 @@
 import big { Integer }
 import random { Rng }
 import sums { Condition, Formula }
-import ./model { Sampler, Tree, is_affordable, text_of, value_of }
+import ./support/chance { one_of }
+import ./support/model { is_affordable, text_of, value_of }
+import ./support/sampler { Sampler }
 
 type Point = Map<Text, Int>
 
 // Its ratios are 1 and -1, since other powers would be too large to work out this far from zero.
 fn tiled_sampler(seed: u64, take names: List<Text>, parameter_count: Size) -> Sampler {
   var rng = random.new(seed)
-  tile = [5, 7, 12, 16, 64][rng.below(5)]
+  tile = one_of([5, 7, 12, 16, 64], edit rng)
   Sampler {
     rng,
     is_wild: false,
@@ -35,8 +37,7 @@ fn slack_at(condition: Condition, point: Point) -> Int {
 
 // Changes one parameter, so that the condition is only just met, or else only just missed.
 fn moved_to_border(take point: Point, condition: Condition, is_met: Bool, edit rng: Rng) -> Point {
-  multiples = condition.slack.multiples
-  multiple = multiples[rng.below(multiples.size)]
+  multiple = one_of(condition.slack.multiples, edit rng)
   slope = small(multiple.coefficient)
   steps = slack_at(condition, point).floor_div(slope.abs()) + if is_met { 0 } else { 1 }
   var moved = point
@@ -123,7 +124,7 @@ test "a sum of any length is zero if it's empty, or else its last term plus the 
   expect total.is_closed() or total.open_sums[0].obstacle == :over_limit
   if not total.is_closed() { return }
 
-  reach = [100, 1_000_000_000_000][sampler.rng.below(2)]
+  reach = one_of([100, 1_000_000_000_000], edit sampler.rng)
   for point in points_of(total, ["first", "last", "n"], reach, edit sampler.rng) {
     var values = values_at(point)
     actual = total.evaluate(values)

@@ -3,9 +3,10 @@
 import big { Integer }
 import random { Rng }
 import sums { Comparison, Expr, Fraction, Test }
-import ./coder { coded_nest }
-import ./fixer { Fixer, changed_nest }
-import ./model { Check, Sampler, Tree, text_of, value_of }
+import ./support/coder { coded_nest }
+import ./support/fixer { Fixer, changed_nest }
+import ./support/model { Check, Tree, text_of, value_of }
+import ./support/sampler { sampled_nest }
 
 // Some look like the aliases that counters are given, and some like expressions.
 const odd_names: List<Text> = ["i", "i'", "i''", "i'''", "'", "", "2", "i + 1", "floor(i/2)", "é"]
@@ -87,8 +88,7 @@ fn Builder.build_test(edit self, check: Check) -> Test {
 
 test "a tree that's built in code keeps its value" (seed: u64, is_wild: Bool) {
   set_time_limit(120s)
-  var sampler = Sampler { rng: random.new(seed), is_wild }
-  expect_built_agrees(sampler.nest(1 + Int(seed % 2)), seed, is_wild)
+  expect_built_agrees(sampled_nest(seed, 1 + Int(seed % 2), is_wild), seed, is_wild)
 }
 
 test "so does one with steps, index expressions and tests" (seed: u64, is_wild: Bool) {

@@ -3,6 +3,7 @@
 
 import random { Rng }
 import sums { Formula }
+import ./support/chance { one_of }
 
 fn short_formula(text: Str, max_size: Int) -> Formula {
   formula = sums.close(sums.parse(text))
@@ -32,8 +33,6 @@ data Writer { rng: Rng }
 
 fn Writer.new(seed: Int) -> Writer { Writer { rng: random.new(u64(seed)) } }
 
-fn Writer.one_of(edit self, choices: [Text]) -> Text { choices[@rng.below(choices.size)] }
-
 fn Writer.in_any_order(edit self, parts: [Text], separator: Str) -> Text {
   var shuffled = copy parts
   @rng.shuffle(edit shuffled)
@@ -52,23 +51,26 @@ test "both bounds may have a test of parity" {
 
 fn Writer.guarded_bound(edit self, name: Str, other: Str) -> Text {
   size = 2 + @rng.below(4)
-  guard = @one_of([
-    "mod(k, {size}) == 0",
-    "mod(k + p, {size}) != 1",
-    "{size}*floor(k/{size}) < k",
-    "mod(k, {size}) == 0 or mod(p, 3) == 1",
-    "k*p > {size}",
-  ])
+  guard = one_of(
+    [
+      "mod(k, {size}) == 0",
+      "mod(k + p, {size}) != 1",
+      "{size}*floor(k/{size}) < k",
+      "mod(k, {size}) == 0 or mod(p, 3) == 1",
+      "k*p > {size}",
+    ],
+    edit @rng,
+  )
 
   arguments = @in_any_order([name, "if({guard}, {other}, {@rng.below(9)})"], ", ")
-  "{@one_of(["min", "max"])}({arguments})"
+  "{one_of(["min", "max"], edit @rng)}({arguments})"
 }
 
 test "any fixed guards may be in the min or the max of both bounds" {
   set_time_limit(120s)
   var writer = Writer(each(0..20))
   (start, end) = (writer.guarded_bound("a", "n"), writer.guarded_bound("b", "m"))
-  step = writer.one_of(["1", "2", "3", "-3"])
+  step = one_of(["1", "2", "3", "-3"], edit writer.rng)
   expect checked("sum(i, {start}, {end}, {step}, 1)", 200_000).is_closed()
 }
 
@@ -97,7 +99,7 @@ test "a table of tiers is left in place about as it was written" {
 
 // Each branch has its own number in place of #.
 fn Writer.chain_of(edit self, comparisons: [Text]) -> Text {
-  (word, is_rising) = (@one_of([" and ", " and ", " or "]), @rng.below(2) == 0)
+  (word, is_rising) = (one_of([" and ", " and ", " or "], edit @rng), @rng.below(2) == 0)
   var branches = List<(Text, Int)>()
   for at in 1..=12 {
     number = if is_rising { at } else { 13 - at }
@@ -139,19 +141,23 @@ test "a loop may skip four named indexes" {
 test "skipping named indexes adds no cases for the gaps between them, however it's worded" {
   set_time_limit(120s)
   var writer = Writer(each(0..12))
-  var body = writer.one_of(["1", "i", "3*i + p", "2^i"])
+  var body = one_of(["1", "i", "3*i + p", "2^i"], edit writer.rng)
   for name in ["a", "b", "c"] {
-    index = writer.one_of([name, name, "{name} + 2", "2*{name}"])
-    body = writer.one_of([
-      "if(i != {index}, {body})",
-      "if({index} == i, 0, {body})",
-      "if(i == {index}, 5, {body})",
-      "if(i > {index} or i < {index}, {body})",
-      "({body})*if({index} != i, 1)",
-    ])
+    index = one_of([copy name, copy name, "{name} + 2", "2*{name}"], edit writer.rng)
+    body = one_of(
+      [
+        "if(i != {index}, {body})",
+        "if({index} == i, 0, {body})",
+        "if(i == {index}, 5, {body})",
+        "if(i > {index} or i < {index}, {body})",
+        "({body})*if({index} != i, 1)",
+      ],
+      edit writer.rng,
+    )
   }
 
-  text = "sum(i, {writer.one_of(["1, n", "m, n", "n, 0, -1", "1, n, 2", "m, n, 3"])}, {body})"
+  text =
+    "sum(i, {one_of(["1, n", "m, n", "n, 0, -1", "1, n, 2", "m, n, 3"], edit writer.rng)}, {body})"
   formula = checked(text, 30_000)
   expect (text, formula.is_closed(), formula.cases.size <= 60) == (text, true, true)
 }
@@ -197,11 +203,14 @@ test "a test that repeats adds few cases to a range that's cut, whatever its per
 
   var writer = Writer(repeating.size + each(0..3))
   days = List.filled_by(4, at => 25 * at + writer.rng.below(25))
-  term = writer.one_of(["1", "1", "i", "8/k"])
-  body = writer.one_of([
-    "if({writer.in_any_order(days.map(day => "i != {day}") + [copy repeating], " and ")}, {term})",
-    "if({repeating}, {term}*{chain(days.map(day => ("i <= {day}", day + 1)), 7)})",
-  ])
+  term = one_of(["1", "1", "i", "8/k"], edit writer.rng)
+  body = one_of(
+    [
+      "if({writer.in_any_order(days.map(day => "i != {day}") + [copy repeating], " and ")}, {term})",
+      "if({repeating}, {term}*{chain(days.map(day => ("i <= {day}", day + 1)), 7)})",
+    ],
+    edit writer.rng,
+  )
 
   text = "sum(i, m, n, {body})"
   formula = checked(text, 100_000, highest: 110)

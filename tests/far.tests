@@ -2,9 +2,10 @@
 
 import random { Rng }
 import sums
-import ./coder { coded_nest }
-import ./fixer { changed_nest }
-import ./model { Check, Sampler, Tree, text_of, value_of }
+import ./support/coder { coded_nest }
+import ./support/fixer { changed_nest }
+import ./support/model { Check, Tree, text_of, value_of }
+import ./support/sampler { Sampler }
 
 const far = 1_000_000_000_000
 

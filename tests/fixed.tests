@@ -2,9 +2,9 @@
 
 import random
 import sums { Limits }
-import ./coder { coded_nest }
-import ./fixer { Fixer, changed_nest }
-import ./model { Tree, text_of, value_of }
+import ./support/coder { coded_nest }
+import ./support/fixer { Fixer, changed_nest }
+import ./support/model { Tree, text_of, value_of }
 
 // The value of a formula that has to be closed.
 fn closed_value(text: Str, pairs: [(Str, Int)]) -> Text {

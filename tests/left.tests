@@ -2,8 +2,8 @@
 
 import random
 import sums { Expr, Test, Values }
-import ./coder { coded_nest }
-import ./model { text_of }
+import ./support/coder { coded_nest }
+import ./support/model { text_of }
 
 const far = 1_000_000_000_000
 

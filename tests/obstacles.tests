@@ -1,8 +1,8 @@
 // Checks the reason that's given for a sum that a limit keeps open.
 
-import random
 import sums { Limits, Obstacle }
-import ./model { Sampler, text_of }
+import ./support/model { text_of }
+import ./support/sampler { sampled_nest }
 
 fn obstacles(text: Str, limits: Limits = Limits {}) -> List<Obstacle> {
   sums.close(sums.parse(text), limits).open_sums.map(open => open.obstacle)
@@ -56,11 +56,6 @@ test "a term that no limit would close is named first, wherever it stands" {
   expect obstacles("sum(i, 1, n, i^1001 + 1/i) - sum(i, 1, n, 1/i + i^1001)").is_empty()
 }
 
-fn sample(seed: u64, is_wild: Bool) -> Text {
-  var sampler = Sampler { rng: random.new(seed), is_wild }
-  text_of(sampler.nest(1 + Int(seed % 2)))
-}
-
 type Tiny = u32 where it <= 3
 
 test "linear bounds and polynomial or geometric terms are never blamed" (
@@ -70,7 +65,7 @@ test "linear bounds and polynomial or geometric terms are never blamed" (
   max_period: Tiny,
 ) {
   set_time_limit(120s)
-  tree = sums.parse(sample(seed, is_wild: false))
+  tree = sums.parse(text_of(sampled_nest(seed, 1 + Int(seed % 2))))
   for open in sums.close(tree, Limits { max_degree, max_bits, max_period }).open_sums {
     has_inner_sum = "{open.sum}".count("sum(") > 1
     expect open.obstacle == :over_limit or (open.obstacle == :open_inner_sum and has_inner_sum)
@@ -79,7 +74,7 @@ test "linear bounds and polynomial or geometric terms are never blamed" (
 
 test "a limit isn't blamed if it's nowhere near" (seed: u64) {
   set_time_limit(120s)
-  expect not obstacles(sample(seed, is_wild: true)).has(:over_limit)
+  expect not obstacles(text_of(sampled_nest(seed, 1 + Int(seed % 2), is_wild: true))).has(:over_limit)
 }
 
 test "a threshold isn't blamed for what's behind it" {

@@ -2,8 +2,10 @@
 
 import random { Rng }
 import sums
-import ./coder { coded_nest }
-import ./model { Sampler, text_of }
+import ./support/chance { one_of }
+import ./support/coder { coded_nest }
+import ./support/model { text_of }
+import ./support/sampler { Sampler }
 
 // Stands for a*m + b*n + c >= 0.
 data Bound { a: Int, b: Int, c: Int }
@@ -40,7 +42,7 @@ fn random_facts(edit rng: Rng) -> (Text, List<Bound>) {
   var texts = List<Text>(), bounds = List<Bound>()
   for _ in 0..=rng.below(3) {
     (a, b, c, d) = (rng.below(5) - 2, rng.below(5) - 2, rng.below(9) - 4, 1 + rng.below(2))
-    symbol = ["<", "<=", ">", ">=", "=="][rng.below(5)]
+    symbol = one_of(["<", "<=", ">", ">=", "=="], edit rng)
     texts.push("({a}*m + {c})/{d} {symbol} n*{b}")
     (at_least, at_most) = (Bound { a, b: -b * d, c }, Bound { a: -a, b: b * d, c: -c })
     if symbol is ">=" | "==" { bounds.push(at_least) }

@@ -2,6 +2,7 @@
 // expressions, their steps are numbers, and their terms are polynomial or geometric.
 
 import random { Rng }
+import ./chance { one_of }
 import ./fixer { Fixer }
 import ./model { Check, Tree }
 
@@ -25,18 +26,18 @@ fn Coder.nest(edit self, depth: Int) -> Tree {
   match @rng.below(6) {
     0 => :if_else(@check(), inner, :number(0))
     1 => :if_else(@check(), @term(), inner)
-    2 | 3 if @has_fixed => :operation(@one_of(['*', '/', '/']), inner, @fixed())
+    2 | 3 if @has_fixed => :operation(one_of(['*', '/', '/'], edit @rng), inner, @fixed())
     else => inner
   }
 }
 
 fn Coder.sum(edit self, depth: Int) -> Tree {
   (low, high) = (@index(), @index())
-  size = if @may_round(3) { @one_of([2, 3, 4, -2, -3]) } else { @one_of([1, 1, 1, -1]) }
+  size = if @may_round(3) { one_of([2, 3, 4, -2, -3], edit @rng) } else { one_of([1, 1, 1, -1], edit @rng) }
   step: Tree = if @is_wild and @rng.below(4) == 0 { @index() } else { :number(size) }
 
   // Now and then a counter hides another name.
-  counter = if @rng.below(5) == 0 { @one_of(copy @names) } else { "i{@names.size}" }
+  counter = if @rng.below(5) == 0 { one_of(@names, edit @rng) } else { "i{@names.size}" }
   @names.push(counter)
   body = @nest(depth - 1)
   _ = @names.pop()
@@ -50,18 +51,18 @@ fn Coder.sum(edit self, depth: Int) -> Tree {
 
 fn Coder.check(edit self) -> Check {
   if @rng.below(4) == 0 {
-    return :joined(@comparison(), @one_of(["and", "or"]), @check())
+    return :joined(@comparison(), one_of(["and", "or"], edit @rng), @check())
   }
 
   if @rng.below(8) == 0 {
-    :joined(@check(), @one_of(["and", "or"]), @comparison())
+    :joined(@check(), one_of(["and", "or"], edit @rng), @comparison())
   } else {
     @comparison()
   }
 }
 
 fn Coder.comparison(edit self) -> Check {
-  symbol = @one_of(["<", "<=", ">", ">=", "==", "!="])
+  symbol = one_of(["<", "<=", ">", ">=", "==", "!="], edit @rng)
   if @has_fixed and @rng.below(3) == 0 { return :compare(@fixed(), symbol, @fixed()) }
   :compare(@index(), symbol, @index(depth: 0))
 }
@@ -69,7 +70,7 @@ fn Coder.comparison(edit self) -> Check {
 fn Coder.term(edit self) -> Tree {
   match @rng.below(7) {
     0 => :operation('*', @index(depth: 1), @index(depth: 1))
-    1 => :operation('^', :number(@one_of([-1, 2, -3])), :floor(@index(depth: 1)))
+    1 => :operation('^', :number(one_of([-1, 2, -3], edit @rng)), :floor(@index(depth: 1)))
     2 if @is_wild => :operation('/', @index(), @linear())
     3 if @is_wild => :call("mod", [@index(), @linear()])
     else => @index()
@@ -83,15 +84,15 @@ fn Coder.index(edit self, depth: Int = 2) -> Tree {
 
   inner = @index(depth - 1)
   if @rng.below(8) == 0 {
-    others = List.filled_by(@one_of([1, 1, 2]), _ => @index(depth: 0))
-    return :call(@one_of(["min", "max"]), others + [inner])
+    others = List.filled_by(one_of([1, 1, 2], edit @rng), _ => @index(depth: 0))
+    return :call(one_of(["min", "max"], edit @rng), others + [inner])
   }
 
   if @is_wild and @rng.below(12) == 0 { return :operation('*', inner, :name("m")) }
   if not @may_round(4) { return inner }
 
   // With 9, a period is too long to be split into remainders.
-  size = Tree.number(@one_of([2, 2, 3, 4, -3, 9]))
+  size = Tree.number(one_of([2, 2, 3, 4, -3, 9], edit @rng))
   quotient = Tree.operation('/', inner, size)
   match @rng.below(6) {
     0 => quotient
@@ -104,10 +105,10 @@ fn Coder.index(edit self, depth: Int = 2) -> Tree {
 
 fn Coder.linear(edit self) -> Tree {
   // The innermost counter is the likeliest name.
-  name = Tree.name(@one_of(@names + @names.last_items(1)))
-  multiple = Tree.operation('*', :number(@one_of([1, 1, 1, 1, -1, 2])), name)
+  name = Tree.name(one_of(@names + @names.last_items(1), edit @rng))
+  multiple = Tree.operation('*', :number(one_of([1, 1, 1, 1, -1, 2], edit @rng)), name)
   offset: Tree = if @rng.below(3) == 0 {
-    :name(@one_of(copy @names))
+    :name(one_of(@names, edit @rng))
   } else {
     :number(@rng.below(6) - 2)
   }
@@ -118,7 +119,7 @@ fn Coder.linear(edit self) -> Tree {
 fn Coder.fixed(edit self) -> Tree {
   var fixer = Fixer { rng: random.new(u64(@rng.below(1 << 32))) }
   if @rng.below(3) > 0 { return fixer.fixed(@rng.below(2)) }
-  :call(@one_of(["min", "max", "mod"]), [fixer.fixed(1), fixer.fixed(0)])
+  :call(one_of(["min", "max", "mod"], edit @rng), [fixer.fixed(1), fixer.fixed(0)])
 }
 
 // Says yes once in `odds` times, until the roundings are used up.
@@ -127,5 +128,3 @@ fn Coder.may_round(edit self, odds: Int) -> Bool {
   @roundings_left -= 1
   true
 }
-
-fn Coder.one_of<T: Owned + Copy>(edit self, choices: [T]) -> T { choices[@rng.below(choices.size)] }

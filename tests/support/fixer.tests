@@ -1,7 +1,9 @@
 // Puts fixed expressions into trees. They're in k and p, and the trees' parameters are m and n.
 
 import random { Rng }
-import ./model { Sampler, Tree }
+import ./chance { one_of }
+import ./model { Tree }
+import ./sampler { Sampler }
 
 pub data Fixer { rng: Rng }
 
@@ -17,7 +19,7 @@ pub fn Fixer.fixed(edit self, depth: Int) -> Tree {
     1 => :floor(:operation('/', a, b))
     2 => :if_at_most(a, b, @fixed(depth - 1))
     3 => :operation('^', :number(@rng.below(3)), a)
-    else => :operation(['+', '*', '/', '^'][@rng.below(4)], a, b)
+    else => :operation(one_of(['+', '*', '/', '^'], edit @rng), a, b)
   }
 }
 
@@ -54,12 +56,12 @@ pub fn Fixer.divisor(edit self, depth: Int) -> Tree {
     }
 
     exponent = Tree.operation('+', :name(if @rng.below(2) == 0 { "i" } else { "j" }), :name("k"))
-    return :operation('^', :number([-2, 2, 3][@rng.below(3)]), exponent)
+    return :operation('^', :number(one_of([-2, 2, 3], edit @rng)), exponent)
   }
 
   first = @divisor(depth - 1)
   match @rng.below(6) {
-    0 => :operation('^', first, :number([-2, -1, 2][@rng.below(3)]))
+    0 => :operation('^', first, :number(one_of([-2, -1, 2], edit @rng)))
     1 => :operation('/', @divisor(@rng.below(depth)), first)
     2 | 3 => :operation('*', @divisor(@rng.below(depth)), first)
     else => :operation('*', first, @divisor(@rng.below(depth)))
