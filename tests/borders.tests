@@ -5,10 +5,10 @@ import big { Integer }
 import random { Rng }
 import sums { Condition, Formula }
 import ./support/chance { one_of }
-import ./support/model { is_affordable, text_of, value_of }
+import ./support/checks { compared_with_model, formula_of, values_at }
+import ./support/model { is_affordable, text_of }
+import ./support/points { Point }
 import ./support/sampler { Sampler }
-
-type Point = Map<Text, Int>
 
 // Its ratios are 1 and -1, since other powers would be too large to work out this far from zero.
 fn tiled_sampler(seed: u64, take names: List<Text>, parameter_count: Size) -> Sampler {
@@ -23,10 +23,6 @@ fn tiled_sampler(seed: u64, take names: List<Text>, parameter_count: Size) -> Sa
     ratios: [-1, 1],
     max_ratio_divisor: 1,
   }
-}
-
-fn values_at(point: Point) -> sums.Values {
-  Map.of_pairs(point.map((name, value) => (copy name, Integer.from_int(value))))
 }
 
 fn small(number: Integer) -> Int { number.to_int() else panic("the samples fit in an Int") }
@@ -82,18 +78,14 @@ fn compare_at_borders(seed: u64, depth: Int) -> Coverage {
   names: List<Text> = ["m", "n", "p"]
   var sampler = tiled_sampler(seed, copy names, 3), checked = Set<Size>()
   tree = sampler.nest(depth)
-  text = text_of(tree)
-  formula = sums.close(sums.parse(text))
+  formula = formula_of(text_of(tree))
   expect formula.is_closed() or formula.open_sums[0].obstacle == :over_limit
 
   for point in points_of(formula, names, 20, edit sampler.rng) {
     var budget = 400
     if not is_affordable(tree, point, edit budget) { continue }
     values = values_at(point)
-    expected = value_of(tree, point) else panic("the samples never divide by zero")
-    actual = formula.evaluate(values)
-    expect (text, point, actual.numerator, actual.denominator)
-      == (text, point, expected.top, expected.bottom)
+    expect compared_with_model(formula, values, tree, point) is not none
     checked.add(formula.cases.find_where(case => case.applies(values)) else panic("one applies"))
   }
 
@@ -119,8 +111,8 @@ test "a sum of any length is zero if it's empty, or else its last term plus the 
   set_time_limit(120s)
   var sampler = tiled_sampler(seed, ["n", "i"], 1)
   body = text_of(sampler.nest(Int(seed % 2)))
-  term = sums.close(sums.parse(body))
-  total = sums.close(sums.parse("sum(i, first, last, {body})"))
+  term = formula_of(body)
+  total = formula_of("sum(i, first, last, {body})")
   expect total.is_closed() or total.open_sums[0].obstacle == :over_limit
   if not total.is_closed() { return }
 

@@ -3,9 +3,11 @@
 import big { Integer }
 import random { Rng }
 import sums { Comparison, Expr, Fraction, Test }
+import ./support/checks { compared_with_model, values_at }
 import ./support/coder { coded_nest }
 import ./support/fixer { Fixer, changed_nest }
-import ./support/model { Check, Tree, text_of, value_of }
+import ./support/model { Check, Tree, value_of }
+import ./support/points { around_zero }
 import ./support/sampler { sampled_nest }
 
 // Some look like the aliases that counters are given, and some like expressions.
@@ -100,13 +102,10 @@ test "it prints as text that reads back with the same value, or with none" (seed
   var builder = Builder { rng: random.new(seed), unused: [] }
   tree = coded_nest(seed, 2, is_wild: true)
   reread = sums.parse("{builder.build(tree)}")
-  for m in -2..=2 {
-    for n in -2..=2 {
-      pairs: List<(Str, Int)> = [("m", m), ("n", n)]
-      actual: Fraction? = sums.evaluate(reread, sums.values(pairs)) catch _ { none }
-      expected = value_of(tree, Map.of_pairs([("m", m), ("n", n)]))
-      expect (actual?.numerator, actual?.denominator) == (expected?.top, expected?.bottom)
-    }
+  for point in around_zero(2) {
+    actual: Fraction? = sums.evaluate(reread, values_at(point)) catch _ { none }
+    expected = value_of(tree, point)
+    expect (actual?.numerator, actual?.denominator) == (expected?.top, expected?.bottom)
   }
 }
 
@@ -117,15 +116,10 @@ fn expect_built_agrees(tree: Tree, seed: u64, is_wild: Bool) {
   formula = sums.close(built)
   expect is_wild or formula.is_closed()
 
-  for m in -2..=2 {
-    for n in -2..=2 {
-      expected = value_of(tree, Map.of_pairs([("m", m), ("n", n)])) else continue
-      values = sums.values([(first, m), (second, n)])
-      actual = formula.evaluate(values)
-      expect (text_of(tree), m, n, actual.numerator, actual.denominator)
-        == (text_of(tree), m, n, expected.top, expected.bottom)
-      expect sums.evaluate(built, values) == actual
-    }
+  for point in around_zero(2) {
+    values = sums.values([(first, point["m"]), (second, point["n"])])
+    actual = compared_with_model(formula, values, tree, point) else continue
+    expect sums.evaluate(built, values) == actual
   }
 }
 

@@ -4,29 +4,19 @@
 import random { Rng }
 import sums { Formula }
 import ./support/chance { one_of }
+import ./support/checks { checked_term_by_term, formula_of, value_at }
+import ./support/points { Point, scattered }
 
-fn short_formula(text: Str, max_size: Int) -> Formula {
-  formula = sums.close(sums.parse(text))
+// Returns the formula, if it and its list of open sums print in at most `max_size` bytes.
+fn short(take formula: Formula, max_size: Int) -> Formula {
   size = "{formula}".size + formula.open_sums.sum(open => "{open}".size)
   expect size <= max_size
   formula
 }
 
-fn value(formula: Formula, pairs: [(Str, Int)]) -> Int? {
-  formula.evaluate(sums.values(pairs)).to_int()
-}
-
-// Checks a formula's length, and its values where the parameters are from -3 to `highest`.
-fn checked(text: Str, max_size: Int, highest: Int = 12) -> Formula {
-  (tree, formula) = (sums.parse(text), short_formula(text, max_size))
-  var rng = random.new(1)
-  for _ in 0..30 {
-    pairs = formula.parameters.map(name => (name[..], rng.below(highest + 4) - 3))
-    expected = sums.evaluate(tree, sums.values(pairs)) catch :division_by_zero { continue }
-    expect (text, pairs, formula.evaluate(sums.values(pairs))) == (text, pairs, expected)
-  }
-
-  formula
+// Random points, at which each of the text's parameters is from -3 to `highest`.
+fn points_for(text: Str, highest: Int = 12) -> List<Point> {
+  scattered(30, 1, sums.parse(text).parameters().map(name => (copy name, -3, highest)))
 }
 
 data Writer { rng: Rng }
@@ -42,10 +32,10 @@ fn Writer.in_any_order(edit self, parts: [Text], separator: Str) -> Text {
 test "both bounds may have a test of parity" {
   (step, counts) = each((3, [3, 1]), (1, [9, 3]))
   bounds = "max(a, if(mod(k, 2) == 0, n, 3)), min(b, if(mod(k, 2) == 0, m, 5))"
-  formula = short_formula("sum(i, {bounds}, {step}, 1)", 30_000)
+  formula = short(formula_of("sum(i, {bounds}, {step}, 1)"), 30_000)
   expect formula.is_closed()
   for (a, k, count) in [(0, 2, counts[0]), (0, -1, counts[1]), (6, -1, 0)] {
-    expect value(formula, [("a", a), ("k", k), ("b", 9), ("n", 1), ("m", 20)]) == count
+    expect value_at(formula, [("a", a), ("k", k), ("b", 9), ("n", 1), ("m", 20)]) == "{count}"
   }
 }
 
@@ -71,7 +61,8 @@ test "any fixed guards may be in the min or the max of both bounds" {
   var writer = Writer(each(0..20))
   (start, end) = (writer.guarded_bound("a", "n"), writer.guarded_bound("b", "m"))
   step = one_of(["1", "2", "3", "-3"], edit writer.rng)
-  expect checked("sum(i, {start}, {end}, {step}, 1)", 200_000).is_closed()
+  text = "sum(i, {start}, {end}, {step}, 1)"
+  expect short(checked_term_by_term(text, points_for(text)), 200_000).is_closed()
 }
 
 // An else-if chain that gives the number beside the first test that holds.
@@ -82,19 +73,19 @@ fn chain(branches: [(Text, Int)], last: Int = 0) -> Text {
 
 test "a chain's tests may each join a threshold to a test of the counter" {
   branches = List.filled_by(16, at => ("n*m >= {16 - at} and i >= {16 - at}", 16 - at))
-  formula = short_formula("sum(i, 1, n, {chain(branches)})", 100_000)
+  formula = short(formula_of("sum(i, 1, n, {chain(branches)})"), 100_000)
   expect formula.is_closed()
-  expect value(formula, [("n", 10), ("m", 1)]) == 55
-  expect value(formula, [("n", 20), ("m", 1)]) == 200
-  expect value(formula, [("n", 20), ("m", 0)]) == 0
+  expect value_at(formula, [("n", 10), ("m", 1)]) == "55"
+  expect value_at(formula, [("n", 20), ("m", 1)]) == "200"
+  expect value_at(formula, [("n", 20), ("m", 0)]) == "0"
 }
 
 test "a table of tiers is left in place about as it was written" {
   tiers = List.filled_by(20, at => ("i*k >= {100 * at + 100} and i*k < {100 * at + 200}", at + 1))
-  formula = short_formula("sum(i, 1, n, {chain(tiers)})", 2000)
+  formula = short(formula_of("sum(i, 1, n, {chain(tiers)})"), 2000)
   expect formula.open_sums.map(open => (open.counter, open.obstacle)) == [("i", :unsupported_term)]
-  expect value(formula, [("n", 50), ("k", 50)]) == 420
-  expect value(formula, [("n", 10), ("k", 70)]) == 34
+  expect value_at(formula, [("n", 50), ("k", 50)]) == "420"
+  expect value_at(formula, [("n", 10), ("k", 70)]) == "34"
 }
 
 // Each branch has its own number in place of #.
@@ -116,12 +107,13 @@ test "no joined tests double a chain's formula with each branch" {
     each("i >= #", "i <= #", "i != #", "m >= #", "mod(i, 2) == 0", "mod(k, 13) < #", "i*m < #")
   var writer = Writer(unusual.size * other.size + each(0..2))
   text = "sum(i, 1, n, {writer.chain_of([unusual, other])})"
-  expect checked(text, 100_000).is_closed() or text.contains("i*")
+  expect short(checked_term_by_term(text, points_for(text)), 100_000).is_closed() or text.contains("i*")
 }
 
 test "a chain is closed if its nonlinear tests of the counter are never reached" {
   (test, rest) = (each("i < 0 and i*k > 3", "i > 0 or i*k > 3"), "if(n*m > 2 and i > 2, i, 2)")
-  expect checked("sum(i, 1, n, if({test}, 1, {rest}))", 1000).is_closed()
+  text = "sum(i, 1, n, if({test}, 1, {rest}))"
+  expect short(checked_term_by_term(text, points_for(text)), 1000).is_closed()
 }
 
 test "a loop may skip four named indexes" {
@@ -131,10 +123,10 @@ test "a loop may skip four named indexes" {
     "if(i == a or i == b or i == c or i == d, 0, 1)",
   )
 
-  formula = short_formula("sum(i, 1, n, {body})", 50_000)
+  formula = short(formula_of("sum(i, 1, n, {body})"), 50_000)
   expect formula.is_closed()
-  expect value(formula, [("n", 10), ("a", 1), ("b", 2), ("c", 3), ("d", 4)]) == 6
-  expect value(formula, [("n", 10), ("a", 3), ("b", 3), ("c", 11), ("d", 10)]) == 8
+  expect value_at(formula, [("n", 10), ("a", 1), ("b", 2), ("c", 3), ("d", 4)]) == "6"
+  expect value_at(formula, [("n", 10), ("a", 3), ("b", 3), ("c", 11), ("d", 10)]) == "8"
 }
 
 // Three names need about 50 cases, to say which are in the range and which are equal.
@@ -158,32 +150,33 @@ test "skipping named indexes adds no cases for the gaps between them, however it
 
   text =
     "sum(i, {one_of(["1, n", "m, n", "n, 0, -1", "1, n, 2", "m, n, 3"], edit writer.rng)}, {body})"
-  formula = checked(text, 30_000)
+  formula = short(checked_term_by_term(text, points_for(text)), 30_000)
   expect (text, formula.is_closed(), formula.cases.size <= 60) == (text, true, true)
 }
 
 test "a rate may be zero if every index is skipped" {
-  formula = checked("sum(i, 1, n, if(i != a and i != b and i != c, 1 + 6/k))", 100_000)
-  expect value(formula, [("n", 2), ("a", 2), ("b", 1), ("c", 2), ("k", 0)]) == 0
+  text = "sum(i, 1, n, if(i != a and i != b and i != c, 1 + 6/k))"
+  formula = short(checked_term_by_term(text, points_for(text)), 100_000)
+  expect value_at(formula, [("n", 2), ("a", 2), ("b", 1), ("c", 2), ("k", 0)]) == "0"
 }
 
 test "working days are counted" {
   set_time_limit(120s)
   holidays = [1, 18, 46, 151, 170, 185, 249, 284, 315, 329].map(day => "i != {day}").join(" and ")
-  formula = short_formula("sum(i, m, n, if(mod(i, 7) < 5 and {holidays}, 1))", 100_000)
+  formula = short(formula_of("sum(i, m, n, if(mod(i, 7) < 5 and {holidays}, 1))"), 100_000)
   expect formula.is_closed()
   for (m, n, days) in [(1, 365, 251), (100, 200, 70), (-10, 18, 19), (18, 18, 0)] {
-    expect value(formula, [("m", m), ("n", n)]) == days
+    expect value_at(formula, [("m", m), ("n", n)]) == "{days}"
   }
 }
 
 test "a weekday's rate may change each month" {
   set_time_limit(120s)
   rate = chain(List.filled_by(11, at => ("i <= {30 * at + 30}", at + 1)), 12)
-  formula = short_formula("sum(i, m, n, if(mod(i, 7) < 5, {rate}))", 100_000)
+  formula = short(formula_of("sum(i, m, n, if(mod(i, 7) < 5, {rate}))"), 100_000)
   expect formula.is_closed()
   for (m, n, pay) in [(1, 365, 1713), (100, 200, 401), (9, 3, 0)] {
-    expect value(formula, [("m", m), ("n", n)]) == pay
+    expect value_at(formula, [("m", m), ("n", n)]) == "{pay}"
   }
 }
 
@@ -213,18 +206,19 @@ test "a test that repeats adds few cases to a range that's cut, whatever its per
   )
 
   text = "sum(i, m, n, {body})"
-  formula = checked(text, 100_000, highest: 110)
+  formula = short(checked_term_by_term(text, points_for(text, highest: 110)), 100_000)
   expect (text, formula.is_closed(), formula.cases.size <= 60) == (text, true, true)
 }
 
 test "a rate may be zero if there's no working day" {
   days = "mod(i, 7) < 5 and i != 4 and i != 7 and i != 30 and i != 50"
-  formula = short_formula("sum(i, m, n, if({days}, 1/k))", 100_000)
-  expect value(formula, [("m", 4), ("n", 7), ("k", 0)]) == 0
+  formula = short(formula_of("sum(i, m, n, if({days}, 1/k))"), 100_000)
+  expect value_at(formula, [("m", 4), ("n", 7), ("k", 0)]) == "0"
 }
 
 test "skipped names may be mixed with skipped numbers" {
-  formula = checked("sum(i, m, n, if(i != 2 and i != a and i != 7 and i != b, 1))", 10_000)
+  text = "sum(i, m, n, if(i != 2 and i != a and i != 7 and i != b, 1))"
+  formula = short(checked_term_by_term(text, points_for(text)), 10_000)
   expect formula.is_closed()
 }
 
@@ -236,6 +230,6 @@ test "a term that's skipped may be too large to work out" {
     "mod(i, 30) > 10 and i != 14 and i != 47 and i != 80 and i != 115",
   )
 
-  formula = short_formula("sum(i, m, n, if({skipping}, {each("2^i", "3^p")}))", 100_000)
-  expect value(formula, formula.parameters.map(name => (name[..], 1_000_000_000_000))) == 0
+  formula = short(formula_of("sum(i, m, n, if({skipping}, {each("2^i", "3^p")}))"), 100_000)
+  expect value_at(formula, formula.parameters.map(name => (name[..], 1_000_000_000_000))) == "0"
 }

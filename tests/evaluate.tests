@@ -1,4 +1,5 @@
 import sums
+import ./support/points { far }
 
 fn value(text: Str, n: Int) -> Text { "{sums.evaluate(sums.parse(text), sums.values([("n", n)]))}" }
 
@@ -55,7 +56,6 @@ test "an expression with no value fails" {
 }
 
 test "zero times a huge power is zero, and still can't be divided by" {
-  far = 1_000_000_000_000
   expect value(each("0*2^n", "(2^n*0)^n", "4^n - 2^(2*n)"), far) == "0"
   expect value("(0*2^n)^0", far) == "1"
   expect value(each("1/(0*2^n)", "1/(2^n - 2^n)", "0*2^n/0"), far) fails :division_by_zero

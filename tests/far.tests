@@ -2,27 +2,23 @@
 
 import random { Rng }
 import sums
+import ./support/checks { compared_with_model, formula_of, value_at }
 import ./support/coder { coded_nest }
 import ./support/fixer { changed_nest }
-import ./support/model { Check, Tree, text_of, value_of }
+import ./support/model { Check, Tree, text_of }
+import ./support/points { far, from_to, grid }
 import ./support/sampler { Sampler }
 
-const far = 1_000_000_000_000
-
-fn value(text: Str, m: Int, n: Int) -> Int? {
-  sums.close(sums.parse(text)).evaluate(sums.values([("m", m), ("n", n)])).to_int()
-}
-
 test "huge powers cancel within a term" {
-  expect value("sum(i, 2*m, n, 2^(i - 2*m))", far, 2 * far + 3) == 15
-  expect value("sum(i, m/2, n/2, 2^(2*i - m))", far, far + 3) == 5
-  expect value("sum(i, 10^12, n, 2^(i - 10^12))", 0, far + 3) == 15
-  expect value("sum(i, m, n, 24/((n - m)*2^(i - m)))", far, far + 3) == 15
+  expect value_at(formula_of("sum(i, 2*m, n, 2^(i - 2*m))"), [("m", far), ("n", 2 * far + 3)]) == "15"
+  expect value_at(formula_of("sum(i, m/2, n/2, 2^(2*i - m))"), [("m", far), ("n", far + 3)]) == "5"
+  expect value_at(formula_of("sum(i, 10^12, n, 2^(i - 10^12))"), [("m", 0), ("n", far + 3)]) == "15"
+  expect value_at(formula_of("sum(i, m, n, 24/((n - m)*2^(i - m)))"), [("m", far), ("n", far + 3)]) == "15"
 }
 
 test "an empty range adds zero, even if its terms would be huge" {
-  expect value("sum(i, m/3, n/3, 2^i)", far, far) == 0
-  expect value("sum(i, 1, n, 1) + sum(i, 2, n, 2^m)", far, 1) == 1
+  expect value_at(formula_of("sum(i, m/3, n/3, 2^i)"), [("m", far), ("n", far)]) == "0"
+  expect value_at(formula_of("sum(i, 1, n, 1) + sum(i, 2, n, 2^m)"), [("m", far), ("n", 1)]) == "1"
 }
 
 test "huge powers cancel between an inner sum with a rate and a loop that's left around it" {
@@ -81,17 +77,11 @@ fn moved_check(check: Check, distances: Map<Text, Tree>, edit rng: Rng) -> Check
 // Checks the text's formula against the model's value for a tree, wherever that has one. The text's
 // m and n are larger than the tree's, by the offsets.
 fn expect_same(text: Str, tree: Tree, m_offset: Int = 0, n_offset: Int = 0) {
-  formula = sums.close(sums.parse(text))
-  for m in -2..=2 {
-    for n in -2..=2 {
-      expected =
-        value_of(tree, Map.of_pairs([("m", m), ("n", n), ("k", 2), ("p", 1)])) else continue
-      values =
-        sums.values([("m", m + m_offset), ("n", n + n_offset), ("k", 2), ("p", 1), ("far", far)])
-      actual = formula.evaluate(values)
-      expect (text, m, n, actual.numerator, actual.denominator)
-        == (text, m, n, expected.top, expected.bottom)
-    }
+  formula = formula_of(text)
+  for point in grid([("m", from_to(-2, 2)), ("n", from_to(-2, 2)), ("k", [2]), ("p", [1])]) {
+    (m, n) = (point["m"] + m_offset, point["n"] + n_offset)
+    values = sums.values([("m", m), ("n", n), ("k", 2), ("p", 1), ("far", far)])
+    _ = compared_with_model(formula, values, tree, point)
   }
 }
 

@@ -1,33 +1,17 @@
 // An expression is fixed if it has no counter and no sum in it. One never keeps a sum open.
 
 import random
-import sums { Limits }
+import sums
+import ./support/checks { checked_against_model, checked_term_by_term, closed_value, formula_of }
 import ./support/coder { coded_nest }
 import ./support/fixer { Fixer, changed_nest }
-import ./support/model { Tree, text_of, value_of }
+import ./support/model { Tree }
+import ./support/points { Point, from_to, grid, scattered_with_rates }
 
-// The value of a formula that has to be closed.
-fn closed_value(text: Str, pairs: [(Str, Int)]) -> Text {
-  formula = sums.close(sums.parse(text))
-  expect (text, formula.is_closed()) == (text, true)
-  "{formula.evaluate(sums.values(pairs))}"
-}
-
-// Checks that the text is closed, and that its formula has each value that it has on a small grid.
-fn expect_agrees(text: Str) {
-  tree = sums.parse(text)
-  formula = sums.close(tree)
-  expect (text, formula.is_closed()) == (text, true)
-  for (m, n) in [(1, 0), (1, 5), (2, 2), (9, 7)] {
-    for k in 0..=3 {
-      for p in 0..=3 {
-        values = sums.values([("m", m), ("n", n), ("k", k), ("p", p)])
-        expected = sums.evaluate(tree, values) catch :division_by_zero { continue }
-        expect (text, [m, n, k, p], formula.evaluate(values)) == (text, [m, n, k, p], expected)
-      }
-    }
-  }
-}
+// The ranges may be empty, and the rates k and p may be zero.
+const rate_points: List<Point> = [(1, 0), (1, 5), (2, 2), (9, 7)].flat_map(
+  ((m, n)) => grid([("m", [m]), ("n", [n]), ("k", from_to(0, 3)), ("p", from_to(0, 3))])
+)
 
 test "a tiled nest may have a rate" {
   text = "sum(i, 0, n - 1, sum(b, floor(i/8), floor((n - 1)/8), 64/k))"
@@ -63,12 +47,12 @@ test "inner sums with rates may be multiplied, raised and averaged" {
     "sum(k, k/3, (m + i)/2, k/p)/k",
   )
 
-  expect_agrees("sum(i, 1, n, {body})")
+  expect checked_term_by_term("sum(i, 1, n, {body})", rate_points).is_closed()
 }
 
 test "a fixed factor may be too large to multiply out" {
-  expect_agrees("sum(i, 1, n, sum(j, i/3, m/2, k^1001))")
-  expect sums.close(sums.parse("sum(i, 1, n, sum(j, i/3, m/2, 2^(j - 2000000)))")).is_closed()
+  expect checked_term_by_term("sum(i, 1, n, sum(j, i/3, m/2, k^1001))", rate_points).is_closed()
+  expect formula_of("sum(i, 1, n, sum(j, i/3, m/2, 2^(j - 2000000)))").is_closed()
 }
 
 test "a rate that's never reached may be too large to work out" {
@@ -76,78 +60,28 @@ test "a rate that's never reached may be too large to work out" {
   expect closed_value(text, [("n", 5), ("m", 1), ("k", 1_000_000_000_000)]) == "0"
 }
 
-// Closes the tree, and compares its formula with the model at some random points.
-fn checked(tree: Tree, seed: u64, limits: Limits = Limits {}) -> sums.Formula {
-  text = text_of(tree)
-  formula = sums.close(sums.parse(text), limits)
-  var rng = random.new(seed)
-  for _ in 0..40 {
-    (m, n, k, p) = (rng.below(9) - 4, rng.below(9) - 4, rng.below(4) - 1, rng.below(4) - 1)
-    values = sums.values([("m", m), ("n", n), ("k", k), ("p", p)])
-    expect formula.cases.count(case => case.applies(values)) == 1
-
-    expected = value_of(tree, Map.of_pairs([("m", m), ("n", n), ("k", k), ("p", p)])) else continue
-    actual = formula.evaluate(values)
-    expect (text, [m, n, k, p], actual.numerator, actual.denominator)
-      == (text, [m, n, k, p], expected.top, expected.bottom)
-  }
-
-  formula
-}
-
 test "a nest stays closed and right when its terms get fixed factors, divisors and guards" (
   seed: u64,
 ) {
   set_time_limit(120s)
-  expect checked(changed_nest(seed, 2), seed).is_closed()
+  expect checked_against_model(changed_nest(seed, 2), scattered_with_rates(seed)).is_closed()
 }
 
 test "so does a nest with steps, index expressions and joined tests" (seed: u64) {
   set_time_limit(120s)
-  expect checked(coded_nest(seed, 2, has_fixed: true), seed).is_closed()
+  expect checked_against_model(coded_nest(seed, 2, has_fixed: true), scattered_with_rates(seed)).is_closed()
 }
 
 test "so does a deeper one" {
   set_time_limit(120s)
   for seed in 0..30 {
-    expect checked(changed_nest(u64(seed), 3), u64(seed)).is_closed()
+    expect checked_against_model(changed_nest(u64(seed), 3), scattered_with_rates(u64(seed))).is_closed()
   }
 }
 
 test "any other tree keeps its value when it gets them" (seed: u64) {
   set_time_limit(120s)
-  _ = checked(changed_nest(seed, 1 + Int(seed % 2), is_wild: true), seed)
-}
-
-type Tiny = u32 where it <= 3
-
-test "under low limits, only a limit is blamed, and the value is kept" (
-  seed: u64,
-  max_degree: Tiny,
-  max_bits: Tiny,
-  max_period: Tiny,
-) {
-  set_time_limit(120s)
-  limits = Limits { max_degree, max_bits, max_period }
-  expect_only_limits_blamed(checked(changed_nest(seed, 2), seed, limits))
-}
-
-test "that goes for steps and index expressions too" (
-  seed: u64,
-  max_degree: Tiny,
-  max_bits: Tiny,
-  max_period: Tiny,
-) {
-  set_time_limit(120s)
-  limits = Limits { max_degree, max_bits, max_period }
-  expect_only_limits_blamed(checked(coded_nest(seed, 2, has_fixed: true), seed, limits))
-}
-
-fn expect_only_limits_blamed(formula: sums.Formula) {
-  for open in formula.open_sums {
-    has_inner_sum = "{open.sum}".count("sum(") > 1
-    expect open.obstacle == :over_limit or (open.obstacle == :open_inner_sum and has_inner_sum)
-  }
+  _ = checked_against_model(changed_nest(seed, 1 + Int(seed % 2), is_wild: true), scattered_with_rates(seed))
 }
 
 test "a divisor may be a product" {
@@ -157,9 +91,7 @@ test "a divisor may be a product" {
 }
 
 test "a product's factors may cancel, or be too large to multiply out" {
-  expect_agrees(
-    "sum(i, 1, n, {each("i^2/((p - 1)*i)", "1/((k^1001 + 1)*2^i)", "1/if(p >= 2, (p - 1)*2^i)")})"
-  )
+  expect checked_term_by_term("sum(i, 1, n, {each("i^2/((p - 1)*i)", "1/((k^1001 + 1)*2^i)", "1/if(p >= 2, (p - 1)*2^i)")})", rate_points).is_closed()
 }
 
 test "dividing by any product of fixed and geometric factors is closed, and right" (seed: u64) {
@@ -172,7 +104,7 @@ test "dividing by any product of fixed and geometric factors is closed, and righ
     :operation('/', :name("m"), :number(2)),
     term,
   )
-  expect checked(:sum("i", :number(-1), :name("n"), inner), seed).is_closed()
+  expect checked_against_model(:sum("i", :number(-1), :name("n"), inner), scattered_with_rates(seed)).is_closed()
 }
 
 test "a guard on the parameters needn't be linear" {
@@ -188,7 +120,7 @@ test "a rate may be zero where its guard is false" {
 }
 
 test "a guard on a counter still has to be linear" {
-  formula = sums.close(sums.parse("sum(i, 1, n, if(i*m >= 4, i))"))
+  formula = formula_of("sum(i, 1, n, if(i*m >= 4, i))")
   expect formula.open_sums.map(open => (open.counter, open.obstacle)) == [("i", :unsupported_term)]
   expect formula.evaluate(sums.values([("n", 3), ("m", 2)])).to_int() == 5
 }
@@ -201,7 +133,7 @@ test "a guard's sides needn't have a value where it's never reached" {
     "if(i >= 6, if(floor(n/2) <= floor(m/3)/k, i))",
   )
 
-  expect_agrees("sum(i, 1, n, {body})")
+  expect checked_term_by_term("sum(i, 1, n, {body})", rate_points).is_closed()
 }
 
 test "terms behind a guard that's false may be too large to work out" {
@@ -212,7 +144,7 @@ test "terms behind a guard that's false may be too large to work out" {
 
 test "thresholds on separate terms add no cases" {
   terms = List.filled_by(100, at => "if(n*m >= {at}, i)")
-  formula = sums.close(sums.parse("sum(i, 1, n, {terms.join(" + ")})"))
+  formula = formula_of("sum(i, 1, n, {terms.join(" + ")})")
   expect formula.is_closed() and formula.cases.size == 2
   expect formula.evaluate(sums.values([("n", 4), ("m", 10)])).to_int() == 41 * 10
 }
@@ -227,14 +159,14 @@ test "a threshold may be in an exponent, a floor, a divisor, a bound or another 
     "if(i <= if(k*p >= 2, m), sum(j, i/3, m/2, 1/k))",
   )
 
-  expect_agrees("sum(i, 1, n, {body})")
+  expect checked_term_by_term("sum(i, 1, n, {body})", rate_points).is_closed()
 }
 
 test "a threshold doesn't stop a counter from canceling" {
   body = each("sum(j, 1, i, if(k*p >= 2, j/i/k))", "i*if(k*p >= 2, sum(j, i/3, m/2, 1/k)/i)")
-  expect_agrees("sum(i, 1, n, {body})")
+  expect checked_term_by_term("sum(i, 1, n, {body})", rate_points).is_closed()
 }
 
 test "a threshold around zero is zero, and takes the rest of its term with it" {
-  expect_agrees("sum(i, 1, n, i + if(k*p >= 2, sum(j, i, i - 1, 1))/i)")
+  expect checked_term_by_term("sum(i, 1, n, i + if(k*p >= 2, sum(j, i, i - 1, 1))/i)", rate_points).is_closed()
 }

@@ -1,12 +1,11 @@
 import big { Integer }
-import sums { Expr, Formula, Obstacle }
+import sums { Expr, Obstacle }
+import ./support/checks { formula_of }
 
-fn closed(text: Str) -> Formula { sums.close(sums.parse(text)) }
-
-fn cases(text: Str) -> List<Text> { closed(text).cases.map(case => "{case}") }
+fn cases(text: Str) -> List<Text> { formula_of(text).cases.map(case => "{case}") }
 
 fn obstacles(text: Str) -> List<(Text, Obstacle)> {
-  closed(text).open_sums.map(open => (open.counter, open.obstacle))
+  formula_of(text).open_sums.map(open => (open.counter, open.obstacle))
 }
 
 test "an empty range is a case of its own, which is zero" {
@@ -16,7 +15,7 @@ test "an empty range is a case of its own, which is zero" {
 }
 
 test "an inner range that may be empty splits the cases" {
-  formula = closed("sum(i, 1, n, sum(j, i, m, 1))")
+  formula = formula_of("sum(i, 1, n, sum(j, i, m, 1))")
   expect formula.parameters == ["m", "n"] and formula.is_closed()
   expect "{formula.case_for(sums.values([("n", 3), ("m", 5)])).value}" == "m*n - 1/2*n^2 + 1/2*n"
   expect "{formula.case_for(sums.values([("n", 5), ("m", 3)])).value}" == "1/2*m^2 + 1/2*m"
@@ -32,20 +31,20 @@ test "parameters and answers may be of any size" {
   n = Integer.from_int(10).pow(30)
   var values = sums.Values()
   values["n"] = n
-  expect closed("sum(i, 1, n, 2*i - 1)").evaluate(values).to_integer() == n.mul(n)
-  expect closed("sum(i, 1, n, i*(-1)^i)").evaluate(values).to_integer() == n.shr(1)
+  expect formula_of("sum(i, 1, n, 2*i - 1)").evaluate(values).to_integer() == n.mul(n)
+  expect formula_of("sum(i, 1, n, i*(-1)^i)").evaluate(values).to_integer() == n.shr(1)
 
   values["m"] = n.sub_int(3)
-  expect closed("sum(i, m, n, 2^(i - m))").evaluate(values).to_int() == 15
+  expect formula_of("sum(i, m, n, 2^(i - m))").evaluate(values).to_int() == 15
 }
 
 test "a parameter with no value is named, even if it canceled out" {
-  expect closed("n + m - m").evaluate(sums.values([("n", 1)])) fails :missing_value("m")
-  expect closed("sum(i, 1, n, 1)").cases[0].applies(sums.values([])) fails :missing_value("n")
+  expect formula_of("n + m - m").evaluate(sums.values([("n", 1)])) fails :missing_value("m")
+  expect formula_of("sum(i, 1, n, 1)").cases[0].applies(sums.values([])) fails :missing_value("n")
 }
 
 test "a sum that can't be closed is left in place, and identified" {
-  formula = closed("sum(i, 1, n, i + 1/i)")
+  formula = formula_of("sum(i, 1, n, i + 1/i)")
   expect "{formula.cases[0].value}" == "1/2*n^2 + 1/2*n + sum(i, 1, n, 1/i)"
   expect not formula.is_closed()
   expect formula.open_sums.map(open => "{open}") == [
@@ -69,15 +68,15 @@ test "a sum is closed around an open one that doesn't depend on its counter" {
 }
 
 test "a sum that cancels out, or is never reached, isn't listed" {
-  expect closed("sum(i, 1, n, 1/i) - sum(i, 1, n, 1/i)").is_closed()
-  expect closed("sum(k, 1, 0, sum(i, 1, n, 1/i))").is_closed()
+  expect formula_of("sum(i, 1, n, 1/i) - sum(i, 1, n, 1/i)").is_closed()
+  expect formula_of("sum(k, 1, 0, sum(i, 1, n, 1/i))").is_closed()
 }
 
 test "an empty range is zero even if its terms would divide by zero" {
   values = sums.values([("n", 1), ("m", 0)])
-  expect closed("sum(i, 2, n, 1/m)").evaluate(values).is_zero()
-  expect closed("sum(i, n/3, n/2, 1/m)").evaluate(values).is_zero()
-  expect closed("sum(i, 1, n, 1/m)").evaluate(values) fails :division_by_zero
+  expect formula_of("sum(i, 2, n, 1/m)").evaluate(values).is_zero()
+  expect formula_of("sum(i, n/3, n/2, 1/m)").evaluate(values).is_zero()
+  expect formula_of("sum(i, 1, n, 1/m)").evaluate(values) fails :division_by_zero
 }
 
 test "a power that's too large to work out stays a power" {
@@ -93,7 +92,7 @@ test "small sizes get no case of their own if the general formula fits them" {
 test "they keep their case if it doesn't fit, or would divide by zero" {
   expect cases("sum(i, 1, n, 1) + if(n >= 2, 1)").size == 3
   values = sums.values([("n", 1), ("m", 0)])
-  expect closed("sum(i, 1, n, 1) + sum(i, 2, n, 1/m)").evaluate(values).is_one()
+  expect formula_of("sum(i, 1, n, 1) + sum(i, 2, n, 1/m)").evaluate(values).is_one()
 }
 
 test "a geometric term may have a ratio of zero" {
@@ -101,7 +100,7 @@ test "a geometric term may have a ratio of zero" {
 }
 
 test "a tiled loop with a guard does each piece of work once" {
-  formula = closed("sum(t, 0, (n - 1)/64, sum(i, 64*t, 64*t + 63, if(i <= n - 1, 1)))")
+  formula = formula_of("sum(t, 0, (n - 1)/64, sum(i, 64*t, 64*t + 63, if(i <= n - 1, 1)))")
   expect formula.is_closed()
   for n in -70..=200 {
     expect formula.evaluate(sums.values([("n", n)])).to_int() == max(n, 0)
@@ -110,14 +109,14 @@ test "a tiled loop with a guard does each piece of work once" {
 
 test "an exponent only has to be linear in the counter" {
   expect cases("sum(i, 1, n, 2^(i + n*m))")[0] == "2*2^(n + m*n) - 2*2^(m*n)  if n >= 1"
-  expect closed("sum(i, 1, n, 2^(i + {each("m/2", "1/m", "m^n", "2^m", "floor(n*m/3)")}))")
+  expect formula_of("sum(i, 1, n, 2^(i + {each("m/2", "1/m", "m^n", "2^m", "floor(n*m/3)")}))")
     .is_closed()
-  expect closed("sum(i, 1, n, sum(j, i/3, m/2, 2^(j + n*m)))").is_closed()
+  expect formula_of("sum(i, 1, n, sum(j, i/3, m/2, 2^(j + n*m)))").is_closed()
 }
 
 test "the parts of an exponent are added up before the power is worked out" {
-  far = 1_000_000_000
-  formula = closed("sum(i, a, b, 2^(i - {each("n*n", "2*n*n/m")}))")
-  values = sums.values([("a", far * far), ("b", far * far + 3), ("n", far), ("m", 2)])
+  n = 1_000_000_000
+  formula = formula_of("sum(i, a, b, 2^(i - {each("n*n", "2*n*n/m")}))")
+  values = sums.values([("a", n * n), ("b", n * n + 3), ("n", n), ("m", 2)])
   expect formula.evaluate(values).to_int() == 15
 }

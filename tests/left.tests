@@ -1,31 +1,26 @@
 // A loop that's left in place runs no more steps than the one that was written.
 
-import random
 import sums { Expr, Test, Values }
+import ./support/checks { formula_of, value_at, values_at }
 import ./support/coder { coded_nest }
 import ./support/model { text_of }
-
-const far = 1_000_000_000_000
-
-fn value(text: Str, pairs: [(Str, Int)]) -> Text {
-  "{sums.close(sums.parse(text)).evaluate(sums.values(pairs))}"
-}
+import ./support/points { far, scattered }
 
 test "a loop over the first few indexes may have a guard in its start" {
   end = each("min(n, 10)", "min(10, n)")
   text = "sum(i, if(mod(m, 2) == 0, 2, 1), {end}, 1/i)"
-  expect value(text, [("n", far), ("m", 2)]) == "4861/2520"
-  expect value(text, [("n", far), ("m", 3)]) == "7381/2520"
-  expect value(text, [("n", 1), ("m", 2)]) == "0"
-  expect value("sum(i, if(m*k > 4, 2, 1), {end}, 1/i)", [("n", far), ("m", 2), ("k", 3)])
+  expect value_at(formula_of(text), [("n", far), ("m", 2)]) == "4861/2520"
+  expect value_at(formula_of(text), [("n", far), ("m", 3)]) == "7381/2520"
+  expect value_at(formula_of(text), [("n", 1), ("m", 2)]) == "0"
+  expect value_at(formula_of("sum(i, if(m*k > 4, 2, 1), {end}, 1/i)"), [("n", far), ("m", 2), ("k", 3)])
     == "4861/2520"
 }
 
 test "a loop over the last few may have one in its end" {
   start = each("max(1, n - 3)", "max(n - 3, 1)")
   text = "sum(i, {start}, if(mod(n, 2) == 0, n, n - 1), 1/(n + 1 - i))"
-  expect value(text, [("n", far)]) == "25/12"
-  expect value(text, [("n", far + 1)]) == "13/12"
+  expect value_at(formula_of(text), [("n", far)]) == "25/12"
+  expect value_at(formula_of(text), [("n", far + 1)]) == "13/12"
 }
 
 fn holds(test: Test, at: Values) -> Bool {
@@ -69,10 +64,8 @@ fn count_steps(expr: Expr, at: Values, edit longest: Map<Text, Int>) fails sums.
 fn expect_no_more_steps(text: Str) {
   tree = sums.parse(text)
   formula = sums.close(tree)
-  var rng = random.new(1)
-  for _ in 0..20 {
-    pairs = ["m", "n", "k", "p"].map(name => (name, rng.below(12) - 3))
-    at = sums.values(pairs)
+  for point in scattered(20, 1, [("m", -3, 8), ("n", -3, 8), ("k", -3, 8), ("p", -3, 8)]) {
+    at = values_at(point)
     _ = sums.evaluate(tree, at) catch :division_by_zero | :fractional_exponent | :invalid_step {
       continue
     }
@@ -81,8 +74,8 @@ fn expect_no_more_steps(text: Str) {
     count_steps(tree, at, edit written)
     count_steps(formula.case_for(at).value, at, edit left)
     for counter, steps in left {
-      expect (text, pairs, counter, steps <= (written.get(counter) else 0))
-        == (text, pairs, counter, true)
+      expect (text, point, counter, steps <= (written.get(counter) else 0))
+        == (text, point, counter, true)
     }
   }
 }

@@ -1,30 +1,8 @@
 // Loops as they're written in code, with steps, min, max, remainders and tests.
 
 import sums
-
-// The value of a formula that has to be closed.
-fn closed_value(text: Str, pairs: [(Str, Int)]) -> Text {
-  formula = sums.close(sums.parse(text))
-  expect (text, formula.is_closed()) == (text, true)
-  "{formula.evaluate(sums.values(pairs))}"
-}
-
-// Closes the text, and checks that its formula has each value that it has on a small grid.
-fn checked(text: Str) -> sums.Formula {
-  tree = sums.parse(text)
-  formula = sums.close(tree)
-  for m in [-5, -1, 0, 2, 9] {
-    for n in -3..=14 {
-      for k in -1..=2 {
-        values = sums.values([("m", m), ("n", n), ("k", k)])
-        expected = sums.evaluate(tree, values) catch :division_by_zero { continue }
-        expect (text, [m, n, k], formula.evaluate(values)) == (text, [m, n, k], expected)
-      }
-    }
-  }
-
-  formula
-}
+import ./support/checks { checked_term_by_term, closed_value, formula_of }
+import ./support/points { far }
 
 test "a remainder loop is closed" {
   text = "sum(i, 4*floor(n/4), n - 1, 1/k)"
@@ -33,16 +11,16 @@ test "a remainder loop is closed" {
 }
 
 test "what a linear condition can't say stays in the value" {
-  expect "{checked("sum(i, 4*floor(n/4), n - 1, 1)")}"
+  expect "{checked_term_by_term("sum(i, 4*floor(n/4), n - 1, 1)")}"
     == "if(4*floor(n/4) <= n - 1, n - 4*floor(n/4))"
-  expect "{checked("sum(i, 4*floor(n/4), n, 1)")}" == "n - 4*floor(n/4) + 1"
-  expect "{checked("sum(i, 1, 4*floor(n/4), 1)")}" == "4*floor(n/4)  if n >= 4\n0  if n <= 3"
+  expect "{checked_term_by_term("sum(i, 4*floor(n/4), n, 1)")}" == "n - 4*floor(n/4) + 1"
+  expect "{checked_term_by_term("sum(i, 1, 4*floor(n/4), 1)")}" == "4*floor(n/4)  if n >= 4\n0  if n <= 3"
 }
 
 test "floors may nest in a term" {
   term =
     each("floor(2*floor(i/3)/5)", "i*floor((i + 2*floor(m/3))/4)", "2^floor((i - 2*floor(i/4))/3)")
-  expect checked("sum(i, m, n, {term})").is_closed()
+  expect checked_term_by_term("sum(i, m, n, {term})").is_closed()
 }
 
 test "a counter may be inside the floors of a guard or an inner bound" {
@@ -55,7 +33,7 @@ test "a counter may be inside the floors of a guard or an inner bound" {
     "sum(i, 9*floor(i/9), i, if(i <= 10*floor(i/10) + 2, i))",
   )
 
-  expect checked("sum(i, m, n, {body})").is_closed()
+  expect checked_term_by_term("sum(i, m, n, {body})").is_closed()
 }
 
 test "a tile may be far wider than the limit on remainders" {
@@ -64,13 +42,13 @@ test "a tile may be far wider than the limit on remainders" {
 }
 
 test "a term that stays in its loop doesn't bring a loop over tiles with it" {
-  formula = checked("sum(i, 1, n, if(i <= 2*floor(i/2), 1 + 1/i))")
+  formula = checked_term_by_term("sum(i, 1, n, if(i <= 2*floor(i/2), 1 + 1/i))")
   expect formula.open_sums.map(open => ("{open.sum}", open.obstacle))
     == [("sum(i, 1, n, if(i <= 2*floor(i/2), 1/i))", :unsupported_term)]
 }
 
 test "a range of one step is just its term" {
-  expect "{checked("sum(i, 0, n - 1, if(i <= 2*floor(i/2), 1))").cases[0]}"
+  expect "{checked_term_by_term("sum(i, 0, n - 1, if(i <= 2*floor(i/2), 1))").cases[0]}"
     == "floor((n + 1)/2)  if n >= 1"
 }
 
@@ -84,7 +62,7 @@ test "each comparison is of exact fractions" {
     ("!=", [9, 8]),
   )
   text = "sum(i, 1, 9, if(i {symbol} n/2, 1))"
-  expect checked(text).is_closed()
+  expect checked_term_by_term(text).is_closed()
   expect [closed_value(text, [("n", 7)]), closed_value(text, [("n", 6)])]
     == ["{count[0]}", "{count[1]}"]
 }
@@ -105,7 +83,7 @@ test "only the chosen value is needed" {
     "if(i < if(k*m < 2, 3, 5), 1, i)",
   )
 
-  expect checked("sum(i, 1, n, {body})").is_closed()
+  expect checked_term_by_term("sum(i, 1, n, {body})").is_closed()
 }
 
 test "the new words are still names" {
@@ -113,7 +91,7 @@ test "the new words are still names" {
 }
 
 test "a sum in a test is listed if it's left there" {
-  formula = checked("if(m > 0 and sum(i, 1, n, 1/i) > 2, 1, sum(j, 1, n, 1/j^2))")
+  formula = checked_term_by_term("if(m > 0 and sum(i, 1, n, 1/i) > 2, 1, sum(j, 1, n, 1/j^2))")
   expect formula.open_sums.map(open => open.counter).sorted() == ["i", "j"]
 }
 
@@ -140,11 +118,11 @@ test "ceil and mod may be in terms, bounds and fixed factors" {
     "mod(i, if(k*m > 2, 2, 3))",
   )
 
-  expect checked("sum(i, m, n, {body})").is_closed()
+  expect checked_term_by_term("sum(i, m, n, {body})").is_closed()
 }
 
 test "a remainder by a name is left in place" {
-  expect checked("sum(i, 1, n, mod(i, k))").open_sums.map(open => ("{open.sum}", open.obstacle))
+  expect checked_term_by_term("sum(i, 1, n, mod(i, k))").open_sums.map(open => ("{open.sum}", open.obstacle))
     == [("sum(i, 1, n, mod(i, k))", :unsupported_term)]
 }
 
@@ -166,11 +144,11 @@ test "min and max may be anywhere, and a tie counts once" {
     "sum(j, i, min(n, if(k*m > 2, 3, 5)), j)",
   )
 
-  expect checked("sum(i, m, n, {body})").is_closed()
+  expect checked_term_by_term("sum(i, m, n, {body})").is_closed()
 }
 
 fn expect_same_formula(text: Str, by_hand: Str) {
-  expect "{sums.close(sums.parse(text))}" == "{sums.close(sums.parse(by_hand))}"
+  expect "{formula_of(text)}" == "{formula_of(by_hand)}"
 }
 
 test "a clipped loop gets the formula of its rewriting with guards" {
@@ -181,18 +159,18 @@ test "a clipped loop gets the formula of its rewriting with guards" {
 }
 
 test "a clipped loop that's left in place only runs between its tightest bounds" {
-  formula = sums.close(sums.parse("sum(i, max(-n, 1), min(n, m), 1/i)"))
+  formula = formula_of("sum(i, max(-n, 1), min(n, m), 1/i)")
   expect "{formula.evaluate(sums.values([("n", 1_000_000_000_000), ("m", 3)]))}" == "11/6"
 }
 
 test "a bound that's clipped by a product isn't linear" {
-  expect checked("sum(i, 1, min(n, m*k), i)").open_sums.map(open => open.obstacle)
+  expect checked_term_by_term("sum(i, 1, min(n, m*k), i)").open_sums.map(open => open.obstacle)
     == [:nonlinear_bound]
 }
 
 test "fixed tests that are joined stay one test" {
   tests = List.filled_by(30, at => "(n*m > {at} or k*m < {at})").join(" and ")
-  expect "{sums.close(sums.parse("sum(i, 1, n, if({tests}, 2^i))"))}".count("if(") == 2
+  expect "{formula_of("sum(i, 1, n, if({tests}, 2^i))")}".count("if(") == 2
 }
 
 test "a tiled triangle may have a rate" {
@@ -225,7 +203,7 @@ test "a step may go either way from a fractional start" {
 
 test "a step only has to come to a number" {
   step = each("1", "-1", "2^2", "-6/3", "if(m < n, 2, -1)", "if(k*m > 2, 2, 3)")
-  expect checked("sum(i, max(m/2, k), n/3, {step}, i*2^i)").is_closed()
+  expect checked_term_by_term("sum(i, max(m/2, k), n/3, {step}, i*2^i)").is_closed()
 }
 
 test "a step with a name in it is left in place" {
@@ -250,7 +228,7 @@ test "a start isn't mixed up with a counter that has the same name" {
     "sum(m, m, n, 2, sum(m_, m, n, 3, sum(m, 0, m_, 2, m*m_)))",
   )
 
-  expect checked(text).is_closed()
+  expect checked_term_by_term(text).is_closed()
 }
 
 test "a sum with a step keeps its counter's name if it's left in place" {
@@ -262,6 +240,6 @@ test "a sum with a step keeps its counter's name if it's left in place" {
     ("sum(i, 1, n, sum(i, 0, n, i, i))", "i nonlinear_bound, i open_inner_sum"),
   )
 
-  expect checked(text).open_sums.map(open => "{open.counter} {open.obstacle.name}").join(", ")
+  expect checked_term_by_term(text).open_sums.map(open => "{open.counter} {open.obstacle.name}").join(", ")
     == listed
 }

@@ -1,11 +1,12 @@
 // Checks the reason that's given for a sum that a limit keeps open.
 
 import sums { Limits, Obstacle }
+import ./support/checks { formula_of }
 import ./support/model { text_of }
 import ./support/sampler { sampled_nest }
 
 fn obstacles(text: Str, limits: Limits = Limits {}) -> List<Obstacle> {
-  sums.close(sums.parse(text), limits).open_sums.map(open => open.obstacle)
+  formula_of(text, limits).open_sums.map(open => open.obstacle)
 }
 
 test "a limit is named wherever in the sum it's passed" {
@@ -56,22 +57,6 @@ test "a term that no limit would close is named first, wherever it stands" {
   expect obstacles("sum(i, 1, n, i^1001 + 1/i) - sum(i, 1, n, 1/i + i^1001)").is_empty()
 }
 
-type Tiny = u32 where it <= 3
-
-test "linear bounds and polynomial or geometric terms are never blamed" (
-  seed: u64,
-  max_degree: Tiny,
-  max_bits: Tiny,
-  max_period: Tiny,
-) {
-  set_time_limit(120s)
-  tree = sums.parse(text_of(sampled_nest(seed, 1 + Int(seed % 2))))
-  for open in sums.close(tree, Limits { max_degree, max_bits, max_period }).open_sums {
-    has_inner_sum = "{open.sum}".count("sum(") > 1
-    expect open.obstacle == :over_limit or (open.obstacle == :open_inner_sum and has_inner_sum)
-  }
-}
-
 test "a limit isn't blamed if it's nowhere near" (seed: u64) {
   set_time_limit(120s)
   expect not obstacles(text_of(sampled_nest(seed, 1 + Int(seed % 2), is_wild: true))).has(:over_limit)
@@ -81,6 +66,6 @@ test "a threshold isn't blamed for what's behind it" {
   expect obstacles("sum(i, 1, n, if(n*m >= 4, i^1001))") == [:over_limit]
   expect obstacles("sum(i, 1, if(n*m >= 4, 2^1000001), i)") == [:over_limit]
 
-  formula = sums.close(sums.parse("sum(i, 1, n, if(n*m >= 4, i*sum(j, 1, m, 1/j)))"))
+  formula = formula_of("sum(i, 1, n, if(n*m >= 4, i*sum(j, 1, m, 1/j)))")
   expect formula.open_sums.map(open => open.counter) == ["j"]
 }

@@ -3,8 +3,10 @@
 import random { Rng }
 import sums
 import ./support/chance { one_of }
+import ./support/checks { formula_of }
 import ./support/coder { coded_nest }
 import ./support/model { text_of }
+import ./support/points
 import ./support/sampler { Sampler }
 
 // Stands for a*m + b*n + c >= 0.
@@ -69,22 +71,22 @@ fn read_bound(condition: Str) -> Bound {
     else => "{condition.replace(">=", "- (")})"
   }
 
-  c = value_at(slack, 0, 0)
-  Bound { a: value_at(slack, 1, 0) - c, b: value_at(slack, 0, 1) - c, c }
+  c = side_at(slack, 0, 0)
+  Bound { a: side_at(slack, 1, 0) - c, b: side_at(slack, 0, 1) - c, c }
 }
 
-fn value_at(text: Str, m: Int, n: Int) -> Int {
+fn side_at(text: Str, m: Int, n: Int) -> Int {
   value = sums.evaluate(sums.parse(text), sums.values([("m", m), ("n", n)]))
   value.to_int() else panic("a condition is made of small whole numbers")
 }
 
 fn Line.applies(self, m: Int, n: Int) -> Bool { @bounds.all(bound => bound.holds(m, n)) }
 
-fn Line.is_part_of(self, whole: Line) -> Bool {
-  @value == whole.value and @conditions == whole.conditions.filter(each => @conditions.has(each))
+fn Line.is_part_of(self, full: Line) -> Bool {
+  @value == full.value and @conditions == full.conditions.filter(each => @conditions.has(each))
 }
 
-fn check(sum: Str, facts: Str, known: [Bound]) {
+fn expect_just_enough_printed(sum: Str, facts: Str, known: [Bound]) {
   var points = List<(Int, Int)>()
   for m in -8..=8 {
     for n in -8..=8 {
@@ -97,7 +99,7 @@ fn check(sum: Str, facts: Str, known: [Bound]) {
     return
   }
 
-  plain = sums.close(sums.parse(sum))
+  plain = formula_of(sum)
   expect not contradict(known)
   expect formula.cases == plain.cases and formula.open_sums == plain.open_sums
 
@@ -118,7 +120,7 @@ fn check(sum: Str, facts: Str, known: [Bound]) {
     }
 
     next += 1
-      + (long[next..].find_where(whole => line.is_part_of(whole)) else panic("it's in order"))
+      + (long[next..].find_where(full => line.is_part_of(full)) else panic("it's in order"))
   }
 }
 
@@ -129,7 +131,7 @@ test "just what's needed is printed, for any nest and any facts" (seed: u64) {
   (facts, known) = random_facts(edit sampler.rng)
 
   // The facts name both parameters, which the nest may not.
-  check("{text_of(tree)} + 0*(m + n)", facts, known)
+  expect_just_enough_printed("{text_of(tree)} + 0*(m + n)", facts, known)
 }
 
 test "a condition is dropped even if it takes many facts together" {
