@@ -32,7 +32,7 @@ test "text that isn't comparisons joined by `and` is refused, with its place" {
   expect read(text) == "the facts can't be read: {message}, on line 1, column {column}"
 }
 
-test "other tests are refused, even in parentheses" {
+test "facts with `or` or != are refused, even in parentheses" {
   expect read_facts(each("n > 0 or n < 0", "n > 0 and (n > 1 or n > 2)"), ["n"]) fails :uses_or
   expect read_facts(each("n != 0", "n > 0 and (n != 1)"), ["n"]) fails :uses_unequal
 }
@@ -58,4 +58,4 @@ test "facts may be long, but not too deep" {
   expect read(each("(", "-", "n > 0 and (").repeat(100_000)).contains("more than 500 deep")
 }
 
-test "no text makes it panic" (text: Text) { _ = read(text) }
+test "no text of facts causes a panic" (text: Text) { _ = read(text) }

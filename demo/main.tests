@@ -6,12 +6,12 @@ fn printed(text: Str, settings: [Text]) -> Text {
   stdout.out.utf8_lossy()
 }
 
-test "it prints the formula and its value" {
+test "the demo prints the formula and its value" {
   expect printed(elimination, ["n=10"])
     == "1/3*n^3 - 1/3*n  if n >= 2\n0  if n <= 1\nAt n=10, that's 330\n"
 }
 
-test "it names a sum that's left in place" {
+test "the demo names a sum that's left in place" {
   expect printed("sum(i, 1, n*n, i)", [])
     .ends_with("is left in place, because a bound isn't linear\n")
 }

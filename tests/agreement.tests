@@ -11,16 +11,18 @@ test "linear bounds with polynomial or geometric terms are closed, and right" (s
   expect checked_against_model(sampled_nest(seed, 1 + Int(seed % 2)), around_zero(3)).is_closed()
 }
 
-test "so are deeper nests" {
+test "linear nests three deep are closed, and right" {
   set_time_limit(120s)
   for seed in 0..60 {
     expect checked_against_model(sampled_nest(u64(seed), 3), around_zero(2)).is_closed()
   }
 }
 
-test "any other tree keeps its value, and each sum that's left is listed" (seed: u64) {
+test "a nest with any bounds and terms keeps its value, and its open sums are listed" (seed: u64) {
   set_time_limit(120s)
-  expect_all_listed(checked_against_model(sampled_nest(seed, 1 + Int(seed % 2), is_wild: true), around_zero(2)))
+  expect_all_listed(
+    checked_against_model(sampled_nest(seed, 1 + Int(seed % 2), is_wild: true), around_zero(2))
+  )
 }
 
 test "nests with steps, index expressions and tests are closed, and right" (seed: u64) {
@@ -28,7 +30,7 @@ test "nests with steps, index expressions and tests are closed, and right" (seed
   expect checked_against_model(coded_nest(seed, 1 + Int(seed % 2)), around_zero(3)).is_closed()
 }
 
-test "so are single loops over several periods, and deeper nests" {
+test "nests with steps are closed and right over several periods, and three deep" {
   set_time_limit(120s)
   for seed in 0..40 {
     expect checked_against_model(coded_nest(u64(seed), 1), around_zero(10)).is_closed()
@@ -36,11 +38,10 @@ test "so are single loops over several periods, and deeper nests" {
   }
 }
 
-test "with any other steps and terms they keep their values, and what's left is listed" (
-  seed: u64,
-) {
+test "a nest with any steps and terms keeps its value, and its open sums are listed" (seed: u64) {
   set_time_limit(120s)
-  formula = checked_against_model(coded_nest(seed, 1 + Int(seed % 2), is_wild: true), around_zero(2))
+  formula =
+    checked_against_model(coded_nest(seed, 1 + Int(seed % 2), is_wild: true), around_zero(2))
   expect_all_listed(formula)
   expect formula.open_sums.all(open => not open.counter.ends_with("_"))
 }

@@ -98,7 +98,7 @@ test "tiled loops in three parameters are right at the borders of their cases" (
 }
 
 // Some cases are empty, and some are too far out for the model.
-test "that comparison reaches most of the cases" {
+test "the points at the borders reach most of the cases" {
   set_time_limit(120s)
   runs = List.filled_by(30, seed => compare_at_borders(u64(seed), 2))
   expect runs.sum(run => run.cases) > 100

@@ -93,12 +93,15 @@ test "a tree that's built in code keeps its value" (seed: u64, is_wild: Bool) {
   expect_built_agrees(sampled_nest(seed, 1 + Int(seed % 2), is_wild), seed, is_wild)
 }
 
-test "so does one with steps, index expressions and tests" (seed: u64, is_wild: Bool) {
+test "a built tree with steps, index expressions and tests keeps its value" (
+  seed: u64,
+  is_wild: Bool,
+) {
   set_time_limit(120s)
   expect_built_agrees(coded_nest(seed, 1 + Int(seed % 2), is_wild: is_wild), seed, is_wild)
 }
 
-test "it prints as text that reads back with the same value, or with none" (seed: u64) {
+test "a built tree prints as text that reads back with the same value, or with none" (seed: u64) {
   var builder = Builder { rng: random.new(seed), unused: [] }
   tree = coded_nest(seed, 2, is_wild: true)
   reread = sums.parse("{builder.build(tree)}")
@@ -123,7 +126,7 @@ fn expect_built_agrees(tree: Tree, seed: u64, is_wild: Bool) {
   }
 }
 
-test "fixed factors, divisors and guards don't keep such a tree open" (seed: u64) {
+test "fixed factors, divisors and guards don't keep a built tree open" (seed: u64) {
   set_time_limit(120s)
   var fixer = Fixer { rng: random.new(seed) }, builder = Builder(seed)
   divided = Tree.sum("i", :number(0), :name("j"), :operation('/', :name("n"), fixer.divisor(2)))

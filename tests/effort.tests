@@ -4,7 +4,7 @@
 import random { Rng }
 import sums { Formula }
 import ./support/chance { one_of }
-import ./support/checks { checked_term_by_term, formula_of, value_at }
+import ./support/checks { checked_term_by_term, formula_of, listed_in, value_at }
 import ./support/points { Point, scattered }
 
 // Returns the formula, if it and its list of open sums print in at most `max_size` bytes.
@@ -83,7 +83,7 @@ test "a chain's tests may each join a threshold to a test of the counter" {
 test "a table of tiers is left in place about as it was written" {
   tiers = List.filled_by(20, at => ("i*k >= {100 * at + 100} and i*k < {100 * at + 200}", at + 1))
   formula = short(formula_of("sum(i, 1, n, {chain(tiers)})"), 2000)
-  expect formula.open_sums.map(open => (open.counter, open.obstacle)) == [("i", :unsupported_term)]
+  expect listed_in(formula) == [("i", :unsupported_term)]
   expect value_at(formula, [("n", 50), ("k", 50)]) == "420"
   expect value_at(formula, [("n", 10), ("k", 70)]) == "34"
 }
@@ -107,7 +107,8 @@ test "no joined tests double a chain's formula with each branch" {
     each("i >= #", "i <= #", "i != #", "m >= #", "mod(i, 2) == 0", "mod(k, 13) < #", "i*m < #")
   var writer = Writer(unusual.size * other.size + each(0..2))
   text = "sum(i, 1, n, {writer.chain_of([unusual, other])})"
-  expect short(checked_term_by_term(text, points_for(text)), 100_000).is_closed() or text.contains("i*")
+  expect short(checked_term_by_term(text, points_for(text)), 100_000).is_closed()
+    or text.contains("i*")
 }
 
 test "a chain is closed if its nonlinear tests of the counter are never reached" {

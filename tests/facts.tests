@@ -48,7 +48,7 @@ test "a sum that's left in place is printed and listed" {
   expect at(formula, 3) == "47/6"
 }
 
-test "anything else is refused, with the reason" {
+test "facts are refused, with the reason, unless they are linear and can all be met" {
   expect with_facts(trapezoid, "n >= 1 or m >= 1") fails :uses_or
   expect with_facts(trapezoid, "n != 0") fails :uses_unequal
   expect with_facts(trapezoid, each("n*m >= 1", "mod(n, 4) == 0")) fails :not_linear(_)
@@ -75,7 +75,7 @@ test "of two conditions that say the same, the later one is printed" {
   expect "{formula.printed_cases()[0]}" == "7  if n >= 1"
 }
 
-test "a case's value keeps its text" {
+test "facts don't change the text of a case's value" {
   expect "{with_facts("sum(i, 4*floor(n/4), n - 1, 1)", "n == 5")}"
     == "if(4*floor(n/4) <= n - 1, n - 4*floor(n/4))"
 }
@@ -84,7 +84,7 @@ test "a fact may name a parameter that cancels out" {
   expect "{with_facts("m - m + sum(i, 1, n, 1)", "0 < m and m < n")}" == "n"
 }
 
-test "facts go with limits" {
+test "a sum may be closed with both facts and limits" {
   formula =
     sums.close_with_facts(sums.parse("sum(i, 1, n, i^3)"), "n > 0", Limits { max_degree: 2 })
   expect "{formula}" == "sum(i, 1, n, i^3)" and formula.open_sums[0].obstacle == :over_limit

@@ -2,7 +2,7 @@
 
 import random { Rng }
 import sums
-import ./support/checks { compared_with_model, formula_of, value_at }
+import ./support/checks { closed_value, compared_with_model, formula_of, value_at }
 import ./support/coder { coded_nest }
 import ./support/fixer { changed_nest }
 import ./support/model { Check, Tree, text_of }
@@ -10,10 +10,12 @@ import ./support/points { far, from_to, grid }
 import ./support/sampler { Sampler }
 
 test "huge powers cancel within a term" {
-  expect value_at(formula_of("sum(i, 2*m, n, 2^(i - 2*m))"), [("m", far), ("n", 2 * far + 3)]) == "15"
+  expect value_at(formula_of("sum(i, 2*m, n, 2^(i - 2*m))"), [("m", far), ("n", 2 * far + 3)])
+    == "15"
   expect value_at(formula_of("sum(i, m/2, n/2, 2^(2*i - m))"), [("m", far), ("n", far + 3)]) == "5"
   expect value_at(formula_of("sum(i, 10^12, n, 2^(i - 10^12))"), [("m", 0), ("n", far + 3)]) == "15"
-  expect value_at(formula_of("sum(i, m, n, 24/((n - m)*2^(i - m)))"), [("m", far), ("n", far + 3)]) == "15"
+  expect value_at(formula_of("sum(i, m, n, 24/((n - m)*2^(i - m)))"), [("m", far), ("n", far + 3)])
+    == "15"
 }
 
 test "an empty range adds zero, even if its terms would be huge" {
@@ -100,13 +102,19 @@ test "a sum keeps its value when its ranges are moved far away" (seed: u64, is_w
   expect_same_far_away(sampler.nest(1 + Int(seed % 2)), edit sampler.rng)
 }
 
-test "so does one with fixed factors, divisors and guards" (seed: u64, is_wild: Bool) {
+test "a sum with fixed factors, divisors and guards keeps its value far away" (
+  seed: u64,
+  is_wild: Bool,
+) {
   set_time_limit(120s)
   var rng = random.new(seed)
   expect_same_far_away(changed_nest(seed, 2, is_wild), edit rng)
 }
 
-test "so does one with steps, index expressions and tests" (seed: u64, has_fixed: Bool) {
+test "a sum with steps, index expressions and tests keeps its value far away" (
+  seed: u64,
+  has_fixed: Bool,
+) {
   set_time_limit(120s)
   var rng = random.new(seed)
   expect_same_far_away(coded_nest(seed, 1 + Int(seed % 2), has_fixed), edit rng)
@@ -126,4 +134,22 @@ test "terms that are never reached may be of any size" (seed: u64) {
     text_of(:operation('+', wider, :sum("i", low, high, huge))),
     :operation('+', wider, :sum("i", low, high, no_value)),
   )
+}
+
+test "a rate that's never reached may be too large to work out" {
+  text = "sum(i, 1, n, sum(j, i/3, m/2, 1/(2^k - 1)))"
+  expect closed_value(text, [("n", 5), ("m", 1), ("k", 1_000_000_000_000)]) == "0"
+}
+
+test "terms behind a guard that's false may be too large to work out" {
+  body = each("i*2^m", "i/(2^m - 1)", "sum(j, i/3, m/2, 2^j/p)")
+  pairs = [("n", 5), ("m", 1_000_000_000_000), ("k", 0), ("p", 1)]
+  expect closed_value("sum(i, 1, n, 1 + if(k*p >= 1, {body}))", pairs) == "5"
+}
+
+test "the parts of an exponent are added up before the power is worked out" {
+  n = 1_000_000_000
+  formula = formula_of("sum(i, a, b, 2^(i - {each("n*n", "2*n*n/m")}))")
+  values = sums.values([("a", n * n), ("b", n * n + 3), ("n", n), ("m", 2)])
+  expect formula.evaluate(values).to_int() == 15
 }

@@ -12,11 +12,14 @@ test "a loop over the first few indexes may have a guard in its start" {
   expect value_at(formula_of(text), [("n", far), ("m", 2)]) == "4861/2520"
   expect value_at(formula_of(text), [("n", far), ("m", 3)]) == "7381/2520"
   expect value_at(formula_of(text), [("n", 1), ("m", 2)]) == "0"
-  expect value_at(formula_of("sum(i, if(m*k > 4, 2, 1), {end}, 1/i)"), [("n", far), ("m", 2), ("k", 3)])
-    == "4861/2520"
+  expect value_at(formula_of("sum(i, if(m*k > 4, 2, 1), {end}, 1/i)"), [
+    ("n", far),
+    ("m", 2),
+    ("k", 3),
+  ]) == "4861/2520"
 }
 
-test "a loop over the last few may have one in its end" {
+test "a loop over the last few indexes may have a guard in its end" {
   start = each("max(1, n - 3)", "max(n - 3, 1)")
   text = "sum(i, {start}, if(mod(n, 2) == 0, n, n - 1), 1/(n + 1 - i))"
   expect value_at(formula_of(text), [("n", far)]) == "25/12"
@@ -95,12 +98,17 @@ test "a clipped loop runs no more steps, wherever it ends up in the formula" {
   expect_no_more_steps("sum(i, {range}, {body})")
 }
 
-test "nor does an inner loop whose outer steps are skipped" {
+test "an inner loop doesn't run for outer steps that are skipped" {
   skipping = each("i != k and i != p and i != 2", "mod(i, 4) < 2 and i != 0 and i != 4 and i != 9")
   expect_no_more_steps("sum(i, m, n, if({skipping}, sum(j, 1, 5, 1/j)))")
 }
 
-test "nor does any loop of a random nest" (seed: u64) {
+test "no loop of a random nest runs more steps than it was written with" (seed: u64) {
   set_time_limit(120s)
   expect_no_more_steps(text_of(coded_nest(seed, 1 + Int(seed % 2), has_fixed: true, is_wild: true)))
+}
+
+test "a clipped loop that's left in place only runs between its tightest bounds" {
+  formula = formula_of("sum(i, max(-n, 1), min(n, m), 1/i)")
+  expect "{formula.evaluate(sums.values([("n", 1_000_000_000_000), ("m", 3)]))}" == "11/6"
 }

@@ -1,71 +1,93 @@
-// Checks the reason that's given for a sum that a limit keeps open.
+// Which sums are left in place, and how they're listed. Those that a limit keeps open are in
+// limits.tests.
 
-import sums { Limits, Obstacle }
-import ./support/checks { formula_of }
-import ./support/model { text_of }
-import ./support/sampler { sampled_nest }
+import sums
+import ./support/checks { case_texts, checked_term_by_term, formula_of, listed_in }
 
-fn obstacles(text: Str, limits: Limits = Limits {}) -> List<Obstacle> {
-  formula_of(text, limits).open_sums.map(open => open.obstacle)
+test "a sum that can't be closed is left in place, and identified" {
+  formula = formula_of("sum(i, 1, n, i + 1/i)")
+  expect "{formula.cases[0].value}" == "1/2*n^2 + 1/2*n + sum(i, 1, n, 1/i)"
+  expect not formula.is_closed()
+  expect formula.open_sums.map(open => "{open}") == [
+    "sum(i, 1, n, 1/i) is left in place, because a term isn't polynomial or geometric in the counter",
+  ]
+  expect "{formula.evaluate(sums.values([("n", 3)]))}" == "47/6"
 }
 
-test "a limit is named wherever in the sum it's passed" {
-  text = each(
-    "sum(i, 1, 2^20*n, i)",
-    "sum(i, n/1024, m, i)",
-    "sum(i, 1, n, 2^20, i)",
-    "sum(i, 1, n, max(i, 2^20))",
-    "sum(i, 1, n, if(mod(i, 2^20) == 0 or i < m, i))",
-    "sum(i, 1, n, if(i <= 2^20, i))",
-    "sum(i, 1, n, floor(i/1024))",
-    "sum(i, 1, n, (1/1024)^i)",
-    "sum(i, 1, n, 1/2^(20*i))",
-    "sum(i, 1, n, (-1)^(2^20*i))",
-    "sum(i, 1, n, 1/(2^20*2^i - 1048576*2^i + 3^i))",
-    "sum(i, 1, n, sum(j, i/3, m/2, i^9/k))",
-  )
-
-  expect obstacles(text).is_empty()
-  expect (text, obstacles(text, Limits { max_degree: 8, max_bits: 8 })) == (text, [:over_limit])
+test "each obstacle is named" {
+  expect listed_in(formula_of("sum(i, 1, n*m, i)")) == [("i", :nonlinear_bound)]
+  expect listed_in(
+    formula_of("sum(i, 1, n, {each("r^i", "2^(i^2)", "1/(i + 1)", "if(i*i <= m, 1)")})")
+  ) == [("i", :unsupported_term)]
+  expect listed_in(formula_of("sum(i, 1, n, sum(j, 1, i, 1/j))"))
+    == [("j", :unsupported_term), ("i", :open_inner_sum)]
+  expect listed_in(formula_of("sum(i, 1, n, i^1001)")) == [("i", :over_limit)]
 }
 
-test "that goes for the default limits too" {
-  text = each("sum(i, 1, 2^1000001, i)", "sum(i, 1, n, sum(j, 3*i/4097, m/2, 1/k))")
-  expect obstacles(text) == [:over_limit]
+test "a sum is closed around an open one that doesn't depend on its counter" {
+  expect case_texts("sum(i, 1, n, sum(j, 1, m, 1/j))")[0]
+    == "n*sum(j, 1, m, 1/j)  if m >= 1 and n >= 1"
+  expect listed_in(formula_of("sum(i, 1, n, sum(j, 1, m, 1/j))")) == [("j", :unsupported_term)]
 }
 
-test "a min that a limit keeps from being settled leaves a sum for each argument" {
-  text = "sum(i, 1, min(n, 2^20), i)"
-  expect obstacles(text).is_empty()
-  expect obstacles(text, Limits { max_bits: 8 }) == [:over_limit, :over_limit]
+test "a sum that cancels out, or is never reached, isn't listed" {
+  expect formula_of("sum(i, 1, n, 1/i) - sum(i, 1, n, 1/i)").is_closed()
+  expect formula_of("sum(k, 1, 0, sum(i, 1, n, 1/i))").is_closed()
 }
 
-test "raising the limit closes a remainder of a remainder" {
-  text = "sum(i, 1, n, mod(mod(i, 64), 10))"
-  expect obstacles(text, Limits { max_period: 63 }) == [:over_limit]
-  expect obstacles(text, Limits { max_period: 64 }).is_empty()
-}
-
-test "a sum in a bound passes its limit on" {
-  text = "sum(i, 1, sum(j, 1, 3, sum(k, 1, j, floor(2*k/9))), i)"
-  expect obstacles(text).is_empty()
-  expect obstacles(text, Limits { max_period: 8 }) == [:over_limit, :open_inner_sum, :over_limit]
-}
-
-test "a term that no limit would close is named first, wherever it stands" {
-  expect obstacles("sum(i, 1, n, {each("i^1001 + 1/i", "1/i + i^1001")})") == [:unsupported_term]
-  expect obstacles("sum(i, 1, n, i^1001 + 1/i) - sum(i, 1, n, 1/i + i^1001)").is_empty()
-}
-
-test "a limit isn't blamed if it's nowhere near" (seed: u64) {
-  set_time_limit(120s)
-  expect not obstacles(text_of(sampled_nest(seed, 1 + Int(seed % 2), is_wild: true))).has(:over_limit)
-}
-
-test "a threshold isn't blamed for what's behind it" {
-  expect obstacles("sum(i, 1, n, if(n*m >= 4, i^1001))") == [:over_limit]
-  expect obstacles("sum(i, 1, if(n*m >= 4, 2^1000001), i)") == [:over_limit]
-
+test "a sum is closed around an open one that's behind a threshold" {
   formula = formula_of("sum(i, 1, n, if(n*m >= 4, i*sum(j, 1, m, 1/j)))")
   expect formula.open_sums.map(open => open.counter) == ["j"]
+}
+
+test "a guard on a counter still has to be linear" {
+  formula = formula_of("sum(i, 1, n, if(i*m >= 4, i))")
+  expect listed_in(formula) == [("i", :unsupported_term)]
+  expect formula.evaluate(sums.values([("n", 3), ("m", 2)])).to_int() == 5
+}
+
+test "a term that stays in its loop doesn't bring a loop over tiles with it" {
+  formula = checked_term_by_term("sum(i, 1, n, if(i <= 2*floor(i/2), 1 + 1/i))")
+  expect formula.open_sums.map(open => ("{open.sum}", open.obstacle))
+    == [("sum(i, 1, n, if(i <= 2*floor(i/2), 1/i))", :unsupported_term)]
+}
+
+test "a sum in a test is listed if it's left there" {
+  formula = checked_term_by_term("if(m > 0 and sum(i, 1, n, 1/i) > 2, 1, sum(j, 1, n, 1/j^2))")
+  expect formula.open_sums.map(open => open.counter).sorted() == ["i", "j"]
+}
+
+test "a remainder by a name is left in place" {
+  expect checked_term_by_term("sum(i, 1, n, mod(i, k))").open_sums
+      .map(open => ("{open.sum}", open.obstacle))
+    == [("sum(i, 1, n, mod(i, k))", :unsupported_term)]
+}
+
+test "a bound that's clipped by a product isn't linear" {
+  expect checked_term_by_term("sum(i, 1, min(n, m*k), i)").open_sums.map(open => open.obstacle)
+    == [:nonlinear_bound]
+}
+
+test "a step with a name in it is left in place" {
+  tree = sums.parse("sum(i, 0, n - 1, p, i)")
+  formula = sums.close(tree)
+  expect listed_in(formula) == [("i", :nonlinear_bound)]
+  expect formula.evaluate(sums.values([("n", 10), ("p", 3)])).to_int() == 18
+  expect formula.evaluate(sums.values([("n", 10), ("p", -3)])).to_int() == 0
+  expect sums.evaluate(tree, sums.values([("n", 10), ("p", 0)])) fails :invalid_step
+}
+
+test "a sum with a step keeps its counter's name if it's left in place" {
+  (text, listed) = each(
+    ("sum(i, 1, n, 2, i + 1/i)", "i unsupported_term"),
+    ("sum(m, m, n, 2, 1/m)", "m unsupported_term"),
+    ("sum(i, m, n, 2, sum(m, 1, 3, 1/(i + m)))", "m unsupported_term, i open_inner_sum"),
+    ("sum(i, m*k, n, 2, i)", "i nonlinear_bound"),
+    ("sum(i, 1, n, sum(i, 0, n, i, i))", "i nonlinear_bound, i open_inner_sum"),
+  )
+
+  expect checked_term_by_term(text).open_sums
+      .map(open => "{open.counter} {open.obstacle.name}")
+      .join(", ")
+    == listed
 }

@@ -7,6 +7,7 @@ import ./support/checks { formula_of }
 import ./support/coder { coded_nest }
 import ./support/model { text_of }
 import ./support/points
+import ./support/points
 import ./support/sampler { Sampler }
 
 // Stands for a*m + b*n + c >= 0.
@@ -119,8 +120,7 @@ fn expect_just_enough_printed(sum: Str, facts: Str, known: [Bound]) {
       expect not contradict(known + line.bounds[..at] + [bound.opposite()] + line.bounds[at + 1..])
     }
 
-    next += 1
-      + (long[next..].find_where(full => line.is_part_of(full)) else panic("it's in order"))
+    next += 1 + (long[next..].find_where(full => line.is_part_of(full)) else panic("it's in order"))
   }
 }
 

@@ -2,4 +2,6 @@
 
 import random { Rng }
 
-pub fn one_of<T: Owned + Copy>(choices: [T], edit rng: Rng) -> T { choices[rng.below(choices.size)] }
+pub fn one_of<T: Owned + Copy>(choices: [T], edit rng: Rng) -> T {
+  choices[rng.below(choices.size)]
+}

@@ -69,9 +69,26 @@ fn reads_as_true(condition: Str, values: Values) -> Bool {
 
 // Expects the formula at `values` to equal the model's tree at `point`, and returns that value. It
 // returns none if the tree has no value.
-pub fn compared_with_model(formula: Formula, values: Values, tree: Tree, point: Point) -> sums.Fraction? {
+pub fn compared_with_model(
+  formula: Formula,
+  values: Values,
+  tree: Tree,
+  point: Point,
+) -> sums.Fraction? {
   expected = try value_of(tree, point)
   (text, actual) = (text_of(tree), formula.evaluate(values))
-  expect (text, point, actual.numerator, actual.denominator) == (text, point, expected.top, expected.bottom)
+  expect (text, point, actual.numerator, actual.denominator)
+    == (text, point, expected.top, expected.bottom)
   actual
 }
+
+// The counter and the obstacle of each sum that's left in place.
+pub fn listed_in(formula: Formula) -> List<(Text, sums.Obstacle)> {
+  formula.open_sums.map(open => (open.counter, open.obstacle))
+}
+
+pub fn expect_same_formula(text: Str, by_hand: Str) {
+  expect "{formula_of(text)}" == "{formula_of(by_hand)}"
+}
+
+pub fn case_texts(text: Str) -> List<Text> { formula_of(text).cases.map(case => "{case}") }

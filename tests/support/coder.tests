@@ -33,7 +33,12 @@ fn Coder.nest(edit self, depth: Int) -> Tree {
 
 fn Coder.sum(edit self, depth: Int) -> Tree {
   (low, high) = (@index(), @index())
-  size = if @may_round(3) { one_of([2, 3, 4, -2, -3], edit @rng) } else { one_of([1, 1, 1, -1], edit @rng) }
+  size = if @may_round(3) {
+    one_of([2, 3, 4, -2, -3], edit @rng)
+  } else {
+    one_of([1, 1, 1, -1], edit @rng)
+  }
+
   step: Tree = if @is_wild and @rng.below(4) == 0 { @index() } else { :number(size) }
 
   // Now and then a counter hides another name.

@@ -43,3 +43,11 @@ pub fn scattered(count: Size, seed: u64, axes: [(Text, Int, Int)]) -> List<Point
 pub fn scattered_with_rates(seed: u64) -> List<Point> {
   scattered(40, seed, [("m", -4, 4), ("n", -4, 4), ("k", -1, 2), ("p", -1, 2)])
 }
+
+// The ranges may be empty, and the rates k and p may be zero.
+pub const rate_points: List<Point> = [(1, 0), (1, 5), (2, 2), (9, 7)].flat_map(((m, n)) => grid([
+  ("m", [m]),
+  ("n", [n]),
+  ("k", from_to(0, 3)),
+  ("p", from_to(0, 3)),
+]))
