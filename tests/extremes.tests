@@ -1,6 +1,7 @@
 // Sums with `min` and `max`.
 
-import ./support/checks { checked_term_by_term, closed_value, expect_same_formula }
+import sums
+import ./support/checks { checked_term_by_term, closed_value, expect_same_formula, formula_of }
 
 test "a band is closed" {
   text = "sum(i, 0, n - 1, sum(j, max(0, i - p), min(m - 1, i + p, 2*i), 2^min(j, 3)))"
@@ -28,4 +29,10 @@ test "a clipped loop gets the formula of its rewriting with guards" {
     "sum(i, 0, n - 1, sum(j, max(0, i - p), min(m, i + p + 1, q) - 1, j))",
     "sum(i, 0, n - 1, sum(j, 0, m - 1, if(j >= i - p, if(j <= i + p, if(j <= q - 1, j)))))",
   )
+}
+
+test "a comma in a number starts another argument" {
+  expect closed_value("sum(i, 1, min(n, 1000), 1)", [("n", 5000)]) == "1000"
+  expect sums.parse("min(n, 1,000)") == sums.parse("min(n, 1, 0)")
+  expect "{formula_of("sum(i, 1, min(n, 1,000), 1)")}" == "0"
 }

@@ -95,3 +95,11 @@ test "facts that rule out every case are refused" {
   facts = "3*n + 2*m >= 1 and 4*n <= m + 2 and m <= 0"
   expect with_facts("sum(i, 1, n, m)", facts) fails :contradictory
 }
+
+test "skipped indexes that are known to be in order take one line" {
+  text = "sum(i, 1, n, if(i != a and i != b and i != c, 1))"
+  formula = with_facts(text, "1 <= a and a < b and b < c and c <= n")
+  expect "{formula}" == "n - 3"
+  expect value_at(formula, [("n", 10), ("a", 2), ("b", 5), ("c", 7)]) == "7"
+  expect value_at(formula, [("n", 10), ("a", 3), ("b", 3), ("c", 11)]) == "9"
+}

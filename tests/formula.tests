@@ -73,3 +73,9 @@ test "an exponent only has to be linear in the counter" {
 test "min, max and or may be the names of counters and parameters" {
   expect closed_value("sum(min, 1, max, min*or)", [("max", 4), ("or", 2)]) == "20"
 }
+
+test "a condition's sides are its low one and then its high one" {
+  [first, second] = formula_of("sum(i, 1, n, i)").cases else panic("it has two cases")
+  expect first.conditions.map(condition => "{condition.sides()}") == ["(1, n)"]
+  expect second.conditions.map(condition => "{condition.sides()}") == ["(n, 0)"]
+}

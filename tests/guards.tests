@@ -102,3 +102,13 @@ test "a threshold around zero is zero, and takes the rest of its term with it" {
   expect checked_term_by_term("sum(i, 1, n, i + if(k*p >= 2, sum(j, i, i - 1, 1))/i)", rate_points)
     .is_closed()
 }
+
+test "each test of an else-if chain stops before it divides by zero" {
+  var chain = "7"
+  for at in 1..=4 {
+    chain = "if(k != 0 and n/k > {2 * at} and i > {at}, {at}, {chain})"
+  }
+
+  (k, total) = each((0, "70"), (1, "37"), (2, "24"))
+  expect closed_value("sum(i, 1, n, {chain})", [("n", 10), ("k", k)]) == total
+}

@@ -112,3 +112,11 @@ test "a clipped loop that's left in place only runs between its tightest bounds"
   formula = formula_of("sum(i, max(-n, 1), min(n, m), 1/i)")
   expect "{formula.evaluate(sums.values([("n", 1_000_000_000_000), ("m", 3)]))}" == "11/6"
 }
+
+test "a bound shortens a loop that's left in place, but a guard doesn't" {
+  (text, steps) = each(("sum(i, 1, n, if(i <= 3, 1/i))", 50), ("sum(i, 1, min(n, 3), 1/i)", 3))
+  at = sums.values([("n", 50)])
+  var longest = Map<Text, Int>()
+  count_steps(formula_of(text).case_for(at).value, at, edit longest)
+  expect longest["i"] == steps
+}

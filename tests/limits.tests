@@ -2,12 +2,13 @@
 
 import sums { Formula, Limits, Obstacle }
 import ./support/checks {
-  case_texts, checked_against_model, checked_term_by_term, closed_value, formula_of,
+  case_texts, checked_against_model, checked_term_by_term, closed_value, formula_of, listed_in,
+  value_at,
 }
 import ./support/coder { coded_nest }
 import ./support/fixer { changed_nest }
 import ./support/model { text_of }
-import ./support/points { around_zero, rate_points, scattered_with_rates }
+import ./support/points { around_zero, far, rate_points, scattered_with_rates }
 import ./support/sampler { sampled_nest }
 
 fn obstacles(text: Str, limits: Limits = Limits {}) -> List<Obstacle> {
@@ -93,6 +94,32 @@ test "a fixed factor may be too large to multiply out" {
 
 test "a power that's too large to work out stays a power" {
   expect case_texts("sum(i, 0, 10^18, (1/2)^i)") == ["2 - (1/2)^1000000000000000000"]
+}
+
+test "a large step takes a geometric term over a limit" {
+  inner = "sum(i, a, a + 3, 2^(i - a))"
+  expect closed_value("sum(a, 0, n - 1, 1024, {inner})", [("n", 3_000_000)]) == "43950"
+
+  formula = formula_of("sum(a, 0, n - 1, 1048576, {inner})")
+  expect listed_in(formula) == [("a", :over_limit)]
+  expect value_at(formula, [("n", 3_000_000)]) == "45"
+}
+
+test "a sum may be over even the highest limits" {
+  most = u32.max_value()
+  limits = Limits { max_degree: most, max_bits: most, max_period: most }
+  formula = formula_of("sum(i, 1, n, floor(i*2654435761/2^32))", limits)
+  expect listed_in(formula) == [("i", :over_limit)]
+  expect value_at(formula, [("n", 100)]) == "3071"
+}
+
+test "working days are closed for any dates, and with no remainders allowed" {
+  text = "sum(i, m, n, if(mod(i, 7) < 5 and i != 1 and i != 18 and i != 46 and i != 151, 1))"
+  expect closed_value(text, [("m", -far), ("n", far)]) == "1428571428568"
+
+  formula = formula_of(text, Limits { max_period: 1 })
+  expect formula.is_closed()
+  expect value_at(formula, [("m", 1), ("n", 365)]) == "257"
 }
 
 type Tiny = u32 where it <= 3

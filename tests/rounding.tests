@@ -67,3 +67,11 @@ test "a tiled loop with a guard does each piece of work once" {
     expect formula.evaluate(sums.values([("n", n)])).to_int() == max(n, 0)
   }
 }
+
+test "division is exact, so a bound only rounds down with a floor" {
+  expect closed_value("sum(i, n/2, n - 1, 1)", [("n", 5)]) == "2"
+
+  as_in_code = "sum(i, floor(n/2), n - 1, 1)"
+  expect closed_value(as_in_code, [("n", 5)]) == "3"
+  expect "{formula_of(as_in_code)}" == "n - floor(n/2)  if n >= 1\n0  if n <= 0"
+}
