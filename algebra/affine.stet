@@ -6,9 +6,9 @@ import ./fraction { Fraction }
 import ./index { Index, floors_at }
 import ./linear { Linear, total }
 import ./monomial { Atom, Monomial }
-import ./point { Point, value_of }
+import ./point { Point }
 import ./quotient { Quotient }
-import ./ratio { Ratio, exactly, over }
+import ./ratio { exactly, over }
 import ./terms { Terms, total_at }
 import ./whole { divide_exactly, lcm, whole }
 

@@ -3,7 +3,7 @@
 import big { Integer }
 import ../syntax/evaluate { EvaluationError }
 import ../syntax/expr { Expr }
-import ../syntax/meaning { all_have_values, has_value, meaning, one_more_expr, total_of }
+import ../syntax/meaning { all_have_values, has_value, meaning, total_of }
 import ./point { Point, are_alike, value_of }
 import ./ratio { exactly }
 import ./whole { Values, divide_down, divide_exactly, gcd, is_one, whole }

@@ -4,10 +4,10 @@ part proofs/powers
 
 import big { Integer }
 import ../syntax/expr { Expr }
-import ../syntax/meaning { has_power, meaning }
+import ../syntax/meaning { has_power }
 import ./fraction { Fraction, PowerError }
 import ./limits { Limits }
-import ./monomial { Atom, Factor, Monomial, WholeExpr, all_defined, one_more, product_at, take_out }
+import ./monomial { Atom, Factor, Monomial, WholeExpr, all_defined, one_more, product_at }
 import ./point { Point }
 import ./ratio { Ratio, exactly }
 import ./terms { Terms, term_at, total_at }

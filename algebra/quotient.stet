@@ -2,12 +2,12 @@
 
 import big { Integer }
 import ../syntax/expr { Expr }
-import ../syntax/meaning { has_value, meaning, product_of }
+import ../syntax/meaning { has_value, meaning }
 import ./index { Index }
-import ./point { Point, value_of }
+import ./point { Point }
 import ./ratio { exactly }
 import ./rounding
-import ./whole { Values, divide_exactly, is_one, whole }
+import ./whole { divide_exactly, is_one, whole }
 
 pub type Quotient { pub readonly numerator: Index, pub readonly divisor: Integer }
   claim @divisor.value() > 0

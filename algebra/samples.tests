@@ -2,7 +2,7 @@
 
 import ./index { Index }
 import ./linear { Linear }
-import ./whole { Values, whole }
+import ./whole { whole }
 
 // Returns a*i + b*n + c.
 pub fn linear(a: Int, b: Int, c: Int) -> Linear {

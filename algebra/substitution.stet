@@ -7,7 +7,6 @@ import ./monomial { Atom, Factor, Monomial, product_at }
 import ./point { Point, are_alike, value_of }
 import ./powers { exponential }
 import ./quotient { Quotient }
-import ./ratio { exactly }
 import ./terms { Terms, total_of_groups }
 
 // Replaces a name with an Index, which may mention that name too.

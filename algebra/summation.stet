@@ -10,7 +10,7 @@ import ./affine { index_of, terms_of_index, terms_of_quotient }
 import ./fraction { Fraction }
 import ./index { Index, period_of }
 import ./limits { Limits }
-import ./monomial { Factor, Monomial, all_defined, product_at }
+import ./monomial { Factor, Monomial, product_at }
 import ./point { Point, are_alike, value_of }
 import ./power_sums { Polynomial, adds_term, running_total, value_at }
 import ./quotient { Quotient }

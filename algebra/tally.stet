@@ -19,7 +19,6 @@ import ./point { Point, are_alike }
 import ./powers { raise }
 import ./quotient { Quotient }
 import ./ratio { Ratio, exactly }
-import ./series { last_term, series }
 import ./summation { Obstacle, Period, monomial_sum, sum_terms_between, terms_sum }
 import ./terms { Terms, equal_terms, term_at, total_at }
 import ./totals

@@ -3,7 +3,7 @@
 part proofs/terms
 
 import ../syntax/expr { Expr }
-import ../syntax/meaning { all_have_values, has_value, meaning, total_of, total_written }
+import ../syntax/meaning { has_value, meaning, total_of, total_written }
 import ./fraction { Fraction }
 import ./monomial { Atom, Factor, Monomial }
 import ./point { Point, are_alike }

@@ -3,7 +3,7 @@
 import ../algebra/affine { floor_of }
 import ../algebra/monomial { Atom }
 import ../algebra/point { Point }
-import ../algebra/ratio { Ratio, exactly }
+import ../algebra/ratio { exactly }
 import ../algebra/terms { Terms }
 import ../regions/condition { Condition }
 import ../regions/pieces { Piecewise, sum_at }

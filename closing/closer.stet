@@ -11,16 +11,15 @@ import ../algebra/fraction { Fraction }
 import ../algebra/index { Index }
 import ../algebra/limits { Limits }
 import ../algebra/monomial { Atom, Factor, Monomial }
-import ../algebra/point { Point, are_alike, value_of }
+import ../algebra/point { Point, value_of }
 import ../algebra/powers { raise, raise_divisor }
 import ../algebra/ratio { Ratio, exactly }
-import ../algebra/rounding
 import ../algebra/series { all_zero, narrows }
 import ../algebra/substitution { is_moved }
 import ../algebra/summation { Obstacle }
 import ../algebra/terms { Terms, total_at }
 import ../regions/cases { cases_of, count_holding }
-import ../regions/condition { Condition, all_hold }
+import ../regions/condition { all_hold }
 import ../regions/pieces { Piece, Piecewise, sum_at }
 import ../syntax/comparison { Comparison }
 import ../syntax/expr { Expr, Test }

@@ -2,7 +2,7 @@
 
 import ../algebra/fraction { Fraction }
 import ../algebra/limits { Limits }
-import ../algebra/point { Point, value_of }
+import ../algebra/point { Point }
 import ../algebra/summation { Obstacle }
 import ../algebra/whole { Values, is_gcd_right }
 import ../regions/cases { all_give, cases_of, count_holding }

@@ -2,11 +2,11 @@
 // a tally for each way through its ranges.
 
 import ../algebra/fraction { Fraction }
-import ../algebra/monomial { Monomial, one_more, product_at }
+import ../algebra/monomial { Monomial, product_at }
 import ../algebra/point { Point }
-import ../algebra/ratio { Ratio, exactly }
+import ../algebra/ratio { Ratio }
 import ../algebra/tally { Tallies, Tally }
-import ../algebra/terms { Terms, term_at, total_at }
+import ../algebra/terms { Terms, total_at }
 import ../regions/pieces { Piecewise, sum_at }
 import ./counters { Counters }
 

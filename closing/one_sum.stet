@@ -8,7 +8,6 @@ import ../algebra/index { Index }
 import ../algebra/limits { Limits }
 import ../algebra/monomial { Atom, Monomial }
 import ../algebra/point { Point, are_alike }
-import ../algebra/quotient { Quotient }
 import ../algebra/ratio { Ratio, exactly }
 import ../algebra/series { Number, all_zero, is_linear, narrows, same_terms, series }
 import ../algebra/summation { Obstacle, Period, monomial_sum, sum_between }
@@ -16,9 +15,8 @@ import ../algebra/tally { Tally, has_each_term }
 import ../algebra/terms { Terms, are_defined, total_of_groups }
 import ../regions/condition { Condition, all_hold }
 import ../regions/gaps { with_gaps_bridged }
-import ../regions/pieces { Piece, Piecewise, all_defined, one_more, sum_at }
-import ../regions/ranges { Range, count_having, in_order, ranges_of }
-import ../regions/solver { implies }
+import ../regions/pieces { Piece, Piecewise, all_defined, sum_at }
+import ../regions/ranges { Range, count_having, in_order }
 import ../syntax/expr { Expr }
 import ../syntax/meaning { each_term, has_terms, has_value, meaning, sum_of }
 import ../syntax/shape { count_nodes }

@@ -3,7 +3,7 @@
 // i*if(n*m >= 4096, 1/k).
 
 import ../algebra/fraction { Fraction }
-import ../algebra/monomial { Atom, Monomial }
+import ../algebra/monomial { Monomial }
 import ../algebra/point { Point }
 import ../algebra/ratio { Ratio, exactly }
 import ../algebra/tally { Tally }

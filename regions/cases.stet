@@ -1,9 +1,8 @@
 // Turns pieces that may overlap into cases that don't.
 
-import ../algebra/point { Point, value_of }
-import ../algebra/ratio { Ratio, exactly }
+import ../algebra/point { Point }
+import ../algebra/ratio { Ratio }
 import ../algebra/terms { Terms, equal_terms }
-import ../algebra/whole { Values }
 import ./condition { Condition, all_hold }
 import ./pieces { Piece, all_defined, one_more, sum_at, take_out }
 import ./solver { is_impossible, without_redundant }

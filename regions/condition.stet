@@ -1,7 +1,7 @@
 // Inequalities on whole numbers, which are linear in names and floors.
 
 import ../algebra/index { Index }
-import ../algebra/point { Point, value_of }
+import ../algebra/point { Point }
 import ../algebra/quotient { Quotient }
 import ../algebra/rounding
 import ../algebra/whole { whole }

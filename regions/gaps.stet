@@ -6,7 +6,7 @@ import ../algebra/point { Point }
 import ../algebra/ratio { exactly }
 import ../algebra/terms { Terms }
 import ../algebra/whole { whole }
-import ./condition { Condition, all_hold }
+import ./condition { Condition }
 import ./pieces { Piecewise, are_same }
 import ./solver { without_redundant }
 

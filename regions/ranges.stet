@@ -4,11 +4,11 @@
 // Bounds are compared before they're rounded, which adds no floor to any condition.
 
 import ../algebra/index { Index }
-import ../algebra/point { Point, are_alike, value_of }
+import ../algebra/point { Point }
 import ../algebra/quotient { Quotient }
 import ../algebra/rounding
 import ../algebra/series { Number }
-import ../algebra/whole { Values, whole }
+import ../algebra/whole { whole }
 import ./condition { Condition, all_hold }
 import ./solver { is_impossible, without_redundant }
 

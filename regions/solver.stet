@@ -4,8 +4,8 @@
 // A floor is treated as one more name, which lies within 1 of what it rounds.
 
 import ../algebra/index { Index }
-import ../algebra/point { Point, value_of }
-import ../algebra/whole { Values, whole }
+import ../algebra/point { Point }
+import ../algebra/whole { whole }
 import ./condition { Condition, all_hold, when_floor_is }
 import ./simplex { add_up_to_false }
 

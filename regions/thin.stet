@@ -4,10 +4,10 @@
 import ../algebra/index { Index }
 import ../algebra/limits { Limits }
 import ../algebra/point { Point, value_of }
-import ../algebra/ratio { Ratio, exactly }
-import ../algebra/substitution { is_moved, substitute }
+import ../algebra/ratio { Ratio }
+import ../algebra/substitution { substitute }
 import ../algebra/terms { equal_terms }
-import ../algebra/whole { Values, is_one, whole }
+import ../algebra/whole { is_one, whole }
 import ./cases { all_give, count_holding }
 import ./condition { Condition, all_hold }
 import ./pieces { Piece }

@@ -4,7 +4,6 @@ import big { Integer }
 import ../algebra/factored { Factored, FactoredSum }
 import ../algebra/fraction { Fraction }
 import ../algebra/point { Point }
-import ../algebra/ratio { exactly }
 import ../algebra/whole { Values, is_gcd_right, whole }
 import ./comparison { Comparison }
 import ./expr { Expr, Test }

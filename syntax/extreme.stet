@@ -3,7 +3,7 @@
 part proofs/extreme
 
 import ../algebra/point { Point }
-import ../algebra/ratio { Ratio, exactly }
+import ../algebra/ratio { Ratio }
 import ./comparison { Comparison }
 import ./expr { Expr }
 import ./meaning { has_value, meaning }

@@ -1,7 +1,6 @@
 // The numbers that a counter takes in a sum with a step, for claims. None of this runs.
 
 import ../algebra/ratio { Ratio, exactly }
-import ../algebra/rounding
 
 // The counter begins at `first`, and goes on by `step` until it's past `last`.
 pub spec data Walk { first: Int, last: Int, step: Int }
