@@ -187,22 +187,24 @@ pub fn Monomial.is_plain(self) -> Bool {
 }
 
 // Whether it's sure to have a value, whatever the names stand for.
-pub fn Factor.is_total(self) -> Bool { @is_plain() or (@atom is :polynomial(_) and @degree == 0) }
+pub fn Factor.always_has_value(self) -> Bool {
+  @is_plain() or (@atom is :polynomial(_) and @degree == 0)
+}
 
 // Whether it's a tally or a power of one, which can be summed too.
 pub fn Factor.is_tally(self) -> Bool { @atom is :tally(_) and @degree > 0 and @base.is_one() }
 
 // Whether it would keep a sum over the counter open, as 1/i would.
 pub fn Factor.is_stuck_on(self, counter: Str) -> Bool {
-  not @is_total() and not @is_tally() and @atom.mentions(counter)
+  not @always_has_value() and not @is_tally() and @atom.mentions(counter)
 }
 
-pub fn Monomial.is_total(self) -> Bool {
+pub fn Monomial.always_has_value(self) -> Bool {
   claim every point: Point {
     if result { @is_defined(point) }
   }
 
-  @factors.all(factor => factor.is_total())
+  @factors.all(factor => factor.always_has_value())
 }
 
 // Whether it's a product of names and floors.

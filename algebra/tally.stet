@@ -100,7 +100,7 @@ fn Tally.of_factor(factor: Factor) -> Tally {
   }
 
   monomial = Monomial { factors: [factor] }
-  if factor.is_total() {
+  if factor.always_has_value() {
     Tally { steps: Terms.one(), amount: Terms.of_monomial(monomial), rate: Monomial {} }
   } else {
     Tally { steps: Terms.one(), amount: Terms.one(), rate: monomial }
@@ -181,7 +181,7 @@ pub fn Tally.canceling(self, divisor: Monomial) -> Tally? {
   }
 
   amount = @amount.mul(Terms.of_monomial(divisor))
-  if amount.is_total() { Tally { steps: @steps, amount, rate: @rate } } else { none }
+  if amount.always_has_value() { Tally { steps: @steps, amount, rate: @rate } } else { none }
 }
 
 // Sums a monomial as the counter runs from `first` to `last`.
@@ -254,7 +254,9 @@ pub fn Tally.to_terms(self) -> Terms {
   }
 
   if @amount.is_zero() { return Terms.zero() }
-  if @rate.is_total() or @always_has_steps() { return @amount.mul(Terms.of_monomial(@rate)) }
+  if @rate.always_has_value() or @always_has_steps() {
+    return @amount.mul(Terms.of_monomial(@rate))
+  }
 
   (steps, rate) = (@steps.to_expr(), @rate.to_expr(Fraction.from_int(1)))
   is_oversized = @rate.has_oversized()

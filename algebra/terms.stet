@@ -106,12 +106,12 @@ pub fn Terms.is_plain(self) -> Bool {
 }
 
 // Whether it's sure to have a value, whatever the names stand for.
-pub fn Terms.is_total(self) -> Bool {
+pub fn Terms.always_has_value(self) -> Bool {
   claim every point: Point {
     if result { @is_defined(point) }
   }
 
-  @coefficients.all((monomial, _) => monomial.is_total())
+  @coefficients.all((monomial, _) => monomial.always_has_value())
 }
 
 // Whether it's a polynomial in names and floors, with whole coefficients.
@@ -418,7 +418,13 @@ pub fn Terms.to_expr(self) -> Expr {
     monomial = entry.key
     is_polynomial = not monomial.has_exponential()
     atoms = monomial.factors.map(factor => (factor.atom.order(), -factor.degree, "{factor.base}"))
-    (not monomial.is_total(), is_polynomial, -monomial.degree(), entry.value.is_negative(), atoms)
+    (
+      not monomial.always_has_value(),
+      is_polynomial,
+      -monomial.degree(),
+      entry.value.is_negative(),
+      atoms,
+    )
   })
 
   terms = entries.map(entry => entry.key.to_expr(entry.value))

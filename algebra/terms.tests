@@ -31,6 +31,6 @@ test "a base and its reciprocal share an exponent" {
 }
 
 test "terms that divide by a name may have no value" {
-  expect factor("n", 3, number(1, 2)).is_total()
-  expect not factor("n", -1, number(1, 1)).is_total()
+  expect factor("n", 3, number(1, 2)).always_has_value()
+  expect not factor("n", -1, number(1, 1)).always_has_value()
 }

@@ -75,7 +75,7 @@ fn Closer.apply_both_ways(edit self, operation: Operation, a: Terms, b: Terms) -
     if result is some(applied) { operation.gives(applied, a, b, point) }
   }
 
-  if a.is_total() and b.is_total() { return none }
+  if a.always_has_value() and b.always_has_value() { return none }
   (low, high) = (a.to_expr(), b.to_expr())
 
   // A guard with no counter in it is a threshold as it stands.

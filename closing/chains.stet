@@ -11,7 +11,8 @@ data Branches { then: Piecewise, otherwise: Piecewise }
 
 fn has_chain(piecewise: Piecewise) -> Bool {
   piecewise.has_factor(
-    factor => not factor.is_total() and depth_of_guards(factor.atom.to_expr()) >= chain_depth
+    factor => not factor.always_has_value()
+      and depth_of_guards(factor.atom.to_expr()) >= chain_depth
   )
 }
 
@@ -23,7 +24,7 @@ fn depth_of_guards(expr: Expr) -> Int {
 
 // How many nodes it takes to write the values that may have an `if` in them.
 fn bulk(piecewise: Piecewise) -> Int {
-  piecewise.pieces.sum(piece => if piece.value.is_total() {
+  piecewise.pieces.sum(piece => if piece.value.always_has_value() {
     0
   } else {
     count_nodes(piece.value.to_expr())

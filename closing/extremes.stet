@@ -297,7 +297,7 @@ fn has_part(expr: Expr, passes: fn(Expr) -> Bool) -> Bool {
 // The loop may be deep inside a factor, such as behind a threshold.
 fn has_loop_on(piecewise: Piecewise, counter: Str) -> Bool {
   piecewise.has_factor(
-    factor => not factor.is_total()
+    factor => not factor.always_has_value()
       and has_part(factor.atom.to_expr(), part => part.counter() == counter)
   )
 }

@@ -376,7 +376,7 @@ fn range_total(range: Range, span: Span, varying: Monomial, fixed: Terms, limits
 
   // When both ends are rounded, the range can be empty although its conditions hold. The total is
   // then zero, but a factor such as 1/m mustn't be worked out.
-  if fixed.is_total() or range.has_exact_end() { return total }
+  if fixed.always_has_value() or range.has_exact_end() { return total }
   (start, end) = (terms_of_quotient(first), terms_of_quotient(range.above))
   guarded = Expr.only_if(start.to_expr(), end.to_expr(), total.to_expr())
 

@@ -82,14 +82,14 @@ fn Threshold.around_term(self, monomial: Monomial, coefficient: Fraction) -> Ter
     }
   }
 
-  (summable, rest) = monomial.partition(factor => factor.is_total() or factor.is_tally())
+  (summable, rest) = monomial.partition(factor => factor.always_has_value() or factor.is_tally())
   prove every point: Point {
     coefficient.value().times(summable.at(point)).times(rest.at(point))
       == coefficient.value().times(monomial.at(point))
   }
 
   guard = Terms.of_monomial(rest.only_if(@test))
-  if summable.is_total() { return Terms.single(summable, coefficient).mul(guard) }
+  if summable.always_has_value() { return Terms.single(summable, coefficient).mul(guard) }
   tally = Tally.of(summable, coefficient).only_if(@test).to_terms()
   if rest.is_one() { tally } else { tally.mul(guard) }
 }

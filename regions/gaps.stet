@@ -48,7 +48,7 @@ fn bridge_all(edit body: Piecewise, below: Condition, above: Condition) {
     across = without_redundant(shared + [copy below], [])
     has_twin =
       body.pieces.any(each => are_same(each.conditions, across) and each.value == piece.value)
-    if has_twin and piece.value.is_total() {
+    if has_twin and piece.value.always_has_value() {
       body.add_where(shared, bridge(below, above, piece.value))
     }
   }
