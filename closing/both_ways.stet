@@ -19,7 +19,7 @@ fn Closer.unstuck(edit self, take body: Piecewise) -> Piecewise {
       if body.is_defined(point) { freed.equals(sum_at(body.pieces[..done], point), point) }
     }
 
-    freed.add_where(piece.conditions, @unstuck_terms(piece.value))
+    freed.add_where(piece.constraints, @unstuck_terms(piece.value))
   }
 
   with_tallies_merged(freed, @counters)

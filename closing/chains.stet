@@ -1,5 +1,5 @@
 // Trying the parts of `a and b` in turn writes the other branch twice, once for where each part
-// fails. Copies under conditions are merged or ruled out later, but those under an `if` aren't, so
+// fails. Copies under constraints are merged or ruled out later, but those under an `if` aren't, so
 // each link of an else-if chain could double it. Working out the whole test first avoids that.
 
 part of closer

@@ -5,7 +5,7 @@ import ../algebra/monomial { Atom }
 import ../algebra/point { Point }
 import ../algebra/ratio { exactly }
 import ../algebra/terms { Terms }
-import ../regions/condition { Condition }
+import ../regions/constraint { Constraint }
 import ../regions/pieces { Piecewise, sum_at }
 import ../syntax/comparison { Comparison }
 import ../syntax/expr { Expr, Test }
@@ -57,7 +57,7 @@ pub fn Choice.made(self, a: Terms, b: Terms, counters: Counters) -> Piecewise {
   chosen_in_value(test, @then, @otherwise, counters, a.has_oversized() or b.has_oversized())
 }
 
-// The same, for a test that no conditions can express.
+// The same, for a test that no constraints can express.
 pub fn chosen_in_value(
   test: Test,
   then: Piecewise,
@@ -83,7 +83,7 @@ pub fn chosen_in_value(
   Piecewise.everywhere(Terms.of_atom(Atom.of_expr(expr, is_oversized)))
 }
 
-// The same, but each piece gets an `if` of its own, so its conditions stay where they can be used.
+// The same, but each piece gets an `if` of its own, so its constraints stay where they can be used.
 pub fn chosen_by_piece(
   test: Test,
   then: Piecewise,
@@ -97,7 +97,7 @@ pub fn chosen_by_piece(
     }
   }
 
-  if not then.has_conditions() and not otherwise.has_conditions() {
+  if not then.has_constraints() and not otherwise.has_constraints() {
     return chosen_in_value(test, then, otherwise, counters, is_oversized)
   }
 
@@ -125,7 +125,7 @@ fn guarded(body: Piecewise, test: Test, counters: Counters, is_oversized: Bool) 
 
     value = Piecewise.everywhere(piece.value)
     total.add_where(
-      piece.conditions,
+      piece.constraints,
       chosen_in_value(test, value, Piecewise {}, counters, is_oversized),
     )
   }
@@ -133,20 +133,20 @@ fn guarded(body: Piecewise, test: Test, counters: Counters, is_oversized: Bool) 
   total
 }
 
-pub fn when_at_most(low: Terms, high: Terms) -> Condition? {
+pub fn when_at_most(low: Terms, high: Terms) -> Constraint? {
   claim every point: Point {
-    if result is some(condition) and low.is_defined(point) and high.is_defined(point) {
-      condition.holds(point) == low.at(point).is_at_most(high.at(point))
+    if result is some(constraint) and low.is_defined(point) and high.is_defined(point) {
+      constraint.holds(point) == low.at(point).is_at_most(high.at(point))
     }
   } by {
     ratio.sign_of_floor(high.at(point).minus(low.at(point)))
   }
 
-  Condition.not_negative((try floor_of(high.sub(low))).numerator)
+  Constraint.not_negative((try floor_of(high.sub(low))).numerator)
 }
 
 // When one side is at most the other, and when it's at least the other.
-data Order { at_most: Condition, at_least: Condition }
+data Order { at_most: Constraint, at_least: Constraint }
 
 spec fn Order.meets(self, comparison: Comparison, point: Point) -> Bool {
   (is_at_most, is_at_least) = (@at_most.holds(point), @at_least.holds(point))

@@ -19,7 +19,7 @@ import ../algebra/substitution { is_moved }
 import ../algebra/summation { Obstacle }
 import ../algebra/terms { Terms, total_at }
 import ../regions/cases { cases_of, count_holding }
-import ../regions/condition { all_hold }
+import ../regions/constraint { all_hold }
 import ../regions/pieces { Piece, Piecewise, sum_at }
 import ../syntax/comparison { Comparison }
 import ../syntax/expr { Expr, Test }
@@ -209,14 +209,14 @@ fn Closer.by_cases(
     for column, right in rights {
       invariant every point: Point {
         is_found = count_holding(lefts[..row], point) > 0
-          or (all_hold(left.conditions, point) and count_holding(rights[..column], point) > 0)
+          or (all_hold(left.constraints, point) and count_holding(rights[..column], point) > 0)
         if wanted.is_defined(point) { combined.equals(wanted.if_found(is_found, point), point) }
       }
 
       proof only_one(rights, column)
 
       combined.add_where(
-        copy left.conditions + right.conditions,
+        copy left.constraints + right.constraints,
         @apply(operation, left.value, right.value),
       )
     }
@@ -291,7 +291,7 @@ fn rounded_down(piecewise: Piecewise) -> Piecewise {
       if piecewise.is_defined(point) { rounded.equals(exactly(wanted), point) }
     }
 
-    rounded.add_piece(case.conditions, floor_terms(case.value))
+    rounded.add_piece(case.constraints, floor_terms(case.value))
   }
 
   rounded

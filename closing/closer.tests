@@ -5,13 +5,13 @@ fn closed(text: Str) -> Text {
   "{closer.close(parse(text)).to_expr()}"
 }
 
-test "a sum keeps the condition under which its range isn't empty" {
+test "a sum keeps the constraint under which its range isn't empty" {
   expect closed("sum(i, m, n, 1)") == "if(m <= n, n - m + 1)"
   expect closed("sum(i, 1, 100, i)") == "5050"
   expect closed("sum(i, n, n - 1, i)") == "0"
 }
 
-test "an inner sum's condition narrows the outer range" {
+test "an inner sum's constraint narrows the outer range" {
   expect closed("sum(i, 1, n, sum(j, i + 1, n, 1))") == "if(2 <= n, 1/2*n^2 - 1/2*n)"
   expect closed("sum(i, 0, n, if(2*i <= n, 1))") == "if(0 <= n, floor(n/2) + 1)"
 }

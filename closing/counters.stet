@@ -12,7 +12,7 @@ pub fn Counters.are_in_test(self, test: Test) -> Bool { @names.any(name => test.
 
 pub fn Counters.are_in_pieces(self, piecewise: Piecewise) -> Bool {
   @names.any(
-    name => piecewise.has_condition_on(name)
+    name => piecewise.has_constraint_on(name)
       or piecewise.has_factor(factor => factor.atom.mentions(name))
   )
 }

@@ -1,10 +1,10 @@
-// Turns what a caller knows about a sum's parameters into conditions.
+// Turns what a caller knows about a sum's parameters into constraints.
 
 import scan { ParseError }
 import ../algebra/point { Point }
 import ../algebra/ratio
 import ../algebra/terms { Terms }
-import ../regions/condition { Condition, all_hold }
+import ../regions/constraint { Constraint, all_hold }
 import ../regions/solver { is_impossible }
 import ../syntax/comparison { Comparison }
 import ../syntax/expr { Expr, Test }
@@ -37,7 +37,7 @@ FactsError is Shown {
   }
 }
 
-pub fn read_facts(text: Str, parameters: [Text]) -> List<Condition> fails FactsError {
+pub fn read_facts(text: Str, parameters: [Text]) -> List<Constraint> fails FactsError {
   claim every point: Point {
     if parse_facts(text) returns test {
       if succeeds { all_hold(result, point) == is_true(test, point) }
@@ -49,12 +49,12 @@ pub fn read_facts(text: Str, parameters: [Text]) -> List<Condition> fails FactsE
   }
 
   test = parse_facts(text) catch error { fail :unreadable(error) }
-  facts = conditions_of(test, parameters)
+  facts = constraints_of(test, parameters)
   if is_impossible(facts, :full) { fail :contradictory }
   facts
 }
 
-fn conditions_of(test: Test, parameters: [Text]) -> List<Condition> fails FactsError {
+fn constraints_of(test: Test, parameters: [Text]) -> List<Constraint> fails FactsError {
   claim never (fails :contradictory)
   claim every point: Point {
     if succeeds { all_hold(result, point) == is_true(test, point) }
@@ -63,12 +63,12 @@ fn conditions_of(test: Test, parameters: [Text]) -> List<Condition> fails FactsE
   match test {
     :compare(a, comparison, b) =>
       compared(terms_of(a, parameters), comparison, terms_of(b, parameters))
-    :both(a, b) => conditions_of(a, parameters) + conditions_of(b, parameters)
+    :both(a, b) => constraints_of(a, parameters) + constraints_of(b, parameters)
     :either(_, _) => fail :uses_or
   }
 }
 
-fn compared(a: Terms, comparison: Comparison, b: Terms) -> List<Condition> fails FactsError {
+fn compared(a: Terms, comparison: Comparison, b: Terms) -> List<Constraint> fails FactsError {
   claim every point: Point {
     if succeeds and a.is_defined(point) and b.is_defined(point) {
       all_hold(result, point) == comparison.holds(a.at(point), b.at(point))

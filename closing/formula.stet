@@ -6,8 +6,8 @@ import ../algebra/point { Point }
 import ../algebra/summation { Obstacle }
 import ../algebra/whole { Values, is_gcd_right }
 import ../regions/cases { all_give, cases_of, count_holding }
-import ../regions/condition { Condition }
-import ../regions/inequality { Inequality, all_hold, condition_of, inequality_of }
+import ../regions/constraint { Constraint }
+import ../regions/inequality { Inequality, all_hold, constraint_of, inequality_of }
 import ../regions/pieces { Piece }
 import ../regions/solver { is_impossible, without_redundant }
 import ../regions/thin { merge_thin_cases }
@@ -128,7 +128,7 @@ pub fn close(tree: Expr, limits: Limits) -> Formula {
 
   var closer = Closer { limits }, open_sums = List<OpenSum>()
   var pieces =
-    merge_thin_cases(cases_of(closer.close(tree).with_linear_conditions().pieces), limits)
+    merge_thin_cases(cases_of(closer.close(tree).with_linear_constraints().pieces), limits)
   pieces.sort_by(piece => piece.value.is_zero())
   prove every point: Point {
     if has_value(tree, point) { all_give(pieces, meaning(tree, point), point) }
@@ -162,18 +162,18 @@ pub fn close_with_facts(tree: Expr, text: Str, limits: Limits) -> Formula fails 
   Formula { ..formula, shortened }
 }
 
-fn shorten(cases: [Case], known: [Condition]) -> List<Case> {
+fn shorten(cases: [Case], known: [Constraint]) -> List<Case> {
   claim every point: Point {
-    if condition.all_hold(known, point) { read_alike(result, cases, point) }
+    if constraint.all_hold(known, point) { read_alike(result, cases, point) }
   }
 
   var shortened = List<Case>()
   for done, case in cases {
     invariant every point: Point {
-      if condition.all_hold(known, point) { read_alike(shortened, cases[..done], point) }
+      if constraint.all_hold(known, point) { read_alike(shortened, cases[..done], point) }
     }
 
-    conditions = case.conditions.map(condition_of)
+    conditions = case.conditions.map(constraint_of)
     if is_impossible(known + conditions, :full) { continue }
     needed = without_redundant(conditions, known, :full)
     shortened.push(Case { conditions: needed.map(inequality_of), value: case.value })
@@ -190,7 +190,7 @@ spec fn read_alike(a: [Case], b: [Case], point: Point) -> Bool {
 
 fn case_of(piece: Piece) -> Case {
   claim every point: Point {
-    all_hold(result.conditions, point) == condition.all_hold(piece.conditions, point)
+    all_hold(result.conditions, point) == constraint.all_hold(piece.constraints, point)
   }
 
   claim every point: Point {
@@ -199,14 +199,14 @@ fn case_of(piece: Piece) -> Case {
     }
   }
 
-  Case { conditions: piece.conditions.map(inequality_of), value: piece.value.to_expr() }
+  Case { conditions: piece.constraints.map(inequality_of), value: piece.value.to_expr() }
 }
 
 proof fn same_count(cases: [Case], pieces: [Piece]) {
   require cases.size == pieces.size
   require every at in 0..cases.size {
     every point: Point {
-      all_hold(cases[at].conditions, point) == condition.all_hold(pieces[at].conditions, point)
+      all_hold(cases[at].conditions, point) == constraint.all_hold(pieces[at].constraints, point)
     }
   }
 

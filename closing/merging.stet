@@ -24,7 +24,7 @@ pub fn with_tallies_merged(take piecewise: Piecewise, counters: Counters) -> Pie
       }
     }
 
-    merged.add_piece(piece.conditions, merged_terms(piece.value, counters))
+    merged.add_piece(piece.constraints, merged_terms(piece.value, counters))
   }
 
   merged

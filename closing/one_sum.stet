@@ -13,7 +13,7 @@ import ../algebra/series { Number, all_zero, is_linear, narrows, same_terms, ser
 import ../algebra/summation { Obstacle, Period, monomial_sum, sum_between }
 import ../algebra/tally { Tally, has_each_term }
 import ../algebra/terms { Terms, are_defined, total_of_groups }
-import ../regions/condition { Condition, all_hold }
+import ../regions/constraint { Constraint, all_hold }
 import ../regions/gaps { with_gaps_bridged }
 import ../regions/pieces { Piece, Piecewise, all_defined, sum_at }
 import ../regions/ranges { Range, count_having, in_order }
@@ -82,7 +82,7 @@ spec fn Progress.at(self, run: Run) -> Ratio {
 spec fn Progress.has_reason(self) -> Bool { @obstacle is not none or @leftover.pieces.is_empty() }
 
 fn sum_pieces(span: Span, body: Piecewise, limits: Limits) -> Progress {
-  proved require every piece in body.pieces { span.admits(piece.conditions) }
+  proved require every piece in body.pieces { span.admits(piece.constraints) }
   claim result.has_reason()
   claim every point: Point {
     run = span.run(point)
@@ -109,7 +109,7 @@ fn sum_pieces(span: Span, body: Piecewise, limits: Limits) -> Progress {
 }
 
 fn Progress.add_piece(edit self, span: Span, piece: Piece, limits: Limits) {
-  proved require span.admits(piece.conditions), @has_reason()
+  proved require span.admits(piece.constraints), @has_reason()
   claim @has_reason()
   claim every point: Point {
     run = span.run(point)
@@ -118,7 +118,7 @@ fn Progress.add_piece(edit self, span: Span, piece: Piece, limits: Limits) {
     }
   }
 
-  is_tiled = needs_tiles(piece.conditions, span.counter)
+  is_tiled = needs_tiles(piece.constraints, span.counter)
   if is_tiled {
     // If this fails, the groups are tried one by one, and those that fail again give the reason.
     total: Piecewise? = tiled_total(span, piece, limits) catch _ { none }
@@ -126,11 +126,11 @@ fn Progress.add_piece(edit self, span: Span, piece: Piece, limits: Limits) {
     if total is some(closed) { return @closed.add_where([], closed) }
   }
 
-  ranges: List<Range>? = if is_tiled { none } else { span.ranges(piece.conditions) }
+  ranges: List<Range>? = if is_tiled { none } else { span.ranges(piece.constraints) }
   groups = piece.value.grouped_by(span.counter).entry_list()
   proof {
     all_groups(span, piece, groups)
-    no_groups(span, piece.conditions, groups[..0])
+    no_groups(span, piece.constraints, groups[..0])
   }
 
   for done, group in groups {
@@ -139,51 +139,51 @@ fn Progress.add_piece(edit self, span: Span, piece: Piece, limits: Limits) {
       if (old self).is_defined(run) and is_piece_defined(run, piece) {
         @is_defined(run)
           and @at(run)
-            == (old self).at(run).plus(groups_total(run, piece.conditions, groups[..done]))
+            == (old self).at(run).plus(groups_total(run, piece.constraints, groups[..done]))
       }
     }
 
-    @add_group(span, piece.conditions, ranges, group.key, group.value, limits)
-    proof next_group(old self, span, piece.conditions, groups[..done], groups[..done + 1], group)
+    @add_group(span, piece.constraints, ranges, group.key, group.value, limits)
+    proof next_group(old self, span, piece.constraints, groups[..done], groups[..done + 1], group)
   }
 }
 
-// Sums `varying * fixed` over the ranges in which the conditions hold, or else leaves it over.
-// There are no ranges if the conditions need tiles.
+// Sums `varying * fixed` over the ranges in which the constraints hold, or else leaves it over.
+// There are no ranges if the constraints need tiles.
 fn Progress.add_group(
   edit self,
   span: Span,
-  conditions: [Condition],
+  constraints: [Constraint],
   ranges: List<Range>?,
   varying: Monomial,
   fixed: Terms,
   limits: Limits,
 ) {
-  proved require span.admits(conditions), @has_reason()
+  proved require span.admits(constraints), @has_reason()
   proved require varying.only_names(span.counter), fixed.ignores(span.counter)
   proved require every point: Point {
-    if ranges is some(all) { span.splits_into(all, conditions, point) }
+    if ranges is some(all) { span.splits_into(all, constraints, point) }
   }
 
   claim @has_reason()
   claim every point: Point {
     run = span.run(point)
-    if (old self).is_defined(run) and is_group_defined(run, conditions, varying, fixed) {
-      added = run.total_where(conditions, varying).times(fixed.at(point))
+    if (old self).is_defined(run) and is_group_defined(run, constraints, varying, fixed) {
+      added = run.total_where(constraints, varying).times(fixed.at(point))
       @is_defined(run) and @at(run) == (old self).at(run).plus(added)
     }
   }
 
-  proof goes_to_either(self, span, conditions, varying, fixed)
+  proof goes_to_either(self, span, constraints, varying, fixed)
   totals = {
     match ranges {
-      some(all) => range_totals(span, conditions, all, varying, fixed, limits)
-      none => tiled_group_total(span, conditions, varying, fixed, limits)
+      some(all) => range_totals(span, constraints, all, varying, fixed, limits)
+      none => tiled_group_total(span, constraints, varying, fixed, limits)
     }
   } catch e {
     // Raising a limit won't close the sum if another of its terms has an obstacle of its own.
     if @obstacle is none | some(:over_limit) { @obstacle = e }
-    leave_over(edit @leftover, span, conditions, varying, fixed)
+    leave_over(edit @leftover, span, constraints, varying, fixed)
     return
   }
 
@@ -193,23 +193,23 @@ fn Progress.add_group(
 fn leave_over(
   edit leftover: Piecewise,
   span: Span,
-  conditions: [Condition],
+  constraints: [Constraint],
   varying: Monomial,
   fixed: Terms,
 ) {
-  proved require span.admits(conditions), fixed.ignores(span.counter)
+  proved require span.admits(constraints), fixed.ignores(span.counter)
   claim every point: Point {
     run = span.run(point)
-    if run.is_defined(old leftover.pieces) and is_group_defined(run, conditions, varying, fixed) {
-      added = run.total_where(conditions, varying).times(fixed.at(point))
+    if run.is_defined(old leftover.pieces) and is_group_defined(run, constraints, varying, fixed) {
+      added = run.total_where(constraints, varying).times(fixed.at(point))
       run.is_defined(leftover.pieces)
         and run.total(leftover.pieces) == run.total(old leftover.pieces).plus(added)
     }
   } by {
     run = span.run(point)
-    if run.is_defined(old leftover.pieces) and is_group_defined(run, conditions, varying, fixed) {
+    if run.is_defined(old leftover.pieces) and is_group_defined(run, constraints, varying, fixed) {
       prove every i in run.before + 1..=run.last {
-        added = run.term(conditions, varying, i).times(fixed.at(point))
+        added = run.term(constraints, varying, i).times(fixed.at(point))
         leftover.equals((old leftover).at(run.inner(i)).plus(added), run.inner(i))
       } by {
         step = Number { value: i }
@@ -217,16 +217,16 @@ fn leave_over(
           and are_alike(point, point.set(span.counter, step.value), span.counter)
       }
 
-      grows_by(run, old leftover.pieces, leftover.pieces, conditions, varying, fixed.at(point))
+      grows_by(run, old leftover.pieces, leftover.pieces, constraints, varying, fixed.at(point))
     }
   }
 
   terms = Terms.single(varying, Fraction.from_int(1)).mul(fixed)
-  leftover.add_piece(span.without_implied(conditions), terms)
+  leftover.add_piece(span.without_implied(constraints), terms)
 }
 
 // Sums a piece over one tile, and then sums that over the tiles.
-// allow(may-not-terminate): the conditions of both sums have fewer floors than the piece's.
+// allow(may-not-terminate): the constraints of both sums have fewer floors than the piece's.
 fn tiled_total(span: Span, piece: Piece, limits: Limits) -> Piecewise fails Obstacle {
   claim every point: Point {
     run = span.run(point)
@@ -247,29 +247,29 @@ fn tiled_total(span: Span, piece: Piece, limits: Limits) -> Piecewise fails Obst
 
 fn tiled_group_total(
   span: Span,
-  conditions: [Condition],
+  constraints: [Constraint],
   varying: Monomial,
   fixed: Terms,
   limits: Limits,
 ) -> Piecewise fails Obstacle {
-  proved require span.admits(conditions), fixed.ignores(span.counter)
+  proved require span.admits(constraints), fixed.ignores(span.counter)
   claim every point: Point {
     run = span.run(point)
-    if succeeds and is_group_defined(run, conditions, varying, fixed) {
-      result.equals(run.total_where(conditions, varying).times(fixed.at(point)), point)
+    if succeeds and is_group_defined(run, constraints, varying, fixed) {
+      result.equals(run.total_where(constraints, varying).times(fixed.at(point)), point)
     }
   }
 
   var group = Piecewise {}
   proof nothing_left(span, group.pieces)
-  leave_over(edit group, span, conditions, varying, fixed)
+  leave_over(edit group, span, constraints, varying, fixed)
   whole_total(Span(span.counter, span.below, span.above, group, span.outer), group, limits)
 }
 
 // Sums all of the body, or else fails. A sum over tiles is never left in place, since the caller
 // didn't write it.
 fn whole_total(span: Span, body: Piecewise, limits: Limits) -> Piecewise fails Obstacle {
-  proved require every piece in body.pieces { span.admits(piece.conditions) }
+  proved require every piece in body.pieces { span.admits(piece.constraints) }
   claim every point: Point {
     run = span.run(point)
     if succeeds and run.is_defined(body.pieces) { result.equals(run.total(body.pieces), point) }
@@ -292,13 +292,13 @@ fn whole_total(span: Span, body: Piecewise, limits: Limits) -> Piecewise fails O
 }
 
 fn whole_piece_total(span: Span, piece: Piece, limits: Limits) -> Piecewise fails Obstacle {
-  proved require span.admits(piece.conditions)
+  proved require span.admits(piece.constraints)
   claim every point: Point {
     run = span.run(point)
     if succeeds and is_piece_defined(run, piece) { result.equals(piece_total(run, piece), point) }
   }
 
-  if needs_tiles(piece.conditions, span.counter) { return tiled_total(span, piece, limits) }
+  if needs_tiles(piece.constraints, span.counter) { return tiled_total(span, piece, limits) }
   var progress = Progress {}
   proof nothing_left(span, progress.leftover.pieces)
   progress.add_piece(span, piece, limits)
@@ -307,34 +307,34 @@ fn whole_piece_total(span: Span, piece: Piece, limits: Limits) -> Piecewise fail
   take progress.closed
 }
 
-// Returns a piece for each range. The conditions are only for the claim.
+// Returns a piece for each range. The constraints are only for the claim.
 fn range_totals(
   span: Span,
-  _conditions: [Condition],
+  _constraints: [Constraint],
   ranges: [Range],
   varying: Monomial,
   fixed: Terms,
   limits: Limits,
 ) -> Piecewise fails Obstacle {
   proved require varying.only_names(span.counter)
-  proved require every point: Point { span.splits_into(ranges, _conditions, point) }
+  proved require every point: Point { span.splits_into(ranges, _constraints, point) }
   claim every point: Point {
     run = span.run(point)
-    if succeeds and is_group_defined(run, _conditions, varying, fixed) {
-      result.equals(run.total_where(_conditions, varying).times(fixed.at(point)), point)
+    if succeeds and is_group_defined(run, _constraints, varying, fixed) {
+      result.equals(run.total_where(_constraints, varying).times(fixed.at(point)), point)
     }
   }
 
   var pieces = List<Piece>()
   proof {
-    all_ranges(span, _conditions, ranges, varying)
+    all_ranges(span, _constraints, ranges, varying)
     no_ranges(span, ranges[..0], varying)
   }
 
   for done, range in ranges {
     invariant every point: Point {
       run = span.run(point)
-      if is_group_defined(run, _conditions, varying, fixed) {
+      if is_group_defined(run, _constraints, varying, fixed) {
         all_defined(pieces, point)
           and sum_at(pieces, point)
             == ranges_total(run, ranges[..done], varying).times(fixed.at(point))
@@ -342,13 +342,13 @@ fn range_totals(
     }
 
     piece = Piece {
-      conditions: range.conditions,
+      constraints: range.constraints,
       value: range_total(range, span, varying, fixed, limits),
     }
 
     proof {
-      range_is_defined(span, _conditions, ranges, done, varying, fixed)
-      next_range(span, _conditions, ranges, done, varying, fixed)
+      range_is_defined(span, _constraints, ranges, done, varying, fixed)
+      next_range(span, _constraints, ranges, done, varying, fixed)
     }
 
     pieces.push(piece)
@@ -374,7 +374,7 @@ fn range_total(range: Range, span: Span, varying: Monomial, fixed: Terms, limits
   first = range.below.neg()
   total = sum_between(varying, span.counter, first, range.above, limits, span.period).mul(fixed)
 
-  // When both ends are rounded, the range can be empty although its conditions hold. The total is
+  // When both ends are rounded, the range can be empty although its constraints hold. The total is
   // then zero, but a factor such as 1/m mustn't be worked out.
   if fixed.always_has_value() or range.has_exact_end() { return total }
   (start, end) = (terms_of_quotient(first), terms_of_quotient(range.above))

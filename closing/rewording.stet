@@ -1,4 +1,4 @@
-// A *border* is a linear condition, or its opposite, that a sum's pieces have. The cases can
+// A *border* is a linear constraint, or its opposite, that a sum's pieces have. The cases can
 // multiply with each one, but only once the whole tree is closed. So if a sum comes out with many
 // borders, it's cheap to sum its body in other wordings too, and to keep the best total.
 
@@ -37,16 +37,16 @@ fn best_without_tiles(
   }
 
   // The total would have products of floors, which could take an outer sum over its limit.
-  if span.outer.names.any(name => total.has_condition_on(name)) { return total }
-  conditions = body.pieces.flat_map(piece => piece.conditions)
-  floors = floors_of(conditions, span.counter).size
+  if span.outer.names.any(name => total.has_constraint_on(name)) { return total }
+  constraints = body.pieces.flat_map(piece => piece.constraints)
+  floors = floors_of(constraints, span.counter).size
   if not is_worth_factors(floors, count_borders(total)) { return total }
   moved = with_repeats_as_factors(body, span.counter) else return total
   proof same_total(span, body, moved)
 
   // One floor is summed in a few terms, however long its period is.
   best = if floors == 1 { better_total(total, span, moved, limits) } else { total }
-  period = short_period(conditions, span.counter, limits) else return best
+  period = short_period(constraints, span.counter, limits) else return best
   better_total(best, span, moved, limits, period)
 }
 
@@ -86,7 +86,7 @@ fn likely_work(total: Piecewise) -> F64 {
 fn count_borders(total: Piecewise) -> Int {
   var borders = Set<Index>()
   for piece in total.pieces {
-    for each in piece.conditions {
+    for each in piece.constraints {
       if each.is_linear() and not borders.has(each.opposite().slack) { borders.add(each.slack) }
     }
   }

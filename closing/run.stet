@@ -4,7 +4,7 @@ import ../algebra/monomial { Monomial }
 import ../algebra/point { Point }
 import ../algebra/ratio { Ratio, exactly }
 import ../algebra/series { all_zero, series }
-import ../regions/condition { Condition, all_hold }
+import ../regions/constraint { Constraint, all_hold }
 import ../regions/pieces { Piece, all_defined, sum_at }
 import ../syntax/expr { Expr }
 import ../syntax/meaning { meaning, sum_of }
@@ -31,13 +31,13 @@ pub spec fn Run.is_defined(self, pieces: [Piece]) -> Bool {
   every i in @before + 1..=@last { all_defined(pieces, @inner(i)) }
 }
 
-pub spec fn Run.term(self, conditions: [Condition], monomial: Monomial, i: Int) -> Ratio {
-  if all_hold(conditions, @inner(i)) { monomial.at(@inner(i)) } else { exactly(0) }
+pub spec fn Run.term(self, constraints: [Constraint], monomial: Monomial, i: Int) -> Ratio {
+  if all_hold(constraints, @inner(i)) { monomial.at(@inner(i)) } else { exactly(0) }
 }
 
-// The total of a monomial, over the steps at which some conditions hold.
-pub spec fn Run.total_where(self, conditions: [Condition], monomial: Monomial) -> Ratio {
-  series(@before, @last, i => @term(conditions, monomial, i))
+// The total of a monomial, over the steps at which some constraints hold.
+pub spec fn Run.total_where(self, constraints: [Constraint], monomial: Monomial) -> Ratio {
+  series(@before, @last, i => @term(constraints, monomial, i))
 }
 
 pub proof fn no_pieces(run: Run, pieces: [Piece]) {

@@ -1,4 +1,4 @@
-// A sum's own bounds, as conditions. They call the counter by an alias, since the bounds may
+// A sum's own bounds, as constraints. They call the counter by an alias, since the bounds may
 // mention an outer variable of the same name, as in sum(i, 1, i, ...).
 
 import ../algebra/index { Index }
@@ -8,7 +8,7 @@ import ../algebra/rounding
 import ../algebra/series { Number }
 import ../algebra/substitution { substitute_in_index }
 import ../algebra/summation { Period }
-import ../regions/condition { Condition, all_hold }
+import ../regions/constraint { Constraint, all_hold }
 import ../regions/pieces { Piece, Piecewise }
 import ../regions/ranges { Range, count_having, ranges_of }
 import ../regions/solver { implies }
@@ -24,12 +24,12 @@ pub type Span {
   // If there is one, every term is summed by its remainders.
   pub readonly period: Period?,
   alias: Text,
-  conditions: List<Condition>,
+  constraints: List<Constraint>,
 }
   claim @alias != @counter
   claim every point: Point {
     every i: Number {
-      all_hold(@conditions, point.set(@alias, i.value))
+      all_hold(@constraints, point.set(@alias, i.value))
         == (-@below.at(point) <= i.value <= @above.at(point))
     }
   }
@@ -42,15 +42,20 @@ pub spec fn Span.run(self, point: Point) -> Run {
   Run.of(@counter, -@below.at(point), @above.at(point), point)
 }
 
-// Whether the conditions are clear of the alias.
-pub spec fn Span.admits(self, conditions: [Condition]) -> Bool {
-  every condition in conditions { condition.slack.ignores(@alias) }
+// Whether the constraints are clear of the alias.
+pub spec fn Span.admits(self, constraints: [Constraint]) -> Bool {
+  every constraint in constraints { constraint.slack.ignores(@alias) }
 }
 
-// Whether the ranges have each number of the span that meets the conditions, once, and no others.
-pub spec fn Span.splits_into(self, ranges: [Range], conditions: [Condition], point: Point) -> Bool {
+// Whether the ranges have each number of the span that meets the constraints, once, and no others.
+pub spec fn Span.splits_into(
+  self,
+  ranges: [Range],
+  constraints: [Constraint],
+  point: Point,
+) -> Bool {
   (every range in ranges { range.is_in_order(point) }) and every i: Number {
-    is_wanted = @has(i.value, point) and all_hold(conditions, point.set(@counter, i.value))
+    is_wanted = @has(i.value, point) and all_hold(constraints, point.set(@counter, i.value))
     count_having(ranges, i.value, point) == if is_wanted { 1 } else { 0 }
   }
 }
@@ -64,29 +69,29 @@ pub fn Span.new(
   period: Period? = none,
 ) -> Span {
   claim result.counter == counter and result.below == below and result.above == above
-  claim every piece in body.pieces { result.admits(piece.conditions) }
+  claim every piece in body.pieces { result.admits(piece.constraints) }
 
   var alias = "{counter}'"
 
   // allow(may-not-terminate): the alias grows until it's longer than any name.
   while below.numerator.mentions(alias)
       or above.numerator.mentions(alias)
-      or body.has_condition_on(alias) {
+      or body.has_constraint_on(alias) {
     // This is why the alias is never the counter's own name.
     invariant alias.size > counter.size
 
     alias += "'"
   }
 
-  conditions: List<Condition> = [
+  constraints: List<Constraint> = [
     within(alias, below, is_upper: false),
     within(alias, above, is_upper: true),
   ]
-  Span { counter, below, above, outer, period, alias, conditions }
+  Span { counter, below, above, outer, period, alias, constraints }
 }
 
-// The condition that a name is at most the limit, or else that its negation is.
-fn within(name: Str, limit: Quotient, is_upper: Bool) -> Condition {
+// The constraint that a name is at most the limit, or else that its negation is.
+fn within(name: Str, limit: Quotient, is_upper: Bool) -> Constraint {
   proved require limit.numerator.ignores(name)
   claim every point: Point {
     every i: Number {
@@ -102,38 +107,38 @@ fn within(name: Str, limit: Quotient, is_upper: Bool) -> Condition {
   }
 
   slope = if is_upper { limit.divisor.neg() } else { limit.divisor }
-  Condition.not_negative(limit.numerator.add(Index.variable(name).times(slope)))
+  Constraint.not_negative(limit.numerator.add(Index.variable(name).times(slope)))
 }
 
-// The ranges of the counter in which some more conditions hold.
-pub fn Span.ranges(self, more: [Condition]) -> List<Range> {
+// The ranges of the counter in which some more constraints hold.
+pub fn Span.ranges(self, more: [Constraint]) -> List<Range> {
   proved require @admits(more)
   claim every point: Point { @splits_into(result, more, point) }
 
-  var conditions = copy @conditions
-  for done, condition in more {
+  var constraints = copy @constraints
+  for done, constraint in more {
     invariant every point: Point {
       every i: Number {
-        all_hold(conditions, point.set(@alias, i.value))
+        all_hold(constraints, point.set(@alias, i.value))
           == (@has(i.value, point) and all_hold(more[..done], point.set(@counter, i.value)))
       }
     }
 
-    conditions.push(@aliased(condition))
+    constraints.push(@aliased(constraint))
   }
 
-  if ranges_of(@alias, conditions) is some(ranges) { return ranges }
+  if ranges_of(@alias, constraints) is some(ranges) { return ranges }
 
   // The span has both ends, so one is only found to be redundant if no number meets the rest.
   prove every point: Point {
-    every i: Number { not all_hold(conditions, point.set(@alias, i.value)) }
+    every i: Number { not all_hold(constraints, point.set(@alias, i.value)) }
   } by {
     distance = Number { value: @above.at(point) + @below.at(point) + 1 }
     (up, down) =
       (Number { value: i.value + distance.value }, Number { value: i.value - distance.value })
     prove if @has(i.value, point) {
-      not all_hold(conditions, point.set(@alias, up.value))
-        and not all_hold(conditions, point.set(@alias, down.value))
+      not all_hold(constraints, point.set(@alias, up.value))
+        and not all_hold(constraints, point.set(@alias, down.value))
     }
   }
 
@@ -141,7 +146,7 @@ pub fn Span.ranges(self, more: [Condition]) -> List<Range> {
 }
 
 // A limit that a floor doesn't pass anywhere in the span. The span's end goes into it before it's
-// rounded, so that this adds no floor to any condition.
+// rounded, so that this adds no floor to any constraint.
 pub fn Span.highest(self, floor: Quotient) -> Quotient {
   claim every point: Point {
     every i: Number {
@@ -191,8 +196,8 @@ pub fn Span.unused_name(self, piece: Piece) -> Text {
   name
 }
 
-// Drops the conditions that hold throughout the span.
-pub fn Span.without_implied(self, more: [Condition]) -> List<Condition> {
+// Drops the constraints that hold throughout the span.
+pub fn Span.without_implied(self, more: [Constraint]) -> List<Constraint> {
   proved require @admits(more)
   claim every point: Point {
     every i: Number {
@@ -201,23 +206,23 @@ pub fn Span.without_implied(self, more: [Condition]) -> List<Condition> {
     }
   }
 
-  var kept = List<Condition>()
-  for condition in more {
-    if not implies(@conditions, @aliased(condition)) { kept.push(condition) }
+  var kept = List<Constraint>()
+  for constraint in more {
+    if not implies(@constraints, @aliased(constraint)) { kept.push(constraint) }
   }
 
   kept
 }
 
-fn Span.aliased(self, condition: Condition) -> Condition {
-  proved require condition.slack.ignores(@alias)
+fn Span.aliased(self, constraint: Constraint) -> Constraint {
+  proved require constraint.slack.ignores(@alias)
   claim every point: Point {
     every i: Number {
-      result.holds(point.set(@alias, i.value)) == condition.holds(point.set(@counter, i.value))
+      result.holds(point.set(@alias, i.value)) == constraint.holds(point.set(@counter, i.value))
     }
   } by {
     prove are_alike(point, point.set(@counter, i.value), @counter)
   }
 
-  Condition.tightened(substitute_in_index(condition.slack, @counter, Index.variable(@alias)))
+  Constraint.tightened(substitute_in_index(constraint.slack, @counter, Index.variable(@alias)))
 }

@@ -46,7 +46,7 @@ pub fn Threshold.around(self, body: Piecewise) -> Piecewise {
       }
     }
 
-    guarded.add_piece(piece.conditions, @around_terms(piece.value))
+    guarded.add_piece(piece.constraints, @around_terms(piece.value))
   }
 
   guarded

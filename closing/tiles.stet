@@ -1,4 +1,4 @@
-// A condition such as i - 8*floor(i/8) >= 5 doesn't give the counter a range. But it does within a
+// A constraint such as i - 8*floor(i/8) >= 5 doesn't give the counter a range. But it does within a
 // *tile*, which is a run of steps on which the floor has one value. There the floor is just a name,
 // so a piece can be summed over one tile, and then that total over all the tiles.
 
@@ -10,7 +10,7 @@ import ../algebra/quotient { Quotient }
 import ../algebra/ratio { exactly }
 import ../algebra/summation { Period }
 import ../algebra/whole { whole }
-import ../regions/condition { Condition, all_hold, when_floor_is }
+import ../regions/constraint { Constraint, all_hold, when_floor_is }
 import ../regions/pieces { Piece, Piecewise }
 
 // Tiling by one more floor makes a formula about as long as this many times the remainders would.
@@ -24,31 +24,31 @@ pub spec fn Tiling.is_of(self, piece: Piece, tile: Str, point: Point) -> Bool {
   not piece.is_defined(point) or @body.equals(wanted, point)
 }
 
-pub fn needs_tiles(conditions: [Condition], counter: Str) -> Bool {
-  conditions.any(condition => condition.slack.rounds(counter))
+pub fn needs_tiles(constraints: [Constraint], counter: Str) -> Bool {
+  constraints.any(constraint => constraint.slack.rounds(counter))
 }
 
-pub fn floors_of(conditions: [Condition], counter: Str) -> List<Quotient> {
-  Set.of(conditions.flat_map(condition => condition.slack.innermost_floors(counter))).keys()
+pub fn floors_of(constraints: [Constraint], counter: Str) -> List<Quotient> {
+  Set.of(constraints.flat_map(constraint => constraint.slack.innermost_floors(counter))).keys()
 }
 
 // Returns the floors' period, if it's worth taking each of its remainders in turn.
-pub fn short_period(conditions: [Condition], counter: Str, limits: Limits) -> Period? {
-  period = period_of(conditions.map(condition => condition.slack), counter)
-  longest = whole(remainders_per_floor).pow(floors_of(conditions, counter).size)
+pub fn short_period(constraints: [Constraint], counter: Str, limits: Limits) -> Period? {
+  period = period_of(constraints.map(constraint => constraint.slack), counter)
+  longest = whole(remainders_per_floor).pow(floors_of(constraints, counter).size)
   count = try Period.of(try period.to_int())
   if period.compare(longest) <= 0 and count <= limits.max_period { count } else { none }
 }
 
-// The body's conditions have at least one floor of the counter fewer than the piece's.
+// The body's constraints have at least one floor of the counter fewer than the piece's.
 pub fn Tiling.new(piece: Piece, counter: Str, tile: Str, limits: Limits) -> Tiling {
   claim every point: Point { result.is_of(piece, tile, point) }
 
-  if short_period(piece.conditions, counter, limits) is some(period) {
+  if short_period(piece.constraints, counter, limits) is some(period) {
     return by_remainders(piece, counter, period, tile, limits)
   }
 
-  floors = floors_of(piece.conditions, counter)
+  floors = floors_of(piece.constraints, counter)
   var widest = floors.first() else panic("the piece needs tiles")
   for floor in floors {
     if floor.divisor.compare(widest.divisor) > 0 { widest = floor }
@@ -56,7 +56,7 @@ pub fn Tiling.new(piece: Piece, counter: Str, tile: Str, limits: Limits) -> Tili
 
   inside = where_known(piece, :floor(widest, Index.variable(tile)), limits)
   var body = Piecewise {}
-  body.add_piece(inside.conditions, inside.value)
+  body.add_piece(inside.constraints, inside.value)
   Tiling { floor: widest, body }
 }
 
@@ -76,7 +76,7 @@ fn by_remainders(piece: Piece, counter: Str, period: Int, tile: Str, limits: Lim
     }
 
     step = where_known(piece, :name(counter, Index.of(whole(remainder)).add(start)), limits)
-    body.add_piece(step.conditions, step.value)
+    body.add_piece(step.constraints, step.value)
   }
 
   Tiling { floor: Quotient(Index.variable(counter), whole(period)), body }
@@ -89,19 +89,19 @@ fn where_known(piece: Piece, known: Known, limits: Limits) -> Piece {
     if piece.is_defined(point) { result.is_defined(point) and result.at(point) == wanted }
   }
 
-  var conditions = match known {
+  var constraints = match known {
     :name(name, value) => when_floor_is(Quotient(Index.variable(name), whole(1)), value)
     :floor(floor, value) => when_floor_is(floor, value)
   }
 
-  for done, condition in piece.conditions {
+  for done, constraint in piece.constraints {
     invariant every point: Point {
-      all_hold(conditions, point)
-        == (known.holds(point) and all_hold(piece.conditions[..done], point))
+      all_hold(constraints, point)
+        == (known.holds(point) and all_hold(piece.constraints[..done], point))
     }
 
-    conditions.push(Condition.not_negative(known.in_index(condition.slack)))
+    constraints.push(Constraint.not_negative(known.in_index(constraint.slack)))
   }
 
-  Piece { conditions, value: known.in_terms(piece.value, limits) }
+  Piece { constraints, value: known.in_terms(piece.value, limits) }
 }

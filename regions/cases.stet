@@ -3,18 +3,18 @@
 import ../algebra/point { Point }
 import ../algebra/ratio { Ratio }
 import ../algebra/terms { Terms, equal_terms }
-import ./condition { Condition, all_hold }
+import ./constraint { Constraint, all_hold }
 import ./pieces { Piece, all_defined, one_more, sum_at, take_out }
 import ./solver { is_impossible, without_redundant }
 
 pub spec fn count_holding(pieces: [Piece], point: Point) -> Int {
-  pieces.count(piece => all_hold(piece.conditions, point))
+  pieces.count(piece => all_hold(piece.constraints, point))
 }
 
 // Whether every case that holds has this value.
 pub spec fn all_give(cases: [Piece], value: Ratio, point: Point) -> Bool {
   every case in cases {
-    if all_hold(case.conditions, point) { case.value.equals(value, point) }
+    if all_hold(case.constraints, point) { case.value.equals(value, point) }
   }
 }
 
@@ -30,13 +30,13 @@ pub fn cases_of(pieces: [Piece]) -> List<Piece> {
   cases
 }
 
-// A fork has a condition, then what to do if it holds, and then what to do if it doesn't.
-type Decision = value(Terms) | fork(Condition, Decision, Decision)
+// A fork has a constraint, then what to do if it holds, and then what to do if it doesn't.
+type Decision = value(Terms) | fork(Constraint, Decision, Decision)
 
 spec fn Decision.gives(self, wanted: Ratio, point: Point) -> Bool {
   match self {
     :value(value) => value.equals(wanted, point)
-    :fork(condition, then, otherwise) => if condition.holds(point) {
+    :fork(constraint, then, otherwise) => if constraint.holds(point) {
       then.gives(wanted, point)
     } else {
       otherwise.gives(wanted, point)
@@ -56,8 +56,8 @@ proof fn equal_decisions(a: Decision, b: Decision, wanted: Ratio, point: Point) 
 }
 
 // Forks until it's known which of the pieces hold. `settled` is the sum of those that already do.
-// allow(may-not-terminate): each fork settles one of the pieces' conditions on both of its sides.
-fn decide(take pieces: List<Piece>, known: [Condition], take settled: Terms) -> Decision {
+// allow(may-not-terminate): each fork settles one of the pieces' constraints on both of its sides.
+fn decide(take pieces: List<Piece>, known: [Constraint], take settled: Terms) -> Decision {
   claim every point: Point {
     if all_hold(known, point)
         and all_defined(old pieces, point)
@@ -70,14 +70,14 @@ fn decide(take pieces: List<Piece>, known: [Condition], take settled: Terms) -> 
   first = unsettled.first() else return :value(value)
 
   // Forking on n >= 1 before n <= m gives simpler cases.
-  condition = first.conditions.min_by(
+  constraint = first.constraints.min_by(
     each => (each.slack.floors.size, each.slack.linear.multiples.size)
   ) else panic("it's unsettled")
   spec all = unsettled
   spec start = value
   proof take_out(all, 0)
-  otherwise = decide(copy unsettled[1..], known + [condition.opposite()], value)
-  then = decide(unsettled, known + [condition], value)
+  otherwise = decide(copy unsettled[1..], known + [constraint.opposite()], value)
+  then = decide(unsettled, known + [constraint], value)
   prove every point: Point {
     wanted = start.at(point).plus(sum_at(all, point))
     if then == otherwise { then.gives(wanted, point) == otherwise.gives(wanted, point) }
@@ -87,13 +87,13 @@ fn decide(take pieces: List<Piece>, known: [Condition], take settled: Terms) -> 
     }
   }
 
-  if then == otherwise { then } else { :fork(condition, then, otherwise) }
+  if then == otherwise { then } else { :fork(constraint, then, otherwise) }
 }
 
 // Adds the pieces that are known to hold to `settled`, and returns that and those that may hold.
 fn settle(
   take pieces: List<Piece>,
-  known: [Condition],
+  known: [Constraint],
   take settled: Terms,
 ) -> (Terms, List<Piece>) {
   claim every point: Point {
@@ -120,12 +120,12 @@ fn settle(
     }
 
     proof goes_to_either(old settled, old pieces, done, value, unsettled)
-    if is_impossible(known + piece.conditions) { continue }
-    conditions = without_redundant(piece.conditions, known)
-    if conditions.is_empty() {
+    if is_impossible(known + piece.constraints) { continue }
+    constraints = without_redundant(piece.constraints, known)
+    if constraints.is_empty() {
       value.add_all(piece.value)
     } else {
-      narrowed = Piece { conditions, value: take piece.value }
+      narrowed = Piece { constraints, value: take piece.value }
       proof one_more(unsettled, narrowed)
       unsettled.push(narrowed)
     }
@@ -161,8 +161,8 @@ proof fn goes_to_either(
   }
 }
 
-// Adds a case for each end of the decision, which is reached under the conditions in `path`.
-fn list_cases(decision: Decision, path: [Condition], edit cases: List<Piece>) {
+// Adds a case for each end of the decision, which is reached under the constraints in `path`.
+fn list_cases(decision: Decision, path: [Constraint], edit cases: List<Piece>) {
   claim every point: Point {
     count_holding(cases, point)
       == count_holding(old cases, point) + if all_hold(path, point) { 1 } else { 0 }
@@ -179,11 +179,11 @@ fn list_cases(decision: Decision, path: [Condition], edit cases: List<Piece>) {
 
   match decision {
     :value(value) => if not is_impossible(path) {
-      cases.push(Piece { conditions: without_redundant(path, []), value })
+      cases.push(Piece { constraints: without_redundant(path, []), value })
     }
-    :fork(condition, then, otherwise) => {
-      list_cases(then, path + [copy condition], edit cases)
-      list_cases(otherwise, path + [condition.opposite()], edit cases)
+    :fork(constraint, then, otherwise) => {
+      list_cases(then, path + [copy constraint], edit cases)
+      list_cases(otherwise, path + [constraint.opposite()], edit cases)
     }
   }
 }

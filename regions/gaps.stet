@@ -6,7 +6,7 @@ import ../algebra/point { Point }
 import ../algebra/ratio { exactly }
 import ../algebra/terms { Terms }
 import ../algebra/whole { whole }
-import ./condition { Condition }
+import ./constraint { Constraint }
 import ./pieces { Piecewise, are_same }
 import ./solver { without_redundant }
 
@@ -16,10 +16,10 @@ pub fn with_gaps_bridged(body: Piecewise, counter: Str) -> Piecewise? {
     if result is some(bridged) and body.is_defined(point) { bridged.equals(body.at(point), point) }
   }
 
-  var edges = List<Condition>()
+  var edges = List<Constraint>()
   for piece in body.pieces {
-    for condition in piece.conditions {
-      if condition.slack.linear.mentions(counter) { edges.push_unique(condition) }
+    for constraint in piece.constraints {
+      if constraint.slack.linear.mentions(counter) { edges.push_unique(constraint) }
     }
   }
 
@@ -27,7 +27,7 @@ pub fn with_gaps_bridged(body: Piecewise, counter: Str) -> Piecewise? {
   for above in edges {
     // A gap may be empty, as that of 2*i + 1 != 2*a is.
     for width in 0..2 {
-      below = Condition.tightened(above.slack.neg().plus(whole(-1 - width)))
+      below = Constraint.tightened(above.slack.neg().plus(whole(-1 - width)))
       if edges.has(below) { bridge_all(edit bridged, below, above) }
     }
   }
@@ -37,17 +37,17 @@ pub fn with_gaps_bridged(body: Piecewise, counter: Str) -> Piecewise? {
 
 // Joins each two pieces that only differ in their side of the gap. A value such as 1/k isn't taken
 // into the gap, since it might have to be worked out nowhere else.
-fn bridge_all(edit body: Piecewise, below: Condition, above: Condition) {
+fn bridge_all(edit body: Piecewise, below: Constraint, above: Constraint) {
   proved require every point: Point { not (below.holds(point) and above.holds(point)) }
   claim every point: Point {
     if (old body).is_defined(point) { body.equals((old body).at(point), point) }
   }
 
-  for piece in body.pieces.filter(each => each.conditions.has(above)) {
-    shared = piece.conditions.filter(each => each != above)
+  for piece in body.pieces.filter(each => each.constraints.has(above)) {
+    shared = piece.constraints.filter(each => each != above)
     across = without_redundant(shared + [copy below], [])
     has_twin =
-      body.pieces.any(each => are_same(each.conditions, across) and each.value == piece.value)
+      body.pieces.any(each => are_same(each.constraints, across) and each.value == piece.value)
     if has_twin and piece.value.always_has_value() {
       body.add_where(shared, bridge(below, above, piece.value))
     }
@@ -55,7 +55,7 @@ fn bridge_all(edit body: Piecewise, below: Condition, above: Condition) {
 }
 
 // Adding this cancels the value on each side of the gap, and puts it back in the new form.
-fn bridge(below: Condition, above: Condition, value: Terms) -> Piecewise {
+fn bridge(below: Constraint, above: Constraint, value: Terms) -> Piecewise {
   proved require every point: Point { not (below.holds(point) and above.holds(point)) }
   claim every point: Point {
     if value.is_defined(point) { result.equals(exactly(0), point) }

@@ -7,7 +7,7 @@ import ../algebra/whole { Values, whole }
 import ../syntax/evaluate { EvaluationError }
 import ../syntax/expr { Expr }
 import ../syntax/meaning { has_value, meaning }
-import ./condition { Condition }
+import ./constraint { Constraint }
 
 // Says that `slack` is zero or more.
 pub type Inequality { pub readonly slack: Linear }
@@ -15,7 +15,7 @@ pub type Inequality { pub readonly slack: Linear }
 Inequality is Equal
 
 Inequality is Shown {
-  fn text(self) -> Text { "{condition_of(self)}" }
+  fn text(self) -> Text { "{constraint_of(self)}" }
 }
 
 pub spec fn Inequality.holds(self, point: Point) -> Bool { @slack.at(point) >= 0 }
@@ -24,25 +24,25 @@ pub spec fn all_hold(conditions: [Inequality], point: Point) -> Bool {
   every condition in conditions { condition.holds(point) }
 }
 
-// It panics if the condition has a floor, so it isn't a method, which the package's users could
+// It panics if the constraint has a floor, so it isn't a method, which the package's users could
 // call.
-pub fn inequality_of(condition: Condition) -> Inequality {
-  claim every point: Point { result.slack.at(point) == condition.slack.at(point) }
+pub fn inequality_of(constraint: Constraint) -> Inequality {
+  claim every point: Point { result.slack.at(point) == constraint.slack.at(point) }
 
-  Inequality { slack: condition.slack.to_linear() else panic("the condition is linear") }
+  Inequality { slack: constraint.slack.to_linear() else panic("the constraint is linear") }
 }
 
-pub fn condition_of(inequality: Inequality) -> Condition {
+pub fn constraint_of(inequality: Inequality) -> Constraint {
   claim every point: Point { result.holds(point) == inequality.holds(point) }
 
-  Condition.tightened(Index { linear: inequality.slack })
+  Constraint.tightened(Index { linear: inequality.slack })
 }
 
 // The names stand for whole numbers, so 2*n - 1 >= 0 becomes n - 1 >= 0.
 pub fn Inequality.not_negative(take slack: Linear) -> Inequality {
   claim every point: Point { result.holds(point) == ((old slack).at(point) >= 0) }
 
-  inequality_of(condition_of(Inequality { slack }))
+  inequality_of(constraint_of(Inequality { slack }))
 }
 
 pub fn Inequality.opposite(self) -> Inequality {
@@ -66,5 +66,5 @@ pub fn Inequality.sides(self) -> (Expr, Expr) {
     meaning(result.0, point).is_at_most(meaning(result.1, point)) == @holds(point)
   }
 
-  condition_of(self).sides()
+  constraint_of(self).sides()
 }

@@ -11,20 +11,20 @@ import ../algebra/terms { Terms }
 import ../algebra/totals
 import ../syntax/expr { Expr }
 import ../syntax/meaning { has_value, meaning, total_of, total_written }
-import ./condition { Condition, all_hold }
+import ./constraint { Constraint, all_hold }
 import ./solver { is_impossible, without_redundant }
 
-// Has its value where all the conditions hold, and is zero elsewhere.
-pub data Piece { conditions: List<Condition>, value: Terms }
+// Has its value where all the constraints hold, and is zero elsewhere.
+pub data Piece { constraints: List<Constraint>, value: Terms }
 
 pub data Piecewise { pieces: List<Piece> = [] }
 
 pub spec fn Piece.at(self, point: Point) -> Ratio {
-  if all_hold(@conditions, point) { @value.at(point) } else { exactly(0) }
+  if all_hold(@constraints, point) { @value.at(point) } else { exactly(0) }
 }
 
 pub spec fn Piece.is_defined(self, point: Point) -> Bool {
-  not all_hold(@conditions, point) or @value.is_defined(point)
+  not all_hold(@constraints, point) or @value.is_defined(point)
 }
 
 pub spec fn Piece.ignores(self, name: Str) -> Bool {
@@ -61,10 +61,10 @@ pub fn Piecewise.everywhere(take value: Terms) -> Piecewise {
   piecewise
 }
 
-// Leaves out a piece that makes no difference, and merges those with the same conditions.
-pub fn Piecewise.add_piece(edit self, conditions: [Condition], take value: Terms) {
+// Leaves out a piece that makes no difference, and merges those with the same constraints.
+pub fn Piecewise.add_piece(edit self, constraints: [Constraint], take value: Terms) {
   claim every point: Point {
-    holds = all_hold(conditions, point)
+    holds = all_hold(constraints, point)
     if (old self).is_defined(point) and (not holds or (old value).is_defined(point)) {
       @equals(
         (old self).at(point).plus(if holds { (old value).at(point) } else { exactly(0) }),
@@ -73,10 +73,10 @@ pub fn Piecewise.add_piece(edit self, conditions: [Condition], take value: Terms
     }
   }
 
-  if value.is_zero() or is_impossible(conditions) { return }
-  needed = without_redundant(conditions, [])
-  at = @pieces.find_where(piece => are_same(piece.conditions, needed)) else {
-    piece = Piece { conditions: needed, value }
+  if value.is_zero() or is_impossible(constraints) { return }
+  needed = without_redundant(constraints, [])
+  at = @pieces.find_where(piece => are_same(piece.constraints, needed)) else {
+    piece = Piece { constraints: needed, value }
     return @pieces.push(piece)
   }
 
@@ -85,10 +85,10 @@ pub fn Piecewise.add_piece(edit self, conditions: [Condition], take value: Terms
   if @pieces[at].value.is_zero() { _ = @pieces.remove(at) }
 }
 
-// Adds another piecewise value, wherever some conditions hold.
-pub fn Piecewise.add_where(edit self, conditions: [Condition], take other: Piecewise) {
+// Adds another piecewise value, wherever some constraints hold.
+pub fn Piecewise.add_where(edit self, constraints: [Constraint], take other: Piecewise) {
   claim every point: Point {
-    holds = all_hold(conditions, point)
+    holds = all_hold(constraints, point)
     if (old self).is_defined(point) and (not holds or (old other).is_defined(point)) {
       @equals(
         (old self).at(point).plus(if holds { (old other).at(point) } else { exactly(0) }),
@@ -100,7 +100,7 @@ pub fn Piecewise.add_where(edit self, conditions: [Condition], take other: Piece
   spec pieces = other.pieces
   for done, piece in take other.pieces {
     invariant every point: Point {
-      holds = all_hold(conditions, point)
+      holds = all_hold(constraints, point)
       if (old self).is_defined(point) and (not holds or all_defined(pieces, point)) {
         @equals(
           (old self).at(point).plus(if holds { sum_at(pieces[..done], point) } else { exactly(0) }),
@@ -110,7 +110,7 @@ pub fn Piecewise.add_where(edit self, conditions: [Condition], take other: Piece
     }
 
     proof next_piece(old self, pieces, done)
-    @add_piece(conditions + piece.conditions, take piece.value)
+    @add_piece(constraints + piece.constraints, take piece.value)
   }
 }
 
@@ -162,40 +162,40 @@ fn Piecewise.add_multiple(edit self, left: Piece, other: Piecewise) {
     }
 
     proof next_multiple(old self, left, other.pieces, done)
-    @add_piece(copy left.conditions + right.conditions, left.value.mul(right.value))
+    @add_piece(copy left.constraints + right.constraints, left.value.mul(right.value))
   }
 }
 
-// Each condition that has a floor moves into its piece's value, as a guard.
-pub fn Piecewise.with_linear_conditions(take self) -> Piecewise {
+// Each constraint that has a floor moves into its piece's value, as a guard.
+pub fn Piecewise.with_linear_constraints(take self) -> Piecewise {
   claim every point: Point {
     if (old self).is_defined(point) { result.equals((old self).at(point), point) }
   }
 
-  if @pieces.all(piece => piece.conditions.all(each => each.is_linear())) { return self }
+  if @pieces.all(piece => piece.constraints.all(each => each.is_linear())) { return self }
   var moved = Piecewise {}
   for done, piece in @pieces {
     invariant every point: Point {
       if @is_defined(point) { moved.equals(sum_at(@pieces[..done], point), point) }
     }
 
-    linear = piece.with_linear_conditions()
-    moved.add_piece(linear.conditions, linear.value)
+    linear = piece.with_linear_constraints()
+    moved.add_piece(linear.constraints, linear.value)
   }
 
   moved
 }
 
-fn Piece.with_linear_conditions(self) -> Piece {
+fn Piece.with_linear_constraints(self) -> Piece {
   claim every point: Point {
     if @is_defined(point) { result.is_defined(point) and result.at(point) == @at(point) }
   }
 
-  rounded = @conditions.filter(each => not each.is_linear())
+  rounded = @constraints.filter(each => not each.is_linear())
   if rounded.is_empty() { return self }
-  guarded = Piece { conditions: rounded, value: @value }.to_expr()
+  guarded = Piece { constraints: rounded, value: @value }.to_expr()
   Piece {
-    conditions: @conditions.filter(each => each.is_linear()),
+    constraints: @constraints.filter(each => each.is_linear()),
     value: Terms.of_atom(Atom.of_expr(guarded, @value.has_oversized())),
   }
 }
@@ -203,7 +203,7 @@ fn Piece.with_linear_conditions(self) -> Piece {
 pub fn Piece.mentions(self, name: Str) -> Bool {
   claim if not result { @ignores(name) }
 
-  @conditions.any(condition => condition.slack.mentions(name)) or @value.mentions(name)
+  @constraints.any(constraint => constraint.slack.mentions(name)) or @value.mentions(name)
 }
 
 // Returns none unless it's one number everywhere, other than zero.
@@ -213,21 +213,21 @@ pub fn Piecewise.to_constant(self) -> Fraction? {
   }
 
   [only] = @pieces else return none
-  if only.conditions.is_empty() { only.value.to_constant() } else { none }
+  if only.constraints.is_empty() { only.value.to_constant() } else { none }
 }
 
-pub fn Piecewise.has_conditions(self) -> Bool {
-  @pieces.any(piece => not piece.conditions.is_empty())
+pub fn Piecewise.has_constraints(self) -> Bool {
+  @pieces.any(piece => not piece.constraints.is_empty())
 }
 
-pub fn Piecewise.has_condition_on(self, name: Str) -> Bool {
+pub fn Piecewise.has_constraint_on(self, name: Str) -> Bool {
   claim if not result {
     every piece in @pieces {
-      every condition in piece.conditions { condition.slack.ignores(name) }
+      every constraint in piece.constraints { constraint.slack.ignores(name) }
     }
   }
 
-  @pieces.any(piece => piece.conditions.any(condition => condition.slack.mentions(name)))
+  @pieces.any(piece => piece.constraints.any(constraint => constraint.slack.mentions(name)))
 }
 
 pub fn Piecewise.has_factor(self, passes: fn(Factor) -> Bool) -> Bool {
@@ -263,18 +263,20 @@ fn Piece.to_expr(self) -> Expr {
   }
 
   var expr = @value.to_expr()
-  for condition in reverse @conditions {
-    (low, high) = condition.sides()
+  for constraint in reverse @constraints {
+    (low, high) = constraint.sides()
     expr = Expr.only_if(low, high, expr)
   }
 
   expr
 }
 
-pub fn are_same(a: [Condition], b: [Condition]) -> Bool {
+pub fn are_same(a: [Constraint], b: [Constraint]) -> Bool {
   claim every point: Point {
     if result { all_hold(a, point) == all_hold(b, point) }
   }
 
-  a.size == b.size and a.all(condition => b.has(condition)) and b.all(condition => a.has(condition))
+  a.size == b.size
+    and a.all(constraint => b.has(constraint))
+    and b.all(constraint => a.has(constraint))
 }

@@ -6,7 +6,7 @@ fn sum_of(take pieces: List<Piece>) -> Piecewise {
   sum
 }
 
-test "pieces with the same conditions are merged, and may cancel" {
+test "pieces with the same constraints are merged, and may cancel" {
   expect "{sum_of([piece(0, 1, -1, 2), piece(0, 2, -1, 3)]).to_expr()}" == "if(1 <= n, 5)"
   expect sum_of([piece(0, 1, 0, 2), piece(0, 1, 0, -2)]).pieces == []
 }

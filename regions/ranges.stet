@@ -1,7 +1,8 @@
-// Works out where a counter starts and ends when several conditions bound it. Which bound is the
-// tightest depends on the other names, so there's a range for each choice, with its own conditions.
+// Works out where a counter starts and ends when several constraints bound it. Which bound is the
+// tightest depends on the other names, so there's a range for each choice, with its own
+// constraints.
 //
-// Bounds are compared before they're rounded, which adds no floor to any condition.
+// Bounds are compared before they're rounded, which adds no floor to any constraint.
 
 import ../algebra/index { Index }
 import ../algebra/point { Point }
@@ -9,29 +10,29 @@ import ../algebra/quotient { Quotient }
 import ../algebra/rounding
 import ../algebra/series { Number }
 import ../algebra/whole { whole }
-import ./condition { Condition, all_hold }
+import ./constraint { Constraint, all_hold }
 import ./solver { is_impossible, without_redundant }
 
-// Where the conditions hold, the counter runs from `-below` to `above`. With the lower bound
+// Where the constraints hold, the counter runs from `-below` to `above`. With the lower bound
 // written as a limit on the counter's negation, both ends are rounded down and share their code.
-pub data Range { conditions: List<Condition>, below: Quotient, above: Quotient }
+pub data Range { constraints: List<Constraint>, below: Quotient, above: Quotient }
 
 pub spec fn Range.has(self, counter: Int, point: Point) -> Bool {
   opaque
 
-  all_hold(@conditions, point) and -@below.at(point) <= counter <= @above.at(point)
+  all_hold(@constraints, point) and -@below.at(point) <= counter <= @above.at(point)
 }
 
 // A formula for a sum is right for an empty range only if it ends just before it starts.
 pub spec fn Range.never_runs_backward(self, point: Point) -> Bool {
-  if all_hold(@conditions, point) { @above.at(point) + 1 >= -@below.at(point) } else { true }
+  if all_hold(@constraints, point) { @above.at(point) + 1 >= -@below.at(point) } else { true }
 }
 
 // With an end that isn't rounded, it isn't empty either.
 pub spec fn Range.is_in_order(self, point: Point) -> Bool {
   is_exact = @below.divisor.value() == 1 or @above.divisor.value() == 1
   @never_runs_backward(point)
-    and (not is_exact or not all_hold(@conditions, point) or @above.at(point) >= -@below.at(point))
+    and (not is_exact or not all_hold(@constraints, point) or @above.at(point) >= -@below.at(point))
 }
 
 pub fn Range.has_exact_end(self) -> Bool { @below.is_exact() or @above.is_exact() }
@@ -40,15 +41,15 @@ pub spec fn count_having(ranges: [Range], counter: Int, point: Point) -> Int {
   ranges.count(range => range.has(counter, point))
 }
 
-// Returns ranges that have each number that meets the conditions exactly once, and no others.
-// Returns none if the conditions that matter don't bound the counter at both ends. None of them
+// Returns ranges that have each number that meets the constraints exactly once, and no others.
+// Returns none if the constraints that matter don't bound the counter at both ends. None of them
 // may have the counter inside a floor.
-pub fn ranges_of(counter: Str, conditions: [Condition]) -> List<Range>? {
+pub fn ranges_of(counter: Str, constraints: [Constraint]) -> List<Range>? {
   claim if result is some(ranges) {
     every point: Point {
       every i: Number {
         count_having(ranges, i.value, point)
-          == if all_hold(conditions, point.set(counter, i.value)) { 1 } else { 0 }
+          == if all_hold(constraints, point.set(counter, i.value)) { 1 } else { 0 }
       }
     }
   }
@@ -59,33 +60,33 @@ pub fn ranges_of(counter: Str, conditions: [Condition]) -> List<Range>? {
     }
   }
 
-  // With none, if any number meets the conditions, then so do others at any distance from it.
+  // With none, if any number meets the constraints, then so do others at any distance from it.
   claim every point: Point {
     every i: Number {
       every distance: Number {
-        if result is none and all_hold(conditions, point.set(counter, i.value)) {
-          all_hold(conditions, point.set(counter, i.value + distance.value))
-            or all_hold(conditions, point.set(counter, i.value - distance.value))
+        if result is none and all_hold(constraints, point.set(counter, i.value)) {
+          all_hold(constraints, point.set(counter, i.value + distance.value))
+            or all_hold(constraints, point.set(counter, i.value - distance.value))
         }
       }
     }
   }
 
-  bounds = bounds_of(counter, without_redundant(conditions, []))
+  bounds = bounds_of(counter, without_redundant(constraints, []))
   prove every point: Point {
     every i: Number {
       every distance: Number {
         bounds.allow(i.value + distance.value, point)
-            == all_hold(conditions, point.set(counter, i.value + distance.value))
+            == all_hold(constraints, point.set(counter, i.value + distance.value))
           and bounds.allow(i.value - distance.value, point)
-            == all_hold(conditions, point.set(counter, i.value - distance.value))
+            == all_hold(constraints, point.set(counter, i.value - distance.value))
       }
     }
   } by {
     (up, down) =
       (Number { value: i.value + distance.value }, Number { value: i.value - distance.value })
-    prove bounds.allow(up.value, point) == all_hold(conditions, point.set(counter, up.value))
-    prove bounds.allow(down.value, point) == all_hold(conditions, point.set(counter, down.value))
+    prove bounds.allow(up.value, point) == all_hold(constraints, point.set(counter, up.value))
+    prove bounds.allow(down.value, point) == all_hold(constraints, point.set(counter, down.value))
   }
 
   if bounds.below.is_empty() or bounds.above.is_empty() { return none }
@@ -152,7 +153,7 @@ fn Bounds.ranges(self) -> List<Range> {
       }
 
       range = @range(start, end)
-      if not is_impossible(range.conditions) { ranges.push(range) }
+      if not is_impossible(range.constraints) { ranges.push(range) }
     }
   }
 
@@ -165,8 +166,8 @@ spec fn Bounds.is_done(self, counter: Int, start: Int, end: Int, point: Point) -
   @allow(counter, point) and (below < start or (below == start and above < end))
 }
 
-// Conditions, sorted by what they say about a counter.
-data Bounds { others: List<Condition>, below: List<Quotient>, above: List<Quotient> }
+// Constraints, sorted by what they say about a counter.
+data Bounds { others: List<Constraint>, below: List<Quotient>, above: List<Quotient> }
 
 spec fn Bounds.allow(self, counter: Int, point: Point) -> Bool {
   all_hold(@others, point)
@@ -174,42 +175,42 @@ spec fn Bounds.allow(self, counter: Int, point: Point) -> Bool {
     and every limit in @above { counter <= limit.at(point) }
 }
 
-fn bounds_of(counter: Str, conditions: [Condition]) -> Bounds {
+fn bounds_of(counter: Str, constraints: [Constraint]) -> Bounds {
   claim every point: Point {
     every i: Number {
-      result.allow(i.value, point) == all_hold(conditions, point.set(counter, i.value))
+      result.allow(i.value, point) == all_hold(constraints, point.set(counter, i.value))
     }
   }
 
   var bounds = Bounds { others: [], below: [], above: [] }
-  for condition in conditions { bounds.add(counter, condition) }
+  for constraint in constraints { bounds.add(counter, constraint) }
 
   bounds
 }
 
-fn Bounds.add(edit self, counter: Str, condition: Condition) {
+fn Bounds.add(edit self, counter: Str, constraint: Constraint) {
   claim every point: Point {
     every i: Number {
       @allow(i.value, point)
-        == ((old self).allow(i.value, point) and condition.holds(point.set(counter, i.value)))
+        == ((old self).allow(i.value, point) and constraint.holds(point.set(counter, i.value)))
     }
   }
 
-  (coefficient, rest) = condition.slack.split(counter)
+  (coefficient, rest) = constraint.slack.split(counter)
   if rest.mentions(counter) { panic("the counter isn't inside a floor") }
   prove every point: Point {
     every i: Number {
-      condition.slack.at(point.set(counter, i.value))
+      constraint.slack.at(point.set(counter, i.value))
         == coefficient.value() * i.value + rest.at(point)
     }
   }
 
-  if coefficient.is_zero() { return @others.push(condition) }
+  if coefficient.is_zero() { return @others.push(constraint) }
   is_upper = coefficient.compare(whole(0)) < 0
   limit = Quotient(rest, coefficient.abs())
   prove every point: Point {
     every i: Number {
-      condition.holds(point.set(counter, i.value))
+      constraint.holds(point.set(counter, i.value))
         == ((if is_upper { i.value } else { -i.value }) <= limit.at(point))
     }
   } by {
@@ -238,12 +239,12 @@ fn Bounds.range(self, start: Size, end: Size) -> Range {
 
   (below, above) = (@below[start], @above[end])
   choice = when_tightest(@below, start) + when_tightest(@above, end)
-  conditions = without_redundant(@others + choice + [in_order(below, above)], [])
-  Range { conditions, below, above }
+  constraints = without_redundant(@others + choice + [in_order(below, above)], [])
+  Range { constraints, below, above }
 }
 
-// The condition that `-below` is at most `above`, before they're rounded.
-pub fn in_order(below: Quotient, above: Quotient) -> Condition {
+// The constraint that `-below` is at most `above`, before they're rounded.
+pub fn in_order(below: Quotient, above: Quotient) -> Constraint {
   claim every point: Point {
     gap = below.at(point) + above.at(point)
     if result.holds(point) { gap >= -1 } else { gap < 0 }
@@ -261,36 +262,36 @@ pub fn in_order(below: Quotient, above: Quotient) -> Condition {
     if is_exact and result.holds(point) { below.at(point) + above.at(point) >= 0 }
   }
 
-  Condition.not_negative(
+  Constraint.not_negative(
     below.numerator.times(above.divisor).add(above.numerator.times(below.divisor))
   )
 }
 
-// The conditions under which one limit is the lowest. The earliest wins a tie.
-fn when_tightest(limits: [Quotient], chosen: Size) -> List<Condition> {
+// The constraints under which one limit is the lowest. The earliest wins a tie.
+fn when_tightest(limits: [Quotient], chosen: Size) -> List<Constraint> {
   proved require chosen < limits.size
   claim every point: Point {
     all_hold(result, point) == (tightest(limits, point) == chosen)
   }
 
-  var conditions = List<Condition>()
+  var constraints = List<Constraint>()
   for at, other in limits {
     invariant every point: Point {
-      all_hold(conditions, point)
+      all_hold(constraints, point)
         == every earlier in 0..at { beats(limits, chosen, earlier, point) }
     }
 
-    if at < chosen { conditions.push(at_most(other, limits[chosen]).opposite()) }
-    if at > chosen { conditions.push(at_most(limits[chosen], other)) }
+    if at < chosen { constraints.push(at_most(other, limits[chosen]).opposite()) }
+    if at > chosen { constraints.push(at_most(limits[chosen], other)) }
   }
 
-  conditions
+  constraints
 }
 
-fn at_most(a: Quotient, b: Quotient) -> Condition {
+fn at_most(a: Quotient, b: Quotient) -> Constraint {
   claim every point: Point { result.holds(point) == is_at_most(a, b, point) }
 
-  Condition.not_negative(b.numerator.times(a.divisor).add(a.numerator.times(b.divisor).neg()))
+  Constraint.not_negative(b.numerator.times(a.divisor).add(a.numerator.times(b.divisor).neg()))
 }
 
 spec fn is_at_most(a: Quotient, b: Quotient, point: Point) -> Bool {

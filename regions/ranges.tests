@@ -2,11 +2,11 @@ import ../algebra/samples { index }
 
 // Each triple (a, b, c) stands for a*i + b*n + c >= 0.
 fn described(triples: [(Int, Int, Int)]) -> List<Text>? {
-  conditions = triples.map(((a, b, c)) => Condition.not_negative(index(a, b, c)))
-  (try ranges_of("i", conditions)).map(range => {
+  constraints = triples.map(((a, b, c)) => Constraint.not_negative(index(a, b, c)))
+  (try ranges_of("i", constraints)).map(range => {
     first = "{range.below.numerator.neg().to_expr()} over {range.below.divisor}"
     last = "{range.above.numerator.to_expr()} over {range.above.divisor}"
-    "{first} to {last} if {range.conditions}"
+    "{first} to {last} if {range.constraints}"
   })
 }
 

@@ -1,28 +1,28 @@
-// Finds multiples of some conditions that add up to a contradiction, by the simplex method. Unlike
-// elimination, it never makes more conditions than it was given, so it needn't give up.
+// Finds multiples of some constraints that add up to a contradiction, by the simplex method. Unlike
+// elimination, it never makes more constraints than it was given, so it needn't give up.
 
 import big { Integer }
 import ../algebra/index { Index }
 import ../algebra/linear { Linear, divided_down }
 import ../algebra/point { Point }
 import ../algebra/whole { whole }
-import ./condition { Condition, all_hold }
+import ./constraint { Constraint, all_hold }
 
-// Whether some multiples of the conditions add up to one that's plainly false, as -1 >= 0 is.
-pub fn add_up_to_false(conditions: [Condition]) -> Bool {
+// Whether some multiples of the constraints add up to one that's plainly false, as -1 >= 0 is.
+pub fn add_up_to_false(constraints: [Constraint]) -> Bool {
   claim every point: Point {
-    if result { not all_hold(conditions, point) }
+    if result { not all_hold(constraints, point) }
   }
 
   // The search isn't proved, so its answer is checked.
-  weights = false_equation(rows_of(conditions)) else return false
+  weights = false_equation(rows_of(constraints)) else return false
   var total = Index.of(whole(0))
-  for at, condition in conditions {
+  for at, constraint in constraints {
     invariant every point: Point {
-      if all_hold(conditions, point) { total.at(point) >= 0 }
+      if all_hold(constraints, point) { total.at(point) >= 0 }
     }
 
-    total = total.add(condition.slack.times(coefficient(weights, slack_name(at)).abs()))
+    total = total.add(constraint.slack.times(coefficient(weights, slack_name(at)).abs()))
   }
 
   if not (total.is_constant() and total.linear.constant.sign() < 0) {
@@ -32,7 +32,7 @@ pub fn add_up_to_false(conditions: [Condition]) -> Bool {
   true
 }
 
-// The search names each condition's slack. No parameter's name can be mistaken for one of these,
+// The search names each constraint's slack. No parameter's name can be mistaken for one of these,
 // since those are given a prefix.
 fn slack_name(at: Int) -> Text { "{at}" }
 
@@ -41,12 +41,12 @@ fn slack_name(at: Int) -> Text { "{at}" }
 // constant.
 data Row { own: Text, equation: Linear }
 
-// Returns the equations between the conditions' slacks, with the parameters eliminated.
-fn rows_of(conditions: [Condition]) -> List<Row> {
+// Returns the equations between the constraints' slacks, with the parameters eliminated.
+fn rows_of(constraints: [Constraint]) -> List<Row> {
   var rows = List<Row>(), parameters = Set<Text>()
-  for at, condition in conditions {
-    var equation = Linear.variable(slack_name(at)).neg().plus(condition.slack.linear.constant)
-    condition.slack.each_multiple((name, times) => {
+  for at, constraint in constraints {
+    var equation = Linear.variable(slack_name(at)).neg().plus(constraint.slack.linear.constant)
+    constraint.slack.each_multiple((name, times) => {
       parameter = "parameter {name}"
       equation = equation.add(Linear.variable(parameter).times(times))
       parameters.add(parameter)

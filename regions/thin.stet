@@ -9,7 +9,7 @@ import ../algebra/substitution { substitute }
 import ../algebra/terms { equal_terms }
 import ../algebra/whole { is_one, whole }
 import ./cases { all_give, count_holding }
-import ./condition { Condition, all_hold }
+import ./constraint { Constraint, all_hold }
 import ./pieces { Piece }
 import ./solver { implies, implies_all, without_redundant }
 
@@ -31,7 +31,7 @@ pub fn merge_thin_cases(take cases: List<Piece>, limits: Limits) -> List<Piece> 
         == count_holding((old cases)[..at], point)
     }
 
-    if is_thin(case.conditions) { thin.push(case) } else { wide.push(case) }
+    if is_thin(case.constraints) { thin.push(case) } else { wide.push(case) }
   }
 
   // A case that has grown may touch a thin one that it didn't before.
@@ -64,33 +64,35 @@ pub fn merge_thin_cases(take cases: List<Piece>, limits: Limits) -> List<Piece> 
   wide + thin
 }
 
-// Whether one of the conditions is only ever just met.
-fn is_thin(conditions: [Condition]) -> Bool {
-  conditions.any(condition => implies(conditions, Condition.not_negative(condition.slack.neg())))
+// Whether one of the constraints is only ever just met.
+fn is_thin(constraints: [Constraint]) -> Bool {
+  constraints.any(
+    constraint => implies(constraints, Constraint.not_negative(constraint.slack.neg()))
+  )
 }
 
 // Widens one of the cases to cover the thin one, if there's one that can.
 fn absorb(edit cases: List<Piece>, thin: Piece, limits: Limits) -> Bool {
   claim result or identical(cases, old cases)
   claim every point: Point {
-    before = count_holding(old cases, point) + if all_hold(thin.conditions, point) { 1 } else { 0 }
+    before = count_holding(old cases, point) + if all_hold(thin.constraints, point) { 1 } else { 0 }
     if result and before <= 1 { count_holding(cases, point) == before }
   }
 
   claim every point: Point {
     every value: Ratio {
-      is_right = not all_hold(thin.conditions, point) or thin.value.equals(value, point)
+      is_right = not all_hold(thin.constraints, point) or thin.value.equals(value, point)
       if is_right and all_give(old cases, value, point) { all_give(cases, value, point) }
     }
   }
 
-  for edge in thin.conditions {
+  for edge in thin.constraints {
     border = edge.opposite()
     for at in 0..cases.size {
-      if not cases[at].conditions.has(border) { continue }
-      conditions = widened(cases[at].conditions, border, thin.conditions) else continue
+      if not cases[at].constraints.has(border) { continue }
+      constraints = widened(cases[at].constraints, border, thin.constraints) else continue
       if agree_at(edge, cases[at], thin, limits) {
-        cases[at].conditions = conditions
+        cases[at].constraints = constraints
         return true
       }
     }
@@ -100,7 +102,7 @@ fn absorb(edit cases: List<Piece>, thin: Piece, limits: Limits) -> Bool {
 }
 
 // Moves a border out by one, if that adds all of the thin case and nothing else.
-fn widened(wide: [Condition], border: Condition, thin: [Condition]) -> List<Condition>? {
+fn widened(wide: [Constraint], border: Constraint, thin: [Constraint]) -> List<Constraint>? {
   proved require wide.has(border)
   claim if result is some(both) {
     every point: Point {
@@ -112,15 +114,15 @@ fn widened(wide: [Condition], border: Condition, thin: [Condition]) -> List<Cond
     if result is not none and all_hold(thin, point) { border.slack.at(point) >= -1 }
   }
 
-  moved = Condition.not_negative(border.slack.plus(whole(1)))
-  others = wide.filter(condition => condition != border)
+  moved = Constraint.not_negative(border.slack.plus(whole(1)))
+  others = wide.filter(constraint => constraint != border)
 
   // Most cases aren't next to the thin one, and this finds that out soonest.
-  if others.any(condition => thin.has(condition.opposite())) or not implies_all(thin, others) {
+  if others.any(constraint => thin.has(constraint.opposite())) or not implies_all(thin, others) {
     return none
   }
 
-  both = others + [moved] + thin.filter(condition => implies(wide, condition))
+  both = others + [moved] + thin.filter(constraint => implies(wide, constraint))
   is_exact = implies_all(thin, both)
     and implies_all(wide, both)
     and implies_all(both + [copy border], wide)
@@ -130,7 +132,7 @@ fn widened(wide: [Condition], border: Condition, thin: [Condition]) -> List<Cond
 
 // Whether two values are the same wherever the edge is only just met. A value that might divide by
 // zero is never taken outside its own case.
-fn agree_at(edge: Condition, a: Piece, b: Piece, limits: Limits) -> Bool {
+fn agree_at(edge: Constraint, a: Piece, b: Piece, limits: Limits) -> Bool {
   claim every point: Point {
     if result and edge.slack.at(point) == 0 { a.value.equals(b.value.at(point), point) }
   } by {

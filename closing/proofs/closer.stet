@@ -83,7 +83,7 @@ spec fn Wanted.if_found(self, is_found: Bool, point: Point) -> Ratio {
 proof fn only_one(cases: [Piece], at: Int) {
   require 0 <= at < cases.size, every point: Point { count_holding(cases, point) == 1 }
   claim every point: Point {
-    if all_hold(cases[at].conditions, point) {
+    if all_hold(cases[at].constraints, point) {
       count_holding(cases[..at], point) == 0 and count_holding(cases[..at + 1], point) == 1
     } else {
       count_holding(cases[..at + 1], point) == count_holding(cases[..at], point)

@@ -75,11 +75,11 @@ proof fn one_piece(run: Run, earlier: [Piece], so_far: [Piece], new: Piece) {
 
 spec fn groups_at(
   run: Run,
-  conditions: [Condition],
+  constraints: [Constraint],
   groups: [MapEntry<Monomial, Terms>],
   i: Int,
 ) -> Ratio {
-  if all_hold(conditions, run.inner(i)) {
+  if all_hold(constraints, run.inner(i)) {
     total_of_groups(groups, run.outer, run.inner(i))
   } else {
     exactly(0)
@@ -88,40 +88,40 @@ spec fn groups_at(
 
 spec fn groups_total(
   run: Run,
-  conditions: [Condition],
+  constraints: [Constraint],
   groups: [MapEntry<Monomial, Terms>],
 ) -> Ratio {
-  series(run.before, run.last, i => groups_at(run, conditions, groups, i))
+  series(run.before, run.last, i => groups_at(run, constraints, groups, i))
 }
 
 spec fn is_group_defined(
   run: Run,
-  conditions: [Condition],
+  constraints: [Constraint],
   varying: Monomial,
   fixed: Terms,
 ) -> Bool {
   every i in run.before + 1..=run.last {
     inner = run.inner(i)
-    if all_hold(conditions, inner) {
+    if all_hold(constraints, inner) {
       varying.is_defined(inner) and fixed.is_defined(inner) and fixed.is_defined(run.outer)
     }
   }
 }
 
-proof fn no_groups(span: Span, conditions: [Condition], groups: [MapEntry<Monomial, Terms>]) {
+proof fn no_groups(span: Span, constraints: [Constraint], groups: [MapEntry<Monomial, Terms>]) {
   require groups.size == 0
   claim every point: Point {
-    groups_total(span.run(point), conditions, groups) == exactly(0)
+    groups_total(span.run(point), constraints, groups) == exactly(0)
   } by {
-    no_groups_in(span.run(point), conditions, groups)
+    no_groups_in(span.run(point), constraints, groups)
   }
 }
 
-proof fn no_groups_in(run: Run, conditions: [Condition], groups: [MapEntry<Monomial, Terms>]) {
+proof fn no_groups_in(run: Run, constraints: [Constraint], groups: [MapEntry<Monomial, Terms>]) {
   require groups.size == 0
-  claim groups_total(run, conditions, groups) == exactly(0)
+  claim groups_total(run, constraints, groups) == exactly(0)
 
-  all_zero(run.before, run.last, i => groups_at(run, conditions, groups, i))
+  all_zero(run.before, run.last, i => groups_at(run, constraints, groups, i))
 }
 
 spec fn are_groups_of(groups: [MapEntry<Monomial, Terms>], terms: Terms, counter: Str) -> Bool {
@@ -138,32 +138,32 @@ spec fn are_groups_of(groups: [MapEntry<Monomial, Terms>], terms: Terms, counter
 proof fn all_groups(span: Span, piece: Piece, groups: [MapEntry<Monomial, Terms>]) {
   require are_groups_of(groups, piece.value, span.counter)
   claim every point: Point { are_all_groups(span.run(point), piece, groups) } by {
-    all_groups_in(span.run(point), piece, piece.conditions, groups)
+    all_groups_in(span.run(point), piece, piece.constraints, groups)
   }
 }
 
 spec fn are_all_groups(run: Run, piece: Piece, groups: [MapEntry<Monomial, Terms>]) -> Bool {
-  groups_total(run, piece.conditions, groups) == piece_total(run, piece)
+  groups_total(run, piece.constraints, groups) == piece_total(run, piece)
     and (not is_piece_defined(run, piece) or every group in groups {
-      is_group_defined(run, piece.conditions, group.key, group.value)
+      is_group_defined(run, piece.constraints, group.key, group.value)
     })
 }
 
 proof fn all_groups_in(
   run: Run,
   piece: Piece,
-  conditions: [Condition],
+  constraints: [Constraint],
   groups: [MapEntry<Monomial, Terms>],
 ) {
   require are_groups_of(groups, piece.value, run.counter),
     run.before <= run.last,
-    identical(conditions, piece.conditions)
+    identical(constraints, piece.constraints)
   claim are_all_groups(run, piece, groups)
 
   same_terms(
     run.before,
     run.last,
-    i => groups_at(run, conditions, groups, i),
+    i => groups_at(run, constraints, groups, i),
     i => piece.at(run.inner(i)),
   )
 }
@@ -171,7 +171,7 @@ proof fn all_groups_in(
 proof fn next_group(
   start: Progress,
   span: Span,
-  conditions: [Condition],
+  constraints: [Constraint],
   earlier: [MapEntry<Monomial, Terms>],
   so_far: [MapEntry<Monomial, Terms>],
   new: MapEntry<Monomial, Terms>,
@@ -179,33 +179,33 @@ proof fn next_group(
   require identical(so_far, earlier + [new])
   claim every point: Point {
     run = span.run(point)
-    added = run.total_where(conditions, new.key).times(new.value.at(point))
-    start.at(run).plus(groups_total(run, conditions, so_far))
-      == start.at(run).plus(groups_total(run, conditions, earlier)).plus(added)
+    added = run.total_where(constraints, new.key).times(new.value.at(point))
+    start.at(run).plus(groups_total(run, constraints, so_far))
+      == start.at(run).plus(groups_total(run, constraints, earlier)).plus(added)
   } by {
     run = span.run(point)
-    one_group(run, conditions, earlier, so_far, new.key, new.value)
+    one_group(run, constraints, earlier, so_far, new.key, new.value)
   }
 }
 
 proof fn one_group(
   run: Run,
-  conditions: [Condition],
+  constraints: [Constraint],
   earlier: [MapEntry<Monomial, Terms>],
   so_far: [MapEntry<Monomial, Terms>],
   varying: Monomial,
   fixed: Terms,
 ) {
   require identical(so_far, earlier + [MapEntry { key: varying, value: fixed }])
-  claim groups_total(run, conditions, so_far) == groups_total(run, conditions, earlier)
-    .plus(run.total_where(conditions, varying).times(fixed.at(run.outer)))
+  claim groups_total(run, constraints, so_far) == groups_total(run, constraints, earlier)
+    .plus(run.total_where(constraints, varying).times(fixed.at(run.outer)))
 
   is_linear(
     run.before,
     run.last,
-    i => groups_at(run, conditions, so_far, i),
-    i => groups_at(run, conditions, earlier, i),
-    i => run.term(conditions, varying, i),
+    i => groups_at(run, constraints, so_far, i),
+    i => groups_at(run, constraints, earlier, i),
+    i => run.term(constraints, varying, i),
     fixed.at(run.outer),
   )
 }
@@ -215,14 +215,14 @@ proof fn one_group(
 proof fn goes_to_either(
   progress: Progress,
   span: Span,
-  conditions: [Condition],
+  constraints: [Constraint],
   varying: Monomial,
   fixed: Terms,
 ) {
   claim every point: Point {
     run = span.run(point)
     (closed, left) = (progress.closed.at(point), run.total(progress.leftover.pieces))
-    added = run.total_where(conditions, varying).times(fixed.at(point))
+    added = run.total_where(constraints, varying).times(fixed.at(point))
     closed.plus(added).plus(left) == progress.at(run).plus(added)
       and closed.plus(left.plus(added)) == progress.at(run).plus(added)
   }
@@ -232,24 +232,24 @@ proof fn grows_by(
   run: Run,
   was: [Piece],
   now: [Piece],
-  conditions: [Condition],
+  constraints: [Constraint],
   varying: Monomial,
   scale: Ratio,
 ) {
   require run.before <= run.last
   require every i in run.before + 1..=run.last {
     sum_at(now, run.inner(i))
-      == sum_at(was, run.inner(i)).plus(run.term(conditions, varying, i).times(scale))
+      == sum_at(was, run.inner(i)).plus(run.term(constraints, varying, i).times(scale))
   }
 
-  claim run.total(now) == run.total(was).plus(run.total_where(conditions, varying).times(scale))
+  claim run.total(now) == run.total(was).plus(run.total_where(constraints, varying).times(scale))
 
   is_linear(
     run.before,
     run.last,
     i => sum_at(now, run.inner(i)),
     i => sum_at(was, run.inner(i)),
-    i => run.term(conditions, varying, i),
+    i => run.term(constraints, varying, i),
     scale,
   )
 }
@@ -284,7 +284,8 @@ spec fn is_range_total(
   fixed: Terms,
   point: Point,
 ) -> Bool {
-  if all_hold(range.conditions, point) and is_range_defined(range, counter, varying, fixed, point) {
+  if all_hold(range.constraints, point)
+      and is_range_defined(range, counter, varying, fixed, point) {
     total.equals(range_sum(range, counter, varying, point).times(fixed.at(point)), point)
   } else {
     true
@@ -319,38 +320,38 @@ proof fn no_ranges_in(run: Run, ranges: [Range], monomial: Monomial) {
   all_zero(run.before, run.last, i => in_ranges(run, ranges, monomial, i))
 }
 
-proof fn all_ranges(span: Span, conditions: [Condition], ranges: [Range], monomial: Monomial) {
-  require every point: Point { span.splits_into(ranges, conditions, point) }
+proof fn all_ranges(span: Span, constraints: [Constraint], ranges: [Range], monomial: Monomial) {
+  require every point: Point { span.splits_into(ranges, constraints, point) }
   claim every point: Point {
     ranges_total(span.run(point), ranges, monomial)
-      == span.run(point).total_where(conditions, monomial)
+      == span.run(point).total_where(constraints, monomial)
   } by {
-    all_ranges_in(span, span.run(point), conditions, ranges, monomial)
+    all_ranges_in(span, span.run(point), constraints, ranges, monomial)
   }
 }
 
 proof fn all_ranges_in(
   span: Span,
   run: Run,
-  conditions: [Condition],
+  constraints: [Constraint],
   ranges: [Range],
   monomial: Monomial,
 ) {
-  require identical(run, span.run(run.outer)), span.splits_into(ranges, conditions, run.outer)
-  claim ranges_total(run, ranges, monomial) == run.total_where(conditions, monomial)
+  require identical(run, span.run(run.outer)), span.splits_into(ranges, constraints, run.outer)
+  claim ranges_total(run, ranges, monomial) == run.total_where(constraints, monomial)
 
   same_terms(
     run.before,
     run.last,
     i => in_ranges(run, ranges, monomial, i),
-    i => run.term(conditions, monomial, i),
+    i => run.term(constraints, monomial, i),
   )
 }
 
-proof fn count_at(span: Span, conditions: [Condition], ranges: [Range], i: Number, point: Point) {
-  require span.splits_into(ranges, conditions, point)
+proof fn count_at(span: Span, constraints: [Constraint], ranges: [Range], i: Number, point: Point) {
+  require span.splits_into(ranges, constraints, point)
 
-  is_wanted = span.has(i.value, point) and all_hold(conditions, point.set(span.counter, i.value))
+  is_wanted = span.has(i.value, point) and all_hold(constraints, point.set(span.counter, i.value))
   claim count_having(ranges, i.value, point) == if is_wanted { 1 } else { 0 }
   claim every range in ranges {
     if range.has(i.value, point) { is_wanted }
@@ -359,48 +360,48 @@ proof fn count_at(span: Span, conditions: [Condition], ranges: [Range], i: Numbe
 
 proof fn range_is_defined(
   span: Span,
-  conditions: [Condition],
+  constraints: [Constraint],
   ranges: [Range],
   done: Int,
   varying: Monomial,
   fixed: Terms,
 ) {
   require 0 <= done < ranges.size,
-    every point: Point { span.splits_into(ranges, conditions, point) }
+    every point: Point { span.splits_into(ranges, constraints, point) }
 
   range = ranges[done]
   claim every point: Point {
-    if is_group_defined(span.run(point), conditions, varying, fixed)
-        and all_hold(range.conditions, point) {
+    if is_group_defined(span.run(point), constraints, varying, fixed)
+        and all_hold(range.constraints, point) {
       is_range_defined(range, span.counter, varying, fixed, point)
     }
   } by {
-    count_at(span, conditions, ranges, Number { value: range.above.at(point) }, point)
+    count_at(span, constraints, ranges, Number { value: range.above.at(point) }, point)
     prove every i in -range.below.at(point)..=range.above.at(point) {
-      if all_hold(range.conditions, point) {
-        span.has(i, point) and all_hold(conditions, point.set(span.counter, i))
+      if all_hold(range.constraints, point) {
+        span.has(i, point) and all_hold(constraints, point.set(span.counter, i))
       }
     } by {
-      count_at(span, conditions, ranges, Number { value: i }, point)
+      count_at(span, constraints, ranges, Number { value: i }, point)
     }
   }
 }
 
 proof fn next_range(
   span: Span,
-  conditions: [Condition],
+  constraints: [Constraint],
   ranges: [Range],
   done: Int,
   varying: Monomial,
   fixed: Terms,
 ) {
   require 0 <= done < ranges.size,
-    every point: Point { span.splits_into(ranges, conditions, point) }
+    every point: Point { span.splits_into(ranges, constraints, point) }
 
   range = ranges[done]
   claim every point: Point {
     (run, scale) = (span.run(point), fixed.at(point))
-    added = if all_hold(range.conditions, point) {
+    added = if all_hold(range.constraints, point) {
       range_sum(range, span.counter, varying, point).times(scale)
     } else {
       exactly(0)
@@ -410,12 +411,12 @@ proof fn next_range(
       == ranges_total(run, ranges[..done], varying).times(scale).plus(added)
   } by {
     run = span.run(point)
-    count_at(span, conditions, ranges, Number { value: -range.below.at(point) }, point)
-    count_at(span, conditions, ranges, Number { value: range.above.at(point) }, point)
+    count_at(span, constraints, ranges, Number { value: -range.below.at(point) }, point)
+    count_at(span, constraints, ranges, Number { value: range.above.at(point) }, point)
     prove every i in run.before + 1..=run.last {
       count_having(ranges[..done + 1], i, point) <= 1
     } by {
-      count_at(span, conditions, ranges, Number { value: i }, point)
+      count_at(span, constraints, ranges, Number { value: i }, point)
     }
 
     one_range(run, ranges[..done], ranges[..done + 1], range, varying)
@@ -451,7 +452,7 @@ proof fn one_range(run: Run, earlier: [Range], so_far: [Range], new: Range, mono
 // A range that's inside the run adds its own sum.
 proof fn inside(run: Run, range: Range, counter: Str, monomial: Monomial, point: Point) {
   (first, last) = (-range.below.at(point), range.above.at(point))
-  holds = all_hold(range.conditions, point)
+  holds = all_hold(range.constraints, point)
 
   require run.counter == counter, identical(run.outer, point), range.is_in_order(point)
   require not holds or last < first or (run.before < first and last <= run.last)

@@ -18,16 +18,16 @@ pub proof fn take_out(pieces: [Piece], at: Int) {
 // One piece's value grows by `change`.
 proof fn grows(was: [Piece], now: [Piece], at: Int, change: Terms) {
   require 0 <= at < was.size, now.size == was.size, identical(now.without(at), was.without(at))
-  require now[at].conditions == was[at].conditions
+  require now[at].constraints == was[at].constraints
   require every point: Point {
     now[at].value.at(point) == was[at].value.at(point).plus(change.at(point))
   }
 
   claim every point: Point {
-    added = if all_hold(was[at].conditions, point) { change.at(point) } else { exactly(0) }
+    added = if all_hold(was[at].constraints, point) { change.at(point) } else { exactly(0) }
     sum_at(now, point) == sum_at(was, point).plus(added)
   } by {
-    added = if all_hold(was[at].conditions, point) { change.at(point) } else { exactly(0) }
+    added = if all_hold(was[at].constraints, point) { change.at(point) } else { exactly(0) }
     totals.total_after_edit(was, now, at, added, piece => piece.at(point))
   }
 

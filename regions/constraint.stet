@@ -1,4 +1,5 @@
-// Inequalities on whole numbers, which are linear in names and floors.
+// A *constraint* is an inequality on whole numbers, which is linear in names and floors. Closing
+// works with these, and those that end up in a formula become its conditions, which have no floors.
 
 import ../algebra/index { Index }
 import ../algebra/point { Point }
@@ -9,29 +10,29 @@ import ../syntax/expr { Expr }
 import ../syntax/meaning { has_value, meaning }
 
 // Says that `slack` is zero or more.
-pub type Condition { pub readonly slack: Index }
+pub type Constraint { pub readonly slack: Index }
 
-Condition is Equal
+Constraint is Equal
 
-Condition is Shown {
+Constraint is Shown {
   fn text(self) -> Text {
     (low, high) = @sides()
     if low is :number(_) { "{high} >= {low}" } else { "{low} <= {high}" }
   }
 }
 
-pub spec fn Condition.holds(self, point: Point) -> Bool { @slack.at(point) >= 0 }
+pub spec fn Constraint.holds(self, point: Point) -> Bool { @slack.at(point) >= 0 }
 
-pub spec fn all_hold(conditions: [Condition], point: Point) -> Bool {
-  every condition in conditions { condition.holds(point) }
+pub spec fn all_hold(constraints: [Constraint], point: Point) -> Bool {
+  every constraint in constraints { constraint.holds(point) }
 }
 
 // A floor is multiplied away where it can be, so floor(n/4) - 2 >= 0 becomes n - 8 >= 0.
 // allow(may-not-terminate): each call has one floor fewer.
-pub fn Condition.not_negative(take slack: Index) -> Condition {
+pub fn Constraint.not_negative(take slack: Index) -> Constraint {
   claim every point: Point { result.holds(point) == ((old slack).at(point) >= 0) }
 
-  tight = Condition.tightened(slack)
+  tight = Constraint.tightened(slack)
   (floor, rest) = tight.slack.split_floor() else return tight
   prove every point: Point {
     tight.holds(point) == (rest.at(point) * floor.divisor.value() + floor.numerator.at(point) >= 0)
@@ -39,40 +40,40 @@ pub fn Condition.not_negative(take slack: Index) -> Condition {
     rounding.fits_under(-rest.at(point), floor.numerator.at(point), floor.divisor.value())
   }
 
-  Condition.not_negative(rest.times(floor.divisor).add(floor.numerator))
+  Constraint.not_negative(rest.times(floor.divisor).add(floor.numerator))
 }
 
 // The names stand for whole numbers, so 2*n - 1 >= 0 becomes n - 1 >= 0. Floors stay as they are.
-pub fn Condition.tightened(take slack: Index) -> Condition {
+pub fn Constraint.tightened(take slack: Index) -> Constraint {
   claim every point: Point { result.holds(point) == ((old slack).at(point) >= 0) }
 
   common = slack.common_factor(whole(0))
-  if common.compare(whole(1)) <= 0 { return Condition { slack } }
-  Condition { slack: slack.divided_down(common) }
+  if common.compare(whole(1)) <= 0 { return Constraint { slack } }
+  Constraint { slack: slack.divided_down(common) }
 }
 
-// The conditions under which a floor has some value.
-pub fn when_floor_is(floor: Quotient, value: Index) -> List<Condition> {
+// The constraints under which a floor has some value.
+pub fn when_floor_is(floor: Quotient, value: Index) -> List<Constraint> {
   claim every point: Point {
     all_hold(result, point) == (floor.at(point) == value.at(point))
   }
 
   remainder = value.times(floor.divisor.neg()).add(floor.numerator)
   room = remainder.neg().plus(floor.divisor.sub_int(1))
-  [Condition.tightened(remainder), Condition.tightened(room)]
+  [Constraint.tightened(remainder), Constraint.tightened(room)]
 }
 
-pub fn Condition.is_linear(self) -> Bool { @slack.floors.is_empty() }
+pub fn Constraint.is_linear(self) -> Bool { @slack.floors.is_empty() }
 
-pub fn Condition.opposite(self) -> Condition {
+pub fn Constraint.opposite(self) -> Constraint {
   claim every point: Point { result.holds(point) == not @holds(point) }
   claim every point: Point { result.slack.at(point) == -1 - @slack.at(point) }
 
-  Condition { slack: @slack.neg().plus(whole(-1)) }
+  Constraint { slack: @slack.neg().plus(whole(-1)) }
 }
 
-// Returns `(low, high)`, such that the condition is `low <= high`.
-pub fn Condition.sides(self) -> (Expr, Expr) {
+// Returns `(low, high)`, such that the constraint is `low <= high`.
+pub fn Constraint.sides(self) -> (Expr, Expr) {
   claim every point: Point { has_value(result.0, point) and has_value(result.1, point) }
 
   claim every point: Point {
