@@ -16,7 +16,7 @@ import ./algebra/summation
 import ./algebra/whole
 import ./closing/facts as knowledge
 import ./closing/formula
-import ./regions/inequality
+import ./regions/condition
 import ./syntax/comparison
 import ./syntax/evaluate as evaluator
 import ./syntax/expr
@@ -43,7 +43,7 @@ pub type OpenSum = formula.OpenSum
 pub type Obstacle = summation.Obstacle
 
 // A linear inequality on the parameters, and its parts.
-pub type Condition = inequality.Inequality
+pub type Condition = condition.Condition
 pub type Linear = linear.Linear
 pub type Multiple = linear.Multiple
 

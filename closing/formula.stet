@@ -6,8 +6,8 @@ import ../algebra/point { Point }
 import ../algebra/summation { Obstacle }
 import ../algebra/whole { Values, is_gcd_right }
 import ../regions/cases { all_give, cases_of, count_holding }
-import ../regions/constraint { Constraint }
-import ../regions/inequality { Inequality, all_hold, constraint_of, inequality_of }
+import ../regions/condition { Condition, all_met, constraint_of, condition_of }
+import ../regions/constraint { Constraint, all_hold }
 import ../regions/pieces { Piece }
 import ../regions/solver { is_impossible, without_redundant }
 import ../regions/thin { merge_thin_cases }
@@ -19,7 +19,7 @@ import ./closer { Closer }
 import ./facts { FactsError, read_facts }
 
 // The formula is `value` wherever all the conditions hold.
-pub data Case { conditions: List<Inequality>, value: Expr }
+pub data Case { conditions: List<Condition>, value: Expr }
 
 // A sum that was left in place, just as it appears in the value of one or more cases.
 pub data OpenSum { counter: Text, sum: Expr, obstacle: Obstacle }
@@ -35,7 +35,7 @@ pub type Formula {
   shortened: List<Case>? = none,
 }
   // Exactly one case applies to any input.
-  claim every point: Point { @cases.count(case => all_hold(case.conditions, point)) == 1 }
+  claim every point: Point { @cases.count(case => all_met(case.conditions, point)) == 1 }
   // The sums that are listed are just those that are in the cases' values.
   claim are_sums(@open_sums)
   claim every sum: Expr {
@@ -104,7 +104,7 @@ Formula is Shown {
 // Whether each case that applies has the tree's value, if the tree has one.
 pub spec fn Formula.equals(self, tree: Expr, point: Point) -> Bool {
   not has_value(tree, point) or every case in @cases {
-    if all_hold(case.conditions, point) {
+    if all_met(case.conditions, point) {
       has_value(case.value, point) and meaning(case.value, point) == meaning(tree, point)
     }
   }
@@ -112,14 +112,14 @@ pub spec fn Formula.equals(self, tree: Expr, point: Point) -> Bool {
 
 // Whether exactly one printed case applies, and it has the value of the whole case that does.
 pub spec fn Formula.prints_right(self, point: Point) -> Bool {
-  @printed_cases().count(case => all_hold(case.conditions, point)) == 1 and every value: Expr {
+  @printed_cases().count(case => all_met(case.conditions, point)) == 1 and every value: Expr {
     gives(@printed_cases(), value, point) == gives(@cases, value, point)
   }
 }
 
 // Whether a case that applies has this value, just as it's written.
 pub spec fn gives(cases: [Case], value: Expr, point: Point) -> Bool {
-  cases.count(case => all_hold(case.conditions, point) and case.value == value) > 0
+  cases.count(case => all_met(case.conditions, point) and case.value == value) > 0
 }
 
 pub fn close(tree: Expr, limits: Limits) -> Formula {
@@ -164,33 +164,33 @@ pub fn close_with_facts(tree: Expr, text: Str, limits: Limits) -> Formula fails 
 
 fn shorten(cases: [Case], known: [Constraint]) -> List<Case> {
   claim every point: Point {
-    if constraint.all_hold(known, point) { read_alike(result, cases, point) }
+    if all_hold(known, point) { read_alike(result, cases, point) }
   }
 
   var shortened = List<Case>()
   for done, case in cases {
     invariant every point: Point {
-      if constraint.all_hold(known, point) { read_alike(shortened, cases[..done], point) }
+      if all_hold(known, point) { read_alike(shortened, cases[..done], point) }
     }
 
     conditions = case.conditions.map(constraint_of)
     if is_impossible(known + conditions, :full) { continue }
     needed = without_redundant(conditions, known, :full)
-    shortened.push(Case { conditions: needed.map(inequality_of), value: case.value })
+    shortened.push(Case { conditions: needed.map(condition_of), value: case.value })
   }
 
   shortened
 }
 
 spec fn read_alike(a: [Case], b: [Case], point: Point) -> Bool {
-  a.count(case => all_hold(case.conditions, point))
-      == b.count(case => all_hold(case.conditions, point))
+  a.count(case => all_met(case.conditions, point))
+      == b.count(case => all_met(case.conditions, point))
     and every value: Expr { gives(a, value, point) == gives(b, value, point) }
 }
 
 fn case_of(piece: Piece) -> Case {
   claim every point: Point {
-    all_hold(result.conditions, point) == constraint.all_hold(piece.constraints, point)
+    all_met(result.conditions, point) == all_hold(piece.constraints, point)
   }
 
   claim every point: Point {
@@ -199,19 +199,19 @@ fn case_of(piece: Piece) -> Case {
     }
   }
 
-  Case { conditions: piece.constraints.map(inequality_of), value: piece.value.to_expr() }
+  Case { conditions: piece.constraints.map(condition_of), value: piece.value.to_expr() }
 }
 
 proof fn same_count(cases: [Case], pieces: [Piece]) {
   require cases.size == pieces.size
   require every at in 0..cases.size {
     every point: Point {
-      all_hold(cases[at].conditions, point) == constraint.all_hold(pieces[at].constraints, point)
+      all_met(cases[at].conditions, point) == all_hold(pieces[at].constraints, point)
     }
   }
 
   claim every point: Point {
-    cases.count(case => all_hold(case.conditions, point)) == count_holding(pieces, point)
+    cases.count(case => all_met(case.conditions, point)) == count_holding(pieces, point)
   }
 
   if cases.size > 0 {
@@ -298,13 +298,13 @@ pub fn Formula.case_for(self, values: Values) -> Case fails EvaluationError {
   claim if fails { fails :missing_value(_) }
 
   claim if succeeds {
-    @cases.has(result) and all_hold(result.conditions, :given(values))
+    @cases.has(result) and all_met(result.conditions, :given(values))
   }
 
   require_values(@parameters, values)
   for at, case in @cases {
     // The case that applies is still to come.
-    invariant every earlier in @cases[..at] { not all_hold(earlier.conditions, :given(values)) }
+    invariant every earlier in @cases[..at] { not all_met(earlier.conditions, :given(values)) }
 
     if case.applies(values) { return case }
   }
@@ -332,7 +332,7 @@ pub fn Formula.evaluate(self, values: Values) -> Fraction fails EvaluationError 
 pub fn Case.applies(self, values: Values) -> Bool fails EvaluationError {
   claim if fails { fails :missing_value(_) }
 
-  claim if succeeds { result == all_hold(@conditions, :given(values)) }
+  claim if succeeds { result == all_met(@conditions, :given(values)) }
 
   for each in @conditions {
     if not each.is_met(values) { return false }

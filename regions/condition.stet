@@ -10,56 +10,56 @@ import ../syntax/meaning { has_value, meaning }
 import ./constraint { Constraint }
 
 // Says that `slack` is zero or more.
-pub type Inequality { pub readonly slack: Linear }
+pub type Condition { pub readonly slack: Linear }
 
-Inequality is Equal
+Condition is Equal
 
-Inequality is Shown {
+Condition is Shown {
   fn text(self) -> Text { "{constraint_of(self)}" }
 }
 
-pub spec fn Inequality.holds(self, point: Point) -> Bool { @slack.at(point) >= 0 }
+pub spec fn Condition.holds(self, point: Point) -> Bool { @slack.at(point) >= 0 }
 
-pub spec fn all_hold(conditions: [Inequality], point: Point) -> Bool {
+pub spec fn all_met(conditions: [Condition], point: Point) -> Bool {
   every condition in conditions { condition.holds(point) }
 }
 
 // It panics if the constraint has a floor, so it isn't a method, which the package's users could
 // call.
-pub fn inequality_of(constraint: Constraint) -> Inequality {
+pub fn condition_of(constraint: Constraint) -> Condition {
   claim every point: Point { result.slack.at(point) == constraint.slack.at(point) }
 
-  Inequality { slack: constraint.slack.to_linear() else panic("the constraint is linear") }
+  Condition { slack: constraint.slack.to_linear() else panic("the constraint is linear") }
 }
 
-pub fn constraint_of(inequality: Inequality) -> Constraint {
-  claim every point: Point { result.holds(point) == inequality.holds(point) }
+pub fn constraint_of(condition: Condition) -> Constraint {
+  claim every point: Point { result.holds(point) == condition.holds(point) }
 
-  Constraint.tightened(Index { linear: inequality.slack })
+  Constraint.tightened(Index { linear: condition.slack })
 }
 
 // The names stand for whole numbers, so 2*n - 1 >= 0 becomes n - 1 >= 0.
-pub fn Inequality.not_negative(take slack: Linear) -> Inequality {
+pub fn Condition.not_negative(take slack: Linear) -> Condition {
   claim every point: Point { result.holds(point) == ((old slack).at(point) >= 0) }
 
-  inequality_of(constraint_of(Inequality { slack }))
+  condition_of(constraint_of(Condition { slack }))
 }
 
-pub fn Inequality.opposite(self) -> Inequality {
+pub fn Condition.opposite(self) -> Condition {
   claim every point: Point { result.holds(point) == not @holds(point) }
   claim every point: Point { result.slack.at(point) == -1 - @slack.at(point) }
 
-  Inequality { slack: @slack.neg().plus(whole(-1)) }
+  Condition { slack: @slack.neg().plus(whole(-1)) }
 }
 
-pub fn Inequality.is_met(self, values: Values) -> Bool fails EvaluationError {
+pub fn Condition.is_met(self, values: Values) -> Bool fails EvaluationError {
   claim if succeeds { result == @holds(:given(values)) }
 
   @slack.evaluate(values).compare(whole(0)) >= 0
 }
 
 // Returns `(low, high)`, such that the condition is `low <= high`.
-pub fn Inequality.sides(self) -> (Expr, Expr) {
+pub fn Condition.sides(self) -> (Expr, Expr) {
   claim every point: Point { has_value(result.0, point) and has_value(result.1, point) }
 
   claim every point: Point {
