@@ -14,6 +14,7 @@ import ./algebra/point
 import ./algebra/ratio
 import ./algebra/summation
 import ./algebra/whole
+import ./closing/case
 import ./closing/facts as knowledge
 import ./closing/formula
 import ./regions/condition
@@ -38,7 +39,7 @@ pub type Values = whole.Values
 
 // Cases of which exactly one applies, and a list of the sums that were left in place.
 pub type Formula = formula.Formula
-pub type Case = formula.Case
+pub type Case = case.Case
 pub type OpenSum = formula.OpenSum
 pub type Obstacle = summation.Obstacle
 

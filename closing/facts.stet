@@ -1,15 +1,18 @@
-// Turns what a caller knows about a sum's parameters into constraints.
+// *Facts* are what a caller knows about a sum's parameters. This reads them as constraints, and
+// shortens a formula's cases under them.
 
 import scan { ParseError }
 import ../algebra/point { Point }
 import ../algebra/ratio
 import ../algebra/terms { Terms }
+import ../regions/condition { all_met, condition_of, constraint_of }
 import ../regions/constraint { Constraint, all_hold }
-import ../regions/solver { is_impossible }
+import ../regions/solver { is_impossible, without_redundant }
 import ../syntax/comparison { Comparison }
 import ../syntax/expr { Expr, Test }
 import ../syntax/meaning { is_true, meaning, product_of, total_of }
 import ../syntax/parse { parse_facts }
+import ./case { Case, gives }
 import ./choice { when_at_most }
 
 pub type FactsError =
@@ -130,3 +133,35 @@ fn terms_of(side: Expr, parameters: [Text]) -> Terms fails FactsError {
 }
 
 fn has_name(expr: Expr) -> Bool { not expr.parameters().is_empty() }
+
+// The cases that can come up under the facts, each without the conditions that follow from them.
+pub fn cases_under(facts: [Constraint], cases: [Case]) -> List<Case> fails FactsError {
+  claim every point: Point {
+    if all_hold(facts, point) {
+      if succeeds { read_alike(result, cases, point) } else { read_alike([], cases, point) }
+    }
+  }
+
+  var shortened = List<Case>()
+  for done, case in cases {
+    invariant every point: Point {
+      if all_hold(facts, point) { read_alike(shortened, cases[..done], point) }
+    }
+
+    constraints = case.conditions.map(constraint_of)
+    if is_impossible(facts + constraints, :full) { continue }
+    needed = without_redundant(constraints, facts, :full)
+    shortened.push(Case { conditions: needed.map(condition_of), value: case.value })
+  }
+
+  // Going case by case can show a contradiction that the facts alone didn't.
+  if shortened.is_empty() { fail :contradictory }
+  shortened
+}
+
+// Whether as many cases apply in each list, and with the same values.
+pub spec fn read_alike(a: [Case], b: [Case], point: Point) -> Bool {
+  a.count(case => all_met(case.conditions, point))
+      == b.count(case => all_met(case.conditions, point))
+    and every value: Expr { gives(a, value, point) == gives(b, value, point) }
+}

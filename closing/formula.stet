@@ -6,20 +6,17 @@ import ../algebra/point { Point }
 import ../algebra/summation { Obstacle }
 import ../algebra/whole { Values, is_gcd_right }
 import ../regions/cases { all_give, cases_of, count_holding }
-import ../regions/condition { Condition, all_met, constraint_of, condition_of }
-import ../regions/constraint { Constraint, all_hold }
+import ../regions/condition { all_met, condition_of }
+import ../regions/constraint { all_hold }
 import ../regions/pieces { Piece }
-import ../regions/solver { is_impossible, without_redundant }
 import ../regions/thin { merge_thin_cases }
 import ../syntax/evaluate { EvaluationError, evaluate, require_values }
 import ../syntax/expr { Expr, Test }
 import ../syntax/meaning { has_value, is_true, meaning }
 import ../syntax/parse { parse_facts }
+import ./case { Case, gives }
 import ./closer { Closer }
-import ./facts { FactsError, read_facts }
-
-// The formula is `value` wherever all the conditions hold.
-pub data Case { conditions: List<Condition>, value: Expr }
+import ./facts { FactsError, cases_under, read_facts }
 
 // A sum that was left in place, just as it appears in the value of one or more cases.
 pub data OpenSum { counter: Text, sum: Expr, obstacle: Obstacle }
@@ -79,13 +76,6 @@ pub spec fn test_has_sum(test: Test, sum: Expr) -> Bool {
   }
 }
 
-Case is Shown {
-  fn text(self) -> Text {
-    if @conditions.is_empty() { return "{@value}" }
-    "{@value}  if {@conditions.map(condition => "{condition}").join(" and ")}"
-  }
-}
-
 OpenSum is Shown {
   fn text(self) -> Text { "{@sum} is left in place, because {@obstacle}" }
 }
@@ -115,11 +105,6 @@ pub spec fn Formula.prints_right(self, point: Point) -> Bool {
   @printed_cases().count(case => all_met(case.conditions, point)) == 1 and every value: Expr {
     gives(@printed_cases(), value, point) == gives(@cases, value, point)
   }
-}
-
-// Whether a case that applies has this value, just as it's written.
-pub spec fn gives(cases: [Case], value: Expr, point: Point) -> Bool {
-  cases.count(case => all_met(case.conditions, point) and case.value == value) > 0
 }
 
 pub fn close(tree: Expr, limits: Limits) -> Formula {
@@ -155,37 +140,8 @@ pub fn close_with_facts(tree: Expr, text: Str, limits: Limits) -> Formula fails 
 
   known = read_facts(text, tree.parameters())
   formula = close(tree, limits)
-  shortened = shorten(formula.cases, known)
-
-  // Going case by case can show a contradiction that the facts alone didn't.
-  if shortened.is_empty() { fail :contradictory }
+  shortened = cases_under(known, formula.cases)
   Formula { ..formula, shortened }
-}
-
-fn shorten(cases: [Case], known: [Constraint]) -> List<Case> {
-  claim every point: Point {
-    if all_hold(known, point) { read_alike(result, cases, point) }
-  }
-
-  var shortened = List<Case>()
-  for done, case in cases {
-    invariant every point: Point {
-      if all_hold(known, point) { read_alike(shortened, cases[..done], point) }
-    }
-
-    conditions = case.conditions.map(constraint_of)
-    if is_impossible(known + conditions, :full) { continue }
-    needed = without_redundant(conditions, known, :full)
-    shortened.push(Case { conditions: needed.map(condition_of), value: case.value })
-  }
-
-  shortened
-}
-
-spec fn read_alike(a: [Case], b: [Case], point: Point) -> Bool {
-  a.count(case => all_met(case.conditions, point))
-      == b.count(case => all_met(case.conditions, point))
-    and every value: Expr { gives(a, value, point) == gives(b, value, point) }
 }
 
 fn case_of(piece: Piece) -> Case {
@@ -327,16 +283,4 @@ pub fn Formula.evaluate(self, values: Values) -> Fraction fails EvaluationError 
   }
 
   evaluate(@case_for(values).value, values)
-}
-
-pub fn Case.applies(self, values: Values) -> Bool fails EvaluationError {
-  claim if fails { fails :missing_value(_) }
-
-  claim if succeeds { result == all_met(@conditions, :given(values)) }
-
-  for each in @conditions {
-    if not each.is_met(values) { return false }
-  }
-
-  true
 }
