@@ -16,12 +16,6 @@ fn has_chain(piecewise: Piecewise) -> Bool {
   )
 }
 
-fn depth_of_guards(expr: Expr) -> Int {
-  var deepest = 0
-  expr.each_child(child => { deepest = max(deepest, depth_of_guards(child)) })
-  if expr is :if_else(_, _, _) | :if_at_most(_, _, _) { deepest + 1 } else { deepest }
-}
-
 // How many nodes it takes to write the values that may have an `if` in them.
 fn bulk(piecewise: Piecewise) -> Int {
   piecewise.pieces.sum(piece => if piece.value.always_has_value() {

@@ -26,14 +26,17 @@ import ../syntax/expr { Expr, Test }
 import ../syntax/extreme {
   Extreme, adds_to_both, arguments, compares_with_both, rounds_both, scales_both,
 }
-import ../syntax/replacing { is_replaced, is_same, other_name, replaced }
-import ../syntax/walk { Walk, is_step }
-import ../syntax/shape { count_nodes, is_index, shape_of }
 import ../syntax/meaning {
   all_have_values, each_term, is_free, same_meaning, steps_by_one, take_out_expr, has_answer,
   has_power, has_terms, has_terms_along, sum_along, has_value, is_true, meaning, product_of, sum_of,
   total_of,
 }
+import ../syntax/parts {
+  count_nodes, depth_of_guards, each_sum, has_extreme, has_part, has_rounding,
+}
+import ../syntax/replacing { is_replaced, is_same, other_name, replaced }
+import ../syntax/shape { is_index, shape_of }
+import ../syntax/walk { Walk, is_step }
 import ./choice { Choice, chosen_by_piece, chosen_in_value, is_choice }
 import ./counters { Counters }
 import ./merging { with_tallies_merged }

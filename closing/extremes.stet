@@ -281,19 +281,6 @@ fn only_extreme(items: [Expr]) -> (Expr, List<Expr>)? {
   if others.any(has_extreme) { none } else { (item, others) }
 }
 
-fn has_extreme(expr: Expr) -> Bool { has_part(expr, part => part is :min(_, _) | :max(_, _)) }
-
-fn has_rounding(expr: Expr) -> Bool {
-  has_part(expr, part => part is :floor(_) | :ceil(_) | :mod(_, _))
-}
-
-// Whether the expression passes, or any part of it at any depth.
-fn has_part(expr: Expr, passes: fn(Expr) -> Bool) -> Bool {
-  var is_found = passes(expr)
-  expr.each_child(child => { is_found = is_found or has_part(child, passes) })
-  is_found
-}
-
 // The loop may be deep inside a factor, such as behind a threshold.
 fn has_loop_on(piecewise: Piecewise, counter: Str) -> Bool {
   piecewise.has_factor(

@@ -19,7 +19,7 @@ import ../regions/pieces { Piece, Piecewise, all_defined, sum_at }
 import ../regions/ranges { Range, count_having, in_order }
 import ../syntax/expr { Expr }
 import ../syntax/meaning { each_term, has_terms, has_value, meaning, sum_of }
-import ../syntax/shape { count_nodes }
+import ../syntax/parts { count_nodes }
 import ./counters { Counters }
 import ./merging { with_tallies_merged }
 import ./repeating { with_repeats_as_factors }

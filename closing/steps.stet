@@ -102,15 +102,7 @@ fn Closer.obstacle_if_renamed(
 }
 
 fn has_other_counter(expr: Expr, names: Set<Text>) -> Bool {
-  var is_found = false
-  each_sum(expr, (counter, _) => { is_found = is_found or not names.has(counter) })
-  is_found
-}
-
-// Calls `visit` with each sum's counter and the sum, from the inside out.
-fn each_sum(expr: Expr, visit: fn(Str, Expr)) {
-  expr.each_child(child => each_sum(child, visit))
-  if expr.counter() is some(counter) { visit(counter, expr) }
+  has_part(expr, part => part.counter() is some(counter) and not names.has(counter))
 }
 
 fn Closer.leave_stepped(

@@ -24,9 +24,3 @@ pub fn shape_of(expr: Expr) -> Shape {
   parts.push(own)
   parts.max_by(part => Int(part)) else panic("it has its own shape")
 }
-
-pub fn count_nodes(expr: Expr) -> Int {
-  var count = 1
-  expr.each_child(child => { count += count_nodes(child) })
-  count
-}
