@@ -3,7 +3,8 @@
 // One rule keeps a formula from failing where its sum doesn't, say by dividing by zero: a piece
 // only holds where the original tree would have worked out every atom in it.
 
-part both_ways, chains, extremes, steps, proofs/closer, proofs/extremes, proofs/steps
+part both_ways, chains, clipping, extremes, steps
+part proofs/closer, proofs/clipping, proofs/extremes, proofs/steps
 
 import big { Integer }
 import ../algebra/affine { floor_of, floor_terms, mod_terms }
@@ -95,6 +96,14 @@ fn Closer.close_body(edit self, counter: Str, body: Expr) -> Piecewise {
   closed = @unstuck(@close(body))
   _ = @counters.names.pop()
   closed
+}
+
+// Sums a body that has been closed already.
+fn Closer.sum_over(edit self, counter: Str, low: Expr, high: Expr, body: Piecewise) -> Piecewise {
+  claim every point: Point { is_sum_over(result, counter, low, high, body, point) }
+
+  @close_clipped(counter, low, high, body)
+    else @by_cases(@close(low), @close(high), :sum(counter, body))
 }
 
 // Whether the pieces have the expression's value, if it has one.

@@ -125,9 +125,3 @@ spec fn is_sum_over(
   is_defined = has_value(low, point) and has_value(high, point) and run.is_defined(body.pieces)
   not is_defined or total.equals(run.total(body.pieces), point)
 }
-
-spec fn is_extreme(value: Ratio, extreme: Extreme, a: Expr, b: Expr, point: Point) -> Bool {
-  has_value(a, point)
-    and has_value(b, point)
-    and value == extreme.of(meaning(a, point), meaning(b, point))
-}
