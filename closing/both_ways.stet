@@ -66,7 +66,7 @@ fn Closer.unstuck_term(edit self, monomial: Monomial, coefficient: Fraction) -> 
 
   // A term that stays in its loop anyway isn't doubled.
   if not otherwise.pieces.is_empty() and not @is_freed(expr, then) { return unchanged }
-  threshold.choose(then, @unstuck(otherwise))
+  Branches { then, otherwise: @unstuck(otherwise) }.as_factors(threshold)
 }
 
 // Applies a guard or a sum both ways, if there's a threshold in its sides or its bounds.
@@ -79,7 +79,9 @@ fn Closer.apply_both_ways(edit self, operation: Operation, a: Terms, b: Terms) -
   (low, high) = (a.to_expr(), b.to_expr())
 
   // A guard with no counter in it is a threshold as it stands.
-  if operation is :choose(_) and not @counters.are_in(low) and not @counters.are_in(high) {
+  if operation is :compare(_, _) | :contest(_, _)
+      and not @counters.are_in(low)
+      and not @counters.are_in(high) {
     return none
   }
 
@@ -87,7 +89,7 @@ fn Closer.apply_both_ways(edit self, operation: Operation, a: Terms, b: Terms) -
   then = @apply_to(operation, threshold.settled_in(low, true), threshold.settled_in(high, true))
   otherwise =
     @apply_to(operation, threshold.settled_in(low, false), threshold.settled_in(high, false))
-  threshold.choose(then, otherwise)
+  Branches { then, otherwise }.as_factors(threshold)
 }
 
 fn Closer.apply_to(edit self, operation: Operation, a: Expr, b: Expr) -> Piecewise {

@@ -7,7 +7,15 @@ part of closer
 // A branch whose guards don't nest this deep may as well be written twice.
 const chain_depth = 3
 
-data Branches { then: Piecewise, otherwise: Piecewise }
+fn may_double_chain(test: Test, branches: Branches) -> Bool {
+  is_compound(test) and (has_chain(branches.then) or has_chain(branches.otherwise))
+}
+
+// Whether it's more than one comparison, as a test with an `if` in a side is.
+fn is_compound(test: Test) -> Bool {
+  :compare(a, _, b) = test else return true
+  depth_of_guards(a) > 0 or depth_of_guards(b) > 0
+}
 
 fn has_chain(piecewise: Piecewise) -> Bool {
   piecewise.has_factor(
@@ -25,37 +33,64 @@ fn bulk(piecewise: Piecewise) -> Int {
   })
 }
 
-// Whether it's more than one comparison, as a test with an `if` in a side is.
-fn is_compound(test: Test) -> Bool {
-  :compare(a, _, b) = test else return true
-  depth_of_guards(a) > 0 or depth_of_guards(b) > 0
-}
-
-// Makes the choice in turn and at once, and keeps the shorter.
-fn Closer.choose_in_chain(edit self, test: Test, branches: Branches) -> Piecewise {
+// Closes the test by itself, and only then picks a branch. Returns none if the test comes to just
+// constraints, since splitting it then does no harm.
+fn Closer.close_joined(edit self, test: Test, branches: Branches) -> Piecewise? {
   claim every point: Point {
-    if has_answer(test, point) {
-      is_choice(result, is_true(test, point), branches.then, branches.otherwise, point)
+    if result is some(joined) and has_answer(test, point) {
+      is_choice(joined, is_true(test, point), branches, point)
     }
   }
 
-  in_turn = @choose_in_turn(test, branches.then, branches.otherwise)
   one = Piecewise.everywhere(Terms.one())
-  passes = @choose_in_turn(test, one, Piecewise {})
-  if bulk(passes) == 0 { return in_turn }
-
-  at_once = @by_cases(passes, @choose_in_turn(test, Piecewise {}, one), :branch(branches))
-  if bulk(at_once) < bulk(in_turn) { at_once } else { in_turn }
+  passes = @split_test(test, Branches { then: one })
+  if bulk(passes) == 0 { return none }
+  misses = @split_test(test, Branches { then: Piecewise {}, otherwise: one })
+  @by_cases(passes, misses, :rejoin(branches))
 }
 
-// The operands are 1 and 0 where a test holds, and 0 and 1 elsewhere.
-fn Branches.chosen(self, passes: Terms, misses: Terms, counters: Counters) -> Piecewise {
-  claim every point: Point { Operation.branch(self).gives(result, passes, misses, point) }
+// The operands are 1 and 0 where a test holds, and 0 and 1 elsewhere. What's left of the test is
+// put back together, and kept.
+fn rejoined(passes: Terms, misses: Terms, branches: Branches, counters: Counters) -> Piecewise {
+  claim every point: Point {
+    Operation.rejoin(branches).gives(result, passes, misses, point)
+  }
 
-  if passes.is_zero() { return @otherwise }
-  if misses.is_zero() { return @then }
-  test = when_not_zero(passes.to_expr())
-  chosen_by_piece(test, @then, @otherwise, counters, passes.has_oversized())
+  if passes.is_zero() { return branches.otherwise }
+  if misses.is_zero() { return branches.then }
+  (test, is_oversized) = (when_not_zero(passes.to_expr()), passes.has_oversized())
+  if not branches.then.has_constraints() and not branches.otherwise.has_constraints() {
+    return keep_test(test, branches, counters, is_oversized)
+  }
+
+  var both = guard_pieces(branches.then, test, counters, is_oversized)
+  both.add_where([], guard_pieces(branches.otherwise, test.opposite(), counters, is_oversized))
+  both
+}
+
+// Each piece gets an `if` of its own, so that its constraints stay where they can be used.
+fn guard_pieces(body: Piecewise, test: Test, counters: Counters, is_oversized: Bool) -> Piecewise {
+  claim every point: Point {
+    holds = is_true(test, point)
+    if has_answer(test, point) and (not holds or body.is_defined(point)) {
+      result.equals(if holds { body.at(point) } else { exactly(0) }, point)
+    }
+  }
+
+  var total = Piecewise {}
+  for done, piece in body.pieces {
+    invariant every point: Point {
+      holds = is_true(test, point)
+      if has_answer(test, point) and (not holds or body.is_defined(point)) {
+        total.equals(if holds { sum_at(body.pieces[..done], point) } else { exactly(0) }, point)
+      }
+    }
+
+    branches = Branches { then: Piecewise.everywhere(piece.value) }
+    total.add_where(piece.constraints, keep_test(test, branches, counters, is_oversized))
+  }
+
+  total
 }
 
 // Reads if(a, if(b, 1)) back as `a and b`.

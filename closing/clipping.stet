@@ -81,7 +81,7 @@ fn Closer.loosened(
   if moved.mentions(counter) { return none }
   spec limit = moved
   @counters.names.push(counter)
-  guarded = @choose(:compare(:variable(counter), extreme.wins(), moved), body, Piecewise {})
+  guarded = @close_if(:compare(:variable(counter), extreme.wins(), moved), Branches { then: body })
   _ = @counters.names.pop()
   proof loosens(Loosening { counter, extreme, bound, body, looser: kept, guarded }, limit, _other)
   (kept, guarded)

@@ -3,7 +3,7 @@
 // One rule keeps a formula from failing where its sum doesn't, say by dividing by zero: a piece
 // only holds where the original tree would have worked out every atom in it.
 
-part both_ways, chains, clipping, extremes, steps
+part both_ways, chains, choice, clipping, extremes, steps
 part proofs/closer, proofs/clipping, proofs/extremes, proofs/steps
 
 import big { Integer }
@@ -38,10 +38,11 @@ import ../syntax/parts {
 import ../syntax/replacing { is_replaced, is_same, other_name, replaced }
 import ../syntax/shape { is_index, shape_of }
 import ../syntax/walk { Walk, is_step }
-import ./choice { Choice, chosen_by_piece, chosen_in_value, is_choice }
+import ./branches { Branches, is_choice }
 import ./counters { Counters }
 import ./merging { with_tallies_merged }
 import ./one_sum { bound_obstacle, close_sum, listed }
+import ./order { Order }
 import ./run { Run, is_sum_of }
 import ./threshold { Threshold }
 
@@ -73,8 +74,9 @@ pub fn Closer.close(edit self, expr: Expr) -> Piecewise {
     :min(_, _) => @close_extreme(expr, :min)
     :max(_, _) => @close_extreme(expr, :max)
     :if_at_most(low, high, body) =>
-      @choose(:compare(low, :at_most, high), @close(body), Piecewise {})
-    :if_else(test, then, otherwise) => @choose(test, @close(then), @close(otherwise))
+      @close_if(:compare(low, :at_most, high), Branches { then: @close(body) })
+    :if_else(test, then, otherwise) =>
+      @close_if(test, Branches { then: @close(then), otherwise: @close(otherwise) })
     :sum(_, _, _, _) | :stepped_sum(_, _, _, _, _) if @keeps_sums => {
       atom = Atom.of_expr(expr, @obstacles.get(expr) is some(:over_limit))
       Piecewise.everywhere(Terms.of_atom(atom))
@@ -138,62 +140,22 @@ fn Closer.is_fixed_and_nonlinear(self, expr: Expr) -> Bool {
   not @counters.are_in(expr) and shape_of(expr) is :no_sum
 }
 
-// One value where the test holds, and another where it doesn't.
-fn Closer.choose(
-  edit self,
-  test: Test,
-  take then: Piecewise,
-  take otherwise: Piecewise,
-) -> Piecewise {
-  claim every point: Point {
-    if has_answer(test, point) {
-      is_choice(result, is_true(test, point), old then, old otherwise, point)
-    }
-  }
-
-  if is_compound(test) and (has_chain(then) or has_chain(otherwise)) {
-    return @choose_in_chain(test, Branches { then, otherwise })
-  }
-
-  @choose_in_turn(test, then, otherwise)
-}
-
-// The same, with each part of a joined test as a choice of its own.
-fn Closer.choose_in_turn(
-  edit self,
-  test: Test,
-  take then: Piecewise,
-  take otherwise: Piecewise,
-) -> Piecewise {
-  claim every point: Point {
-    if has_answer(test, point) {
-      is_choice(result, is_true(test, point), old then, old otherwise, point)
-    }
-  }
-
-  if test is not :compare(_, _, _)
-      and @is_fixed_and_nonlinear(:if_else(test, Expr.from_int(1), Expr.from_int(0))) {
-    return chosen_in_value(test, then, otherwise, @counters, false)
-  }
-
-  if @as_two_tests(test) is some(both) { return @choose_in_turn(both, then, otherwise) }
-  match test {
-    :compare(a, comparison, b) =>
-      @by_cases(@close(a), @close(b), :choose(Choice { comparison, then, otherwise }))
-    :both(a, b) => @choose_in_turn(a, @choose_in_turn(b, then, copy otherwise), otherwise)
-    :either(a, b) => @choose_in_turn(a, copy then, @choose_in_turn(b, then, otherwise))
-  }
-}
-
 // What to do with two operands, such as the sides of a comparison or the bounds of a sum. None of
 // these distributes over pieces.
 type Operation =
   | raise
   | mod
+  // The sides of an `if`'s comparison.
+  | compare(Comparison, Branches)
+  // Where a joined test holds, and where it doesn't.
+  | rejoin(Branches)
+  // The two arguments of a min or a max.
   | extreme(Extreme)
-  | choose(Choice)
-  | branch(Branches)
+  // An argument of a min or a max, and a rival that it has to beat.
+  | contest(Comparison, Branches)
+  // A sum's bounds.
   | sum(Text, Piecewise)
+  // A sum's start and its step.
   | step(Loop)
 
 // Applies an operation to each case of its two operands.
@@ -240,7 +202,7 @@ fn Closer.by_cases(
 fn Closer.apply(edit self, operation: Operation, a: Terms, b: Terms) -> Piecewise {
   claim every point: Point { operation.gives(result, a, b, point) }
 
-  if operation is :choose(_) | :sum(_, _) | :step(_)
+  if operation is :compare(_, _) | :contest(_, _) | :sum(_, _) | :step(_)
       and @apply_both_ways(operation, a, b) is some(applied) {
     return applied
   }
@@ -248,9 +210,10 @@ fn Closer.apply(edit self, operation: Operation, a: Terms, b: Terms) -> Piecewis
   match operation {
     :raise => raised(a, b, @counters, @limits)
     :mod => Piecewise.everywhere(mod_terms(a, b))
+    :compare(comparison, branches) => close_comparison(a, comparison, b, branches, @counters)
+    :rejoin(branches) => rejoined(a, b, branches, @counters)
     :extreme(extreme) => @better_of(a, b, extreme)
-    :choose(choice) => choice.made(a, b, @counters)
-    :branch(branches) => branches.chosen(a, b, @counters)
+    :contest(comparison, branches) => settle_contest(a, comparison, b, branches, @counters)
     :step(rest) => @count_steps(a, b, rest)
     :sum(counter, body) => with_tallies_merged(
       close_sum(counter, a, b, body, @counters, @limits, edit @obstacles),
@@ -279,7 +242,7 @@ fn raised(base: Terms, exponent: Terms, counters: Counters, limits: Limits) -> P
 
   // A ratio of 0 has no reciprocal, so it's handled by cases: 0^e is 1 where e is 0.
   one = Piecewise.everywhere(Terms.one())
-  Choice { comparison: :equal, then: one }.made(exponent, Terms.zero(), counters)
+  close_comparison(exponent, :equal, Terms.zero(), Branches { then: one }, counters)
 }
 
 fn negated(piecewise: Piecewise) -> Piecewise {

@@ -35,3 +35,18 @@ test "a guard that no counter meets leaves nothing, even if it makes a bound red
   expect closed("sum(i, 1, n, if(i <= 0, 1))") == "0"
   expect closed("sum(i, 1, n, if(i >= n + 1, 1))") == "0"
 }
+
+test "each kind of test gets the form that choice.stet gives for it" {
+  (text, written) = each(
+    ("if(i <= m, i)", "i where i <= m"),
+    ("if(mod(i, 7) < 5, i)", "i where i <= 7*floor(i/7) + 4"),
+    ("if(mod(m, 7) < 5, i)", "i*if(m - 7*floor(m/7) < 5, 1)"),
+    ("if(n*m >= 4, i)", "i*if(4 <= m*n, 1)"),
+    ("if(n*m >= 4, k)", "if(4 <= m*n, k)"),
+    ("if(i*m >= 4, i)", "if(4 <= i*m, i)"),
+  )
+
+  var closer = Closer { limits: Limits {} }
+  [piece] = closer.close_body("i", parse(text)).pieces else panic("it has one piece")
+  expect "{piece.value}{piece.constraints.map(each => " where {each}").join("")}" == written
+}

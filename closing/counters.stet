@@ -1,6 +1,7 @@
 // The counters of the sums around the part of a tree that's being closed.
 
 import ../algebra/monomial { Factor }
+import ../algebra/terms { Terms }
 import ../regions/pieces { Piecewise }
 import ../syntax/expr { Expr, Test }
 
@@ -9,6 +10,10 @@ pub data Counters { names: List<Text> = [] }
 pub fn Counters.are_in(self, expr: Expr) -> Bool { @names.any(name => expr.mentions(name)) }
 
 pub fn Counters.are_in_test(self, test: Test) -> Bool { @names.any(name => test.mentions(name)) }
+
+pub fn Counters.are_in_terms(self, terms: Terms) -> Bool {
+  @names.any(name => terms.mentions(name))
+}
 
 pub fn Counters.are_in_pieces(self, piecewise: Piecewise) -> Bool {
   @names.any(

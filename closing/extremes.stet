@@ -53,13 +53,8 @@ fn Closer.where_it_wins(edit self, options: [Piecewise], own: Size, extreme: Ext
     invariant every point: Point { is_where_it_wins(value, options, own, at, extreme, point) }
 
     if at == own or value.pieces.is_empty() { continue }
-    choice = Choice {
-      comparison: to_beat(at < own, extreme),
-      then: value,
-      is_between_arguments: true,
-    }
-
-    value = @by_cases(options[own], rival, :choose(choice))
+    contest = Operation.contest(to_beat(at < own, extreme), Branches { then: value })
+    value = @by_cases(options[own], rival, contest)
   }
 
   value
@@ -104,12 +99,24 @@ fn Closer.better_of(edit self, a: Terms, b: Terms, extreme: Extreme) -> Piecewis
     )
   }
 
-  choice = Choice {
-    comparison: extreme.wins(),
-    then: Piecewise.everywhere(a),
-    otherwise: Piecewise.everywhere(b),
-    is_between_arguments: true,
+  branches = Branches { then: Piecewise.everywhere(a), otherwise: Piecewise.everywhere(b) }
+  @apply(:contest(extreme.wins(), branches), a, b)
+}
+
+// Unlike an `if`, this uses constraints even for fixed floors. As a threshold, the comparison would
+// repeat the arguments at each level.
+fn settle_contest(
+  own: Terms,
+  comparison: Comparison,
+  rival: Terms,
+  branches: Branches,
+  counters: Counters,
+) -> Piecewise {
+  claim every point: Point { is_compared(result, own, comparison, rival, branches, point) } by {
+    ratio.compare(own.at(point), rival.at(point))
   }
 
-  @apply(:choose(choice), a, b)
+  order =
+    Order.of(own, rival) else return keep_comparison(own, comparison, rival, branches, counters)
+  branches.as_pieces(order, comparison)
 }

@@ -13,7 +13,7 @@ import ../syntax/expr { Expr, Test }
 import ../syntax/meaning { is_true, meaning, product_of, total_of }
 import ../syntax/parse { parse_facts }
 import ./case { Case, gives }
-import ./choice { when_at_most }
+import ./order { Order }
 
 pub type FactsError =
   | unreadable(ParseError)
@@ -80,8 +80,7 @@ fn compared(a: Terms, comparison: Comparison, b: Terms) -> List<Constraint> fail
     ratio.compare(a.at(point), b.at(point))
   }
 
-  at_most = when_at_most(a, b) else panic("both sides are linear")
-  at_least = when_at_most(b, a) else panic("both sides are linear")
+  Order { at_most, at_least } = Order.of(a, b) else panic("both sides are linear")
   match comparison {
     :at_most => [at_most]
     :at_least => [at_least]

@@ -94,18 +94,6 @@ fn Threshold.around_term(self, monomial: Monomial, coefficient: Fraction) -> Ter
   if rest.is_one() { tally } else { tally.mul(guard) }
 }
 
-// One value where the threshold is met, and another where it isn't.
-pub fn Threshold.choose(self, then: Piecewise, otherwise: Piecewise) -> Piecewise {
-  claim every point: Point {
-    chosen = if @is_met(point) { then } else { otherwise }
-    if @is_defined(point) and chosen.is_defined(point) { result.equals(chosen.at(point), point) }
-  }
-
-  var both = @around(then)
-  both.add_where([], Threshold { test: @test.opposite() }.around(otherwise))
-  both
-}
-
 // Returns a threshold that's tested whenever the expression is worked out.
 pub fn Threshold.first_in(expr: Expr, counters: Counters) -> Threshold? {
   claim every point: Point {

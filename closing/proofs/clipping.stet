@@ -68,7 +68,7 @@ spec fn Loosening.is_exact(self, other: Ratio, point: Point) -> Bool {
 spec fn Loosening.has_guard(self, moved: Expr) -> Bool {
   not is_free(@counter, moved) and every point: Point {
     holds = @extreme.wins().holds(exactly(value_of(@counter, point)), meaning(moved, point))
-    if has_value(moved, point) { is_choice(@guarded, holds, @body, Piecewise {}, point) }
+    if has_value(moved, point) { is_choice(@guarded, holds, Branches { then: @body }, point) }
   }
 }
 
@@ -149,8 +149,7 @@ proof fn guards_step(change: Loosening, moved: Expr, i: Int, point: Point) {
   claim is_choice(
     change.guarded,
     change.allows(moved, i, point),
-    change.body,
-    Piecewise {},
+    Branches { then: change.body },
     point.set(change.counter, i),
   )
 

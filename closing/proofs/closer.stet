@@ -5,12 +5,12 @@ spec fn Operation.is_defined(self, x: Ratio, y: Ratio, point: Point) -> Bool {
     :raise => has_power(x, y)
     :mod => y != exactly(0)
     :extreme(_) => true
-    :choose(Choice { comparison, then: a, otherwise: b, .. }) => if comparison.holds(x, y) {
-      a.is_defined(point)
+    :compare(comparison, branches) | :contest(comparison, branches) => if comparison.holds(x, y) {
+      branches.then.is_defined(point)
     } else {
-      b.is_defined(point)
+      branches.otherwise.is_defined(point)
     }
-    :branch(Branches { then: a, otherwise: b }) => if x == exactly(0) {
+    :rejoin(Branches { then: a, otherwise: b }) => if x == exactly(0) {
       y != exactly(0) and b.is_defined(point)
     } else {
       a.is_defined(point)
@@ -25,12 +25,12 @@ spec fn Operation.at(self, x: Ratio, y: Ratio, point: Point) -> Ratio {
     :raise => x.power(y.floor())
     :mod => x.mod(y)
     :extreme(extreme) => extreme.of(x, y)
-    :choose(Choice { comparison, then: a, otherwise: b, .. }) => if comparison.holds(x, y) {
-      a.at(point)
+    :compare(comparison, branches) | :contest(comparison, branches) => if comparison.holds(x, y) {
+      branches.then.at(point)
     } else {
-      b.at(point)
+      branches.otherwise.at(point)
     }
-    :branch(Branches { then: a, otherwise: b }) => if x == exactly(0) {
+    :rejoin(Branches { then: a, otherwise: b }) => if x == exactly(0) {
       b.at(point)
     } else {
       a.at(point)
@@ -124,4 +124,17 @@ spec fn is_sum_over(
   run = Run.between(counter, meaning(low, point), meaning(high, point), point)
   is_defined = has_value(low, point) and has_value(high, point) and run.is_defined(body.pieces)
   not is_defined or total.equals(run.total(body.pieces), point)
+}
+
+// Whether `choice` is the branch that comparing the sides picks, if they have values.
+spec fn is_compared(
+  choice: Piecewise,
+  a: Terms,
+  comparison: Comparison,
+  b: Terms,
+  branches: Branches,
+  point: Point,
+) -> Bool {
+  not (a.is_defined(point) and b.is_defined(point))
+    or is_choice(choice, comparison.holds(a.at(point), b.at(point)), branches, point)
 }
