@@ -67,10 +67,6 @@ pub fn Closer.close(edit self, expr: Expr) -> Piecewise {
     :floor(inner) => rounded_down(@close(inner))
     :ceil(inner) => negated(rounded_down(negated(@close(inner))))
     :mod(a, b) => @by_cases(@close(a), @close(b), :mod)
-    :min(_, _) | :max(_, _) if @is_fixed_and_nonlinear(expr) =>
-      Piecewise.everywhere(Terms.of_atom(:other(expr)))
-    :min(a, b) if @has_threshold(expr) => @by_cases(@close(a), @close(b), :extreme(:min))
-    :max(a, b) if @has_threshold(expr) => @by_cases(@close(a), @close(b), :extreme(:max))
     :min(_, _) => @close_extreme(expr, :min)
     :max(_, _) => @close_extreme(expr, :max)
     :if_at_most(low, high, body) =>
@@ -212,7 +208,7 @@ fn Closer.apply(edit self, operation: Operation, a: Terms, b: Terms) -> Piecewis
     :mod => Piecewise.everywhere(mod_terms(a, b))
     :compare(comparison, branches) => close_comparison(a, comparison, b, branches, @counters)
     :rejoin(branches) => rejoined(a, b, branches, @counters)
-    :extreme(extreme) => @better_of(a, b, extreme)
+    :extreme(extreme) => @close_pair(a, b, extreme)
     :contest(comparison, branches) => settle_contest(a, comparison, b, branches, @counters)
     :step(rest) => @count_steps(a, b, rest)
     :sum(counter, body) => with_tallies_merged(

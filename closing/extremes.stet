@@ -1,9 +1,41 @@
 // Closes a min or a max as a value. One that clips a bound or a test is in clipping.stet.
+//
+// The winner is always picked by *contests* between an argument and a rival. `to_beat` says what it
+// takes to win one, and `settle_contest` writes where that happens.
 
 part of closer
 
-// Each argument gets a piece, for where it's the first to have the winning value.
 fn Closer.close_extreme(edit self, expr: Expr, extreme: Extreme) -> Piecewise {
+  claim every point: Point { stands_for(result, expr, point) }
+
+  if @is_fixed_and_nonlinear(expr) { return Piecewise.everywhere(Terms.of_atom(:other(expr))) }
+
+  // Some of its contests may have to wait, so it's taken a pair at a time, as it was written.
+  if expr is :min(a, b) | :max(a, b) and @has_rounded_guard(expr) {
+    return @by_cases(@close(a), @close(b), :extreme(extreme))
+  }
+
+  @close_arguments(expr, extreme)
+}
+
+// Whether it's an index expression but for its guards, and one of those rounds something fixed, as
+// mod(k, 2) == 0 does.
+fn Closer.has_rounded_guard(self, expr: Expr) -> Bool {
+  shape_of(expr) is :chosen_index and has_part(expr, part => match part {
+    :if_at_most(low, high, _) => @rounds_fixed(:compare(low, :at_most, high))
+    :if_else(test, _, _) => @rounds_fixed(test)
+    else => false
+  })
+}
+
+fn Closer.rounds_fixed(self, test: Test) -> Bool {
+  match test {
+    :compare(a, _, b) => not @counters.are_in_test(test) and (has_rounding(a) or has_rounding(b))
+    :both(a, b) | :either(a, b) => @rounds_fixed(a) or @rounds_fixed(b)
+  }
+}
+
+fn Closer.close_arguments(edit self, expr: Expr, extreme: Extreme) -> Piecewise {
   claim every point: Point { stands_for(result, expr, point) }
 
   all = arguments(expr, extreme)
@@ -20,6 +52,7 @@ fn Closer.close_extreme(edit self, expr: Expr, extreme: Extreme) -> Piecewise {
   @best_of(options, extreme)
 }
 
+// Each option gets pieces for where it's the first to have the winning value.
 fn Closer.best_of(edit self, options: [Piecewise], extreme: Extreme) -> Piecewise {
   claim every point: Point {
     every best: Ratio {
@@ -60,31 +93,9 @@ fn Closer.where_it_wins(edit self, options: [Piecewise], own: Size, extreme: Ext
   value
 }
 
-// The earlier of two arguments wins a tie.
-fn to_beat(is_rival_earlier: Bool, extreme: Extreme) -> Comparison {
-  if is_rival_earlier { extreme.opposite().wins().opposite() } else { extreme.wins() }
-}
-
-// Whether it's an index expression but for its guards, and one of those rounds something fixed, as
-// mod(k, 2) == 0 does.
-fn Closer.has_threshold(self, expr: Expr) -> Bool {
-  shape_of(expr) is :chosen_index and has_part(expr, part => match part {
-    :if_at_most(low, high, _) => @rounds_fixed(:compare(low, :at_most, high))
-    :if_else(test, _, _) => @rounds_fixed(test)
-    else => false
-  })
-}
-
-fn Closer.rounds_fixed(self, test: Test) -> Bool {
-  match test {
-    :compare(a, _, b) => not @counters.are_in_test(test) and (has_rounding(a) or has_rounding(b))
-    :both(a, b) | :either(a, b) => @rounds_fixed(a) or @rounds_fixed(b)
-  }
-}
-
 // Fixed arguments aren't compared until the thresholds in them are settled. The comparison would be
 // another threshold, and a bound would be closed both ways for that too.
-fn Closer.better_of(edit self, a: Terms, b: Terms, extreme: Extreme) -> Piecewise {
+fn Closer.close_pair(edit self, a: Terms, b: Terms, extreme: Extreme) -> Piecewise {
   claim every point: Point {
     if a.is_defined(point) and b.is_defined(point) {
       result.equals(extreme.of(a.at(point), b.at(point)), point)
@@ -99,8 +110,14 @@ fn Closer.better_of(edit self, a: Terms, b: Terms, extreme: Extreme) -> Piecewis
     )
   }
 
+  // One contest does for both. `best_of` would give the same value, in a different wording.
   branches = Branches { then: Piecewise.everywhere(a), otherwise: Piecewise.everywhere(b) }
-  @apply(:contest(extreme.wins(), branches), a, b)
+  @apply(:contest(to_beat(is_rival_earlier: false, extreme), branches), a, b)
+}
+
+// The earlier of two arguments wins a tie.
+fn to_beat(is_rival_earlier: Bool, extreme: Extreme) -> Comparison {
+  if is_rival_earlier { extreme.opposite().wins().opposite() } else { extreme.wins() }
 }
 
 // Unlike an `if`, this uses constraints even for fixed floors. As a threshold, the comparison would
