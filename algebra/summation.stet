@@ -37,6 +37,15 @@ Obstacle is Shown {
 
 pub type Period = Int where it > 0
 
+// Sums terms over one counter.
+pub type Summer { pub readonly counter: Str, pub readonly limits: Limits, period: Period? = none }
+
+pub fn Summer.new(counter: Str, limits: Limits) -> Summer { Summer { counter, limits } }
+
+// One that splits the counter into its remainders for every term, so that the totals of different
+// terms have like terms.
+pub fn Summer.by_remainders(self, period: Period) -> Summer { Summer { ..self, period } }
+
 // The sum of the monomial as the counter runs from just after `before` up to `last`.
 pub spec fn monomial_sum(
   monomial: Monomial,
@@ -50,30 +59,20 @@ pub spec fn monomial_sum(
 
 // Sums a monomial as the counter runs from `first` to `last`. That's the sum of the range wherever
 // `last` is at least `first - 1`. If the bounds use the counter's name, it means an outer variable.
-// Every factor of the monomial mentions the counter. With a `period`, the counter is split into its
-// remainders by that, so that the totals of different monomials have like terms.
-pub fn sum_between(
-  monomial: Monomial,
-  counter: Str,
-  first: Quotient,
-  last: Quotient,
-  limits: Limits,
-  period: Period? = none,
-) -> Terms fails Obstacle {
-  proved require monomial.only_names(counter)
+// Every factor of the monomial mentions the counter.
+pub fn Summer.sum_between(self, monomial: Monomial, first: Quotient, last: Quotient) -> Terms
+    fails Obstacle {
+  proved require monomial.only_names(@counter)
   claim every point: Point {
     if succeeds {
       result.equals(
-        monomial_sum(monomial, counter, first.at(point) - 1, last.at(point), point),
+        monomial_sum(monomial, @counter, first.at(point) - 1, last.at(point), point),
         point,
       )
     }
   }
 
-  Summer { counter, limits, period }.monomial_total(monomial, Ends {
-    before: first.plus(whole(-1)),
-    last,
-  })
+  @monomial_total(monomial, Ends { before: first.plus(whole(-1)), last })
 }
 
 pub spec fn terms_sum(terms: Terms, counter: Str, before: Int, last: Int, point: Point) -> Ratio {
@@ -81,24 +80,16 @@ pub spec fn terms_sum(terms: Terms, counter: Str, before: Int, last: Int, point:
 }
 
 // The same, for any terms.
-pub fn sum_terms_between(
-  terms: Terms,
-  counter: Str,
-  first: Quotient,
-  last: Quotient,
-  limits: Limits,
-  period: Period? = none,
-) -> Terms fails Obstacle {
+pub fn Summer.sum_terms_between(self, terms: Terms, first: Quotient, last: Quotient) -> Terms
+    fails Obstacle {
   claim every point: Point {
     if succeeds and terms.is_defined(point) {
-      result.equals(terms_sum(terms, counter, first.at(point) - 1, last.at(point), point), point)
+      result.equals(terms_sum(terms, @counter, first.at(point) - 1, last.at(point), point), point)
     }
   }
 
-  Summer { counter, limits, period }.total(terms, Ends { before: first.plus(whole(-1)), last })
+  @total(terms, Ends { before: first.plus(whole(-1)), last })
 }
-
-type Summer { counter: Str, limits: Limits, period: Period? = none }
 
 // The counter's value just before its range begins, and its last value.
 type Ends { before: Quotient, last: Quotient }

@@ -19,7 +19,7 @@ import ./point { Point, are_alike }
 import ./powers { raise }
 import ./quotient { Quotient }
 import ./ratio { Ratio, exactly }
-import ./summation { Obstacle, Period, monomial_sum, sum_terms_between, terms_sum }
+import ./summation { Obstacle, Summer, monomial_sum, terms_sum }
 import ./terms { Terms, equal_terms, term_at, total_at }
 import ./totals
 
@@ -185,31 +185,25 @@ pub fn Tally.canceling(self, divisor: Monomial) -> Tally? {
 }
 
 // Sums a monomial as the counter runs from `first` to `last`.
-pub fn Tally.between(
-  monomial: Monomial,
-  counter: Str,
-  first: Quotient,
-  last: Quotient,
-  limits: Limits,
-  period: Period? = none,
-) -> Tally fails Obstacle {
+pub fn Tally.between(monomial: Monomial, first: Quotient, last: Quotient, summer: Summer) -> Tally
+    fails Obstacle {
   claim every point: Point {
     (before, end) = (first.at(point) - 1, last.at(point))
-    if succeeds and before <= end and has_each_term(monomial, counter, before, end, point) {
-      result.reading(point).equals(monomial_sum(monomial, counter, before, end, point))
+    if succeeds and before <= end and has_each_term(monomial, summer.counter, before, end, point) {
+      result.reading(point).equals(monomial_sum(monomial, summer.counter, before, end, point))
         and (before < end or result.reading(point).is_empty())
     }
   }
 
   term = Tally.of(monomial, Fraction.from_int(1))
-  (varying, rate) = term.rate.split(counter)
+  (varying, rate) = term.rate.split(summer.counter)
   if varying.has_oversized() { fail :over_limit }
   if not varying.is_one() { fail :unsupported_term }
 
-  proof sums_everywhere(Tally { ..term, rate }, monomial, counter, first, last)
+  proof sums_everywhere(Tally { ..term, rate }, monomial, summer.counter, first, last)
   Tally {
-    steps: sum_terms_between(term.steps, counter, first, last, limits, period),
-    amount: sum_terms_between(term.amount, counter, first, last, limits, period),
+    steps: summer.sum_terms_between(term.steps, first, last),
+    amount: summer.sum_terms_between(term.amount, first, last),
     rate,
   }
 }

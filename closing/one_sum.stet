@@ -10,7 +10,7 @@ import ../algebra/monomial { Atom, Monomial }
 import ../algebra/point { Point, are_alike }
 import ../algebra/ratio { Ratio, exactly }
 import ../algebra/series { Number, all_zero, is_linear, narrows, same_terms, series }
-import ../algebra/summation { Obstacle, Period, monomial_sum, sum_between }
+import ../algebra/summation { Obstacle, Summer, monomial_sum }
 import ../algebra/tally { Tally, has_each_term }
 import ../algebra/terms { Terms, are_defined, total_of_groups }
 import ../regions/constraint { Constraint, all_hold }
@@ -53,7 +53,7 @@ pub fn close_sum(
   var progress = sum_pieces(span, body, limits)
 
   proof nothing_left(span, progress.leftover.pieces)
-  why = progress.obstacle else return best_total(take progress.closed, span, body, limits)
+  why = progress.obstacle else return shortest_wording(take progress.closed, span, body, limits)
   left = leave(counter, low, high, progress.leftover, why, edit obstacles)
   progress.closed.add_piece([in_order(below, above)], left)
   take progress.closed
@@ -101,15 +101,15 @@ fn sum_pieces(span: Span, body: Piecewise, limits: Limits) -> Progress {
       }
     }
 
-    progress.add_piece(span, piece, limits)
+    progress.add_piece(span, piece, Summer(span.counter, limits))
     proof next_piece(span, body.pieces[..done], body.pieces[..done + 1], piece)
   }
 
   progress
 }
 
-fn Progress.add_piece(edit self, span: Span, piece: Piece, limits: Limits) {
-  proved require span.admits(piece.constraints), @has_reason()
+fn Progress.add_piece(edit self, span: Span, piece: Piece, summer: Summer) {
+  proved require span.admits(piece.constraints), summer.counter == span.counter, @has_reason()
   claim @has_reason()
   claim every point: Point {
     run = span.run(point)
@@ -121,7 +121,7 @@ fn Progress.add_piece(edit self, span: Span, piece: Piece, limits: Limits) {
   is_tiled = needs_tiles(piece.constraints, span.counter)
   if is_tiled {
     // If this fails, the groups are tried one by one, and those that fail again give the reason.
-    total: Piecewise? = tiled_total(span, piece, limits) catch _ { none }
+    total: Piecewise? = tiled_total(span, piece, summer.limits) catch _ { none }
     proof closes_piece(self, span, piece)
     if total is some(closed) { return @closed.add_where([], closed) }
   }
@@ -143,7 +143,7 @@ fn Progress.add_piece(edit self, span: Span, piece: Piece, limits: Limits) {
       }
     }
 
-    @add_group(span, piece.constraints, ranges, group.key, group.value, limits)
+    @add_group(span, piece.constraints, ranges, group.key, group.value, summer)
     proof next_group(old self, span, piece.constraints, groups[..done], groups[..done + 1], group)
   }
 }
@@ -157,9 +157,9 @@ fn Progress.add_group(
   ranges: List<Range>?,
   varying: Monomial,
   fixed: Terms,
-  limits: Limits,
+  summer: Summer,
 ) {
-  proved require span.admits(constraints), @has_reason()
+  proved require span.admits(constraints), summer.counter == span.counter, @has_reason()
   proved require varying.only_names(span.counter), fixed.ignores(span.counter)
   proved require every point: Point {
     if ranges is some(all) { span.splits_into(all, constraints, point) }
@@ -177,8 +177,8 @@ fn Progress.add_group(
   proof goes_to_either(self, span, constraints, varying, fixed)
   totals = {
     match ranges {
-      some(all) => range_totals(span, constraints, all, varying, fixed, limits)
-      none => tiled_group_total(span, constraints, varying, fixed, limits)
+      some(all) => range_totals(span, constraints, all, varying, fixed, summer)
+      none => tiled_group_total(span, constraints, varying, fixed, summer.limits)
     }
   } catch e {
     // Raising a limit won't close the sum if another of its terms has an obstacle of its own.
@@ -238,11 +238,12 @@ fn tiled_total(span: Span, piece: Piece, limits: Limits) -> Piecewise fails Obst
   if tiling.floor.numerator.mentions(tile) { panic("the tile's name is a new one") }
   outer = Counters { names: span.outer.names + [copy tile] }
   steps = Span(span.counter, span.below, span.above, tiling.body, outer)
-  one_tile = with_tallies_merged(whole_total(steps, tiling.body, limits), outer)
+  one_tile =
+    with_tallies_merged(whole_total(steps, tiling.body, Summer(span.counter, limits)), outer)
   (below, above) = (span.highest(tiling.floor.neg()), span.highest(tiling.floor))
   tiles = Span(tile, below, above, one_tile, span.outer)
   proof covers_the_span(Tiled { span, piece, tiling, steps, one_tile, tiles })
-  whole_total(tiles, one_tile, limits)
+  whole_total(tiles, one_tile, Summer(tile, limits))
 }
 
 fn tiled_group_total(
@@ -263,12 +264,13 @@ fn tiled_group_total(
   var group = Piecewise {}
   proof nothing_left(span, group.pieces)
   leave_over(edit group, span, constraints, varying, fixed)
-  whole_total(Span(span.counter, span.below, span.above, group, span.outer), group, limits)
+  whole_total(span.for_body(group), group, Summer(span.counter, limits))
 }
 
 // Sums all of the body, or else fails. A sum over tiles is never left in place, since the caller
 // didn't write it.
-fn whole_total(span: Span, body: Piecewise, limits: Limits) -> Piecewise fails Obstacle {
+fn whole_total(span: Span, body: Piecewise, summer: Summer) -> Piecewise fails Obstacle {
+  proved require summer.counter == span.counter
   proved require every piece in body.pieces { span.admits(piece.constraints) }
   claim every point: Point {
     run = span.run(point)
@@ -284,24 +286,25 @@ fn whole_total(span: Span, body: Piecewise, limits: Limits) -> Piecewise fails O
       if run.is_defined(body.pieces) { total.equals(run.total(body.pieces[..done]), point) }
     }
 
-    total.add_where([], whole_piece_total(span, piece, limits))
+    total.add_where([], whole_piece_total(span, piece, summer))
     proof next_piece(span, body.pieces[..done], body.pieces[..done + 1], piece)
   }
 
   total
 }
 
-fn whole_piece_total(span: Span, piece: Piece, limits: Limits) -> Piecewise fails Obstacle {
+fn whole_piece_total(span: Span, piece: Piece, summer: Summer) -> Piecewise fails Obstacle {
+  proved require summer.counter == span.counter
   proved require span.admits(piece.constraints)
   claim every point: Point {
     run = span.run(point)
     if succeeds and is_piece_defined(run, piece) { result.equals(piece_total(run, piece), point) }
   }
 
-  if needs_tiles(piece.constraints, span.counter) { return tiled_total(span, piece, limits) }
+  if needs_tiles(piece.constraints, span.counter) { return tiled_total(span, piece, summer.limits) }
   var progress = Progress {}
   proof nothing_left(span, progress.leftover.pieces)
-  progress.add_piece(span, piece, limits)
+  progress.add_piece(span, piece, summer)
   if progress.obstacle is some(why) { fail why }
   proof nothing_left(span, progress.leftover.pieces)
   take progress.closed
@@ -314,9 +317,9 @@ fn range_totals(
   ranges: [Range],
   varying: Monomial,
   fixed: Terms,
-  limits: Limits,
+  summer: Summer,
 ) -> Piecewise fails Obstacle {
-  proved require varying.only_names(span.counter)
+  proved require varying.only_names(span.counter), summer.counter == span.counter
   proved require every point: Point { span.splits_into(ranges, _constraints, point) }
   claim every point: Point {
     run = span.run(point)
@@ -343,7 +346,7 @@ fn range_totals(
 
     piece = Piece {
       constraints: range.constraints,
-      value: range_total(range, span, varying, fixed, limits),
+      value: range_total(range, span.outer, varying, fixed, summer),
     }
 
     proof {
@@ -358,21 +361,24 @@ fn range_totals(
 }
 
 // Sums `varying * fixed` over a range, where `fixed` doesn't depend on the counter.
-fn range_total(range: Range, span: Span, varying: Monomial, fixed: Terms, limits: Limits) -> Terms
-    fails Obstacle {
-  proved require varying.only_names(span.counter), every point: Point { range.is_in_order(point) }
+fn range_total(
+  range: Range,
+  outer: Counters,
+  varying: Monomial,
+  fixed: Terms,
+  summer: Summer,
+) -> Terms fails Obstacle {
+  proved require varying.only_names(summer.counter), every point: Point { range.is_in_order(point) }
   claim every point: Point {
     if succeeds {
-      is_range_total(result, range, span.counter, varying, fixed, point)
+      is_range_total(result, range, summer.counter, varying, fixed, point)
     }
   }
 
-  if varying.has_tally() {
-    return tallied_total(range, span.counter, varying, fixed, limits, span.period)
-  }
+  if varying.has_tally() { return tallied_total(range, varying, fixed, summer) }
 
   first = range.below.neg()
-  total = sum_between(varying, span.counter, first, range.above, limits, span.period).mul(fixed)
+  total = summer.sum_between(varying, first, range.above).mul(fixed)
 
   // When both ends are rounded, the range can be empty although its constraints hold. The total is
   // then zero, but a factor such as 1/m mustn't be worked out.
@@ -381,29 +387,21 @@ fn range_total(range: Range, span: Span, varying: Monomial, fixed: Terms, limits
   guarded = Expr.only_if(start.to_expr(), end.to_expr(), total.to_expr())
 
   // An outer sum couldn't add up that guard.
-  if span.outer.are_in(guarded) {
-    return tallied_total(range, span.counter, varying, fixed, limits, span.period)
-  }
+  if outer.are_in(guarded) { return tallied_total(range, varying, fixed, summer) }
 
   Terms.of_atom(Atom.of_expr(guarded, fixed.has_oversized()))
 }
 
-fn tallied_total(
-  range: Range,
-  counter: Str,
-  varying: Monomial,
-  fixed: Terms,
-  limits: Limits,
-  period: Period?,
-) -> Terms fails Obstacle {
+fn tallied_total(range: Range, varying: Monomial, fixed: Terms, summer: Summer) -> Terms
+    fails Obstacle {
   proved require every point: Point { range.is_in_order(point) }
   claim every point: Point {
     if succeeds {
-      is_range_total(result, range, counter, varying, fixed, point)
+      is_range_total(result, range, summer.counter, varying, fixed, point)
     }
   }
 
-  tally = Tally.between(varying, counter, range.below.neg(), range.above, limits, period)
+  tally = Tally.between(varying, range.below.neg(), range.above, summer)
   if range.has_exact_end() { tally.to_terms().mul(fixed) } else { tally.times(fixed) }
 }
 

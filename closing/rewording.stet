@@ -1,6 +1,9 @@
 // A *border* is a linear constraint, or its opposite, that a sum's pieces have. The cases can
 // multiply with each one, but only once the whole tree is closed. So if a sum comes out with many
 // borders, it's cheap to sum its body in other wordings too, and to keep the best total.
+//
+// Two rewordings are tried, the second on top of the first: bridging the gaps at skipped indexes
+// (regions/gaps.stet), and making factors of the constraints that repeat (repeating.stet).
 
 part of one_sum
 
@@ -8,46 +11,52 @@ part of one_sum
 const few_borders = 16
 
 // Returns the total, or else an equal one that should give a shorter formula.
-fn best_total(take total: Piecewise, span: Span, body: Piecewise, limits: Limits) -> Piecewise {
-  claim every point: Point {
-    run = span.run(point)
-    if run.is_defined(body.pieces) and (old total).equals(run.total(body.pieces), point) {
-      result.equals(run.total(body.pieces), point)
-    }
-  }
-
-  if count_borders(total) <= few_borders { return total }
-  bridged =
-    with_gaps_bridged(body, span.counter) else return best_without_tiles(total, span, body, limits)
-  proof same_total(span, body, bridged)
-  best_without_tiles(better_total(total, span, bridged, limits), span, bridged, limits)
-}
-
-fn best_without_tiles(
+fn shortest_wording(
   take total: Piecewise,
   span: Span,
   body: Piecewise,
   limits: Limits,
 ) -> Piecewise {
-  claim every point: Point {
-    run = span.run(point)
-    if run.is_defined(body.pieces) and (old total).equals(run.total(body.pieces), point) {
-      result.equals(run.total(body.pieces), point)
-    }
+  claim every point: Point { stays_right(old total, result, span.run(point), body) }
+
+  if count_borders(total) <= few_borders { return total }
+  var best = total
+  summer = Summer(span.counter, limits)
+  if with_gaps_bridged(body, span.counter) is some(bridged) {
+    proof same_total(span, body, bridged)
+    try_wording(edit best, span, bridged, summer)
+    try_repeats_as_factors(edit best, span, bridged, summer)
+  } else {
+    try_repeats_as_factors(edit best, span, body, summer)
   }
 
+  best
+}
+
+// Whether the new total is that of the body, if the old one was.
+spec fn stays_right(was: Piecewise, now: Piecewise, run: Run, body: Piecewise) -> Bool {
+  wanted = run.total(body.pieces)
+  not (run.is_defined(body.pieces) and was.equals(wanted, run.outer))
+    or now.equals(wanted, run.outer)
+}
+
+fn try_repeats_as_factors(edit best: Piecewise, span: Span, body: Piecewise, summer: Summer) {
+  proved require summer.counter == span.counter
+  claim every point: Point { stays_right(old best, best, span.run(point), body) }
+
   // The total would have products of floors, which could take an outer sum over its limit.
-  if span.outer.names.any(name => total.has_constraint_on(name)) { return total }
+  if span.outer.names.any(name => best.has_constraint_on(name)) { return }
   constraints = body.pieces.flat_map(piece => piece.constraints)
   floors = floors_of(constraints, span.counter).size
-  if not is_worth_factors(floors, count_borders(total)) { return total }
-  moved = with_repeats_as_factors(body, span.counter) else return total
+  if not is_worth_factors(floors, count_borders(best)) { return }
+  moved = with_repeats_as_factors(body, span.counter) else return
   proof same_total(span, body, moved)
 
   // One floor is summed in a few terms, however long its period is.
-  best = if floors == 1 { better_total(total, span, moved, limits) } else { total }
-  period = short_period(constraints, span.counter, limits) else return best
-  better_total(best, span, moved, limits, period)
+  if floors == 1 { try_wording(edit best, span, moved, summer) }
+  if short_period(constraints, span.counter, summer.limits) is some(period) {
+    try_wording(edit best, span, moved, summer.by_remainders(period))
+  }
 }
 
 // Each floor multiplies the factors' terms, and their period too.
@@ -55,25 +64,15 @@ fn is_worth_factors(floors: Int, borders: Int) -> Bool {
   floors == 1 or (floors == 2 and borders > 3 * few_borders)
 }
 
-fn better_total(
-  take total: Piecewise,
-  span: Span,
-  body: Piecewise,
-  limits: Limits,
-  period: Period? = none,
-) -> Piecewise {
-  claim every point: Point {
-    run = span.run(point)
-    if run.is_defined(body.pieces) and (old total).equals(run.total(body.pieces), point) {
-      result.equals(run.total(body.pieces), point)
-    }
-  }
+// Sums the body, and makes that the best total if it's clearly better.
+fn try_wording(edit best: Piecewise, span: Span, body: Piecewise, summer: Summer) {
+  proved require summer.counter == span.counter
+  claim every point: Point { stays_right(old best, best, span.run(point), body) }
 
-  same_span = Span(span.counter, span.below, span.above, body, span.outer, period)
-  other = whole_total(same_span, body, limits) catch _ { return total }
+  other = whole_total(span.for_body(body), body, summer) catch _ { return }
 
   // The estimate is rough, so a small gain may really be a loss.
-  if 1.5 * likely_work(other) < likely_work(total) { other } else { total }
+  if 1.5 * likely_work(other) < likely_work(best) { best = other }
 }
 
 // Each end of a range may lie between any two borders, and each case is then tried against its

@@ -7,7 +7,6 @@ import ../algebra/quotient { Quotient }
 import ../algebra/rounding
 import ../algebra/series { Number }
 import ../algebra/substitution { substitute_in_index }
-import ../algebra/summation { Period }
 import ../regions/constraint { Constraint, all_hold }
 import ../regions/pieces { Piece, Piecewise }
 import ../regions/ranges { Range, count_having, ranges_of }
@@ -21,8 +20,6 @@ pub type Span {
   pub readonly below: Quotient,
   pub readonly above: Quotient,
   pub readonly outer: Counters,
-  // If there is one, every term is summed by its remainders.
-  pub readonly period: Period?,
   alias: Text,
   constraints: List<Constraint>,
 }
@@ -66,7 +63,6 @@ pub fn Span.new(
   above: Quotient,
   body: Piecewise,
   outer: Counters,
-  period: Period? = none,
 ) -> Span {
   claim result.counter == counter and result.below == below and result.above == above
   claim every piece in body.pieces { result.admits(piece.constraints) }
@@ -87,7 +83,15 @@ pub fn Span.new(
     within(alias, below, is_upper: false),
     within(alias, above, is_upper: true),
   ]
-  Span { counter, below, above, outer, period, alias, constraints }
+  Span { counter, below, above, outer, alias, constraints }
+}
+
+// The same bounds, around another body.
+pub fn Span.for_body(self, body: Piecewise) -> Span {
+  claim result.counter == @counter and result.below == @below and result.above == @above
+  claim every piece in body.pieces { result.admits(piece.constraints) }
+
+  Span(@counter, @below, @above, body, @outer)
 }
 
 // The constraint that a name is at most the limit, or else that its negation is.
