@@ -50,7 +50,7 @@ pub fn close_sum(
   }
 
   span = Span(counter, below, above, body, outer)
-  var progress = sum_pieces(span, body, limits)
+  var progress = sum_what_closes(span, body, limits)
 
   proof nothing_left(span, progress.leftover.pieces)
   why = progress.obstacle else return shortest_wording(take progress.closed, span, body, limits)
@@ -81,7 +81,7 @@ spec fn Progress.at(self, run: Run) -> Ratio {
 
 spec fn Progress.has_reason(self) -> Bool { @obstacle is not none or @leftover.pieces.is_empty() }
 
-fn sum_pieces(span: Span, body: Piecewise, limits: Limits) -> Progress {
+fn sum_what_closes(span: Span, body: Piecewise, limits: Limits) -> Progress {
   proved require every piece in body.pieces { span.admits(piece.constraints) }
   claim result.has_reason()
   claim every point: Point {
@@ -101,15 +101,15 @@ fn sum_pieces(span: Span, body: Piecewise, limits: Limits) -> Progress {
       }
     }
 
-    progress.add_piece(span, piece, Summer(span.counter, limits))
+    progress.add_piece(span, piece, limits)
     proof next_piece(span, body.pieces[..done], body.pieces[..done + 1], piece)
   }
 
   progress
 }
 
-fn Progress.add_piece(edit self, span: Span, piece: Piece, summer: Summer) {
-  proved require span.admits(piece.constraints), summer.counter == span.counter, @has_reason()
+fn Progress.add_piece(edit self, span: Span, piece: Piece, limits: Limits) {
+  proved require span.admits(piece.constraints), @has_reason()
   claim @has_reason()
   claim every point: Point {
     run = span.run(point)
@@ -121,7 +121,7 @@ fn Progress.add_piece(edit self, span: Span, piece: Piece, summer: Summer) {
   is_tiled = needs_tiles(piece.constraints, span.counter)
   if is_tiled {
     // If this fails, the groups are tried one by one, and those that fail again give the reason.
-    total: Piecewise? = tiled_total(span, piece, summer.limits) catch _ { none }
+    total: Piecewise? = sum_by_tiles(span, piece, limits) catch _ { none }
     proof closes_piece(self, span, piece)
     if total is some(closed) { return @closed.add_where([], closed) }
   }
@@ -143,8 +143,8 @@ fn Progress.add_piece(edit self, span: Span, piece: Piece, summer: Summer) {
       }
     }
 
-    @add_group(span, piece.constraints, ranges, group.key, group.value, summer)
-    proof next_group(old self, span, piece.constraints, groups[..done], groups[..done + 1], group)
+    @add_group(span, piece.constraints, ranges, group.key, group.value, limits)
+    proof adds_group(old self, span, piece.constraints, groups[..done], groups[..done + 1], group)
   }
 }
 
@@ -157,9 +157,9 @@ fn Progress.add_group(
   ranges: List<Range>?,
   varying: Monomial,
   fixed: Terms,
-  summer: Summer,
+  limits: Limits,
 ) {
-  proved require span.admits(constraints), summer.counter == span.counter, @has_reason()
+  proved require span.admits(constraints), @has_reason()
   proved require varying.only_names(span.counter), fixed.ignores(span.counter)
   proved require every point: Point {
     if ranges is some(all) { span.splits_into(all, constraints, point) }
@@ -177,21 +177,22 @@ fn Progress.add_group(
   proof goes_to_either(self, span, constraints, varying, fixed)
   totals = {
     match ranges {
-      some(all) => range_totals(span, constraints, all, varying, fixed, summer)
-      none => tiled_group_total(span, constraints, varying, fixed, summer.limits)
+      some(all) =>
+        range_totals(span, constraints, all, varying, fixed, Summer(span.counter, limits))
+      none => sum_group_by_tiles(span, constraints, varying, fixed, limits)
     }
   } catch e {
-    // Raising a limit won't close the sum if another of its terms has an obstacle of its own.
-    if @obstacle is none | some(:over_limit) { @obstacle = e }
-    leave_over(edit @leftover, span, constraints, varying, fixed)
+    @obstacle = worse_obstacle(@obstacle, e)
+    add_to_body(edit @leftover, span, constraints, varying, fixed)
     return
   }
 
   @closed.add_where([], totals)
 }
 
-fn leave_over(
-  edit leftover: Piecewise,
+// Adds `varying * fixed` to a body, where the constraints hold.
+fn add_to_body(
+  edit body: Piecewise,
   span: Span,
   constraints: [Constraint],
   varying: Monomial,
@@ -200,34 +201,34 @@ fn leave_over(
   proved require span.admits(constraints), fixed.ignores(span.counter)
   claim every point: Point {
     run = span.run(point)
-    if run.is_defined(old leftover.pieces) and is_group_defined(run, constraints, varying, fixed) {
+    if run.is_defined(old body.pieces) and is_group_defined(run, constraints, varying, fixed) {
       added = run.total_where(constraints, varying).times(fixed.at(point))
-      run.is_defined(leftover.pieces)
-        and run.total(leftover.pieces) == run.total(old leftover.pieces).plus(added)
+      run.is_defined(body.pieces)
+        and run.total(body.pieces) == run.total(old body.pieces).plus(added)
     }
   } by {
     run = span.run(point)
-    if run.is_defined(old leftover.pieces) and is_group_defined(run, constraints, varying, fixed) {
+    if run.is_defined(old body.pieces) and is_group_defined(run, constraints, varying, fixed) {
       prove every i in run.before + 1..=run.last {
         added = run.term(constraints, varying, i).times(fixed.at(point))
-        leftover.equals((old leftover).at(run.inner(i)).plus(added), run.inner(i))
+        body.equals((old body).at(run.inner(i)).plus(added), run.inner(i))
       } by {
         step = Number { value: i }
         prove span.has(step.value, point)
           and are_alike(point, point.set(span.counter, step.value), span.counter)
       }
 
-      grows_by(run, old leftover.pieces, leftover.pieces, constraints, varying, fixed.at(point))
+      grows_by(run, old body.pieces, body.pieces, constraints, varying, fixed.at(point))
     }
   }
 
   terms = Terms.single(varying, Fraction.from_int(1)).mul(fixed)
-  leftover.add_piece(span.without_implied(constraints), terms)
+  body.add_piece(span.without_implied(constraints), terms)
 }
 
 // Sums a piece over one tile, and then sums that over the tiles.
 // allow(may-not-terminate): the constraints of both sums have fewer floors than the piece's.
-fn tiled_total(span: Span, piece: Piece, limits: Limits) -> Piecewise fails Obstacle {
+fn sum_by_tiles(span: Span, piece: Piece, limits: Limits) -> Piecewise fails Obstacle {
   claim every point: Point {
     run = span.run(point)
     if succeeds and is_piece_defined(run, piece) { result.equals(piece_total(run, piece), point) }
@@ -239,14 +240,14 @@ fn tiled_total(span: Span, piece: Piece, limits: Limits) -> Piecewise fails Obst
   outer = Counters { names: span.outer.names + [copy tile] }
   steps = Span(span.counter, span.below, span.above, tiling.body, outer)
   one_tile =
-    with_tallies_merged(whole_total(steps, tiling.body, Summer(span.counter, limits)), outer)
+    with_tallies_merged(sum_or_fail(steps, tiling.body, Summer(span.counter, limits)), outer)
   (below, above) = (span.highest(tiling.floor.neg()), span.highest(tiling.floor))
   tiles = Span(tile, below, above, one_tile, span.outer)
   proof covers_the_span(Tiled { span, piece, tiling, steps, one_tile, tiles })
-  whole_total(tiles, one_tile, Summer(tile, limits))
+  sum_or_fail(tiles, one_tile, Summer(tile, limits))
 }
 
-fn tiled_group_total(
+fn sum_group_by_tiles(
   span: Span,
   constraints: [Constraint],
   varying: Monomial,
@@ -263,13 +264,12 @@ fn tiled_group_total(
 
   var group = Piecewise {}
   proof nothing_left(span, group.pieces)
-  leave_over(edit group, span, constraints, varying, fixed)
-  whole_total(span.for_body(group), group, Summer(span.counter, limits))
+  add_to_body(edit group, span, constraints, varying, fixed)
+  sum_or_fail(span.for_body(group), group, Summer(span.counter, limits))
 }
 
-// Sums all of the body, or else fails. A sum over tiles is never left in place, since the caller
-// didn't write it.
-fn whole_total(span: Span, body: Piecewise, summer: Summer) -> Piecewise fails Obstacle {
+// Sums each piece by tiles or by ranges, and fails if any of its terms can't be closed.
+fn sum_or_fail(span: Span, body: Piecewise, summer: Summer) -> Piecewise fails Obstacle {
   proved require summer.counter == span.counter
   proved require every piece in body.pieces { span.admits(piece.constraints) }
   claim every point: Point {
@@ -280,34 +280,65 @@ fn whole_total(span: Span, body: Piecewise, summer: Summer) -> Piecewise fails O
   var total = Piecewise {}
   proof nothing_left(span, body.pieces[..0])
   for done, piece in body.pieces {
-    // The total is that of the pieces so far, over the whole span.
+    // The total is that of the pieces so far, over all of the span.
     invariant every point: Point {
       run = span.run(point)
       if run.is_defined(body.pieces) { total.equals(run.total(body.pieces[..done]), point) }
     }
 
-    total.add_where([], whole_piece_total(span, piece, summer))
+    own = if needs_tiles(piece.constraints, span.counter) {
+      sum_by_tiles(span, piece, summer.limits)
+    } else {
+      sum_by_ranges(span, piece, summer)
+    }
+
+    total.add_where([], own)
     proof next_piece(span, body.pieces[..done], body.pieces[..done + 1], piece)
   }
 
   total
 }
 
-fn whole_piece_total(span: Span, piece: Piece, summer: Summer) -> Piecewise fails Obstacle {
-  proved require summer.counter == span.counter
-  proved require span.admits(piece.constraints)
+// Sums each group of a piece's terms over each of the piece's ranges.
+fn sum_by_ranges(span: Span, piece: Piece, summer: Summer) -> Piecewise fails Obstacle {
+  proved require span.admits(piece.constraints), summer.counter == span.counter
   claim every point: Point {
     run = span.run(point)
     if succeeds and is_piece_defined(run, piece) { result.equals(piece_total(run, piece), point) }
   }
 
-  if needs_tiles(piece.constraints, span.counter) { return tiled_total(span, piece, summer.limits) }
-  var progress = Progress {}
-  proof nothing_left(span, progress.leftover.pieces)
-  progress.add_piece(span, piece, summer)
-  if progress.obstacle is some(why) { fail why }
-  proof nothing_left(span, progress.leftover.pieces)
-  take progress.closed
+  var total = Piecewise {}, obstacle: Obstacle? = none
+  ranges = span.ranges(piece.constraints)
+  groups = piece.value.grouped_by(span.counter).entry_list()
+  proof {
+    all_groups(span, piece, groups)
+    no_groups(span, piece.constraints, groups[..0])
+  }
+
+  for done, group in groups {
+    invariant every point: Point {
+      run = span.run(point)
+      if obstacle is none and is_piece_defined(run, piece) {
+        total.equals(groups_total(run, piece.constraints, groups[..done]), point)
+      }
+    }
+
+    proof next_group(span, piece.constraints, groups[..done], groups[..done + 1], group)
+    totals = range_totals(span, piece.constraints, ranges, group.key, group.value, summer) catch e {
+      obstacle = worse_obstacle(obstacle, e)
+      continue
+    }
+
+    total.add_where([], totals)
+  }
+
+  if obstacle is some(why) { fail why }
+  total
+}
+
+// Raising a limit won't close a sum if another of its terms has an obstacle of its own.
+fn worse_obstacle(earlier: Obstacle?, later: Obstacle) -> Obstacle {
+  if earlier is some(first) and first != :over_limit { first } else { later }
 }
 
 // Returns a piece for each range. The constraints are only for the claim.

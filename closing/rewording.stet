@@ -1,5 +1,5 @@
 // A *border* is a linear constraint, or its opposite, that a sum's pieces have. The cases can
-// multiply with each one, but only once the whole tree is closed. So if a sum comes out with many
+// multiply with each one, but only once all of the tree is closed. So if a sum comes out with many
 // borders, it's cheap to sum its body in other wordings too, and to keep the best total.
 //
 // Two rewordings are tried, the second on top of the first: bridging the gaps at skipped indexes
@@ -69,7 +69,7 @@ fn try_wording(edit best: Piecewise, span: Span, body: Piecewise, summer: Summer
   proved require summer.counter == span.counter
   claim every point: Point { stays_right(old best, best, span.run(point), body) }
 
-  other = whole_total(span.for_body(body), body, summer) catch _ { return }
+  other = sum_or_fail(span.for_body(body), body, summer) catch _ { return }
 
   // The estimate is rough, so a small gain may really be a loss.
   if 1.5 * likely_work(other) < likely_work(best) { best = other }

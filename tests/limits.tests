@@ -63,6 +63,11 @@ test "a term that no limit would close is named first, wherever it stands" {
   expect obstacles("sum(i, 1, n, i^1001 + 1/i) - sum(i, 1, n, 1/i + i^1001)").is_empty()
 }
 
+test "a term that no limit would close is named first inside a tile too" {
+  terms = each("i^1001 + 1/i", "1/i + i^1001")
+  expect obstacles("sum(i, 1, n, if(mod(i, {each(2, 100)}) == 0, {terms}))") == [:unsupported_term]
+}
+
 test "a threshold isn't blamed for what's behind it" {
   expect obstacles("sum(i, 1, n, if(n*m >= 4, i^1001))") == [:over_limit]
   expect obstacles("sum(i, 1, if(n*m >= 4, 2^1000001), i)") == [:over_limit]

@@ -169,6 +169,23 @@ proof fn all_groups_in(
 }
 
 proof fn next_group(
+  span: Span,
+  constraints: [Constraint],
+  earlier: [MapEntry<Monomial, Terms>],
+  so_far: [MapEntry<Monomial, Terms>],
+  new: MapEntry<Monomial, Terms>,
+) {
+  require identical(so_far, earlier + [new])
+  claim every point: Point {
+    run = span.run(point)
+    added = run.total_where(constraints, new.key).times(new.value.at(point))
+    groups_total(run, constraints, so_far) == groups_total(run, constraints, earlier).plus(added)
+  } by {
+    one_group(span.run(point), constraints, earlier, so_far, new.key, new.value)
+  }
+}
+
+proof fn adds_group(
   start: Progress,
   span: Span,
   constraints: [Constraint],

@@ -10,7 +10,7 @@ proof fn closes_piece(progress: Progress, span: Span, piece: Piece) {
   }
 }
 
-// The values in `tiled_total`.
+// The values in `sum_by_tiles`.
 spec data Tiled {
   span: Span,
   piece: Piece,
@@ -65,7 +65,7 @@ spec fn Tiled.has_every_tile(self) -> Bool {
   }
 }
 
-// Each step is in exactly one tile, so the tiles add up to the whole span.
+// Each step is in exactly one tile, so the tiles add up to all of the span.
 proof fn covers_the_span(tiled: Tiled) {
   require tiled.has_right_body(), tiled.has_right_steps(), tiled.has_every_tile()
   claim every point: Point {
