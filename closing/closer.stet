@@ -40,8 +40,9 @@ import ../syntax/shape { is_index, shape_of }
 import ../syntax/walk { Walk, is_step }
 import ./branches { Branches, is_choice }
 import ./counters { Counters }
+import ./leaving { bound_obstacle, listed }
 import ./merging { with_tallies_merged }
-import ./one_sum { bound_obstacle, close_sum, listed }
+import ./one_sum { close_sum }
 import ./order { Order }
 import ./run { Run, is_sum_of }
 import ./threshold { Threshold }

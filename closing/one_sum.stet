@@ -1,6 +1,12 @@
 // Closes a single sum, whose bounds and body have been rewritten already.
+//
+// 1. If a bound isn't linear, all of the sum is left in place (leaving.stet).
+// 2. Each piece of the body is summed by ranges (by_ranges.stet), or by tiles if its constraints
+//    have a floor of the counter (by_tiles.stet). `Progress` sets aside the terms that fail.
+// 3. If any were set aside, they're left in place, as one sum.
+// 4. Otherwise the body may be summed in other wordings, for a shorter total (rewording.stet).
 
-part rewording, proofs/one_sum, proofs/tiles
+part by_ranges, by_tiles, rewording, proofs/by_ranges, proofs/by_tiles, proofs/one_sum
 
 import ../algebra/affine { floor_of, terms_of_quotient }
 import ../algebra/fraction { Fraction }
@@ -18,12 +24,12 @@ import ../regions/gaps { with_gaps_bridged }
 import ../regions/pieces { Piece, Piecewise, all_defined, sum_at }
 import ../regions/ranges { Range, count_having, in_order }
 import ../syntax/expr { Expr }
-import ../syntax/meaning { each_term, has_terms, has_value, meaning, sum_of }
 import ../syntax/parts { count_nodes }
 import ./counters { Counters }
+import ./leaving { bound_obstacle, leave, worse_obstacle }
 import ./merging { with_tallies_merged }
 import ./repeating { with_repeats_as_factors }
-import ./run { Run, is_sum_of, no_pieces }
+import ./run { Run, no_pieces }
 import ./span { Span }
 import ./tiles { Tiling, floors_of, needs_tiles, short_period }
 
@@ -57,11 +63,6 @@ pub fn close_sum(
   left = leave(counter, low, high, progress.leftover, why, edit obstacles)
   progress.closed.add_piece([in_order(below, above)], left)
   take progress.closed
-}
-
-// Why two bounds, or a start and a step, can't be used.
-pub fn bound_obstacle(a: Terms, b: Terms) -> Obstacle {
-  if a.has_oversized() or b.has_oversized() { :over_limit } else { :nonlinear_bound }
 }
 
 // The part of a sum that has been closed, and the part of its body that couldn't be.
@@ -190,6 +191,27 @@ fn Progress.add_group(
   @closed.add_where([], totals)
 }
 
+fn sum_group_by_tiles(
+  span: Span,
+  constraints: [Constraint],
+  varying: Monomial,
+  fixed: Terms,
+  limits: Limits,
+) -> Piecewise fails Obstacle {
+  proved require span.admits(constraints), fixed.ignores(span.counter)
+  claim every point: Point {
+    run = span.run(point)
+    if succeeds and is_group_defined(run, constraints, varying, fixed) {
+      result.equals(run.total_where(constraints, varying).times(fixed.at(point)), point)
+    }
+  }
+
+  var group = Piecewise {}
+  proof nothing_left(span, group.pieces)
+  add_to_body(edit group, span, constraints, varying, fixed)
+  sum_or_fail(span.for_body(group), group, Summer(span.counter, limits))
+}
+
 // Adds `varying * fixed` to a body, where the constraints hold.
 fn add_to_body(
   edit body: Piecewise,
@@ -224,266 +246,4 @@ fn add_to_body(
 
   terms = Terms.single(varying, Fraction.from_int(1)).mul(fixed)
   body.add_piece(span.without_implied(constraints), terms)
-}
-
-// Sums a piece over one tile, and then sums that over the tiles.
-// allow(may-not-terminate): the constraints of both sums have fewer floors than the piece's.
-fn sum_by_tiles(span: Span, piece: Piece, limits: Limits) -> Piecewise fails Obstacle {
-  claim every point: Point {
-    run = span.run(point)
-    if succeeds and is_piece_defined(run, piece) { result.equals(piece_total(run, piece), point) }
-  }
-
-  tile = span.unused_name(piece)
-  tiling = Tiling(piece, span.counter, tile, limits)
-  if tiling.floor.numerator.mentions(tile) { panic("the tile's name is a new one") }
-  outer = Counters { names: span.outer.names + [copy tile] }
-  steps = Span(span.counter, span.below, span.above, tiling.body, outer)
-  one_tile =
-    with_tallies_merged(sum_or_fail(steps, tiling.body, Summer(span.counter, limits)), outer)
-  (below, above) = (span.highest(tiling.floor.neg()), span.highest(tiling.floor))
-  tiles = Span(tile, below, above, one_tile, span.outer)
-  proof covers_the_span(Tiled { span, piece, tiling, steps, one_tile, tiles })
-  sum_or_fail(tiles, one_tile, Summer(tile, limits))
-}
-
-fn sum_group_by_tiles(
-  span: Span,
-  constraints: [Constraint],
-  varying: Monomial,
-  fixed: Terms,
-  limits: Limits,
-) -> Piecewise fails Obstacle {
-  proved require span.admits(constraints), fixed.ignores(span.counter)
-  claim every point: Point {
-    run = span.run(point)
-    if succeeds and is_group_defined(run, constraints, varying, fixed) {
-      result.equals(run.total_where(constraints, varying).times(fixed.at(point)), point)
-    }
-  }
-
-  var group = Piecewise {}
-  proof nothing_left(span, group.pieces)
-  add_to_body(edit group, span, constraints, varying, fixed)
-  sum_or_fail(span.for_body(group), group, Summer(span.counter, limits))
-}
-
-// Sums each piece by tiles or by ranges, and fails if any of its terms can't be closed.
-fn sum_or_fail(span: Span, body: Piecewise, summer: Summer) -> Piecewise fails Obstacle {
-  proved require summer.counter == span.counter
-  proved require every piece in body.pieces { span.admits(piece.constraints) }
-  claim every point: Point {
-    run = span.run(point)
-    if succeeds and run.is_defined(body.pieces) { result.equals(run.total(body.pieces), point) }
-  }
-
-  var total = Piecewise {}
-  proof nothing_left(span, body.pieces[..0])
-  for done, piece in body.pieces {
-    // The total is that of the pieces so far, over all of the span.
-    invariant every point: Point {
-      run = span.run(point)
-      if run.is_defined(body.pieces) { total.equals(run.total(body.pieces[..done]), point) }
-    }
-
-    own = if needs_tiles(piece.constraints, span.counter) {
-      sum_by_tiles(span, piece, summer.limits)
-    } else {
-      sum_by_ranges(span, piece, summer)
-    }
-
-    total.add_where([], own)
-    proof next_piece(span, body.pieces[..done], body.pieces[..done + 1], piece)
-  }
-
-  total
-}
-
-// Sums each group of a piece's terms over each of the piece's ranges.
-fn sum_by_ranges(span: Span, piece: Piece, summer: Summer) -> Piecewise fails Obstacle {
-  proved require span.admits(piece.constraints), summer.counter == span.counter
-  claim every point: Point {
-    run = span.run(point)
-    if succeeds and is_piece_defined(run, piece) { result.equals(piece_total(run, piece), point) }
-  }
-
-  var total = Piecewise {}, obstacle: Obstacle? = none
-  ranges = span.ranges(piece.constraints)
-  groups = piece.value.grouped_by(span.counter).entry_list()
-  proof {
-    all_groups(span, piece, groups)
-    no_groups(span, piece.constraints, groups[..0])
-  }
-
-  for done, group in groups {
-    invariant every point: Point {
-      run = span.run(point)
-      if obstacle is none and is_piece_defined(run, piece) {
-        total.equals(groups_total(run, piece.constraints, groups[..done]), point)
-      }
-    }
-
-    proof next_group(span, piece.constraints, groups[..done], groups[..done + 1], group)
-    totals = range_totals(span, piece.constraints, ranges, group.key, group.value, summer) catch e {
-      obstacle = worse_obstacle(obstacle, e)
-      continue
-    }
-
-    total.add_where([], totals)
-  }
-
-  if obstacle is some(why) { fail why }
-  total
-}
-
-// Raising a limit won't close a sum if another of its terms has an obstacle of its own.
-fn worse_obstacle(earlier: Obstacle?, later: Obstacle) -> Obstacle {
-  if earlier is some(first) and first != :over_limit { first } else { later }
-}
-
-// Returns a piece for each range. The constraints are only for the claim.
-fn range_totals(
-  span: Span,
-  _constraints: [Constraint],
-  ranges: [Range],
-  varying: Monomial,
-  fixed: Terms,
-  summer: Summer,
-) -> Piecewise fails Obstacle {
-  proved require varying.only_names(span.counter), summer.counter == span.counter
-  proved require every point: Point { span.splits_into(ranges, _constraints, point) }
-  claim every point: Point {
-    run = span.run(point)
-    if succeeds and is_group_defined(run, _constraints, varying, fixed) {
-      result.equals(run.total_where(_constraints, varying).times(fixed.at(point)), point)
-    }
-  }
-
-  var pieces = List<Piece>()
-  proof {
-    all_ranges(span, _constraints, ranges, varying)
-    no_ranges(span, ranges[..0], varying)
-  }
-
-  for done, range in ranges {
-    invariant every point: Point {
-      run = span.run(point)
-      if is_group_defined(run, _constraints, varying, fixed) {
-        all_defined(pieces, point)
-          and sum_at(pieces, point)
-            == ranges_total(run, ranges[..done], varying).times(fixed.at(point))
-      }
-    }
-
-    piece = Piece {
-      constraints: range.constraints,
-      value: range_total(range, span.outer, varying, fixed, summer),
-    }
-
-    proof {
-      range_is_defined(span, _constraints, ranges, done, varying, fixed)
-      next_range(span, _constraints, ranges, done, varying, fixed)
-    }
-
-    pieces.push(piece)
-  }
-
-  Piecewise { pieces }
-}
-
-// Sums `varying * fixed` over a range, where `fixed` doesn't depend on the counter.
-fn range_total(
-  range: Range,
-  outer: Counters,
-  varying: Monomial,
-  fixed: Terms,
-  summer: Summer,
-) -> Terms fails Obstacle {
-  proved require varying.only_names(summer.counter), every point: Point { range.is_in_order(point) }
-  claim every point: Point {
-    if succeeds {
-      is_range_total(result, range, summer.counter, varying, fixed, point)
-    }
-  }
-
-  if varying.has_tally() { return tallied_total(range, varying, fixed, summer) }
-
-  first = range.below.neg()
-  total = summer.sum_between(varying, first, range.above).mul(fixed)
-
-  // When both ends are rounded, the range can be empty although its constraints hold. The total is
-  // then zero, but a factor such as 1/m mustn't be worked out.
-  if fixed.always_has_value() or range.has_exact_end() { return total }
-  (start, end) = (terms_of_quotient(first), terms_of_quotient(range.above))
-  guarded = Expr.only_if(start.to_expr(), end.to_expr(), total.to_expr())
-
-  // An outer sum couldn't add up that guard.
-  if outer.are_in(guarded) { return tallied_total(range, varying, fixed, summer) }
-
-  Terms.of_atom(Atom.of_expr(guarded, fixed.has_oversized()))
-}
-
-fn tallied_total(range: Range, varying: Monomial, fixed: Terms, summer: Summer) -> Terms
-    fails Obstacle {
-  proved require every point: Point { range.is_in_order(point) }
-  claim every point: Point {
-    if succeeds {
-      is_range_total(result, range, summer.counter, varying, fixed, point)
-    }
-  }
-
-  tally = Tally.between(varying, range.below.neg(), range.above, summer)
-  if range.has_exact_end() { tally.to_terms().mul(fixed) } else { tally.times(fixed) }
-}
-
-fn leave(
-  counter: Str,
-  low: Terms,
-  high: Terms,
-  body: Piecewise,
-  why: Obstacle,
-  edit obstacles: Map<Expr, Obstacle>,
-) -> Terms {
-  claim every point: Point {
-    run = Run.between(counter, low.at(point), high.at(point), point)
-    if low.is_defined(point) and high.is_defined(point) and run.is_defined(body.pieces) {
-      result.equals(run.total(body.pieces), point)
-    }
-  } by {
-    no_pieces(Run.between(counter, low.at(point), high.at(point), point), body.pieces)
-  }
-
-  if body.pieces.is_empty() { return Terms.zero() }
-  (first, last, term) = (low.to_expr(), high.to_expr(), body.to_expr())
-  prove every point: Point {
-    run = Run.between(counter, low.at(point), high.at(point), point)
-    if run.is_defined(body.pieces) {
-      has_terms(term, counter, run.before + 1, high.at(point).floor(), point)
-        and sum_of(term, counter, run.before + 1, high.at(point).floor(), point)
-          == run.total(body.pieces)
-    }
-  } by {
-    run = Run.between(counter, low.at(point), high.at(point), point)
-    each_term(term, counter, run.before + 1, high.at(point).floor(), point)
-    if run.is_defined(body.pieces) { is_sum_of(run, body.pieces, term) }
-  }
-
-  listed(Expr.summed(counter, first, last, term), body, why, edit obstacles)
-}
-
-// Makes an atom of a sum that's left in place, and notes its obstacle.
-pub fn listed(
-  sum: Expr,
-  body: Piecewise,
-  why: Obstacle,
-  edit obstacles: Map<Expr, Obstacle>,
-) -> Terms {
-  claim every point: Point {
-    if has_value(sum, point) { result.equals(meaning(sum, point), point) }
-  }
-
-  obstacles[sum] = why
-  is_oversized = why == :over_limit
-    or (why == :open_inner_sum and body.pieces.any(piece => piece.value.has_oversized()))
-  Terms.of_atom(Atom.of_expr(sum, is_oversized))
 }

@@ -1,15 +1,5 @@
 part of one_sum
 
-proof fn closes_piece(progress: Progress, span: Span, piece: Piece) {
-  claim every point: Point {
-    run = span.run(point)
-    progress.closed.at(point)
-        .plus(piece_total(run, piece))
-        .plus(run.total(progress.leftover.pieces))
-      == progress.at(run).plus(piece_total(run, piece))
-  }
-}
-
 // The values in `sum_by_tiles`.
 spec data Tiled {
   span: Span,
