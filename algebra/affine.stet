@@ -1,4 +1,4 @@
-// Converts between terms and the forms that bounds and conditions are made of.
+// Converts between terms and the forms that bounds and constraints are made of.
 
 import big { Integer }
 import ../syntax/expr { Expr }

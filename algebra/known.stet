@@ -1,4 +1,4 @@
-// Rewrites conditions and terms for a place where a name or a floor has a known value.
+// Rewrites constraints and terms for a place where a name or a floor has a known value.
 
 import ./affine { index_of, terms_of_index }
 import ./index { Index, floors_at }

@@ -6,6 +6,7 @@
 part of closer
 
 fn Closer.close_extreme(edit self, expr: Expr, extreme: Extreme) -> Piecewise {
+  proved require if extreme is :min { expr is :min(_, _) } else { expr is :max(_, _) }
   claim every point: Point { stands_for(result, expr, point) }
 
   if @is_fixed_and_nonlinear(expr) { return Piecewise.everywhere(Terms.of_atom(:other(expr))) }

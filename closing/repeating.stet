@@ -1,7 +1,7 @@
 // A constraint *repeats* if it's about the counter's remainder, as mod(i, 7) < 5 is. Tiles give
 // each remainder its own first and last step, so each cut in the range adds borders for all of
-// them. There are no such borders if the constraint becomes a factor that's 1 or 0, as floor(i/7) -
-// floor((i - 5)/7) is.
+// them. There are no such borders if the constraint becomes a factor that's 1 or 0, as
+// floor(i/7) - floor((i - 5)/7) is.
 
 import ../algebra/affine { terms_of_quotient }
 import ../algebra/point { Point }
