@@ -5,7 +5,7 @@ part proofs/terms
 import ../syntax/expr { Expr }
 import ../syntax/meaning { has_value, meaning, total_of, total_written }
 import ./fraction { Fraction }
-import ./monomial { Atom, Factor, Monomial }
+import ./monomial { Atom, Monomial }
 import ./point { Point, are_alike }
 import ./ratio { Ratio, exactly }
 import ./totals

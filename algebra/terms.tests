@@ -1,3 +1,4 @@
+import ./monomial { Factor }
 import ./whole { whole }
 
 fn variable(name: Str) -> Terms { Terms.of_atom(:variable(name)) }

@@ -197,10 +197,11 @@ test "a test that repeats adds few cases to a range that's cut, whatever its per
 
   var writer = Writer(repeating.size + each(0..3))
   days = List.filled_by(4, at => 25 * at + writer.rng.below(25))
+  tests = days.map(day => "i != {day}") + [copy repeating]
   term = one_of(["1", "1", "i", "8/k"], edit writer.rng)
   body = one_of(
     [
-      "if({writer.in_any_order(days.map(day => "i != {day}") + [copy repeating], " and ")}, {term})",
+      "if({writer.in_any_order(tests, " and ")}, {term})",
       "if({repeating}, {term}*{chain(days.map(day => ("i <= {day}", day + 1)), 7)})",
     ],
     edit writer.rng,
