@@ -1,8 +1,9 @@
 # sums
 
-Rewrites nested sums into formulas without loops, so that a cost estimator or a buffer planner can tell how much work a nest of loops does without running it. All arithmetic is exact, at any size.
+This package rewrites nested sums into formulas without loops, so that a cost estimator or a buffer planner can tell how much work a nest of loops does without running it. All arithmetic is exact, at any size.
 
-Add the package with `stet add PATH/TO/THIS/FOLDER local/sums`, and then:
+## Closing a sum
+To *close* a sum is to find its formula. Add the package to your project with `stet add PATH/TO/THIS/FOLDER local/sums`, and run this program:
 
 ```stet
 import local/sums
@@ -13,6 +14,9 @@ fn main() {
   Console.print("{formula.evaluate(sums.values([("n", 1_000_000), ("m", 400)]))}")
 }
 ```
+
+It prints a line for each of the formula's *cases*, of which exactly one applies to any `n` and `m`, and then the value:
+
 ```
 m*n - 1/2*n^2 + 1/2*n  if n >= 1 and n <= m
 1/2*m^2 + 1/2*m  if m <= n - 1 and m >= 1
@@ -41,7 +45,11 @@ Use whole numbers, names, `+ - * / ^`, parentheses and these:
 
 A test compares exact fractions with `<`, `<=`, `>`, `>=`, `==` or `!=`. Tests may be joined by `and` and `or`, and grouped in parentheses. `and` binds tighter. They go from left to right and stop once the answer is known, so `k != 0 and n/k > 2` is false at k = 0.
 
-So a nest can be copied from code. This one is a tiled triangle, which does `k` cells in each unit of time:
+A nest can't always be copied from code as it stands, because `/` is exact. For a size that isn't negative, code's `n/2` is `floor(n/2)`. At n = 5, `sum(i, floor(n/2), n - 1, 1)` is 3, but `sum(i, n/2, n - 1, 1)` is 2.
+
+Numbers have no separators. Write `min(n, 1000)`, since `min(n, 1,000)` is the least of `n`, 1 and 0.
+
+This nest is a tiled triangle, which does `k` cells in each unit of time:
 
 ```c
 for (a = 0; a < n; a += 64)
@@ -70,7 +78,7 @@ A name that isn't a counter is a parameter, and stands for any whole number, eve
 ## What's closed
 An *index expression* is made of numbers, names, `+`, `-`, multiplying or dividing by a number, `floor`, `ceil`, `min`, `max`, and `mod` by a number, nested in any way.
 
-A sum is closed if its bounds and tests are index expressions, its steps are numbers, and its terms are polynomial or geometric in index expressions, like `i*mod(i, 3)`, `2^min(i, 10)`, `(2/3)^(n - i)` or `2^(i + n*m)`. A ratio has to be a number. Terms may be added, multiplied, and chosen by an `if`. A step with a name in it, `mod(i, p)`, or an exponent that can be fractional may leave a sum in place.
+A sum is closed if its bounds and tests are index expressions, its steps are numbers, and its terms are polynomial or geometric in index expressions, like `i*mod(i, 3)`, `2^min(i, 10)`, `(2/3)^(n - i)` or `2^(i + n*m)`. A ratio has to be a number. Terms may be added, multiplied, and chosen by an `if`. A step with a name in it, `mod(i, p)`, or an exponent that can be fractional may leave a sum in place. So may passing one of the limits below.
 
 A case's conditions are always linear. What they can't express stays in its value, so `sum(i, 4*floor(n/4), n - 1, 1)` gives `if(4*floor(n/4) <= n - 1, n - 4*floor(n/4))`.
 
@@ -91,6 +99,7 @@ A divisor may be zero in a term that's never reached. So where no linear conditi
 | `formula.open_sums` | Each sum that was left in place, with its `counter` and its `obstacle`. |
 | `sums.evaluate(tree, values)` | The value of the original tree, term by term. |
 
+## Sums that are left in place
 A sum that can't be closed stays in the formula, where `evaluate` runs it term by term, in no more steps than the loop that you wrote. The terms around it are still closed, so `sum(i, 1, n, i + 1/i)` gives `1/2*n^2 + 1/2*n + sum(i, 1, n, 1/i)` for `n >= 1`. Its obstacle is one of these:
 
 | Obstacle | Example |
@@ -100,7 +109,11 @@ A sum that can't be closed stays in the formula, where `evaluate` runs it term b
 | `open_inner_sum` | The outer sum of `sum(i, 1, n, sum(j, 1, i, 1/j))` |
 | `over_limit` | `sum(i, 1, n, i^1001)`, which `sums.close(tree, sums.Limits { max_degree: 2000 })` closes. algebra/limits.stet describes the three limits. |
 
-`over_limit` means that higher limits are worth trying. They may close the sum, or show that it has another obstacle.
+`over_limit` means that higher limits are worth trying. They may close the sum, or show that it has another obstacle. But some sums stay `over_limit` at the highest limits, as `sum(i, 1, n, floor(i*2654435761/2^32))` does.
+
+A step's size matters if the term is geometric, since the ratio is raised to it. `sum(a, 0, n - 1, 1024, sum(i, a, a + 3, 2^(i - a)))` is closed, but with a step of 1048576 it's `over_limit`.
+
+A guard doesn't shorten a loop that's left in place, but a bound does. `sum(i, 1, n, if(i <= 3, 1/i))` runs `n` steps, and `sum(i, 1, min(n, 3), 1/i)` at most three.
 
 ## Saying what you know
 Give *facts* about the parameters, and the formula prints shorter. This banded LU takes twelve lines without them:
@@ -131,34 +144,16 @@ Facts are comparisons with `<`, `<=`, `>`, `>=` or `==`, joined by `and`. Each s
 | `contradictory` | `n < m and m < n`, or `2*n == 1` |
 
 ## Speed
-An ordinary nest closes in milliseconds. A triangular nest that's 100 deep takes about a second, and so does `(i + 1)^300`, while `(i + 1)^1000` takes a minute and a half. Loops with unrelated bounds double the number of cases with each loop, so 14 of them side by side make 16,384 cases, in about 6 seconds. Loops that only differ in where they start add a case each, and 1,000 of them take a minute. Close either kind separately, and add up their values. A floor of several counters is split into remainders for each one, so `floor((3*j + 5*i)/1024)` takes half a minute. In a tiled nest, the terms with each different divisor are summed separately, and their steps are counted too, so `1/k` about doubles the formula's length. Fixed guards that aren't linear add no cases, but each one inside a bound, a floor or an exponent doubles the work on that part.
+An ordinary nest closes in milliseconds. One with steps, `min` or `max` is about as quick, and as short, as its rewriting into unit steps and guards. Weekdays less ten holidays, a loop that skips four named indexes, and an else-if chain of 20 branches each take under a second. A triangular nest that's 100 deep takes a few seconds.
 
-A nest with steps, `min` or `max` is rewritten into unit steps and guards, so it costs what that rewriting would. The tiled triangle above closes in milliseconds, and its formula is 7 KB long. The size of a step doesn't matter, and nor does that of the modulus in a test such as `mod(i, 65536) == 0`. But different moduli multiply the work: skipping the multiples of 2, 3, 5 and 7 takes milliseconds, and with 11 too it takes about 10 seconds. Each `mod` inside another may double the formula, and a term such as `mod(mod(i, 8192), 100)` needs a higher `max_period`.
+Closing is slow where the cases or the terms multiply. It can take minutes, or gigabytes, in these cases:
+- Many names have to be compared, as in a `min` of 16 names, more than a dozen loops with unrelated bounds, or a loop that skips five or more named indexes. Close unrelated loops separately, and add up their values.
+- Several periods meet, as in nested steps of 2, 3, 5 and 7, three loops that are each tiled twice, or a calendar with two long cycles.
+- A floor or a cycle depends on several counters, as in `floor((3*j + 5*i)/1024)`, or in monthly weekday rates in an inner loop.
+- A high power is multiplied out, as in `(i + 1)^1000` or `(1 + (r - f)/1200)^360`.
+- A `min` or a `max` of several sums is in a bound, or is nested a dozen deep.
 
-Each of these takes about a second or less, and prints well under 1 MB, with its tests and the arguments of its `min` and `max` in any order:
-- Counting weekdays, or the days of any other one cycle, less ten holidays, or at a rate that changes each month.
-- A loop that skips four named indexes, as in `if(i != a and i != b and i != c and i != d, 1)`.
-- An else-if chain of 20 branches, with tests such as `n*m >= 16 and i >= 16`, or `i*k >= 100 and i*k < 200`. The second kind is left in place.
-- A loop with a fixed guard in each bound, as in `max(a, if(mod(k, 2) == 0, n, 3))`.
-
-These are still slow:
-
-| Kind of sum | What it takes |
-|-|-|
-| Skipping five or more named indexes | The cases say which names are equal, so five make 2,164 cases, in about 15 seconds. |
-| Skipping four, where the term has a divisor, a nonlinear guard or a part that stays in place | About 5 seconds, and 3,000 cases. Move that part outside the sum. |
-| Holidays or monthly rates with two long cycles, as in `mod(i, 7) < 5 and mod(i, 30) != 0`, or with three cycles, or where part of the term stays in place | It may take minutes. |
-| Monthly weekday rates in an inner loop whose range depends on an outer counter | Over a minute. |
-| A `min` or a `max` of many names | Each one doubles the cases, and 16 take minutes. |
-| A `min` or a `max` of several sums, in a bound or nested a dozen deep | Minutes, or gigabytes. |
-| Loops that each start at the last one's counter, with steps of 2, 3, 5 and 7, or three loops that are each tiled twice | Nearly a minute, and over 10 MB. |
-| A high power of several names, such as `(1 + (r - f)/1200)^360` | Minutes, since it's multiplied out. |
-| A ratio with two periods, such as `(103/100)^floor(i/365)*(9999/10000)^i` on weekdays | Minutes, and 75 MB. |
-| Evaluating a long sum of fractions that's left in place | `sum(i, 1, n, 1/i)` takes minutes at n = 100000. |
-
-Facts are applied once the sum is closed, so they don't make that quicker. With thousands of cases they may about double the time. A hundred facts that each have the same 20 names take about a second for a sum with two cases.
-
-The limits don't bound the time, so don't close text from strangers without a time limit of your own.
+Facts don't speed any of that up, since they're applied afterward. Evaluating takes a step for each term only in a loop that was left in place, so `sum(i, 1, n, 1/i)` takes minutes at n = 100000. The limits don't bound the time, so don't close text from strangers without a time limit of your own.
 
 ## What's proved, and what's tested
 All the proofs share two gaps:
@@ -167,7 +162,7 @@ All the proofs share two gaps:
 
 **Proved,** for any tree, any limits and any whole numbers:
 - **The formula equals the sum.** Wherever the tree has a value, the case that applies has exactly that value, with any sums that were left in place. An empty range adds zero. The claims are on `close` in sums.stet, and syntax/meaning.stet says what a tree's value is, term by term, in each of the forms.
-- Where the tree has a value, the case that applies doesn't divide by zero, or reach a fractional exponent or a step that's zero or fractional. Where the tree has none, the formula may still give a number, as that of `sum(i, 1, n, k*(m/k))` does at k = 0.
+- Where the tree has a value, the case that applies doesn't divide by zero, or reach a fractional exponent or a step that's zero or fractional. Where the tree has none, the formula may fail, or may still give a number, as that of `sum(i, 1, n, k*(m/k))` does at k = 0.
 - If `sums.evaluate` or `formula.evaluate` gives a number, it's the exact value of the tree, or of the case that applies. So the two never give different numbers.
 - Exactly one case of a formula applies. A case that `case_for` returns is that one.
 - With facts, all of that still holds for `cases`, `case_for` and `evaluate`, even at values that break the facts. What's printed may be wrong at those values.
@@ -199,3 +194,16 @@ All the proofs share two gaps:
 - Which facts are refused, and with what error. The proofs would allow any to be refused as, say, `not_linear`.
 
 The tests compare the formulas for random trees with a separate term-by-term model. They do that on a grid around zero, on both sides of the borders of tiled loops' cases, with the ranges moved 10^12 away, with fixed factors, divisors and guards put in, with steps, index expressions and joined tests, and for trees that only code can build. Sums that are too long for the model are checked to grow by their last term. What's printed under random facts is read back, and checked on a grid and against a plain elimination.
+
+## Where things are
+Programs import sums.stet, which has the public names and the main claims.
+
+| Folder | What it holds |
+|-|-|
+| syntax/ | The trees, what they mean, and the code that reads, prints and evaluates them. |
+| algebra/ | Exact fractions, terms that are multiplied out, and the formulas for their sums. |
+| regions/ | Inequalities and their solver, and the piecewise values and ranges that are made of them. |
+| closing/ | The rewriting itself. Start at closer.stet, which walks a tree. Then choice.stet closes an `if`, and one_sum.stet closes a sum. |
+| tests/ | Tests of the package as a caller sees it, with a file for each subject. tests/support/ has the shared checks, the makers of random sums, and the model, which calls nothing of the package's. |
+| demo/ | A small program that uses the package. |
+| proofs/ | Proofs that Stet saved after a long search. The lemmas that are written by hand are in a proofs/ folder beside their code. |
